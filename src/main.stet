@@ -1,0 +1,79 @@
+// The command line: reads the files, and prints the page that was asked for.
+import cli
+import io
+import system
+import time
+import ./calendar { UtcOffset }
+import ./pages
+import ./readings { BadRow, LoadOptions, Loader, Log }
+import ./visits { find_visits }
+
+// Works out which cattle ran together, from the ear tag readers at their water troughs.
+// Each FILE is a CSV with the columns time, trough and tag.
+data Options {
+  to: time.Date?,          // leave out the readings after this day
+  gap: Gap = 10m,          // a visit ends when its trough is quiet for longer than this
+  utc_offset: UtcOffset?,  // the ranch's offset, for times that are written with a zone
+  ignore: List<Text>,      // a tag that isn't on an animal
+  command: Command,
+}
+
+type Command =
+  | visits(files: Files)  // list every visit to a trough, and so every contact
+
+type Files = List<cli.File> where it.size > 0
+type Gap = Duration where it > 0s, "must be more than 0s"
+
+Options is cli.Cli {
+  to as "--to DATE",
+  utc_offset as "--utc-offset OFFSET",
+  ignore as "--ignore TAG",
+  command as "COMMAND"
+}
+
+// Input that can't be used, with the message for the user.
+data BadInput { message: Text }
+
+fn read_log(files: [cli.File], options: Options) -> Log {
+  var loader = Loader.new(LoadOptions {
+    utc_offset: options.utc_offset,
+    last_day: options.to.map(date => date.day_number()),
+    ignored_tags: options.ignore,
+  })
+
+  for file in files {
+    text = io.read_text(file.path()) catch e { fail BadInput { message: "{e}" } }
+    loader.add_file(text) catch e {
+      fail BadInput { message: "{file.text()}, line {e.line}: {e.message}" }
+    }
+  }
+
+  log = loader.finish()
+  if log.readings.is_empty() {
+    fail BadInput { message: "there are no tag readings to work from" }
+  }
+
+  log
+}
+
+fn page_for(options: Options) -> Text {
+  match options.command {
+    :visits(files) => {
+      log = read_log(files, options)
+      pages.visits_page(log, find_visits(log, options.gap))
+    }
+  }
+}
+
+fn main() -> u8 {
+  options = cli.read<Options>("cattle") catch e { return cli.report(e) }
+  page = page_for(options) catch e {
+    return io.report(2, "cattle: {system.unquoted_line(e.message)}")
+  }
+
+  io.with_stdout(print => print(page)) catch e {
+    return io.report(3, "cattle: the output is incomplete: {e}")
+  }
+
+  0
+}

@@ -1,0 +1,132 @@
+// Reads the readers' CSV files into one log.
+import csv
+import ./calendar { Day, TimeProblem, UtcOffset, day_of, parse_time }
+
+pub type Animal = index of Log.tags
+pub type Trough = index of Log.troughs
+
+pub data Reading { time: Moment, trough: Trough, animal: Animal }
+
+pub data Log {
+  tags: List<Text>,           // sorted
+  troughs: List<Text>,        // sorted
+  readings: List<Reading>,    // in order of time
+  days: List<Day>,            // the days on which any reader was heard from, in order
+  heard: Set<(Trough, Day)>,  // when each reader logged a tag or a heartbeat
+}
+
+pub fn Log.animals(self) -> List<Animal> { List.filled_by(@tags.size, at => Animal.at(@tags, at)) }
+
+pub fn Log.find_animal(self, tag: Str) -> Animal? {
+  wanted = normal_tag(tag)
+  Animal.at(@tags, try @tags.find(wanted))
+}
+
+// Readers differ in whether they put a space after a tag's country code.
+fn normal_tag(tag: Str) -> Text { tag.replace(" ", "") }
+
+pub data LoadOptions {
+  utc_offset: UtcOffset? = none,
+  last_day: Day? = none,          // later rows are left out
+  ignored_tags: List<Text> = [],  // these only show that their reader works
+}
+
+pub data BadRow { line: Int, message: Text }
+
+// The trough and the tag are numbered in the order that they first appeared.
+data Row { time: Moment, trough: Size, tag: Size? }
+
+// Collects the rows of several files, which may overlap and be in any order.
+pub type Loader {
+  options: LoadOptions,
+  tags: Map<Text, Size> = Map(),
+  troughs: Map<Text, Size> = Map(),
+  rows: List<Row> = [],
+}
+
+pub fn Loader.new(take options: LoadOptions) -> Loader {
+  options.ignored_tags = options.ignored_tags.map(tag => normal_tag(tag))
+  Loader { options }
+}
+
+pub fn Loader.add_file(edit self, text: Str) {
+  {
+    var file = csv.named_reader(text, ',')
+    file.rename_columns(name => column_name(name))
+    time = find_column(file.names, "time")
+    trough = find_column(file.names, "trough")
+    tag = find_column(file.names, "tag")
+    while file.next() {
+      @add_row(file.line, file.row[time].trim(), file.row[trough].trim(), file.row[tag].trim())
+    }
+  } catch csv.ParseError(e) {
+    fail BadRow { line: e.line, message: "{e.kind.message()}" }
+  }
+}
+
+fn column_name(heading: Str) -> Text {
+  name = heading.trim().lower_ascii()
+  if name == "reader" { "trough" } else { name }
+}
+
+fn find_column(names: [Text], name: Str) -> Int {
+  names.find_where(each => each == name)
+    else fail BadRow { line: 1, message: "the header has no \"{name}\" column" }
+}
+
+fn Loader.add_row(edit self, line: Int, written_time: Str, trough: Str, written_tag: Str) {
+  time = parse_time(written_time, @options.utc_offset) catch problem {
+    fail BadRow { line, message: problem.message }
+  }
+
+  if trough.is_empty() { fail BadRow { line, message: "the trough has no name" } }
+  if not is_printable(trough) or not is_printable(written_tag) {
+    fail BadRow { line, message: "a name has a control character in it" }
+  }
+
+  if @options.last_day is some(last_day) and day_of(time) > last_day { return }
+  tag = normal_tag(written_tag)
+  is_heartbeat = tag.is_empty() or @options.ignored_tags.has(tag)
+  @rows.push(Row {
+    time,
+    trough: number_of(edit @troughs, trough),
+    tag: if is_heartbeat { none } else { number_of(edit @tags, tag) },
+  })
+}
+
+fn is_printable(name: Str) -> Bool { not name.chars.any(c => c.is_unsafe_to_print()) }
+
+fn number_of(edit numbers: Map<Text, Size>, name: Str) -> Size {
+  next = numbers.size
+  numbers.get_or_insert(name, next)
+}
+
+// Returns the names in order, and the place in that order of each name's number.
+fn sort_names(numbers: Map<Text, Size>) -> (List<Text>, List<Int>) {
+  names = numbers.keys().sorted()
+  var places = List.filled(names.size, 0)
+  for place, name in names { places[numbers[name]] = place }
+  (names, places)
+}
+
+// Everything is sorted, so that no answer depends on the order of the files or of their rows.
+pub fn Loader.finish(self) -> Log {
+  (tags, tag_places) = sort_names(@tags)
+  (troughs, trough_places) = sort_names(@troughs)
+  var log = Log { tags, troughs, readings: [], days: [], heard: Set() }, days = Set<Day>()
+  for row in @rows {
+    trough = Trough.at(log.troughs, trough_places[row.trough])
+    day = day_of(row.time)
+    days.add(day)
+    log.heard.add((trough, day))
+    if row.tag is some(tag) {
+      animal = Animal.at(log.tags, tag_places[tag])
+      log.readings.push(Reading { time: row.time, trough, animal })
+    }
+  }
+
+  log.days = days.keys().sorted()
+  log.readings.sort_by(reading => (reading.time, reading.trough, reading.animal))
+  log.readings.dedup()
+  log
+}

@@ -1,0 +1,48 @@
+import tasks
+
+fn load(files: [Str], options: LoadOptions = LoadOptions {}) -> Log {
+  var loader = Loader.new(options)
+  for file in files { loader.add_file(file) }
+  loader.finish()
+}
+
+const header = "time,trough,tag\n"
+const early = "2026-03-01 06:00,north,b\n"
+const late = "2026-03-02 06:00,east,a\n"
+
+test "neither the order of rows nor an overlap between files matters" {
+  log = load([header + early + late])
+  expect log.tags == ["a", "b"] and log.troughs == ["east", "north"] and log.days.size == 2
+  expect log.readings.map(reading => log.tags[reading.animal]) == ["b", "a"]
+  expect load([header + late, header + late + early]) == log
+}
+
+test "columns are found by name, and spaces in a tag are ignored" {
+  log = load(["\u{feff}Tag, Volts, Reader, Time\r\n982 0001, 12, north, 2026-03-01 06:00\r\n"])
+  expect log.tags == ["9820001"] and log.troughs == ["north"]
+  expect log.find_animal("982 0001") is not none and log.find_animal("982") is none
+}
+
+test "a row with no tag, or an ignored one, only shows that the reader works" {
+  log = load([header + "2026-03-03 00:00,west,\n" + early], LoadOptions { ignored_tags: ["b"] })
+  expect log.tags.is_empty() and log.readings.is_empty() and log.heard.size == 2
+}
+
+test "rows after the last day are left out" {
+  first = load([header + early])
+  expect load([header + early + late], LoadOptions { last_day: first.days[0] }) == first
+}
+
+test "a bad row is refused with its line" {
+  row = each("noon,north,a", "2026-03-01 06:00,,a", "2026-03-01 06:00,north,\u{1b}", "2026-03-01 0")
+  expect load([header + early + row]) fails BadRow { line: 3, .. }
+  expect load([each("", "time,tag\n", early)]) fails BadRow { line: 1, .. }
+}
+
+test "a damaged file is read or refused" (position: u16, new_byte: u8?) {
+  var input = copy (header + early + late).bytes
+  at = Int(position) % input.size
+  if new_byte is some(byte) { input[at] = byte } else { input.truncate(at) }
+  log = load([input.utf8_lossy()]) catch BadRow(_) { return }
+  expect log.readings.size <= 2
+}
