@@ -5,20 +5,23 @@ import system
 import time
 import ./calendar { UtcOffset }
 import ./pages
-import ./readings { BadRow, LoadOptions, Loader, Log }
-import ./visits { find_visits }
+import ./party { ConfirmDays }
+import ./ranch { Ranch }
+import ./readings { BadRow, LoadOptions, Loader }
 
 // Works out which cattle ran together, from the ear tag readers at their water troughs.
 // Each FILE is a CSV with the columns time, trough and tag.
 data Options {
-  to: time.Date?,          // leave out the readings after this day
-  gap: Gap = 10m,          // a visit ends when its trough is quiet for longer than this
-  utc_offset: UtcOffset?,  // the ranch's offset, for times that are written with a zone
-  ignore: List<Text>,      // a tag that isn't on an animal
+  to: time.Date?,                 // leave out the readings after this day
+  gap: Gap = 10m,                 // a visit ends when its trough is quiet for longer than this
+  confirm_days: ConfirmDays = 3,  // days of evidence that it takes to change a group
+  utc_offset: UtcOffset?,         // the ranch's offset, for times that are written with a zone
+  ignore: List<Text>,             // a tag that isn't on an animal
   command: Command,
 }
 
 type Command =
+  | groups(files: Files)  // list each group's members
   | visits(files: Files)  // list every visit to a trough, and so every contact
 
 type Files = List<cli.File> where it.size > 0
@@ -34,7 +37,7 @@ Options is cli.Cli {
 // Input that can't be used, with the message for the user.
 data BadInput { message: Text }
 
-fn read_log(files: [cli.File], options: Options) -> Log {
+fn read_ranch(files: [cli.File], options: Options) -> Ranch {
   var loader = Loader.new(LoadOptions {
     utc_offset: options.utc_offset,
     last_day: options.to.map(date => date.day_number()),
@@ -53,15 +56,13 @@ fn read_log(files: [cli.File], options: Options) -> Log {
     fail BadInput { message: "there are no tag readings to work from" }
   }
 
-  log
+  Ranch(log, options.gap, options.confirm_days)
 }
 
 fn page_for(options: Options) -> Text {
   match options.command {
-    :visits(files) => {
-      log = read_log(files, options)
-      pages.visits_page(log, find_visits(log, options.gap))
-    }
+    :groups(files) => pages.groups_page(read_ranch(files, options))
+    :visits(files) => pages.visits_page(read_ranch(files, options))
   }
 }
 

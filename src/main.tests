@@ -1,5 +1,6 @@
 // These tests run the real main on a simulated machine.
 import server/scenarios { CommandResult, run_command, write_file }
+import ./sketch { csv_of, times }
 
 const morning = """
   time,trough,tag
@@ -44,5 +45,13 @@ test "input that can't be used is refused" with scenarios {
     expect run_command("visits log.csv --to 2026-02-28")
       == refused("there are no tag readings to work from")
     expect run_command("visits log.csv --gap 0s").exit_code == 2
+  })
+}
+
+test "groups lists each group's members" with scenarios {
+  with_log(csv_of(times(3, "n:abc s:xy s:q")), () => {
+    expect run_command("groups log.csv") == printed("G1: a b c\nG2: x y\nIn no group: q")
+    expect run_command("groups log.csv --confirm-days 4") == printed("In no group: a b c q x y")
+    expect run_command("groups log.csv --confirm-days 1").exit_code == 2
   })
 }

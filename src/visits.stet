@@ -49,3 +49,27 @@ fn visit_of(run: [Reading]) -> Visit {
     animals,
   }
 }
+
+// The visits that started on one day.
+pub data VisitDay {
+  day: Day,
+  visits: List<Visit>,
+  attended: SideTable<Animal, List<Size>>,  // each animal's visits, as positions in `visits`
+}
+
+pub fn visits_on(visits: [Visit], day: Day) -> [Visit] {
+  from = visits.partition_point(visit => visit.day < day)
+  visits[from..visits.partition_point(visit => visit.day <= day)]
+}
+
+pub fn VisitDay.new(log: Log, all_visits: [Visit], day: Day) -> VisitDay {
+  visits = visits_on(all_visits, day).list()
+  var attended = SideTable<Animal, List<Size>>.filled(log.tags, [])
+  for at, visit in visits {
+    for animal in visit.animals { attended[animal].push(at) }
+  }
+
+  VisitDay { day, visits, attended }
+}
+
+pub fn VisitDay.saw(self, animal: Animal) -> Bool { not @attended[animal].is_empty() }

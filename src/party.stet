@@ -1,0 +1,15 @@
+// What the rules for founding, splitting and merging groups have in common.
+import ./calendar { Day }
+import ./readings { Animal }
+
+// How many days of evidence it takes to change a group. One is never enough.
+pub type ConfirmDays = Int where 2 <= it <= 7
+
+// How many logged days the rules look back over. They take these as a `window`, with today last.
+pub const window_days = 14
+
+// A group, a part of one or a lone animal, while a day's groups are being worked out.
+pub data Party {
+  members: List<Animal>,
+  since: Day,  // the first day of the evidence for what changed it today
+}

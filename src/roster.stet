@@ -1,0 +1,22 @@
+// Who is in which group on one day.
+import ./readings { Animal, Log }
+
+// Groups are numbered from 1, and a number is never used again.
+pub type Group = distinct Int
+
+pub fn group_name(group: Group) -> Text { "G{Int(group)}" }
+
+// Each animal has one slot, so it can't be in two groups.
+pub data Roster { group_of: SideTable<Animal, Group?> }
+
+pub fn Roster.new(log: Log) -> Roster { Roster { group_of: SideTable.filled(log.tags, none) } }
+
+// Returns each group's members, in the order of `animals`.
+pub fn Roster.groups(self, animals: [Animal]) -> Map<Group, List<Animal>> {
+  var groups = Map<Group, List<Animal>>()
+  for animal in animals {
+    if @group_of[animal] is some(group) { groups.get_or_insert(group, []).push(animal) }
+  }
+
+  groups
+}

@@ -1,0 +1,37 @@
+// A short way to write a ranch's readings in tests. Each day is a text such as "n:abc s:xy n:",
+// whose words are visits. A word has a trough, and then a letter for each animal, or none for a
+// heartbeat. The first day is 2026-03-01.
+import time
+import ./calendar { Day, day_text }
+import ./readings { Animal, LoadOptions, Loader, Log }
+
+pub fn day(number: Int) -> Day {
+  first = time.Date.of(2026, 3, 1) else panic("that's a date")
+  first.day_number() + number - 1
+}
+
+pub fn csv_of(days: [Str]) -> Text {
+  var text = "time,trough,tag\n"
+  for index, visits in days {
+    for hour, visit in visits.words().list() {
+      (trough, some(tags)) = visit.cut(':') else panic("a visit has a colon")
+      place = "{day_text(day(index + 1))} {(hour + 6).zero_pad(2)}:00,{trough}"
+      if tags.is_empty() { text.add("{place},\n") }
+      for tag in tags.chars { text.add("{place},{tag}\n") }
+    }
+  }
+
+  text
+}
+
+pub fn log_of(days: [Str]) -> Log {
+  var loader = Loader.new(LoadOptions {})
+  loader.add_file(csv_of(days))
+  loader.finish()
+}
+
+pub fn times(count: Int, visits: Str) -> List<Str> { List.filled(count, visits) }
+
+pub fn letters(log: Log, animals: [Animal]) -> Text {
+  animals.map(animal => log.tags[animal]).join("")
+}
