@@ -1,6 +1,8 @@
 // Follows the groups from day to day.
 import ./calendar { Day }
+import ./changes { Change, apply_parties }
 import ./founding { found_groups }
+import ./merging { merge_parties }
 import ./party { ConfirmDays, Party, window_days }
 import ./readings { Animal, Log }
 import ./roster { Group, Roster }
@@ -8,23 +10,20 @@ import ./visits { Visit, VisitDay }
 
 pub data History {
   rosters: List<Roster>,  // one for each of the log's days
-  group_count: Int,       // how many numbers have been given out
+  changes: List<Change>,  // in order of their days
 }
 
 pub fn follow_groups(log: Log, visits: [Visit], confirm: ConfirmDays) -> History {
   animals = log.animals()
-  var history = History { rosters: [], group_count: 0 }, window = List<VisitDay>()
-  var roster = Roster.new(log)
+  var history = History { rosters: [], changes: [] }, window = List<VisitDay>()
+  var roster = Roster.new(log), group_count = 0
   for day in log.days {
     if window.size == window_days { window.remove(0) }
     window.push(VisitDay.new(log, visits, day))
-    loners = animals.filter(animal => roster.group_of[animal] is none)
-    for party in found_groups(window, loners, confirm) {
-      if party.members.size < 2 { continue }
-      history.group_count += 1
-      group = Group(history.group_count)
-      for animal in party.members { roster.group_of[animal] = group }
-      history.backdate(log.days, party, group)
+    parties = regroup(window, roster, animals, confirm)
+    for change in apply_parties(edit roster, edit group_count, parties, day) {
+      if change.kind is :formed(group) { history.backdate(log.days, change, group) }
+      history.changes.push(change)
     }
 
     history.rosters.push(roster)
@@ -33,10 +32,32 @@ pub fn follow_groups(log: Log, visits: [Visit], confirm: ConfirmDays) -> History
   history
 }
 
+// Works out today's parties from yesterday's groups. Founding comes last, so that newcomers who
+// drink with a group join it and don't start their own.
+fn regroup(
+  window: [VisitDay],
+  yesterday: Roster,
+  animals: [Animal],
+  confirm: ConfirmDays,
+) -> List<Party> {
+  today = window[window.size - 1].day
+  var parties = List<Party>()
+  for _, members in yesterday.groups(animals) { parties.push(Party { members, since: today }) }
+  for animal in animals {
+    if yesterday.group_of[animal] is none {
+      parties.push(Party { members: [animal], since: today })
+    }
+  }
+
+  merged = merge_parties(window, parties, confirm)
+  loners = merged.filter(party => party.members.size == 1).map(party => party.members[0])
+  merged.filter(party => party.members.size > 1) + found_groups(window, loners, confirm)
+}
+
 // A new group was already together on the days that showed it to be one.
-fn History.backdate(edit self, days: [Day], founders: Party, group: Group) {
-  for at in days.partition_point(day => day < founders.since)..@rosters.size {
-    for animal in founders.members {
+fn History.backdate(edit self, days: [Day], founding: Change, group: Group) {
+  for at in days.partition_point(day => day < founding.since)..@rosters.size {
+    for animal in founding.animals {
       if @rosters[at].group_of[animal] is none { @rosters[at].group_of[animal] = group }
     }
   }

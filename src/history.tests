@@ -1,4 +1,4 @@
-import ./sketch { letters, log_of, times }
+import ./sketch { day, letters, log_of, times }
 import ./roster { group_name }
 import ./visits { find_visits }
 
@@ -31,4 +31,50 @@ test "a chance meeting doesn't found one group out of two" {
   var days = times(3, "n:abc n:xyz")
   days[each(0..3)] = "n:abcxyz n:abcxyz"
   expect last_groups(days) == "G1=abc G2=xyz"
+}
+
+// Returns the changes after the groups were first founded, such as "6 since 4: joined(1) q".
+fn later_changes(days: [Str]) -> List<Text> {
+  log = log_of(days)
+  changes = follow_groups(log, find_visits(log, 10m), 3).changes
+  changes.filter(change => change.day > day(3)).map(change => {
+    when = "{change.day - day(0)} since {change.since - day(0)}"
+    "{when}: {change.kind} {letters(log, change.animals)}"
+  })
+}
+
+const two_mobs = "n:abcd s:xyz"
+
+test "two groups merge on their third day together, under the larger one's number" {
+  days = times(3, two_mobs) + times(3, "s:abcdxyz")
+  expect daily_groups(days)[4..] == ["G1=abcd G2=xyz", "G1=abcdxyz"]
+  expect later_changes(days) == ["6 since 4: merged(2, 1) xyz"]
+}
+
+test "shared visits on one day, or on days that aren't in a row, merge nothing" {
+  shared = "n:abcdxyz n:abcdxyz n:abcdxyz"
+  expect later_changes(times(3, two_mobs) + [shared, shared, two_mobs, shared, shared]) == []
+}
+
+test "a day without readings doesn't start the count again" {
+  days = times(3, two_mobs) + ["n:abcdxyz", "n:", "n:abcdxyz", "n:abcdxyz"]
+  expect later_changes(days) == ["7 since 4: merged(2, 1) xyz"]
+}
+
+test "an animal that drinks with two groups doesn't merge them" {
+  expect later_changes(times(3, two_mobs) + times(9, "n:abcd s:axyz")) == []
+}
+
+test "nor does one that's read elsewhere while its own group's reader is dead" {
+  expect later_changes(times(3, two_mobs) + times(9, "s:axyz")) == []
+}
+
+test "a group that drinks with two others merges with just one" {
+  days = times(3, "n:abcdef s:uvwxyz e:pq") + times(9, "n:abcdefpq s:uvwxyzpq")
+  expect last_groups(days) == "G1=abcdefpq G3=uvwxyz"
+}
+
+test "newcomers join the group that they drink with" {
+  days = times(3, two_mobs) + times(3, "n:abcd s:pqxyz")
+  expect later_changes(days) == ["6 since 4: joined(2) pq"]
 }

@@ -1,0 +1,70 @@
+// Gives a day's parties their group numbers, and says what has changed since the day before.
+import ./calendar { Day }
+import ./party { Party }
+import ./readings { Animal }
+import ./roster { Group, Roster }
+
+pub type ChangeKind =
+  | formed(Group)
+  | joined(Group)                     // from no group
+  | merged(from: Group, into: Group)  // `from` ends
+  | moved(from: Group, to: Group)     // `from` goes on without them
+  | split(from: Group, into: Group)   // `into` is new
+  | left(Group)                       // for no group
+
+pub data Change {
+  day: Day,    // when it was confirmed
+  since: Day,  // the first day of the evidence
+  kind: ChangeKind,
+  animals: List<Animal>,
+}
+
+// Brings the roster up to date with `parties`, and returns the changes. `group_count` is how many
+// numbers have been given out.
+pub fn apply_parties(
+  edit roster: Roster,
+  edit group_count: Int,
+  parties: [Party],
+  day: Day,
+) -> List<Change> {
+  origins = parties.map(party => party.members.sorted().group_by(each => roster.group_of[each]))
+  heirs = find_heirs(origins)
+  var changes = List<Change>()
+  for at, party in parties {
+    inherited = heirs.filter((_, heir) => heir == at).keys()
+    kept = inherited.min_by(group => (-origins[at][group].size, group))
+    is_new = kept is none and party.members.size >= 2
+    if is_new { group_count += 1 }
+    group: Group? = if is_new { Group(group_count) } else { kept }
+
+    for origin, animals in origins[at] {
+      kind: ChangeKind = match (origin, group) {
+        (none, none) => continue
+        (none, some(to)) => if is_new and origins[at].size == 1 { :formed(to) } else { :joined(to) }
+        (some(from), none) => :left(from)
+        (some(from), some(to)) if from == to => continue
+        (some(from), some(to)) if inherited.has(from) => :merged(from, to)
+        (some(from), some(to)) => if is_new { :split(from, to) } else { :moved(from, to) }
+      }
+
+      changes.push(Change { day, since: party.since, kind, animals })
+      for animal in animals { roster.group_of[animal] = group }
+    }
+  }
+
+  changes
+}
+
+// A group lives on in the party that has most of its animals, if that's at least two of them.
+fn find_heirs(origins: [Map<Group?, List<Animal>>]) -> Map<Group, Int> {
+  var heirs = Map<Group, Int>()
+  for at, party in origins {
+    for origin, animals in party {
+      group = origin else continue
+      best = if heirs.get(group) is some(heir) { origins[heir][origin].size } else { 1 }
+      if animals.size > best { heirs[group] = at }
+    }
+  }
+
+  heirs
+}

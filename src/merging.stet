@@ -1,0 +1,101 @@
+// Merges parties that keep drinking together. A lone animal joins a group by the same rule.
+import ./calendar { Day }
+import ./party { ConfirmDays, Party }
+import ./readings { Animal }
+import ./visits { Visit, VisitDay }
+
+type Merger {
+  parties: List<Party>,  // one that has been absorbed stays here with no members
+  party_of: SideTable<Animal, Size>,
+}
+
+// `parties` has each animal once. Each party in turn, smallest first, may be absorbed as a guest by
+// one host. It's judged against the host as that stands by then, so two groups never become one
+// just because a third drinks with each of them.
+pub fn merge_parties(
+  window: [VisitDay],
+  take parties: List<Party>,
+  confirm: ConfirmDays,
+) -> List<Party> {
+  parties.sort_by(party => party.members.size)
+  var party_of = SideTable<Animal, Size>.with_size(parties.sum(party => party.members.size), 0)
+  for at, party in parties {
+    for animal in party.members { party_of[animal] = at }
+  }
+
+  var merger = Merger { parties, party_of }
+  for guest in 0..merger.parties.size {
+    for host in merger.parties_met(window[window.size - 1], guest) {
+      since = merger.together_since(window, guest, host, confirm) else continue
+      merger.absorb(guest, host, since)
+      break
+    }
+  }
+
+  merger.parties.filter(party => not party.members.is_empty())
+}
+
+// The positions of the day's visits in which the party had an animal.
+fn Merger.visits_of(self, day: VisitDay, party: Size) -> List<Size> {
+  var visits = Set<Size>()
+  for animal in @parties[party].members { visits.extend(day.attended[animal]) }
+  visits.keys()
+}
+
+// The groups that the guest met on this day, starting with the one that it saw most of.
+fn Merger.parties_met(self, day: VisitDay, guest: Size) -> List<Size> {
+  var heads = Map<Size, Int>()
+  for visit in @visits_of(day, guest) {
+    for animal in day.visits[visit].animals {
+      party = @party_of[animal]
+      if party != guest and @parties[party].members.size >= 2 { heads.increment(party) }
+    }
+  }
+
+  heads.keys().sorted_by(party => (-heads[party], party))
+}
+
+// If the guest ran with the host on each of the last `confirm` days that most of it drank, returns
+// the first of those days.
+fn Merger.together_since(
+  self,
+  window: [VisitDay],
+  guest: Size,
+  host: Size,
+  confirm: ConfirmDays,
+) -> Day? {
+  var days = 0
+  for at in reverse 0..window.size {
+    day = window[at]
+    if not @most_of(guest, animal => day.saw(animal)) { continue }
+    if not @ran_with(day, guest, host) { return none }
+    days += 1
+    if days == confirm { return day.day }
+  }
+
+  none
+}
+
+fn Merger.most_of(self, party: Size, holds: fn(Animal) -> Bool) -> Bool {
+  members = @parties[party].members
+  members.count(holds) * 2 > members.size
+}
+
+fn Merger.ran_with(self, day: VisitDay, guest: Size, host: Size) -> Bool {
+  shared = @visits_of(day, guest).filter(visit => @is_shared(day.visits[visit], guest, host))
+  @most_of(guest, animal => day.attended[animal].any(visit => shared.has(visit)))
+}
+
+// A wandering bull doesn't bring his whole group with him, so the host has to be there in numbers.
+fn Merger.is_shared(self, visit: Visit, guest: Size, host: Size) -> Bool {
+  guests = visit.animals.count(animal => @party_of[animal] == guest)
+  hosts = visit.animals.count(animal => @party_of[animal] == host)
+  guests >= 1 and hosts >= 2 and hosts * 2 >= guests
+}
+
+fn Merger.absorb(edit self, guest: Size, host: Size, since: Day) {
+  members = @parties[guest].members.take()
+  for animal in members { @party_of[animal] = host }
+  @parties[host].members.append(members)
+  @parties[host].since = min(@parties[host].since, since)
+}
