@@ -8,13 +8,12 @@ import ./visits { VisitDay }
 // An animal with the last few days on which it drank, as positions in the window, latest first.
 data Loner { animal: Animal, days: List<Int> }
 
-// Returns a party for each new group, and one for each animal that's still alone.
+// Returns a party for each new group, whose animals have met on at least `confirm` days.
 //
 // A large mob comes to water in bunches that differ from day to day, so two of its animals may
 // seldom meet. It's enough that a chain of shared visits links them. The chain has to survive
 // leaving out any one day, so that a chance meeting of two mobs doesn't make them one.
 pub fn found_groups(window: [VisitDay], animals: [Animal], confirm: ConfirmDays) -> List<Party> {
-  today = window[window.size - 1].day
   loners = animals.map(animal => Loner { animal, days: last_days(window, animal, confirm) })
   var chains = List.filled(loners.size, List<Size>())
   for left_out in 0..window.size {
@@ -23,11 +22,10 @@ pub fn found_groups(window: [VisitDay], animals: [Animal], confirm: ConfirmDays)
 
   var parties = List<Party>()
   for _, linked in List.filled_by(loners.size, at => at).group_by(at => chains[at]) {
-    members = linked.map(at => animals[at])
-    if linked.count(at => loners[at].days.size == confirm) >= 2 {
-      parties.push(Party { members, since: first_day(window, linked.map(at => loners[at])) })
-    } else {
-      for animal in members { parties.push(Party { members: [animal], since: today }) }
+    if linked.size < 2 { continue }
+    days = meeting_days(window, linked.map(at => loners[at]))
+    if days.size >= confirm {
+      parties.push(Party { members: linked.map(at => animals[at]), since: days[0] })
     }
   }
 
@@ -58,16 +56,14 @@ fn link(window: [VisitDay], loners: [Loner], left_out: Int) -> List<Size> {
   sets.labels(loners.size)
 }
 
-// Returns the first of the recent days on which two of the founders shared a visit.
-fn first_day(window: [VisitDay], founders: [Loner]) -> Day {
+// Returns the recent days on which any two of the founders shared a visit.
+fn meeting_days(window: [VisitDay], founders: [Loner]) -> List<Day> {
+  var days = List<Day>()
   for at, day in window {
-    var attended = Set<Size>()
-    for founder in founders.filter(founder => founder.days.has(at)) {
-      for visit in day.attended[founder.animal] {
-        if not attended.add(visit) { return day.day }
-      }
-    }
+    drinkers = founders.filter(founder => founder.days.has(at))
+    attended = drinkers.flat_map(founder => day.attended[founder.animal])
+    if Set.of(attended).size < attended.size { days.push(day.day) }
   }
 
-  panic("founders are linked by shared visits")
+  days
 }

@@ -6,6 +6,7 @@ import ./merging { merge_parties }
 import ./party { ConfirmDays, Party, window_days }
 import ./readings { Animal, Log }
 import ./roster { Group, Roster }
+import ./splitting { split_group }
 import ./visits { Visit, VisitDay }
 
 pub data History {
@@ -42,7 +43,10 @@ fn regroup(
 ) -> List<Party> {
   today = window[window.size - 1].day
   var parties = List<Party>()
-  for _, members in yesterday.groups(animals) { parties.push(Party { members, since: today }) }
+  for _, members in yesterday.groups(animals) {
+    parties.append(split_group(window, members, confirm))
+  }
+
   for animal in animals {
     if yesterday.group_of[animal] is none {
       parties.push(Party { members: [animal], since: today })
@@ -51,7 +55,9 @@ fn regroup(
 
   merged = merge_parties(window, parties, confirm)
   loners = merged.filter(party => party.members.size == 1).map(party => party.members[0])
-  merged.filter(party => party.members.size > 1) + found_groups(window, loners, confirm)
+  founded = found_groups(window, loners, confirm)
+  founders = Set.of(founded.flat_map(party => party.members))
+  merged.filter(party => not founders.has(party.members[0])) + founded
 }
 
 // A new group was already together on the days that showed it to be one.

@@ -78,3 +78,44 @@ test "newcomers join the group that they drink with" {
   days = times(3, two_mobs) + times(3, "n:abcd s:pqxyz")
   expect later_changes(days) == ["6 since 4: joined(2) pq"]
 }
+
+const one_mob = "n:abcdefg"
+
+test "a group splits on its third day apart, and the larger part keeps its number" {
+  days = times(3, one_mob) + times(3, each("s:abc n:defg", "n:abc n:defg"))
+  expect daily_groups(days)[4..] == ["G1=abcdefg", "G1=defg G2=abc"]
+  expect later_changes(days) == ["6 since 4: split(1, 2) abc"]
+}
+
+test "parts that drink on alternate days split too" {
+  days = times(3, one_mob) + ["n:abc", "n:defg"].repeat(3)
+  expect later_changes(days) == ["9 since 4: split(1, 2) abc"]
+}
+
+test "changing bunches, or two days apart, split nothing" {
+  bunches = ["n:abc n:defg", "n:abd n:cefg", "n:ace n:bdfg"].repeat(4)
+  expect later_changes(times(3, one_mob) + bunches) == []
+  expect later_changes(times(3, one_mob) + times(2, "s:abc n:defg") + [one_mob]) == []
+}
+
+test "animals that go unread stay in their group" {
+  expect later_changes(times(3, one_mob) + times(10, "n:defg")) == []
+}
+
+test "an animal that drinks alone leaves its group, and can come back" {
+  days = times(3, one_mob) + times(3, "n:abcdef n:g") + times(3, one_mob)
+  expect later_changes(days) == ["6 since 4: left(1) g", "9 since 7: joined(1) g"]
+}
+
+test "animals that change sides move, and both groups go on" {
+  expect later_changes(times(3, two_mobs) + times(3, "n:bcd s:axyz"))
+    == ["6 since 4: moved(1, 2) a"]
+  expect later_changes(times(3, "n:abcdefg s:yz") + times(3, "n:defg s:abcyz"))
+    == ["6 since 4: moved(1, 2) abc"]
+}
+
+test "a group's number ends with it, and isn't used again" {
+  days = times(3, "n:ab") + times(3, "n:a n:b") + times(3, "n:ab")
+  expect later_changes(days)
+    == ["6 since 4: left(1) a", "6 since 4: left(1) b", "9 since 7: formed(2) ab"]
+}
