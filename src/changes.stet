@@ -11,6 +11,7 @@ pub type ChangeKind =
   | moved(from: Group, to: Group)     // `from` goes on without them
   | split(from: Group, into: Group)   // `into` is new
   | left(Group)                       // for no group
+  | dropped(Group)                    // unread for so long that it no longer counts as a member
 
 pub data Change {
   day: Day,    // when it was confirmed

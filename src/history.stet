@@ -9,6 +9,9 @@ import ./roster { Group, Roster }
 import ./splitting { split_group }
 import ./visits { Visit, VisitDay }
 
+// An animal stops counting as a member when it has missed this many of its group's drinking days.
+pub const days_until_dropped = 14
+
 pub data History {
   rosters: List<Roster>,  // one for each of the log's days
   changes: List<Change>,  // in order of their days
@@ -18,9 +21,13 @@ pub fn follow_groups(log: Log, visits: [Visit], confirm: ConfirmDays) -> History
   animals = log.animals()
   var history = History { rosters: [], changes: [] }, window = List<VisitDay>()
   var roster = Roster.new(log), group_count = 0
+  var missed_days = SideTable<Animal, Int>.filled(log.tags, 0)
   for day in log.days {
     if window.size == window_days { window.remove(0) }
     window.push(VisitDay.new(log, visits, day))
+    history.changes.append(
+      drop_absent(edit roster, edit missed_days, window[window.size - 1], animals)
+    )
     parties = regroup(window, roster, animals, confirm)
     for change in apply_parties(edit roster, edit group_count, parties, day) {
       if change.kind is :formed(group) { history.backdate(log.days, change, group) }
@@ -31,6 +38,32 @@ pub fn follow_groups(log: Log, visits: [Visit], confirm: ConfirmDays) -> History
   }
 
   history
+}
+
+// Takes the long absent out of their groups. Splits and merges need most of a group to be read, so
+// a group that kept its sold and dead animals would in the end be unable to change.
+fn drop_absent(
+  edit roster: Roster,
+  edit missed_days: SideTable<Animal, Int>,
+  today: VisitDay,
+  animals: [Animal],
+) -> List<Change> {
+  for animal in animals {
+    if today.saw(animal) { missed_days[animal] = 0 }
+  }
+
+  var changes = List<Change>()
+  for group, members in roster.groups(animals) {
+    absent = members.filter(animal => not today.saw(animal))
+    if absent.size == members.size { continue }
+    for animal in absent { missed_days[animal] += 1 }
+    gone = absent.filter(animal => missed_days[animal] >= days_until_dropped)
+    if gone.is_empty() { continue }
+    for animal in gone { roster.group_of[animal] = none }
+    changes.push(Change { day: today.day, since: today.day, kind: :dropped(group), animals: gone })
+  }
+
+  changes
 }
 
 // Works out today's parties from yesterday's groups. Founding comes last, so that newcomers who

@@ -119,3 +119,74 @@ test "a group's number ends with it, and isn't used again" {
   expect later_changes(days)
     == ["6 since 4: left(1) a", "6 since 4: left(1) b", "9 since 7: formed(2) ab"]
 }
+
+test "an animal that misses 14 of its group's days is dropped, and the rest can then merge" {
+  days = times(3, "n:abcde s:tuvwxyz") + times(13, "n:ab s:tuvwxyz") + times(4, "s:abtuvwxyz")
+  expect later_changes(days) == ["17 since 17: dropped(1) cde", "19 since 17: merged(1, 2) ab"]
+}
+
+test "a group outlasts a dead reader" {
+  expect later_changes(times(3, two_mobs) + times(40, "s:xyz") + [two_mobs]) == []
+}
+
+// In a generated day, each of these animals is read at some of three visits.
+type Cow = a | b | c | d | e | f
+data Stretch { first: List<Cow>, second: List<Cow>, third: List<Cow>, days: StretchDays }
+type StretchDays = Int where 1 <= it <= 4
+
+fn days_of(stretches: [Stretch]) -> List<Text> {
+  ["n:abc s:def"].repeat(3).map(visits => "{visits}") + stretches.flat_map(stretch => {
+    words = [stretch.first, stretch.second, stretch.third].map(cows => {
+      "n:" + cows.map(cow => cow.name).join("")
+    })
+
+    List.filled(stretch.days, words.join(" "))
+  })
+}
+
+test "whatever is read, animals only come into a group after drinking with it on several days" (
+  stretches: List<Stretch>,
+) {
+  log = log_of(days_of(stretches).map(visits => visits[..]))
+  visits = find_visits(log, 10m)
+  history = follow_groups(log, visits, 3)
+  for change in history.changes {
+    (:merged(_, group) | :moved(_, group) | :joined(group)) = change.kind else continue
+    roster = history.rosters[change.day - day(1)]
+    others = roster.groups(log.animals())[group].filter(animal => not change.animals.has(animal))
+    shared = visits.filter(visit => {
+      visit.day <= change.day
+        and visit.animals.any(animal => change.animals.has(animal))
+        and visit.animals.any(animal => others.has(animal))
+    })
+
+    expect Set.of(shared.map(visit => visit.day)).size >= 2
+  }
+}
+
+test "whatever is read, the changes account for the groups, and later readings rewrite none" (
+  stretches: List<Stretch>,
+) {
+  days = days_of(stretches)
+  log = log_of(days.map(visits => visits[..]))
+  history = follow_groups(log, find_visits(log, 10m), 3)
+  var replayed = Roster.new(log)
+  for change in history.changes {
+    (from, to): (Group?, Group?) = match change.kind {
+      :formed(group) | :joined(group) => (none, group)
+      :left(group) | :dropped(group) => (group, none)
+      :merged(a, b) | :moved(a, b) | :split(a, b) => (a, b)
+    }
+
+    for animal in change.animals {
+      expect replayed.group_of[animal] == from
+      replayed.group_of[animal] = to
+    }
+  }
+
+  expect replayed == history.latest()
+  expect replayed.groups(log.animals()).all((_, members) => members.size >= 2)
+
+  shorter = log_of(days[..days.size - 1].map(visits => visits[..]))
+  expect history.changes.starts_with(follow_groups(shorter, find_visits(shorter, 10m), 3).changes)
+}
