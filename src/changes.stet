@@ -69,3 +69,17 @@ fn find_heirs(origins: [Map<Group?, List<Animal>>]) -> Map<Group, Int> {
 
   heirs
 }
+
+// The group that the animals were in, and the one that they're in now.
+pub fn ChangeKind.ends(self) -> (Group?, Group?) {
+  match self {
+    :formed(to) | :joined(to) => (none, to)
+    :left(from) | :dropped(from) => (from, none)
+    :merged(from, to) | :moved(from, to) | :split(from, to) => (from, to)
+  }
+}
+
+pub fn Change.involves(self, group: Group) -> Bool {
+  (from, to) = @kind.ends()
+  from == group or to == group
+}

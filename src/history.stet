@@ -103,3 +103,8 @@ fn History.backdate(edit self, days: [Day], founding: Change, group: Group) {
 }
 
 pub fn History.latest(self) -> read Roster { @rosters[@rosters.size - 1] }
+
+// Every group that there has been, in order of their numbers.
+pub fn History.all_groups(self) -> List<Group> {
+  Set.of(@changes.filter_map(change => change.kind.ends().1)).keys().sorted()
+}

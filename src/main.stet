@@ -21,7 +21,7 @@ data Options {
 }
 
 type Command =
-  | groups(files: Files)  // list each group's members
+  | groups(files: Files)  // show each group's members and history
   | visits(files: Files)  // list every visit to a trough, and so every contact
 
 type Files = List<cli.File> where it.size > 0

@@ -48,10 +48,33 @@ test "input that can't be used is refused" with scenarios {
   })
 }
 
-test "groups lists each group's members" with scenarios {
-  with_log(csv_of(times(3, "n:abc s:xy s:q")), () => {
-    expect run_command("groups log.csv") == printed("G1: a b c\nG2: x y\nIn no group: q")
-    expect run_command("groups log.csv --confirm-days 4") == printed("In no group: a b c q x y")
+test "groups gives each group's members and history" with scenarios {
+  days = times(3, "n:abcd s:xyz s:q") + times(3, "n:abcdxyz s:q") + times(3, "n:bcdxy e:az s:q")
+  with_log(csv_of(days), () => {
+    expect run_command("groups log.csv") == printed("""
+      G1, 5 head: b c d x y
+        2026-03-03  G1 formed with 4 head, together since 2026-03-01: a b c d
+        2026-03-06  G2 (3 head) merged into G1, together since 2026-03-04: x y z
+        2026-03-09  2 head split from G1 as G3, apart since 2026-03-07: a z
+
+      G2, ended
+        2026-03-03  G2 formed with 3 head, together since 2026-03-01: x y z
+        2026-03-06  G2 (3 head) merged into G1, together since 2026-03-04: x y z
+
+      G3, 2 head: a z
+        2026-03-09  2 head split from G1 as G3, apart since 2026-03-07: a z
+
+      In no group: q
+      """)
+
+    expect run_command("groups log.csv --to 2026-03-03 --confirm-days 4")
+      == printed("In no group: a b c d q x y z")
     expect run_command("groups log.csv --confirm-days 1").exit_code == 2
+  })
+}
+
+test "a visit that ends on a later day says so" with scenarios {
+  with_log("time,trough,tag\n2026-03-01 23:58,n,a\n2026-03-02 00:03,n,b\n", () => {
+    expect run_command("visits log.csv").stdout.contains("2026-03-01 23:58-00:03+1d  n")
   })
 }

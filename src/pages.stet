@@ -1,42 +1,41 @@
 // The text that each command prints.
-import unicode
-import ./calendar { clock_text, moment_text }
 import ./ranch { Ranch }
-import ./readings { Animal, Log }
 import ./roster { group_name }
-import ./visits { Visit }
-
-fn tag_list(log: Log, animals: [Animal]) -> Text {
-  animals.map(animal => log.tags[animal]).join(" ")
-}
-
-fn visit_time(visit: Visit) -> Text { "{moment_text(visit.start)}-{clock_text(visit.end)}" }
+import ./wording { change_text, columns, tag_list, visit_time }
 
 pub fn visits_page(ranch: Ranch) -> Text {
   log = ranch.log
-  var rows: List<List<Text>> = [["When", "Trough", "Head", "Animals"]]
-  for visit in ranch.visits {
-    rows.push([
-      visit_time(visit),
-      log.troughs[visit.trough],
-      "{visit.animals.size}",
-      tag_list(log, visit.animals),
-    ])
-  }
+  rows: List<List<Text>> = ranch.visits.map(visit => [
+    visit_time(visit),
+    log.troughs[visit.trough],
+    "{visit.animals.size}",
+    tag_list(log, visit.animals),
+  ])
 
-  unicode.format_table(rows, [:left, :left, :right])
+  columns(["When", "Trough", "Head", "Animals"], rows, numeric: [2])
 }
 
+// Each group that there has ever been, with its history and its members on the last day.
 pub fn groups_page(ranch: Ranch) -> Text {
   log = ranch.log
   roster = ranch.history.latest()
-  groups = roster.groups(log.animals())
-  var page = ""
-  for group in groups.keys().sorted() {
-    page.add("{group_name(group)}: {tag_list(log, groups[group])}\n")
+  current = roster.groups(log.animals())
+  var sections = List<Text>()
+  for group in ranch.history.all_groups() {
+    var section = if current.get(group) is some(members) {
+      "{group_name(group)}, {members.size} head: {tag_list(log, members)}\n"
+    } else {
+      "{group_name(group)}, ended\n"
+    }
+
+    for change in ranch.history.changes.filter(change => change.involves(group)) {
+      section.add("  {change_text(change)}: {tag_list(log, change.animals)}\n")
+    }
+
+    sections.push(section)
   }
 
   loners = log.animals().filter(animal => roster.group_of[animal] is none)
-  if not loners.is_empty() { page.add("In no group: {tag_list(log, loners)}\n") }
-  page
+  if not loners.is_empty() { sections.push("In no group: {tag_list(log, loners)}\n") }
+  sections.join("\n")
 }

@@ -1,0 +1,52 @@
+// Phrases that the pages share.
+import unicode
+import ./calendar { clock_text, day_of, day_text, moment_text }
+import ./changes { Change }
+import ./history { days_until_dropped }
+import ./readings { Animal, Log, Trough }
+import ./roster { group_name }
+import ./visits { Visit }
+
+pub fn tag_list(log: Log, animals: [Animal]) -> Text {
+  animals.map(animal => log.tags[animal]).join(" ")
+}
+
+pub fn trough_list(log: Log, troughs: [Trough]) -> Text {
+  troughs.sorted().map(trough => log.troughs[trough]).join(", ")
+}
+
+pub fn visit_time(visit: Visit) -> Text {
+  nights = day_of(visit.end) - visit.day
+  end = if nights == 0 { clock_text(visit.end) } else { "{clock_text(visit.end)}+{nights}d" }
+  "{moment_text(visit.start)}-{end}"
+}
+
+pub fn change_text(change: Change) -> Text {
+  head = "{change.animals.size} head"
+  since = "since {day_text(change.since)}"
+  what = match change.kind {
+    :formed(group) => "{group_name(group)} formed with {head}, together {since}"
+    :joined(group) => "{head} joined {group_name(group)}, together {since}"
+    :merged(from, into) =>
+      "{group_name(from)} ({head}) merged into {group_name(into)}, together {since}"
+    :moved(from, to) => "{head} moved from {group_name(from)} to {group_name(to)} {since}"
+    :split(from, into) =>
+      "{head} split from {group_name(from)} as {group_name(into)}, apart {since}"
+    :left(group) => "{head} left {group_name(group)} for no other group, apart {since}"
+    :dropped(group) =>
+      "{head} dropped from {group_name(group)} after {days_until_dropped} days unread"
+  }
+
+  "{day_text(change.day)}  {what}"
+}
+
+// Lines up the rows under their headings. The columns at `numeric` are aligned right.
+pub fn columns(headings: [Str], rows: [List<Text>], numeric: [Int] = []) -> Text {
+  alignments = List<unicode.Align>.filled_by(headings.size, at => {
+    if numeric.has(at) { :right } else { :left }
+  })
+
+  unicode.format_table([headings.map(heading => "{heading}")] + rows, alignments)
+}
+
+pub fn indented(text: Str) -> Text { text.lines().map(line => "  {line}\n").join("") }
