@@ -22,6 +22,7 @@ data Options {
 
 type Command =
   | groups(files: Files)  // show each group's members and history
+  | mixing(files: Files)  // list every meeting of two groups, and the signs of a broken fence
   | visits(files: Files)  // list every visit to a trough, and so every contact
 
 type Files = List<cli.File> where it.size > 0
@@ -62,6 +63,7 @@ fn read_ranch(files: [cli.File], options: Options) -> Ranch {
 fn page_for(options: Options) -> Text {
   match options.command {
     :groups(files) => pages.groups_page(read_ranch(files, options))
+    :mixing(files) => pages.mixing_page(read_ranch(files, options))
     :visits(files) => pages.visits_page(read_ranch(files, options))
   }
 }

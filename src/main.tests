@@ -78,3 +78,16 @@ test "a visit that ends on a later day says so" with scenarios {
     expect run_command("visits log.csv").stdout.contains("2026-03-01 23:58-00:03+1d  n")
   })
 }
+
+test "mixing lists every meeting of two groups" with scenarios {
+  with_log(csv_of(times(3, "n:abc s:xyz") + ["n:bc s:axyz", "n:abcxy s:z"]), () => {
+    expect run_command("mixing log.csv") == printed("""
+      G1 (n) and G2 (s) shared 2 visits, 2026-03-04 to 2026-03-05: CHECK FENCE
+        When                    Trough  G1 | G2
+        2026-03-04 07:00-07:00  s       a | x y z
+        2026-03-05 06:00-06:00  n       a b c | x y
+      """)
+
+    expect run_command("mixing log.csv --to 2026-03-03") == printed("No two groups have met.")
+  })
+}

@@ -1,7 +1,8 @@
 // The text that each command prints.
+import ./mixing { find_mixings }
 import ./ranch { Ranch }
 import ./roster { group_name }
-import ./wording { change_text, columns, tag_list, visit_time }
+import ./wording { change_text, columns, indented, mixing_text, tag_list, visit_time }
 
 pub fn visits_page(ranch: Ranch) -> Text {
   log = ranch.log
@@ -37,5 +38,23 @@ pub fn groups_page(ranch: Ranch) -> Text {
 
   loners = log.animals().filter(animal => roster.group_of[animal] is none)
   if not loners.is_empty() { sections.push("In no group: {tag_list(log, loners)}\n") }
+  sections.join("\n")
+}
+
+pub fn mixing_page(ranch: Ranch) -> Text {
+  log = ranch.log
+  mixings = find_mixings(log, ranch.visits, ranch.history)
+  if mixings.is_empty() { return "No two groups have met.\n" }
+  sections = mixings.map(mixing => {
+    rows: List<List<Text>> = mixing.meetings.map(meeting => [
+      visit_time(meeting.visit),
+      log.troughs[meeting.visit.trough],
+      "{tag_list(log, meeting.animals.0)} | {tag_list(log, meeting.animals.1)}",
+    ])
+
+    who = "{group_name(mixing.groups.0)} | {group_name(mixing.groups.1)}"
+    "{mixing_text(log, mixing)}\n{indented(columns(["When", "Trough", who], rows))}"
+  })
+
   sections.join("\n")
 }

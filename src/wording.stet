@@ -1,10 +1,11 @@
 // Phrases that the pages share.
 import unicode
-import ./calendar { clock_text, day_of, day_text, moment_text }
+import ./calendar { Day, clock_text, day_of, day_text, moment_text }
 import ./changes { Change }
 import ./history { days_until_dropped }
+import ./mixing { Mixing }
 import ./readings { Animal, Log, Trough }
-import ./roster { group_name }
+import ./roster { Group, group_name }
 import ./visits { Visit }
 
 pub fn tag_list(log: Log, animals: [Animal]) -> Text {
@@ -38,6 +39,22 @@ pub fn change_text(change: Change) -> Text {
   }
 
   "{day_text(change.day)}  {what}"
+}
+
+pub fn span_text(first: Day, last: Day) -> Text {
+  if first == last { day_text(first) } else { "{day_text(first)} to {day_text(last)}" }
+}
+
+pub fn mixing_text(log: Log, mixing: Mixing) -> Text {
+  first = group_with_home(log, mixing.groups.0, mixing.homes.0)
+  second = group_with_home(log, mixing.groups.1, mixing.homes.1)
+  visits = mixing.meetings.size.with_noun("visit")
+  span = span_text(mixing.first_day(), mixing.last_day())
+  "{first} and {second} shared {visits}, {span}: {mixing.verdict().text}"
+}
+
+fn group_with_home(log: Log, group: Group, home: [Trough]) -> Text {
+  if home.is_empty() { group_name(group) } else { "{group_name(group)} ({trough_list(log, home)})" }
 }
 
 // Lines up the rows under their headings. The columns at `numeric` are aligned right.

@@ -1,0 +1,101 @@
+// Finds the visits at which two groups met, and judges whether they suggest a broken fence.
+import ./calendar { Day }
+import ./history { History }
+import ./party { window_days }
+import ./readings { Animal, Log, Trough }
+import ./roster { Group, Roster }
+import ./visits { Visit, visits_on }
+
+// Meetings of the same two groups that are further apart than this belong to different mixings.
+const max_days_between_meetings = 7
+
+// A group's home troughs are those where it did a tenth of its drinking on its last three days.
+const home_days = 3
+const home_share_divisor = 10
+
+pub data Meeting {
+  visit: read Visit,
+  animals: (List<Animal>, List<Animal>),  // from each of the two groups
+}
+
+// A spell of meetings between two groups.
+pub data Mixing {
+  groups: (Group, Group),               // the lower number is first
+  homes: (List<Trough>, List<Trough>),  // where each drank before they met
+  meetings: List<Meeting>,              // in order of time, and never empty
+}
+
+pub table Verdict | text: Str {
+  fence           | "CHECK FENCE"
+  one_day         | "one day only"
+  shared_water    | "shared water"
+  unknown         | "no earlier readings"
+}
+
+pub fn Mixing.first_day(self) -> Day { @meetings[0].visit.day }
+
+pub fn Mixing.last_day(self) -> Day { @meetings[@meetings.size - 1].visit.day }
+
+// Groups that had separate water and then meet on more than one day have found a way through.
+pub fn Mixing.verdict(self) -> Verdict {
+  if @homes.0.is_empty() or @homes.1.is_empty() { return :unknown }
+  if @homes.0.any(trough => @homes.1.has(trough)) { return :shared_water }
+  if @first_day() == @last_day() { :one_day } else { :fence }
+}
+
+// Returns every mixing, in order of its first meeting.
+pub fn find_mixings(log: Log, visits: [Visit], history: History) -> List<Mixing> {
+  var mixings = List<Mixing>(), latest = Map<(Group, Group), Size>()
+  for at, day in log.days {
+    // These are the groups as the day began, so the meetings that confirm a merge are listed too.
+    roster = history.rosters[max(at - 1, 0)]
+    earlier = log.days[..at].last_items(window_days)
+    for visit in visits_on(visits, day) {
+      for (groups, meeting) in meetings_at(visit, roster) {
+        if latest.get(groups) is some(open)
+            and day - mixings[open].last_day() <= max_days_between_meetings {
+          mixings[open].meetings.push(meeting)
+          continue
+        }
+
+        first_home = home_troughs(visits, earlier, roster, groups.0)
+        second_home = home_troughs(visits, earlier, roster, groups.1)
+        latest[groups] = mixings.size
+        mixings.push(Mixing { groups, homes: (first_home, second_home), meetings: [meeting] })
+      }
+    }
+  }
+
+  mixings
+}
+
+fn meetings_at(visit: Visit, roster: Roster) -> List<((Group, Group), Meeting)> {
+  present = roster.groups(visit.animals)
+  groups = present.keys().sorted()
+  var meetings = List<((Group, Group), Meeting)>()
+  for at, first in groups {
+    for second in groups[at + 1..] {
+      meetings.push(
+        ((first, second), Meeting { visit, animals: (present[first], present[second]) })
+      )
+    }
+  }
+
+  meetings
+}
+
+fn home_troughs(visits: [Visit], days: [Day], roster: Roster, group: Group) -> List<Trough> {
+  var drinks = Map<Trough, Int>(), drinking_days = Set<Day>()
+  for at in reverse 0..days.size {
+    if drinking_days.size == home_days { break }
+    for visit in visits_on(visits, days[at]) {
+      head = visit.animals.count(animal => roster.group_of[animal] == group)
+      if head == 0 { continue }
+      drinks.get_or_insert(visit.trough, 0) += head
+      drinking_days.add(visit.day)
+    }
+  }
+
+  total = drinks.values().sum()
+  drinks.filter((_, count) => count * home_share_divisor >= total).keys()
+}
