@@ -17,6 +17,13 @@ pub data Log {
 
 pub fn Log.animals(self) -> List<Animal> { List.filled_by(@tags.size, at => Animal.at(@tags, at)) }
 
+pub fn Log.last_day(self) -> Day { @days[@days.size - 1] }
+
+pub fn Log.readings_on(self, day: Day) -> [Reading] {
+  from = @readings.partition_point(reading => day_of(reading.time) < day)
+  @readings[from..@readings.partition_point(reading => day_of(reading.time) <= day)]
+}
+
 pub fn Log.find_animal(self, tag: Str) -> Animal? {
   wanted = normal_tag(tag)
   Animal.at(@tags, try @tags.find(wanted))

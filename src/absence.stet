@@ -1,0 +1,63 @@
+// Judges one animal's absence: whether it's overdue, and if not, why nobody can tell.
+import ./calendar { Day }
+import ./readings { Animal, Log, Trough }
+import ./roster { Group }
+
+// How many missed days make an animal overdue. One is never enough.
+pub type MissedDays = Int where it >= 2, "must be at least 2"
+
+// A logged day on which the animal wasn't read.
+pub data AbsentDay {
+  day: Day,
+  group_drank: Bool,
+  troughs: List<Trough>,  // where the animal might have been drinking
+}
+
+pub data Absence {
+  animal: Animal,
+  group: Group?,  // the last one that it was in
+  last_read: Moment,
+  last_trough: Trough,
+  days: List<AbsentDay>,  // in order
+  back: Day?,
+}
+
+pub type Status = overdue(since: Day) | silent_readers(List<Trough>) | group_away | no_group
+
+// A reader that died or was mended partway through a day still logged something on it, so it has to
+// have been heard from on the days either side too. That also rules out the log's unfinished last
+// day.
+fn reader_worked(log: Log, trough: Trough, day: Day) -> Bool {
+  [day - 1, day, day + 1].all(each => was_heard(log, trough, each))
+}
+
+fn was_heard(log: Log, trough: Trough, day: Int) -> Bool {
+  Day.of(day) is some(valid) and log.heard.has((trough, valid))
+}
+
+fn is_missed(log: Log, absent: AbsentDay) -> Bool {
+  absent.group_drank and absent.troughs.all(trough => reader_worked(log, trough, absent.day))
+}
+
+// Returns the day on which the animal became overdue, if it did.
+pub fn overdue_since(log: Log, days: [AbsentDay], needed: MissedDays) -> Day? {
+  missed = days.filter(absent => is_missed(log, absent))
+  missed.get(needed - 1)?.day
+}
+
+pub fn Absence.status(self, log: Log, needed: MissedDays) -> Status {
+  if overdue_since(log, @days, needed) is some(day) { return :overdue(day) }
+
+  var silent = List<Trough>()
+  for absent in @days {
+    for trough in absent.troughs {
+      is_unfinished = absent.day == log.last_day() and was_heard(log, trough, absent.day - 1)
+      if not is_unfinished and not reader_worked(log, trough, absent.day) {
+        silent.push_unique(trough)
+      }
+    }
+  }
+
+  if not silent.is_empty() { return :silent_readers(silent.sorted()) }
+  if @group is none { :no_group } else { :group_away }
+}

@@ -1,0 +1,46 @@
+// The troughs at which an animal might be drinking: those that it or its group has been using. If
+// one of their readers is silent, the animal may be drinking unseen.
+import ./calendar { Day }
+import ./readings { Log, Trough }
+
+// A trough that hasn't been used for longer than this may have been left.
+const recent_days = 7
+
+data Haunt {
+  trough: Trough,
+  first: Day,  // when it became a haunt
+  last: Day,
+  idle_days: Int,  // the days since then on which its reader worked
+}
+
+pub type Haunts { haunts: List<Haunt> }
+
+pub fn Haunts.new() -> Haunts { Haunts { haunts: [] } }
+
+pub fn Haunts.troughs(self) -> List<Trough> { @haunts.map(haunt => haunt.trough) }
+
+pub fn Haunts.add_day(edit self, log: Log, day: Day, used: [Trough]) {
+  for edit haunt in @haunts {
+    if log.heard.has((haunt.trough, day)) { haunt.idle_days += 1 }
+  }
+
+  for trough in used {
+    if edit @haunts.first_where(haunt => haunt.trough == trough) is some(haunt) {
+      haunt.last = day
+      haunt.idle_days = 0
+    } else {
+      @haunts.push(Haunt { trough, first: day, last: day, idle_days: 0 })
+    }
+  }
+}
+
+// Time alone isn't enough to forget a trough, since a dead reader shows no use however long it's
+// dead. Either its reader has worked without seeing the group, or the group has moved: it has given
+// up every trough that it used alongside this one.
+pub fn Haunts.forget_those_left(edit self, today: Day) {
+  in_use = @haunts.filter(haunt => today - haunt.last <= recent_days)
+  @haunts.retain(haunt => {
+    has_stayed = in_use.any(other => other.first < haunt.last)
+    today - haunt.last <= recent_days or (has_stayed and haunt.idle_days < recent_days)
+  })
+}

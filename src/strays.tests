@@ -1,0 +1,150 @@
+import ./ranch { Ranch }
+import ./readings { LoadOptions, Loader }
+import ./sketch { csv_of, day, log_of, times }
+import ./wording { trough_list }
+
+// Returns each stray, such as "d overdue 5" or "d silent n".
+fn strays_in(days: [Str], needed: MissedDays = 2) -> List<Text> {
+  ranch = Ranch(log_of(days), 10m, 3)
+  find_strays(ranch.log, ranch.history, needed).map(stray => {
+    status = match stray.status {
+      :overdue(since) => "overdue {since - day(0)}"
+      :silent_readers(troughs) => "silent {trough_list(ranch.log, troughs)}"
+      :group_away => "group away"
+      :no_group => "no group"
+    }
+
+    back = if stray.absence.back is some(returned) { " back {returned - day(0)}" } else { "" }
+    "{ranch.log.tags[stray.absence.animal]} {status}{back}"
+  })
+}
+
+const all = "n:abcd"
+const without_d = "n:abc"
+
+test "an animal is overdue after two whole days that its group drank without it" {
+  expect strays_in(times(3, all) + times(2, without_d)) == []
+  expect strays_in(times(3, all) + times(3, without_d)) == ["d overdue 5"]
+  expect strays_in(times(3, all) + times(30, without_d)) == ["d overdue 5"]
+  expect strays_in(times(3, all) + times(5, without_d), needed: 4) == ["d overdue 7"]
+  expect strays_in(times(2, all) + times(3, without_d)) == ["d overdue 4"]
+}
+
+test "a stray that came back stays on record" {
+  expect strays_in(times(3, all) + times(2, without_d) + [all]) == ["d overdue 5 back 6"]
+}
+
+test "single missed days never add up" {
+  expect strays_in(times(3, all) + [without_d, all].repeat(9) + [without_d]) == []
+}
+
+test "a dead reader leaves its group unconfirmed" {
+  expect strays_in(times(3, "n:ab s:xy") + times(5, "s:xy")) == ["a silent n", "b silent n"]
+  expect strays_in(times(3, "n:ab s:xy") + times(5, "s:xy") + ["n:ab s:xy"]) == []
+}
+
+test "a dead reader in another paddock hides nothing" {
+  expect strays_in(times(3, "n:abcd s:xy") + times(3, without_d)).has("d overdue 5")
+}
+
+test "an animal may be drinking at its group's other trough, however long that reader is dead" {
+  days = times(3, "n:abcd e:abc") + times(each(0, 5, 30), all) + times(4, without_d)
+  expect strays_in(days) == ["d silent e"]
+}
+
+test "nor is that trough forgotten when both readers die and only one is mended" {
+  days = times(3, "n:abcd e:abc") + times(10, "s:") + times(2, all) + times(4, without_d)
+  expect strays_in(days) == ["d silent e"]
+}
+
+test "the days on which a reader died and was mended don't count" {
+  expect strays_in(times(3, all) + [without_d, "s:", "s:", without_d, without_d, all]) == []
+}
+
+test "an animal that turns up at a mended reader wasn't overdue" {
+  expect strays_in(times(3, all) + times(4, without_d) + ["n:abc e:d"]) == []
+}
+
+test "a heartbeat shows that an unused trough's reader works" {
+  expect strays_in(times(3, "n:abcd e:abc") + times(3, "n:abc e:")) == ["d overdue 5"]
+}
+
+test "a trough is forgotten once its reader has shown for a week that the group has left it" {
+  days = times(3, "n:abcd e:abc") + times(8, "n:abcd e:") + times(3, without_d)
+  expect strays_in(days) == ["d overdue 13"]
+}
+
+test "and a week after the group has moved paddock" {
+  expect strays_in(times(3, "e:abcd") + times(8, all) + times(3, without_d)) == ["d overdue 13"]
+}
+
+test "an animal that's left behind at a move is shown, though its reader may be dead" {
+  expect strays_in(times(3, "e:abcd") + times(20, without_d)) == ["d silent e, n"]
+}
+
+test "nobody is overdue while most of the group stays away" {
+  expect strays_in(times(3, all) + times(3, "n:a"))
+    == ["b group away", "c group away", "d group away"]
+}
+
+test "an animal that drank alone before it vanished is judged by its last group" {
+  days = times(3, all) + times(4, "n:abc n:d") + times(3, without_d)
+  expect strays_in(days) == ["d overdue 9"]
+  expect strays_in(times(3, "n:abc n:d") + times(3, without_d)) == ["d no group"]
+}
+
+test "a reading with a wild date makes nobody overdue" {
+  var loader = Loader.new(LoadOptions {})
+  loader.add_file(csv_of(times(3, all)) + "0000-01-01 00:00,n,a\n9999-12-31 23:59,n,b\n")
+  ranch = Ranch(loader.finish(), 10m, 3)
+  strays = find_strays(ranch.log, ranch.history, 2)
+  expect strays.size == 3 and strays.all(stray => stray.status is :silent_readers(_))
+}
+
+// In a generated day, each of four animals drinks with the others at one of its paddock's two
+// troughs, or at both. A reader that's dead at the time logs nothing.
+type Choice = north | east | both
+type Health = working | dead
+data Stretch { choices: [Choice; 4], north: Health, east: Health, days: StretchDays }
+type StretchDays = Int where 1 <= it <= 6
+
+test "however the readers fail, an animal that drinks every day is never overdue" (
+  stretches: List<Stretch>,
+) {
+  var days = List<Text>.filled(3, "n:abcdx e:abcdx")
+  for stretch in stretches {
+    // A fifth animal drinks at both, so the group keeps using both troughs.
+    var north = "n:x", east = "e:x"
+    for at, choice in stretch.choices {
+      if choice != :east { north.add(["a", "b", "c", "d"][at]) }
+      if choice != :north { east.add(["a", "b", "c", "d"][at]) }
+    }
+
+    if stretch.north is :dead { north = "" }
+    if stretch.east is :dead { east = "" }
+    days.grow_by(stretch.days, "{north} {east} s:")
+  }
+
+  found = strays_in(days.map(visits => visits[..]))
+  expect not found.any(stray => stray.contains("overdue"))
+}
+
+type Cow = a | b | c | d
+
+test "whatever is read, an overdue animal was unread for two days, and no absent one is hidden" (
+  later: List<(List<Cow>, List<Cow>)>,
+) {
+  read_on = List.filled(3, (Cow.all.list(), List<Cow>())) + later
+  days = read_on.map(((north, east)) => {
+    east_visit = if east.is_empty() { "" } else { "e:" + east.map(cow => cow.name).join("") }
+    "n:{north.map(cow => cow.name).join("")} {east_visit}"
+  })
+
+  found = strays_in(days.map(visits => visits[..]))
+  for cow in Cow.all {
+    unread = read_on.map(((north, east)) => if north.has(cow) or east.has(cow) { "r" } else { "-" })
+    own = found.filter(stray => stray.starts_with(cow.name))
+    expect own.any(stray => not stray.contains("back")) == unread.join("").ends_with("---")
+    if not own.is_empty() { expect unread.join("").contains("--") }
+  }
+}
