@@ -3,6 +3,7 @@ import cli
 import io
 import system
 import time
+import ./absence { MissedDays }
 import ./calendar { UtcOffset }
 import ./pages
 import ./party { ConfirmDays }
@@ -15,6 +16,7 @@ data Options {
   to: time.Date?,                 // leave out the readings after this day
   gap: Gap = 10m,                 // a visit ends when its trough is quiet for longer than this
   confirm_days: ConfirmDays = 3,  // days of evidence that it takes to change a group
+  missed_days: MissedDays = 2,    // whole days that an animal has to miss to be overdue
   utc_offset: UtcOffset?,         // the ranch's offset, for times that are written with a zone
   ignore: List<Text>,             // a tag that isn't on an animal
   command: Command,
@@ -22,6 +24,7 @@ data Options {
 
 type Command =
   | groups(files: Files)  // show each group's members and history
+  | strays(files: Files)  // list the animals that stopped coming, now and in the past
   | mixing(files: Files)  // list every meeting of two groups, and the signs of a broken fence
   | visits(files: Files)  // list every visit to a trough, and so every contact
 
@@ -63,6 +66,7 @@ fn read_ranch(files: [cli.File], options: Options) -> Ranch {
 fn page_for(options: Options) -> Text {
   match options.command {
     :groups(files) => pages.groups_page(read_ranch(files, options))
+    :strays(files) => pages.strays_page(read_ranch(files, options), options.missed_days)
     :mixing(files) => pages.mixing_page(read_ranch(files, options))
     :visits(files) => pages.visits_page(read_ranch(files, options))
   }

@@ -91,3 +91,26 @@ test "mixing lists every meeting of two groups" with scenarios {
     expect run_command("mixing log.csv --to 2026-03-03") == printed("No two groups have met.")
   })
 }
+
+test "strays tells the overdue from those behind a silent reader" with scenarios {
+  days = times(3, "n:abcd s:xy") + times(2, "n:abd") + times(3, "n:abc")
+  with_log(csv_of(days), () => {
+    expect run_command("strays log.csv") == printed("""
+      Overdue:
+        Tag  Group  Last read         At  Status
+        d    G1     2026-03-05 06:00  n   overdue since 2026-03-07
+
+      Unread, but unconfirmed:
+        Tag  Group  Last read         At  Status
+        x    G2     2026-03-03 07:00  s   silent reader at s
+        y    G2     2026-03-03 07:00  s   silent reader at s
+
+      Were overdue, and came back:
+        Tag  Group  Last read         At  Status
+        c    G1     2026-03-03 06:00  n   overdue since 2026-03-05, back 2026-03-06
+      """)
+
+    expect run_command("strays log.csv --missed-days 3").stdout.starts_with("Overdue: none\n")
+    expect run_command("strays log.csv --missed-days 1").exit_code == 2
+  })
+}

@@ -1,8 +1,12 @@
 // The text that each command prints.
+import ./absence { MissedDays }
 import ./mixing { find_mixings }
 import ./ranch { Ranch }
 import ./roster { group_name }
-import ./wording { change_text, columns, indented, mixing_text, tag_list, visit_time }
+import ./strays { find_strays }
+import ./wording {
+  change_text, columns, indented, mixing_text, section, stray_table, tag_list, visit_time,
+}
 
 pub fn visits_page(ranch: Ranch) -> Text {
   log = ranch.log
@@ -23,17 +27,17 @@ pub fn groups_page(ranch: Ranch) -> Text {
   current = roster.groups(log.animals())
   var sections = List<Text>()
   for group in ranch.history.all_groups() {
-    var section = if current.get(group) is some(members) {
+    var text = if current.get(group) is some(members) {
       "{group_name(group)}, {members.size} head: {tag_list(log, members)}\n"
     } else {
       "{group_name(group)}, ended\n"
     }
 
     for change in ranch.history.changes.filter(change => change.involves(group)) {
-      section.add("  {change_text(change)}: {tag_list(log, change.animals)}\n")
+      text.add("  {change_text(change)}: {tag_list(log, change.animals)}\n")
     }
 
-    sections.push(section)
+    sections.push(text)
   }
 
   loners = log.animals().filter(animal => roster.group_of[animal] is none)
@@ -55,6 +59,25 @@ pub fn mixing_page(ranch: Ranch) -> Text {
     who = "{group_name(mixing.groups.0)} | {group_name(mixing.groups.1)}"
     "{mixing_text(log, mixing)}\n{indented(columns(["When", "Trough", who], rows))}"
   })
+
+  sections.join("\n")
+}
+
+pub fn strays_page(ranch: Ranch, missed_days: MissedDays) -> Text {
+  log = ranch.log
+  strays = find_strays(log, ranch.history, missed_days)
+  away = strays.filter(stray => stray.absence.back is none)
+  sections = [
+    section("Overdue", stray_table(log, away.filter(stray => stray.status is :overdue(_)))),
+    section(
+      "Unread, but unconfirmed",
+      stray_table(log, away.filter(stray => stray.status is not :overdue(_))),
+    ),
+    section(
+      "Were overdue, and came back",
+      stray_table(log, strays.filter(stray => stray.absence.back is not none)),
+    ),
+  ]
 
   sections.join("\n")
 }

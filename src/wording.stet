@@ -1,11 +1,13 @@
 // Phrases that the pages share.
 import unicode
+import ./absence { Status }
 import ./calendar { Day, clock_text, day_of, day_text, moment_text }
 import ./changes { Change }
 import ./history { days_until_dropped }
 import ./mixing { Mixing }
 import ./readings { Animal, Log, Trough }
 import ./roster { Group, group_name }
+import ./strays { Stray }
 import ./visits { Visit }
 
 pub fn tag_list(log: Log, animals: [Animal]) -> Text {
@@ -57,8 +59,39 @@ fn group_with_home(log: Log, group: Group, home: [Trough]) -> Text {
   if home.is_empty() { group_name(group) } else { "{group_name(group)} ({trough_list(log, home)})" }
 }
 
-// Lines up the rows under their headings. The columns at `numeric` are aligned right.
+pub fn group_or_dash(group: Group?) -> Text {
+  group.map(some_group => group_name(some_group)) else "-"
+}
+
+pub fn status_text(log: Log, status: Status) -> Text {
+  match status {
+    :overdue(since) => "overdue since {day_text(since)}"
+    :silent_readers(troughs) => "silent reader at {trough_list(log, troughs)}"
+    :group_away => "most of its group stayed away too"
+    :no_group => "never in a group"
+  }
+}
+
+pub fn stray_table(log: Log, strays: [Stray]) -> Text {
+  rows: List<List<Text>> = strays.map(stray => {
+    absence = stray.absence
+    back = absence.back.map(day => ", back {day_text(day)}") else ""
+    [
+      log.tags[absence.animal],
+      group_or_dash(absence.group),
+      moment_text(absence.last_read),
+      log.troughs[absence.last_trough],
+      status_text(log, stray.status) + back,
+    ]
+  })
+
+  columns(["Tag", "Group", "Last read", "At", "Status"], rows)
+}
+
+// Lines up the rows under their headings. The columns at `numeric` are aligned right. With no rows,
+// there are no headings either.
 pub fn columns(headings: [Str], rows: [List<Text>], numeric: [Int] = []) -> Text {
+  if rows.is_empty() { return "" }
   alignments = List<unicode.Align>.filled_by(headings.size, at => {
     if numeric.has(at) { :right } else { :left }
   })
@@ -67,3 +100,7 @@ pub fn columns(headings: [Str], rows: [List<Text>], numeric: [Int] = []) -> Text
 }
 
 pub fn indented(text: Str) -> Text { text.lines().map(line => "  {line}\n").join("") }
+
+pub fn section(title: Str, body: Str) -> Text {
+  if body.is_empty() { "{title}: none\n" } else { "{title}:\n{indented(body)}" }
+}
