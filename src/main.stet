@@ -4,11 +4,11 @@ import io
 import system
 import time
 import ./absence { MissedDays }
-import ./calendar { UtcOffset }
+import ./calendar { Day, UtcOffset }
 import ./pages
 import ./party { ConfirmDays }
 import ./ranch { Ranch }
-import ./readings { BadRow, LoadOptions, Loader }
+import ./readings { Animal, BadRow, LoadOptions, Loader }
 
 // Works out which cattle ran together, from the ear tag readers at their water troughs.
 // Each FILE is a CSV with the columns time, trough and tag.
@@ -24,9 +24,20 @@ data Options {
 
 type Command =
   | groups(files: Files)  // show each group's members and history
+  // list every animal that shared a visit with this one
+  | companions(tag: Text, files: Files, Period)
   | strays(files: Files)  // list the animals that stopped coming, now and in the past
   | mixing(files: Files)  // list every meeting of two groups, and the signs of a broken fence
-  | visits(files: Files)  // list every visit to a trough, and so every contact
+  | visits(files: Files, VisitFilter)  // list every visit to a trough, and so every contact
+
+data Period {
+  from: time.Date?,  // leave out the visits before this day
+}
+
+data VisitFilter {
+  from: time.Date?,  // leave out the visits before this day
+  tag: Text?,        // list only this animal's visits
+}
 
 type Files = List<cli.File> where it.size > 0
 type Gap = Duration where it > 0s, "must be more than 0s"
@@ -37,6 +48,9 @@ Options is cli.Cli {
   ignore as "--ignore TAG",
   command as "COMMAND"
 }
+
+Period is cli.Cli { from as "--from DATE" }
+VisitFilter is cli.Cli { from as "--from DATE", tag as "--tag TAG" }
 
 // Input that can't be used, with the message for the user.
 data BadInput { message: Text }
@@ -63,12 +77,33 @@ fn read_ranch(files: [cli.File], options: Options) -> Ranch {
   Ranch(log, options.gap, options.confirm_days)
 }
 
+fn animal_for(ranch: Ranch, tag: Str) -> Animal {
+  ranch.log.find_animal(tag) else fail BadInput { message: "no reading has the tag {tag}" }
+}
+
+fn first_day(ranch: Ranch, from: time.Date?) -> Day {
+  day = from.map(date => date.day_number()) else ranch.log.days[0]
+  if day > ranch.log.last_day() {
+    fail BadInput { message: "--from is after the last reading" }
+  }
+
+  day
+}
+
 fn page_for(options: Options) -> Text {
   match options.command {
     :groups(files) => pages.groups_page(read_ranch(files, options))
     :strays(files) => pages.strays_page(read_ranch(files, options), options.missed_days)
     :mixing(files) => pages.mixing_page(read_ranch(files, options))
-    :visits(files) => pages.visits_page(read_ranch(files, options))
+    :companions(tag, files, period) => {
+      ranch = read_ranch(files, options)
+      pages.companions_page(ranch, animal_for(ranch, tag), first_day(ranch, period.from))
+    }
+    :visits(files, filter) => {
+      ranch = read_ranch(files, options)
+      animal: Animal? = if filter.tag is some(tag) { animal_for(ranch, tag) } else { none }
+      pages.visits_page(ranch, animal, first_day(ranch, filter.from))
+    }
   }
 }
 

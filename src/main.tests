@@ -114,3 +114,34 @@ test "strays tells the overdue from those behind a silent reader" with scenarios
     expect run_command("strays log.csv --missed-days 1").exit_code == 2
   })
 }
+
+test "companions lists even a single contact with another group" with scenarios {
+  days = times(3, "n:abc s:xy") + ["n:abx s:y", "n:abc s:xy n:q"]
+  with_log(csv_of(days), () => {
+    expect run_command("companions a log.csv") == printed("""
+      a is in G1. It made 5 visits, 2026-03-01 to 2026-03-05.
+
+      Its changes of group:
+        2026-03-03  G1 formed with 3 head, together since 2026-03-01
+
+      Companions:
+        Tag  Group now  Shared visits  Days in same group  First met   Last met
+        b    G1                     5                   5  2026-03-01  2026-03-05
+        c    G1                     4                   5  2026-03-01  2026-03-05
+        x    G2                     1                   0  2026-03-04  2026-03-04
+      """)
+
+    expect run_command("companions c log.csv --from 2026-03-04").stdout
+      .ends_with("b    G1                     1                   2  2026-03-05  2026-03-05\n")
+
+    expect run_command("companions q log.csv").stdout.ends_with("\nCompanions: none\n")
+    expect run_command("companions z log.csv") == refused("no reading has the tag z")
+    expect run_command("companions a log.csv --from 2026-03-06")
+      == refused("--from is after the last reading")
+    expect run_command("visits log.csv --tag x --from 2026-03-04") == printed("""
+      When                    Trough  Head  Animals
+      2026-03-04 06:00-06:00  n          3  a b x
+      2026-03-05 07:00-07:00  s          2  x y
+      """)
+  })
+}

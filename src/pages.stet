@@ -1,16 +1,24 @@
 // The text that each command prints.
 import ./absence { MissedDays }
+import ./calendar { Day, day_text }
+import ./companions { days_in_same_group, find_companions }
 import ./mixing { find_mixings }
 import ./ranch { Ranch }
+import ./readings { Animal }
 import ./roster { group_name }
 import ./strays { find_strays }
+import ./visits { visits_from }
 import ./wording {
-  change_text, columns, indented, mixing_text, section, stray_table, tag_list, visit_time,
+  change_text, columns, group_or_dash, indented, span_text, mixing_text, section, stray_table,
+  tag_list, visit_time,
 }
 
-pub fn visits_page(ranch: Ranch) -> Text {
+pub fn visits_page(ranch: Ranch, only: Animal?, from: Day) -> Text {
   log = ranch.log
-  rows: List<List<Text>> = ranch.visits.map(visit => [
+  var visits = visits_from(ranch.visits, from)
+  if only is some(animal) { visits.retain(visit => visit.animals.has(animal)) }
+  if visits.is_empty() { return "There were no such visits.\n" }
+  rows: List<List<Text>> = visits.map(visit => [
     visit_time(visit),
     log.troughs[visit.trough],
     "{visit.animals.size}",
@@ -77,6 +85,33 @@ pub fn strays_page(ranch: Ranch, missed_days: MissedDays) -> Text {
       "Were overdue, and came back",
       stray_table(log, strays.filter(stray => stray.absence.back is not none)),
     ),
+  ]
+
+  sections.join("\n")
+}
+
+pub fn companions_page(ranch: Ranch, animal: Animal, from: Day) -> Text {
+  log = ranch.log
+  visits = visits_from(ranch.visits, from)
+  visit_count = visits.count(visit => visit.animals.has(animal))
+  changes = ranch.history.changes.filter(change => change.animals.has(animal))
+  rows: List<List<Text>> = find_companions(visits, animal).map(companion => [
+    log.tags[companion.animal],
+    group_or_dash(ranch.history.latest().group_of[companion.animal]),
+    "{companion.shared_visits}",
+    "{days_in_same_group(ranch, animal, companion.animal, from)}",
+    day_text(companion.first_met),
+    day_text(companion.last_met),
+  ])
+
+  group =
+    ranch.history.latest().group_of[animal].map(current => group_name(current)) else "no group"
+  span = span_text(from, log.last_day())
+  headings = ["Tag", "Group now", "Shared visits", "Days in same group", "First met", "Last met"]
+  sections = [
+    "{log.tags[animal]} is in {group}. It made {visit_count.with_noun("visit")}, {span}.\n",
+    section("Its changes of group", changes.map(change => change_text(change)).join("\n")),
+    section("Companions", columns(headings, rows, numeric: [2, 3])),
   ]
 
   sections.join("\n")

@@ -62,6 +62,11 @@ pub fn visits_on(visits: [Visit], day: Day) -> [Visit] {
   visits[from..visits.partition_point(visit => visit.day <= day)]
 }
 
+// The visits that were still going on at the start of `day`, or that began later.
+pub fn visits_from(visits: [Visit], day: Day) -> List<Visit> {
+  visits.filter(visit => day_of(visit.end) >= day)
+}
+
 pub fn VisitDay.new(log: Log, all_visits: [Visit], day: Day) -> VisitDay {
   visits = visits_on(all_visits, day).list()
   var attended = SideTable<Animal, List<Size>>.filled(log.tags, [])

@@ -1,0 +1,39 @@
+// Who shared one animal's company.
+import ./calendar { Day }
+import ./ranch { Ranch }
+import ./readings { Animal }
+import ./visits { Visit }
+
+pub data Companion { animal: Animal, shared_visits: Int, first_met: Day, last_met: Day }
+
+// Returns every other animal that was at any of these visits with `animal`, the most frequent
+// first.
+pub fn find_companions(visits: [Visit], animal: Animal) -> List<Companion> {
+  var companions = Map<Animal, Companion>()
+  for visit in visits {
+    if not visit.animals.has(animal) { continue }
+    for other in visit.animals {
+      if other == animal { continue }
+      stranger = Companion {
+        animal: other,
+        shared_visits: 0,
+        first_met: visit.day,
+        last_met: visit.day,
+      }
+
+      edit companion = companions.get_or_insert(other, stranger)
+      companion.shared_visits += 1
+      companion.last_met = visit.day
+    }
+  }
+
+  companions.values().sorted_by(companion => (-companion.shared_visits, companion.animal))
+}
+
+// Counts the logged days, from `from` on, on which the two were in the same group.
+pub fn days_in_same_group(ranch: Ranch, first: Animal, second: Animal, from: Day) -> Int {
+  rosters = ranch.history.rosters[ranch.log.days.partition_point(day => day < from)..]
+  rosters.count(roster => {
+    roster.group_of[first] is not none and roster.group_of[first] == roster.group_of[second]
+  })
+}
