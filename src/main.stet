@@ -9,6 +9,7 @@ import ./pages
 import ./party { ConfirmDays }
 import ./ranch { Ranch }
 import ./readings { Animal, BadRow, LoadOptions, Loader }
+import ./report { report_page }
 
 // Works out which cattle ran together, from the ear tag readers at their water troughs.
 // Each FILE is a CSV with the columns time, trough and tag.
@@ -23,6 +24,7 @@ data Options {
 }
 
 type Command =
+  | report(files: Files)  // sum up the strays, fences, readers and groups
   | groups(files: Files)  // show each group's members and history
   // list every animal that shared a visit with this one
   | companions(tag: Text, files: Files, Period)
@@ -92,6 +94,7 @@ fn first_day(ranch: Ranch, from: time.Date?) -> Day {
 
 fn page_for(options: Options) -> Text {
   match options.command {
+    :report(files) => report_page(read_ranch(files, options), options.missed_days)
     :groups(files) => pages.groups_page(read_ranch(files, options))
     :strays(files) => pages.strays_page(read_ranch(files, options), options.missed_days)
     :mixing(files) => pages.mixing_page(read_ranch(files, options))

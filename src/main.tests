@@ -145,3 +145,45 @@ test "companions lists even a single contact with another group" with scenarios 
       """)
   })
 }
+
+test "the report sums up the ranch" with scenarios {
+  days = times(3, "n:abcd s:xyz e:klmno n:q") + times(3, "n:abcxyz s: n:q")
+  with_log(csv_of(days), () => {
+    expect run_command("report log.csv") == printed("""
+      2026-03-01 to 2026-03-06: 13 animals, 3 troughs, 18 visits
+
+      Overdue:
+        Tag  Group  Last read         At  Status
+        d    G1     2026-03-03 06:00  n   overdue since 2026-03-05
+
+      Unread, but unconfirmed:
+        5 head of G2, last read 2026-03-03, silent reader at e: k l m n and 1 more
+
+      Signs of a broken fence:
+        G1 (n) and G3 (s) shared 3 visits, 2026-03-04 to 2026-03-06: CHECK FENCE
+
+      Readers to check:
+        e has been silent since 2026-03-03: it's dead, or unused
+
+      Groups:
+        Group  Head  Last drank  At
+        G1        7  2026-03-06  n
+        G2        5  2026-03-03  e
+        none      1
+
+      History:
+        2026-03-03  G1 formed with 4 head, together since 2026-03-01: a b c d
+        2026-03-03  G2 formed with 5 head, together since 2026-03-01: k l m n and 1 more
+        2026-03-03  G3 formed with 3 head, together since 2026-03-01: x y z
+        2026-03-06  G3 (3 head) merged into G1, together since 2026-03-04: x y z
+      """)
+  })
+}
+
+test "the report points out a reader that's never quiet" with scenarios {
+  rows = List.filled_by(24, hour => "2026-03-01 {hour.zero_pad(2)}:00,n,lost\n").join("")
+  with_log("time,trough,tag\n{rows}2026-03-02 00:00,n,lost\n", () => {
+    expect run_command("report log.csv --gap 1h").stdout.contains("n was never quiet during")
+    expect run_command("report log.csv").stdout.contains("Readers to check: none")
+  })
+}

@@ -1,0 +1,123 @@
+// The summary for the veterinarian, with what needs acting on first.
+import ./absence { MissedDays }
+import ./calendar { Day, day_of, day_text }
+import ./mixing { find_mixings }
+import ./ranch { Ranch }
+import ./readings { Animal, Log, Trough }
+import ./roster { Group, group_name }
+import ./strays { Stray, find_strays }
+import ./visits { visits_on }
+import ./wording {
+  change_text, columns, group_or_dash, mixing_text, section, span_text, status_text, stray_table,
+  tag_list, trough_list, visit_time,
+}
+
+// The other commands list every tag.
+const tags_shown = 4
+
+pub fn report_page(ranch: Ranch, missed_days: MissedDays) -> Text {
+  log = ranch.log
+  away = find_strays(log, ranch.history, missed_days).filter(stray => stray.absence.back is none)
+  mixings = find_mixings(log, ranch.visits, ranch.history)
+  fences = mixings.filter(mixing => mixing.verdict() is :fence)
+  changes = ranch.history.changes.map(change => {
+    "{change_text(change)}: {some_tags(log, change.animals)}"
+  })
+
+  sections = [
+    heading(ranch),
+    section("Overdue", stray_table(log, away.filter(stray => stray.status is :overdue(_)))),
+    section("Unread, but unconfirmed", unconfirmed_lines(log, away)),
+    section("Signs of a broken fence", fences.map(mixing => mixing_text(log, mixing)).join("\n")),
+    section("Readers to check", reader_lines(ranch)),
+    section("Groups", group_table(ranch)),
+    section("History", changes.join("\n")),
+  ]
+
+  sections.join("\n")
+}
+
+fn heading(ranch: Ranch) -> Text {
+  log = ranch.log
+  animals = log.tags.size.with_noun("animal")
+  troughs = log.troughs.size.with_noun("trough")
+  span = span_text(log.days[0], log.last_day())
+  "{span}: {animals}, {troughs}, {ranch.visits.size.with_noun("visit")}\n"
+}
+
+fn some_tags(log: Log, animals: [Animal]) -> Text {
+  shown = tag_list(log, animals.first_items(tags_shown))
+  if animals.size > tags_shown { "{shown} and {animals.size - tags_shown} more" } else { shown }
+}
+
+// A dead reader hides a whole group, so animals with the same story share a line.
+fn unconfirmed_lines(log: Log, away: [Stray]) -> Text {
+  unconfirmed = away.filter(stray => stray.status is not :overdue(_))
+  stories = unconfirmed.group_by(stray => {
+    group = stray.absence.group.map(last => " of {group_name(last)}") else ""
+    last_read = day_text(day_of(stray.absence.last_read))
+    "head{group}, last read {last_read}, {status_text(log, stray.status)}"
+  })
+
+  lines = stories.map((story, strays) => {
+    "{strays.size} {story}: {some_tags(log, strays.map(stray => stray.absence.animal))}"
+  })
+
+  lines.join("\n")
+}
+
+fn reader_lines(ranch: Ranch) -> Text {
+  log = ranch.log
+  var lines = List<Text>()
+  for trough: Trough, name in log.troughs {
+    last_heard = log.days.last_where(day => log.heard.has((trough, day)))
+      else panic("a trough is only known from its rows")
+    if log.last_day() - last_heard >= 2 {
+      lines.push("{name} has been silent since {day_text(last_heard)}: it's dead, or unused")
+    }
+  }
+
+  // Such a visit puts everyone in contact, and shows nothing of who arrives with whom.
+  for visit in ranch.visits.filter(visit => visit.end - visit.start >= 24h) {
+    advice = "if a tag is lying by it, use --ignore, or else a shorter --gap"
+    lines.push("{log.troughs[visit.trough]} was never quiet during {visit_time(visit)}: {advice}")
+  }
+
+  lines.join("\n")
+}
+
+fn group_table(ranch: Ranch) -> Text {
+  log = ranch.log
+  roster = ranch.history.latest()
+  members = roster.groups(log.animals())
+  var rows = List<List<Text>>()
+  for group in members.keys().sorted() {
+    (day, troughs) = last_drink(ranch, group)
+    rows.push([
+      group_name(group),
+      "{members[group].size}",
+      day_text(day),
+      trough_list(log, troughs),
+    ])
+  }
+
+  loners = roster.group_of.items.count(group => group is none)
+  if loners > 0 { rows.push(["none", "{loners}"]) }
+  columns(["Group", "Head", "Last drank", "At"], rows, numeric: [1])
+}
+
+// The last day on which any of the group's present members drank, and where.
+fn last_drink(ranch: Ranch, group: Group) -> (Day, List<Trough>) {
+  roster = ranch.history.latest()
+  latest = ranch.visits.last_where(
+    visit => visit.animals.any(each => roster.group_of[each] == group)
+  ) else panic("a group is made of animals that have visited")
+  var troughs = List<Trough>()
+  for visit in visits_on(ranch.visits, latest.day) {
+    if visit.animals.any(each => roster.group_of[each] == group) {
+      troughs.push_unique(visit.trough)
+    }
+  }
+
+  (latest.day, troughs)
+}
