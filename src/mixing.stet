@@ -23,12 +23,15 @@ pub data Mixing {
   groups: (Group, Group),               // the lower number is first
   homes: (List<Trough>, List<Trough>),  // where each drank before they met
   meetings: List<Meeting>,              // in order of time, and never empty
+  // unread while the second group split from the first, so left in the first
+  unplaced: List<Animal>,
 }
 
 pub table Verdict | text: Str {
   fence           | "CHECK FENCE"
   one_day         | "one day only"
   shared_water    | "shared water"
+  unplaced        | "only animals that were unread when they split"
   unknown         | "no earlier readings"
 }
 
@@ -38,6 +41,10 @@ pub fn Mixing.last_day(self) -> Day { @meetings[@meetings.size - 1].visit.day }
 
 // Groups that had separate water and then meet on more than one day have found a way through.
 pub fn Mixing.verdict(self) -> Verdict {
+  if @meetings.all(meeting => meeting.animals.0.all(each => @unplaced.has(each))) {
+    return :unplaced
+  }
+
   if @homes.0.is_empty() or @homes.1.is_empty() { return :unknown }
   if @homes.0.any(trough => @homes.1.has(trough)) { return :shared_water }
   if @first_day() == @last_day() { :one_day } else { :fence }
@@ -61,7 +68,13 @@ pub fn find_mixings(log: Log, visits: [Visit], history: History) -> List<Mixing>
         first_home = home_troughs(visits, earlier, roster, groups.0)
         second_home = home_troughs(visits, earlier, roster, groups.1)
         latest[groups] = mixings.size
-        mixings.push(Mixing { groups, homes: (first_home, second_home), meetings: [meeting] })
+        unplaced = unread_at_split(log, visits, history, groups, day)
+        mixings.push(Mixing {
+          groups,
+          homes: (first_home, second_home),
+          meetings: [meeting],
+          unplaced,
+        })
       }
     }
   }
@@ -98,4 +111,25 @@ fn home_troughs(visits: [Visit], days: [Day], roster: Roster, group: Group) -> L
 
   total = drinks.values().sum()
   drinks.filter((_, count) => count * home_share_divisor >= total).keys()
+}
+
+// An animal that nobody saw during a split may have gone with either part. If it then turns up in
+// the other one, it has crossed no fence.
+fn unread_at_split(
+  log: Log,
+  visits: [Visit],
+  history: History,
+  groups: (Group, Group),
+  today: Day,
+) -> List<Animal> {
+  split = history.changes.first_where(change => {
+    change.kind == :split(groups.0, groups.1) and today - change.day <= window_days
+  }) else return []
+
+  var read = Set<Animal>()
+  for visit in visits {
+    if split.since <= visit.day <= split.day { read.extend(visit.animals) }
+  }
+
+  log.animals().filter(animal => not read.has(animal))
 }

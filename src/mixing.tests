@@ -48,3 +48,9 @@ test "a meeting on the log's first day can't be judged" {
   expect find_mixings(ranch.log, ranch.visits, ranch.history).map(each => each.verdict())
     == [:unknown]
 }
+
+test "an animal that was unread during a split, and turns up in the new group, broke no fence" {
+  split = times(3, "n:abcd s:xy")
+  expect mixings_after("n:abcdxyz", split + times(4, "n:abcd s:xyz")) == ["7-9 3 unplaced"]
+  expect mixings_after("n:abcdxyz", split + times(2, "n:bcd s:axyz")) == ["7-8 2 fence"]
+}
