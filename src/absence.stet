@@ -39,13 +39,36 @@ fn is_missed(log: Log, absent: AbsentDay) -> Bool {
   absent.group_drank and absent.troughs.all(trough => reader_worked(log, trough, absent.day))
 }
 
+spec fn counts_against_it(log: Log, absent: AbsentDay) -> Bool {
+  absent.group_drank and every trough in absent.troughs {
+    every day in absent.day - 1..=absent.day + 1 {
+      Day.of(day) is some(valid) and log.heard.has((trough, valid))
+    }
+  }
+}
+
 // Returns the day on which the animal became overdue, if it did.
 pub fn overdue_since(log: Log, days: [AbsentDay], needed: MissedDays) -> Day? {
+  // It's overdue just when its group drank on enough days with all of their readers working.
+  claim (result is not none) == (days.count(absent => counts_against_it(log, absent)) >= needed)
+
+  // One missed day is never enough.
+  claim if days.size <= 1 { result is none }
+
+  // Nor is any number of days on each of which one of its readers logged nothing.
+  claim if days.all(
+    absent => absent.troughs.any(trough => not log.heard.has((trough, absent.day)))
+  ) {
+    result is none
+  }
+
   missed = days.filter(absent => is_missed(log, absent))
   missed.get(needed - 1)?.day
 }
 
 pub fn Absence.status(self, log: Log, needed: MissedDays) -> Status {
+  claim (result is :overdue(_)) == (overdue_since(log, @days, needed) is not none)
+
   if overdue_since(log, @days, needed) is some(day) { return :overdue(day) }
 
   var silent = List<Trough>()

@@ -9,10 +9,28 @@ pub data Companion { animal: Animal, shared_visits: Int, first_met: Day, last_me
 // Returns every other animal that was at any of these visits with `animal`, the most frequent
 // first.
 pub fn find_companions(visits: [Visit], animal: Animal) -> List<Companion> {
+  claim every visit in visits {
+    every other in visit.animals {
+      if visit.animals.has(animal) and other != animal { result.any(each => each.animal == other) }
+    }
+  }
+
   var companions = Map<Animal, Companion>()
-  for visit in visits {
+  for done, visit in visits {
+    invariant every other, companion in companions { companion.animal == other }
+    invariant every earlier in visits[..done] {
+      every other in earlier.animals {
+        if earlier.animals.has(animal) and other != animal { companions.has(other) }
+      }
+    }
+
     if not visit.animals.has(animal) { continue }
-    for other in visit.animals {
+    spec before = companions
+    for at, other in visit.animals {
+      invariant every key, companion in companions { companion.animal == key }
+      invariant every key, _ in before { companions.has(key) }
+      invariant every met in visit.animals[..at] { met == animal or companions.has(met) }
+
       if other == animal { continue }
       stranger = Companion {
         animal: other,

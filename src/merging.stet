@@ -27,7 +27,7 @@ pub fn merge_parties(
   for guest in 0..merger.parties.size {
     for host in merger.parties_met(window[window.size - 1], guest) {
       since = merger.together_since(window, guest, host, confirm) else continue
-      merger.absorb(guest, host, since)
+      merger.absorb(window, guest, host, since)
       break
     }
   }
@@ -64,8 +64,12 @@ fn Merger.together_since(
   host: Size,
   confirm: ConfirmDays,
 ) -> Day? {
+  claim if result is not none { @days_met(window, guest, host) >= confirm }
+
   var days = 0
   for at in reverse 0..window.size {
+    invariant days <= @days_met(window[at..], guest, host)
+
     day = window[at]
     if not @most_of(guest, animal => day.saw(animal)) { continue }
     if not @ran_with(day, guest, host) { return none }
@@ -82,6 +86,8 @@ fn Merger.most_of(self, party: Size, holds: fn(Animal) -> Bool) -> Bool {
 }
 
 fn Merger.ran_with(self, day: VisitDay, guest: Size, host: Size) -> Bool {
+  claim if result { @met(day, guest, host) }
+
   shared = @visits_of(day, guest).filter(visit => @is_shared(day.visits[visit], guest, host))
   @most_of(guest, animal => day.attended[animal].any(visit => shared.has(visit)))
 }
@@ -93,7 +99,21 @@ fn Merger.is_shared(self, visit: Visit, guest: Size, host: Size) -> Bool {
   guests >= 1 and hosts >= 2 and hosts * 2 >= guests
 }
 
-fn Merger.absorb(edit self, guest: Size, host: Size, since: Day) {
+spec fn Merger.met(self, day: VisitDay, first: Size, second: Size) -> Bool {
+  any visit in day.visits {
+    visit.animals.any(animal => @party_of.get(animal) == first)
+      and visit.animals.any(animal => @party_of.get(animal) == second)
+  }
+}
+
+spec fn Merger.days_met(self, window: [VisitDay], first: Size, second: Size) -> Int {
+  window.count(day => @met(day, first, second))
+}
+
+// This is the only place where two parties become one.
+fn Merger.absorb(edit self, _window: [VisitDay], guest: Size, host: Size, since: Day) {
+  proved require @days_met(_window, guest, host) >= 2
+
   members = @parties[guest].members.take()
   for animal in members { @party_of[animal] = host }
   @parties[host].members.append(members)

@@ -13,10 +13,27 @@ pub fn Roster.new(log: Log) -> Roster { Roster { group_of: SideTable.filled(log.
 
 // Returns each group's members, in the order of `animals`.
 pub fn Roster.groups(self, animals: [Animal]) -> Map<Group, List<Animal>> {
+  claim every group, members in result {
+    every animal in members { @group_of.get(animal) is some(slot) and slot == group }
+  }
+
   var groups = Map<Group, List<Animal>>()
   for animal in animals {
     if @group_of[animal] is some(group) { groups.get_or_insert(group, []).push(animal) }
   }
 
   groups
+}
+
+pub proof fn nobody_is_in_two_groups(
+  roster: Roster,
+  animals: [Animal],
+  animal: Animal,
+  first: Group,
+  second: Group,
+) {
+  claim if roster.groups(animals).get(first) is some(a)
+      and roster.groups(animals).get(second) is some(b) {
+    if a.has(animal) and b.has(animal) { first == second }
+  }
 }

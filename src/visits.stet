@@ -27,6 +27,12 @@ pub fn find_visits(log: Log, gap: Duration) -> List<Visit> {
 // Cuts one trough's readings wherever it was quiet for longer than the gap, and returns the
 // position after each run.
 fn run_ends(readings: [Reading], gap: Duration) -> List<Int> {
+  claim every at in 1..readings.size {
+    result.has(at) == (readings[at].time - readings[at - 1].time > gap)
+  }
+
+  claim if not readings.is_empty() { result.last() == readings.size }
+
   var ends = List<Int>()
   for at in 1..=readings.size {
     if at == readings.size or readings[at].time - readings[at - 1].time > gap { ends.push(at) }
@@ -37,6 +43,7 @@ fn run_ends(readings: [Reading], gap: Duration) -> List<Int> {
 
 fn visit_of(run: [Reading]) -> Visit {
   require not run.is_empty()
+  claim every reading in run { result.animals.has(reading.animal) }
 
   var animals = run.map(reading => reading.animal).sorted()
   animals.dedup()
