@@ -1,0 +1,43 @@
+#!/bin/sh
+# Runs every command on a year of readings from 5,000 head, in 20 mobs that drink twice a day.
+set -eu
+
+# In July mob 1 gets into mob 0's paddock. Reader 2 is dead through March, and the last animal
+# vanishes on 1 December.
+awk 'BEGIN {
+  split("31 28 31 30 31 30 31 31 30 31 30 31", month_days, " ")
+  srand(1)
+  print "time,trough,tag"
+  for (month = 1; month <= 12; month++) for (day = 1; day <= month_days[month]; day++) {
+    for (animal = 0; animal < (month == 12 ? 4999 : 5000); animal++) {
+      trough = int(animal / 250)
+      if (trough == 1 && month >= 7) trough = 0
+      if (trough == 2 && month == 3) continue
+      for (hour = 6; hour <= 15; hour += 9) {
+        printf "2026-%02d-%02d %02d:%02d:%02d,t%d,982%012d\n", month, day, hour + int(rand() * 4),
+          int(rand() * 10), int(rand() * 60), trough, animal
+      }
+    }
+  }
+}' > year.csv
+
+"$PROGRAM" report year.csv > report
+grep -q '982000000004999 .* overdue since 2026-12-02' report
+grep -q '2026-07-03  G2 (250 head) merged into G1' report
+[ "$(grep -c 'CHECK FENCE' report)" = 1 ]
+
+"$PROGRAM" strays year.csv > strays
+[ "$(grep -c 'overdue since' strays)" = 1 ]
+
+"$PROGRAM" groups year.csv > groups
+[ "$(grep -c '^G[0-9]*, [0-9]* head' groups)" = 19 ]
+
+"$PROGRAM" companions 982000000000000 year.csv > companions
+[ "$(grep -c '^  982' companions)" = 499 ]
+
+"$PROGRAM" mixing year.csv > mixing
+grep -q '^G1 (t0) and G2 (t1) shared 24 visits' mixing
+
+# Every reading is in one visit.
+"$PROGRAM" visits year.csv > visits
+[ "$(awk 'NR > 1 { head += $4 } END { print head + 1 }' visits)" -eq "$(wc -l < year.csv)" ]
