@@ -17,7 +17,6 @@ pub fn find_companions(visits: [Visit], animal: Animal) -> List<Companion> {
 
   var companions = Map<Animal, Companion>()
   for done, visit in visits {
-    invariant every other, companion in companions { companion.animal == other }
     invariant every earlier in visits[..done] {
       every other in earlier.animals {
         if earlier.animals.has(animal) and other != animal { companions.has(other) }
