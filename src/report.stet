@@ -46,7 +46,7 @@ fn heading(ranch: Ranch) -> Text {
 }
 
 fn some_tags(log: Log, animals: [Animal]) -> Text {
-  shown = tag_list(log, animals.first_items(tags_shown))
+  shown = tag_list(log, animals.sorted().first_items(tags_shown))
   if animals.size > tags_shown { "{shown} and {animals.size - tags_shown} more" } else { shown }
 }
 
