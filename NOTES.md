@@ -5,6 +5,8 @@
   apart, so a silent reader is taken to be dead. An animal whose group has a silent trough is listed
   as "unconfirmed" and not as overdue. If the readers can log a heartbeat (a row with no tag), the
   doubt goes away. Can they?
+- **Which dead readers excuse an absence?** Only those at troughs that the animal or its group has
+  been using. If any silent reader did, one unused trough would hide every stray on the ranch.
 - **The spec gives no numbers.** A visit ends after 10 quiet minutes, a change of group takes 3 days,
   and an animal is overdue after 2 missed days. Each is an option. Do they suit this ranch?
 - **There is no map of the paddocks.** Two groups are taken to have a fence between them if they used
@@ -17,3 +19,43 @@
 4. Groups merge only after repeated shared visits.
 5. Every contact is listed, even a single one that changed no group.
 6. An animal that has stopped coming is always shown to me, even when it can't be called overdue.
+
+## Other rules
+Readings
+- A bad row stops the run, with its file and line, since skipping it could lose a contact.
+- Spaces in a tag are ignored. Upper and lower case differ, in tags and in troughs' names.
+- A tag named by `--ignore` counts as a heartbeat.
+- A visit that passes midnight is one visit, and counts for groups on the day that it began.
+- The report points out a visit that lasts a whole day, and a reader not heard on the last two days.
+
+Groups
+- A group has at least two animals. The rules look back over the last 14 days that have any rows.
+- Animals with no group form one when shared visits link them, directly or through others, even with
+  any one day left out. The group then counts from the first of those days. Other changes count from
+  the day that they're confirmed.
+- A group, or a lone animal, merges into another group when most of it drank with that group on each
+  of the last 3 days that most of it was read. A visit counts if the other group had at least two
+  animals there, and at least half as many.
+- A group splits when parts of it have each drunk on 3 days with no shared visit linking them, and
+  those parts hold most of it. So one animal that drinks with both parts holds them together.
+- Animals that were unread during a split stay with the largest part. If they soon turn up in the
+  other part, they move, and no fence is suspected.
+- A group's number goes with most of its animals. In a merge, the group that brings more keeps its
+  number. A number is never used again.
+- An animal is dropped from its group after missing 14 days on which another member drank. It stays
+  on the list of strays. Use `--ignore` for one that was sold.
+
+Fences
+- A group's water is the troughs where it did at least a tenth of its drinking, on the last 3 days
+  that it drank before the meeting. Groups that already shared water raise no suspicion.
+- Meetings of the same two groups are one mixing until more than 7 days pass without one.
+
+Strays
+- A reader worked on a day only if it was also heard from on the days either side. So the last day of
+  the readings, or of `--to`, never counts as missed.
+- An animal's readers are those at the troughs that it or its group used, and at any where it turns up
+  again. A trough stops counting after a week unused, once its reader has worked for 7 days since or
+  the group has moved to wholly different water. None stops counting while the animal is unread.
+- An animal that has gone to a trough that its group doesn't use is overdue even if that reader is
+  dead, since nothing links it to that trough. The report lists every silent reader.
+- An animal that has left its group is judged by the last group that it was in.

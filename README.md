@@ -1,3 +1,72 @@
 # Which Cattle Ran Together
 
-Infers cattle groups from the ear tag readers at water troughs. SPEC.md says what it has to do.
+`cattle` reads the logs of the ear tag readers at a ranch's water troughs. It works out which animals
+run together, when groups split or mixed, where a fence may be down, and who has stopped coming.
+
+## Running it
+Build it with `stet build -o tmp/cattle`, and try it on the example:
+
+    tmp/cattle report example/march.csv          # what needs attention, then the groups
+    tmp/cattle groups example/march.csv          # each group's members and history
+    tmp/cattle companions C1 example/march.csv   # everyone that C1 drank with, even once
+    tmp/cattle strays example/march.csv          # who stopped coming, now and in the past
+    tmp/cattle mixing example/march.csv          # every meeting of two groups
+    tmp/cattle visits --tag C1 --from 2026-03-04 --to 2026-03-06 example/march.csv
+
+The report begins:
+
+    2026-03-01 to 2026-03-16: 22 animals, 5 troughs, 58 visits
+
+    Overdue:
+      Tag  Group  Last read         At     Status
+      A3   G1     2026-03-12 08:15  north  overdue since 2026-03-14
+
+    Unread, but unconfirmed:
+      3 head of G4, last read 2026-03-12, silent reader at west: D1 D2 D3
+
+    Signs of a broken fence:
+      G1 (north) and G2 (creek) shared 3 visits, 2026-03-07 to 2026-03-09: CHECK FENCE
+
+`--to DATE` shows the ranch as it looked on that day, and `--help` lists the other options. The exit
+code is 0, or 2 for bad input or options, or 3 if the output couldn't be written. A year of 5,000
+head (3.6 million readings) takes about a second.
+
+## The readings
+Give it one or more CSV files, in any order. They may overlap, and other columns are ignored.
+
+    time,trough,tag
+    2026-03-01 06:12:40,north,982 000123456789
+    2026-03-01 12:00:00,creek,
+
+`trough` may also be called `reader`. Times are on the ranch's clock. If they carry a zone, pass the
+ranch's own, as in `--utc-offset +10:00`. A row with no tag is a *heartbeat*, which shows that a reader
+works even when no cattle come. Without those, an unused trough looks like a dead reader.
+
+## How it decides
+- A **visit** is a run of readings at one trough, with no pause of over 10 minutes (`--gap`). Animals
+  in the same visit are in **contact**.
+- A **group** forms, splits or merges on 3 days of evidence (`--confirm-days`).
+- A **fence** is suspected when two groups that had separate water meet on more than one day.
+- An animal is **overdue** when it has been unread on 2 whole days (`--missed-days`) on which at least
+  half of its group drank, and the readers worked at every trough that it or its group had been using.
+  If it has been unread that long but this can't be shown, it's **unconfirmed**, with the reason.
+
+NOTES.md has the finer rules.
+
+## What's proved, and what's tested
+Proved:
+- A day's roster lists no animal in two groups.
+- The merging step only combines two groups, or an animal and a group, that shared visits on at least
+  two days. That groups are combined nowhere else is only tested.
+- An absence is called overdue exactly when it has enough days on which the group drank and each of the
+  animal's readers was heard from, that day and the days either side. One day is never enough, and a day
+  with a silent reader never counts. Finding the absent days, the animal's readers and whether its group
+  drank is only tested.
+- A trough's readings are cut exactly at the pauses longer than the gap, a visit has every animal that
+  was read in its run, and the companions found in a list of visits include everyone who shared one.
+  Sorting the readings by trough, and printing the lists, are only tested.
+
+Only tested: reading the files, founding and splitting groups, that merges do happen, the fence
+verdicts, that no absent animal is left off the list, and all of the wording. The tests use worked
+examples, generated histories, a simulated season with missed readings and a dead reader, and the
+year of 5,000 head. None of it has been tried on a real ranch's readings.
