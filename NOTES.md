@@ -52,7 +52,8 @@ Fences
 
 Strays
 - A reader worked on a day only if it was also heard from on the days either side. So the last day of
-  the readings, or of `--to`, never counts as missed.
+  the readings, or of `--to`, never counts as missed. An outage that leaves no whole calendar day
+  silent can't be told from a quiet trough.
 - An animal's readers are those at the troughs that it or its group used, and at any where it turns up
   again. A trough stops counting after a week unused, once its reader has worked for 7 days since or
   the group has moved to wholly different water. None stops counting while the animal is unread.
