@@ -115,6 +115,25 @@ test "strays tells the overdue from those behind a silent reader" with scenarios
   })
 }
 
+// A, B and C drink daily. X joins them every second day, from 1 to 9 March.
+const with_x = "north:ABCX"
+const without_x = "north:ABC"
+
+fn second_day_drinker() -> List<Str> { [with_x] + [without_x, with_x].repeat(4) }
+
+test "one missed reading doesn't make a stray of a second-day drinker" with scenarios {
+  days = second_day_drinker() + times(3, without_x) + [with_x, without_x].repeat(2)
+  with_log(csv_of(days), () => {
+    expect run_command("strays log.csv") == printed("""
+      Overdue: none
+
+      Unread, but unconfirmed: none
+
+      Were overdue, and came back: none
+      """)
+  })
+}
+
 test "companions lists even a single contact with another group" with scenarios {
   days = times(3, "n:abc s:xy") + ["n:abx s:y", "n:abc s:xy n:q"]
   with_log(csv_of(days), () => {
