@@ -148,3 +148,47 @@ test "whatever is read, an overdue animal was unread for two days, and no absent
     if not own.is_empty() { expect unread.join("").contains("--") }
   }
 }
+
+type Habit = Int where 0 <= it <= 8
+type Rounds = Int where 0 <= it <= 3
+type FewMissedDays = Int where 2 <= it <= 9
+
+// A day on which nobody is read, because of rain or a dead reader, and where it falls.
+data Lull { reader: Health, at: u8 }
+type Lulls = List<Lull> where it.size <= 4
+
+test "one missed reading never makes a stray of an animal that keeps to its habit" (
+  habit: Habit,
+  rounds_before: Rounds,
+  rounds_after: Rounds,
+  lulls: Lulls,
+  days_cut: u8,
+  needed: FewMissedDays,
+) {
+  round = times(habit, without_d) + [all]
+  unread_round = times(habit + 1, without_d)
+  var later = round.repeat(rounds_before) + unread_round + round.repeat(1 + rounds_after)
+  for lull in lulls {
+    later.insert(Int(lull.at) % later.size, if lull.reader is :dead { "s:" } else { "n:" })
+  }
+
+  // The readings may end on any day.
+  later.truncate(later.size - Int(days_cut) % later.size)
+
+  // It takes two skips to make a habit, and those may raise alarms. Nothing after them does.
+  settling = times(3, all) + round.repeat(2)
+  alarms = strays_in(settling + later, needed).filter(stray => stray.contains("overdue"))
+  expect alarms == strays_in(settling, needed)
+}
+
+type Skip = Int where 0 <= it <= 6
+type PastSkips = List<Skip> where it.size <= 4
+
+test "whatever it did before, an animal that has been read daily gets no extra days" (
+  past: PastSkips,
+  needed: FewMissedDays,
+) {
+  days = times(3, all) + past.flat_map(skip => times(skip, without_d) + [all]) + times(2, all)
+  found = strays_in(days + times(needed + 1, without_d), needed)
+  expect found.last() == "d overdue {days.size + needed}"
+}
