@@ -14,11 +14,12 @@
 
 ## Rules that must always hold
 1. An animal is in at most one group on any day.
-2. One missed reading never makes an animal a stray.
+2. One missed reading never makes a stray of an animal that keeps to its habit.
 3. A dead reader never makes an animal overdue.
 4. Groups merge only after repeated shared visits.
 5. Every contact is listed, even a single one that changed no group.
 6. An animal that has stopped coming is always shown to me, even when it can't be called overdue.
+7. An animal that has been read daily is overdue as soon as it has missed `--missed-days`.
 
 ## Other rules
 Readings

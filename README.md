@@ -47,9 +47,22 @@ works even when no cattle come. Without those, an unused trough looks like a dea
   in the same visit are in **contact**.
 - A **group** forms, splits or merges on 3 days of evidence (`--confirm-days`).
 - A **fence** is suspected when two groups that had separate water meet on more than one day.
-- An animal is **overdue** when it has been unread on 2 whole days (`--missed-days`) on which at least
-  half of its group drank, and the readers worked at every trough that it or its group had been using.
-  If it has been unread that long but this can't be shown, it's **unconfirmed**, with the reason.
+- An animal has **missed** a day when it was unread all day, at least half of its group drank, and the
+  readers worked at every trough that it or its group had been using.
+- A **skip** is the number of days on which at least half of its group drank without it, between one day
+  that it was read and the next, whether or not a reader was silent. Its **habit** is the middle value
+  of its last three skips before an absence. Where it has fewer, the rest are 0.
+- It's **overdue** after twice its habit plus 2 missed days, or after `--missed-days` if that's more.
+  That's 2 days for a daily drinker, and 4 for one that comes every second day.
+- Until then, once it has been unread for 2 whole days (`--missed-days`), it's **unconfirmed**, with the
+  reason. A silent reader comes first. Otherwise, if only its habit keeps it from being overdue, the
+  reason is `usually skips 1 day`, or however many it does.
+
+The alarm has limits:
+- A missed reading beside an unusual day away can still raise one.
+- It takes two skips to show a habit. Until then an animal is judged as a daily drinker.
+- Only the readers that an animal or its group uses can excuse it. An animal that's drinking at any
+  other dead reader is still called overdue.
 
 NOTES.md has the finer rules.
 
@@ -59,9 +72,11 @@ Proved:
 - The merging step only combines two groups, or an animal and a group, that shared visits on at least
   two days. That groups are combined nowhere else is only tested.
 - An absence is called overdue exactly when it has enough days on which the group drank and each of the
-  animal's readers was heard from, that day and the days either side. One day is never enough, and a day
-  with a silent reader never counts. Finding the absent days, the animal's readers and whether its group
-  drank is only tested.
+  animal's readers was heard from, that day and the days either side. Enough is twice the habit plus 2,
+  or `--missed-days` if that's more. Two usual skips and one day between them are never enough, and a day
+  with a silent reader never counts. A habit is the middle one of three skips. Counting the skips and
+  keeping the last three, and finding the absent days, the animal's readers and whether its group drank,
+  are only tested. So are the date in "overdue since" and the reason for "unconfirmed".
 - A trough's readings are cut exactly at the pauses longer than the gap, a visit has every animal that
   was read in its run, and the companions found in a list of visits include everyone who shared one.
   Sorting the readings by trough, and printing the lists, are only tested.

@@ -18,11 +18,17 @@ pub data Absence {
   group: Group?,  // the last one that it was in
   last_read: Moment,
   last_trough: Trough,
+  habit: Size,            // how many days it usually skipped before this
   days: List<AbsentDay>,  // in order
   back: Day?,
 }
 
-pub type Status = overdue(since: Day) | silent_readers(List<Trough>) | group_away | no_group
+pub type Status =
+  | overdue(since: Day)
+  | silent_readers(List<Trough>)
+  | usually_skips(days: Size)  // only its habit keeps it from being overdue
+  | group_away
+  | no_group
 
 // A reader that died or was mended partway through a day still logged something on it, so it has to
 // have been heard from on the days either side too. That also rules out the log's unfinished last
@@ -66,9 +72,16 @@ pub fn overdue_since(log: Log, days: [AbsentDay], needed: MissedDays) -> Day? {
   missed.get(needed - 1)?.day
 }
 
-pub fn Absence.status(self, log: Log, needed: MissedDays) -> Status {
-  claim (result is :overdue(_)) == (overdue_since(log, @days, needed) is not none)
+pub fn Absence.status(self, log: Log, at_least: MissedDays) -> Status {
+  spec missed = @days.count(absent => counts_against_it(log, absent))
+  claim (result is :overdue(_)) == (missed >= at_least and missed >= 2 * @habit + 2)
 
+  // One missed reading joins two usual skips and the day between them. That's never enough.
+  claim if @days.count(absent => absent.group_drank) <= @habit + 1 + @habit {
+    result is not :overdue(_)
+  }
+
+  needed = max(at_least, 2 * @habit + 2)
   if overdue_since(log, @days, needed) is some(day) { return :overdue(day) }
 
   var silent = List<Trough>()
@@ -82,5 +95,6 @@ pub fn Absence.status(self, log: Log, needed: MissedDays) -> Status {
   }
 
   if not silent.is_empty() { return :silent_readers(silent.sorted()) }
+  if overdue_since(log, @days, at_least) is not none { return :usually_skips(@habit) }
   if @group is none { :no_group } else { :group_away }
 }

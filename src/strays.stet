@@ -1,6 +1,7 @@
 // Finds the animals that stopped coming to water.
 import ./absence { Absence, AbsentDay, MissedDays, Status }
 import ./calendar { Day, day_of }
+import ./habit { Skips }
 import ./haunts { Haunts }
 import ./history { History }
 import ./readings { Animal, Log, Reading, Trough }
@@ -14,6 +15,7 @@ data Watch {
   group: Group? = none,  // kept when it leaves, since a sick animal often drinks alone first
   last_read: Reading? = none,
   absent_days: List<AbsentDay> = [],  // since then
+  skips: Skips = Skips {},            // before then
 }
 
 // What one group did on one day.
@@ -96,6 +98,7 @@ fn Watch.absence(self, back: Day?) -> Absence? {
     group: @group,
     last_read: last.time,
     last_trough: last.trough,
+    habit: @skips.habit(),
     days: @absent_days,
     back,
   }
@@ -105,6 +108,9 @@ fn Watch.absence(self, back: Day?) -> Absence? {
 fn Watch.end_absence(edit self, day: Day, troughs: [Trough]) -> Absence? {
   for edit absent in @absent_days { absent.troughs.extend(troughs) }
   absence = @absence(back: day)
+
+  // With no absent days this is a skip of 0, which is how a habit wears off.
+  @skips.add(@absent_days.count(absent => absent.group_drank))
   @absent_days.clear()
   absence
 }

@@ -10,6 +10,7 @@ fn strays_in(days: [Str], needed: MissedDays = 2) -> List<Text> {
     status = match stray.status {
       :overdue(since) => "overdue {since - day(0)}"
       :silent_readers(troughs) => "silent {trough_list(ranch.log, troughs)}"
+      :usually_skips(habit) => "skips {habit}"
       :group_away => "group away"
       :no_group => "no group"
     }

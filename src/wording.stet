@@ -67,6 +67,7 @@ pub fn status_text(log: Log, status: Status) -> Text {
   match status {
     :overdue(since) => "overdue since {day_text(since)}"
     :silent_readers(troughs) => "silent reader at {trough_list(log, troughs)}"
+    :usually_skips(days) => "usually skips {days.with_noun("day")}"
     :group_away => "most of its group stayed away too"
     :no_group => "never in a group"
   }

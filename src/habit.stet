@@ -1,0 +1,16 @@
+// How often an animal usually stays away. A skip is the number of days on which its group drank
+// without it, between one day that it was read and the next.
+
+// An animal's last three skips, oldest first. Those that it hasn't had yet are 0.
+pub data Skips { last_three: [Size; 3] = [0; 3] }
+
+pub fn Skips.add(edit self, skip: Size) { @last_three = [@last_three[1], @last_three[2], skip] }
+
+// The middle value, so that one odd skip makes no habit and breaks none.
+pub fn Skips.habit(self) -> Size {
+  claim @last_three.count(skip => skip <= result) >= 2
+  claim @last_three.count(skip => skip >= result) >= 2
+
+  [a, b, c] = @last_three
+  max(min(a, b), min(max(a, b), c))
+}
