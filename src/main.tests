@@ -134,6 +134,98 @@ test "one missed reading doesn't make a stray of a second-day drinker" with scen
   })
 }
 
+test "a second-day drinker is unconfirmed while a daily one is overdue" with scenarios {
+  days = ["north:ABCXY"] + ["north:ABCY", "north:ABCXY"].repeat(4) + times(4, without_x)
+  with_log(csv_of(days), () => {
+    expect run_command("strays log.csv") == printed("""
+      Overdue:
+        Tag  Group  Last read         At     Status
+        Y    G1     2026-03-09 06:00  north  overdue since 2026-03-11
+
+      Unread, but unconfirmed:
+        Tag  Group  Last read         At     Status
+        X    G1     2026-03-09 06:00  north  usually skips 1 day
+
+      Were overdue, and came back: none
+      """)
+
+    expect run_command("report log.csv").stdout.contains("""
+      Overdue:
+        Tag  Group  Last read         At     Status
+        Y    G1     2026-03-09 06:00  north  overdue since 2026-03-11
+
+      Unread, but unconfirmed:
+        1 head of G1, last read 2026-03-09, usually skips 1 day: X
+      """)
+  })
+}
+
+fn expect_only_x_overdue(days: [Str], since: Str, command: Str = "strays log.csv") {
+  with_log(csv_of(days), () => {
+    expect run_command(command) == printed("""
+      Overdue:
+        Tag  Group  Last read         At     Status
+        X    G1     2026-03-09 06:00  north  overdue since {since}
+
+      Unread, but unconfirmed: none
+
+      Were overdue, and came back: none
+      """)
+  })
+}
+
+test "a second-day drinker is overdue after 4 missed days" with scenarios {
+  expect_only_x_overdue(second_day_drinker() + times(5, without_x), "2026-03-13")
+}
+
+test "or after --missed-days, if that's more" with scenarios {
+  days = second_day_drinker() + times(7, without_x)
+  expect_only_x_overdue(days, "2026-03-14", "--missed-days 5 strays log.csv")
+}
+
+test "one skip makes no habit" with scenarios {
+  days = times(7, with_x) + [without_x, with_x] + times(3, without_x)
+  expect_only_x_overdue(days, "2026-03-11")
+}
+
+test "nor do the days on which the whole group stays away" with scenarios {
+  days = [with_x, "north:"].repeat(5) + [without_x, "north:"].repeat(2)
+  expect_only_x_overdue(days, "2026-03-13")
+}
+
+test "a past absence is judged by the habit that came before it" with scenarios {
+  days = times(3, with_x) + [without_x, without_x, with_x].repeat(3) + times(6, without_x)
+  with_log(csv_of(days), () => {
+    expect run_command("strays log.csv") == printed("""
+      Overdue: none
+
+      Unread, but unconfirmed:
+        Tag  Group  Last read         At     Status
+        X    G1     2026-03-12 06:00  north  usually skips 2 days
+
+      Were overdue, and came back:
+        Tag  Group  Last read         At     Status
+        X    G1     2026-03-03 06:00  north  overdue since 2026-03-05, back 2026-03-06
+        X    G1     2026-03-06 06:00  north  overdue since 2026-03-08, back 2026-03-09
+      """)
+  })
+}
+
+test "a silent reader is given as the reason before a habit is" with scenarios {
+  days = second_day_drinker() + times(3, without_x) + [""] + times(3, without_x)
+  with_log(csv_of(days), () => {
+    expect run_command("strays log.csv") == printed("""
+      Overdue: none
+
+      Unread, but unconfirmed:
+        Tag  Group  Last read         At     Status
+        X    G1     2026-03-09 06:00  north  silent reader at north
+
+      Were overdue, and came back: none
+      """)
+  })
+}
+
 test "companions lists even a single contact with another group" with scenarios {
   days = times(3, "n:abc s:xy") + ["n:abx s:y", "n:abc s:xy n:q"]
   with_log(csv_of(days), () => {

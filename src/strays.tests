@@ -94,6 +94,37 @@ test "an animal that drank alone before it vanished is judged by its last group"
   expect strays_in(times(3, "n:abc n:d") + times(3, without_d)) == ["d no group"]
 }
 
+test "a habit is the reason only where it alone keeps an animal from being overdue" {
+  days = times(3, all) + [without_d, all].repeat(2)
+  expect strays_in(days + times(2, without_d)) == []
+  expect strays_in(days + times(3, without_d)) == ["d skips 1"]
+  expect strays_in(days + [without_d, "n:", without_d]) == ["d group away"]
+  expect strays_in(days + [without_d, without_d, "n:", without_d], needed: 3) == ["d group away"]
+}
+
+test "a skip counts the days that the group drank, even with one of its readers silent" {
+  days = times(3, "n:abcd e:abc") + [without_d, all].repeat(2) + times(5, "n:abc e:")
+  expect strays_in(days) == ["d silent e"]
+  expect strays_in(days + ["n:abc e:"]) == ["d overdue 12"]
+}
+
+test "a day on which a dead reader hides the group adds nothing to a skip" {
+  days = times(3, all) + [without_d, all].repeat(3)
+  outage = ["s:", all]
+  expect strays_in(days + outage + times(3, without_d)) == ["d skips 1"]
+  expect strays_in(days + outage + outage + times(3, without_d)) == ["d overdue 15"]
+}
+
+test "nor does a day before the animal was in a group" {
+  days = times(3, without_d) + [all, without_d].repeat(3) + times(2, without_d)
+  expect strays_in(days) == ["d overdue 10"]
+}
+
+test "a missed reading beside an unusual day away still raises an alarm" {
+  days = times(3, all) + [without_d, all].repeat(3) + times(4, without_d) + [all]
+  expect strays_in(days) == ["d overdue 13 back 14"]
+}
+
 test "a reading with a wild date makes nobody overdue" {
   var loader = Loader.new(LoadOptions {})
   loader.add_file(csv_of(times(3, all)) + "0000-01-01 00:00,n,a\n9999-12-31 23:59,n,b\n")
