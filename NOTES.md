@@ -1,21 +1,16 @@
 # Notes
 
 ## Open questions
-- **A silent reader may be dead, or its trough may just be unused.** The readings can't tell them
-  apart, so a silent reader is taken to be dead. An animal whose group has a silent trough is listed
-  as "unconfirmed" and not as overdue. If the readers can log a heartbeat (a row with no tag), the
-  doubt goes away. Can they?
-- **Which dead readers excuse an absence?** Only those at troughs that the animal or its group has
-  been using. If any silent reader did, one unused trough would hide every stray on the ranch.
-- **The spec gives no numbers.** A visit ends after 10 quiet minutes, a change of group takes 3 days,
-  and an animal is overdue after 2 missed days. Each is an option. Do they suit this ranch?
-- **There is no map of the paddocks.** Two groups are taken to have a fence between them if they used
-  different troughs before they met. An opened gate looks the same as a broken fence.
+- **Should a skip that a dead reader cut short count toward a habit?** A day on which a dead reader hides
+  the whole group adds nothing to a skip, since the group wasn't seen to drink. If that happens in two of
+  an animal's last three skips, its habit shrinks, and a usual absence or a missed reading soon afterward
+  can raise an alarm. That follows the ticket's definition of a skip, and the missed days themselves all
+  had working readers, but it's close to breaking rule 3. Leaving such skips out would prevent it.
 
 ## Rules that must always hold
 1. An animal is in at most one group on any day.
 2. One missed reading never makes a stray of an animal that keeps to its habit.
-3. A dead reader never makes an animal overdue.
+3. A dead reader at a trough that an animal or its group uses never makes it overdue.
 4. Groups merge only after repeated shared visits.
 5. Every contact is listed, even a single one that changed no group.
 6. An animal that has stopped coming is always shown to me, even when it can't be called overdue.
@@ -47,17 +42,19 @@ Groups
   on the list of strays. Use `--ignore` for one that was sold.
 
 Fences
+- There is no map of the paddocks, so an opened gate looks the same as a broken fence.
 - A group's water is the troughs where it did at least a tenth of its drinking, on the last 3 days
   that it drank before the meeting. Groups that already shared water raise no suspicion.
 - Meetings of the same two groups are one mixing until more than 7 days pass without one.
 
 Strays
+- A silent reader counts as dead, though its trough may just be unused.
 - A reader worked on a day only if it was also heard from on the days either side. So the last day of
   the readings, or of `--to`, never counts as missed. An outage that leaves no whole calendar day
   silent can't be told from a quiet trough.
 - An animal's readers are those at the troughs that it or its group used, and at any where it turns up
   again. A trough stops counting after a week unused, once its reader has worked for 7 days since or
   the group has moved to wholly different water. None stops counting while the animal is unread.
-- An animal that has gone to a trough that its group doesn't use is overdue even if that reader is
-  dead, since nothing links it to that trough. The report lists every silent reader.
+- The report lists every silent reader, including those that excuse nobody.
 - An animal that has left its group is judged by the last group that it was in.
+- Days before an animal was in any group add nothing to a skip, so a newcomer starts with no habit.

@@ -60,7 +60,7 @@ works even when no cattle come. Without those, an unused trough looks like a dea
 
 The alarm has limits:
 - A missed reading beside an unusual day away can still raise one.
-- It takes two skips to show a habit. Until then an animal is judged as a daily drinker.
+- It takes two skips with a group to show a habit. Until then an animal is judged as a daily drinker.
 - Only the readers that an animal or its group uses can excuse it. An animal that's drinking at any
   other dead reader is still called overdue.
 
@@ -83,5 +83,5 @@ Proved:
 
 Only tested: reading the files, founding and splitting groups, that merges do happen, the fence
 verdicts, that no absent animal is left off the list, and all of the wording. The tests use worked
-examples, generated histories, a simulated season with missed readings and a dead reader, and the
-year of 5,000 head. None of it has been tried on a real ranch's readings.
+examples, generated histories, a plain model of the overdue rule, a simulated season with missed
+readings and a dead reader, and the year of 5,000 head. None of it has been tried on a real ranch's readings.
