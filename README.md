@@ -61,6 +61,8 @@ works even when no cattle come. Without those, an unused trough looks like a dea
 The alarm has limits:
 - A missed reading beside an unusual day away can still raise one.
 - It takes two skips with a group to show a habit. Until then an animal is judged as a daily drinker.
+- A day on which a dead reader hides the whole group adds nothing to a skip, so two outages close
+  together can shorten a habit for a while.
 - Only the readers that an animal or its group uses can excuse it. An animal that's drinking at any
   other dead reader is still called overdue.
 
@@ -84,4 +86,5 @@ Proved:
 Only tested: reading the files, founding and splitting groups, that merges do happen, the fence
 verdicts, that no absent animal is left off the list, and all of the wording. The tests use worked
 examples, generated histories, a plain model of the overdue rule, a simulated season with missed
-readings and a dead reader, and the year of 5,000 head. None of it has been tried on a real ranch's readings.
+readings and a dead reader, and the year of 5,000 head. None of it has been tried on a real
+ranch's readings.
