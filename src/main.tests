@@ -257,6 +257,53 @@ test "companions lists even a single contact with another group" with scenarios 
   })
 }
 
+test "companions lists a single contact with an animal that has no group" with scenarios {
+  with_log(csv_of(times(3, "n:ab s:q") + ["n:abq"]), () => {
+    expect run_command("companions a log.csv").stdout.ends_with("""
+      Companions:
+        Tag  Group now  Shared visits  Days in same group  First met   Last met
+        b    G1                     4                   4  2026-03-01  2026-03-04
+        q    -                      1                   0  2026-03-04  2026-03-04
+
+      """)
+  })
+}
+
+test "two animals with no group were never in the same one" with scenarios {
+  with_log(csv_of(["n:pq"]), () => {
+    expect run_command("companions p log.csv") == printed("""
+      p is in no group. It made 1 visit, 2026-03-01.
+
+      Its changes of group: none
+
+      Companions:
+        Tag  Group now  Shared visits  Days in same group  First met   Last met
+        q    -                      1                   0  2026-03-01  2026-03-01
+      """)
+  })
+}
+
+const around_midnight = """
+  time,trough,tag
+  2026-03-01 23:59,s,c
+  2026-03-01 23:58,n,a
+  2026-03-02 00:00,n,b
+  """
+
+test "--from keeps a contact that ran past midnight" with scenarios {
+  with_log(around_midnight, () => {
+    expect run_command("visits log.csv --from 2026-03-02") == printed("""
+      When                       Trough  Head  Animals
+      2026-03-01 23:58-00:00+1d  n          2  a b
+      """)
+
+    expect run_command("companions a log.csv --from 2026-03-02").stdout
+      .ends_with("  b    -                      1                   0  2026-03-01  2026-03-01\n")
+    expect run_command("visits log.csv --from 2026-03-02 --tag c")
+      == printed("There were no such visits.")
+  })
+}
+
 test "the report sums up the ranch" with scenarios {
   days = times(3, "n:abcd s:xyz e:klmno n:q") + times(3, "n:abcxyz s: n:q")
   with_log(csv_of(days), () => {
