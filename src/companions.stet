@@ -15,6 +15,13 @@ pub fn find_companions(visits: [Visit], animal: Animal) -> List<Companion> {
     }
   }
 
+  // Nobody else is listed.
+  claim every companion in result {
+    companion.animal != animal and any visit in visits {
+      visit.animals.has(animal) and visit.animals.has(companion.animal)
+    }
+  }
+
   var companions = Map<Animal, Companion>()
   for done, visit in visits {
     invariant every earlier in visits[..done] {

@@ -1,13 +1,13 @@
 // The text that each command prints.
 import ./absence { MissedDays }
-import ./calendar { Day, day_text }
+import ./calendar { Day, day_of, day_text }
 import ./companions { days_in_same_group, find_companions }
 import ./mixing { find_mixings }
 import ./ranch { Ranch }
 import ./readings { Animal }
 import ./roster { group_name }
 import ./strays { find_strays }
-import ./visits { visits_from }
+import ./visits { Visit, visits_from }
 import ./wording {
   change_text, columns, group_or_dash, indented, span_text, mixing_text, section, stray_table,
   tag_list, visit_time,
@@ -15,8 +15,7 @@ import ./wording {
 
 pub fn visits_page(ranch: Ranch, only: Animal?, from: Day) -> Text {
   log = ranch.log
-  var visits = visits_from(ranch.visits, from)
-  if only is some(animal) { visits.retain(visit => visit.animals.has(animal)) }
+  visits = listed_visits(ranch, only, from)
   if visits.is_empty() { return "There were no such visits.\n" }
   rows: List<List<Text>> = visits.map(visit => [
     visit_time(visit),
@@ -26,6 +25,18 @@ pub fn visits_page(ranch: Ranch, only: Animal?, from: Day) -> Text {
   ])
 
   columns(["When", "Trough", "Head", "Animals"], rows, numeric: [2])
+}
+
+fn listed_visits(ranch: Ranch, only: Animal?, from: Day) -> List<Visit> {
+  // A visit is left out only if it was over before `from`, or the chosen animal wasn't there.
+  claim every visit in ranch.visits {
+    result.has(visit)
+      == (day_of(visit.end) >= from and if only is some(animal) { visit.animals.has(animal) })
+  }
+
+  var visits = visits_from(ranch.visits, from)
+  if only is some(animal) { visits.retain(visit => visit.animals.has(animal)) }
+  visits
 }
 
 // Each group that there has ever been, with its history and its members on the last day.
@@ -92,18 +103,8 @@ pub fn strays_page(ranch: Ranch, missed_days: MissedDays) -> Text {
 
 pub fn companions_page(ranch: Ranch, animal: Animal, from: Day) -> Text {
   log = ranch.log
-  visits = visits_from(ranch.visits, from)
-  visit_count = visits.count(visit => visit.animals.has(animal))
+  visit_count = listed_visits(ranch, animal, from).size
   changes = ranch.history.changes.filter(change => change.animals.has(animal))
-  rows: List<List<Text>> = find_companions(visits, animal).map(companion => [
-    log.tags[companion.animal],
-    group_or_dash(ranch.history.latest().group_of[companion.animal]),
-    "{companion.shared_visits}",
-    "{days_in_same_group(ranch, animal, companion.animal, from)}",
-    day_text(companion.first_met),
-    day_text(companion.last_met),
-  ])
-
   group =
     ranch.history.latest().group_of[animal].map(current => group_name(current)) else "no group"
   span = span_text(from, log.last_day())
@@ -111,8 +112,29 @@ pub fn companions_page(ranch: Ranch, animal: Animal, from: Day) -> Text {
   sections = [
     "{log.tags[animal]} is in {group}. It made {visit_count.with_noun("visit")}, {span}.\n",
     section("Its changes of group", changes.map(change => change_text(change)).join("\n")),
-    section("Companions", columns(headings, rows, numeric: [2, 3])),
+    section("Companions", columns(headings, companion_rows(ranch, animal, from), numeric: [2, 3])),
   ]
 
   sections.join("\n")
+}
+
+fn companion_rows(ranch: Ranch, animal: Animal, from: Day) -> List<List<Text>> {
+  // Whoever shared a visit with it has a row, whatever their groups and however seldom they met.
+  claim every visit in ranch.visits {
+    every other in visit.animals {
+      if day_of(visit.end) >= from and visit.animals.has(animal) and other != animal {
+        any row in result { row.size > 0 and ranch.log.tags.get(Int(other)) == row[0] }
+      }
+    }
+  }
+
+  log = ranch.log
+  find_companions(visits_from(ranch.visits, from), animal).map(companion => [
+    log.tags[companion.animal],
+    group_or_dash(ranch.history.latest().group_of[companion.animal]),
+    "{companion.shared_visits}",
+    "{days_in_same_group(ranch, animal, companion.animal, from)}",
+    day_text(companion.first_met),
+    day_text(companion.last_met),
+  ])
 }

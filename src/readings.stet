@@ -15,6 +15,12 @@ pub data Log {
   heard: Set<(Trough, Day)>,  // when each reader logged a tag or a heartbeat
 }
 
+pub spec fn in_order(readings: [Reading]) -> Bool {
+  every later in 0..readings.size {
+    every earlier in 0..later { readings[earlier].time <= readings[later].time }
+  }
+}
+
 pub fn Log.animals(self) -> List<Animal> { List.filled_by(@tags.size, at => Animal.at(@tags, at)) }
 
 pub fn Log.last_day(self) -> Day { @days[@days.size - 1] }
@@ -118,6 +124,8 @@ fn sort_names(numbers: Map<Text, Size>) -> (List<Text>, List<Int>) {
 
 // Everything is sorted, so that no answer depends on the order of the files or of their rows.
 pub fn Loader.finish(self) -> Log {
+  claim in_order(result.readings)
+
   (tags, tag_places) = sort_names(@tags)
   (troughs, trough_places) = sort_names(@troughs)
   var log = Log { tags, troughs, readings: [], days: [], heard: Set() }, days = Set<Day>()
