@@ -95,6 +95,18 @@ fn regroup(
 
 // A new group was already together on the days that showed it to be one.
 fn History.backdate(edit self, days: [Day], founding: Change, group: Group) {
+  claim @rosters.size == old @rosters.size
+
+  // An animal keeps the group that it had on an earlier day. Only a founder with none gets one.
+  claim every at in 0..@rosters.size {
+    every animal: Animal {
+      if (old @rosters)[at].group_of.get(animal) is some(had) {
+        @rosters[at].group_of.get(animal) is some(has)
+          and (has == had or (had is none and has == group and founding.animals.has(animal)))
+      }
+    }
+  }
+
   for at in days.partition_point(day => day < founding.since)..@rosters.size {
     for animal in founding.animals {
       if @rosters[at].group_of[animal] is none { @rosters[at].group_of[animal] = group }

@@ -1,3 +1,4 @@
+import ./herds { Herds }
 import ./sketch { day, letters, log_of, times }
 import ./roster { group_name }
 import ./visits { find_visits }
@@ -17,6 +18,11 @@ test "animals that arrive together on three days are a group, from the first of 
   expect last_groups(times(2, "n:abc s:xy")) == ""
   expect daily_groups(["n:a n:b"] + times(3, "n:ab s:xy n:q"))
     == ["", "G1=ab G2=xy", "G1=ab G2=xy", "G1=ab G2=xy"]
+}
+
+test "but not for a founder that was still in another group then" {
+  days = times(3, "n:abcd") + ["n:abc s:d"] + times(3, "n:abc s:dpq")
+  expect daily_groups(days)[3..] == ["G1=abcd", "G1=abcd G2=pq", "G1=abc G2=dpq", "G1=abc G2=dpq"]
 }
 
 test "a missed reading doesn't keep an animal out of a new group" {
@@ -189,4 +195,31 @@ test "whatever is read, the changes account for the groups, and later readings r
 
   shorter = log_of(days[..days.size - 1].map(visits => visits[..]))
   expect history.changes.starts_with(follow_groups(shorter, find_visits(shorter, 10m), 3).changes)
+}
+
+// The group that the changes give an animal on one day. Where they leave it in none, it's in the
+// next one that it founded, if that counts from this day or earlier.
+fn group_by_changes(changes: [Change], animal: Animal, on: Day) -> Group? {
+  own = changes.filter(change => change.animals.has(animal))
+  if own.last_where(change => change.day <= on) is some(last) {
+    match last.kind {
+      :formed(to) | :joined(to) | :merged(_, to) | :moved(_, to) | :split(_, to) => return to
+      :left(_) | :dropped(_) => {}
+    }
+  }
+
+  for change in own {
+    if change.kind is :formed(group) and change.since <= on < change.day { return group }
+  }
+
+  none
+}
+
+test "whatever is read, each day's groups are those that the changes give" (herds: Herds) {
+  log = log_of(herds.days().map(visits => visits[..]))
+  history = follow_groups(log, find_visits(log, 10m), herds.confirm)
+  for at, roster in history.rosters {
+    expect roster.group_of.items
+      == log.animals().map(animal => group_by_changes(history.changes, animal, log.days[at]))
+  }
 }

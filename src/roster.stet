@@ -17,6 +17,13 @@ pub fn Roster.groups(self, animals: [Animal]) -> Map<Group, List<Animal>> {
     every animal in members { @group_of.get(animal) is some(slot) and slot == group }
   }
 
+  // No member is left out.
+  claim every animal in animals {
+    if @group_of.get(animal) is some(some(group)) {
+      result.get(group) is some(members) and members.has(animal)
+    }
+  }
+
   var groups = Map<Group, List<Animal>>()
   for animal in animals {
     if @group_of[animal] is some(group) { groups.get_or_insert(group, []).push(animal) }
