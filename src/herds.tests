@@ -10,7 +10,7 @@ type Calm = Int where 1 <= it <= 6
 
 pub data Herds { seed: u16, day_count: DayCount, calm: Calm, confirm: ConfirmDays }
 
-const tags = ["a", "b", "c", "d", "e", "f", "g", "h", "i", "j"]
+pub const tags = ["a", "b", "c", "d", "e", "f", "g", "h", "i", "j"]
 const troughs = ["n", "s", "w"]
 const bunch_count = 4
 

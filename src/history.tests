@@ -1,4 +1,4 @@
-import ./herds { Herds }
+import ./herds { Herds, tags }
 import ./sketch { day, letters, log_of, times }
 import ./roster { group_name }
 import ./visits { find_visits }
@@ -78,6 +78,13 @@ test "nor does one that's read elsewhere while its own group's reader is dead" {
 test "a group that drinks with two others merges with just one" {
   days = times(3, "n:abcdef s:uvwxyz e:pq") + times(9, "n:abcdefpq s:uvwxyzpq")
   expect last_groups(days) == "G1=abcdefpq G3=uvwxyz"
+}
+
+test "unless it has joined one, and is at least half as many as the other" {
+  days = times(3, "n:abcd s:wxyz e:pq") + times(3, "n:abcdpq s:wxyzpq")
+  expect later_changes(days) == ["6 since 4: merged(2, 1) pq", "6 since 4: merged(3, 1) wxyz"]
+  larger = times(3, "n:abcde s:vwxyz e:pq") + times(3, "n:abcdepq s:vwxyzpq")
+  expect later_changes(larger) == ["6 since 4: merged(2, 1) pq"]
 }
 
 test "newcomers join the group that they drink with" {
@@ -222,4 +229,55 @@ test "whatever is read, each day's groups are those that the changes give" (herd
     expect roster.group_of.items
       == log.animals().map(animal => group_by_changes(history.changes, animal, log.days[at]))
   }
+}
+
+test "whatever is read, every animal is in just one of a day's parties" (herds: Herds) {
+  log = log_of(herds.days().map(visits => visits[..]))
+  visits = find_visits(log, 10m)
+  window = log.days.last_items(window_days).map(each => VisitDay.new(log, visits, each))
+  for roster in follow_groups(log, visits, herds.confirm).rosters.last_items(3) {
+    parties = regroup(window, roster, log.animals(), herds.confirm)
+    expect parties.flat_map(party => party.members).sorted() == log.animals()
+  }
+}
+
+// This looks at who ends up together, whatever kind of change brought them there.
+test "whatever is read, animals only come together after --confirm-days of shared visits" (
+  herds: Herds,
+) {
+  log = log_of(herds.days().map(visits => visits[..]))
+  visits = find_visits(log, 10m)
+  history = follow_groups(log, visits, herds.confirm)
+  for change in history.changes {
+    group = change.kind.ends().1 else continue
+    at = log.days.find(change.day) else panic("a change has a logged day")
+    members = history.rosters[at].groups(log.animals())[group]
+    others = members.filter(animal => not change.animals.has(animal))
+    if others.is_empty() and change.kind is not :formed(_) { continue }
+    shared = visits.filter(visit => {
+      newcomers = visit.animals.count(animal => change.animals.has(animal))
+      if change.kind is :formed(_) { return newcomers >= 2 }
+      newcomers >= 1 and visit.animals.any(animal => others.has(animal))
+    })
+
+    recent = log.days[..at + 1].last_items(14)
+    expect recent.count(each => shared.any(visit => visit.day == each)) >= herds.confirm
+  }
+}
+
+type Bunch = Int where 0 <= it <= 3
+
+// Never merging or splitting would pass the tests above.
+test "whatever came before, bunches that keep to themselves are the groups in --confirm-days" (
+  herds: Herds,
+  bunch_of: [Bunch; 10],
+) {
+  var bunches = List<Text>.filled(4, "")
+  for animal, bunch in bunch_of { bunches[bunch].add(tags[animal]) }
+  steady = bunches.map(bunch => "n:{bunch}").join(" ")
+  days = herds.days() + List.filled(herds.confirm, steady)
+  log = log_of(days.map(visits => visits[..]))
+  groups = follow_groups(log, find_visits(log, 10m), herds.confirm).latest().groups(log.animals())
+  expect groups.values().map(members => letters(log, members)).sorted()
+    == bunches.filter(bunch => bunch.size >= 2).sorted()
 }

@@ -10,8 +10,9 @@ type Merger {
 }
 
 // `parties` has each animal once. Each party in turn, smallest first, may be absorbed as a guest by
-// one host. It's judged against the host as that stands by then, so two groups never become one
-// just because a third drinks with each of them.
+// one host. It's judged against the host as that stands by then, so a third group that drinks with
+// each of two others only brings them together if it has joined one, and is enough of a host
+// itself.
 pub fn merge_parties(
   window: [VisitDay],
   take parties: List<Party>,
@@ -27,7 +28,7 @@ pub fn merge_parties(
   for guest in 0..merger.parties.size {
     for host in merger.parties_met(window[window.size - 1], guest) {
       since = merger.together_since(window, guest, host, confirm) else continue
-      merger.absorb(window, guest, host, since)
+      merger.absorb(window, confirm, guest, host, since)
       break
     }
   }
@@ -111,8 +112,16 @@ spec fn Merger.days_met(self, window: [VisitDay], first: Size, second: Size) -> 
 }
 
 // This is the only place where two parties become one.
-fn Merger.absorb(edit self, _window: [VisitDay], guest: Size, host: Size, since: Day) {
+fn Merger.absorb(
+  edit self,
+  _window: [VisitDay],
+  _confirm: ConfirmDays,
+  guest: Size,
+  host: Size,
+  since: Day,
+) {
   proved require @days_met(_window, guest, host) >= 2
+  proved require @days_met(_window, guest, host) >= _confirm
 
   members = @parties[guest].members.take()
   for animal in members { @party_of[animal] = host }
