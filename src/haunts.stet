@@ -17,9 +17,24 @@ pub type Haunts { haunts: List<Haunt> }
 
 pub fn Haunts.new() -> Haunts { Haunts { haunts: [] } }
 
-pub fn Haunts.troughs(self) -> List<Trough> { @haunts.map(haunt => haunt.trough) }
+pub spec fn Haunts.has(self, trough: Trough) -> Bool {
+  any haunt in @haunts { haunt.trough == trough }
+}
+
+pub spec fn Haunts.was_used_on(self, trough: Trough, day: Day) -> Bool {
+  any haunt in @haunts { haunt.trough == trough and haunt.last == day }
+}
+
+pub fn Haunts.troughs(self) -> List<Trough> {
+  claim every trough: Trough { result.has(trough) == @has(trough) }
+
+  @haunts.map(haunt => haunt.trough)
+}
 
 pub fn Haunts.add_day(edit self, log: Log, day: Day, used: [Trough]) {
+  claim every trough in used { @was_used_on(trough, day) }
+  claim every trough: Trough { @has(trough) == ((old self).has(trough) or used.has(trough)) }
+
   for edit haunt in @haunts {
     if log.heard.has((haunt.trough, day)) { haunt.idle_days += 1 }
   }
@@ -38,6 +53,20 @@ pub fn Haunts.add_day(edit self, log: Log, day: Day, used: [Trough]) {
 // dead. Either its reader has worked without seeing the group, or the group has moved: it has given
 // up every trough that it used alongside this one.
 pub fn Haunts.forget_those_left(edit self, today: Day) {
+  // A trough that was used in the last week stays.
+  claim every haunt in old @haunts {
+    if today - haunt.last <= 7 { @haunts.has(haunt) }
+  }
+
+  // So does one with a dead reader, for as long as another that was used before it died is in use.
+  claim every haunt in old @haunts {
+    every other in old @haunts {
+      if haunt.idle_days < 7 and other.first < haunt.last and today - other.last <= 7 {
+        @haunts.has(haunt)
+      }
+    }
+  }
+
   in_use = @haunts.filter(haunt => today - haunt.last <= recent_days)
   @haunts.retain(haunt => {
     has_stayed = in_use.any(other => other.first < haunt.last)

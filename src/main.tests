@@ -115,6 +115,33 @@ test "strays tells the overdue from those behind a silent reader" with scenarios
   })
 }
 
+test "an animal with no group, or whose group stayed away, is shown with that reason"
+    with scenarios {
+  with_log(csv_of(times(3, "n:abcd n:q") + times(3, "n:a")), () => {
+    expect run_command("strays log.csv") == printed("""
+      Overdue: none
+
+      Unread, but unconfirmed:
+        Tag  Group  Last read         At  Status
+        b    G1     2026-03-03 06:00  n   most of its group stayed away too
+        c    G1     2026-03-03 06:00  n   most of its group stayed away too
+        d    G1     2026-03-03 06:00  n   most of its group stayed away too
+        q    -      2026-03-03 07:00  n   never in a group
+
+      Were overdue, and came back: none
+      """)
+
+    expect run_command("report log.csv").stdout.contains("""
+      Overdue: none
+
+      Unread, but unconfirmed:
+        3 head of G1, last read 2026-03-03, most of its group stayed away too: b c d
+        1 head, last read 2026-03-03, never in a group: q
+
+      """)
+  })
+}
+
 // A, B and C drink daily. X joins them every second day, from 1 to 9 March.
 const with_x = "north:ABCX"
 const without_x = "north:ABC"

@@ -86,6 +86,10 @@ fn count_turnouts(
 // Whether at least half of an absent animal's group came. If most stayed away, as they do after
 // rain, its absence says nothing about it.
 fn Turnout.drank_without_one(self, is_member: Bool) -> Bool {
+  // Some of the others came, and at least as many as stayed away.
+  spec unread = @size - @read - if is_member { 1 } else { 0 }
+  claim result == (@read > 0 and @read >= unread)
+
   others = if is_member { @size - 1 } else { @size }
   @read >= 1 and @read * 2 >= others
 }

@@ -58,6 +58,12 @@ test "nor is that trough forgotten when both readers die and only one is mended"
   expect strays_in(days) == ["d silent e"]
 }
 
+test "a dead reader at a trough that only the animal uses excuses it too" {
+  alone = times(3, all) + times(4, "n:abc e:d")
+  expect strays_in(alone + times(4, without_d)) == ["d silent e"]
+  expect strays_in(alone + times(4, "n:abc e:")) == ["d overdue 9"]
+}
+
 test "the days on which a reader died and was mended don't count" {
   expect strays_in(times(3, all) + [without_d, "s:", "s:", without_d, without_d, all]) == []
 }
@@ -86,6 +92,19 @@ test "an animal that's left behind at a move is shown, though its reader may be 
 test "nobody is overdue while most of the group stays away" {
   expect strays_in(times(3, all) + times(3, "n:a"))
     == ["b group away", "c group away", "d group away"]
+}
+
+test "half of the rest of its group is enough" {
+  expect strays_in(times(3, "n:abcde") + times(3, "n:ab")).has("d overdue 5")
+  expect strays_in(times(3, "n:abcdef") + times(3, "n:ab")).has("d group away")
+  expect strays_in(times(3, "n:ad") + times(3, "n:a")) == ["d overdue 5"]
+  expect strays_in(times(3, "n:ad") + times(3, "n:")) == ["a group away", "d group away"]
+}
+
+test "an animal that has left its group needs half of all of it" {
+  expect strays_in(times(3, "n:abcde") + times(3, "n:abce n:d") + times(3, "n:ab"))
+    .has("d overdue 8")
+  expect strays_in(times(3, all) + times(3, "n:abc n:d") + times(3, "n:a")).has("d group away")
 }
 
 test "an animal that drank alone before it vanished is judged by its last group" {
