@@ -56,5 +56,6 @@ Strays
   again. A trough stops counting after a week unused, once its reader has worked for 7 days since or
   the group has moved to wholly different water. None stops counting while the animal is unread.
 - The report lists every silent reader, including those that excuse nobody.
-- An animal that has left its group is judged by the last group that it was in.
+- An animal that has left its group is judged by the last group that it was in, or by whichever that has
+  since merged into.
 - Days before an animal was in any group add nothing to a skip, so a newcomer starts with no habit.

@@ -120,3 +120,15 @@ pub fn History.latest(self) -> read Roster { @rosters[@rosters.size - 1] }
 pub fn History.all_groups(self) -> List<Group> {
   Set.of(@changes.filter_map(change => change.kind.ends().1)).keys().sorted()
 }
+
+// For each group that has merged into another by this day, the one that its animals went on as.
+pub fn History.successors(self, day: Day) -> Map<Group, Group> {
+  var successors = Map<Group, Group>()
+  for _, change in reverse @changes {
+    if change.day <= day and change.kind is :merged(from, into) {
+      successors[from] = successors.get(into) else into
+    }
+  }
+
+  successors
+}

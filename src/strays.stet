@@ -31,10 +31,16 @@ pub fn find_strays(log: Log, history: History, needed: MissedDays) -> List<Stray
     var readings = SideTable<Animal, List<Reading>>.filled(log.tags, [])
     for reading in log.readings_on(day) { readings[reading.animal].push(reading) }
     turnouts = count_turnouts(roster, animals, readings)
+    successors = history.successors(day)
     for animal in animals {
       edit watch = watches[animal]
       watch.group = roster.group_of[animal] else watch.group
-      turnout = if watch.group is some(group) { turnouts.get(group) } else { none }
+      turnout = if watch.group is some(group) {
+        turnouts.get(successors.get(group) else group)
+      } else {
+        none
+      }
+
       own_troughs = readings[animal].map(reading => reading.trough)
       watch.haunts.add_day(log, day, own_troughs + (turnout?.troughs else []))
 

@@ -113,6 +113,14 @@ test "an animal that drank alone before it vanished is judged by its last group"
   expect strays_in(times(3, "n:abc n:d") + times(3, without_d)) == ["d no group"]
 }
 
+test "and still is when that group has merged into another" {
+  left = times(3, "n:abcd s:wxyz e:mnopqrst") + times(3, "n:abc n:d s:wxyz e:mnopqrst")
+  once = left + times(3, "n:abcwxyz n:d s: e:mnopqrst")
+  expect strays_in(once + times(3, "n:abcwxyz s: e:mnopqrst")) == ["d overdue 11"]
+  twice = once + times(3, "n:abcmnopqrstwxyz n:d s: e:")
+  expect strays_in(twice + times(3, "n:abcmnopqrstwxyz s: e:")) == ["d overdue 14"]
+}
+
 test "a habit is the reason only where it alone keeps an animal from being overdue" {
   days = times(3, all) + [without_d, all].repeat(2)
   expect strays_in(days + times(2, without_d)) == []
