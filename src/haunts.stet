@@ -67,9 +67,21 @@ pub fn Haunts.forget_those_left(edit self, today: Day) {
     }
   }
 
-  in_use = @haunts.filter(haunt => today - haunt.last <= recent_days)
-  @haunts.retain(haunt => {
-    has_stayed = in_use.any(other => other.first < haunt.last)
-    today - haunt.last <= recent_days or (has_stayed and haunt.idle_days < recent_days)
+  @haunts = @haunts.filter(haunt => haunt.is_in_use(today) or @is_within_reach(haunt, today))
+}
+
+// The troughs that an animal which now runs with this one could be at too, though it came too late
+// to be seen there. Those that were left behind in another paddock aren't among them.
+pub fn Haunts.within_reach(self, today: Day) -> List<Trough> {
+  @haunts.filter(haunt => @is_within_reach(haunt, today)).map(haunt => haunt.trough)
+}
+
+fn Haunt.is_in_use(self, today: Day) -> Bool { today - @last <= recent_days }
+
+// Whether it was used alongside another trough that's still in use, and its reader hasn't shown
+// that it was given up.
+fn Haunts.is_within_reach(self, haunt: Haunt, today: Day) -> Bool {
+  haunt.idle_days < recent_days and @haunts.any(other => {
+    other != haunt and other.is_in_use(today) and other.first < haunt.last
   })
 }

@@ -5,21 +5,27 @@ import ./habit { Skips }
 import ./haunts { Haunts }
 import ./history { History }
 import ./readings { Animal, Log, Reading, Trough }
-import ./roster { Group, Roster }
+import ./roster { Group }
 
 pub data Stray { absence: Absence, status: Status }
 
 // What is known of one animal, as the days go by.
 data Watch {
   haunts: Haunts = Haunts.new(),
-  group: Group? = none,  // kept when it leaves, since a sick animal often drinks alone first
+  group: Group? = none,      // kept when it leaves, since a sick animal often drinks alone first
+  judged_by: Group? = none,  // that group, or the one that it has merged into
   last_read: Reading? = none,
   absent_days: List<AbsentDay> = [],  // since then
   skips: Skips = Skips {},            // before then
 }
 
 // What one group did on one day.
-data Turnout { size: Int, read: Int, troughs: List<Trough> }
+data Turnout {
+  size: Int,
+  read: Int,
+  troughs: List<Trough>,            // where it was read
+  within_reach: List<Trough> = [],  // where else it could have been
+}
 
 // Returns each absence that made an animal overdue, and each that's still going on after `needed`
 // whole days, whatever its status. They're in order of the animals' last readings.
@@ -30,21 +36,25 @@ pub fn find_strays(log: Log, history: History, needed: MissedDays) -> List<Stray
     roster = history.rosters[at]
     var readings = SideTable<Animal, List<Reading>>.filled(log.tags, [])
     for reading in log.readings_on(day) { readings[reading.animal].push(reading) }
-    turnouts = count_turnouts(roster, animals, readings)
+    groups = roster.groups(animals)
+    var turnouts = count_turnouts(groups, readings)
     successors = history.successors(day)
     for animal in animals {
       edit watch = watches[animal]
       watch.group = roster.group_of[animal] else watch.group
-      turnout = if watch.group is some(group) {
-        turnouts.get(successors.get(group) else group)
-      } else {
-        none
-      }
-
+      watch.judged_by = watch.group.map(group => successors.get(group) else group)
       own_troughs = readings[animal].map(reading => reading.trough)
-      watch.haunts.add_day(log, day, own_troughs + (turnout?.troughs else []))
+      watch.haunts.add_day(log, day, own_troughs + (watch.turnout(turnouts)?.troughs else []))
+    }
 
+    for group, members in groups {
+      turnouts[group].within_reach = troughs_within_reach(members, watches, day)
+    }
+
+    for animal in animals {
+      edit watch = watches[animal]
       if readings[animal].last() is some(latest) {
+        own_troughs = readings[animal].map(reading => reading.trough)
         if watch.end_absence(day, own_troughs) is some(absence) {
           status = absence.status(log, needed)
           if status is :overdue(_) { strays.push(Stray { absence, status }) }
@@ -54,8 +64,9 @@ pub fn find_strays(log: Log, history: History, needed: MissedDays) -> List<Stray
         watch.haunts.forget_those_left(day)
       } else if watch.last_read is not none {
         is_member = roster.group_of[animal] is not none
+        turnout = watch.turnout(turnouts)
         group_drank = turnout is some(group) and group.drank_without_one(is_member)
-        watch.absent_days.push(AbsentDay { day, group_drank, troughs: watch.haunts.troughs() })
+        watch.add_absent_day(day, group_drank, turnout?.within_reach else [])
       }
     }
   }
@@ -71,12 +82,11 @@ pub fn find_strays(log: Log, history: History, needed: MissedDays) -> List<Stray
 }
 
 fn count_turnouts(
-  roster: Roster,
-  animals: [Animal],
+  groups: Map<Group, List<Animal>>,
   readings: SideTable<Animal, List<Reading>>,
 ) -> Map<Group, Turnout> {
   var turnouts = Map<Group, Turnout>()
-  for group, members in roster.groups(animals) {
+  for group, members in groups {
     var troughs = List<Trough>()
     for animal in members {
       for reading in readings[animal] { troughs.push_unique(reading.trough) }
@@ -89,6 +99,21 @@ fn count_turnouts(
   turnouts
 }
 
+// An animal that came into a group after one of its readers died was never seen at that trough, and
+// nor has the group been since. Only the haunts of the older members show that it may be there.
+fn troughs_within_reach(
+  members: [Animal],
+  watches: SideTable<Animal, Watch>,
+  day: Day,
+) -> List<Trough> {
+  var troughs = List<Trough>()
+  for animal in members {
+    for trough in watches[animal].haunts.within_reach(day) { troughs.push_unique(trough) }
+  }
+
+  troughs
+}
+
 // Whether at least half of an absent animal's group came. If most stayed away, as they do after
 // rain, its absence says nothing about it.
 fn Turnout.drank_without_one(self, is_member: Bool) -> Bool {
@@ -98,6 +123,17 @@ fn Turnout.drank_without_one(self, is_member: Bool) -> Bool {
 
   others = if is_member { @size - 1 } else { @size }
   @read >= 1 and @read * 2 >= others
+}
+
+fn Watch.turnout(self, turnouts: Map<Group, Turnout>) -> read Turnout? {
+  turnouts.get(try @judged_by)
+}
+
+// No trough stops counting while the animal is unread.
+fn Watch.add_absent_day(edit self, day: Day, group_drank: Bool, reach: [Trough]) {
+  var troughs = @haunts.troughs()
+  for trough in reach + (@absent_days.last()?.troughs else []) { troughs.push_unique(trough) }
+  @absent_days.push(AbsentDay { day, group_drank, troughs })
 }
 
 fn Watch.absence(self, back: Day?) -> Absence? {

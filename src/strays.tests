@@ -64,6 +64,28 @@ test "a dead reader at a trough that only the animal uses excuses it too" {
   expect strays_in(alone + times(4, "n:abc e:")) == ["d overdue 9"]
 }
 
+test "a newcomer is excused by a reader of its group's that died before it came" {
+  days = times(3, "n:abcd e:abcd") + times(each(3, 30), "n:abcdx") + times(4, "n:abc")
+  expect strays_in(days) == ["d silent e", "x silent e"]
+}
+
+test "so is an animal of a group that merged, whichever group kept its number" {
+  visitors = each("xy", "uvwxyz")
+  merged = times(3, "n:abcd e:abcd s:{visitors}") + times(4, "n:abcd{visitors} s:")
+  days = merged + times(4, "n:abcd{visitors.replace("x", "")} s:")
+  expect strays_in(days.map(visits => visits[..])) == ["x silent e"]
+}
+
+test "but a silent trough that the others left behind when they came excuses only them" {
+  days = times(3, "n:abcd s:xyz") + times(3, "n:abcdxyz") + times(3, "n:abcyz")
+  expect strays_in(days) == ["d overdue 8", "x silent s"]
+}
+
+test "a trough that excused a newcomer goes on counting while it's unread" {
+  joined = times(3, "n:abcd e:abcd") + times(4, "n:abcdx")
+  expect strays_in(joined + ["n:abcd"] + times(20, "w:abcd n:")) == ["x silent e, w"]
+}
+
 test "the days on which a reader died and was mended don't count" {
   expect strays_in(times(3, all) + [without_d, "s:", "s:", without_d, without_d, all]) == []
 }
