@@ -23,6 +23,10 @@ pub data Absence {
   back: Day?,
 }
 
+pub spec fn Absence.has_last_trough(self) -> Bool {
+  every absent in @days { absent.troughs.has(@last_trough) }
+}
+
 pub type Status =
   | overdue(since: Day)
   | silent_readers(List<Trough>)

@@ -1,23 +1,12 @@
 // Finds the animals that stopped coming to water.
-import ./absence { Absence, AbsentDay, MissedDays, Status }
+import ./absence { Absence, MissedDays, Status }
 import ./calendar { Day, day_of }
-import ./habit { Skips }
-import ./haunts { Haunts }
 import ./history { History }
 import ./readings { Animal, Log, Reading, Trough }
 import ./roster { Group }
+import ./watch { Watch }
 
 pub data Stray { absence: Absence, status: Status }
-
-// What is known of one animal, as the days go by.
-data Watch {
-  haunts: Haunts = Haunts.new(),
-  group: Group? = none,      // kept when it leaves, since a sick animal often drinks alone first
-  judged_by: Group? = none,  // that group, or the one that it has merged into
-  last_read: Reading? = none,
-  absent_days: List<AbsentDay> = [],  // since then
-  skips: Skips = Skips {},            // before then
-}
 
 // What one group did on one day.
 data Turnout {
@@ -31,7 +20,7 @@ data Turnout {
 // whole days, whatever its status. They're in order of the animals' last readings.
 pub fn find_strays(log: Log, history: History, needed: MissedDays) -> List<Stray> {
   animals = log.animals()
-  var watches = SideTable<Animal, Watch>.filled(log.tags, Watch {}), strays = List<Stray>()
+  var watches = SideTable<Animal, Watch>.filled(log.tags, Watch.new()), strays = List<Stray>()
   for at, day in log.days {
     roster = history.rosters[at]
     var readings = SideTable<Animal, List<Reading>>.filled(log.tags, [])
@@ -43,8 +32,10 @@ pub fn find_strays(log: Log, history: History, needed: MissedDays) -> List<Stray
       edit watch = watches[animal]
       watch.group = roster.group_of[animal] else watch.group
       watch.judged_by = watch.group.map(group => successors.get(group) else group)
-      own_troughs = readings[animal].map(reading => reading.trough)
-      watch.haunts.add_day(log, day, own_troughs + (watch.turnout(turnouts)?.troughs else []))
+      group_troughs = turnout_for(watch, turnouts)?.troughs else []
+      absence = watch.add_day(log, day, readings[animal], group_troughs) else continue
+      status = absence.status(log, needed)
+      if status is :overdue(_) { strays.push(Stray { absence, status }) }
     }
 
     for group, members in groups {
@@ -53,21 +44,11 @@ pub fn find_strays(log: Log, history: History, needed: MissedDays) -> List<Stray
 
     for animal in animals {
       edit watch = watches[animal]
-      if readings[animal].last() is some(latest) {
-        own_troughs = readings[animal].map(reading => reading.trough)
-        if watch.end_absence(day, own_troughs) is some(absence) {
-          status = absence.status(log, needed)
-          if status is :overdue(_) { strays.push(Stray { absence, status }) }
-        }
-
-        watch.last_read = latest
-        watch.haunts.forget_those_left(day)
-      } else if watch.last_read is not none {
-        is_member = roster.group_of[animal] is not none
-        turnout = watch.turnout(turnouts)
-        group_drank = turnout is some(group) and group.drank_without_one(is_member)
-        watch.add_absent_day(day, group_drank, turnout?.within_reach else [])
-      }
+      if not readings[animal].is_empty() or watch.last_read is none { continue }
+      is_member = roster.group_of[animal] is not none
+      turnout = turnout_for(watch, turnouts)
+      group_drank = turnout is some(group) and group.drank_without_one(is_member)
+      watch.add_absent_day(day, group_drank, turnout?.within_reach else [])
     }
   }
 
@@ -125,38 +106,6 @@ fn Turnout.drank_without_one(self, is_member: Bool) -> Bool {
   @read >= 1 and @read * 2 >= others
 }
 
-fn Watch.turnout(self, turnouts: Map<Group, Turnout>) -> read Turnout? {
-  turnouts.get(try @judged_by)
-}
-
-// No trough stops counting while the animal is unread.
-fn Watch.add_absent_day(edit self, day: Day, group_drank: Bool, reach: [Trough]) {
-  var troughs = @haunts.troughs()
-  for trough in reach + (@absent_days.last()?.troughs else []) { troughs.push_unique(trough) }
-  @absent_days.push(AbsentDay { day, group_drank, troughs })
-}
-
-fn Watch.absence(self, back: Day?) -> Absence? {
-  if @absent_days.is_empty() { return none }
-  last = try @last_read
-  Absence {
-    animal: last.animal,
-    group: @group,
-    last_read: last.time,
-    last_trough: last.trough,
-    habit: @skips.habit(),
-    days: @absent_days,
-    back,
-  }
-}
-
-// It may have been drinking all along at the troughs where it has now turned up.
-fn Watch.end_absence(edit self, day: Day, troughs: [Trough]) -> Absence? {
-  for edit absent in @absent_days { absent.troughs.extend(troughs) }
-  absence = @absence(back: day)
-
-  // With no absent days this is a skip of 0, which is how a habit wears off.
-  @skips.add(@absent_days.count(absent => absent.group_drank))
-  @absent_days.clear()
-  absence
+fn turnout_for(watch: Watch, turnouts: Map<Group, Turnout>) -> read Turnout? {
+  turnouts.get(try watch.judged_by)
 }

@@ -1,0 +1,101 @@
+// What is known of one animal, as the days go by.
+import ./absence { Absence, AbsentDay }
+import ./calendar { Day }
+import ./habit { Skips }
+import ./haunts { Haunts }
+import ./readings { Log, Reading, Trough }
+import ./roster { Group }
+
+pub type Watch {
+  // This is kept when it leaves, since a sick animal often drinks alone first.
+  pub group: Group? = none,
+  pub judged_by: Group? = none,  // that group, or the one that it has merged into
+  pub readonly haunts: Haunts = Haunts.new(),
+  pub readonly last_read: Reading? = none,
+  pub readonly absent_days: List<AbsentDay> = [],  // since then
+  skips: Skips = Skips {},                         // before then
+}
+  // The reader that last read the animal has a say in every day of its absence.
+  claim if @last_read is some(last) {
+    @haunts.has(last.trough) and every absent in @absent_days { absent.troughs.has(last.trough) }
+  }
+
+pub fn Watch.new() -> Watch { Watch {} }
+
+// Takes in the animal's readings of one day, and returns the absence that they end, if any.
+pub fn Watch.add_day(
+  edit self,
+  log: Log,
+  day: Day,
+  readings: [Reading],
+  group_troughs: [Trough],
+) -> Absence? {
+  // Its own troughs count, and so do its group's.
+  claim every reading in readings { @haunts.has(reading.trough) }
+  claim every trough in group_troughs { @haunts.has(trough) }
+
+  // Nothing is forgotten while it's unread, and any reading ends its absence.
+  claim if readings.is_empty() {
+    result is none
+      and @last_read == old @last_read
+      and @absent_days == old @absent_days
+      and every trough: Trough {
+        if (old @haunts).has(trough) { @haunts.has(trough) }
+      }
+  } else {
+    @last_read == readings.last() and @absent_days.is_empty()
+  }
+
+  // It may have been drinking all along at the troughs where it has now turned up.
+  claim if result is some(absence) {
+    absence.has_last_trough() and every absent in absence.days {
+      every reading in readings { absent.troughs.has(reading.trough) }
+    }
+  }
+
+  own_troughs = readings.map(reading => reading.trough)
+  @haunts.add_day(log, day, own_troughs + group_troughs)
+  latest = try readings.last()
+  for edit absent in @absent_days { absent.troughs.extend(own_troughs) }
+  absence = @absence(back: day)
+
+  // With no absent days this is a skip of 0, which is how a habit wears off.
+  @skips.add(@absent_days.count(absent => absent.group_drank))
+  @absent_days.clear()
+  @last_read = latest
+  @haunts.forget_those_left(day)
+  absence
+}
+
+pub fn Watch.add_absent_day(edit self, day: Day, group_drank: Bool, within_reach: [Trough]) {
+  claim @absent_days.size == old @absent_days.size + 1
+  claim @absent_days.last() is some(added) and added.day == day and added.group_drank == group_drank
+
+  // A trough counts just if it's a haunt, is within its group's reach, or counted the day before.
+  claim every trough: Trough {
+    @absent_days[@absent_days.size - 1].troughs.has(trough)
+      == (@haunts.has(trough)
+        or within_reach.has(trough)
+        or ((old @absent_days).last() is some(before) and before.troughs.has(trough)))
+  }
+
+  earlier = @absent_days.last()?.troughs else []
+  troughs = Set.of(@haunts.troughs() + within_reach + earlier).keys()
+  @absent_days.push(AbsentDay { day, group_drank, troughs })
+}
+
+pub fn Watch.absence(self, back: Day?) -> Absence? {
+  claim if result is some(absence) { absence.has_last_trough() }
+
+  if @absent_days.is_empty() { return none }
+  last = try @last_read
+  Absence {
+    animal: last.animal,
+    group: @group,
+    last_read: last.time,
+    last_trough: last.trough,
+    habit: @skips.habit(),
+    days: @absent_days,
+    back,
+  }
+}
