@@ -21,11 +21,21 @@ pub spec fn in_order(readings: [Reading]) -> Bool {
   }
 }
 
+pub spec fn Log.has_every_day(self) -> Bool {
+  every reading in @readings { @days.has(day_of(reading.time)) }
+}
+
 pub fn Log.animals(self) -> List<Animal> { List.filled_by(@tags.size, at => Animal.at(@tags, at)) }
 
 pub fn Log.last_day(self) -> Day { @days[@days.size - 1] }
 
 pub fn Log.readings_on(self, day: Day) -> [Reading] {
+  claim if in_order(@readings) {
+    every reading: Reading {
+      result.has(reading) == (@readings.has(reading) and day_of(reading.time) == day)
+    }
+  }
+
   from = @readings.partition_point(reading => day_of(reading.time) < day)
   @readings[from..@readings.partition_point(reading => day_of(reading.time) <= day)]
 }
@@ -125,11 +135,14 @@ fn sort_names(numbers: Map<Text, Size>) -> (List<Text>, List<Int>) {
 // Everything is sorted, so that no answer depends on the order of the files or of their rows.
 pub fn Loader.finish(self) -> Log {
   claim in_order(result.readings)
+  claim result.has_every_day() and result.days.is_sorted()
 
   (tags, tag_places) = sort_names(@tags)
   (troughs, trough_places) = sort_names(@troughs)
   var log = Log { tags, troughs, readings: [], days: [], heard: Set() }, days = Set<Day>()
   for row in @rows {
+    invariant every reading in log.readings { days.has(day_of(reading.time)) }
+
     trough = Trough.at(log.troughs, trough_places[row.trough])
     day = day_of(row.time)
     days.add(day)
@@ -141,7 +154,10 @@ pub fn Loader.finish(self) -> Log {
   }
 
   log.days = days.keys().sorted()
+  prove every each in days { log.days.has(each) }
+  prove log.has_every_day()
   log.readings.sort_by(reading => (reading.time, reading.trough, reading.animal))
+  prove log.has_every_day()
   log.readings.dedup()
   log
 }

@@ -2,8 +2,8 @@
 import ./absence { Absence, MissedDays, Status }
 import ./calendar { Day, day_of }
 import ./history { History }
-import ./readings { Animal, Log, Reading, Trough }
-import ./roster { Group }
+import ./readings { Animal, Log, Reading, Trough, in_order }
+import ./roster { Group, Roster }
 import ./watch { Watch }
 
 pub data Stray { absence: Absence, status: Status }
@@ -19,47 +19,167 @@ data Turnout {
 // Returns each absence that made an animal overdue, and each that's still going on after `needed`
 // whole days, whatever its status. They're in order of the animals' last readings.
 pub fn find_strays(log: Log, history: History, needed: MissedDays) -> List<Stray> {
-  animals = log.animals()
+  // An animal that has been unread for that long is listed, whatever its group and the readers did.
+  claim if in_order(log.readings) and log.has_every_day() {
+    every reading in log.readings {
+      if has_stopped(log, reading.animal, needed) { is_shown(result, reading.animal) }
+    }
+  }
+
+  // Nobody is overdue unless the reader that last read it worked on two days that it was absent.
+  claim every stray in result { stray.is_fair(log) }
+
   var watches = SideTable<Animal, Watch>.filled(log.tags, Watch.new()), strays = List<Stray>()
   for at, day in log.days {
-    roster = history.rosters[at]
-    var readings = SideTable<Animal, List<Reading>>.filled(log.tags, [])
-    for reading in log.readings_on(day) { readings[reading.animal].push(reading) }
-    groups = roster.groups(animals)
-    var turnouts = count_turnouts(groups, readings)
-    successors = history.successors(day)
-    for animal in animals {
-      edit watch = watches[animal]
-      watch.group = roster.group_of[animal] else watch.group
-      watch.judged_by = watch.group.map(group => successors.get(group) else group)
-      group_troughs = turnout_for(watch, turnouts)?.troughs else []
-      absence = watch.add_day(log, day, readings[animal], group_troughs) else continue
-      status = absence.status(log, needed)
-      if status is :overdue(_) { strays.push(Stray { absence, status }) }
+    invariant watches.items.size == log.tags.size
+    invariant every stray in strays { stray.is_fair(log) }
+    invariant if in_order(log.readings) {
+      every number, watch in watches.items {
+        if watch.last_read is some(last) {
+          Int(last.animal) == number
+            and log.readings.has(last)
+            and at > 0
+            and (day_of(last.time) == log.days[at - 1] or not watch.absent_days.is_empty())
+        }
+      }
     }
 
-    for group, members in groups {
-      turnouts[group].within_reach = troughs_within_reach(members, watches, day)
+    invariant if in_order(log.readings) {
+      every reading in log.readings {
+        if log.days[..at].has(day_of(reading.time)) {
+          watches.get(reading.animal) is some(watch) and watch.last_read is not none
+        }
+      }
     }
 
-    for animal in animals {
-      edit watch = watches[animal]
-      if not readings[animal].is_empty() or watch.last_read is none { continue }
-      is_member = roster.group_of[animal] is not none
-      turnout = turnout_for(watch, turnouts)
-      group_drank = turnout is some(group) and group.drank_without_one(is_member)
-      watch.add_absent_day(day, group_drank, turnout?.within_reach else [])
-    }
+    readings = readings_by_animal(log, day)
+    ended =
+      watch_day(edit watches, log, day, readings, history.rosters[at], history.successors(day))
+    judged = ended.map(absence => judge(absence, log, needed))
+    strays.append(judged.filter(stray => stray.status is :overdue(_)))
   }
 
-  for watch in watches.items {
+  strays.append(still_away(watches.items, log, needed))
+  strays.sorted_by(stray => (stray.absence.last_read, stray.absence.animal))
+}
+
+fn still_away(watches: [Watch], log: Log, needed: MissedDays) -> List<Stray> {
+  claim every stray in result { stray.is_fair(log) }
+  claim every watch in watches { is_shown_if_due(result, watch, log, needed) }
+
+  var strays = List<Stray>()
+  for at, watch in watches {
+    invariant every stray in strays { stray.is_fair(log) }
+    invariant every earlier in watches[..at] { is_shown_if_due(strays, earlier, log, needed) }
+
     absence = watch.absence(back: none) else continue
     if log.last_day() - day_of(absence.last_read) > needed {
-      strays.push(Stray { absence, status: absence.status(log, needed) })
+      strays.push(judge(absence, log, needed))
     }
   }
 
-  strays.sorted_by(stray => (stray.absence.last_read, stray.absence.animal))
+  strays
+}
+
+spec fn is_shown_if_due(strays: [Stray], watch: Watch, log: Log, needed: Int) -> Bool {
+  if watch.last_read is some(last)
+      and not watch.absent_days.is_empty()
+      and log.days.last() is some(last_day) {
+    if day_of(last.time) + needed < last_day { is_shown(strays, last.animal) }
+  }
+}
+
+spec fn has_stopped(log: Log, animal: Animal, needed: Int) -> Bool {
+  log.days.last() is some(last_day) and every reading in log.readings {
+    if reading.animal == animal { day_of(reading.time) + needed < last_day }
+  }
+}
+
+spec fn is_shown(strays: [Stray], animal: Animal) -> Bool {
+  any stray in strays {
+    stray.absence.animal == animal and stray.absence.back is none
+  }
+}
+
+spec fn Stray.is_fair(self, log: Log) -> Bool {
+  if @status is :overdue(_) {
+    @absence.days.count(absent => log.heard.has((@absence.last_trough, absent.day))) >= 2
+  }
+}
+
+fn judge(take absence: Absence, log: Log, needed: MissedDays) -> Stray {
+  claim if (old absence).has_last_trough() { result.is_fair(log) }
+
+  status = absence.status(log, needed)
+  Stray { absence, status }
+}
+
+fn readings_by_animal(log: Log, day: Day) -> SideTable<Animal, List<Reading>> {
+  claim result.items.size == log.tags.size
+  claim every reading in log.readings_on(day) {
+    result.get(reading.animal) is some(own) and not own.is_empty()
+  }
+
+  claim every number, own in result.items {
+    every reading in own {
+      Int(reading.animal) == number and log.readings_on(day).has(reading)
+    }
+  }
+
+  var readings = SideTable<Animal, List<Reading>>.filled(log.tags, [])
+  for reading in log.readings_on(day) { readings[reading.animal].push(reading) }
+  readings
+}
+
+// Takes one day into every watch, and returns the absences that ended on it.
+fn watch_day(
+  edit watches: SideTable<Animal, Watch>,
+  log: Log,
+  day: Day,
+  readings: SideTable<Animal, List<Reading>>,
+  roster: Roster,
+  successors: Map<Group, Group>,
+) -> List<Absence> {
+  require watches.items.size == readings.items.size
+  claim watches.items.size == readings.items.size
+  claim every absence in result { absence.has_last_trough() }
+  claim every number, watch in watches.items {
+    watch.last_read == (readings.items[number].last() else (old watches).items[number].last_read)
+  }
+
+  // Whoever has ever been read was either read on this day, or is now absent.
+  claim every number, watch in watches.items {
+    if watch.last_read is not none {
+      not readings.items[number].is_empty() or not watch.absent_days.is_empty()
+    }
+  }
+
+  groups = roster.groups(log.animals())
+  var turnouts = count_turnouts(groups, readings), ended = List<Absence>()
+  for number, edit watch in watches.items {
+    animal = Animal(number)
+    watch.group = roster.group_of[animal] else watch.group
+    watch.judged_by = watch.group.map(group => successors.get(group) else group)
+    group_troughs = turnout_for(watch, turnouts)?.troughs else []
+    if watch.add_day(log, day, readings[animal], group_troughs) is some(absence) {
+      ended.push(absence)
+    }
+  }
+
+  for group, members in groups {
+    turnouts[group].within_reach = troughs_within_reach(members, watches, day)
+  }
+
+  for number, edit watch in watches.items {
+    animal = Animal(number)
+    if not readings[animal].is_empty() or watch.last_read is none { continue }
+    is_member = roster.group_of[animal] is not none
+    turnout = turnout_for(watch, turnouts)
+    group_drank = turnout is some(group) and group.drank_without_one(is_member)
+    watch.add_absent_day(day, group_drank, turnout?.within_reach else [])
+  }
+
+  ended
 }
 
 fn count_turnouts(
