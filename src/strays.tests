@@ -1,3 +1,4 @@
+import ./herds { Herds }
 import ./ranch { Ranch }
 import ./readings { LoadOptions, Loader }
 import ./sketch { csv_of, day, log_of, times }
@@ -340,4 +341,102 @@ fn days_of(spell: Spell) -> List<Happening> {
   }
 
   days
+}
+
+// The rest checks whole made-up ranches, taking their groups as given. Days are positions in the
+// log.
+
+// Where each animal was read on each day, and the members of the group that it's judged by.
+data Diary { troughs: List<List<List<Trough>>>, company: List<List<List<Animal>>> }
+
+fn diary_of(ranch: Ranch) -> Diary {
+  log = ranch.log
+  troughs = log.animals().map(animal => log.days.map(each => {
+    own = log.readings.filter(reading => reading.animal == animal and day_of(reading.time) == each)
+    own.map(reading => reading.trough)
+  }))
+
+  company = log.animals().map(animal => {
+    var group: Group? = none, members = List<List<Animal>>()
+    for at, roster in ranch.history.rosters {
+      for change in ranch.history.changes.filter(change => change.day == log.days[at]) {
+        if change.kind is :merged(from, into) and group == from { group = into }
+      }
+
+      group = roster.group_of[animal] else group
+      members.push(
+        log.animals().filter(each => group is not none and roster.group_of[each] == group)
+      )
+    }
+
+    members
+  })
+
+  Diary { troughs, company }
+}
+
+fn Diary.was_read(self, animal: Animal, at: Int) -> Bool {
+  not @troughs[Int(animal)][at].is_empty()
+}
+
+fn Diary.group_drank(self, animal: Animal, at: Int) -> Bool {
+  others = @company[Int(animal)][at].filter(other => other != animal)
+  came = others.count(other => @was_read(other, at))
+  came > 0 and came >= others.size - came
+}
+
+// The troughs at which the animal or its group was read on these days.
+fn Diary.used(self, animal: Animal, days: [Int]) -> List<Trough> {
+  days.flat_map(at => {
+    (@company[Int(animal)][at] + [animal]).flat_map(each => @troughs[Int(each)][at])
+  })
+}
+
+fn all_worked(log: Log, troughs: [Trough], at: Int) -> Bool {
+  today = log.days[at]
+  troughs.all(trough => [-1, 0, 1].all(offset => log.heard.has((trough, today + offset))))
+}
+
+// Which troughs excuse an animal is left open between two plain limits, which meet whenever every
+// reader works. At least it's those of the last week, and at most it's all of the ranch's.
+test "on any ranch, nobody is overdue too soon or too late" (herds: Herds, needed: FewMissedDays) {
+  ranch = Ranch(log_of(herds.days().map(visits => visits[..])), 10m, herds.confirm)
+  log = ranch.log
+  diary = diary_of(ranch)
+  strays = find_strays(log, ranch.history, needed)
+  positions = List.filled_by(log.days.size, at => at)
+  every_trough = List.filled_by(log.troughs.size, at => Trough.at(log.troughs, at))
+  for animal in log.animals() {
+    var skips: List<Int> = [0, 0, 0]
+    for last in positions.filter(at => diary.was_read(animal, at)) {
+      back = positions.first_where(at => at > last and diary.was_read(animal, at))
+      skipped =
+        positions[last + 1..back else positions.size].filter(at => diary.group_drank(animal, at))
+      enough = max(needed, 2 * skips.last_items(3).sorted()[1] + 2)
+      skips.push(skipped.size)
+
+      week = positions.find_where(at => log.days[at] >= log.days[last] - 7) else panic("`last` is")
+      turned_up = if back is some(at) { diary.troughs[Int(animal)][at] } else { [] }
+      soonest = skipped
+        .filter(at => {
+          all_worked(log, diary.used(animal, positions[week..at + 1]) + turned_up, at)
+        })
+        .get(enough - 1)
+      latest = skipped.filter(at => all_worked(log, every_trough, at)).get(enough - 1)
+
+      found = strays.filter(stray => {
+        stray.absence.animal == animal and day_of(stray.absence.last_read) == log.days[last]
+      })
+
+      if found.first()?.status is some(:overdue(since)) {
+        expect soonest is some(at) and log.days[at] <= since
+        expect if latest is some(at) { since <= log.days[at] } else { true }
+        expect found.map(stray => stray.absence.back) == [back.map(at => log.days[at])]
+      } else {
+        expect latest is none
+        expect found.size
+          == if back is none and log.last_day() - log.days[last] > needed { 1 } else { 0 }
+      }
+    }
+  }
 }
