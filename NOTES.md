@@ -45,6 +45,8 @@ Fences
 - There is no map of the paddocks, so an opened gate looks the same as a broken fence.
 - A group's water is the troughs where it did at least a tenth of its drinking, on the last 3 days
   that it drank before the meeting. Groups that already shared water raise no suspicion.
+- A meeting is between the groups as they were the day before. So one on a group's very first day is
+  only listed by `visits` and `companions`, unless that's also the first day of the readings.
 - Meetings of the same two groups are one mixing until more than 7 days pass without one.
 
 Strays

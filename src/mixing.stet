@@ -41,6 +41,15 @@ pub fn Mixing.last_day(self) -> Day { @meetings[@meetings.size - 1].visit.day }
 
 // Groups that had separate water and then meet on more than one day have found a way through.
 pub fn Mixing.verdict(self) -> Verdict {
+  // One day's contact never sends anyone to check a fence, and nor does water that both already
+  // used.
+  claim if result is :fence {
+    @meetings.any(meeting => meeting.visit.day != @meetings[0].visit.day)
+      and not @homes.0.is_empty()
+      and not @homes.1.is_empty()
+      and every trough in @homes.0 { not @homes.1.has(trough) }
+  }
+
   if @meetings.all(meeting => meeting.animals.0.all(each => @unplaced.has(each))) {
     return :unplaced
   }

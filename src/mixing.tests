@@ -1,3 +1,4 @@
+import ./herds { Herds }
 import ./ranch { Ranch }
 import ./sketch { day, log_of, times }
 
@@ -43,6 +44,33 @@ test "a paddock that one group has left to the other isn't shared water" {
   expect mixings_after(fenced, rotated + times(2, "n:abcdwxyz")) == ["7-8 2 fence"]
 }
 
+test "a group's water is where it did at least a tenth of its drinking" {
+  met = times(2, "s:abcdwxyz")
+  tenth = ["n:abcd s:wxyz", "n:ab s:wxyz", "n:bcd s:a s:wxyz"]
+  expect mixings_after(fenced, tenth + met) == ["7-8 2 shared_water"]
+  eleventh = ["n:abcd s:wxyz", "n:abc s:wxyz", "n:bcd s:a s:wxyz"]
+  expect mixings_after(fenced, eleventh + met) == ["7-8 2 fence"]
+}
+
+test "on the last three days that it drank" {
+  visited = "s:abcd s:wxyz"
+  met = times(2, "s:abcdwxyz")
+  expect mixings_after(fenced, [visited] + times(2, fenced) + met) == ["7-8 2 shared_water"]
+  expect mixings_after(fenced, [visited] + times(3, fenced) + met) == ["8-9 2 fence"]
+  expect mixings_after(fenced, [visited] + times(3, "s:wxyz") + met) == ["8-9 2 shared_water"]
+}
+
+test "a group that was unread for the last 14 days has no known water" {
+  met = times(2, "s:abcdwxyz")
+  expect mixings_after(fenced, times(13, "s:wxyz") + met) == ["17-18 2 fence"]
+  expect mixings_after(fenced, times(14, each("s:wxyz", "n:abcd")) + met) == ["18-19 2 unknown"]
+}
+
+test "a meeting on a later group's first day isn't listed, and so can't hide a fence" {
+  trickle = ["n:abcdx s:opqrstuvwxyz", "n:abcdy s:opqrstuvwxyz", "n:abcdz s:opqrstuvwxyz"]
+  expect mixings_after("n:abcd", trickle) == ["5-6 2 fence"]
+}
+
 test "a meeting on the log's first day can't be judged" {
   ranch = Ranch(log_of(["s:abcdwxyz"] + times(2, fenced)), 10m, 3)
   expect find_mixings(ranch.log, ranch.visits, ranch.history).map(each => each.verdict())
@@ -53,4 +81,41 @@ test "an animal that was unread during a split, and turns up in the new group, b
   split = times(3, "n:abcd s:xy")
   expect mixings_after("n:abcdxyz", split + times(4, "n:abcd s:xyz")) == ["7-9 3 unplaced"]
   expect mixings_after("n:abcdxyz", split + times(2, "n:bcd s:axyz")) == ["7-8 2 fence"]
+}
+
+test "that excuse lasts for 14 days after the split" {
+  split = times(3, "n:abcd s:xy")
+  turned_up = ["n:abcd s:xyz"]
+  waiting = "s:xy"
+  expect mixings_after("n:abcdxyz", split + times(13, waiting) + turned_up) == ["20-20 1 unplaced"]
+  expect mixings_after("n:abcdxyz", split + times(14, waiting) + turned_up) == ["21-21 1 unknown"]
+}
+
+test "and isn't for an animal that was read on any day of the split" {
+  var split = times(3, "n:abcd s:xy")
+  split[each(0..3)] = "n:abcdz s:xy"
+  expect mixings_after("n:abcdxyz", split + times(2, "n:abcd s:xyz")) == ["7-8 2 fence"]
+}
+
+test "whatever is read, each visit that two of the day before's groups shared is listed once" (
+  herds: Herds,
+) {
+  ranch = Ranch(log_of(herds.days().map(visits => visits[..])), 10m, herds.confirm)
+  var expected = List<(Moment, Group, Group)>()
+  for visit in ranch.visits {
+    day_before = ranch.log.days.find_last_where(each => each < visit.day) else 0
+    roster = ranch.history.rosters[day_before]
+    present = Set.of(visit.animals.filter_map(animal => roster.group_of[animal]))
+    for first in present {
+      for second in present {
+        if first < second { expected.push((visit.start, first, second)) }
+      }
+    }
+  }
+
+  listed = find_mixings(ranch.log, ranch.visits, ranch.history).flat_map(mixing => {
+    mixing.meetings.map(meeting => (meeting.visit.start, mixing.groups.0, mixing.groups.1))
+  })
+
+  expect listed.sorted() == expected.sorted()
 }
