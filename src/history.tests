@@ -39,6 +39,10 @@ test "a chance meeting doesn't found one group out of two" {
   expect last_groups(days) == "G1=abc G2=xyz"
 }
 
+test "a founder is judged on its last three days at water" {
+  expect last_groups(["n:ab", "n:ab", "n:a n:b", "n:ab"]) == ""
+}
+
 // Returns the changes after the groups were first founded, such as "6 since 4: joined(1) q".
 fn later_changes(days: [Str]) -> List<Text> {
   log = log_of(days)
@@ -67,6 +71,24 @@ test "a day without readings doesn't start the count again" {
   expect later_changes(days) == ["7 since 4: merged(2, 1) xyz"]
 }
 
+test "but the evidence has to be within 14 logged days" {
+  together = "n:abcdxyz"
+  start = times(3, two_mobs) + [together, together]
+  expect later_changes(start + times(11, "n:") + [together]) == ["17 since 4: merged(2, 1) xyz"]
+  expect later_changes(start + times(12, "n:") + [together]) == []
+}
+
+test "it takes more than half of a group to merge it" {
+  start = times(3, "n:abcdefg s:wxyz")
+  expect later_changes(start + times(3, "n:abcdefgwx s:wxyz")) == []
+  expect later_changes(start + times(3, "n:abcdefgwxy s:wxyz")) == ["6 since 4: merged(2, 1) wxyz"]
+}
+
+test "and two of a group to draw a newcomer in" {
+  expect later_changes(times(3, two_mobs) + times(3, "n:abcd e:aq")) == []
+  expect later_changes(times(3, two_mobs) + times(3, "n:abcd e:abq")) == ["6 since 4: joined(1) q"]
+}
+
 test "an animal that drinks with two groups doesn't merge them" {
   expect later_changes(times(3, two_mobs) + times(9, "n:abcd s:axyz")) == []
 }
@@ -85,6 +107,13 @@ test "unless it has joined one, and is at least half as many as the other" {
   expect later_changes(days) == ["6 since 4: merged(2, 1) pq", "6 since 4: merged(3, 1) wxyz"]
   larger = times(3, "n:abcde s:vwxyz e:pq") + times(3, "n:abcdepq s:vwxyzpq")
   expect later_changes(larger) == ["6 since 4: merged(2, 1) pq"]
+}
+
+test "the smallest group goes first, and to the one that it saw most of" {
+  days = times(3, "n:abcde s:uvwxyz e:pq") + times(3, "n:abcdepq s:uvwxyzpq")
+  expect last_groups(days) == "G1=abcde G3=pquvwxyz"
+  smaller = times(3, "n:abcd s:uvwxyz e:pq") + times(3, "n:abcdpq s:uvwxyzpq")
+  expect last_groups(smaller) == "G3=abcdpquvwxyz"
 }
 
 test "newcomers join the group that they drink with" {
@@ -109,6 +138,19 @@ test "changing bunches, or two days apart, split nothing" {
   bunches = ["n:abc n:defg", "n:abd n:cefg", "n:ace n:bdfg"].repeat(4)
   expect later_changes(times(3, one_mob) + bunches) == []
   expect later_changes(times(3, one_mob) + times(2, "s:abc n:defg") + [one_mob]) == []
+}
+
+test "the parts of a split have to hold more than half of the group" {
+  apart = times(3, "n:ab s:cd")
+  expect later_changes(times(3, "n:abcdefgh") + apart) == []
+  expect later_changes(times(3, one_mob) + apart) == ["6 since 4: split(1, 2) cd"]
+}
+
+test "and to have been apart within 14 logged days" {
+  apart = "s:abc n:defg"
+  start = times(3, one_mob) + [apart, apart]
+  expect later_changes(start + times(11, "n:") + [apart]) == ["17 since 4: split(1, 2) abc"]
+  expect later_changes(start + times(12, "n:") + [apart]) == []
 }
 
 test "animals that go unread stay in their group" {
@@ -136,6 +178,11 @@ test "a group's number ends with it, and isn't used again" {
 test "an animal that misses 14 of its group's days is dropped, and the rest can then merge" {
   days = times(3, "n:abcde s:tuvwxyz") + times(13, "n:ab s:tuvwxyz") + times(4, "s:abtuvwxyz")
   expect later_changes(days) == ["17 since 17: dropped(1) cde", "19 since 17: merged(1, 2) ab"]
+}
+
+test "one reading starts that count again" {
+  away = times(13, "n:abc s:xyz")
+  expect later_changes(times(3, two_mobs) + away + [two_mobs] + away) == []
 }
 
 test "a group outlasts a dead reader" {
@@ -225,6 +272,7 @@ fn group_by_changes(changes: [Change], animal: Animal, on: Day) -> Group? {
 test "whatever is read, each day's groups are those that the changes give" (herds: Herds) {
   log = log_of(herds.days().map(visits => visits[..]))
   history = follow_groups(log, find_visits(log, 10m), herds.confirm)
+  expect history.changes.all(change => change.animals.is_sorted())
   for at, roster in history.rosters {
     expect roster.group_of.items
       == log.animals().map(animal => group_by_changes(history.changes, animal, log.days[at]))

@@ -83,7 +83,12 @@ test "an animal that was unread during a split, and turns up in the new group, b
   expect mixings_after("n:abcdxyz", split + times(2, "n:bcd s:axyz")) == ["7-8 2 fence"]
 }
 
-test "that excuse lasts for 14 days after the split" {
+test "one meeting of such animals doesn't excuse the rest of a mixing" {
+  days = times(3, "n:abcd s:xy") + ["n:abcd s:xyz", "n:bcd s:axyz"]
+  expect mixings_after("n:abcdxyz", days) == ["7-8 2 fence"]
+}
+
+test "the excuse lasts for 14 days after the split" {
   split = times(3, "n:abcd s:xy")
   turned_up = ["n:abcd s:xyz"]
   waiting = "s:xy"
