@@ -14,3 +14,12 @@ pub fn Skips.habit(self) -> Size {
   [a, b, c] = @last_three
   max(min(a, b), min(max(a, b), c))
 }
+
+test "an animal starts with no habit, and one skip makes none" {
+  var skips = Skips {}
+  expect skips.habit() == 0
+  skips.add(5)
+  expect skips.habit() == 0
+  skips.add(2)
+  expect skips.habit() == 2
+}

@@ -108,6 +108,21 @@ test "and a week after the group has moved paddock" {
   expect strays_in(times(3, "e:abcd") + times(8, all) + times(3, without_d)) == ["d overdue 13"]
 }
 
+test "but no sooner" {
+  expect strays_in(times(3, "e:abcd") + times(7, all) + times(3, without_d)) == ["d silent e"]
+
+  // This reader works for a few days after the trough's last use, and then dies.
+  start = [all] + times(each(1, 2), "n:abcd e:abcd")
+  end = times(5, all) + times(3, without_d)
+  expect strays_in(start + times(6, "n:abcd e:") + end) == ["d silent e"]
+  expect strays_in(start + times(7, "n:abcd e:") + end) == ["d overdue {start.size + 14}"]
+}
+
+test "a group that moves paddock in the middle of a day has still left the old one" {
+  days = times(3, "e:abcd") + ["e:abcd n:abcd"] + times(8, all) + times(3, without_d)
+  expect strays_in(days) == ["d overdue 14"]
+}
+
 test "an animal that's left behind at a move is shown, though its reader may be dead" {
   expect strays_in(times(3, "e:abcd") + times(20, without_d)) == ["d silent e, n"]
 }
@@ -144,6 +159,15 @@ test "and still is when that group has merged into another" {
   expect strays_in(twice + times(3, "n:abcmnopqrstwxyz s: e:")) == ["d overdue 14"]
 }
 
+test "from the very day of the merge" {
+  left = times(3, "n:abcd s:wxyz") + times(3, "n:abc n:d s:wxyz")
+  expect strays_in(left + ["n:abcwxyz n:d s:"] + times(3, "n:abcwxyz s:")) == ["d overdue 9"]
+}
+
+test "an animal whose last group has broken up is shown, and never overdue" {
+  expect strays_in(times(3, "n:ad") + times(3, "n:a n:d") + times(9, "n:a")) == ["d group away"]
+}
+
 test "a habit is the reason only where it alone keeps an animal from being overdue" {
   days = times(3, all) + [without_d, all].repeat(2)
   expect strays_in(days + times(2, without_d)) == []
@@ -173,6 +197,12 @@ test "nor does a day before the animal was in a group" {
 test "a missed reading beside an unusual day away still raises an alarm" {
   days = times(3, all) + [without_d, all].repeat(3) + times(4, without_d) + [all]
   expect strays_in(days) == ["d overdue 13 back 14"]
+}
+
+test "an absence starts from the day's last reading" {
+  ranch = Ranch(log_of(times(3, "n:abcd e:abcd") + times(3, "n:abc e:abc")), 10m, 3)
+  found = find_strays(ranch.log, ranch.history, 2)
+  expect found.map(stray => ranch.log.troughs[stray.absence.last_trough]) == ["e"]
 }
 
 test "a reading with a wild date makes nobody overdue" {
