@@ -1,7 +1,9 @@
-// Compares the contacts that are printed with those of a plain model, which works from the rows of
-// the file and shares no code with the program.
+// Compares what is printed with plain models, which work from the rows of the file and share no
+// code with the program.
+import ./herds { Herds, tags }
 import ./readings { LoadOptions, Loader }
-import ./sketch { day }
+import ./report { report_page }
+import ./sketch { day, log_of }
 
 type Cow = a | b | c | d
 type Place = north | south
@@ -49,8 +51,8 @@ fn model_visits(rows: [Row], gap: Int, from: Int) -> List<ModelVisit> {
 
 fn ModelVisit.line(self) -> Text {
   end = clock_of(@end) + if date_of(@end) == date_of(@start) { "" } else { "+1d" }
-  tags = @cows.map(cow => cow.name).sorted().join(" ")
-  "{date_of(@start)} {clock_of(@start)}-{end} {@place.name} {@cows.size} {tags}"
+  names = @cows.map(cow => cow.name).sorted().join(" ")
+  "{date_of(@start)} {clock_of(@start)}-{end} {@place.name} {@cows.size} {names}"
 }
 
 // The words on each line of a table, below its headings.
@@ -95,4 +97,48 @@ test "companions prints just those that the model's visits had, the most frequen
   expect heading.contains("It made {own.size} visit")
   listed = table_rows(companions.trim())
   expect listed.map(words => "{words[0]} {words[2]} {words[4]} {words[5]}") == expected
+}
+
+// The last of these days on which the tag was read.
+fn last_read(days: [Text], tag: Str) -> Int? {
+  days.find_last_where(
+    visits => visits.words().any(visit => visit.cut(':').1?.contains(tag) == true)
+  )
+}
+
+test "groups prints each animal once, in one group or in none" (herds: Herds) {
+  days = herds.days()
+  page = groups_page(Ranch(log_of(days.map(visits => visits[..])), 10m, herds.confirm))
+  headings = page.lines().filter(line => not line.starts_with(" "))
+  listed = headings.flat_map(line => (line.cut(':').1 else "").words().list())
+  expect listed.sorted() == tags.filter(tag => last_read(days, tag) is not none)
+}
+
+// The words on each line of the section with this title.
+fn section_rows(page: Str, title: Str) -> List<List<Str>> {
+  (_, some(rest)) = page.cut_text("{title}:") else panic("the page has that section")
+  table_rows(rest.cut_text("\n\n").0)
+}
+
+type FewMissedDays = Int where 2 <= it <= 5
+
+test "strays and report both show every animal that has stopped coming" (
+  herds: Herds,
+  needed: FewMissedDays,
+) {
+  days = herds.days()
+  last_day = days.find_last_where(visits => not visits.is_empty()) else panic("the first has rows")
+  stopped = tags.filter(tag => last_read(days, tag) is some(at) and last_day - at > needed)
+
+  ranch = Ranch(log_of(days.map(visits => visits[..])), 10m, herds.confirm)
+  page = strays_page(ranch, needed)
+  overdue = section_rows(page, "Overdue")
+  listed = (overdue + section_rows(page, "Unread, but unconfirmed")).map(words => words[0])
+  expect listed.filter(word => word != "Tag").sorted() == stopped
+
+  // The report counts the unconfirmed, and names only the first few.
+  report = report_page(ranch, needed)
+  expect section_rows(report, "Overdue") == overdue
+  heads = section_rows(report, "Unread, but unconfirmed").filter_map(words => words[0].to_int())
+  expect overdue.count(words => words[0] != "Tag") + heads.sum() == stopped.size
 }
