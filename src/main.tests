@@ -36,6 +36,30 @@ test "visits lists who drank together" with scenarios {
   })
 }
 
+test "a visit ends after more than 10 minutes" with scenarios {
+  rows = ["06:00:00,n,a", "06:10:00,n,b", "06:20:01,n,c"].map(row => "2026-03-01 {row}\n")
+  with_log("time,trough,tag\n{rows.join("")}", () => {
+    expect run_command("visits log.csv") == printed("""
+      When                    Trough  Head  Animals
+      2026-03-01 06:00-06:10  n          2  a b
+      2026-03-01 06:20-06:20  n          1  c
+      """)
+  })
+}
+
+test "a contact is found across two files that write their times differently" with scenarios {
+  with_log("time,trough,tag\n2026-03-02 06:00,n,a\n2026-03-02 06:01,n,982 01\n", () => {
+    write_file("utc.csv", "time,reader,tag\n2026-03-01T20:05:00Z,n,b\n")
+    expect run_command("visits utc.csv log.csv --utc-offset +10:00 --ignore '982 01'")
+      == printed("""
+        When                    Trough  Head  Animals
+        2026-03-02 06:00-06:05  n          2  a b
+        """)
+
+    expect run_command("visits utc.csv --utc-offset Z").exit_code == 2
+  })
+}
+
 test "input that can't be used is refused" with scenarios {
   with_log(morning, () => {
     write_file("bad.csv", "time,trough,tag\nnoon,north,a1\n")
@@ -73,6 +97,35 @@ test "groups gives each group's members and history" with scenarios {
   })
 }
 
+test "groups tells of animals that join, move, leave and are dropped" with scenarios {
+  days = times(3, "n:abcde s:xyz") + times(3, "n:abq s:cxyz e:d") + times(11, "n:abq s:cxyz e:d")
+  with_log(csv_of(days), () => {
+    expect run_command("groups log.csv") == printed("""
+      G1, 3 head: a b q
+        2026-03-03  G1 formed with 5 head, together since 2026-03-01: a b c d e
+        2026-03-06  1 head left G1 for no other group, apart since 2026-03-04: d
+        2026-03-06  1 head joined G1, together since 2026-03-04: q
+        2026-03-06  1 head moved from G1 to G2 since 2026-03-04: c
+        2026-03-17  1 head dropped from G1 after 14 days unread: e
+
+      G2, 4 head: c x y z
+        2026-03-03  G2 formed with 3 head, together since 2026-03-01: x y z
+        2026-03-06  1 head moved from G1 to G2 since 2026-03-04: c
+
+      In no group: d e
+      """)
+  })
+}
+
+test "--confirm-days goes from 2 to 7" with scenarios {
+  with_log(csv_of(times(7, "n:ab")), () => {
+    days = each(2, 7)
+    expect run_command("groups log.csv --confirm-days {days}").stdout
+      .contains("2026-03-0{days}  G1 formed")
+    expect run_command("groups log.csv --confirm-days 8").exit_code == 2
+  })
+}
+
 test "a visit that ends on a later day says so" with scenarios {
   with_log("time,trough,tag\n2026-03-01 23:58,n,a\n2026-03-02 00:03,n,b\n", () => {
     expect run_command("visits log.csv").stdout.contains("2026-03-01 23:58-00:03+1d  n")
@@ -89,6 +142,31 @@ test "mixing lists every meeting of two groups" with scenarios {
       """)
 
     expect run_command("mixing log.csv --to 2026-03-03") == printed("No two groups have met.")
+  })
+}
+
+test "mixing says why a meeting suggests no broken fence" with scenarios {
+  (days, heading) = each<(List<Str>, Str)>(
+    (
+      times(3, "n:abc s:xy") + ["n:abcxy"],
+      "G1 (n) and G2 (s) shared 1 visit, 2026-03-04: one day only",
+    ),
+    (
+      times(3, "n:abc n:xy") + ["n:abcxy"],
+      "G1 (n) and G2 (n) shared 1 visit, 2026-03-04: shared water",
+    ),
+    (
+      ["n:abcxy"] + times(2, "n:abc s:xy"),
+      "G1 and G2 shared 1 visit, 2026-03-01: no earlier readings",
+    ),
+    (
+      times(3, "n:abcxyz") + times(3, "n:abc s:xy") + ["s:xyz"],
+      "only animals that were unread when they split",
+    ),
+  )
+
+  with_log(csv_of(days), () => {
+    expect run_command("mixing log.csv").stdout.lines()[0].ends_with(heading)
   })
 }
 
@@ -361,6 +439,50 @@ test "the report sums up the ranch" with scenarios {
         2026-03-03  G2 formed with 5 head, together since 2026-03-01: k l m n and 1 more
         2026-03-03  G3 formed with 3 head, together since 2026-03-01: x y z
         2026-03-06  G3 (3 head) merged into G1, together since 2026-03-04: x y z
+      """)
+  })
+}
+
+test "the report points out a reader that wasn't heard on the last two days" with scenarios {
+  with_log(csv_of(["n:a s:b e:c", "n:a s:b", "n:a"]), () => {
+    expect run_command("report log.csv").stdout.contains("""
+      Readers to check:
+        e has been silent since 2026-03-01: it's dead, or unused
+
+      Groups:
+      """)
+  })
+}
+
+test "the report says where each group last drank, even in company" with scenarios {
+  with_log(csv_of(["s:xy"] + times(2, "n:ab s:xy") + ["n:ab", "s:ab e:abxy"]), () => {
+    expect run_command("report log.csv").stdout.contains("""
+      Groups:
+        Group  Head  Last drank  At
+        G1        2  2026-03-05  e
+        G2        2  2026-03-05  e, s
+
+      History:
+      """)
+  })
+}
+
+const example: [u8] = embed "../example/march.csv"
+
+test "the example's report begins as the README says" with scenarios {
+  with_log(example.utf8_lossy(), () => {
+    expect run_command("report log.csv").stdout.starts_with("""
+      2026-03-01 to 2026-03-16: 22 animals, 5 troughs, 58 visits
+
+      Overdue:
+        Tag  Group  Last read         At     Status
+        A3   G1     2026-03-12 08:15  north  overdue since 2026-03-14
+
+      Unread, but unconfirmed:
+        3 head of G4, last read 2026-03-12, silent reader at west: D1 D2 D3
+
+      Signs of a broken fence:
+        G1 (north) and G2 (creek) shared 3 visits, 2026-03-07 to 2026-03-09: CHECK FENCE
       """)
   })
 }

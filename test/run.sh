@@ -25,5 +25,11 @@ expect_text out 'a1 a2'
 expect_exit 2 "$PROGRAM" visits missing.csv
 expect_text err 'no such file or folder'
 
+# A list that was cut short mustn't pass for a whole one.
+if [ -c /dev/full ]; then
+  expect_exit 3 sh -c '"$PROGRAM" visits log.csv > /dev/full'
+  expect_text err 'the output is incomplete'
+fi
+
 expect_exit 0 "$PROGRAM" --help
 expect_text out usage
