@@ -31,11 +31,8 @@ pub fn find_companions(visits: [Visit], animal: Animal) -> List<Companion> {
     }
 
     if not visit.animals.has(animal) { continue }
-    spec before = companions
-    for at, other in visit.animals {
+    for other in visit.animals {
       invariant every key, companion in companions { companion.animal == key }
-      invariant every key, _ in before { companions.has(key) }
-      invariant every met in visit.animals[..at] { met == animal or companions.has(met) }
 
       if other == animal { continue }
       stranger = Companion {

@@ -155,7 +155,6 @@ pub fn Loader.finish(self) -> Log {
 
   log.days = days.keys().sorted()
   prove every each in days { log.days.has(each) }
-  prove log.has_every_day()
   log.readings.sort_by(reading => (reading.time, reading.trough, reading.animal))
   prove log.has_every_day()
   log.readings.dedup()

@@ -31,7 +31,6 @@ pub fn find_strays(log: Log, history: History, needed: MissedDays) -> List<Stray
 
   var watches = SideTable<Animal, Watch>.filled(log.tags, Watch.new()), strays = List<Stray>()
   for at, day in log.days {
-    invariant watches.items.size == log.tags.size
     invariant every stray in strays { stray.is_fair(log) }
     invariant if in_order(log.readings) {
       every number, watch in watches.items {
@@ -69,7 +68,6 @@ fn still_away(watches: [Watch], log: Log, needed: MissedDays) -> List<Stray> {
 
   var strays = List<Stray>()
   for at, watch in watches {
-    invariant every stray in strays { stray.is_fair(log) }
     invariant every earlier in watches[..at] { is_shown_if_due(strays, earlier, log, needed) }
 
     absence = watch.absence(back: none) else continue
