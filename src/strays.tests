@@ -63,6 +63,10 @@ test "a dead reader at a trough that only the animal uses excuses it too" {
   alone = times(3, all) + times(4, "n:abc e:d")
   expect strays_in(alone + times(4, without_d)) == ["d silent e"]
   expect strays_in(alone + times(4, "n:abc e:")) == ["d overdue 9"]
+
+  // Here it only goes there once it has left, so that trough was never its group's.
+  left = times(3, all) + times(3, "n:abc n:d") + ["n:abc e:d"]
+  expect strays_in(left + times(4, without_d)) == ["d silent e"]
 }
 
 test "a newcomer is excused by a reader of its group's that died before it came" {
