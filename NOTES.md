@@ -61,9 +61,9 @@ Strays
   the group has moved to wholly different water. None stops counting while the animal is unread.
 - Water is wholly different if none of it was used before the last day at the old trough. So a reader
   that dies on the day that a group first comes to its paddock looks like a trough left behind.
-- An animal's readers also include those at any trough that another member of its group used alongside
-  water that's still in use, even before the two came together. A trough that the other left behind
-  when it came doesn't count.
+- An animal's readers also include those at any trough that its group used, before it came, alongside
+  water that's still in use. After a merge that goes for both groups. An animal that joins or moves
+  brings none of its old troughs to the others.
 - The report lists every silent reader, including those that excuse nobody.
 - An animal that has left its group is judged by the last group that it was in, or by whichever that has
   since merged into.

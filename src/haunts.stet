@@ -10,7 +10,8 @@ data Haunt {
   trough: Trough,
   first: Day,  // when it became a haunt
   last: Day,
-  idle_days: Int,  // the days since then on which its reader worked
+  idle_days: Int,            // the days since then on which its reader worked
+  is_private: Bool = false,  // not used since the animal came into its present group
 }
 
 pub type Haunts { haunts: List<Haunt> }
@@ -43,6 +44,7 @@ pub fn Haunts.add_day(edit self, log: Log, day: Day, used: [Trough]) {
     if edit @haunts.first_where(haunt => haunt.trough == trough) is some(haunt) {
       haunt.last = day
       haunt.idle_days = 0
+      haunt.is_private = false
     } else {
       @haunts.push(Haunt { trough, first: day, last: day, idle_days: 0 })
     }
@@ -70,10 +72,18 @@ pub fn Haunts.forget_those_left(edit self, today: Day) {
   @haunts = @haunts.filter(haunt => haunt.is_in_use(today) or @is_within_reach(haunt, today))
 }
 
+// An animal that comes into a group keeps its old troughs, but they don't become that group's.
+pub fn Haunts.make_private(edit self) {
+  claim every trough: Trough { @has(trough) == (old self).has(trough) }
+
+  for edit haunt in @haunts { haunt.is_private = true }
+}
+
 // The troughs that an animal which now runs with this one could be at too, though it came too late
 // to be seen there. Those that were left behind in another paddock aren't among them.
 pub fn Haunts.within_reach(self, today: Day) -> List<Trough> {
-  @haunts.filter(haunt => @is_within_reach(haunt, today)).map(haunt => haunt.trough)
+  shared = @haunts.filter(haunt => not haunt.is_private and @is_within_reach(haunt, today))
+  shared.map(haunt => haunt.trough)
 }
 
 fn Haunt.is_in_use(self, today: Day) -> Bool { today - @last <= recent_days }

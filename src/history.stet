@@ -132,3 +132,10 @@ pub fn History.successors(self, day: Day) -> Map<Group, Group> {
 
   successors
 }
+
+// The animals that came into a group on this day, other than by a merge.
+pub fn History.newcomers(self, day: Day) -> Set<Animal> {
+  arrivals =
+    @changes.filter(change => change.day == day and change.kind is :joined(_) | :moved(_, _))
+  Set.of(arrivals.flat_map(change => change.animals))
+}

@@ -3,7 +3,7 @@ import ./absence { Absence, MissedDays, Status }
 import ./calendar { Day, day_of }
 import ./history { History }
 import ./readings { Animal, Log, Reading, Trough, in_order }
-import ./roster { Group, Roster }
+import ./roster { Group }
 import ./watch { Watch }
 
 pub data Stray { absence: Absence, status: Status }
@@ -52,8 +52,7 @@ pub fn find_strays(log: Log, history: History, needed: MissedDays) -> List<Stray
     }
 
     readings = readings_by_animal(log, day)
-    ended =
-      watch_day(edit watches, log, day, readings, history.rosters[at], history.successors(day))
+    ended = watch_day(edit watches, log, history, at, readings)
     judged = ended.map(absence => judge(absence, log, needed))
     strays.append(judged.filter(stray => stray.status is :overdue(_)))
   }
@@ -129,14 +128,13 @@ fn readings_by_animal(log: Log, day: Day) -> SideTable<Animal, List<Reading>> {
   readings
 }
 
-// Takes one day into every watch, and returns the absences that ended on it.
+// Takes the log's day at this position into every watch, and returns the absences that it ended.
 fn watch_day(
   edit watches: SideTable<Animal, Watch>,
   log: Log,
-  day: Day,
+  history: History,
+  at: Int,
   readings: SideTable<Animal, List<Reading>>,
-  roster: Roster,
-  successors: Map<Group, Group>,
 ) -> List<Absence> {
   require watches.items.size == readings.items.size
   claim watches.items.size == readings.items.size
@@ -152,10 +150,15 @@ fn watch_day(
     }
   }
 
+  day = log.days[at]
+  roster = history.rosters[at]
   groups = roster.groups(log.animals())
+  successors = history.successors(day)
+  newcomers = history.newcomers(day)
   var turnouts = count_turnouts(groups, readings), ended = List<Absence>()
   for number, edit watch in watches.items {
     animal = Animal(number)
+    if newcomers.has(animal) { watch.change_group() }
     watch.group = roster.group_of[animal] else watch.group
     watch.judged_by = watch.group.map(group => successors.get(group) else group)
     group_troughs = turnout_for(watch, turnouts)?.troughs else []

@@ -86,6 +86,15 @@ test "but a silent trough that the others left behind when they came excuses onl
   expect strays_in(days) == ["d overdue 8", "x silent s"]
 }
 
+test "nor does an animal that changes groups bring its old group's trough to the new one" {
+  moved = times(3, "n:abcd s:xyz") + times(3, "n:abcdx s:yz")
+  expect strays_in(moved + times(3, "n:abcx w:yz")) == ["d overdue 8"]
+
+  alone = times(3, "n:abcd s:xyz") + times(3, "n:abcd n:x s:yz")
+  joined = alone + times(3, "n:abcdx s:yz")
+  expect strays_in(joined + times(3, "n:abcx w:yz")) == ["d overdue 11"]
+}
+
 test "a trough that excused a newcomer goes on counting while it's unread" {
   joined = times(3, "n:abcd e:abcd") + times(4, "n:abcdx")
   expect strays_in(joined + ["n:abcd"] + times(20, "w:abcd n:")) == ["x silent e, w"]

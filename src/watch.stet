@@ -22,6 +22,8 @@ pub type Watch {
 
 pub fn Watch.new() -> Watch { Watch {} }
 
+pub fn Watch.change_group(edit self) { @haunts.make_private() }
+
 // Takes in the animal's readings of one day, and returns the absence that they end, if any.
 pub fn Watch.add_day(
   edit self,
