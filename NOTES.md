@@ -6,6 +6,12 @@
   an animal's last three skips, its habit shrinks, and a usual absence or a missed reading soon afterward
   can raise an alarm. That follows the ticket's definition of a skip, and the missed days themselves all
   had working readers, but it's close to breaking rule 3. Leaving such skips out would prevent it.
+- **Who should judge an animal whose last group has broken up?** If a pair parts and one of them then
+  vanishes, it's shown but is never overdue. Its reason is "most of its group stayed away too", even while
+  the other drinks daily. It could be judged by its old companions, or be given a reason of its own.
+- **Should `mixing` list a meeting on a new group's very first day?** It doesn't, though `visits` and
+  `companions` have the contact. The group has no known water on that day, so listing it would make the
+  whole mixing "no earlier readings", and could hide a broken fence.
 
 ## Rules that must always hold
 1. An animal is in at most one group on any day.

@@ -69,22 +69,39 @@ The alarm has limits:
 NOTES.md has the finer rules.
 
 ## What's proved, and what's tested
-Proved:
-- A day's roster lists no animal in two groups.
-- The merging step only combines two groups, or an animal and a group, that shared visits on at least
-  two days. That groups are combined nowhere else is only tested.
-- An absence is called overdue exactly when it has enough days on which the group drank and each of the
-  animal's readers was heard from, that day and the days either side. Enough is twice the habit plus 2,
-  or `--missed-days` if that's more. Two usual skips and one day between them are never enough, and a day
-  with a silent reader never counts. A habit is the middle one of three skips. Counting the skips and
-  keeping the last three, and finding the absent days, the animal's readers and whether its group drank,
+These are proved for every input. Each ends with where its proof stops.
+- **One group on any day.** A day's roster lists each animal in the one group that it has, if any.
+  Counting a new group from its first day never replaces a group that an animal already had. That the
+  rosters agree with the printed history is only tested.
+- **Merges.** The merging step only combines two groups, or an animal and a group, that shared visits on
+  at least `--confirm-days` days, and never fewer than two. A group here includes any that merged into
+  it earlier that day. That groups are combined nowhere else, and that merges do happen, are only tested.
+- **Contacts.** Every reading is in a visit, and any two at one trough within the gap of each other are
+  in the same one. A trough's readings are cut exactly at the longer pauses. `--from` and `--tag` leave
+  out only the visits that were over by then, or that the animal wasn't at. Everyone who shared one of
+  the rest has a row among its companions, and the search for them finds nobody else. Turning the files
+  into readings, the counts and dates, and printing the rows are only tested.
+- **Nobody is forgotten.** An animal that was last read more than `--missed-days` days before the last
+  day is on the list of strays, whatever its group and the readers did. Printing that list is only tested.
+- **Overdue.** An absence is called overdue exactly when it has enough days on which the group drank and
+  each of the animal's readers was heard from, that day and the days either side. Enough is twice the
+  habit plus 2, or `--missed-days` if that's more. Two usual skips and one day between them are never
+  enough. A habit is the middle one of three skips, and half of the rest of a group is enough to have
+  drunk. Finding the absent days, counting the skips and who drank, and choosing the group to judge by
   are only tested. So are the date in "overdue since" and the reason for "unconfirmed".
-- A trough's readings are cut exactly at the pauses longer than the gap, a visit has every animal that
-  was read in its run, and the companions found in a list of visits include everyone who shared one.
-  Sorting the readings by trough, and printing the lists, are only tested.
+- **Dead readers.** A day on which one of an animal's readers was silent never counts. Given a day's
+  readings and its group's troughs, all of them become its readers, and none is forgotten while it's
+  unread. The one that last read it is always among them. The step that forgets troughs keeps any used
+  in the last week, and any whose reader has worked on fewer than 7 days since, while water that was used
+  before it is still in use. Finding the group's troughs, including those from before the animal came,
+  counting those days, and that troughs are forgotten at all are only tested.
+- **Fences.** CHECK FENCE needs meetings on more than one day, and two groups whose known water was
+  separate. Finding the meetings and the water, and that it's ever said, are only tested.
 
-Only tested: reading the files, founding and splitting groups, that merges do happen, the fence
-verdicts, that no absent animal is left off the list, and all of the wording. The tests use worked
-examples, generated histories, a plain model of the overdue rule, a simulated season with missed
-readings and a dead reader, and the year of 5,000 head. None of it has been tried on a real
-ranch's readings.
+The proofs are about runs that finish. Indexes and arithmetic that aren't proved safe are checked as the
+program runs, and a failed check stops it.
+
+Also only tested: the options, founding, splitting and dropping, and all of the wording. The tests use
+worked examples on both sides of the rules' limits, plain models of the printed contacts and of the
+overdue rule, made-up ranches whose groups change while readers fail, a simulated season, and the year of
+5,000 head. None of it has been tried on a real ranch's readings.
