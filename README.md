@@ -92,9 +92,9 @@ These are proved for every input. Each ends with where its proof stops.
 - **Dead readers.** A day on which one of an animal's readers was silent never counts. Given a day's
   readings and its group's troughs, all of them become its readers, and none is forgotten while it's
   unread. The one that last read it is always among them. The step that forgets troughs keeps any used
-  in the last week, and any whose reader has worked on fewer than 7 days since, while water that was used
-  before it is still in use. Finding the group's troughs, including those from before the animal came,
-  counting those days, and that troughs are forgotten at all are only tested.
+  in the last week. It keeps an older one until its reader has worked for 7 days since, as long as water
+  that was used alongside it is still in use. Finding the group's troughs, including those from before
+  the animal came, counting those days, and that troughs are forgotten at all are only tested.
 - **Fences.** CHECK FENCE needs meetings on more than one day, and two groups whose known water was
   separate. Finding the meetings and the water, and that it's ever said, are only tested.
 
