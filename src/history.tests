@@ -116,6 +116,24 @@ test "the smallest group goes first, and to the one that it saw most of" {
   expect last_groups(smaller) == "G3=abcdpquvwxyz"
 }
 
+test "a group doesn't merge on one visit with the group that some of its old members moved to" {
+  met = "n:abcdefuvwxyz"
+  moved = times(3, "e:abcdef n:uvwxyz") + times(3, "e:ab n:cduvwxyz")
+  expect later_changes(moved + times(2, met)) == ["6 since 4: moved(1, 2) cd"]
+  expect later_changes(moved + times(3, met))[1..] == ["9 since 7: merged(1, 2) abef"]
+}
+
+test "nor do the parts of a split merge again on one visit" {
+  split = times(3, "e:abcdef") + times(3, "e:ab n:cd")
+  expect later_changes(split + ["n:abcdef"]) == ["6 since 4: split(1, 2) cd"]
+}
+
+test "nor do visits with a third group count for one that it only ran with afterward" {
+  hidden = times(3, "e:ab n:wxyz") + times(2, "e:abpq n:wxyz") + times(2, "n:pqwxyz")
+  end = each<List<Str>>(["n:abpqwxyz"], ["n:pqwxyz", "n:abpqwxyz"])
+  expect later_changes(hidden + end) == ["6 since 4: formed(3) pq", "8 since 6: merged(3, 2) pq"]
+}
+
 test "newcomers join the group that they drink with" {
   days = times(3, two_mobs) + times(3, "n:abcd s:pqxyz")
   expect later_changes(days) == ["6 since 4: joined(2) pq"]
