@@ -331,6 +331,59 @@ test "whatever is read, animals only come together after --confirm-days of share
   }
 }
 
+// For a few days, each of eight animals drinks at one of three troughs or goes unread.
+type Whereabouts = n | s | w | unread
+data Shuffle { whereabouts: [Whereabouts; 8], days: StretchDays }
+type Shuffles = List<Shuffle> where it.size <= 12
+
+fn shuffled_log(shuffles: [Shuffle]) -> Log {
+  var days = List<Text>.filled(3, "n:abcdef s:gh")
+  for shuffle in shuffles {
+    words = [Whereabouts.n, :s, :w].map(place => {
+      present = tags[..8].filter(tag => shuffle.whereabouts[tag[0] - 'a'] == place)
+      "{place.name}:{present.join("")}"
+    })
+
+    days.grow_by(shuffle.days, words.join(" "))
+  }
+
+  log_of(days.map(visits => visits[..]))
+}
+
+// The date that the history gave, before `today`, for the animal's coming to its latest group.
+fn came_on(changes: [Change], animal: Animal, today: Day) -> Day {
+  arrival = changes.last_where(change => {
+    change.day < today and change.kind.ends().1 is not none and change.animals.has(animal)
+  })
+
+  arrival?.since else day(1)
+}
+
+// A visit is between two groups only if, by then, each had an animal there that ran with it.
+test "however animals change sides, it takes three days of visits between groups to combine them" (
+  shuffles: Shuffles,
+) {
+  log = shuffled_log(shuffles)
+  visits = find_visits(log, 10m)
+  history = follow_groups(log, visits, 3)
+  for change in history.changes {
+    :merged(_, group) = change.kind else continue
+    at = change.day - day(1)
+    before = history.rosters[at - 1].group_of
+    shared = visits.filter(visit => {
+      present = visit.animals.filter(animal => {
+        history.rosters[at].group_of[animal] == group
+          and came_on(history.changes, animal, change.day) <= visit.day <= change.day
+      })
+
+      present.any(animal => change.animals.has(animal))
+        and present.any(animal => before[animal] != before[change.animals[0]])
+    })
+
+    expect Set.of(shared.map(visit => visit.day)).size >= 3
+  }
+}
+
 type Bunch = Int where 0 <= it <= 3
 
 // Never merging or splitting would pass the tests above.
