@@ -38,6 +38,8 @@ Groups
 - A group, or a lone animal, merges into another group when most of it drank with that group on each
   of the last 3 days that most of it was read. A visit counts if the other group had at least two
   animals there, and at least half as many.
+- An animal's visits count for a group only from the day that it began to run with it. So the days
+  before a split or a move are no evidence for a merge.
 - The smallest group merges first, into the group that it saw most of that day, and then counts as part
   of it. So two groups can become one through a third that keeps drinking with each.
 - A group splits when parts of it have each drunk on 3 days with no shared visit linking them, and

@@ -3,7 +3,7 @@ import ./calendar { Day }
 import ./changes { Change, apply_parties }
 import ./founding { found_groups }
 import ./merging { merge_parties }
-import ./party { ConfirmDays, Party, window_days }
+import ./party { Arrivals, ConfirmDays, Party, window_days }
 import ./readings { Animal, Log }
 import ./roster { Group, Roster }
 import ./splitting { split_group }
@@ -22,15 +22,20 @@ pub fn follow_groups(log: Log, visits: [Visit], confirm: ConfirmDays) -> History
   var history = History { rosters: [], changes: [] }, window = List<VisitDay>()
   var roster = Roster.new(log), group_count = 0
   var missed_days = SideTable<Animal, Int>.filled(log.tags, 0)
+  var arrivals = Arrivals.filled(log.tags, log.days[0])
   for day in log.days {
     if window.size == window_days { window.remove(0) }
     window.push(VisitDay.new(log, visits, day))
     history.changes.append(
       drop_absent(edit roster, edit missed_days, window[window.size - 1], animals)
     )
-    parties = regroup(window, roster, animals, confirm)
+    parties = regroup(window, roster, copy arrivals, animals, confirm)
     for change in apply_parties(edit roster, edit group_count, parties, day) {
       if change.kind is :formed(group) { history.backdate(log.days, change, group) }
+      if change.kind is not :left(_) {
+        for animal in change.animals { arrivals[animal] = change.since }
+      }
+
       history.changes.push(change)
     }
 
@@ -71,13 +76,19 @@ fn drop_absent(
 fn regroup(
   window: [VisitDay],
   yesterday: Roster,
+  take arrivals: Arrivals,
   animals: [Animal],
   confirm: ConfirmDays,
 ) -> List<Party> {
   today = window[window.size - 1].day
   var parties = List<Party>()
   for _, members in yesterday.groups(animals) {
-    parties.append(split_group(window, members, confirm))
+    parts = split_group(window, members, confirm)
+    for leaving in parts[1..] {
+      for animal in leaving.members { arrivals[animal] = leaving.since }
+    }
+
+    parties.append(parts)
   }
 
   for animal in animals {
@@ -86,7 +97,7 @@ fn regroup(
     }
   }
 
-  merged = merge_parties(window, parties, confirm)
+  merged = merge_parties(window, parties, arrivals, confirm)
   loners = merged.filter(party => party.members.size == 1).map(party => party.members[0])
   founded = found_groups(window, loners, confirm)
   founders = Set.of(founded.flat_map(party => party.members))

@@ -129,9 +129,9 @@ test "nor do the parts of a split merge again on one visit" {
 }
 
 test "nor do visits with a third group count for one that it only ran with afterward" {
-  hidden = times(3, "e:ab n:wxyz") + times(2, "e:abpq n:wxyz") + times(2, "n:pqwxyz")
-  end = each<List<Str>>(["n:abpqwxyz"], ["n:pqwxyz", "n:abpqwxyz"])
-  expect later_changes(hidden + end) == ["6 since 4: formed(3) pq", "8 since 6: merged(3, 2) pq"]
+  hidden = times(3, "e:ab n:wxyz") + times(2, "e:abpq n:wxyz") + times(3, "n:pqwxyz")
+  expect later_changes(hidden + ["n:abpqwxyz"])
+    == ["6 since 4: formed(3) pq", "8 since 6: merged(3, 2) pq"]
 }
 
 test "newcomers join the group that they drink with" {
@@ -301,8 +301,9 @@ test "whatever is read, every animal is in just one of a day's parties" (herds: 
   log = log_of(herds.days().map(visits => visits[..]))
   visits = find_visits(log, 10m)
   window = log.days.last_items(window_days).map(each => VisitDay.new(log, visits, each))
+  arrivals = Arrivals.filled(log.tags, day(1))
   for roster in follow_groups(log, visits, herds.confirm).rosters.last_items(3) {
-    parties = regroup(window, roster, log.animals(), herds.confirm)
+    parties = regroup(window, roster, arrivals, log.animals(), herds.confirm)
     expect parties.flat_map(party => party.members).sorted() == log.animals()
   }
 }

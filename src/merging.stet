@@ -1,12 +1,13 @@
 // Merges parties that keep drinking together. A lone animal joins a group by the same rule.
 import ./calendar { Day }
-import ./party { ConfirmDays, Party }
+import ./party { Arrivals, ConfirmDays, Party }
 import ./readings { Animal }
 import ./visits { Visit, VisitDay }
 
 type Merger {
   parties: List<Party>,  // one that has been absorbed stays here with no members
   party_of: SideTable<Animal, Size>,
+  arrivals: Arrivals,
 }
 
 // `parties` has each animal once. Each party in turn, smallest first, may be absorbed as a guest by
@@ -16,6 +17,7 @@ type Merger {
 pub fn merge_parties(
   window: [VisitDay],
   take parties: List<Party>,
+  take arrivals: Arrivals,
   confirm: ConfirmDays,
 ) -> List<Party> {
   parties.sort_by(party => party.members.size)
@@ -24,7 +26,7 @@ pub fn merge_parties(
     for animal in party.members { party_of[animal] = at }
   }
 
-  var merger = Merger { parties, party_of }
+  var merger = Merger { parties, party_of, arrivals }
   for guest in 0..merger.parties.size {
     for host in merger.parties_met(window[window.size - 1], guest) {
       since = merger.together_since(window, guest, host, confirm) else continue
@@ -72,7 +74,7 @@ fn Merger.together_since(
     invariant days <= @days_met(window[at..], guest, host)
 
     day = window[at]
-    if not @most_of(guest, animal => day.saw(animal)) { continue }
+    if not @most_of(guest, day.day, animal => day.saw(animal)) { continue }
     if not @ran_with(day, guest, host) { return none }
     days += 1
     if days == confirm { return day.day }
@@ -81,30 +83,38 @@ fn Merger.together_since(
   none
 }
 
-fn Merger.most_of(self, party: Size, holds: fn(Animal) -> Bool) -> Bool {
+// What an animal did before it came to a party says nothing about that party.
+fn Merger.was_in(self, animal: Animal, party: Size, day: Day) -> Bool {
+  @party_of[animal] == party and @arrivals[animal] <= day
+}
+
+fn Merger.most_of(self, party: Size, day: Day, holds: fn(Animal) -> Bool) -> Bool {
   members = @parties[party].members
-  members.count(holds) * 2 > members.size
+  members.count(animal => @was_in(animal, party, day) and holds(animal)) * 2 > members.size
 }
 
 fn Merger.ran_with(self, day: VisitDay, guest: Size, host: Size) -> Bool {
   claim if result { @met(day, guest, host) }
 
   shared = @visits_of(day, guest).filter(visit => @is_shared(day.visits[visit], guest, host))
-  @most_of(guest, animal => day.attended[animal].any(visit => shared.has(visit)))
+  @most_of(guest, day.day, animal => day.attended[animal].any(visit => shared.has(visit)))
 }
 
 // A wandering bull doesn't bring his whole group with him, so the host has to be there in numbers.
 fn Merger.is_shared(self, visit: Visit, guest: Size, host: Size) -> Bool {
-  guests = visit.animals.count(animal => @party_of[animal] == guest)
-  hosts = visit.animals.count(animal => @party_of[animal] == host)
+  guests = visit.animals.count(animal => @was_in(animal, guest, visit.day))
+  hosts = visit.animals.count(animal => @was_in(animal, host, visit.day))
   guests >= 1 and hosts >= 2 and hosts * 2 >= guests
 }
 
 spec fn Merger.met(self, day: VisitDay, first: Size, second: Size) -> Bool {
-  any visit in day.visits {
-    visit.animals.any(animal => @party_of.get(animal) == first)
-      and visit.animals.any(animal => @party_of.get(animal) == second)
-  }
+  any visit in day.visits { @attended(visit, first) and @attended(visit, second) }
+}
+
+spec fn Merger.attended(self, visit: Visit, party: Size) -> Bool {
+  visit.animals.any(animal => {
+    @party_of.get(animal) == party and @arrivals.get(animal) is some(came) and came <= visit.day
+  })
 }
 
 spec fn Merger.days_met(self, window: [VisitDay], first: Size, second: Size) -> Int {
@@ -124,7 +134,11 @@ fn Merger.absorb(
   proved require @days_met(_window, guest, host) >= _confirm
 
   members = @parties[guest].members.take()
-  for animal in members { @party_of[animal] = host }
+  for animal in members {
+    @party_of[animal] = host
+    @arrivals[animal] = max(@arrivals[animal], since)
+  }
+
   @parties[host].members.append(members)
   @parties[host].since = min(@parties[host].since, since)
 }

@@ -8,6 +8,9 @@ pub type ConfirmDays = Int where 2 <= it <= 7
 // How many logged days the rules look back over. They take these as a `window`, with today last.
 pub const window_days = 14
 
+// For each animal, the first day of the evidence that it runs with its present company.
+pub type Arrivals = SideTable<Animal, Day>
+
 // A group, a part of one or a lone animal, while a day's groups are being worked out.
 pub data Party {
   members: List<Animal>,

@@ -4,7 +4,7 @@ import ./party { ConfirmDays, Party }
 import ./readings { Animal }
 import ./visits { VisitDay }
 
-// Returns the group's parts, or just the group if it has held together.
+// Returns the group's parts, the largest first, or just the group if it has held together.
 //
 // It looks back a day at a time, and links the members that shared a visit, until two parts that
 // nothing links have each drunk on `confirm` days. Being unread is no evidence of being apart.
