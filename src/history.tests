@@ -53,6 +53,12 @@ fn later_changes(days: [Str]) -> List<Text> {
   })
 }
 
+test "a group is founded in the same way when a founder leaves its old one that very day" {
+  days = times(3, "n:abcd") + times(3, "n:abc s:dpq")
+  expect later_changes(days) == ["6 since 4: left(1) d", "6 since 4: formed(2) dpq"]
+  expect daily_groups(days)[3..] == ["G1=abcd G2=pq", "G1=abcd G2=pq", "G1=abc G2=dpq"]
+}
+
 const two_mobs = "n:abcd s:xyz"
 
 test "two groups merge on their third day together, under the larger one's number" {
@@ -309,9 +315,7 @@ test "whatever is read, every animal is in just one of a day's parties" (herds: 
 }
 
 // This looks at who ends up together, whatever kind of change brought them there.
-test "whatever is read, animals only come together after --confirm-days of shared visits" (
-  herds: Herds,
-) {
+fn expect_enough_shared_visits(herds: Herds) {
   log = log_of(herds.days().map(visits => visits[..]))
   visits = find_visits(log, 10m)
   history = follow_groups(log, visits, herds.confirm)
@@ -330,6 +334,17 @@ test "whatever is read, animals only come together after --confirm-days of share
     recent = log.days[..at + 1].last_items(14)
     expect recent.count(each => shared.any(visit => visit.day == each)) >= herds.confirm
   }
+}
+
+test "whatever is read, animals only come together after --confirm-days of shared visits" (
+  herds: Herds,
+) {
+  expect_enough_shared_visits(herds)
+}
+
+test "even on ranches where a founder has just left another group" {
+  expect_enough_shared_visits(Herds { seed: 3580, day_count: 42, calm: 1, confirm: 5 })
+  expect_enough_shared_visits(Herds { seed: 3643, day_count: 43, calm: 1, confirm: 6 })
 }
 
 // For a few days, each of eight animals drinks at one of three troughs or goes unread.
