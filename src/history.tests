@@ -400,6 +400,20 @@ test "however animals change sides, it takes three days of visits between groups
   }
 }
 
+test "however animals change sides, a group starts by forming, or as a part of one other" (
+  shuffles: Shuffles,
+) {
+  log = shuffled_log(shuffles)
+  history = follow_groups(log, find_visits(log, 10m), 3)
+  for group in history.all_groups() {
+    entries = history.changes.filter(change => change.kind.ends().1 == group)
+    first = entries.filter(change => change.day == entries[0].day)
+    expect first.any(change => {
+      change.kind is :formed(_) | :split(_, _) and change.animals.size >= 2
+    })
+  }
+}
+
 type Bunch = Int where 0 <= it <= 3
 
 // Never merging or splitting would pass the tests above.
