@@ -34,7 +34,7 @@ Groups
 - A group has at least two animals. The rules look back over the last 14 days that have any rows.
 - Animals with no group form one when shared visits link them, directly or through others, even with
   any one day left out. The group then counts from the first of those days. Other changes count from
-  the day that they're confirmed.
+  the day that they're confirmed. An animal can leave one group and found another on the same day.
 - A group, or a lone animal, merges into another group when most of it drank with that group on each
   of the last 3 days that most of it was read. A visit counts if the other group had at least two
   animals there, and at least half as many.

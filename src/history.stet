@@ -30,7 +30,14 @@ pub fn follow_groups(log: Log, visits: [Visit], confirm: ConfirmDays) -> History
       drop_absent(edit roster, edit missed_days, window[window.size - 1], animals)
     )
     parties = regroup(window, roster, copy arrivals, animals, confirm)
-    for change in apply_parties(edit roster, edit group_count, parties, day) {
+    var changes = apply_parties(edit roster, edit group_count, parties, day)
+
+    // Founding comes last, so that newcomers who drink with a group join it and don't start their
+    // own. It sees only animals that have no group by now, so it can't combine two groups.
+    loners = animals.filter(animal => roster.group_of[animal] is none)
+    founded = found_groups(window, loners, confirm)
+    changes.append(apply_parties(edit roster, edit group_count, founded, day))
+    for change in take changes {
       if change.kind is :formed(group) { history.backdate(log.days, change, group) }
       if change.kind is not :left(_) {
         for animal in change.animals { arrivals[animal] = change.since }
@@ -71,8 +78,7 @@ fn drop_absent(
   changes
 }
 
-// Works out today's parties from yesterday's groups. Founding comes last, so that newcomers who
-// drink with a group join it and don't start their own.
+// Splits and merges yesterday's groups and lone animals into today's parties.
 fn regroup(
   window: [VisitDay],
   yesterday: Roster,
@@ -97,11 +103,7 @@ fn regroup(
     }
   }
 
-  merged = merge_parties(window, parties, arrivals, confirm)
-  loners = merged.filter(party => party.members.size == 1).map(party => party.members[0])
-  founded = found_groups(window, loners, confirm)
-  founders = Set.of(founded.flat_map(party => party.members))
-  merged.filter(party => not founders.has(party.members[0])) + founded
+  merge_parties(window, parties, arrivals, confirm)
 }
 
 // A new group was already together on the days that showed it to be one.

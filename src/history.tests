@@ -311,6 +311,8 @@ test "whatever is read, every animal is in just one of a day's parties" (herds: 
   for roster in follow_groups(log, visits, herds.confirm).rosters.last_items(3) {
     parties = regroup(window, roster, arrivals, log.animals(), herds.confirm)
     expect parties.flat_map(party => party.members).sorted() == log.animals()
+    founders = found_groups(window, log.animals(), herds.confirm).flat_map(party => party.members)
+    expect Set.of(founders).size == founders.size
   }
 }
 
