@@ -145,6 +145,17 @@ test "newcomers join the group that they drink with" {
   expect later_changes(days) == ["6 since 4: joined(2) pq"]
 }
 
+test "a merge isn't dated by a newcomer that joined on the same day" {
+  apart = times(3, two_mobs) + ["n:abcdq s:xyz", two_mobs].repeat(2)
+  expect later_changes(apart + times(2, "n:abcdxyz") + ["n:abcdqxyz"])
+    == ["10 since 4: joined(1) q", "10 since 8: merged(2, 1) xyz"]
+}
+
+test "the part that stays is dated by the split, when the rest takes the group's number away" {
+  days = times(3, "n:abcdef s:wxyz") + times(3, "n:ab s:cdwx s:efyz s:wxyz")
+  expect later_changes(days) == ["6 since 4: split(1, 3) ab", "6 since 4: merged(2, 1) wxyz"]
+}
+
 const one_mob = "n:abcdefg"
 
 test "a group splits on its third day apart, and the larger part keeps its number" {
