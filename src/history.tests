@@ -427,6 +427,32 @@ test "however animals change sides, a group starts by forming, or as a part of o
   }
 }
 
+type FirstDay = Int where 4 <= it <= 7
+
+// Two lone animals, a pair and an animal of a third group each start drinking with a mob on a day
+// of their own. They come again on the 8th and the 9th, so all are taken in together.
+test "whoever else comes on the same day, a change is dated from its own first shared visit" (
+  first_days: [FirstDay; 4],
+) {
+  guests = ["p", "q", "xy", "k"]
+  var days = List<Text>.filled(3, "n:abcdef s:xy e:klm")
+  for number in 4..=9 {
+    var visits = "n:abcdef e:lm"
+    for at, guest in guests {
+      if number == first_days[at] or number >= 8 { visits.add(" n:abcdef{guest}") }
+    }
+
+    days.push(visits)
+  }
+
+  log = log_of(days.map(visits => visits[..]))
+  changes = follow_groups(log, find_visits(log, 10m), 3).changes
+  for at, guest in guests {
+    own = changes.last_where(change => letters(log, change.animals).contains(guest))
+    expect own?.day == day(9) and own?.since == day(first_days[at])
+  }
+}
+
 type Bunch = Int where 0 <= it <= 3
 
 // Never merging or splitting would pass the tests above.
