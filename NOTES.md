@@ -46,6 +46,7 @@ Groups
   those parts hold most of it. So one animal that drinks with both parts holds them together.
 - Animals that were unread during a split stay with the largest part. If they soon turn up in the
   other part, they move, and no fence is suspected.
+- Animals that join or move on the same day get a line of history for each day on which some began.
 - A group's number goes with most of its animals. In a merge, the group that brings more keeps its
   number. A number is never used again.
 - An animal is dropped from its group after missing 14 days on which another member drank. It stays

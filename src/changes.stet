@@ -1,6 +1,6 @@
 // Gives a day's parties their group numbers, and says what has changed since the day before.
 import ./calendar { Day }
-import ./party { Party }
+import ./party { Arrivals, Party }
 import ./readings { Animal }
 import ./roster { Group, Roster }
 
@@ -26,6 +26,7 @@ pub fn apply_parties(
   edit roster: Roster,
   edit group_count: Int,
   parties: [Party],
+  arrivals: Arrivals,
   day: Day,
 ) -> List<Change> {
   origins = parties.map(party => party.members.sorted().group_by(each => roster.group_of[each]))
@@ -38,6 +39,8 @@ pub fn apply_parties(
     if is_new { group_count += 1 }
     group: Group? = if is_new { Group(group_count) } else { kept }
 
+    // Nobody has been with the group for longer than the group itself has been in this party.
+    start = if kept is some(own) { first_arrival(origins[at][own], arrivals) } else { party.since }
     for origin, animals in origins[at] {
       kind: ChangeKind = match (origin, group) {
         (none, none) => continue
@@ -48,12 +51,25 @@ pub fn apply_parties(
         (some(from), some(to)) => if is_new { :split(from, to) } else { :moved(from, to) }
       }
 
-      changes.push(Change { day, since: party.since, kind, animals })
+      // Animals that come one by one each have their own date.
+      if kind is :joined(_) | :moved(_, _) {
+        for since, lot in animals.group_by(animal => max(arrivals[animal], start)) {
+          changes.push(Change { day, since, kind, animals: lot })
+        }
+      } else {
+        since = max(first_arrival(animals, arrivals), start)
+        changes.push(Change { day, since, kind, animals })
+      }
+
       for animal in animals { roster.group_of[animal] = group }
     }
   }
 
   changes
+}
+
+fn first_arrival(animals: [Animal], arrivals: Arrivals) -> Day {
+  animals.map(animal => arrivals[animal]).min() else panic("an origin has an animal")
 }
 
 // A group lives on in the party that has most of its animals, if that's at least two of them.

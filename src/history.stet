@@ -29,14 +29,15 @@ pub fn follow_groups(log: Log, visits: [Visit], confirm: ConfirmDays) -> History
     history.changes.append(
       drop_absent(edit roster, edit missed_days, window[window.size - 1], animals)
     )
-    parties = regroup(window, roster, copy arrivals, animals, confirm)
-    var changes = apply_parties(edit roster, edit group_count, parties, day)
+    var arrivals_today = copy arrivals
+    parties = regroup(window, roster, edit arrivals_today, animals, confirm)
+    var changes = apply_parties(edit roster, edit group_count, parties, arrivals_today, day)
 
     // Founding comes last, so that newcomers who drink with a group join it and don't start their
     // own. It sees only animals that have no group by now, so it can't combine two groups.
     loners = animals.filter(animal => roster.group_of[animal] is none)
     founded = found_groups(window, loners, confirm)
-    changes.append(apply_parties(edit roster, edit group_count, founded, day))
+    changes.append(apply_parties(edit roster, edit group_count, founded, arrivals, day))
     for change in take changes {
       if change.kind is :formed(group) { history.backdate(log.days, change, group) }
       if change.kind is not :left(_) {
@@ -78,11 +79,12 @@ fn drop_absent(
   changes
 }
 
-// Splits and merges yesterday's groups and lone animals into today's parties.
+// Splits and merges yesterday's groups and lone animals into today's parties, and dates the arrival
+// of each animal that changes company.
 fn regroup(
   window: [VisitDay],
   yesterday: Roster,
-  take arrivals: Arrivals,
+  edit arrivals: Arrivals,
   animals: [Animal],
   confirm: ConfirmDays,
 ) -> List<Party> {
@@ -103,7 +105,7 @@ fn regroup(
     }
   }
 
-  merge_parties(window, parties, arrivals, confirm)
+  merge_parties(window, parties, edit arrivals, confirm)
 }
 
 // A new group was already together on the days that showed it to be one.

@@ -318,9 +318,9 @@ test "whatever is read, every animal is in just one of a day's parties" (herds: 
   log = log_of(herds.days().map(visits => visits[..]))
   visits = find_visits(log, 10m)
   window = log.days.last_items(window_days).map(each => VisitDay.new(log, visits, each))
-  arrivals = Arrivals.filled(log.tags, day(1))
   for roster in follow_groups(log, visits, herds.confirm).rosters.last_items(3) {
-    parties = regroup(window, roster, arrivals, log.animals(), herds.confirm)
+    var arrivals = Arrivals.filled(log.tags, day(1))
+    parties = regroup(window, roster, edit arrivals, log.animals(), herds.confirm)
     expect parties.flat_map(party => party.members).sorted() == log.animals()
     founders = found_groups(window, log.animals(), herds.confirm).flat_map(party => party.members)
     expect Set.of(founders).size == founders.size

@@ -17,7 +17,7 @@ type Merger {
 pub fn merge_parties(
   window: [VisitDay],
   take parties: List<Party>,
-  take arrivals: Arrivals,
+  edit arrivals: Arrivals,
   confirm: ConfirmDays,
 ) -> List<Party> {
   parties.sort_by(party => party.members.size)
@@ -35,6 +35,7 @@ pub fn merge_parties(
     }
   }
 
+  arrivals = merger.arrivals
   merger.parties.filter(party => not party.members.is_empty())
 }
 
@@ -140,5 +141,4 @@ fn Merger.absorb(
   }
 
   @parties[host].members.append(members)
-  @parties[host].since = min(@parties[host].since, since)
 }

@@ -14,5 +14,5 @@ pub type Arrivals = SideTable<Animal, Day>
 // A group, a part of one or a lone animal, while a day's groups are being worked out.
 pub data Party {
   members: List<Animal>,
-  since: Day,  // the first day of the evidence for what changed it today
+  since: Day,  // the first day of the evidence, if it was split or founded today, or else today
 }

@@ -25,9 +25,7 @@ pub fn split_group(window: [VisitDay], members: [Animal], confirm: ConfirmDays) 
     settled.sort_by(part => -part.size)
     leaving = Set.of(settled[1..].flatten())
     staying = members.filter(animal => not leaving.has(animal))
-    since = window[first].day
-    rest = Party { members: staying, since: if staying.size == 1 { since } else { today } }
-    return [rest] + settled[1..].map(part => Party { members: part, since })
+    return ([staying] + settled[1..]).map(part => Party { members: part, since: window[first].day })
   }
 
   [Party { members: members.list(), since: today }]
