@@ -44,6 +44,17 @@ test "a paddock that one group has left to the other isn't shared water" {
   expect mixings_after(fenced, rotated + times(2, "n:abcdwxyz")) == ["7-8 2 fence"]
 }
 
+test "a meeting at shared water doesn't hide a fence that breaks after they've been parted" {
+  days = ["n:abcdwxyz"] + times(3, fenced) + times(2, "s:abcdwxyz")
+  expect mixings_after(neighbors, days) == ["4-4 1 shared_water", "8-9 2 fence"]
+}
+
+test "nor does one that couldn't be judged" {
+  ranch = Ranch(log_of(["n:abcdwxyz"] + times(5, fenced) + times(2, "s:abcdwxyz")), 10m, 3)
+  expect find_mixings(ranch.log, ranch.visits, ranch.history).map(each => each.verdict())
+    == [:unknown, :fence]
+}
+
 test "a group's water is where it did at least a tenth of its drinking" {
   met = times(2, "s:abcdwxyz")
   tenth = ["n:abcd s:wxyz", "n:ab s:wxyz", "n:bcd s:a s:wxyz"]
