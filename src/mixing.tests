@@ -135,3 +135,25 @@ test "whatever is read, each visit that two of the day before's groups shared is
 
   expect listed.sorted() == expected.sorted()
 }
+
+// A day on which the two groups may share water, or a visit, or go unread.
+table Earlier | visits: Str {
+  apart       | "n:abcd s:wxyz"
+  same_water  | "n:abcd n:wxyz"
+  met         | "n:abcdw n:xyz"
+  wandered    | "n:bcd s:awxyz"
+  one_unread  | "n:abcd"
+}
+
+type FewDays = Int where 3 <= it <= 9
+
+test "whatever came before, groups that have had separate water and then keep meeting are flagged" (
+  first: Earlier,
+  others: List<Earlier>,
+  days_apart: FewDays,
+) {
+  before = ([first] + others).map(earlier => earlier.visits) + times(days_apart, fenced)
+  ranch = Ranch(log_of(before + times(2, "s:abcdwxyz")), 10m, 3)
+  last = find_mixings(ranch.log, ranch.visits, ranch.history).last() else panic("they met")
+  expect last.last_day() == ranch.log.last_day() and last.verdict() is :fence
+}
