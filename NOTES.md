@@ -58,7 +58,8 @@ Fences
   that it drank before the meeting. Groups that already shared water raise no suspicion.
 - A meeting is between the groups as they were the day before. So one on a group's very first day is
   only listed by `visits` and `companions`, unless that's also the first day of the readings.
-- Meetings of the same two groups are one mixing until more than 7 days pass without one.
+- Meetings of the same two groups are one mixing until more than 7 days pass without one. If their
+  water was shared or unknown, a meeting after they've had separate water also starts a new one.
 
 Strays
 - A silent reader counts as dead, though its trough may just be unused.

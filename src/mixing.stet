@@ -18,11 +18,13 @@ pub data Meeting {
   animals: (List<Animal>, List<Animal>),  // from each of the two groups
 }
 
+type Homes = (List<Trough>, List<Trough>)
+
 // A spell of meetings between two groups.
 pub data Mixing {
-  groups: (Group, Group),               // the lower number is first
-  homes: (List<Trough>, List<Trough>),  // where each drank before they met
-  meetings: List<Meeting>,              // in order of time, and never empty
+  groups: (Group, Group),   // the lower number is first
+  homes: Homes,             // where each drank before they met
+  meetings: List<Meeting>,  // in order of time, and never empty
   // unread while the second group split from the first, so left in the first
   unplaced: List<Animal>,
 }
@@ -55,8 +57,19 @@ pub fn Mixing.verdict(self) -> Verdict {
   }
 
   if @homes.0.is_empty() or @homes.1.is_empty() { return :unknown }
-  if @homes.0.any(trough => @homes.1.has(trough)) { return :shared_water }
+  if not are_separate(@homes) { return :shared_water }
   if @first_day() == @last_day() { :one_day } else { :fence }
+}
+
+// Whether a meeting on this day, from these homes, belongs to the mixing. One that can't suggest a
+// fence ends once the groups have had separate water, or it would hide the next one.
+fn Mixing.goes_on(self, day: Day, homes: Homes) -> Bool {
+  day - @last_day() <= max_days_between_meetings
+    and (are_separate(@homes) or not are_separate(homes))
+}
+
+fn are_separate(homes: Homes) -> Bool {
+  not homes.0.is_empty() and not homes.1.is_empty() and not homes.0.any(each => homes.1.has(each))
 }
 
 // Returns every mixing, in order of its first meeting.
@@ -66,24 +79,24 @@ pub fn find_mixings(log: Log, visits: [Visit], history: History) -> List<Mixing>
     // These are the groups as the day began, so the meetings that confirm a merge are listed too.
     roster = history.rosters[max(at - 1, 0)]
     earlier = log.days[..at].last_items(window_days)
+    var home_of = Map<Group, List<Trough>>()
     for visit in visits_on(visits, day) {
       for (groups, meeting) in meetings_at(visit, roster) {
-        if latest.get(groups) is some(open)
-            and day - mixings[open].last_day() <= max_days_between_meetings {
+        for group in [groups.0, groups.1] {
+          if not home_of.has(group) {
+            home_of[group] = home_troughs(visits, earlier, roster, group)
+          }
+        }
+
+        homes: Homes = (home_of[groups.0], home_of[groups.1])
+        if latest.get(groups) is some(open) and mixings[open].goes_on(day, homes) {
           mixings[open].meetings.push(meeting)
           continue
         }
 
-        first_home = home_troughs(visits, earlier, roster, groups.0)
-        second_home = home_troughs(visits, earlier, roster, groups.1)
         latest[groups] = mixings.size
         unplaced = unread_at_split(log, visits, history, groups, day)
-        mixings.push(Mixing {
-          groups,
-          homes: (first_home, second_home),
-          meetings: [meeting],
-          unplaced,
-        })
+        mixings.push(Mixing { groups, homes, meetings: [meeting], unplaced })
       }
     }
   }
