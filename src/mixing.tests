@@ -77,9 +77,15 @@ test "a group that was unread for the last 14 days has no known water" {
   expect mixings_after(fenced, times(14, each("s:wxyz", "n:abcd")) + met) == ["18-19 2 unknown"]
 }
 
-test "a meeting on a later group's first day isn't listed, and so can't hide a fence" {
+test "a meeting on a later group's first day is listed, and hides no fence" {
   trickle = ["n:abcdx s:opqrstuvwxyz", "n:abcdy s:opqrstuvwxyz", "n:abcdz s:opqrstuvwxyz"]
-  expect mixings_after("n:abcd", trickle) == ["5-6 2 fence"]
+  expect mixings_after("n:abcd", trickle) == ["4-4 1 unknown", "5-6 2 fence"]
+}
+
+test "a heartbeat on the day before doesn't hide a meeting on the first day of readings" {
+  ranch = Ranch(log_of(["n:", "s:abcdwxyz"] + times(2, fenced)), 10m, 3)
+  expect find_mixings(ranch.log, ranch.visits, ranch.history).map(each => each.first_day())
+    == [day(2)]
 }
 
 test "a meeting on the log's first day can't be judged" {
