@@ -119,15 +119,19 @@ test "and isn't for an animal that was read on any day of the split" {
   expect mixings_after("n:abcdxyz", split + times(2, "n:abcd s:xyz")) == ["7-8 2 fence"]
 }
 
-test "whatever is read, each visit that two of the day before's groups shared is listed once" (
-  herds: Herds,
-) {
+// The group that the animal was in on this day, before any change that was confirmed on it.
+fn morning_group(ranch: Ranch, animal: Animal, on: Day) -> Group? {
+  change = ranch.history.changes.first_where(each => each.day == on and each.animals.has(animal))
+  at = ranch.log.days.find(on) else panic("a visit has a logged day")
+  if change is some(today) and today.kind is not :formed(_) { return today.kind.ends().0 }
+  ranch.history.rosters[at].group_of[animal]
+}
+
+test "whatever is read, each visit that two groups shared is listed once" (herds: Herds) {
   ranch = Ranch(log_of(herds.days().map(visits => visits[..])), 10m, herds.confirm)
   var expected = List<(Moment, Group, Group)>()
   for visit in ranch.visits {
-    day_before = ranch.log.days.find_last_where(each => each < visit.day) else 0
-    roster = ranch.history.rosters[day_before]
-    present = Set.of(visit.animals.filter_map(animal => roster.group_of[animal]))
+    present = Set.of(visit.animals.filter_map(animal => morning_group(ranch, animal, visit.day)))
     for first in present {
       for second in present {
         if first < second { expected.push((visit.start, first, second)) }
