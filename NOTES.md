@@ -9,9 +9,6 @@
 - **Who should judge an animal whose last group has broken up?** If a pair parts and one of them then
   vanishes, it's shown but is never overdue. Its reason is "most of its group stayed away too", even while
   the other drinks daily. It could be judged by its old companions, or be given a reason of its own.
-- **Should `mixing` list a meeting on a new group's very first day?** It doesn't, though `visits` and
-  `companions` have the contact. The group has no known water on that day, so listing it would make the
-  whole mixing "no earlier readings", and could hide a broken fence.
 
 ## Rules that must always hold
 1. An animal is in at most one group on any day.
@@ -56,8 +53,7 @@ Fences
 - There is no map of the paddocks, so an opened gate looks the same as a broken fence.
 - A group's water is the troughs where it did at least a tenth of its drinking, on the last 3 days
   that it drank before the meeting. Groups that already shared water raise no suspicion.
-- A meeting is between the groups as they were the day before. So one on a group's very first day is
-  only listed by `visits` and `companions`, unless that's also the first day of the readings.
+- A meeting is between the groups as they were when its day began. A new group counts from its first day.
 - Meetings of the same two groups are one mixing until more than 7 days pass without one. If their
   water was shared or unknown, a meeting after they've had separate water also starts a new one.
 

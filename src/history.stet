@@ -131,6 +131,17 @@ fn History.backdate(edit self, days: [Day], founding: Change, group: Group) {
 
 pub fn History.latest(self) -> read Roster { @rosters[@rosters.size - 1] }
 
+// The groups as the log's day at this position began. They include any that count from that day.
+pub fn History.morning_roster(self, at: Int, day: Day) -> Roster {
+  var roster = copy @rosters[at]
+  for _, change in reverse @changes {
+    if change.day != day or change.kind is :formed(_) { continue }
+    for animal in change.animals { roster.group_of[animal] = change.kind.ends().0 }
+  }
+
+  roster
+}
+
 // Every group that there has been, in order of their numbers.
 pub fn History.all_groups(self) -> List<Group> {
   Set.of(@changes.filter_map(change => change.kind.ends().1)).keys().sorted()

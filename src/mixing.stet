@@ -77,7 +77,7 @@ pub fn find_mixings(log: Log, visits: [Visit], history: History) -> List<Mixing>
   var mixings = List<Mixing>(), latest = Map<(Group, Group), Size>()
   for at, day in log.days {
     // These are the groups as the day began, so the meetings that confirm a merge are listed too.
-    roster = history.rosters[max(at - 1, 0)]
+    roster = history.morning_roster(at, day)
     earlier = log.days[..at].last_items(window_days)
     var home_of = Map<Group, List<Trough>>()
     for visit in visits_on(visits, day) {
@@ -105,6 +105,8 @@ pub fn find_mixings(log: Log, visits: [Visit], history: History) -> List<Mixing>
 }
 
 fn meetings_at(visit: Visit, roster: Roster) -> List<((Group, Group), Meeting)> {
+  from visit
+
   present = roster.groups(visit.animals)
   groups = present.keys().sorted()
   var meetings = List<((Group, Group), Meeting)>()
