@@ -119,6 +119,15 @@ test "and isn't for an animal that was read on any day of the split" {
   expect mixings_after("n:abcdxyz", split + times(2, "n:abcd s:xyz")) == ["7-8 2 fence"]
 }
 
+test "nor for one that has since been read on its own side of the fence" {
+  split = times(3, "n:abcd s:xy")
+  crossed = times(2, "n:abcd s:xyz")
+  expect mixings_after("n:abcdxyz", split + times(5, "n:abcdz s:xy") + crossed) == ["12-13 2 fence"]
+
+  // This one was bought after the split.
+  expect mixings_after("n:abcdxy", split + times(5, "n:abcdz s:xy") + crossed) == ["12-13 2 fence"]
+}
+
 // The group that the animal was in on this day, before any change that was confirmed on it.
 fn morning_group(ranch: Ranch, animal: Animal, on: Day) -> Group? {
   change = ranch.history.changes.first_where(each => each.day == on and each.animals.has(animal))
