@@ -176,3 +176,21 @@ test "whatever came before, groups that have had separate water and then keep me
   last = find_mixings(ranch.log, ranch.visits, ranch.history).last() else panic("they met")
   expect last.last_day() == ranch.log.last_day() and last.verdict() is :fence
 }
+
+// Where z is on a day after its group has split, with a to d at n, and x and y at s.
+table Sighting | visits: Str {
+  unread       | "n:abcd s:xy"
+  first_side   | "n:abcdz s:xy"
+  second_side  | "n:abcd s:xyz"
+}
+
+type Sightings = List<Sighting> where it.size <= 4
+
+test "an animal that was unread during a split is excused until it has been on the first side" (
+  sightings: Sightings,
+) {
+  later = sightings + [Sighting.second_side, :second_side]
+  days = times(3, "n:abcd s:xy") + later.map(sighting => sighting.visits)
+  has_fence = mixings_after("n:abcdxyz", days).any(mixing => mixing.ends_with("fence"))
+  expect has_fence == later.has(:first_side)
+}
