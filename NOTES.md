@@ -42,7 +42,7 @@ Groups
 - A group splits when parts of it have each drunk on 3 days with no shared visit linking them, and
   those parts hold most of it. So one animal that drinks with both parts holds them together.
 - Animals that were unread during a split stay with the largest part. If they soon turn up in the
-  other part, they move, and no fence is suspected.
+  other part, they move. No fence is suspected, unless they've also been read at the first part's water.
 - Animals that join or move on the same day get a line of history for each day on which some began.
 - A group's number goes with most of its animals. In a merge, the group that brings more keeps its
   number. A number is never used again.

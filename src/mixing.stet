@@ -25,8 +25,9 @@ pub data Mixing {
   groups: (Group, Group),   // the lower number is first
   homes: Homes,             // where each drank before they met
   meetings: List<Meeting>,  // in order of time, and never empty
-  // unread while the second group split from the first, so left in the first
-  unplaced: List<Animal>,
+  // unread while the second group split from the first, so left in the first, and not seen there
+  // since
+  unplaced: List<Animal> = [],
 }
 
 pub table Verdict | text: Str {
@@ -95,10 +96,13 @@ pub fn find_mixings(log: Log, visits: [Visit], history: History) -> List<Mixing>
         }
 
         latest[groups] = mixings.size
-        unplaced = unread_at_split(log, visits, history, groups, day)
-        mixings.push(Mixing { groups, homes, meetings: [meeting], unplaced })
+        mixings.push(Mixing { groups, homes, meetings: [meeting] })
       }
     }
+  }
+
+  for edit mixing in mixings {
+    mixing.unplaced = find_unplaced(log, visits, history, mixing)
   }
 
   mixings
@@ -138,22 +142,19 @@ fn home_troughs(visits: [Visit], days: [Day], roster: Roster, group: Group) -> L
 }
 
 // An animal that nobody saw during a split may have gone with either part. If it then turns up in
-// the other one, it has crossed no fence.
-fn unread_at_split(
-  log: Log,
-  visits: [Visit],
-  history: History,
-  groups: (Group, Group),
-  today: Day,
-) -> List<Animal> {
+// the other one, it has crossed no fence, unless it has been read at the first one's water too.
+fn find_unplaced(log: Log, visits: [Visit], history: History, mixing: Mixing) -> List<Animal> {
   split = history.changes.first_where(change => {
-    change.kind == :split(groups.0, groups.1) and today - change.day <= window_days
+    change.kind == :split(mixing.groups.0, mixing.groups.1)
+      and mixing.first_day() - change.day <= window_days
   }) else return []
 
-  var read = Set<Animal>()
+  first_side = mixing.homes.0.filter(trough => not mixing.homes.1.has(trough))
+  var placed = Set<Animal>()
   for visit in visits {
-    if split.since <= visit.day <= split.day { read.extend(visit.animals) }
+    if not split.since <= visit.day <= mixing.last_day() { continue }
+    if visit.day <= split.day or first_side.has(visit.trough) { placed.extend(visit.animals) }
   }
 
-  log.animals().filter(animal => not read.has(animal))
+  log.animals().filter(animal => not placed.has(animal))
 }
