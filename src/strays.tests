@@ -59,6 +59,11 @@ test "nor is that trough forgotten when both readers die and only one is mended"
   expect strays_in(days) == ["d silent e"]
 }
 
+test "nor when the group goes from one of the paddock's other troughs to another, and back" {
+  days = times(3, "n:abcd w:abcd e:abcd") + times(8, "n: w:abcd") + times(8, "n:abcd w:")
+  expect strays_in(days + times(3, "n:abc w:")) == ["d silent e"]
+}
+
 test "a dead reader at a trough that only the animal uses excuses it too" {
   alone = times(3, all) + times(4, "n:abc e:d")
   expect strays_in(alone + times(4, without_d)) == ["d silent e"]
