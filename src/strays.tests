@@ -259,6 +259,30 @@ test "however the readers fail, an animal that drinks every day is never overdue
   expect not found.any(stray => stray.contains("overdue"))
 }
 
+// For up to a fortnight, a group uses some of its paddock's three troughs whose readers work.
+data Preference { uses: [Bool; 3], days: PreferenceDays }
+type PreferenceDays = Int where 1 <= it <= 14
+type Preferences = List<Preference> where it.size <= 6
+
+test "wherever a group drinks in its paddock, a dead reader there goes on excusing it" (
+  preferences: Preferences,
+  has_heartbeats: Bool,
+) {
+  var days = List<Text>.filled(3, "n:abcd s:abcd w:abcd e:abcd")
+  heartbeats = if has_heartbeats { "n: s: w:" } else { "" }
+  for preference in preferences {
+    var visits = "{heartbeats}"
+    for at, trough in ["n", "s", "w"] {
+      if preference.uses[at] { visits.add(" {trough}:abcd") }
+    }
+
+    days.grow_by(preference.days, visits)
+  }
+
+  days.grow_by(4, "n:abc s:abc w:abc")
+  expect not strays_in(days.map(visits => visits[..])).any(stray => stray.contains("overdue"))
+}
+
 type Cow = a | b | c | d
 
 test "whatever is read, an overdue animal was unread for two days, and no absent one is hidden" (
