@@ -66,7 +66,8 @@ Strays
   again. A trough stops counting after a week unused, once its reader has worked for 7 days since or
   the group has moved to wholly different water. None stops counting while the animal is unread.
 - Water is wholly different if none of it was used before the last day at the old trough. So a reader
-  that dies on the day that a group first comes to its paddock looks like a trough left behind.
+  that dies on the day that a group first comes to its paddock looks like a trough left behind. A trough
+  that had stopped counting is new when the group comes back, except to those that were used alongside it.
 - An animal's readers also include those at any trough that its group used, before it came, alongside
   water that's still in use. After a merge that goes for both groups. An animal that joins or moves
   brings none of its old troughs to the others.

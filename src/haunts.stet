@@ -14,7 +14,11 @@ data Haunt {
   is_private: Bool = false,  // not used since the animal came into its present group
 }
 
-pub type Haunts { haunts: List<Haunt> }
+pub type Haunts {
+  haunts: List<Haunt>,
+  // A haunt's trough, and one since forgotten that was used in the same spell of days.
+  old_neighbors: Set<(Trough, Trough)> = Set(),
+}
 
 pub fn Haunts.new() -> Haunts { Haunts { haunts: [] } }
 
@@ -69,7 +73,31 @@ pub fn Haunts.forget_those_left(edit self, today: Day) {
     }
   }
 
-  @haunts = @haunts.filter(haunt => haunt.is_in_use(today) or @is_within_reach(haunt, today))
+  // That goes for a trough that was forgotten in between, and is now in use again.
+  claim every haunt in old @haunts {
+    every other in old @haunts {
+      if haunt.idle_days < 7
+          and (old @old_neighbors).has((haunt.trough, other.trough))
+          and other != haunt
+          and today - other.last <= 7 {
+        @haunts.has(haunt)
+      }
+    }
+  }
+
+  kept = @haunts.filter(haunt => haunt.is_in_use(today) or @is_within_reach(haunt, today))
+  if kept.size == @haunts.size { return }
+  for left in @haunts {
+    if kept.has(left) { continue }
+    @old_neighbors.retain(pair => pair.0 != left.trough)
+    for haunt in kept {
+      if left.first < haunt.last and haunt.first < left.last {
+        @old_neighbors.add((haunt.trough, left.trough))
+      }
+    }
+  }
+
+  @haunts = kept
 }
 
 // An animal that comes into a group keeps its old troughs, but they don't become that group's.
@@ -92,6 +120,8 @@ fn Haunt.is_in_use(self, today: Day) -> Bool { today - @last <= recent_days }
 // that it was given up.
 fn Haunts.is_within_reach(self, haunt: Haunt, today: Day) -> Bool {
   haunt.idle_days < recent_days and @haunts.any(other => {
-    other != haunt and other.is_in_use(today) and other.first < haunt.last
+    other != haunt
+      and other.is_in_use(today)
+      and (other.first < haunt.last or @old_neighbors.has((haunt.trough, other.trough)))
   })
 }

@@ -136,6 +136,13 @@ test "but no sooner" {
   expect strays_in(start + times(7, "n:abcd e:") + end) == ["d overdue {start.size + 14}"]
 }
 
+test "a group that comes round to an earlier paddock has still left the last one" {
+  stay = each(5, 10)
+  round = times(stay, all) + times(stay, "e:abcd") + times(stay, "w:abcd")
+  days = round.repeat(2) + times(8, all)
+  expect strays_in(days + times(3, without_d)) == ["d overdue {days.size + 2}"]
+}
+
 test "a group that moves paddock in the middle of a day has still left the old one" {
   days = times(3, "e:abcd") + ["e:abcd n:abcd"] + times(8, all) + times(3, without_d)
   expect strays_in(days) == ["d overdue 14"]
