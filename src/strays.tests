@@ -100,6 +100,11 @@ test "nor does an animal that changes groups bring its old group's trough to the
   expect strays_in(joined + times(3, "n:abcx w:yz")) == ["d overdue 11"]
 }
 
+test "nor does one that founds a group" {
+  founded = times(3, all) + times(3, "n:abc s:d") + times(4, "n:abc s:dpq")
+  expect strays_in(founded + times(4, "w:abc s:dq")) == ["p overdue 12"]
+}
+
 test "a trough that excused a newcomer goes on counting while it's unread" {
   joined = times(3, "n:abcd e:abcd") + times(4, "n:abcdx")
   expect strays_in(joined + ["n:abcd"] + times(20, "w:abcd n:")) == ["x silent e, w"]
