@@ -77,3 +77,23 @@ fn Land.visits(self, edit rng: random.Rng, has_heartbeats: Bool) -> Text {
 
   words.join(" ")
 }
+
+// A wilder ranch: for a few days, each of eight animals drinks at any trough or goes unread.
+pub type Whereabouts = n | s | w | unread
+pub type ShuffleDays = Int where 1 <= it <= 4
+pub data Shuffle { whereabouts: [Whereabouts; 8], days: ShuffleDays }
+pub type Shuffles = List<Shuffle> where it.size <= 12
+
+pub fn shuffled_days(shuffles: [Shuffle]) -> List<Text> {
+  var days = List<Text>.filled(3, "n:abcdef s:gh")
+  for shuffle in shuffles {
+    words = [Whereabouts.n, :s, :w].map(place => {
+      present = tags[..8].filter(tag => shuffle.whereabouts[tag[0] - 'a'] == place)
+      "{place.name}:{present.join("")}"
+    })
+
+    days.grow_by(shuffle.days, words.join(" "))
+  }
+
+  days
+}

@@ -1,4 +1,4 @@
-import ./herds { Herds, tags }
+import ./herds { Herds, Shuffles, shuffled_days, tags }
 import ./sketch { day, letters, log_of, times }
 import ./roster { group_name }
 import ./visits { find_visits }
@@ -360,25 +360,6 @@ test "even on ranches where a founder has just left another group" {
   expect_enough_shared_visits(Herds { seed: 3643, day_count: 43, calm: 1, confirm: 6 })
 }
 
-// For a few days, each of eight animals drinks at one of three troughs or goes unread.
-type Whereabouts = n | s | w | unread
-data Shuffle { whereabouts: [Whereabouts; 8], days: StretchDays }
-type Shuffles = List<Shuffle> where it.size <= 12
-
-fn shuffled_log(shuffles: [Shuffle]) -> Log {
-  var days = List<Text>.filled(3, "n:abcdef s:gh")
-  for shuffle in shuffles {
-    words = [Whereabouts.n, :s, :w].map(place => {
-      present = tags[..8].filter(tag => shuffle.whereabouts[tag[0] - 'a'] == place)
-      "{place.name}:{present.join("")}"
-    })
-
-    days.grow_by(shuffle.days, words.join(" "))
-  }
-
-  log_of(days.map(visits => visits[..]))
-}
-
 // The date that the history gave, before `today`, for the animal's coming to its latest group.
 fn came_on(changes: [Change], animal: Animal, today: Day) -> Day {
   arrival = changes.last_where(change => {
@@ -392,7 +373,7 @@ fn came_on(changes: [Change], animal: Animal, today: Day) -> Day {
 test "however animals change sides, it takes three days of visits between groups to combine them" (
   shuffles: Shuffles,
 ) {
-  log = shuffled_log(shuffles)
+  log = log_of(shuffled_days(shuffles).map(visits => visits[..]))
   visits = find_visits(log, 10m)
   history = follow_groups(log, visits, 3)
   for change in history.changes {
@@ -416,7 +397,7 @@ test "however animals change sides, it takes three days of visits between groups
 test "however animals change sides, a group starts by forming, or as a part of one other" (
   shuffles: Shuffles,
 ) {
-  log = shuffled_log(shuffles)
+  log = log_of(shuffled_days(shuffles).map(visits => visits[..]))
   history = follow_groups(log, find_visits(log, 10m), 3)
   for group in history.all_groups() {
     entries = history.changes.filter(change => change.kind.ends().1 == group)

@@ -1,4 +1,4 @@
-import ./herds { Herds }
+import ./herds { Herds, Shuffles, shuffled_days }
 import ./ranch { Ranch }
 import ./readings { LoadOptions, Loader }
 import ./sketch { csv_of, day, log_of, times }
@@ -522,5 +522,43 @@ test "on any ranch, nobody is overdue too soon or too late" (herds: Herds, neede
           == if back is none and log.last_day() - log.days[last] > needed { 1 } else { 0 }
       }
     }
+  }
+}
+
+// Where each group's members were read while they were in it, or in one that it came from.
+fn water_by_group(ranch: Ranch) -> Map<Group, Set<Trough>> {
+  var water = Map<Group, Set<Trough>>()
+  for at, today in ranch.log.days {
+    for change in ranch.history.changes.filter(change => change.day == today) {
+      (:merged(from, into) | :split(from, into)) = change.kind else continue
+      inherited = copy water.get(from) else Set<Trough>()
+      water.get_or_insert(into, Set()).add_all(inherited)
+    }
+
+    for reading in ranch.log.readings_on(today) {
+      group = ranch.history.rosters[at].group_of[reading.animal] else continue
+      water.get_or_insert(group, Set()).add(reading.trough)
+    }
+  }
+
+  water
+}
+
+test "however animals change sides, only a reader that it or its groups used excuses an animal" (
+  shuffles: Shuffles,
+) {
+  // In the end every reader falls silent, so that each animal's reason names all of its readers.
+  days = shuffled_days(shuffles) + List<Text>.filled(4, "x:")
+  ranch = Ranch(log_of(days.map(visits => visits[..])), 10m, 3)
+  water = water_by_group(ranch)
+  successors = ranch.history.successors(ranch.log.last_day())
+  for stray in find_strays(ranch.log, ranch.history, 2) {
+    :silent_readers(silent) = stray.status else continue
+    animal = stray.absence.animal
+    groups = ranch.history.rosters.filter_map(roster => roster.group_of[animal])
+    expect silent.all(trough => {
+      ranch.log.readings.any(reading => reading.animal == animal and reading.trough == trough)
+        or groups.any(group => water.get(successors.get(group) else group)?.has(trough) == true)
+    })
   }
 }
