@@ -159,9 +159,14 @@ pub fn History.successors(self, day: Day) -> Map<Group, Group> {
   successors
 }
 
-// The animals that came into a group on this day, other than by a merge.
-pub fn History.newcomers(self, day: Day) -> Set<Animal> {
-  arrivals =
-    @changes.filter(change => change.day == day and change.kind is :joined(_) | :moved(_, _))
-  Set.of(arrivals.flat_map(change => change.animals))
+// The animals whose first day in their group this is, unless a merge or a split brought them there.
+pub fn History.newcomers(self, at: Int, day: Day, animals: [Animal]) -> Set<Animal> {
+  if at == 0 { return Set() }
+  together =
+    @changes.filter(change => change.day == day and change.kind is :merged(_, _) | :split(_, _))
+  brought = Set.of(together.flat_map(change => change.animals))
+  Set.of(animals.filter(animal => {
+    group = @rosters[at].group_of[animal]
+    group is not none and group != @rosters[at - 1].group_of[animal] and not brought.has(animal)
+  }))
 }

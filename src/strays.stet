@@ -152,9 +152,10 @@ fn watch_day(
 
   day = log.days[at]
   roster = history.rosters[at]
-  groups = roster.groups(log.animals())
+  animals = log.animals()
+  groups = roster.groups(animals)
   successors = history.successors(day)
-  newcomers = history.newcomers(day)
+  newcomers = history.newcomers(at, day, animals)
   var turnouts = count_turnouts(groups, readings), ended = List<Absence>()
   for number, edit watch in watches.items {
     animal = Animal(number)
