@@ -220,6 +220,13 @@ test "an animal with no group, or whose group stayed away, is shown with that re
   })
 }
 
+test "an animal whose group has broken up is shown with that reason" with scenarios {
+  with_log(csv_of(times(3, "n:ad") + times(3, "n:a n:d") + times(9, "n:a")), () => {
+    expect run_command("strays log.csv").stdout
+      .contains("d    G1     2026-03-06 07:00  n   its group has broken up\n")
+  })
+}
+
 // A, B and C drink daily. X joins them every second day, from 1 to 9 March.
 const with_x = "north:ABCX"
 const without_x = "north:ABC"
