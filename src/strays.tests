@@ -525,6 +525,21 @@ test "on any ranch, nobody is overdue too soon or too late" (herds: Herds, neede
   }
 }
 
+test "on any ranch, a group is only said to have stayed away if it exists, and did" (
+  shuffles: Shuffles,
+  needed: FewMissedDays,
+) {
+  days = shuffled_days(shuffles) + List<Text>.filled(needed + 1, "n:abc s: w:")
+  ranch = Ranch(log_of(days.map(visits => visits[..])), 10m, 3)
+  diary = diary_of(ranch)
+  for stray in find_strays(ranch.log, ranch.history, needed) {
+    if stray.status is not :group_away { continue }
+    animal = stray.absence.animal
+    expect not diary.company[Int(animal)][days.size - 1].is_empty()
+    expect stray.absence.days.any(absent => not diary.group_drank(animal, absent.day - day(1)))
+  }
+}
+
 // Where each group's members were read while they were in it, or in one that it came from.
 fn water_by_group(ranch: Ranch) -> Map<Group, Set<Trough>> {
   var water = Map<Group, Set<Trough>>()
