@@ -7,8 +7,8 @@
   can raise an alarm. That follows the ticket's definition of a skip, and the missed days themselves all
   had working readers, but it's close to breaking rule 3. Leaving such skips out would prevent it.
 - **Who should judge an animal whose last group has broken up?** If a pair parts and one of them then
-  vanishes, it's shown but is never overdue. Its reason is "most of its group stayed away too", even while
-  the other drinks daily. It could be judged by its old companions, or be given a reason of its own.
+  vanishes, it's shown as "its group has broken up", but is never overdue, even while the other drinks
+  daily. It could be judged by its old companions.
 
 ## Rules that must always hold
 1. An animal is in at most one group on any day.

@@ -15,7 +15,8 @@ pub data AbsentDay {
 
 pub data Absence {
   animal: Animal,
-  group: Group?,  // the last one that it was in
+  group: Group?,      // the last one that it was in
+  judged_by: Group?,  // what has become of that group, unless it has broken up
   last_read: Moment,
   last_trough: Trough,
   habit: Size,            // how many days it usually skipped before this
@@ -32,6 +33,7 @@ pub type Status =
   | silent_readers(List<Trough>)
   | usually_skips(days: Size)  // only its habit keeps it from being overdue
   | group_away
+  | group_broke_up
   | no_group
 
 // A reader that died or was mended partway through a day still logged something on it, so it has to
@@ -100,5 +102,6 @@ pub fn Absence.status(self, log: Log, at_least: MissedDays) -> Status {
 
   if not silent.is_empty() { return :silent_readers(silent.sorted()) }
   if overdue_since(log, @days, at_least) is not none { return :usually_skips(@habit) }
-  if @group is none { :no_group } else { :group_away }
+  if @group is none { return :no_group }
+  if @judged_by is none { :group_broke_up } else { :group_away }
 }

@@ -161,7 +161,8 @@ fn watch_day(
     animal = Animal(number)
     if newcomers.has(animal) { watch.change_group() }
     watch.group = roster.group_of[animal] else watch.group
-    watch.judged_by = watch.group.map(group => successors.get(group) else group)
+    successor = watch.group.map(group => successors.get(group) else group)
+    watch.judged_by = if successor is some(group) and groups.has(group) { group } else { none }
     group_troughs = turnout_for(watch, turnouts)?.troughs else []
     if watch.add_day(log, day, readings[animal], group_troughs) is some(absence) {
       ended.push(absence)

@@ -13,6 +13,7 @@ fn strays_in(days: [Str], needed: MissedDays = 2) -> List<Text> {
       :silent_readers(troughs) => "silent {trough_list(ranch.log, troughs)}"
       :usually_skips(habit) => "skips {habit}"
       :group_away => "group away"
+      :group_broke_up => "broke up"
       :no_group => "no group"
     }
 
@@ -195,7 +196,7 @@ test "from the very day of the merge" {
 }
 
 test "an animal whose last group has broken up is shown, and never overdue" {
-  expect strays_in(times(3, "n:ad") + times(3, "n:a n:d") + times(9, "n:a")) == ["d group away"]
+  expect strays_in(times(3, "n:ad") + times(3, "n:a n:d") + times(9, "n:a")) == ["d broke up"]
 }
 
 test "a habit is the reason only where it alone keeps an animal from being overdue" {

@@ -9,7 +9,7 @@ import ./roster { Group }
 pub type Watch {
   // This is kept when it leaves, since a sick animal often drinks alone first.
   pub group: Group? = none,
-  pub judged_by: Group? = none,  // that group, or the one that it has merged into
+  pub judged_by: Group? = none,  // that group or the one that it merged into, while it lasts
   pub readonly haunts: Haunts = Haunts.new(),
   pub readonly last_read: Reading? = none,
   pub readonly absent_days: List<AbsentDay> = [],  // since then
@@ -94,6 +94,7 @@ pub fn Watch.absence(self, back: Day?) -> Absence? {
   Absence {
     animal: last.animal,
     group: @group,
+    judged_by: @judged_by,
     last_read: last.time,
     last_trough: last.trough,
     habit: @skips.habit(),

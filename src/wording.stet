@@ -69,6 +69,7 @@ pub fn status_text(log: Log, status: Status) -> Text {
     :silent_readers(troughs) => "silent reader at {trough_list(log, troughs)}"
     :usually_skips(days) => "usually skips {days.with_noun("day")}"
     :group_away => "most of its group stayed away too"
+    :group_broke_up => "its group has broken up"
     :no_group => "never in a group"
   }
 }
