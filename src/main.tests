@@ -1,6 +1,6 @@
 // These tests run the real main on a simulated machine.
 import server/scenarios { CommandResult, run_command, write_file }
-import ./sketch { csv_of, times }
+import ./sketch { csv_of, lost_tag_rows, times }
 
 const morning = """
   time,trough,tag
@@ -499,5 +499,20 @@ test "the report points out a reader that's never quiet" with scenarios {
   with_log("time,trough,tag\n{rows}2026-03-02 00:00,n,lost\n", () => {
     expect run_command("report log.csv --gap 1h").stdout.contains("n was never quiet during")
     expect run_command("report log.csv").stdout.contains("Readers to check: none")
+  })
+}
+
+test "a group last drank on the day that it was read, even if that visit began earlier"
+    with scenarios {
+  late = "2026-03-04 23:58,n,q\n2026-03-05 00:03,n,a\n"
+  with_log(csv_of(times(3, "n:ab")) + late, () => {
+    expect run_command("report log.csv").stdout.contains("G1        2  2026-03-05  n\n")
+  })
+}
+
+test "an animal that's read daily isn't dropped because its trough is never quiet" with scenarios {
+  days = times(3, "n:abcd") + times(17, "n:cd e:ab")
+  with_log(csv_of(days) + lost_tag_rows("n", 4, 20), () => {
+    expect not run_command("groups log.csv --gap 30m").stdout.contains("dropped")
   })
 }

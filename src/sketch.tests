@@ -35,3 +35,16 @@ pub fn times(count: Int, visits: Str) -> List<Str> { List.filled(count, visits) 
 pub fn letters(log: Log, animals: [Animal]) -> Text {
   animals.map(animal => log.tags[animal]).join("")
 }
+
+// The rows of a lost tag that lies by a reader, and is read every half hour on these days.
+pub fn lost_tag_rows(trough: Str, first: Int, last: Int) -> Text {
+  var text = ""
+  for number in first..=last {
+    for half in 0..48 {
+      clock = "{(half / 2).zero_pad(2)}:{(half % 2 * 30).zero_pad(2)}"
+      text.add("{day_text(day(number))} {clock},{trough},lost\n")
+    }
+  }
+
+  text
+}
