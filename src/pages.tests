@@ -1,9 +1,10 @@
 // Compares what is printed with plain models, which work from the rows of the file and share no
 // code with the program.
+import ./calendar { day_text }
 import ./herds { Herds, tags }
 import ./readings { LoadOptions, Loader }
 import ./report { report_page }
-import ./sketch { day, log_of }
+import ./sketch { csv_of, day, log_of, lost_tag_rows }
 
 type Cow = a | b | c | d
 type Place = north | south
@@ -141,4 +142,31 @@ test "strays and report both show every animal that has stopped coming" (
   expect section_rows(report, "Overdue") == overdue
   heads = section_rows(report, "Unread, but unconfirmed").filter_map(words => words[0].to_int())
   expect overdue.count(words => words[0] != "Tag") + heads.sum() == stopped.size
+}
+
+type LostOn = Int where 4 <= it <= 12
+
+test "however long a visit lasts, what's said of when animals were read is true" (
+  herds: Herds,
+  lost_on: LostOn,
+) {
+  days = herds.days()
+  var loader = Loader.new(LoadOptions {})
+  loader.add_file(csv_of(days.map(visits => visits[..])) + lost_tag_rows("n", lost_on, days.size))
+  ranch = Ranch(loader.finish(), 30m, herds.confirm)
+  log = ranch.log
+  for change in ranch.history.changes.filter(change => change.kind is :dropped(_)) {
+    fortnight = days[..change.day - day(0)].last_items(14)
+    expect change.animals.all(animal => last_read(fortnight, log.tags[animal]) is none)
+  }
+
+  rows = section_rows(report_page(ranch, 2), "Groups")
+  for group, members in ranch.history.latest().groups(log.animals()) {
+    last = members.filter_map(animal => {
+      if log.tags[animal] == "lost" { days.size - 1 } else { last_read(days, log.tags[animal]) }
+    })
+
+    row = rows.first_where(words => words[0] == group_name(group)) else panic("a group has a row")
+    expect row[2] == day_text(day((last.max() else panic("its members were read")) + 1))
+  }
 }
