@@ -24,7 +24,8 @@ Readings
 - A bad row stops the run, with its file and line, since skipping it could lose a contact.
 - Spaces in a tag are ignored. Upper and lower case differ, in tags and in troughs' names.
 - A tag named by `--ignore` counts as a heartbeat.
-- A visit that passes midnight is one visit, and counts for groups on the day that it began.
+- A visit that passes midnight is one visit, and counts as a meeting on the day that it began. When an
+  animal was read, or a group last drank, goes by the readings themselves.
 - The report points out a visit that lasts a whole day, and a reader not heard on the last two days.
 
 Groups

@@ -26,9 +26,7 @@ pub fn follow_groups(log: Log, visits: [Visit], confirm: ConfirmDays) -> History
   for day in log.days {
     if window.size == window_days { window.remove(0) }
     window.push(VisitDay.new(log, visits, day))
-    history.changes.append(
-      drop_absent(edit roster, edit missed_days, window[window.size - 1], animals)
-    )
+    history.changes.append(drop_absent(edit roster, edit missed_days, log, day, animals))
     var arrivals_today = copy arrivals
     parties = regroup(window, roster, edit arrivals_today, animals, confirm)
     var changes = apply_parties(edit roster, edit group_count, parties, arrivals_today, day)
@@ -58,22 +56,22 @@ pub fn follow_groups(log: Log, visits: [Visit], confirm: ConfirmDays) -> History
 fn drop_absent(
   edit roster: Roster,
   edit missed_days: SideTable<Animal, Int>,
-  today: VisitDay,
+  log: Log,
+  day: Day,
   animals: [Animal],
 ) -> List<Change> {
-  for animal in animals {
-    if today.saw(animal) { missed_days[animal] = 0 }
-  }
+  read = Set.of(log.readings_on(day).map(reading => reading.animal))
+  for animal in read { missed_days[animal] = 0 }
 
   var changes = List<Change>()
   for group, members in roster.groups(animals) {
-    absent = members.filter(animal => not today.saw(animal))
+    absent = members.filter(animal => not read.has(animal))
     if absent.size == members.size { continue }
     for animal in absent { missed_days[animal] += 1 }
     gone = absent.filter(animal => missed_days[animal] >= days_until_dropped)
     if gone.is_empty() { continue }
     for animal in gone { roster.group_of[animal] = none }
-    changes.push(Change { day: today.day, since: today.day, kind: :dropped(group), animals: gone })
+    changes.push(Change { day, since: day, kind: :dropped(group), animals: gone })
   }
 
   changes

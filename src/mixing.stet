@@ -101,9 +101,7 @@ pub fn find_mixings(log: Log, visits: [Visit], history: History) -> List<Mixing>
     }
   }
 
-  for edit mixing in mixings {
-    mixing.unplaced = find_unplaced(log, visits, history, mixing)
-  }
+  for edit mixing in mixings { mixing.unplaced = find_unplaced(log, history, mixing) }
 
   mixings
 }
@@ -143,7 +141,7 @@ fn home_troughs(visits: [Visit], days: [Day], roster: Roster, group: Group) -> L
 
 // An animal that nobody saw during a split may have gone with either part. If it then turns up in
 // the other one, it has crossed no fence, unless it has been read at the first one's water too.
-fn find_unplaced(log: Log, visits: [Visit], history: History, mixing: Mixing) -> List<Animal> {
+fn find_unplaced(log: Log, history: History, mixing: Mixing) -> List<Animal> {
   split = history.changes.first_where(change => {
     change.kind == :split(mixing.groups.0, mixing.groups.1)
       and mixing.first_day() - change.day <= window_days
@@ -151,9 +149,10 @@ fn find_unplaced(log: Log, visits: [Visit], history: History, mixing: Mixing) ->
 
   first_side = mixing.homes.0.filter(trough => not mixing.homes.1.has(trough))
   var placed = Set<Animal>()
-  for visit in visits {
-    if not split.since <= visit.day <= mixing.last_day() { continue }
-    if visit.day <= split.day or first_side.has(visit.trough) { placed.extend(visit.animals) }
+  for day in log.days.filter(day => split.since <= day <= mixing.last_day()) {
+    for reading in log.readings_on(day) {
+      if day <= split.day or first_side.has(reading.trough) { placed.add(reading.animal) }
+    }
   }
 
   log.animals().filter(animal => not placed.has(animal))

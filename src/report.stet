@@ -6,7 +6,6 @@ import ./ranch { Ranch }
 import ./readings { Animal, Log, Trough }
 import ./roster { Group, group_name }
 import ./strays { Stray, find_strays }
-import ./visits { visits_on }
 import ./wording {
   change_text, columns, group_or_dash, mixing_text, section, span_text, status_text, stray_table,
   tag_list, trough_list, visit_time,
@@ -109,15 +108,13 @@ fn group_table(ranch: Ranch) -> Text {
 // The last day on which any of the group's present members drank, and where.
 fn last_drink(ranch: Ranch, group: Group) -> (Day, List<Trough>) {
   roster = ranch.history.latest()
-  latest = ranch.visits.last_where(
-    visit => visit.animals.any(each => roster.group_of[each] == group)
-  ) else panic("a group is made of animals that have visited")
+  latest = ranch.log.readings.last_where(reading => roster.group_of[reading.animal] == group)
+    else panic("a group is made of animals that were read")
+  day = day_of(latest.time)
   var troughs = List<Trough>()
-  for visit in visits_on(ranch.visits, latest.day) {
-    if visit.animals.any(each => roster.group_of[each] == group) {
-      troughs.push_unique(visit.trough)
-    }
+  for reading in ranch.log.readings_on(day) {
+    if roster.group_of[reading.animal] == group { troughs.push_unique(reading.trough) }
   }
 
-  (latest.day, troughs)
+  (day, troughs)
 }
