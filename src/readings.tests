@@ -23,6 +23,12 @@ test "columns are found by name, and spaces in a tag are ignored" {
   expect log.find_animal("982 0001") is not none and log.find_animal("982") is none
 }
 
+test "other columns are ignored, whatever they're called" {
+  extra = each("reader,volts", "note,note", "Note,note")
+  log = load(["{extra},time,trough,tag\nr7,12,2026-03-01 06:00,north,b\n"])
+  expect log == load([header + early])
+}
+
 test "a row with no tag, or an ignored one, only shows that the reader works" {
   log = load([header + "2026-03-03 00:00,west,\n" + early], LoadOptions { ignored_tags: ["b"] })
   expect log.tags.is_empty() and log.readings.is_empty() and log.heard.size == 2
