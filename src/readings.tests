@@ -29,6 +29,26 @@ test "other columns are ignored, whatever they're called" {
   expect log == load([header + early])
 }
 
+type Heading = time | trough | reader | tag | note
+
+test "a header is used just when it's plain which columns to read" (
+  others: List<Heading>,
+  has_all: Bool,
+) {
+  headings = others.first_items(4) + if has_all { [Heading.time, :trough, :tag] } else { [] }
+  place = if headings.has(:trough) { Heading.trough } else { :reader }
+  cells = headings.map(heading => {
+    if heading is :time { "2026-03-01 06:00" } else if heading == place { "north" } else { "b" }
+  })
+
+  text = "{headings.map(heading => heading.name).join(",")}\n{cells.join(",")}\n"
+  if [Heading.time, place, :tag].all(needed => headings.count(each => each == needed) == 1) {
+    expect load([text]) == load([header + early])
+  } else {
+    expect load([text]) fails BadRow { line: 1, .. }
+  }
+}
+
 test "a row with no tag, or an ignored one, only shows that the reader works" {
   log = load([header + "2026-03-03 00:00,west,\n" + early], LoadOptions { ignored_tags: ["b"] })
   expect log.tags.is_empty() and log.readings.is_empty() and log.heard.size == 2
