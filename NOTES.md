@@ -22,6 +22,7 @@
 ## Other rules
 Readings
 - A bad row stops the run, with its file and line, since skipping it could lose a contact.
+- A file with both a `trough` and a `reader` column is read by its `trough`.
 - Spaces in a tag are ignored. Upper and lower case differ, in tags and in troughs' names.
 - A tag named by `--ignore` counts as a heartbeat.
 - A visit that passes midnight is one visit, and counts as a meeting on the day that it began. When an

@@ -74,12 +74,19 @@ pub fn Loader.new(take options: LoadOptions) -> Loader {
 
 pub fn Loader.add_file(edit self, text: Str) {
   {
-    var file = csv.named_reader(text, ',')
-    file.rename_columns(name => column_name(name))
-    time = find_column(file.names, "time")
-    trough = find_column(file.names, "trough")
-    tag = find_column(file.names, "tag")
+    // A named reader would refuse a repeated name, even among the columns that are ignored.
+    var file = csv.reader(text, ',')
+    _ = file.next()
+    names = file.row.map(heading => heading.trim().lower_ascii())
+    time = find_column(names, "time")
+    place = if names.has("reader") and not names.has("trough") { "reader" } else { "trough" }
+    trough = find_column(names, place)
+    tag = find_column(names, "tag")
     while file.next() {
+      if file.row.size != names.size {
+        fail BadRow { line: file.line, message: "{csv.ErrorKind.wrong_cell_count.message()}" }
+      }
+
       @add_row(file.line, file.row[time].trim(), file.row[trough].trim(), file.row[tag].trim())
     }
   } catch csv.ParseError(e) {
@@ -87,12 +94,11 @@ pub fn Loader.add_file(edit self, text: Str) {
   }
 }
 
-fn column_name(heading: Str) -> Text {
-  name = heading.trim().lower_ascii()
-  if name == "reader" { "trough" } else { name }
-}
-
 fn find_column(names: [Text], name: Str) -> Int {
+  if names.count(each => each == name) > 1 {
+    fail BadRow { line: 1, message: "the header has more than one \"{name}\" column" }
+  }
+
   names.find_where(each => each == name)
     else fail BadRow { line: 1, message: "the header has no \"{name}\" column" }
 }

@@ -65,6 +65,11 @@ test "a bad row is refused with its line" {
   expect load([each("", "time,tag\n", early)]) fails BadRow { line: 1, .. }
 }
 
+test "so is one with too few cells, or too many" {
+  row = each("2026-03-01 06:00,north", "2026-03-01 06:00,north,a,12")
+  expect load([header + early + row]) fails BadRow { line: 3, .. }
+}
+
 test "a damaged file is read or refused" (position: u16, new_byte: u8?) {
   var input = copy (header + early + late).bytes
   at = Int(position) % input.size
