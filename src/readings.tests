@@ -23,6 +23,13 @@ test "columns are found by name, and spaces in a tag are ignored" {
   expect log.find_animal("982 0001") is not none and log.find_animal("982") is none
 }
 
+test "a spreadsheet's no-break space is a space like any other" {
+  rows = "2026-03-01 06:00,north,9820001\n2026-03-02 06:00,north\u{a0},982\u{a0}0001\n"
+  log = load([header + rows])
+  expect log.tags == ["9820001"] and log.troughs == ["north"]
+  expect log.find_animal("982\u{202f}0001") is not none
+}
+
 test "other columns are ignored, whatever they're called" {
   extra = each("reader,volts", "note,note", "Note,note")
   log = load(["{extra},time,trough,tag\nr7,12,2026-03-01 06:00,north,b\n"])
