@@ -1,5 +1,6 @@
 // Reads the readers' CSV files into one log.
 import csv
+import unicode
 import ./calendar { Day, TimeProblem, UtcOffset, day_of, parse_time }
 
 pub type Animal = index of Log.tags
@@ -45,8 +46,15 @@ pub fn Log.find_animal(self, tag: Str) -> Animal? {
   Animal.at(@tags, try @tags.find(wanted))
 }
 
-// Readers differ in whether they put a space after a tag's country code.
-fn normal_tag(tag: Str) -> Text { tag.replace(" ", "") }
+// Readers differ in whether they put a space after a tag's country code, and in which kind.
+fn normal_tag(tag: Str) -> Text {
+  var normal = ""
+  for c in tag.chars {
+    if not c.is_space() { normal.push_char(c) }
+  }
+
+  normal
+}
 
 pub data LoadOptions {
   utc_offset: UtcOffset? = none,
@@ -87,7 +95,12 @@ pub fn Loader.add_file(edit self, text: Str) {
         fail BadRow { line: file.line, message: "{csv.ErrorKind.wrong_cell_count.message()}" }
       }
 
-      @add_row(file.line, file.row[time].trim(), file.row[trough].trim(), file.row[tag].trim())
+      @add_row(
+        file.line,
+        file.row[time].trim(),
+        unicode.trim(file.row[trough]),
+        file.row[tag].trim(),
+      )
     }
   } catch csv.ParseError(e) {
     fail BadRow { line: e.line, message: "{e.kind.message()}" }
