@@ -71,8 +71,8 @@ Strays
   that dies on the day that a group first comes to its paddock looks like a trough left behind. A trough
   that had stopped counting is new when the group comes back, except to those that were used alongside it.
 - An animal's readers also include those at any trough that its group used, before it came, alongside
-  water that's still in use. After a merge that goes for both groups. An animal that joins, moves or
-  founds a group brings none of its old troughs to the others.
+  water that's still in use. After a merge that goes for both groups. An animal that joins or moves,
+  or founds a group after leaving another, brings none of its old troughs to the others.
 - The report lists every silent reader, including those that excuse nobody.
 - An animal that has left its group is judged by the last group that it was in, or by whichever that has
   since merged into.

@@ -157,14 +157,22 @@ pub fn History.successors(self, day: Day) -> Map<Group, Group> {
   successors
 }
 
-// The animals whose first day in their group this is, unless a merge or a split brought them there.
-pub fn History.newcomers(self, at: Int, day: Day, animals: [Animal]) -> Set<Animal> {
-  if at == 0 { return Set() }
-  together =
-    @changes.filter(change => change.day == day and change.kind is :merged(_, _) | :split(_, _))
-  brought = Set.of(together.flat_map(change => change.animals))
-  Set.of(animals.filter(animal => {
-    group = @rosters[at].group_of[animal]
-    group is not none and group != @rosters[at - 1].group_of[animal] and not brought.has(animal)
-  }))
+// The animals that joined or moved on this day, or whose first day it is in a group that they
+// founded after leaving another. Founders that never had one bring the only water that their group
+// knows.
+pub fn History.newcomers(self, at: Int, day: Day) -> Set<Animal> {
+  var newcomers = Set<Animal>()
+  for change in @changes {
+    match change.kind {
+      :joined(_) | :moved(_, _) if change.day == day => newcomers.extend(change.animals)
+      :formed(group) if change.since <= day <= change.day => for animal in change.animals {
+        earlier = @rosters[..at].filter_map(roster => roster.group_of[animal])
+        has_changed = earlier.last() is some(last) and last != group
+        if has_changed and @rosters[at].group_of[animal] == group { newcomers.add(animal) }
+      }
+      else => {}
+    }
+  }
+
+  newcomers
 }

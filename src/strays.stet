@@ -152,10 +152,9 @@ fn watch_day(
 
   day = log.days[at]
   roster = history.rosters[at]
-  animals = log.animals()
-  groups = roster.groups(animals)
+  groups = roster.groups(log.animals())
   successors = history.successors(day)
-  newcomers = history.newcomers(at, day, animals)
+  newcomers = history.newcomers(at, day)
   var turnouts = count_turnouts(groups, readings), ended = List<Absence>()
   for number, edit watch in watches.items {
     animal = Animal(number)

@@ -106,6 +106,11 @@ test "nor does one that founds a group" {
   expect strays_in(founded + times(4, "w:abc s:dq")) == ["p overdue 12"]
 }
 
+test "but founders that never had a group share the water that they used before it formed" {
+  founded = times(3, "n:p n:q e:p") + times(3, "n:pq")
+  expect strays_in(founded + times(3, "n:pqx") + times(4, "n:pq")) == ["x silent e"]
+}
+
 test "a trough that excused a newcomer goes on counting while it's unread" {
   joined = times(3, "n:abcd e:abcd") + times(4, "n:abcdx")
   expect strays_in(joined + ["n:abcd"] + times(20, "w:abcd n:")) == ["x silent e, w"]
