@@ -225,7 +225,18 @@ test "a day on which a dead reader hides the group adds nothing to a skip" {
   expect strays_in(days + outage + outage + times(3, without_d)) == ["d overdue 15"]
 }
 
-test "nor does a day before the animal was in a group" {
+// NOTES.md asks the owner about this.
+test "so one outage can wear off a habit, if the animal drinks at the other trough meanwhile" {
+  round = times(2, "n:abc e:") + ["n:abc e:abcd"]
+  settling = times(3, "n:abc e:abcd") + round.repeat(3)
+  working = (times(2, "n:abc e:") + ["n:abc e:d"]).repeat(2)
+  dead = ["e:", "e:", "e:d"].repeat(2)
+  expect strays_in(settling + working + round.repeat(2)) == strays_in(settling)
+  expect strays_in(settling + dead + round.repeat(2))
+    == strays_in(settling) + ["d overdue 23 back 24"]
+}
+
+test "a day before the animal was in a group adds nothing to a skip" {
   days = times(3, without_d) + [all, without_d].repeat(3) + times(2, without_d)
   expect strays_in(days) == ["d overdue 10"]
 }
