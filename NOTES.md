@@ -1,14 +1,27 @@
 # Notes
 
 ## Open questions
-- **Should a skip that a dead reader cut short count toward a habit?** A day on which a dead reader hides
-  the whole group adds nothing to a skip, since the group wasn't seen to drink. If that happens in two of
-  an animal's last three skips, its habit shrinks, and a usual absence or a missed reading soon afterward
-  can raise an alarm. That follows the ticket's definition of a skip, and the missed days themselves all
-  had working readers, but it's close to breaking rule 3. Leaving such skips out would prevent it.
+- **Should a skip that a dead reader cut short count toward a habit?** It does, by your definition of a
+  skip, and that can break rule 3. A day on which a dead reader hides the group adds nothing to a skip.
+  If that happens in two of an animal's last three skips, even in one outage, its habit shrinks, and its
+  usual absence can be called overdue after the reader is mended. Leaving such skips out would prevent it.
+- **Should a reader that sent heartbeats, and then died, excuse its group until it's mended?** It does
+  only while the group uses water that it already had before that reader's last day. If the group is first
+  seen at the paddock's other trough after that, it seems to have moved, and a week later an animal at the
+  dead reader can be overdue. Excusing it for good would silence the alarm for a group that did move.
+- **Should a fence be suspected when a group drank at its neighbor's trough before they met?** One such
+  day makes it "shared water", so a mob that gets through a fence and keeps to itself at first raises no
+  sign, even when the two then merge. Water could be judged over more days, which would raise more false
+  signs on a shared range.
 - **Who should judge an animal whose last group has broken up?** If a pair parts and one of them then
   vanishes, it's shown as "its group has broken up", but is never overdue, even while the other drinks
   daily. It could be judged by its old companions.
+- **Should one wanderer be enough to found a group out of two mobs?** If it changes mobs during their
+  first days, they're one group until they split some days later, though they never met. Asking for more
+  links would be slower to group a mob that drinks in changing bunches.
+- **What is today?** It's the date of the last row, even with a later `--to`. So if every reader dies,
+  nothing is reported, and one row dated years ahead makes every other animal unconfirmed. `--to` could
+  set the day instead.
 
 ## Rules that must always hold
 1. An animal is in at most one group on any day.

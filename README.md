@@ -28,8 +28,8 @@ The report begins:
       G1 (north) and G2 (creek) shared 3 visits, 2026-03-07 to 2026-03-09: CHECK FENCE
 
 `--to DATE` shows the ranch as it looked on that day, and `--help` lists the other options. The exit
-code is 0, or 2 for bad input or options, or 3 if the output couldn't be written. A year of 5,000
-head (3.6 million readings) takes about a second.
+code is 0, or 2 for bad input or options, or 3 if the output couldn't be written, or 141 if its pipe was
+closed. A year of 5,000 head (3.6 million readings) takes about a second.
 
 ## The readings
 Give it one or more CSV files, in any order. They may overlap, and other columns are ignored.
@@ -61,10 +61,10 @@ works even when no cattle come. Without those, an unused trough looks like a dea
 The alarm has limits:
 - A missed reading beside an unusual day away can still raise one.
 - It takes two skips with a group to show a habit. Until then an animal is judged as a daily drinker.
-- A day on which a dead reader hides the whole group adds nothing to a skip, so two outages close
-  together can shorten a habit for a while.
+- A day on which a dead reader hides the whole group adds nothing to a skip, so outages can shorten a
+  habit for a while. An animal's usual absence can then be called overdue.
 - Only the readers that an animal or its group uses can excuse it. An animal that's drinking at any
-  other dead reader is still called overdue.
+  other dead reader is still called overdue. So is one at a dead reader that its group seems to have left.
 
 NOTES.md has the finer rules.
 
@@ -74,13 +74,14 @@ These are proved for every input. Each ends with where its proof stops.
   Counting a new group from its first day never replaces a group that an animal already had. That the
   rosters agree with the printed history is only tested.
 - **Merges.** The merging step only combines two groups, or an animal and a group, that shared visits on
-  at least `--confirm-days` days, and never fewer than two. A group here includes any that merged into
-  it earlier that day. That groups are combined nowhere else, and that merges do happen, are only tested.
+  at least `--confirm-days` days, and never fewer than two. An animal counts for its group only from the
+  date that it came to it. Finding those dates, that groups are combined nowhere else, and that merges do
+  happen are only tested.
 - **Contacts.** Every reading is in a visit, and any two at one trough within the gap of each other are
-  in the same one. A trough's readings are cut exactly at the longer pauses. `--from` and `--tag` leave
-  out only the visits that were over by then, or that the animal wasn't at. Everyone who shared one of
-  the rest has a row among its companions, and the search for them finds nobody else. Turning the files
-  into readings, the counts and dates, and printing the rows are only tested.
+  in the same one. `--from` and `--tag` leave out only the visits that were over by then, or that the
+  animal wasn't at. Everyone who shared one of the rest has a row among its companions, and the search for
+  them finds nobody else. Turning the files into readings, that a visit never runs past a longer pause,
+  the counts and dates, and printing the rows are only tested.
 - **Nobody is forgotten.** An animal that was last read more than `--missed-days` days before the last
   day is on the list of strays, whatever its group and the readers did. Printing that list is only tested.
 - **Overdue.** An absence is called overdue exactly when it has enough days on which the group drank and
@@ -94,7 +95,8 @@ These are proved for every input. Each ends with where its proof stops.
   unread. The one that last read it is always among them. The step that forgets troughs keeps any used
   in the last week. It keeps an older one until its reader has worked for 7 days since, as long as water
   that was used alongside it is still in use. Finding the group's troughs, including those from before
-  the animal came, counting those days, and that troughs are forgotten at all are only tested.
+  the animal came, remembering which were used alongside, counting those days, and that troughs are
+  forgotten at all are only tested.
 - **Fences.** CHECK FENCE needs meetings on more than one day, and two groups whose known water was
   separate. Finding the meetings and the water, and that it's ever said, are only tested.
 

@@ -38,6 +38,8 @@ pub fn follow_groups(log: Log, visits: [Visit], confirm: ConfirmDays) -> History
     changes.append(apply_parties(edit roster, edit group_count, founded, arrivals, day))
     for change in take changes {
       if change.kind is :formed(group) { history.backdate(log.days, change, group) }
+
+      // Leaving brings no new company, and an animal may be well on its way to joining some.
       if change.kind is not :left(_) {
         for animal in change.animals { arrivals[animal] = change.since }
       }
