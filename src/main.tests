@@ -145,6 +145,54 @@ test "mixing lists every meeting of two groups" with scenarios {
   })
 }
 
+test "a mob that gets through a fence and keeps to itself for a day still raises the sign"
+    with scenarios {
+  days = times(5, "north:ABC south:PQR") + ["north:ABC north:PQR"] + times(4, "north:ABCPQR")
+  with_log(csv_of(days), () => {
+    expect run_command("report log.csv") == printed("""
+      2026-03-01 to 2026-03-10: 6 animals, 2 troughs, 16 visits
+
+      Overdue: none
+
+      Unread, but unconfirmed: none
+
+      Signs of a broken fence:
+        G1 (north) and G2 (south) shared 3 visits, 2026-03-07 to 2026-03-09: CHECK FENCE
+
+      Readers to check:
+        south has been silent since 2026-03-05: it's dead, or unused
+
+      Groups:
+        Group  Head  Last drank  At
+        G1        6  2026-03-10  north
+
+      History:
+        2026-03-03  G1 formed with 3 head, together since 2026-03-01: A B C
+        2026-03-03  G2 formed with 3 head, together since 2026-03-01: P Q R
+        2026-03-09  G2 (3 head) merged into G1, together since 2026-03-07: P Q R
+      """)
+  })
+}
+
+test "so does one that keeps to itself for 7 days, but not for 8" with scenarios {
+  days = times(4, "north:AB south:CD east:PQ west:RS")
+    + times(7, "north:AB north:CD east:PQ east:RS")
+    + ["north:ABCD east:PQ east:RS", "north:ABCD east:PQRS", "north:AB north:CD east:PQRS"]
+  with_log(csv_of(days), () => {
+    expect run_command("mixing log.csv") == printed("""
+      G1 (north) and G2 (south) shared 2 visits, 2026-03-12 to 2026-03-13: CHECK FENCE
+        When                    Trough  G1 | G2
+        2026-03-12 06:00-06:00  north   A B | C D
+        2026-03-13 06:00-06:00  north   A B | C D
+
+      G3 (east) and G4 (east) shared 2 visits, 2026-03-13 to 2026-03-14: shared water
+        When                    Trough  G3 | G4
+        2026-03-13 07:00-07:00  east    P Q | R S
+        2026-03-14 08:00-08:00  east    P Q | R S
+      """)
+  })
+}
+
 test "mixing says why a meeting suggests no broken fence" with scenarios {
   (days, heading) = each<(List<Str>, Str)>(
     (
