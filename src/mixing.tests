@@ -177,6 +177,78 @@ test "whatever came before, groups that have had separate water and then keep me
   expect last.last_day() == ranch.log.last_day() and last.verdict() is :fence
 }
 
+// A day on which the two groups don't meet, once the fence between them is down.
+table Unmixed | visits: Str {
+  both_north  | "n:abcd n:wxyz"
+  both_south  | "s:abcd s:wxyz"
+  swapped     | "s:abcd n:wxyz"
+  one_unread  | "s:abcd"
+  no_rows     | ""
+}
+
+type UnmixedDays = List<Unmixed> where it.size <= 7
+type DaysBetween = List<Unmixed> where it.size <= 6
+
+test "whatever groups do for a week after they had separate water, two days' meetings are flagged" (
+  before: UnmixedDays,
+  between: DaysBetween,
+) {
+  met: List<Str> = ["n:abcdwxyz"]
+  days = before.map(each => each.visits) + met + between.map(each => each.visits) + met
+  expect mixings_after(fenced, days) == ["{4 + before.size}-{3 + days.size} 2 fence"]
+}
+
+// A group's water for a meeting on `as_if`, straight from NOTES.md. Its animals are those of `on`.
+fn model_water(ranch: Ranch, group: Group, on: Day, as_if: Day) -> List<Trough> {
+  log = ranch.log
+  members = log.animals().filter(animal => morning_group(ranch, animal, on) == group)
+  drinks = log.days.filter(each => each < as_if).last_items(14).map(each => {
+    log.readings_on(each).filter(reading => members.has(reading.animal))
+  })
+
+  troughs = drinks.filter(own => not own.is_empty()).last_items(3).flatten().map(own => own.trough)
+  often = troughs.filter(trough => troughs.count(each => each == trough) * 10 >= troughs.size)
+  Set.of(often).keys().sorted()
+}
+
+fn model_is_separate(homes: Homes) -> Bool {
+  homes.0.size > 0 and homes.1.size > 0 and Set.of(homes.0).intersection(Set.of(homes.1)).is_empty()
+}
+
+fn model_homes(ranch: Ranch, groups: (Group, Group), on: Day) -> Homes {
+  tries = List<Homes>.filled_by(8, back => {
+    (model_water(ranch, groups.0, on, on - back), model_water(ranch, groups.1, on, on - back))
+  })
+
+  tries.first_where(homes => model_is_separate(homes)) else tries[0]
+}
+
+test "on any ranch, a mixing starts and is judged by the latest separate water within a week" (
+  herds: Herds,
+) {
+  ranch = Ranch(log_of(herds.days().map(visits => visits[..])), 10m, herds.confirm)
+  mixings = find_mixings(ranch.log, ranch.visits, ranch.history)
+  for at, mixing in mixings {
+    homes = model_homes(ranch, mixing.groups, mixing.first_day())
+    expect (mixing.homes.0.sorted(), mixing.homes.1.sorted()) == homes
+
+    days = Set.of(mixing.meetings.map(meeting => meeting.visit.day)).keys()
+    if mixing.verdict() is not :unplaced {
+      expect (mixing.verdict() is :fence) == (model_is_separate(homes) and days.size >= 2)
+    }
+
+    // Separate water starts a new mixing, unless this one had it already. Only time starts others.
+    if model_is_separate(homes) {
+      earlier = mixings[..at].last_where(each => each.groups == mixing.groups) else continue
+      expect days[0] - earlier.last_day() > 7 or not model_is_separate(earlier.homes)
+    } else {
+      expect not days.any(each => model_is_separate(model_homes(ranch, mixing.groups, each)))
+      earlier = mixings[..at].last_where(each => each.groups == mixing.groups) else continue
+      expect days[0] - earlier.last_day() > 7
+    }
+  }
+}
+
 // Where z is on a day after its group has split, with a to d at n, and x and y at s.
 table Sighting | visits: Str {
   unread       | "n:abcd s:xy"
