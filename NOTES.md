@@ -9,10 +9,6 @@
   only while the group uses water that it already had before that reader's last day. If the group is first
   seen at the paddock's other trough after that, it seems to have moved, and a week later an animal at the
   dead reader can be overdue. Excusing it for good would silence the alarm for a group that did move.
-- **Should a fence be suspected when a group drank at its neighbor's trough before they met?** One such
-  day makes it "shared water", so a mob that gets through a fence and keeps to itself at first raises no
-  sign, even when the two then merge. Water could be judged over more days, which would raise more false
-  signs on a shared range.
 - **Who should judge an animal whose last group has broken up?** If a pair parts and one of them then
   vanishes, it's shown as "its group has broken up", but is never overdue, even while the other drinks
   daily. It could be judged by its old companions.
@@ -31,6 +27,8 @@
 5. Every contact is listed, even a single one that changed no group.
 6. An animal that has stopped coming is always shown to me, even when it can't be called overdue.
 7. An animal that has been read daily is overdue as soon as it has missed `--missed-days`.
+8. Two groups that had separate water in the week before a mixing, and meet on two of its days, raise
+   CHECK FENCE, unless a split excuses it.
 
 ## Other rules
 Readings
@@ -67,10 +65,13 @@ Groups
 Fences
 - There is no map of the paddocks, so an opened gate looks the same as a broken fence.
 - A group's water is the troughs where it did at least a tenth of its drinking, on the last 3 days
-  that it drank before the meeting. Groups that already shared water raise no suspicion.
+  that it drank before the meeting.
+- If two groups' water isn't separate at a meeting, the same animals are judged as if they'd met a
+  calendar day earlier, and so on, up to 7 days earlier. The first separate water found is the water
+  that's shown and judged. If there's none, their water at the meeting stands, and raises no suspicion.
 - A meeting is between the groups as they were when its day began. A new group counts from its first day.
 - Meetings of the same two groups are one mixing until more than 7 days pass without one. If their
-  water was shared or unknown, a meeting after they've had separate water also starts a new one.
+  water was shared or unknown, a meeting for which separate water is found also starts a new one.
 
 Strays
 - A silent reader counts as dead, though its trough may just be unused.

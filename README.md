@@ -46,7 +46,8 @@ works even when no cattle come. Without those, an unused trough looks like a dea
 - A **visit** is a run of readings at one trough, with no pause of over 10 minutes (`--gap`). Animals
   in the same visit are in **contact**.
 - A **group** forms, splits or merges on 3 days of evidence (`--confirm-days`).
-- A **fence** is suspected when two groups that had separate water meet on more than one day.
+- A **fence** is suspected when two groups meet on more than one day, and had separate water at some
+  time in the week before.
 - An animal has **missed** a day when it was unread all day, at least half of its group drank, and the
   readers worked at every trough that it or its group had been using.
 - A **skip** is the number of days on which at least half of its group drank without it, between one day
@@ -65,6 +66,11 @@ The alarm has limits:
   habit for a while. An animal's usual absence can then be called overdue.
 - Only the readers that an animal or its group uses can excuse it. An animal that's drinking at any
   other dead reader is still called overdue. So is one at a dead reader that its group seems to have left.
+
+So has the sign of a broken fence:
+- A mob that gets through a fence and keeps to itself for over a week raises no sign.
+- An open range raises more false signs, since mobs there may happen to use different troughs for a few
+  days.
 
 NOTES.md has the finer rules.
 
@@ -98,7 +104,9 @@ These are proved for every input. Each ends with where its proof stops.
   the animal came, remembering which were used alongside, counting those days, and that troughs are
   forgotten at all are only tested.
 - **Fences.** CHECK FENCE needs meetings on more than one day, and two groups whose known water was
-  separate. Finding the meetings and the water, and that it's ever said, are only tested.
+  separate. Given such water and a last meeting on a later day than the first, it's always the verdict,
+  unless a split excuses every meeting. Finding the meetings, the water of the week before and the animals
+  that a split excuses, and printing the verdict, are only tested.
 
 The proofs are about runs that finish. Indexes and arithmetic that aren't proved safe are checked as the
 program runs, and a failed check stops it.

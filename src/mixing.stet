@@ -13,12 +13,26 @@ const max_days_between_meetings = 7
 const home_days = 3
 const home_share_divisor = 10
 
+// A mob that gets through a fence may keep to itself at first, so separate water is looked for up
+// to this many days before a meeting.
+const max_days_back = 7
+
 pub data Meeting {
   visit: read Visit,
   animals: (List<Animal>, List<Animal>),  // from each of the two groups
 }
 
 type Homes = (List<Trough>, List<Trough>)
+
+// Where the animals of one morning's groups drank on earlier days. Many groups may meet that day,
+// so what's been worked out for one meeting is kept for the rest.
+type Past {
+  visits: [Visit],
+  days: [Day],
+  roster: read Roster,
+  drinks: Map<Day, Map<Group, Map<Trough, Int>>> = Map(),
+  homes: Map<(Group, Int), List<Trough>> = Map(),  // by the day that they're judged on
+}
 
 // A spell of meetings between two groups.
 pub data Mixing {
@@ -53,6 +67,15 @@ pub fn Mixing.verdict(self) -> Verdict {
       and every trough in @homes.0 { not @homes.1.has(trough) }
   }
 
+  // Separate water and a second day always do, unless a split excuses every meeting.
+  claim if not @homes.0.is_empty()
+      and not @homes.1.is_empty()
+      and @homes.0.all(trough => not @homes.1.has(trough))
+      and @meetings.any(meeting => meeting.animals.0.any(each => not @unplaced.has(each)))
+      and @first_day() != @last_day() {
+    result is :fence
+  }
+
   if @meetings.all(meeting => meeting.animals.0.all(each => @unplaced.has(each))) {
     return :unplaced
   }
@@ -79,17 +102,10 @@ pub fn find_mixings(log: Log, visits: [Visit], history: History) -> List<Mixing>
   for at, day in log.days {
     // These are the groups as the day began, so the meetings that confirm a merge are listed too.
     roster = history.morning_roster(at, day)
-    earlier = log.days[..at].last_items(window_days)
-    var home_of = Map<Group, List<Trough>>()
+    var past = Past { visits, days: log.days, roster }
     for visit in visits_on(visits, day) {
       for (groups, meeting) in meetings_at(visit, roster) {
-        for group in [groups.0, groups.1] {
-          if not home_of.has(group) {
-            home_of[group] = home_troughs(visits, earlier, roster, group)
-          }
-        }
-
-        homes: Homes = (home_of[groups.0], home_of[groups.1])
+        homes = past.homes_at_meeting(groups, day)
         if latest.get(groups) is some(open) and mixings[open].goes_on(day, homes) {
           mixings[open].meetings.push(meeting)
           continue
@@ -123,20 +139,47 @@ fn meetings_at(visit: Visit, roster: Roster) -> List<((Group, Group), Meeting)> 
   meetings
 }
 
-fn home_troughs(visits: [Visit], days: [Day], roster: Roster, group: Group) -> List<Trough> {
-  var drinks = Map<Trough, Int>(), drinking_days = Set<Day>()
-  for at in reverse 0..days.size {
-    if drinking_days.size == home_days { break }
-    for visit in visits_on(visits, days[at]) {
-      head = visit.animals.count(animal => roster.group_of[animal] == group)
-      if head == 0 { continue }
-      drinks.get_or_insert(visit.trough, 0) += head
-      drinking_days.add(visit.day)
+// The latest separate water that the groups had, or failing that, their water as they met.
+fn Past.homes_at_meeting(edit self, groups: (Group, Group), day: Day) -> Homes {
+  for days_back in 0..=max_days_back {
+    homes = (@home(groups.0, day - days_back), @home(groups.1, day - days_back))
+    if are_separate(homes) { return homes }
+  }
+
+  (@home(groups.0, day), @home(groups.1, day))
+}
+
+// The group's home troughs as this day began.
+fn Past.home(edit self, group: Group, day: Int) -> List<Trough> {
+  if @homes.get((group, day)) is some(known) { return known }
+  earlier = @days[..@days.partition_point(each => each < day)].last_items(window_days)
+  var drinks = Map<Trough, Int>(), drinking_days = 0
+  for _, each in reverse earlier {
+    if drinking_days == home_days { break }
+    if not @drinks.has(each) {
+      @drinks[each] = count_drinks(visits_on(@visits, each), @roster)
     }
+
+    own = @drinks[each].get(group) else continue
+    for trough, head in own { drinks.get_or_insert(trough, 0) += head }
+    drinking_days += 1
   }
 
   total = drinks.values().sum()
-  drinks.filter((_, count) => count * home_share_divisor >= total).keys()
+  home = drinks.filter((_, count) => count * home_share_divisor >= total).keys()
+  @homes[(group, day)] = home
+  home
+}
+
+fn count_drinks(visits: [Visit], roster: Roster) -> Map<Group, Map<Trough, Int>> {
+  var drinks = Map<Group, Map<Trough, Int>>()
+  for visit in visits {
+    for group, members in roster.groups(visit.animals) {
+      drinks.get_or_insert(group, Map()).get_or_insert(visit.trough, 0) += members.size
+    }
+  }
+
+  drinks
 }
 
 // An animal that nobody saw during a split may have gone with either part. If it then turns up in

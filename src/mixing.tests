@@ -55,26 +55,35 @@ test "nor does one that couldn't be judged" {
     == [:unknown, :fence]
 }
 
+// Groups that start from here have no earlier separate water to be judged by.
+const both_south = "s:abcd s:wxyz"
+
 test "a group's water is where it did at least a tenth of its drinking" {
   met = times(2, "s:abcdwxyz")
   tenth = ["n:abcd s:wxyz", "n:ab s:wxyz", "n:bcd s:a s:wxyz"]
-  expect mixings_after(fenced, tenth + met) == ["7-8 2 shared_water"]
+  expect mixings_after(both_south, tenth + met) == ["7-8 2 shared_water"]
   eleventh = ["n:abcd s:wxyz", "n:abc s:wxyz", "n:bcd s:a s:wxyz"]
-  expect mixings_after(fenced, eleventh + met) == ["7-8 2 fence"]
+  expect mixings_after(both_south, eleventh + met) == ["7-8 2 fence"]
 }
 
 test "on the last three days that it drank" {
-  visited = "s:abcd s:wxyz"
   met = times(2, "s:abcdwxyz")
-  expect mixings_after(fenced, [visited] + times(2, fenced) + met) == ["7-8 2 shared_water"]
-  expect mixings_after(fenced, [visited] + times(3, fenced) + met) == ["8-9 2 fence"]
-  expect mixings_after(fenced, [visited] + times(3, "s:wxyz") + met) == ["8-9 2 shared_water"]
+  expect mixings_after(both_south, times(2, fenced) + met) == ["6-7 2 shared_water"]
+  expect mixings_after(both_south, times(3, fenced) + met) == ["7-8 2 fence"]
+  expect mixings_after(both_south, times(2, fenced) + times(3, "s:wxyz") + met)
+    == ["9-10 2 shared_water"]
 }
 
-test "a group that was unread for the last 14 days has no known water" {
+test "a group that was unread for 14 days, and the week that's looked back, has no known water" {
   met = times(2, "s:abcdwxyz")
-  expect mixings_after(fenced, times(13, "s:wxyz") + met) == ["17-18 2 fence"]
-  expect mixings_after(fenced, times(14, each("s:wxyz", "n:abcd")) + met) == ["18-19 2 unknown"]
+  expect mixings_after(fenced, times(20, "s:wxyz") + met) == ["24-25 2 fence"]
+  expect mixings_after(fenced, times(21, each("s:wxyz", "n:abcd")) + met) == ["25-26 2 unknown"]
+}
+
+test "the week that's looked back goes by the calendar, even where days have no rows" {
+  met = times(2, "s:abcdwxyz")
+  expect mixings_after(fenced, [both_south] + times(6, "") + met) == ["11-12 2 fence"]
+  expect mixings_after(fenced, [both_south] + times(7, "") + met) == ["12-13 2 shared_water"]
 }
 
 test "a meeting on a later group's first day is listed, and hides no fence" {
@@ -110,7 +119,7 @@ test "the excuse lasts for 14 days after the split" {
   turned_up = ["n:abcd s:xyz"]
   waiting = "s:xy"
   expect mixings_after("n:abcdxyz", split + times(13, waiting) + turned_up) == ["20-20 1 unplaced"]
-  expect mixings_after("n:abcdxyz", split + times(14, waiting) + turned_up) == ["21-21 1 unknown"]
+  expect mixings_after("n:abcdxyz", split + times(14, waiting) + turned_up) == ["21-21 1 one_day"]
 }
 
 test "and isn't for an animal that was read on any day of the split" {
