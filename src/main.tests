@@ -268,6 +268,40 @@ test "an animal with no group, or whose group stayed away, is shown with that re
   })
 }
 
+const two_troughs_apart = "north:ABCDX south:PQR east:PQR"
+
+test "after a merge, the troughs that the other mob left don't hold back an alarm" with scenarios {
+  days = times(5, two_troughs_apart) + times(3, "north:ABCDXPQR") + times(5, "north:ABCDPQR")
+  with_log(csv_of(days), () => {
+    expect run_command("strays log.csv") == printed("""
+      Overdue:
+        Tag  Group  Last read         At     Status
+        X    G1     2026-03-08 06:00  north  overdue since 2026-03-10
+
+      Unread, but unconfirmed: none
+
+      Were overdue, and came back: none
+      """)
+  })
+}
+
+test "but a dead reader alongside the water that they now share does" with scenarios {
+  days = times(5, two_troughs_apart)
+    + times(3, "south:ABCDXPQR north:")
+    + times(5, "south:ABCDPQR north:")
+  with_log(csv_of(days), () => {
+    expect run_command("strays log.csv") == printed("""
+      Overdue: none
+
+      Unread, but unconfirmed:
+        Tag  Group  Last read         At     Status
+        X    G1     2026-03-08 06:00  south  silent reader at east
+
+      Were overdue, and came back: none
+      """)
+  })
+}
+
 test "an animal whose group has broken up is shown with that reason" with scenarios {
   with_log(csv_of(times(3, "n:ad") + times(3, "n:a n:d") + times(9, "n:a")), () => {
     expect run_command("strays log.csv").stdout
