@@ -312,6 +312,63 @@ test "wherever a group drinks in its paddock, a dead reader there goes on excusi
   expect not strays_in(days.map(visits => visits[..])).any(stray => stray.contains("overdue"))
 }
 
+// How a to d come to run with a mob that has had a paddock of its own.
+table Coming    | before: Str | mob: Str {
+  larger_group  | "n:abcd"    | "pqr"
+  smaller_group | "n:abcd"    | "pqrstu"
+  one_by_one    | "n:abc n:d" | "pqrstu"
+  newly_bought  | "n:"        | "pqrstu"
+}
+
+// One of that paddock's troughs: whether its reader goes on sending heartbeats when the mob has
+// gone, and whether a to d drank there too, before they came to n.
+data OldTrough { has_heartbeats: Bool, was_shared: Bool }
+type Paddock = List<OldTrough> where 1 <= it.size <= 4
+type DaysTogether = Int where 3 <= it <= 12
+
+test "troughs that only another mob used, and left behind, never hold back an animal's alarm" (
+  coming: Coming,
+  paddock: Paddock,
+  leaves_at_noon: Bool,
+  days_together: DaysTogether,
+) {
+  var first_days = "", old_water = "", heartbeats = ""
+  for at, trough in paddock {
+    old_water.add("t{at}:{coming.mob} ")
+    if trough.has_heartbeats { heartbeats.add(" t{at}:") }
+    if trough.has_heartbeats and trough.was_shared and coming is not :newly_bought {
+      first_days.add(coming.before.replace("n:", "t{at}:") + " ")
+    }
+  }
+
+  together = "n:abcd{coming.mob}{heartbeats}"
+  var days = List<Text>.filled(3, first_days + old_water + coming.before)
+  days.grow_by(2, old_water + coming.before)
+  days.push(if leaves_at_noon { old_water + together } else { together })
+  days.grow_by(days_together - 1, together)
+  days.grow_by(3, "n:abc{coming.mob}{heartbeats}")
+  expect strays_in(days.map(visits => visits[..])) == ["d overdue {7 + days_together}"]
+}
+
+type FewDaysTogether = Int where 3 <= it <= 5
+type DaysElsewhere = Int where 0 <= it <= 2
+
+// The reader at e dies before a to d come. In the end they may all favor a third trough.
+test "a dead reader alongside water that they've shared excuses an animal, however it came" (
+  coming: Coming,
+  days_together: FewDaysTogether,
+  days_elsewhere: DaysElsewhere,
+  ends_elsewhere: Bool,
+) {
+  last_water = if ends_elsewhere { "w" } else { "s" }
+  var days = List<Text>.filled(5, "{coming.before} s:{coming.mob} e:{coming.mob}")
+  days.grow_by(days_together - 1, "n: s:abcd{coming.mob} w:")
+  days.grow_by(days_elsewhere, "n: s: w:abcd{coming.mob}")
+  days.push("n: s: w: {last_water}:abcd{coming.mob}")
+  days.grow_by(3, "n: s: w: {last_water}:abc{coming.mob}")
+  expect strays_in(days.map(visits => visits[..])) == ["d silent e"]
+}
+
 type Cow = a | b | c | d
 
 test "whatever is read, an overdue animal was unread for two days, and no absent one is hidden" (
