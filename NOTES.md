@@ -29,6 +29,7 @@
 7. An animal that has been read daily is overdue as soon as it has missed `--missed-days`.
 8. Two groups that had separate water in the week before a mixing, and meet on two of its days, raise
    CHECK FENCE, unless a split excuses it.
+9. Troughs that only another mob used, and left behind, never hold back an animal's alarm.
 
 ## Other rules
 Readings
@@ -85,8 +86,11 @@ Strays
   that dies on the day that a group first comes to its paddock looks like a trough left behind. A trough
   that had stopped counting is new when the group comes back, except to those that were used alongside it.
 - An animal's readers also include those at any trough that its group used, before it came, alongside
-  water that's still in use. After a merge that goes for both groups. An animal that joins or moves,
-  or founds a group after leaving another, brings none of its old troughs to the others.
+  water that they now share. That's water used in the last week, and after the day that they met. After
+  a merge that goes for both groups. Troughs that a mob left behind, however many, excuse only its own
+  members.
+- An animal that joins or moves, or founds a group after leaving another, brings none of its old troughs
+  to the others.
 - The report lists every silent reader, including those that excuse nobody.
 - An animal that has left its group is judged by the last group that it was in, or by whichever that has
   since merged into.

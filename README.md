@@ -101,8 +101,8 @@ These are proved for every input. Each ends with where its proof stops.
   unread. The one that last read it is always among them. The step that forgets troughs keeps any used
   in the last week. It keeps an older one until its reader has worked for 7 days since, as long as water
   that was used alongside it is still in use. Finding the group's troughs, including those from before
-  the animal came, remembering which were used alongside, counting those days, and that troughs are
-  forgotten at all are only tested.
+  the animal came, leaving out those that another mob left behind, remembering which were used alongside,
+  counting those days, and that troughs are forgotten at all are only tested.
 - **Fences.** CHECK FENCE needs meetings on more than one day, and two groups whose known water was
   separate. Given such water and a last meeting on a later day than the first, it's always the verdict,
   unless a split excuses every meeting. Finding the meetings, the water of the week before and the animals

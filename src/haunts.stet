@@ -107,11 +107,14 @@ pub fn Haunts.make_private(edit self) {
   for edit haunt in @haunts { haunt.is_private = true }
 }
 
-// The troughs that an animal which now runs with this one could be at too, though it came too late
-// to be seen there. Those that were left behind in another paddock aren't among them.
-pub fn Haunts.within_reach(self, today: Day) -> List<Trough> {
+// The troughs that an animal which runs with this one could be at too, though it came too late to
+// be seen there. Each comes with the last day on which water alongside it was used.
+pub fn Haunts.within_reach(self, today: Day) -> List<(Trough, Day)> {
   shared = @haunts.filter(haunt => not haunt.is_private and @is_within_reach(haunt, today))
-  shared.map(haunt => haunt.trough)
+  shared.map(haunt => {
+    days = @haunts.filter(other => @is_alongside(haunt, other)).map(other => other.last)
+    (haunt.trough, days.max() else panic("other water brought it within reach"))
+  })
 }
 
 fn Haunt.is_in_use(self, today: Day) -> Bool { today - @last <= recent_days }
@@ -119,9 +122,10 @@ fn Haunt.is_in_use(self, today: Day) -> Bool { today - @last <= recent_days }
 // Whether it was used alongside another trough that's still in use, and its reader hasn't shown
 // that it was given up.
 fn Haunts.is_within_reach(self, haunt: Haunt, today: Day) -> Bool {
-  haunt.idle_days < recent_days and @haunts.any(other => {
-    other != haunt
-      and other.is_in_use(today)
-      and (other.first < haunt.last or @old_neighbors.has((haunt.trough, other.trough)))
-  })
+  haunt.idle_days < recent_days
+    and @haunts.any(other => other.is_in_use(today) and @is_alongside(haunt, other))
+}
+
+fn Haunts.is_alongside(self, haunt: Haunt, other: Haunt) -> Bool {
+  other != haunt and (other.first < haunt.last or @old_neighbors.has((haunt.trough, other.trough)))
 }

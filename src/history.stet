@@ -178,3 +178,17 @@ pub fn History.newcomers(self, at: Int, day: Day) -> Set<Animal> {
 
   newcomers
 }
+
+// For each group, the day by which all of its animals had met, as that was known on this day.
+pub fn History.last_arrivals(self, day: Day) -> Map<Group, Day> {
+  successors = @successors(day)
+  var arrivals = Map<Group, Day>()
+  for change in @changes {
+    if change.day <= day and change.kind.ends().1 is some(to) {
+      edit last = arrivals.get_or_insert(successors.get(to) else to, change.since)
+      last = max(last, change.since)
+    }
+  }
+
+  arrivals
+}

@@ -4,7 +4,7 @@ import ./calendar { Day, day_of }
 import ./history { History }
 import ./readings { Animal, Log, Reading, Trough, in_order }
 import ./roster { Group }
-import ./watch { Watch }
+import ./watch { Reach, Watch }
 
 pub data Stray { absence: Absence, status: Status }
 
@@ -12,8 +12,8 @@ pub data Stray { absence: Absence, status: Status }
 data Turnout {
   size: Int,
   read: Int,
-  troughs: List<Trough>,            // where it was read
-  within_reach: List<Trough> = [],  // where else it could have been
+  troughs: List<Trough>,    // where it was read
+  reach: Reach = Reach {},  // where else it could have been
 }
 
 // Returns each absence that made an animal overdue, and each that's still going on after `needed`
@@ -162,23 +162,27 @@ fn watch_day(
     watch.group = roster.group_of[animal] else watch.group
     successor = watch.group.map(group => successors.get(group) else group)
     watch.judged_by = if successor is some(group) and groups.has(group) { group } else { none }
-    group_troughs = turnout_for(watch, turnouts)?.troughs else []
+    group_troughs = turnout_for(watch.judged_by, turnouts)?.troughs else []
     if watch.add_day(log, day, readings[animal], group_troughs) is some(absence) {
       ended.push(absence)
     }
   }
 
+  last_arrivals = history.last_arrivals(day)
   for group, members in groups {
-    turnouts[group].within_reach = troughs_within_reach(members, watches, day)
+    // A mob may use its old water on the morning that it leaves, so that day doesn't count.
+    together = if last_arrivals.get(group) is some(met) { min(met + 1, day) } else { day }
+    turnouts[group].reach = find_reach(members, watches, together, day)
   }
 
   for number, edit watch in watches.items {
     animal = Animal(number)
+    turnout = turnout_for(watch.judged_by, turnouts)
+    watch.follow_group(turnout?.reach else Reach {})
     if not readings[animal].is_empty() or watch.last_read is none { continue }
     is_member = roster.group_of[animal] is not none
-    turnout = turnout_for(watch, turnouts)
     group_drank = turnout is some(group) and group.drank_without_one(is_member)
-    watch.add_absent_day(day, group_drank, turnout?.within_reach else [])
+    watch.add_absent_day(day, group_drank)
   }
 
   ended
@@ -204,17 +208,22 @@ fn count_turnouts(
 
 // An animal that came into a group after one of its readers died was never seen at that trough, and
 // nor has the group been since. Only the haunts of the older members show that it may be there.
-fn troughs_within_reach(
+// They've all run together from the day `together` on.
+fn find_reach(
   members: [Animal],
   watches: SideTable<Animal, Watch>,
+  together: Day,
   day: Day,
-) -> List<Trough> {
-  var troughs = List<Trough>()
+) -> Reach {
+  var reach = Reach {}
   for animal in members {
-    for trough in watches[animal].haunts.within_reach(day) { troughs.push_unique(trough) }
+    for (trough, used_alongside) in watches[animal].haunts.within_reach(day) {
+      reach.of_some.push_unique(trough)
+      if used_alongside >= together { reach.of_all.push_unique(trough) }
+    }
   }
 
-  troughs
+  reach
 }
 
 // Whether at least half of an absent animal's group came. If most stayed away, as they do after
@@ -228,6 +237,6 @@ fn Turnout.drank_without_one(self, is_member: Bool) -> Bool {
   @read >= 1 and @read * 2 >= others
 }
 
-fn turnout_for(watch: Watch, turnouts: Map<Group, Turnout>) -> read Turnout? {
-  turnouts.get(try watch.judged_by)
+fn turnout_for(group: Group?, turnouts: Map<Group, Turnout>) -> read Turnout? {
+  turnouts.get(try group)
 }

@@ -92,6 +92,17 @@ test "but a silent trough that the others left behind when they came excuses onl
   expect strays_in(days) == ["d overdue 8", "x silent s"]
 }
 
+test "the troughs that a mob left still excuse its own members, even one that came late" {
+  joined = times(3, "n:abcd s:uvw e:uvw") + times(3, "n:abcd s:uvwx")
+  merged = joined + times(3, "n:abcduvwx s:")
+  expect strays_in(merged + times(3, "n:abcuv s:")) == ["d overdue 11", "w silent e", "x silent e"]
+}
+
+test "but not one that came after they left, whenever another newcomer first drank with them" {
+  left = times(3, "s:abcd e:abcd") + ["s:abcdx e:abcd", "s:abcd e:abcd"] + times(2, "n:abcdy")
+  expect strays_in(left + times(2, "n:abcdxy") + times(3, "n:abcdx")) == ["y overdue 11"]
+}
+
 test "nor does an animal that changes groups bring its old group's trough to the new one" {
   moved = times(3, "n:abcd s:xyz") + times(3, "n:abcdx s:yz")
   expect strays_in(moved + times(3, "n:abcx w:yz")) == ["d overdue 8"]

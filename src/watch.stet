@@ -6,11 +6,18 @@ import ./haunts { Haunts }
 import ./readings { Log, Reading, Trough }
 import ./roster { Group }
 
+// The troughs that a group's animals used alongside water that's still in use.
+pub data Reach {
+  of_some: List<Trough> = [],  // even water that they left before the rest came
+  of_all: List<Trough> = [],   // water that the whole group shares
+}
+
 pub type Watch {
   // This is kept when it leaves, since a sick animal often drinks alone first.
   pub group: Group? = none,
   pub judged_by: Group? = none,  // that group or the one that it merged into, while it lasts
   pub readonly haunts: Haunts = Haunts.new(),
+  pub readonly within_reach: List<Trough> = [],  // its group's, though it may not have seen them
   pub readonly last_read: Reading? = none,
   pub readonly absent_days: List<AbsentDay> = [],  // since then
   skips: Skips = Skips {},                         // before then
@@ -69,20 +76,33 @@ pub fn Watch.add_day(
   absence
 }
 
-pub fn Watch.add_absent_day(edit self, day: Day, group_drank: Bool, within_reach: [Trough]) {
+// An animal only gains a trough through water that it shares, so one that another mob left behind
+// is never within its reach. It then keeps the trough for as long as any of its group does.
+pub fn Watch.follow_group(edit self, reach: Reach) {
+  claim every trough: Trough {
+    @within_reach.has(trough)
+      == (reach.of_some.has(trough)
+        and (reach.of_all.has(trough) or (old @within_reach).has(trough)))
+  }
+
+  @within_reach =
+    reach.of_some.filter(trough => { reach.of_all.has(trough) or @within_reach.has(trough) })
+}
+
+pub fn Watch.add_absent_day(edit self, day: Day, group_drank: Bool) {
   claim @absent_days.size == old @absent_days.size + 1
   claim @absent_days.last() is some(added) and added.day == day and added.group_drank == group_drank
 
-  // A trough counts just if it's a haunt, is within its group's reach, or counted the day before.
+  // A trough counts just if it's a haunt, is within its reach, or counted the day before.
   claim every trough: Trough {
     @absent_days[@absent_days.size - 1].troughs.has(trough)
       == (@haunts.has(trough)
-        or within_reach.has(trough)
+        or @within_reach.has(trough)
         or ((old @absent_days).last() is some(before) and before.troughs.has(trough)))
   }
 
   earlier = @absent_days.last()?.troughs else []
-  troughs = Set.of(@haunts.troughs() + within_reach + earlier).keys()
+  troughs = Set.of(@haunts.troughs() + @within_reach + earlier).keys()
   @absent_days.push(AbsentDay { day, group_drank, troughs })
 }
 
