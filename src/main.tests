@@ -405,6 +405,45 @@ test "a past absence is judged by the habit that came before it" with scenarios 
   })
 }
 
+test "two outages don't wear off a third-day drinker's habit" with scenarios {
+  round = [without_x, without_x, with_x]
+  outage = ["south:", "south:", with_x]
+  days = times(3, with_x) + round.repeat(4) + outage.repeat(2) + round.repeat(3)
+  with_log(csv_of(days), () => {
+    expect run_command("strays log.csv") == printed("""
+      Overdue: none
+
+      Unread, but unconfirmed: none
+
+      Were overdue, and came back:
+        Tag  Group  Last read         At     Status
+        X    G1     2026-03-03 06:00  north  overdue since 2026-03-05, back 2026-03-06
+        X    G1     2026-03-06 06:00  north  overdue since 2026-03-08, back 2026-03-09
+      """)
+  })
+}
+
+test "days with no rows neither shorten a habit, nor give a daily drinker one" with scenarios {
+  days = times(3, "north:ABCXY")
+    + ["north:ABCY", "north:ABCY", "north:ABCXY"].repeat(3)
+    + ["", "", "north:ABCXY"].repeat(2)
+    + [without_x, without_x, with_x].repeat(2)
+  with_log(csv_of(days), () => {
+    expect run_command("strays log.csv") == printed("""
+      Overdue:
+        Tag  Group  Last read         At     Status
+        Y    G1     2026-03-18 06:00  north  overdue since 2026-03-20
+
+      Unread, but unconfirmed: none
+
+      Were overdue, and came back:
+        Tag  Group  Last read         At     Status
+        X    G1     2026-03-03 06:00  north  overdue since 2026-03-05, back 2026-03-06
+        X    G1     2026-03-06 06:00  north  overdue since 2026-03-08, back 2026-03-09
+      """)
+  })
+}
+
 test "a silent reader is given as the reason before a habit is" with scenarios {
   days = second_day_drinker() + times(3, without_x) + [""] + times(3, without_x)
   with_log(csv_of(days), () => {
