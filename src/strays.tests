@@ -432,6 +432,32 @@ test "one missed reading never makes a stray of an animal that keeps to its habi
   expect alarms == strays_in(settling, needed)
 }
 
+// What's read on one of d's days away.
+table AwayDay | visits: Str {
+  seen        | "n:abc"
+  reader_dead | "s:"
+  no_rows     | ""
+}
+
+// The days between two of d's drinks. An outage may also last for some days more.
+data Round { away: [AwayDay; 8], extra: ExtraDays, has_rows: Bool }
+type ExtraDays = Int where 0 <= it <= 2
+type OutageRounds = List<Round> where it.size <= 5
+
+test "whichever days a dead reader hides, an animal's habit ends up just as it was" (
+  habit: Habit,
+  rounds: OutageRounds,
+) {
+  settling = times(3, all) + (times(habit, without_d) + [all]).repeat(each(2, 3))
+  days = settling + rounds.flat_map(round => {
+    outage = times(round.extra, if round.has_rows { "s:" } else { "" })
+    round.away[..habit].map(away => away.visits) + outage + [all]
+  })
+
+  expect strays_in(days + times(2 * habit + 3, without_d))
+    == strays_in(settling) + ["d overdue {days.size + 2 * habit + 2}"]
+}
+
 type Skip = Int where 0 <= it <= 6
 type PastSkips = List<Skip> where it.size <= 4
 

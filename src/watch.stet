@@ -1,6 +1,6 @@
 // What is known of one animal, as the days go by.
-import ./absence { Absence, AbsentDay }
-import ./calendar { Day }
+import ./absence { Absence, AbsentDay, was_hidden }
+import ./calendar { Day, day_of }
 import ./habit { Skips }
 import ./haunts { Haunts }
 import ./readings { Log, Reading, Trough }
@@ -61,6 +61,16 @@ pub fn Watch.add_day(
       every reading in readings { absent.troughs.has(reading.trough) }
     }
   }
+
+  // A day that a dead reader hid never shortens its habit, and nor does one that had no rows.
+  spec habit = (old @skips).habit()
+  claim if (old @absent_days).any(absent => was_hidden(log, absent)) { @skips.habit() >= habit }
+  claim if old @last_read is some(last) and (old @absent_days).size < day - day_of(last.time) - 1 {
+    @skips.habit() >= habit
+  }
+
+  // Only the days on which its group drank without it can lengthen its habit.
+  claim @skips.habit() <= max(habit, (old @absent_days).count(absent => absent.group_drank))
 
   own_troughs = readings.map(reading => reading.trough)
   @haunts.add_day(log, day, own_troughs + group_troughs)
