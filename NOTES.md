@@ -1,10 +1,6 @@
 # Notes
 
 ## Open questions
-- **Should a skip that a dead reader cut short count toward a habit?** It does, by your definition of a
-  skip, and that can break rule 3. A day on which a dead reader hides the group adds nothing to a skip.
-  If that happens in two of an animal's last three skips, even in one outage, its habit shrinks, and its
-  usual absence can be called overdue after the reader is mended. Leaving such skips out would prevent it.
 - **Should a reader that sent heartbeats, and then died, excuse its group until it's mended?** It does
   only while the group uses water that it already had before that reader's last day. If the group is first
   seen at the paddock's other trough after that, it seems to have moved, and a week later an animal at the
@@ -30,6 +26,7 @@
 8. Two groups that had separate water in the week before a mixing, and meet on two of its days, raise
    CHECK FENCE, unless a split excuses it.
 9. Troughs that only another mob used, and left behind, never hold back an animal's alarm.
+10. A day that a dead reader hides never shortens a habit.
 
 ## Other rules
 Readings

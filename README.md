@@ -53,6 +53,9 @@ works even when no cattle come. Without those, an unused trough looks like a dea
 - A **skip** is the number of days on which at least half of its group drank without it, between one day
   that it was read and the next, whether or not a reader was silent. Its **habit** is the middle value
   of its last three skips before an absence. Where it has fewer, the rest are 0.
+- A day is **hidden** if it has no rows at all, or if less than half of the animal's group drank and one of
+  the animal's readers didn't work. A skip with a hidden day in it never counts as less than the habit
+  that the animal had before it. So an outage neither shortens a habit nor gives a daily drinker one.
 - It's **overdue** after twice its habit plus 2 missed days, or after `--missed-days` if that's more.
   That's 2 days for a daily drinker, and 4 for one that comes every second day.
 - Until then, once it has been unread for 2 whole days (`--missed-days`), it's **unconfirmed**, with the
@@ -62,8 +65,6 @@ works even when no cattle come. Without those, an unused trough looks like a dea
 The alarm has limits:
 - A missed reading beside an unusual day away can still raise one.
 - It takes two skips with a group to show a habit. Until then an animal is judged as a daily drinker.
-- A day on which a dead reader hides the whole group adds nothing to a skip, so outages can shorten a
-  habit for a while. An animal's usual absence can then be called overdue.
 - Only the readers that an animal or its group uses can excuse it. An animal that's drinking at any
   other dead reader is still called overdue. So is one at a dead reader that its group seems to have left.
 
@@ -96,6 +97,10 @@ These are proved for every input. Each ends with where its proof stops.
   enough. A habit is the middle one of three skips, and half of the rest of a group is enough to have
   drunk. Finding the absent days, counting the skips and who drank, and choosing the group to judge by
   are only tested. So are the date in "overdue since" and the reason for "unconfirmed".
+- **Habits.** Given an absence's days, one that a dead reader hid never shortens the animal's habit, and
+  nor does a calendar day that isn't among them. A habit never grows to more than the number of them on
+  which the group drank. That the days left out are just those with no rows, that a reader can hide a day
+  when the animal only turns up at it afterward, and that habits form and wear off are only tested.
 - **Dead readers.** A day on which one of an animal's readers was silent never counts. Given a day's
   readings and its group's troughs, all of them become its readers, and none is forgotten while it's
   unread. The one that last read it is always among them. The step that forgets troughs keeps any used

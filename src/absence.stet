@@ -59,6 +59,12 @@ spec fn counts_against_it(log: Log, absent: AbsentDay) -> Bool {
   }
 }
 
+// Its group seems to have stayed away, but may have drunk at a reader that didn't work.
+pub fn is_hidden(log: Log, absent: AbsentDay) -> Bool {
+  not absent.group_drank
+    and not absent.troughs.all(trough => reader_worked(log, trough, absent.day))
+}
+
 pub spec fn was_hidden(log: Log, absent: AbsentDay) -> Bool {
   not absent.group_drank and any trough in absent.troughs {
     any day in absent.day - 1..=absent.day + 1 {

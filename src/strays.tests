@@ -229,22 +229,43 @@ test "a skip counts the days that the group drank, even with one of its readers 
   expect strays_in(days + ["n:abc e:"]) == ["d overdue 12"]
 }
 
-test "a day on which a dead reader hides the group adds nothing to a skip" {
+test "a day on which a dead reader hides the group neither shortens a habit nor lengthens it" {
   days = times(3, all) + [without_d, all].repeat(3)
-  outage = ["s:", all]
+  outage = times(each(1, 5), each("s:", "")) + [all]
   expect strays_in(days + outage + times(3, without_d)) == ["d skips 1"]
-  expect strays_in(days + outage + outage + times(3, without_d)) == ["d overdue 15"]
+  expect strays_in(days + outage + outage + times(3, without_d)) == ["d skips 1"]
 }
 
-// NOTES.md asks the owner about this.
-test "so one outage can wear off a habit, if the animal drinks at the other trough meanwhile" {
+test "but days on which the group stayed away from a working reader wear a habit off" {
+  days = times(3, all) + [without_d, all].repeat(3) + ["n:", all].repeat(2)
+  expect strays_in(days + times(3, without_d)) == ["d overdue 15"]
+}
+
+test "and so do shorter skips in which the group drank, though one of its readers was dead" {
+  days = times(3, "n:abcd e:abc") + [without_d, without_d, all].repeat(2) + [without_d, all]
+  later = [without_d, "n:abcd e:"] + times(5, "n:abc e:")
+  expect strays_in(days + later) == ["d overdue 17"]
+}
+
+test "a skip with a hidden day in it can still lengthen a habit" {
+  days = times(3, all) + [without_d, "s:", without_d, all].repeat(2)
+  expect strays_in(days + times(3, without_d)) == ["d skips 2"]
+}
+
+test "a day is hidden by a reader that was silent on a day beside it, even one it turns up at" {
+  days = times(3, all) + [without_d, all].repeat(3) + ["n:", all]
+  later = ["n: e:", "n:abc e:d"] + times(3, "n:abc e:")
+  expect strays_in(days + later) == ["d skips 1"]
+  expect strays_in(days[..days.size - 1] + ["n:abcd e:"] + later) == ["d overdue 15"]
+}
+
+test "one outage doesn't wear off a habit while the animal drinks at the other trough" {
   round = times(2, "n:abc e:") + ["n:abc e:abcd"]
   settling = times(3, "n:abc e:abcd") + round.repeat(3)
   working = (times(2, "n:abc e:") + ["n:abc e:d"]).repeat(2)
   dead = ["e:", "e:", "e:d"].repeat(2)
   expect strays_in(settling + working + round.repeat(2)) == strays_in(settling)
-  expect strays_in(settling + dead + round.repeat(2))
-    == strays_in(settling) + ["d overdue 23 back 24"]
+  expect strays_in(settling + dead + round.repeat(2)) == strays_in(settling)
 }
 
 test "a day before the animal was in a group adds nothing to a skip" {
@@ -494,7 +515,10 @@ fn model_of_d(days: [Happening], at_least: Int) -> List<Text> {
     }
 
     habit = skips.last_items(3).sorted()[1]
-    skips.push(unread.count(at => days[at].group_drank))
+    has_hidden_day = unread.any(at => not days[at].group_drank and not worked[at])
+    skips.push(
+      max(unread.count(at => days[at].group_drank), if has_hidden_day { habit } else { 0 })
+    )
     missed = unread.filter(at => days[at].group_drank and worked[at])
     if missed.get(max(2 * habit + 2, at_least) - 1) is some(since) {
       lines.push("d overdue {since + 1}" + if back < days.size { " back {back + 1}" } else { "" })
@@ -592,8 +616,20 @@ fn all_worked(log: Log, troughs: [Trough], at: Int) -> Bool {
   troughs.all(trough => [-1, 0, 1].all(offset => log.heard.has((trough, today + offset))))
 }
 
-// Which troughs excuse an animal is left open between two plain limits, which meet whenever every
-// reader works. At least it's those of the last week, and at most it's all of the ranch's.
+fn model_habit(skips: [Int]) -> Int { skips.last_items(3).sorted()[1] }
+
+fn enough(skips: [Int], needed: Int) -> Int { max(needed, 2 * model_habit(skips) + 2) }
+
+// Of the days between two readings, those on which neither the group drank nor the readers all
+// worked are hidden.
+fn add_skip(edit skips: List<Int>, days_between: Int, skipped: [Int], worked: [Int]) {
+  has_hidden_day = Set.of(skipped + worked).size < days_between
+  skips.push(if has_hidden_day { max(skipped.size, model_habit(skips)) } else { skipped.size })
+}
+
+// Which troughs excuse an animal, or hide a day, is left open between two plain limits, which meet
+// whenever every reader works. At least it's those of the last week, and at most it's all of the
+// ranch's.
 test "on any ranch, nobody is overdue too soon or too late" (herds: Herds, needed: FewMissedDays) {
   ranch = Ranch(log_of(herds.days().map(visits => visits[..])), 10m, herds.confirm)
   log = ranch.log
@@ -602,22 +638,25 @@ test "on any ranch, nobody is overdue too soon or too late" (herds: Herds, neede
   positions = List.filled_by(log.days.size, at => at)
   every_trough = List.filled_by(log.troughs.size, at => Trough.at(log.troughs, at))
   for animal in log.animals() {
-    var skips: List<Int> = [0, 0, 0]
+    var least_skips: List<Int> = [0, 0, 0], most_skips: List<Int> = [0, 0, 0]
     for last in positions.filter(at => diary.was_read(animal, at)) {
       back = positions.first_where(at => at > last and diary.was_read(animal, at))
-      skipped =
-        positions[last + 1..back else positions.size].filter(at => diary.group_drank(animal, at))
-      enough = max(needed, 2 * skips.last_items(3).sorted()[1] + 2)
-      skips.push(skipped.size)
-
+      unread = positions[last + 1..back else positions.size]
+      skipped = unread.filter(at => diary.group_drank(animal, at))
       week = positions.find_where(at => log.days[at] >= log.days[last] - 7) else panic("`last` is")
       turned_up = if back is some(at) { diary.troughs[Int(animal)][at] } else { [] }
-      soonest = skipped
-        .filter(at => {
-          all_worked(log, diary.used(animal, positions[week..at + 1]) + turned_up, at)
-        })
-        .get(enough - 1)
-      latest = skipped.filter(at => all_worked(log, every_trough, at)).get(enough - 1)
+      may_count = unread.filter(at => {
+        all_worked(log, diary.used(animal, positions[week..at + 1]) + turned_up, at)
+      })
+
+      must_count = unread.filter(at => all_worked(log, every_trough, at))
+      soonest = skipped.filter(at => may_count.has(at)).get(enough(least_skips, needed) - 1)
+      latest = skipped.filter(at => must_count.has(at)).get(enough(most_skips, needed) - 1)
+      if back is some(end) {
+        between = log.days[end] - log.days[last] - 1
+        add_skip(edit least_skips, between, skipped, worked: may_count)
+        add_skip(edit most_skips, between, skipped, worked: must_count)
+      }
 
       found = strays.filter(stray => {
         stray.absence.animal == animal and day_of(stray.absence.last_read) == log.days[last]
