@@ -582,6 +582,33 @@ test "the report points out a reader that wasn't heard on the last two days" wit
   })
 }
 
+test "when every reader has died, --to shows their silence" with scenarios {
+  with_log(csv_of(times(5, "north:ABC south:PQR") + ["north:ABC"]), () => {
+    expect run_command("--to 2026-03-08 report log.csv") == printed("""
+      2026-03-01 to 2026-03-06: 6 animals, 2 troughs, 11 visits
+
+      Overdue: none
+
+      Unread, but unconfirmed: none
+
+      Signs of a broken fence: none
+
+      Readers to check:
+        north has been silent since 2026-03-06: it's dead, or unused
+        south has been silent since 2026-03-05: it's dead, or unused
+
+      Groups:
+        Group  Head  Last drank  At
+        G1        3  2026-03-06  north
+        G2        3  2026-03-05  south
+
+      History:
+        2026-03-03  G1 formed with 3 head, together since 2026-03-01: A B C
+        2026-03-03  G2 formed with 3 head, together since 2026-03-01: P Q R
+      """)
+  })
+}
+
 test "the report says where each group last drank, even in company" with scenarios {
   with_log(csv_of(["s:xy"] + times(2, "n:ab s:xy") + ["n:ab", "s:ab e:abxy"]), () => {
     expect run_command("report log.csv").stdout.contains("""
