@@ -1,6 +1,7 @@
 // These tests run the real main on a simulated machine.
 import server/scenarios { CommandResult, run_command, write_file }
-import ./sketch { csv_of, lost_tag_rows, times }
+import ./calendar { day_text }
+import ./sketch { csv_of, day, lost_tag_rows, times }
 
 const morning = """
   time,trough,tag
@@ -606,6 +607,52 @@ test "when every reader has died, --to shows their silence" with scenarios {
         2026-03-03  G1 formed with 3 head, together since 2026-03-01: A B C
         2026-03-03  G2 formed with 3 head, together since 2026-03-01: P Q R
       """)
+  })
+}
+
+// Whether each of the readers e, n and s is heard from on a day.
+type HeardDays = List<[Bool; 3]> where it.size <= 8
+type ToDay = Int where 1 <= it <= 12
+
+test "a reader is listed just when it wasn't heard on the day of --to or the day before" (
+  later: HeardDays,
+  to: ToDay,
+) with scenarios {
+  readers = ["e", "n", "s"]
+  var days = List<Text>.filled(1, "e:a n:b s:c")
+  for heard in later {
+    days.push([0, 1, 2].filter(at => heard[at]).map(at => "{readers[at]}:").join(" "))
+  }
+
+  expected = readers.filter_map(reader => {
+    last = days.first_items(to).find_last_where(visits => visits.contains("{reader}:"))
+      else panic("it was heard on the first day")
+    if last + 1 >= to - 1 { return none }
+    "  {reader} has been silent since {day_text(day(last + 1))}: it's dead, or unused"
+  })
+
+  with_log(csv_of(days.map(visits => visits[..])), () => {
+    report = run_command("report log.csv --to {day_text(day(to))}").stdout
+    expect report.lines().filter(line => line.contains("has been silent")).join("\n")
+      == expected.join("\n")
+  })
+}
+
+test "a later --to changes nothing but the readers to check" with scenarios {
+  with_log(example.utf8_lossy(), () => {
+    command = each("report", "strays", "groups", "mixing", "visits", "companions A3")
+    plain = run_command("{command} log.csv").stdout.lines()
+    later = run_command("{command} log.csv --to 9999-12-31").stdout.lines()
+    expect not plain.is_empty()
+    expect later.filter(line => not line.contains("has been silent"))
+      == plain.filter(line => not line.contains("has been silent"))
+  })
+}
+
+test "--to gets past a row that's dated years ahead" with scenarios {
+  with_log(csv_of(times(3, "n:abcd") + times(3, "n:abc")), () => {
+    write_file("wild.csv", "time,trough,tag\n2062-03-06 06:00,n,a\n")
+    expect run_command("report log.csv wild.csv --to 2026-03-06") == run_command("report log.csv")
   })
 }
 
