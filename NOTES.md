@@ -11,9 +11,6 @@
 - **Should one wanderer be enough to found a group out of two mobs?** If it changes mobs during their
   first days, they're one group until they split some days later, though they never met. Asking for more
   links would be slower to group a mob that drinks in changing bunches.
-- **What is today?** It's the date of the last row, even with a later `--to`. So if every reader dies,
-  nothing is reported, and one row dated years ahead makes every other animal unconfirmed. `--to` could
-  set the day instead.
 
 ## Rules that must always hold
 1. An animal is in at most one group on any day.
@@ -37,6 +34,7 @@ Readings
 - A visit that passes midnight is one visit, and counts as a meeting on the day that it began. When an
   animal was read, or a group last drank, goes by the readings themselves.
 - The report points out a visit that lasts a whole day, and a reader not heard on the last two days.
+  Those end with the day of `--to`, if it's given. Everything else goes by the last row.
 
 Groups
 - A group has at least two animals. The rules look back over the last 14 days that have any rows.

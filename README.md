@@ -31,6 +31,10 @@ The report begins:
 code is 0, or 2 for bad input or options, or 3 if the output couldn't be written, or 141 if its pipe was
 closed. A year of 5,000 head (3.6 million readings) takes about a second.
 
+**Pass today's date as `--to`.** The report then counts each reader's silence up to today, so it lists
+the readers even when all of them have died. Otherwise it can only go by the last row, as everything else
+does. `--to` also gets past a row that's dated years ahead, which would make the whole herd unconfirmed.
+
 ## The readings
 Give it one or more CSV files, in any order. They may overlap, and other columns are ignored.
 

@@ -54,13 +54,15 @@ Options is cli.Cli {
 Period is cli.Cli { from as "--from DATE" }
 VisitFilter is cli.Cli { from as "--from DATE", tag as "--tag TAG" }
 
+fn Options.last_day(self) -> Day? { @to.map(date => date.day_number()) }
+
 // Input that can't be used, with the message for the user.
 data BadInput { message: Text }
 
 fn read_ranch(files: [cli.File], options: Options) -> Ranch {
   var loader = Loader.new(LoadOptions {
     utc_offset: options.utc_offset,
-    last_day: options.to.map(date => date.day_number()),
+    last_day: options.last_day(),
     ignored_tags: options.ignore,
   })
 
@@ -94,7 +96,8 @@ fn first_day(ranch: Ranch, from: time.Date?) -> Day {
 
 fn page_for(options: Options) -> Text {
   match options.command {
-    :report(files) => report_page(read_ranch(files, options), options.missed_days)
+    :report(files) =>
+      report_page(read_ranch(files, options), options.missed_days, options.last_day())
     :groups(files) => pages.groups_page(read_ranch(files, options))
     :strays(files) => pages.strays_page(read_ranch(files, options), options.missed_days)
     :mixing(files) => pages.mixing_page(read_ranch(files, options))

@@ -14,7 +14,9 @@ import ./wording {
 // The other commands list every tag.
 const tags_shown = 4
 
-pub fn report_page(ranch: Ranch, missed_days: MissedDays) -> Text {
+// The readers' silence is counted up to the day `to`, if there is one. The rest goes by the last
+// row.
+pub fn report_page(ranch: Ranch, missed_days: MissedDays, to: Day? = none) -> Text {
   log = ranch.log
   away = find_strays(log, ranch.history, missed_days).filter(stray => stray.absence.back is none)
   mixings = find_mixings(log, ranch.visits, ranch.history)
@@ -28,7 +30,7 @@ pub fn report_page(ranch: Ranch, missed_days: MissedDays) -> Text {
     section("Overdue", stray_table(log, away.filter(stray => stray.status is :overdue(_)))),
     section("Unread, but unconfirmed", unconfirmed_lines(log, away)),
     section("Signs of a broken fence", fences.map(mixing => mixing_text(log, mixing)).join("\n")),
-    section("Readers to check", reader_lines(ranch)),
+    section("Readers to check", reader_lines(ranch, to else log.last_day())),
     section("Groups", group_table(ranch)),
     section("History", changes.join("\n")),
   ]
@@ -65,13 +67,13 @@ fn unconfirmed_lines(log: Log, away: [Stray]) -> Text {
   lines.join("\n")
 }
 
-fn reader_lines(ranch: Ranch) -> Text {
+fn reader_lines(ranch: Ranch, today: Day) -> Text {
   log = ranch.log
   var lines = List<Text>()
   for trough: Trough, name in log.troughs {
     last_heard = log.days.last_where(day => log.heard.has((trough, day)))
       else panic("a trough is only known from its rows")
-    if log.last_day() - last_heard >= 2 {
+    if today - last_heard >= 2 {
       lines.push("{name} has been silent since {day_text(last_heard)}: it's dead, or unused")
     }
   }
