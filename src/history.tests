@@ -408,6 +408,34 @@ test "however animals change sides, a group starts by forming, or as a part of o
   }
 }
 
+// Where d and e are on a day after they've left a, b and c. They're too few to draw the other
+// group into their old one before the split is confirmed.
+table Leavers   | visits: Str {
+  with_others   | "n:abc s:depqrst"
+  by_themselves | "n:abc s:pqrst e:de"
+  only_d        | "n:abc s:pqrst e:d"
+  only_e        | "n:abc s:pqrst e:e"
+  unread        | "n:abc s:pqrst"
+}
+
+type DaysMet = Int where 0 <= it <= 2
+
+test "whatever their old group shared, leavers need three days of their own with another" (
+  days_met: DaysMet,
+  first_days: [Leavers; 4],
+) {
+  before = times(3, "n:abcde s:pqrst") + times(days_met, "n:abcdepqrst")
+  after = first_days.list() + List.filled(3, Leavers.with_others)
+  groups = daily_groups(before + after.map(leavers => leavers.visits))
+  for at, today in groups[before.size..] {
+    if after[..at + 1].count(leavers => leavers is :with_others) < 3 {
+      expect today.words().has("G2=pqrst")
+    }
+  }
+
+  expect groups.last() == "G1=abc G2=depqrst"
+}
+
 type FirstDay = Int where 4 <= it <= 7
 
 // Two lone animals, a pair and an animal of a third group each start drinking with a mob on a day

@@ -118,6 +118,25 @@ test "groups tells of animals that join, move, leave and are dropped" with scena
   })
 }
 
+test "animals that split off don't move on visits that their old group shared" with scenarios {
+  days = times(4, "north:ABCDE south:PQR")
+    + times(2, "north:ABCDEPQR")
+    + ["north:ABC east:D south:PQR", "north:ABC east:E south:PQR", "north:ABC south:DEPQR"]
+  with_log(csv_of(days), () => {
+    expect run_command("groups log.csv") == printed("""
+      G1, 3 head: A B C
+        2026-03-03  G1 formed with 5 head, together since 2026-03-01: A B C D E
+        2026-03-09  2 head split from G1 as G3, apart since 2026-03-07: D E
+
+      G2, 3 head: P Q R
+        2026-03-03  G2 formed with 3 head, together since 2026-03-01: P Q R
+
+      G3, 2 head: D E
+        2026-03-09  2 head split from G1 as G3, apart since 2026-03-07: D E
+      """)
+  })
+}
+
 test "--confirm-days goes from 2 to 7" with scenarios {
   with_log(csv_of(times(7, "n:ab")), () => {
     days = each(2, 7)
