@@ -1,16 +1,15 @@
 # Notes
 
 ## Open questions
-- **Should a reader that sent heartbeats, and then died, excuse its group until it's mended?** It does
-  only while the group uses water that it already had before that reader's last day. If the group is first
-  seen at the paddock's other trough after that, it seems to have moved, and a week later an animal at the
-  dead reader can be overdue. Excusing it for good would silence the alarm for a group that did move.
-- **Who should judge an animal whose last group has broken up?** If a pair parts and one of them then
-  vanishes, it's shown as "its group has broken up", but is never overdue, even while the other drinks
-  daily. It could be judged by its old companions.
-- **Should one wanderer be enough to found a group out of two mobs?** If it changes mobs during their
-  first days, they're one group until they split some days later, though they never met. Asking for more
-  links would be slower to group a mob that drinks in changing bunches.
+- **Has a mob left its trough behind, if some of it had drunk at the new water in the week before?** Not as
+  built. Its old trough was then used alongside the new one, so it looks just like a dead reader in the same
+  paddock. If it sends no heartbeats, it excuses everyone after a merge, for as long as they use that water.
+  Rules 3 and 9 clash here, and rule 3 is kept. One wanderer's visit is enough. Asking for more would raise
+  the alarm, and risk a false one.
+- **Should an outage on an animal's own drinking day start its count again?** It doesn't. The days that it
+  missed on both sides of an outage add up. So an animal that skips 5 days, and whose reader is dead on
+  three of its drinking days in a row, is called overdue, against rule 3. Starting again would let a reader
+  that often fails hold back a true alarm.
 
 ## Rules that must always hold
 1. An animal is in at most one group on any day.
