@@ -72,7 +72,7 @@ The alarm has limits:
 - Only the readers that an animal or its group uses can excuse it. An animal that's drinking at any
   other dead reader is still called overdue. So is one at a dead reader that its group seems to have left.
 - A group that's first seen at other water after its reader died counts as having moved. A week later that
-  reader excuses nobody.
+  reader stops counting.
 - Troughs that a mob left behind excuse only its own members. But if some of it drank at the new water in
   the week before, it doesn't seem to have left them, and they excuse the mob that it joins too.
 - An animal whose group has broken up is shown, and is never overdue.
@@ -128,7 +128,8 @@ These are proved for every input. Each ends with where its proof stops.
 The proofs are about runs that finish. Indexes and arithmetic that aren't proved safe are checked as the
 program runs, and a failed check stops it.
 
-Also only tested: the options, the readers to check, founding, splitting and dropping, and all of the wording. The tests use
-worked examples on both sides of the rules' limits, plain models of the printed contacts, of the
-overdue rule and of a mixing's water, made-up ranches whose groups change while readers fail, a simulated season, and the year of
-5,000 head. None of it has been tried on a real ranch's readings.
+Also only tested: the options, the readers to check, founding, splitting and dropping, and all of the
+wording. The tests use worked examples on both sides of the rules' limits, plain models of the printed
+contacts, of the overdue rule and of a mixing's water, made-up ranches whose groups change while readers
+fail, a simulated season, and the year of 5,000 head. None of it has been tried on a real ranch's
+readings.

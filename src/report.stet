@@ -14,8 +14,7 @@ import ./wording {
 // The other commands list every tag.
 const tags_shown = 4
 
-// The readers' silence is counted up to the day `to`, if there is one. The rest goes by the last
-// row.
+// The readers' silence is counted up to `to`, if it's given. The rest goes by the last row.
 pub fn report_page(ranch: Ranch, missed_days: MissedDays, to: Day? = none) -> Text {
   log = ranch.log
   away = find_strays(log, ranch.history, missed_days).filter(stray => stray.absence.back is none)

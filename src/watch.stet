@@ -104,7 +104,7 @@ pub fn Watch.follow_group(edit self, reach: Reach) {
   }
 
   @within_reach =
-    reach.of_some.filter(trough => { reach.of_all.has(trough) or @within_reach.has(trough) })
+    reach.of_some.filter(trough => reach.of_all.has(trough) or @within_reach.has(trough))
 }
 
 pub fn Watch.add_absent_day(edit self, day: Day, group_drank: Bool) {
