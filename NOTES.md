@@ -1,15 +1,10 @@
 # Notes
 
 ## Open questions
-- **Has a mob left its trough behind, if some of it had drunk at the new water in the week before?** Not as
-  built. Its old trough was then used alongside the new one, so it looks just like a dead reader in the same
-  paddock. If it sends no heartbeats, it excuses everyone after a merge, for as long as they use that water.
-  Rules 3 and 9 clash here, and rule 3 is kept. One wanderer's visit is enough. Asking for more would raise
-  the alarm, and risk a false one.
-- **Should an outage on an animal's own drinking day start its count again?** It doesn't. The days that it
-  missed on both sides of an outage add up. So an animal that skips 5 days, and whose reader is dead on
-  three of its drinking days in a row, is called overdue, against rule 3. Starting again would let a reader
-  that often fails hold back a true alarm.
+- **Is it a meeting of two groups when an animal drinks with another mob on the day that it's sold or dies?**
+  Not as built, since it's in no group from its date on. `visits` and `companions` list the contact, and
+  `mixing` doesn't. So two mobs' sale cattle in one yard raise no sign, but nor does a wanderer that dies on
+  its second day through a fence.
 
 ## Rules that must always hold
 1. An animal is in at most one group on any day.
@@ -23,6 +18,12 @@
    CHECK FENCE, unless a split excuses it.
 9. Troughs that only another mob used, and left behind, never hold back an animal's alarm.
 10. A day that a dead reader hides never shortens a habit.
+11. An animal that's read after the date of its sale or death is never treated as gone, and the report says so.
+12. Otherwise, a sold or dead animal is in no group from its date on.
+13. No entry in the book loses a contact between two animals.
+
+The owner has settled two cases as limits of rules 3 and 9, and README.md gives both. A mob that had already
+tried the new water hasn't left its trough behind, and an outage doesn't restart the count of missed days.
 
 ## Other rules
 Readings
@@ -34,6 +35,21 @@ Readings
   animal was read, or a group last drank, goes by the readings themselves.
 - The report points out a visit that lasts a whole day, and a reader not heard on the last two days.
   Those end with the day of `--to`, if it's given. Everything else goes by the last row.
+
+The stock book
+- Its headings, other columns and tags are treated as in the readings. A date looks like 2026-03-06, and an
+  event is in lower case.
+- A bad row is reported before a loop of retags, and that before an entry dated before its tag was fitted. A
+  loop is given by its last line.
+- An entry that's contradicted by a reading and was also never read gives the reading as its reason. The
+  reason names the tag that was read, even if that has since been replaced.
+- A retag that's set aside links nothing, so a later entry for its new tag is judged by that tag alone.
+- `--ignore` goes by the tag that was read, and not by the animal's other tags. An ignored tag was never read.
+- A sale or a death comes before its date's other changes. One date's lines go by group, deaths first. An
+  animal with no group gets no line.
+- An animal that a sale or a death leaves alone in its group leaves it on the first day with rows from then on.
+- A sold or dead animal still counts in the report's first line, and its past absences stay under "Were
+  overdue, and came back". A reading on its date counts as coming back.
 
 Groups
 - A group has at least two animals. The rules look back over the last 14 days that have any rows.
@@ -55,7 +71,7 @@ Groups
 - A group's number goes with most of its animals. In a merge, the group that brings more keeps its
   number. A number is never used again.
 - An animal is dropped from its group after missing 14 days on which another member drank. It stays
-  on the list of strays. Use `--ignore` for one that was sold.
+  on the list of strays.
 
 Fences
 - There is no map of the paddocks, so an opened gate looks the same as a broken fence.
@@ -64,7 +80,8 @@ Fences
 - If two groups' water isn't separate at a meeting, the same animals are judged as if they'd met a
   calendar day earlier, and so on, up to 7 days earlier. The first separate water found is the water
   that's shown and judged. If there's none, their water at the meeting stands, and raises no suspicion.
-- A meeting is between the groups as they were when its day began. A new group counts from its first day.
+- A meeting is between the groups as they were when its day began, less any animals that were sold or died
+  that day. A new group counts from its first day.
 - Meetings of the same two groups are one mixing until more than 7 days pass without one. If their
   water was shared or unknown, a meeting for which separate water is found also starts a new one.
 
