@@ -8,7 +8,7 @@ import ./calendar { Day, UtcOffset }
 import ./pages
 import ./party { ConfirmDays }
 import ./ranch { Ranch }
-import ./readings { Animal, BadRow, LoadOptions, Loader }
+import ./readings { Animal, LoadOptions, Loader }
 import ./report { report_page }
 
 // Works out which cattle ran together, from the ear tag readers at their water troughs.

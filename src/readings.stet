@@ -1,7 +1,7 @@
 // Reads the readers' CSV files into one log.
-import csv
 import unicode
 import ./calendar { Day, TimeProblem, UtcOffset, day_of, parse_time }
+import ./sheet { BadRow, Sheet }
 
 pub type Animal = index of Log.tags
 pub type Trough = index of Log.troughs
@@ -62,8 +62,6 @@ pub data LoadOptions {
   ignored_tags: List<Text> = [],  // these only show that their reader works
 }
 
-pub data BadRow { line: Int, message: Text }
-
 // The trough and the tag are numbered in the order that they first appeared.
 data Row { time: Moment, trough: Size, tag: Size? }
 
@@ -81,39 +79,14 @@ pub fn Loader.new(take options: LoadOptions) -> Loader {
 }
 
 pub fn Loader.add_file(edit self, text: Str) {
-  {
-    // A named reader would refuse a repeated name, even among the columns that are ignored.
-    var file = csv.reader(text, ',')
-    _ = file.next()
-    names = file.row.map(heading => heading.trim().lower_ascii())
-    time = find_column(names, "time")
-    place = if names.has("reader") and not names.has("trough") { "reader" } else { "trough" }
-    trough = find_column(names, place)
-    tag = find_column(names, "tag")
-    while file.next() {
-      if file.row.size != names.size {
-        fail BadRow { line: file.line, message: "{csv.ErrorKind.wrong_cell_count.message()}" }
-      }
-
-      @add_row(
-        file.line,
-        file.row[time].trim(),
-        unicode.trim(file.row[trough]),
-        file.row[tag].trim(),
-      )
-    }
-  } catch csv.ParseError(e) {
-    fail BadRow { line: e.line, message: "{e.kind.message()}" }
+  var sheet = Sheet.new(text)
+  time = sheet.column("time")
+  place = if sheet.has("reader") and not sheet.has("trough") { "reader" } else { "trough" }
+  trough = sheet.column(place)
+  tag = sheet.column("tag")
+  while sheet.next() {
+    @add_row(sheet.line(), sheet.cell(time), unicode.trim(sheet.cell(trough)), sheet.cell(tag))
   }
-}
-
-fn find_column(names: [Text], name: Str) -> Int {
-  if names.count(each => each == name) > 1 {
-    fail BadRow { line: 1, message: "the header has more than one \"{name}\" column" }
-  }
-
-  names.find_where(each => each == name)
-    else fail BadRow { line: 1, message: "the header has no \"{name}\" column" }
 }
 
 fn Loader.add_row(edit self, line: Int, written_time: Str, trough: Str, written_tag: Str) {
