@@ -47,7 +47,7 @@ pub fn Log.find_animal(self, tag: Str) -> Animal? {
 }
 
 // Readers differ in whether they put a space after a tag's country code, and in which kind.
-fn normal_tag(tag: Str) -> Text {
+pub fn normal_tag(tag: Str) -> Text {
   var normal = ""
   for c in tag.chars {
     if not c.is_space() { normal.push_char(c) }
@@ -109,7 +109,7 @@ fn Loader.add_row(edit self, line: Int, written_time: Str, trough: Str, written_
   })
 }
 
-fn is_printable(name: Str) -> Bool { not name.chars.any(c => c.is_unsafe_to_print()) }
+pub fn is_printable(name: Str) -> Bool { not name.chars.any(c => c.is_unsafe_to_print()) }
 
 fn number_of(edit numbers: Map<Text, Size>, name: Str) -> Size {
   next = numbers.size
