@@ -4,22 +4,25 @@ import io
 import system
 import time
 import ./absence { MissedDays }
+import ./book { Book, read_book }
 import ./calendar { Day, UtcOffset }
 import ./pages
 import ./party { ConfirmDays }
 import ./ranch { Ranch }
 import ./readings { Animal, LoadOptions, Loader }
 import ./report { report_page }
+import ./sheet { BadRow }
 
 // Works out which cattle ran together, from the ear tag readers at their water troughs.
 // Each FILE is a CSV with the columns time, trough and tag.
 data Options {
-  to: time.Date?,                 // leave out the readings after this day
-  gap: Gap = 10m,                 // a visit ends when its trough is quiet for longer than this
+  book: cli.File?,  // the stock book: a CSV with the columns date, tag, event and new_tag
+  to: time.Date?,  // leave out the readings after this day
+  gap: Gap = 10m,  // a visit ends when its trough is quiet for longer than this
   confirm_days: ConfirmDays = 3,  // days of evidence that it takes to change a group
-  missed_days: MissedDays = 2,    // whole days that an animal has to miss to be overdue
-  utc_offset: UtcOffset?,         // the ranch's offset, for times that are written with a zone
-  ignore: List<Text>,             // a tag that isn't on an animal
+  missed_days: MissedDays = 2,  // whole days that an animal has to miss to be overdue
+  utc_offset: UtcOffset?,  // the ranch's offset, for times that are written with a zone
+  ignore: List<Text>,  // a tag that isn't on an animal
   command: Command,
 }
 
@@ -45,6 +48,7 @@ type Files = List<cli.File> where it.size > 0
 type Gap = Duration where it > 0s, "must be more than 0s"
 
 Options is cli.Cli {
+  book as "--book FILE",
   to as "--to DATE",
   utc_offset as "--utc-offset OFFSET",
   ignore as "--ignore TAG",
@@ -59,7 +63,21 @@ fn Options.last_day(self) -> Day? { @to.map(date => date.day_number()) }
 // Input that can't be used, with the message for the user.
 data BadInput { message: Text }
 
+fn read_text(file: cli.File) -> Text {
+  io.read_text(file.path()) catch e { fail BadInput { message: "{e}" } }
+}
+
+fn bad_row(file: cli.File, row: BadRow) -> BadInput {
+  BadInput { message: "{file.text()}, line {row.line}: {row.message}" }
+}
+
+fn load_book(file: cli.File) -> Book {
+  text = read_text(file)
+  read_book(text) catch e { fail bad_row(file, e) }
+}
+
 fn read_ranch(files: [cli.File], options: Options) -> Ranch {
+  book: Book? = if options.book is some(file) { load_book(file) } else { none }
   var loader = Loader.new(LoadOptions {
     utc_offset: options.utc_offset,
     last_day: options.last_day(),
@@ -67,10 +85,8 @@ fn read_ranch(files: [cli.File], options: Options) -> Ranch {
   })
 
   for file in files {
-    text = io.read_text(file.path()) catch e { fail BadInput { message: "{e}" } }
-    loader.add_file(text) catch e {
-      fail BadInput { message: "{file.text()}, line {e.line}: {e.message}" }
-    }
+    text = read_text(file)
+    loader.add_file(text) catch e { fail bad_row(file, e) }
   }
 
   log = loader.finish()
@@ -78,7 +94,10 @@ fn read_ranch(files: [cli.File], options: Options) -> Ranch {
     fail BadInput { message: "there are no tag readings to work from" }
   }
 
-  Ranch(log, options.gap, options.confirm_days)
+  match book {
+    some(given) => Ranch.with_book(log, given, options.gap, options.confirm_days)
+    none => Ranch(log, options.gap, options.confirm_days)
+  }
 }
 
 fn animal_for(ranch: Ranch, tag: Str) -> Animal {

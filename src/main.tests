@@ -1,7 +1,7 @@
 // These tests run the real main on a simulated machine.
 import server/scenarios { CommandResult, run_command, write_file }
 import ./calendar { day_text }
-import ./sketch { csv_of, day, lost_tag_rows, times }
+import ./sketch { book_of, csv_by_minute, csv_of, day, lost_tag_rows, times }
 
 const morning = """
   time,trough,tag
@@ -728,5 +728,104 @@ test "an animal that's read daily isn't dropped because its trough is never quie
   days = times(3, "n:abcd") + times(17, "n:cd e:ab")
   with_log(csv_of(days) + lost_tag_rows("n", 4, 20), () => {
     expect not run_command("groups log.csv --gap 30m").stdout.contains("dropped")
+  })
+}
+
+fn with_book(days: [Str], entries: [Str], scene: fn()) {
+  with_log(csv_by_minute(days), () => {
+    write_file("book.csv", book_of(entries))
+    scene()
+  })
+}
+
+test "a bad book is refused by every command, even for an entry after the last row" with scenarios {
+  with_book(times(3, "north:ABC"), ["3 C N", "9 C sold"], () => {
+    for command in ["report", "groups", "companions A", "strays", "mixing", "visits"] {
+      expect run_command("--book book.csv {command} log.csv")
+        == refused("book.csv, line 3: C is already the tag on line 2")
+    }
+
+    expect run_command("report log.csv --book gone.csv")
+      == refused("\"gone.csv\": no such file or folder")
+  })
+}
+
+test "a retagged animal keeps its group and its habit" with scenarios {
+  days = times(3, with_x)
+    + [without_x, with_x].repeat(2)
+    + [without_x, "north:ABCY", without_x, "north:ABCZ"]
+    + times(4, without_x)
+  with_book(days, ["11 Y Z", "8 X Y"], () => {
+    expect run_command("--book book.csv report log.csv") == printed("""
+      2026-03-01 to 2026-03-15: 4 animals, 1 trough, 15 visits
+
+      Overdue: none
+
+      Unread, but unconfirmed:
+        1 head of G1, last read 2026-03-11, usually skips 1 day: Z
+
+      Signs of a broken fence: none
+
+      Readers to check: none
+
+      Book entries to check: none
+
+      Groups:
+        Group  Head  Last drank  At
+        G1        4  2026-03-15  north
+
+      History:
+        2026-03-03  G1 formed with 4 head, together since 2026-03-01: A B C Z
+      """)
+  })
+}
+
+test "companions and --tag take any of an animal's tags, even one that was never read"
+    with scenarios {
+  with_book(["n:XB", "n:XYC", "n:YB"], ["2 X Y", "3 Y Z", "3 Z A", "4 A Q"], () => {
+    for tag in ["X", "Y", "Z", "A"] {
+      expect run_command("visits log.csv --book book.csv --tag {tag}") == printed("""
+        When                    Trough  Head  Animals
+        2026-03-01 06:00-06:01  n          2  A B
+        2026-03-02 06:00-06:02  n          2  A C
+        2026-03-03 06:00-06:01  n          2  A B
+        """)
+
+      page = run_command("companions {tag} log.csv --book book.csv").stdout
+      expect page.starts_with("A is in no group. It made 3 visits")
+    }
+
+    expect run_command("companions Q log.csv --book book.csv")
+      == refused("no reading has the tag Q")
+  })
+}
+
+// The lines of the report's "Book entries to check".
+fn entries_to_check(options: Str = "") -> List<Text> {
+  report = run_command("report log.csv --book book.csv {options}").stdout
+  (_, some(rest)) = report.cut_text("Book entries to check:") else panic("the report has that")
+  rest.cut_text("\n\n").0.lines()[1..].map(line => "{line.trim()}")
+}
+
+test "a retag is set aside by the earliest reading against it, or if it was never read"
+    with scenarios {
+  days = ["n:AB s:P", "n:AB s:P", "n:AB s:P", "n:AB s:Y"]
+  with_book(days, ["3 X Y", "2 A P", "2 K X", "2 B C", "4 P Q"], () => {
+    expect entries_to_check() == [
+      "X retagged 2026-03-03: never read",
+      "A retagged 2026-03-02: P was read 2026-03-01 07:00 at s",
+      "K retagged 2026-03-02: never read",
+      "B retagged 2026-03-02: B was read 2026-03-03 06:01 at n",
+    ]
+
+    expect run_command("groups log.csv --book book.csv").stdout.ends_with("In no group: Q Y\n")
+    expect entries_to_check("--to 2026-03-02").size == 2
+  })
+}
+
+test "--ignore goes by the tag that was read" with scenarios {
+  with_book(["n:AB", "n:AN"], ["2 A N"], () => {
+    expect entries_to_check("--ignore A") == ["A retagged 2026-03-02: never read"]
+    expect run_command("visits log.csv --book book.csv --ignore N").stdout.contains("2  B N\n")
   })
 }

@@ -1,10 +1,17 @@
 // Everything that has been worked out from the readings.
+import ./book { Book }
 import ./history { History, follow_groups }
 import ./party { ConfirmDays }
 import ./readings { Log, in_order }
+import ./stock { SetAside, apply_book }
 import ./visits { Visit, find_visits, has_every_contact }
 
-pub data Ranch { log: Log, visits: List<Visit>, history: History }
+pub data Ranch {
+  log: Log,
+  visits: List<Visit>,
+  history: History,
+  set_aside: List<SetAside>? = none,  // the book's entries to check, if there's a book
+}
 
 pub fn Ranch.new(take log: Log, gap: Duration, confirm: ConfirmDays) -> Ranch {
   claim if in_order(old log.readings) { has_every_contact(result.visits, old log.readings, gap) }
@@ -12,4 +19,9 @@ pub fn Ranch.new(take log: Log, gap: Duration, confirm: ConfirmDays) -> Ranch {
   visits = find_visits(log, gap)
   history = follow_groups(log, visits, confirm)
   Ranch { log, visits, history }
+}
+
+pub fn Ranch.with_book(log: Log, book: Book, gap: Duration, confirm: ConfirmDays) -> Ranch {
+  (stocked, set_aside) = apply_book(log, book)
+  Ranch { ..Ranch(stocked, gap, confirm), set_aside }
 }

@@ -9,11 +9,12 @@ pub type Trough = index of Log.troughs
 pub data Reading { time: Moment, trough: Trough, animal: Animal }
 
 pub data Log {
-  tags: List<Text>,           // sorted
-  troughs: List<Text>,        // sorted
-  readings: List<Reading>,    // in order of time
-  days: List<Day>,            // the days on which any reader was heard from, in order
-  heard: Set<(Trough, Day)>,  // when each reader logged a tag or a heartbeat
+  tags: List<Text>,                      // sorted
+  troughs: List<Text>,                   // sorted
+  readings: List<Reading>,               // in order of time
+  days: List<Day>,                       // the days on which any reader was heard from, in order
+  heard: Set<(Trough, Day)>,             // when each reader logged a tag or a heartbeat
+  newest_tags: Map<Text, Text> = Map(),  // for each tag that was replaced
 }
 
 pub spec fn in_order(readings: [Reading]) -> Bool {
@@ -43,7 +44,22 @@ pub fn Log.readings_on(self, day: Day) -> [Reading] {
 
 pub fn Log.find_animal(self, tag: Str) -> Animal? {
   wanted = normal_tag(tag)
-  Animal.at(@tags, try @tags.find(wanted))
+  Animal.at(@tags, try @tags.find(@newest_tags.get(wanted) else wanted))
+}
+
+// The log as if each animal had always worn its newest tag.
+pub fn Log.retagged(self, take newest_tags: Map<Text, Text>) -> Log {
+  names = @tags.map(tag => newest_tags.get(tag) else tag)
+  tags = Set.of(names).keys().sorted()
+  var wearers = Map<Text, Animal>()
+  for number, tag in tags { wearers[tag] = Animal(number) }
+
+  animals = names.map(name => wearers[name])
+  var readings =
+    @readings.map(reading => Reading { ..reading, animal: animals[Int(reading.animal)] })
+  readings.sort_by(reading => (reading.time, reading.trough, reading.animal))
+  readings.dedup()
+  Log { tags, troughs: @troughs, readings, days: @days, heard: @heard, newest_tags }
 }
 
 // Readers differ in whether they put a space after a tag's country code, and in which kind.

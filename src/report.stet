@@ -1,10 +1,11 @@
 // The summary for the veterinarian, with what needs acting on first.
 import ./absence { MissedDays }
-import ./calendar { Day, day_of, day_text }
+import ./calendar { Day, day_of, day_text, moment_text }
 import ./mixing { find_mixings }
 import ./ranch { Ranch }
 import ./readings { Animal, Log, Trough }
 import ./roster { Group, group_name }
+import ./stock { SetAside }
 import ./strays { Stray, find_strays }
 import ./wording {
   change_text, columns, group_or_dash, mixing_text, section, span_text, status_text, stray_table,
@@ -24,16 +25,21 @@ pub fn report_page(ranch: Ranch, missed_days: MissedDays, to: Day? = none) -> Te
     "{change_text(change)}: {some_tags(log, change.animals)}"
   })
 
-  sections = [
+  var sections: List<Text> = [
     heading(ranch),
     section("Overdue", stray_table(log, away.filter(stray => stray.status is :overdue(_)))),
     section("Unread, but unconfirmed", unconfirmed_lines(log, away)),
     section("Signs of a broken fence", fences.map(mixing => mixing_text(log, mixing)).join("\n")),
     section("Readers to check", reader_lines(ranch, to else log.last_day())),
-    section("Groups", group_table(ranch)),
-    section("History", changes.join("\n")),
   ]
 
+  if ranch.set_aside is some(entries) {
+    lines = entries.map(set_aside => set_aside_text(log, set_aside))
+    sections.push(section("Book entries to check", lines.join("\n")))
+  }
+
+  sections.push(section("Groups", group_table(ranch)))
+  sections.push(section("History", changes.join("\n")))
   sections.join("\n")
 }
 
@@ -84,6 +90,17 @@ fn reader_lines(ranch: Ranch, today: Day) -> Text {
   }
 
   lines.join("\n")
+}
+
+fn set_aside_text(log: Log, set_aside: SetAside) -> Text {
+  entry = set_aside.entry
+  event = if entry.event is :gone(fate) { fate.name } else { "retagged" }
+  reason = match set_aside.doubt {
+    :was_read(tag, time, trough) => "{tag} was read {moment_text(time)} at {log.troughs[trough]}"
+    :never_read => "never read"
+  }
+
+  "{entry.tag} {event} {day_text(entry.day)}: {reason}"
 }
 
 fn group_table(ranch: Ranch) -> Text {

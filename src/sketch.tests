@@ -48,3 +48,33 @@ pub fn lost_tag_rows(trough: Str, first: Int, last: Int) -> Text {
 
   text
 }
+
+// Writes a stock book. Each entry is a day, a tag and what happened: "6 d sold", or "6 d x" if d
+// was retagged as x.
+pub fn book_of(entries: [Str]) -> Text {
+  var text = "date,tag,event,new_tag\n"
+  for entry in entries {
+    [number, tag, what] = entry.words().list() else panic("an entry has three words")
+    date = day_text(day(number.to_int() else panic("an entry begins with its day")))
+    event = if what == "sold" or what == "died" { "{what}," } else { "retagged,{what}" }
+    text.add("{date},{tag},{event}\n")
+  }
+
+  text
+}
+
+// Like csv_of, but each animal of a visit is read a minute after the last.
+pub fn csv_by_minute(days: [Str]) -> Text {
+  var text = "time,trough,tag\n"
+  for index, visits in days {
+    for hour, visit in visits.words().list() {
+      (trough, some(tags)) = visit.cut(':') else panic("a visit has a colon")
+      for minute, tag in tags.char_list() {
+        clock = "{(hour + 6).zero_pad(2)}:{minute.zero_pad(2)}"
+        text.add("{day_text(day(index + 1))} {clock},{trough},{tag}\n")
+      }
+    }
+  }
+
+  text
+}
