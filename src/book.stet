@@ -1,11 +1,8 @@
 // Reads the stock book, and refuses one that contradicts itself.
 import time
 import ./calendar { Day, day_text }
-import ./readings { is_printable, normal_tag }
+import ./readings { Fate, is_printable, normal_tag }
 import ./sheet { BadRow, Sheet }
-
-// How an animal left the ranch.
-pub type Fate = died | sold
 
 pub type Event = gone(Fate) | retagged(new_tag: Text)
 

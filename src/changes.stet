@@ -1,7 +1,7 @@
 // Gives a day's parties their group numbers, and says what has changed since the day before.
 import ./calendar { Day }
 import ./party { Arrivals, Party }
-import ./readings { Animal }
+import ./readings { Animal, Fate }
 import ./roster { Group, Roster }
 
 pub type ChangeKind =
@@ -12,6 +12,7 @@ pub type ChangeKind =
   | split(from: Group, into: Group)   // `into` is new
   | left(Group)                       // for no group
   | dropped(Group)                    // unread for so long that it no longer counts as a member
+  | gone(Group, Fate)                 // sold or dead, by the stock book
 
 pub data Change {
   day: Day,    // when it was confirmed
@@ -90,7 +91,7 @@ fn find_heirs(origins: [Map<Group?, List<Animal>>]) -> Map<Group, Int> {
 pub fn ChangeKind.ends(self) -> (Group?, Group?) {
   match self {
     :formed(to) | :joined(to) => (none, to)
-    :left(from) | :dropped(from) => (from, none)
+    :left(from) | :dropped(from) | :gone(from, _) => (from, none)
     :merged(from, to) | :moved(from, to) | :split(from, to) => (from, to)
   }
 }

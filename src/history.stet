@@ -4,7 +4,7 @@ import ./changes { Change, apply_parties }
 import ./founding { found_groups }
 import ./merging { merge_parties }
 import ./party { Arrivals, ConfirmDays, Party, window_days }
-import ./readings { Animal, Log }
+import ./readings { Animal, Fate, Log }
 import ./roster { Group, Roster }
 import ./splitting { split_group }
 import ./visits { Visit, VisitDay }
@@ -18,7 +18,6 @@ pub data History {
 }
 
 pub fn follow_groups(log: Log, visits: [Visit], confirm: ConfirmDays) -> History {
-  animals = log.animals()
   var history = History { rosters: [], changes: [] }, window = List<VisitDay>()
   var roster = Roster.new(log), group_count = 0
   var missed_days = SideTable<Animal, Int>.filled(log.tags, 0)
@@ -26,6 +25,8 @@ pub fn follow_groups(log: Log, visits: [Visit], confirm: ConfirmDays) -> History
   for day in log.days {
     if window.size == window_days { window.remove(0) }
     window.push(VisitDay.new(log, visits, day))
+    history.changes.append(remove_gone(edit roster, log, day))
+    animals = log.animals_on(day)
     history.changes.append(drop_absent(edit roster, edit missed_days, log, day, animals))
     var arrivals_today = copy arrivals
     parties = regroup(window, roster, edit arrivals_today, animals, confirm)
@@ -53,8 +54,25 @@ pub fn follow_groups(log: Log, visits: [Visit], confirm: ConfirmDays) -> History
   history
 }
 
+// Takes the sold and the dead out of their groups. Their dates may be among the days with no rows
+// that came just before this one.
+fn remove_gone(edit roster: Roster, log: Log, today: Day) -> List<Change> {
+  var lots = Map<(Day, Group, Fate), List<Animal>>()
+  for animal, departure in log.departures {
+    if departure.day <= today and roster.group_of[animal].take() is some(group) {
+      lots.get_or_insert((departure.day, group, departure.fate), []).push(animal)
+    }
+  }
+
+  in_order = lots.keys().sorted_by(((day, group, fate)) => (day, group, fate is not :died))
+  in_order.map(((day, group, fate)) => {
+    Change { day, since: day, kind: :gone(group, fate), animals: lots[(day, group, fate)].sorted() }
+  })
+}
+
 // Takes the long absent out of their groups. Splits and merges need most of a group to be read, so
-// a group that kept its sold and dead animals would in the end be unable to change.
+// a group that kept animals that are gone, but not in the book, would in the end be unable to
+// change.
 fn drop_absent(
   edit roster: Roster,
   edit missed_days: SideTable<Animal, Int>,
@@ -131,11 +149,12 @@ fn History.backdate(edit self, days: [Day], founding: Change, group: Group) {
 
 pub fn History.latest(self) -> read Roster { @rosters[@rosters.size - 1] }
 
-// The groups as the log's day at this position began. They include any that count from that day.
+// The groups as the log's day at this position began. They include any that count from that day,
+// and none of the animals that were sold or died on it.
 pub fn History.morning_roster(self, at: Int, day: Day) -> Roster {
   var roster = copy @rosters[at]
   for _, change in reverse @changes {
-    if change.day != day or change.kind is :formed(_) { continue }
+    if change.day != day or change.kind is :formed(_) | :gone(_, _) { continue }
     for animal in change.animals { roster.group_of[animal] = change.kind.ends().0 }
   }
 

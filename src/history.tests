@@ -269,7 +269,7 @@ test "whatever is read, the changes account for the groups, and later readings r
   for change in history.changes {
     (from, to): (Group?, Group?) = match change.kind {
       :formed(group) | :joined(group) => (none, group)
-      :left(group) | :dropped(group) => (group, none)
+      :left(group) | :dropped(group) | :gone(group, _) => (group, none)
       :merged(a, b) | :moved(a, b) | :split(a, b) => (a, b)
     }
 
@@ -293,7 +293,7 @@ fn group_by_changes(changes: [Change], animal: Animal, on: Day) -> Group? {
   if own.last_where(change => change.day <= on) is some(last) {
     match last.kind {
       :formed(to) | :joined(to) | :merged(_, to) | :moved(_, to) | :split(_, to) => return to
-      :left(_) | :dropped(_) => {}
+      :left(_) | :dropped(_) | :gone(_, _) => {}
     }
   }
 

@@ -829,3 +829,151 @@ test "--ignore goes by the tag that was read" with scenarios {
     expect run_command("visits log.csv --book book.csv --ignore N").stdout.contains("2  B N\n")
   })
 }
+
+test "the sold and the dead leave their groups, even on a date with no rows" with scenarios {
+  days = times(4, "north:ABCD south:PQR east:UVW") + [""] + times(2, "north:AB east:U")
+  entries = ["5 P sold", "5 Q sold", "5 R sold", "5 D sold", "5 C died", "6 V sold", "6 W sold"]
+  with_book(days, entries, () => {
+    expect run_command("--book book.csv groups log.csv") == printed("""
+      G1, 2 head: A B
+        2026-03-03  G1 formed with 4 head, together since 2026-03-01: A B C D
+        2026-03-05  1 head of G1 died: C
+        2026-03-05  1 head of G1 sold: D
+
+      G2, ended
+        2026-03-03  G2 formed with 3 head, together since 2026-03-01: P Q R
+        2026-03-05  3 head of G2 sold: P Q R
+
+      G3, ended
+        2026-03-03  G3 formed with 3 head, together since 2026-03-01: U V W
+        2026-03-06  2 head of G3 sold: V W
+        2026-03-06  1 head left G3 for no other group, apart since 2026-03-06: U
+
+      In no group: U
+      """)
+  })
+}
+
+test "the history goes by date, then by group with deaths first, and then the day's other changes"
+    with scenarios {
+  days = times(2, "n:abcd s:pqrs e:k") + times(2, "n:abcdz s:pqrs") + ["", "", "n:abz s:p e:j"]
+  entries = ["7 q died", "6 r died", "6 c sold", "6 d died", "5 s sold", "6 k sold"]
+  with_book(days, entries, () => {
+    expect run_command("--book book.csv report log.csv").stdout.ends_with("""
+      Groups:
+        Group  Head  Last drank  At
+        G1        3  2026-03-07  n
+        none      2
+
+      History:
+        2026-03-03  G1 formed with 4 head, together since 2026-03-01: a b c d
+        2026-03-03  G2 formed with 4 head, together since 2026-03-01: p q r s
+        2026-03-05  1 head of G2 sold: s
+        2026-03-06  1 head of G1 died: d
+        2026-03-06  1 head of G1 sold: c
+        2026-03-06  1 head of G2 died: r
+        2026-03-07  1 head of G2 died: q
+        2026-03-07  1 head left G2 for no other group, apart since 2026-03-07: p
+        2026-03-07  1 head joined G1, together since 2026-03-03: z
+
+      """)
+  })
+}
+
+test "an animal neither founds nor joins a group on the day that it's sold" with scenarios {
+  days = times(2, "n:ab") + times(3, "n:abc s:pq e:xyz")
+  with_book(days, ["5 c sold", "5 q sold", "5 z died"], () => {
+    expect not run_command("groups log.csv").stdout.contains("In no group")
+    expect run_command("--book book.csv groups log.csv") == printed("""
+      G1, 2 head: a b
+        2026-03-03  G1 formed with 2 head, together since 2026-03-01: a b
+
+      G2, 2 head: x y
+        2026-03-05  G2 formed with 2 head, together since 2026-03-03: x y
+
+      In no group: p
+      """)
+  })
+}
+
+test "a contact on the day of a sale is listed, but isn't a meeting of two groups" with scenarios {
+  days = times(3, "n:abc s:xyz") + ["n:ab s:xyzc", "n:ab s:xy yard:cz"]
+  with_book(days, ["5 c sold", "5 z sold"], () => {
+    expect run_command("--book book.csv visits log.csv") == run_command("visits log.csv")
+    expect run_command("--book book.csv mixing log.csv")
+      == run_command("mixing log.csv --to 2026-03-04")
+    expect run_command("mixing log.csv").stdout.contains("shared 2 visits")
+  })
+}
+
+fn mistyped_days() -> List<Str> {
+  times(5, "north:ABCDE south:PQR")
+    + times(2, "north:ABC south:PQR")
+    + times(2, "north:ABCD south:PQR")
+}
+
+test "the report lists the entries that the readers contradict, and goes on without them"
+    with scenarios {
+  with_book(mistyped_days(), ["6 D sold", "6 K sold", "7 E P", "5 B N", "10 A died"], () => {
+    expect run_command("--book book.csv report log.csv") == printed("""
+      2026-03-01 to 2026-03-09: 8 animals, 2 troughs, 18 visits
+
+      Overdue:
+        Tag  Group  Last read         At     Status
+        E    G1     2026-03-05 06:04  north  overdue since 2026-03-07
+
+      Unread, but unconfirmed: none
+
+      Signs of a broken fence: none
+
+      Readers to check: none
+
+      Book entries to check:
+        D sold 2026-03-06: D was read 2026-03-08 06:03 at north
+        K sold 2026-03-06: never read
+        E retagged 2026-03-07: P was read 2026-03-01 07:00 at south
+        B retagged 2026-03-05: B was read 2026-03-06 06:01 at north
+
+      Groups:
+        Group  Head  Last drank  At
+        G1        5  2026-03-09  north
+        G2        3  2026-03-09  south
+
+      History:
+        2026-03-03  G1 formed with 5 head, together since 2026-03-01: A B C D and 1 more
+        2026-03-03  G2 formed with 3 head, together since 2026-03-01: P Q R
+      """)
+  })
+}
+
+test "readings after --to set nothing aside, and entries after it are left out" with scenarios {
+  with_book(mistyped_days(), ["6 D sold", "8 C sold"], () => {
+    expect run_command("--book book.csv --to 2026-03-07 groups log.csv") == printed("""
+      G1, 4 head: A B C E
+        2026-03-03  G1 formed with 5 head, together since 2026-03-01: A B C D E
+        2026-03-06  1 head of G1 sold: D
+
+      G2, 3 head: P Q R
+        2026-03-03  G2 formed with 3 head, together since 2026-03-01: P Q R
+      """)
+  })
+}
+
+test "an entry after the last row is left out, even if --to is later still" with scenarios {
+  with_book(times(3, "n:abc"), ["4 c sold", "4 k sold", "4 a x"], () => {
+    expect entries_to_check("--to 2026-03-09") == []
+    expect run_command("groups log.csv --book book.csv --to 2026-03-09")
+      == run_command("groups log.csv")
+  })
+}
+
+test "a sale goes by the animal's earlier tags, unless their retag was set aside" with scenarios {
+  with_book(times(4, "n:abcd"), ["4 x sold", "4 a x", "3 b y", "4 y sold"], () => {
+    expect entries_to_check() == [
+      "b retagged 2026-03-03: b was read 2026-03-04 06:01 at n",
+      "y sold 2026-03-04: never read",
+    ]
+
+    expect run_command("groups log.csv --book book.csv").stdout.ends_with("G1 sold: x\n")
+  })
+}

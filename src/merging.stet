@@ -5,14 +5,14 @@ import ./readings { Animal }
 import ./visits { Visit, VisitDay }
 
 type Merger {
-  parties: List<Party>,  // one that has been absorbed stays here with no members
-  party_of: SideTable<Animal, Size>,
+  parties: List<Party>,                // one that has been absorbed stays here with no members
+  party_of: SideTable<Animal, Size?>,  // none for an animal that was sold or died
   arrivals: Arrivals,
 }
 
-// `parties` has each animal once. Each party in turn, smallest first, may be absorbed as a guest by
-// one host. It's judged against the host as that stands by then, so a third group that drinks with
-// each of two others only brings them together if it has joined one, and is enough of a host
+// No animal is in two of `parties`. Each party in turn, smallest first, may be absorbed as a guest
+// by one host. It's judged against the host as that stands by then, so a third group that drinks
+// with each of two others only brings them together if it has joined one, and is enough of a host
 // itself.
 pub fn merge_parties(
   window: [VisitDay],
@@ -21,7 +21,7 @@ pub fn merge_parties(
   confirm: ConfirmDays,
 ) -> List<Party> {
   parties.sort_by(party => party.members.size)
-  var party_of = SideTable<Animal, Size>.with_size(parties.sum(party => party.members.size), 0)
+  var party_of = SideTable<Animal, Size?>.filled(arrivals.items, none)
   for at, party in parties {
     for animal in party.members { party_of[animal] = at }
   }
@@ -51,7 +51,7 @@ fn Merger.parties_met(self, day: VisitDay, guest: Size) -> List<Size> {
   var heads = Map<Size, Int>()
   for visit in @visits_of(day, guest) {
     for animal in day.visits[visit].animals {
-      party = @party_of[animal]
+      party = @party_of[animal] else continue
       if party != guest and @parties[party].members.size >= 2 { heads.increment(party) }
     }
   }
@@ -114,7 +114,10 @@ spec fn Merger.met(self, day: VisitDay, first: Size, second: Size) -> Bool {
 
 spec fn Merger.attended(self, visit: Visit, party: Size) -> Bool {
   visit.animals.any(animal => {
-    @party_of.get(animal) == party and @arrivals.get(animal) is some(came) and came <= visit.day
+    @party_of.get(animal) is some(some(own))
+      and own == party
+      and @arrivals.get(animal) is some(came)
+      and came <= visit.day
   })
 }
 

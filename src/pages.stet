@@ -59,7 +59,7 @@ pub fn groups_page(ranch: Ranch) -> Text {
     sections.push(text)
   }
 
-  loners = log.animals().filter(animal => roster.group_of[animal] is none)
+  loners = log.animals_on(log.last_day()).filter(animal => roster.group_of[animal] is none)
   if not loners.is_empty() { sections.push("In no group: {tag_list(log, loners)}\n") }
   sections.join("\n")
 }

@@ -8,6 +8,10 @@ pub type Trough = index of Log.troughs
 
 pub data Reading { time: Moment, trough: Trough, animal: Animal }
 
+// How and when an animal left the ranch.
+pub type Fate = died | sold
+pub data Departure { day: Day, fate: Fate }
+
 pub data Log {
   tags: List<Text>,                      // sorted
   troughs: List<Text>,                   // sorted
@@ -15,6 +19,7 @@ pub data Log {
   days: List<Day>,                       // the days on which any reader was heard from, in order
   heard: Set<(Trough, Day)>,             // when each reader logged a tag or a heartbeat
   newest_tags: Map<Text, Text> = Map(),  // for each tag that was replaced
+  departures: Map<Animal, Departure> = Map(),
 }
 
 pub spec fn in_order(readings: [Reading]) -> Bool {
@@ -30,6 +35,15 @@ pub spec fn Log.has_every_day(self) -> Bool {
 pub fn Log.animals(self) -> List<Animal> { List.filled_by(@tags.size, at => Animal.at(@tags, at)) }
 
 pub fn Log.last_day(self) -> Day { @days[@days.size - 1] }
+
+pub fn Log.is_gone(self, animal: Animal, day: Day) -> Bool {
+  @departures.get(animal) is some(departure) and departure.day <= day
+}
+
+// The animals that haven't been sold or died by this day.
+pub fn Log.animals_on(self, day: Day) -> List<Animal> {
+  @animals().filter(animal => not @is_gone(animal, day))
+}
 
 pub fn Log.readings_on(self, day: Day) -> [Reading] {
   claim if in_order(@readings) {

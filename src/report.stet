@@ -118,7 +118,7 @@ fn group_table(ranch: Ranch) -> Text {
     ])
   }
 
-  loners = roster.group_of.items.count(group => group is none)
+  loners = log.animals_on(log.last_day()).count(animal => roster.group_of[animal] is none)
   if loners > 0 { rows.push(["none", "{loners}"]) }
   columns(["Group", "Head", "Last drank", "At"], rows, numeric: [1])
 }

@@ -1,7 +1,7 @@
 // Brings the stock book into the log. The readers outrank the book, since tags get mistyped.
 import ./book { Book, Entry }
 import ./calendar { day_of }
-import ./readings { Animal, Log, Reading, Trough }
+import ./readings { Animal, Departure, Log, Reading, Trough }
 
 pub type Doubt =
   | was_read(tag: Text, time: Moment, trough: Trough)  // the earliest reading against the entry
@@ -15,7 +15,9 @@ pub fn apply_book(log: Log, book: Book) -> (Log, List<SetAside>) {
   entries = book.entries.filter(entry => entry.day <= log.last_day())
   var set_aside = List<SetAside>()
   newest_tags = follow_retags(log, entries, edit set_aside)
-  (log.retagged(newest_tags), set_aside.sorted_by(each => each.entry.line))
+  var stocked = log.retagged(newest_tags)
+  stocked.departures = find_departures(stocked, entries, edit set_aside)
+  (stocked, set_aside.sorted_by(each => each.entry.line))
 }
 
 // Returns the newest tag for each that was replaced.
@@ -42,6 +44,31 @@ fn follow_retags(log: Log, entries: [Entry], edit set_aside: List<SetAside>) -> 
   }
 
   newest_tags
+}
+
+// The log has been retagged, so an animal's readings include those of its earlier tags.
+fn find_departures(
+  log: Log,
+  entries: [Entry],
+  edit set_aside: List<SetAside>,
+) -> Map<Animal, Departure> {
+  readings = readings_by_tag(log)
+  var departures = Map<Animal, Departure>()
+  for entry in entries {
+    :gone(fate) = entry.event else continue
+    own = readings.get(entry.tag) else {
+      set_aside.push(SetAside { entry, doubt: :never_read })
+      continue
+    }
+
+    if own.first_where(reading => day_of(reading.time) > entry.day) is some(late) {
+      set_aside.push(SetAside { entry, doubt: was_read(log, late) })
+    } else {
+      departures[own[0].animal] = Departure { day: entry.day, fate }
+    }
+  }
+
+  departures
 }
 
 fn readings_by_tag(log: Log) -> Map<Text, List<Reading>> {

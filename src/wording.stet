@@ -38,6 +38,7 @@ pub fn change_text(change: Change) -> Text {
     :left(group) => "{head} left {group_name(group)} for no other group, apart {since}"
     :dropped(group) =>
       "{head} dropped from {group_name(group)} after {days_until_dropped} days unread"
+    :gone(group, fate) => "{head} of {group_name(group)} {fate.name}"
   }
 
   "{day_text(change.day)}  {what}"
