@@ -1,6 +1,6 @@
 // Judges one animal's absence: whether it's overdue, and if not, why nobody can tell.
 import ./calendar { Day }
-import ./readings { Animal, Log, Trough }
+import ./readings { Animal, Departure, Log, Trough }
 import ./roster { Group }
 
 // How many missed days make an animal overdue. One is never enough.
@@ -35,6 +35,7 @@ pub type Status =
   | group_away
   | group_broke_up
   | no_group
+  | gone(Departure, overdue_since: Day?)  // sold or dead, and perhaps overdue before that
 
 // A reader that died or was mended partway through a day still logged something on it, so it has to
 // have been heard from on the days either side too. That also rules out the log's unfinished last

@@ -977,3 +977,75 @@ test "a sale goes by the animal's earlier tags, unless their retag was set aside
     expect run_command("groups log.csv --book book.csv").stdout.ends_with("G1 sold: x\n")
   })
 }
+
+test "a sale of most of a group neither buries a stray nor delays its alarm" with scenarios {
+  days = times(5, "north:ABCDEFGHIJ") + ["north:ABCDE", "north:ABCD"] + times(3, "north:ABC")
+  with_log(csv_by_minute(days), () => {
+    rows = ["E", "F", "G", "H", "I", "J"].map(tag => "{tag},2026-03-06,saleyard,sold\n")
+    write_file("book.csv", "Tag,Date,Buyer,Event\n{rows.join("")}")
+    expect run_command("--book book.csv report log.csv") == printed("""
+      2026-03-01 to 2026-03-10: 10 animals, 1 trough, 10 visits
+
+      Overdue:
+        Tag  Group  Last read         At     Status
+        D    G1     2026-03-07 06:03  north  overdue since 2026-03-09
+
+      Unread, but unconfirmed: none
+
+      Signs of a broken fence: none
+
+      Readers to check: none
+
+      Book entries to check: none
+
+      Groups:
+        Group  Head  Last drank  At
+        G1        4  2026-03-10  north
+
+      History:
+        2026-03-03  G1 formed with 10 head, together since 2026-03-01: A B C D and 6 more
+        2026-03-06  6 head of G1 sold: E F G H and 2 more
+      """)
+  })
+}
+
+test "strays ends with the sold and the dead, and says who was overdue first" with scenarios {
+  days = times(4, "north:ABCDEFG")
+    + ["north:ABCDEF south:L", "north:ABCDEF", "north:ABCDE"]
+    + times(3, "north:ABCD")
+  with_book(days, ["9 G died", "8 F sold", "10 E died", "5 L sold"], () => {
+    expect run_command("--book book.csv strays log.csv") == printed("""
+      Overdue: none
+
+      Unread, but unconfirmed: none
+
+      Were overdue, and came back: none
+
+      Sold or dead:
+        Tag  Group  Last read         At     Status
+        G    G1     2026-03-04 06:06  north  died 2026-03-09, overdue since 2026-03-06
+        L    -      2026-03-05 07:00  south  sold 2026-03-05
+        F    G1     2026-03-06 06:05  north  sold 2026-03-08
+        E    G1     2026-03-07 06:04  north  died 2026-03-10, overdue since 2026-03-09
+      """)
+
+    write_file("book.csv", book_of([]))
+    expect run_command("--book book.csv strays log.csv")
+      == printed("{run_command("strays log.csv").stdout}\nSold or dead: none")
+  })
+}
+
+test "an animal that comes back on the day that it's sold is no longer overdue" with scenarios {
+  with_book(times(3, with_x) + times(2, without_x) + [with_x], ["6 X sold"], () => {
+    expect run_command("--book book.csv strays log.csv").stdout.ends_with("""
+      Were overdue, and came back:
+        Tag  Group  Last read         At     Status
+        X    G1     2026-03-03 06:03  north  overdue since 2026-03-05, back 2026-03-06
+
+      Sold or dead:
+        Tag  Group  Last read         At     Status
+        X    G1     2026-03-06 06:03  north  sold 2026-03-06
+
+      """)
+  })
+}

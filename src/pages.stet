@@ -85,8 +85,8 @@ pub fn mixing_page(ranch: Ranch) -> Text {
 pub fn strays_page(ranch: Ranch, missed_days: MissedDays) -> Text {
   log = ranch.log
   strays = find_strays(log, ranch.history, missed_days)
-  away = strays.filter(stray => stray.absence.back is none)
-  sections = [
+  away = strays.filter(stray => stray.is_missing())
+  var sections: List<Text> = [
     section("Overdue", stray_table(log, away.filter(stray => stray.status is :overdue(_)))),
     section(
       "Unread, but unconfirmed",
@@ -97,6 +97,11 @@ pub fn strays_page(ranch: Ranch, missed_days: MissedDays) -> Text {
       stray_table(log, strays.filter(stray => stray.absence.back is not none)),
     ),
   ]
+
+  if ranch.has_book() {
+    gone = strays.filter(stray => stray.status is :gone(_, _))
+    sections.push(section("Sold or dead", stray_table(log, gone)))
+  }
 
   sections.join("\n")
 }

@@ -25,3 +25,5 @@ pub fn Ranch.with_book(log: Log, book: Book, gap: Duration, confirm: ConfirmDays
   (stocked, set_aside) = apply_book(log, book)
   Ranch { ..Ranch(stocked, gap, confirm), set_aside }
 }
+
+pub fn Ranch.has_book(self) -> Bool { @set_aside is not none }

@@ -2,11 +2,14 @@
 import ./absence { Absence, MissedDays, Status }
 import ./calendar { Day, day_of }
 import ./history { History }
-import ./readings { Animal, Log, Reading, Trough, in_order }
+import ./readings { Animal, Departure, Log, Reading, Trough, in_order }
 import ./roster { Group }
 import ./watch { Reach, Watch }
 
 pub data Stray { absence: Absence, status: Status }
+
+// Whether it's still unread, and the stock book doesn't say why.
+pub fn Stray.is_missing(self) -> Bool { @absence.back is none and @status is not :gone(_, _) }
 
 // What one group did on one day.
 data Turnout {
@@ -16,8 +19,9 @@ data Turnout {
   reach: Reach = Reach {},  // where else it could have been
 }
 
-// Returns each absence that made an animal overdue, and each that's still going on after `needed`
-// whole days, whatever its status. They're in order of the animals' last readings.
+// Returns each absence that made an animal overdue, each that's still going on after `needed`
+// whole days, whatever its status, and one for each animal that was sold or died. They're in order
+// of the animals' last readings.
 pub fn find_strays(log: Log, history: History, needed: MissedDays) -> List<Stray> {
   // An animal that has been unread for that long is listed, whatever its group and the readers did.
   claim if in_order(log.readings) and log.has_every_day() {
@@ -69,6 +73,12 @@ fn still_away(watches: [Watch], log: Log, needed: MissedDays) -> List<Stray> {
   for at, watch in watches {
     invariant every earlier in watches[..at] { is_shown_if_due(strays, earlier, log, needed) }
 
+    last = watch.last_read else continue
+    if log.departures.get(last.animal) is some(departure) {
+      strays.push(judge_gone(watch, departure, log, needed))
+      continue
+    }
+
     absence = watch.absence(back: none) else continue
     if log.last_day() - day_of(absence.last_read) > needed {
       strays.push(judge(absence, log, needed))
@@ -109,6 +119,13 @@ fn judge(take absence: Absence, log: Log, needed: MissedDays) -> Stray {
 
   status = absence.status(log, needed)
   Stray { absence, status }
+}
+
+// Only the days before its date can have made it overdue.
+fn judge_gone(watch: Watch, departure: Departure, log: Log, needed: MissedDays) -> Stray {
+  absence = watch.absence_before(departure.day) else panic("it was read")
+  since: Day? = if absence.status(log, needed) is :overdue(day) { day } else { none }
+  Stray { absence, status: :gone(departure, since) }
 }
 
 fn readings_by_animal(log: Log, day: Day) -> SideTable<Animal, List<Reading>> {

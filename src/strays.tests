@@ -15,6 +15,7 @@ fn strays_in(days: [Str], needed: MissedDays = 2) -> List<Text> {
       :group_away => "group away"
       :group_broke_up => "broke up"
       :no_group => "no group"
+      :gone(_, _) => panic("there is no book")
     }
 
     back = if stray.absence.back is some(returned) { " back {returned - day(0)}" } else { "" }

@@ -127,7 +127,15 @@ pub fn Watch.add_absent_day(edit self, day: Day, group_drank: Bool) {
 pub fn Watch.absence(self, back: Day?) -> Absence? {
   claim if result is some(absence) { absence.has_last_trough() }
 
-  if @absent_days.is_empty() { return none }
+  if @absent_days.is_empty() { none } else { @absence_of(@absent_days, back) }
+}
+
+// The days that it has been absent before this one, even if there are none.
+pub fn Watch.absence_before(self, day: Day) -> Absence? {
+  @absence_of(@absent_days.filter(absent => absent.day < day), back: none)
+}
+
+fn Watch.absence_of(self, take days: List<AbsentDay>, back: Day?) -> Absence? {
   last = try @last_read
   Absence {
     animal: last.animal,
@@ -136,7 +144,7 @@ pub fn Watch.absence(self, back: Day?) -> Absence? {
     last_read: last.time,
     last_trough: last.trough,
     habit: @skips.habit(),
-    days: @absent_days,
+    days,
     back,
   }
 }

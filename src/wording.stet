@@ -72,6 +72,10 @@ pub fn status_text(log: Log, status: Status) -> Text {
     :group_away => "most of its group stayed away too"
     :group_broke_up => "its group has broken up"
     :no_group => "never in a group"
+    :gone(departure, overdue_since) => {
+      overdue = overdue_since.map(since => ", overdue since {day_text(since)}") else ""
+      "{departure.fate.name} {day_text(departure.day)}{overdue}"
+    }
   }
 }
 
