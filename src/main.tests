@@ -1049,3 +1049,29 @@ test "an animal that comes back on the day that it's sold is no longer overdue" 
       """)
   })
 }
+
+test "companions says who was sold or died, and keeps their contacts" with scenarios {
+  days = times(4, "north:ABCD south:PQR")
+    + ["north:ABCDP south:QR", "north:ABD south:PQR"]
+    + times(2, "north:NB south:QR")
+  with_book(days, ["6 D died", "6 C sold", "7 A N", "7 P sold"], () => {
+    expect run_command("--book book.csv companions D log.csv") == printed("""
+      D died 2026-03-06. It made 6 visits, 2026-03-01 to 2026-03-08.
+
+      Its changes of group:
+        2026-03-03  G1 formed with 4 head, together since 2026-03-01
+        2026-03-06  1 head of G1 died
+
+      Companions:
+        Tag  Group now  Shared visits  Days in same group  First met   Last met
+        B    G1                     6                   5  2026-03-01  2026-03-06
+        N    G1                     6                   5  2026-03-01  2026-03-06
+        C    sold                   5                   5  2026-03-01  2026-03-05
+        P    sold                   1                   0  2026-03-05  2026-03-05
+      """)
+
+    page = run_command("--book book.csv companions C log.csv").stdout
+    expect page.starts_with("C was sold 2026-03-06. It made 5 visits")
+      and page.contains("D    died ")
+  })
+}

@@ -110,17 +110,31 @@ pub fn companions_page(ranch: Ranch, animal: Animal, from: Day) -> Text {
   log = ranch.log
   visit_count = listed_visits(ranch, animal, from).size
   changes = ranch.history.changes.filter(change => change.animals.has(animal))
-  group =
-    ranch.history.latest().group_of[animal].map(current => group_name(current)) else "no group"
   span = span_text(from, log.last_day())
   headings = ["Tag", "Group now", "Shared visits", "Days in same group", "First met", "Last met"]
   sections = [
-    "{log.tags[animal]} is in {group}. It made {visit_count.with_noun("visit")}, {span}.\n",
+    "{whereabouts(ranch, animal)}. It made {visit_count.with_noun("visit")}, {span}.\n",
     section("Its changes of group", changes.map(change => change_text(change)).join("\n")),
     section("Companions", columns(headings, companion_rows(ranch, animal, from), numeric: [2, 3])),
   ]
 
   sections.join("\n")
+}
+
+fn whereabouts(ranch: Ranch, animal: Animal) -> Text {
+  tag = ranch.log.tags[animal]
+  if ranch.log.departures.get(animal) is some(departure) {
+    verb = if departure.fate is :sold { "was sold" } else { "died" }
+    return "{tag} {verb} {day_text(departure.day)}"
+  }
+
+  group = ranch.history.latest().group_of[animal]
+  "{tag} is in {group.map(current => group_name(current)) else "no group"}"
+}
+
+fn group_now(ranch: Ranch, animal: Animal) -> Text {
+  if ranch.log.departures.get(animal) is some(departure) { return departure.fate.name }
+  group_or_dash(ranch.history.latest().group_of[animal])
 }
 
 fn companion_rows(ranch: Ranch, animal: Animal, from: Day) -> List<List<Text>> {
@@ -136,7 +150,7 @@ fn companion_rows(ranch: Ranch, animal: Animal, from: Day) -> List<List<Text>> {
   log = ranch.log
   find_companions(visits_from(ranch.visits, from), animal).map(companion => [
     log.tags[companion.animal],
-    group_or_dash(ranch.history.latest().group_of[companion.animal]),
+    group_now(ranch, companion.animal),
     "{companion.shared_visits}",
     "{days_in_same_group(ranch, animal, companion.animal, from)}",
     day_text(companion.first_met),
