@@ -100,6 +100,7 @@ Strays
   water that they now share. That's water used in the last week, and after the day that they met. After
   a merge that goes for both groups. Troughs that a mob left behind, however many, excuse only its own
   members.
+- Such a trough goes on counting after all of the animals that were seen there are sold or dead (rule 3).
 - An animal that joins or moves, or founds a group after leaving another, brings none of its old troughs
   to the others.
 - The report lists every silent reader, including those that excuse nobody.

@@ -54,7 +54,5 @@ pub fn find_companions(visits: [Visit], animal: Animal) -> List<Companion> {
 // Counts the logged days, from `from` on, on which the two were in the same group.
 pub fn days_in_same_group(ranch: Ranch, first: Animal, second: Animal, from: Day) -> Int {
   rosters = ranch.history.rosters[ranch.log.days.partition_point(day => day < from)..]
-  rosters.count(roster => {
-    roster.group_of[first] is not none and roster.group_of[first] == roster.group_of[second]
-  })
+  rosters.count(roster => roster.are_together(first, second))
 }

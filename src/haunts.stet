@@ -117,6 +117,32 @@ pub fn Haunts.within_reach(self, today: Day) -> List<(Trough, Day)> {
   })
 }
 
+// The last day on which the trough was used or inherited. Its whole group learned of it then.
+pub fn Haunts.last_shared(self, trough: Trough) -> Day {
+  haunt = @haunt_at(trough)
+  max(haunt.first, haunt.last)
+}
+
+fn Haunts.haunt_at(self, trough: Trough) -> Haunt {
+  @haunts.first_where(haunt => haunt.trough == trough) else panic("it's one of these haunts")
+}
+
+// Takes over one of another animal's haunts, with the water that was used alongside it.
+pub fn Haunts.inherit(edit self, from: Haunts, trough: Trough, day: Day) {
+  claim every each: Trough { @has(each) == ((old self).has(each) or each == trough) }
+
+  haunt = from.haunt_at(trough)
+  if edit @haunts.first_where(own => own.trough == trough) is some(own) {
+    own.is_private = false
+  } else {
+    @haunts.push(Haunt { ..haunt, first: day })
+  }
+
+  alongside = from.haunts.filter(other => from.is_alongside(haunt, other))
+  @old_neighbors.extend(alongside.map(other => (trough, other.trough)))
+  @old_neighbors.extend(from.old_neighbors.keys().filter(pair => pair.0 == trough))
+}
+
 fn Haunt.is_in_use(self, today: Day) -> Bool { today - @last <= recent_days }
 
 // Whether it was used alongside another trough that's still in use, and its reader hasn't shown

@@ -32,6 +32,10 @@ pub fn Roster.groups(self, animals: [Animal]) -> Map<Group, List<Animal>> {
   groups
 }
 
+pub fn Roster.are_together(self, first: Animal, second: Animal) -> Bool {
+  @group_of[first] is not none and @group_of[first] == @group_of[second]
+}
+
 pub proof fn nobody_is_in_two_groups(
   roster: Roster,
   animals: [Animal],

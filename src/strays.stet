@@ -55,6 +55,7 @@ pub fn find_strays(log: Log, history: History, needed: MissedDays) -> List<Stray
       }
     }
 
+    if at > 0 { hand_down_troughs(edit watches, log, history, at) }
     readings = readings_by_animal(log, day)
     ended = watch_day(edit watches, log, history, at, readings)
     judged = ended.map(absence => judge(absence, log, needed))
@@ -143,6 +144,30 @@ fn readings_by_animal(log: Log, day: Day) -> SideTable<Animal, List<Reading>> {
   var readings = SideTable<Animal, List<Reading>>.filled(log.tags, [])
   for reading in log.readings_on(day) { readings[reading.animal].push(reading) }
   readings
+}
+
+// Only a group's older members know of a trough whose reader died before the rest came. The rest
+// may still be drinking there, so they inherit it when the last of those is sold or dies.
+fn hand_down_troughs(edit watches: SideTable<Animal, Watch>, log: Log, history: History, at: Int) {
+  claim watches.items.size == old watches.items.size
+  claim every number, watch in watches.items {
+    watch.last_read == (old watches).items[number].last_read
+      and watch.absent_days == (old watches).items[number].absent_days
+  }
+
+  if log.departures.is_empty() { return }
+  day = log.days[at]
+  for _, members in history.rosters[at - 1].groups(log.animals()) {
+    staying = members.filter(animal => not log.is_gone(animal, day))
+    for leaver in members.filter(animal => log.is_gone(animal, day)) {
+      haunts = copy watches[leaver].haunts
+      for (trough, _) in haunts.within_reach(day) {
+        then = history.rosters[log.days.partition_point(each => each < haunts.last_shared(trough))]
+        if staying.any(animal => then.are_together(animal, leaver)) { continue }
+        for animal in staying { watches[animal].inherit(haunts, trough, log.days[at - 1]) }
+      }
+    }
+  }
 }
 
 // Takes the log's day at this position into every watch, and returns the absences that it ended.

@@ -1,12 +1,22 @@
+import ./book { read_book }
 import ./herds { Herds, Shuffles, shuffled_days }
 import ./ranch { Ranch }
 import ./readings { LoadOptions, Loader }
-import ./sketch { csv_of, day, log_of, times }
+import ./sketch { book_of, csv_of, day, log_of, times }
 import ./wording { trough_list }
 
 // Returns each stray, such as "d overdue 5" or "d silent n".
 fn strays_in(days: [Str], needed: MissedDays = 2) -> List<Text> {
-  ranch = Ranch(log_of(days), 10m, 3)
+  strays_of(Ranch(log_of(days), 10m, 3), needed)
+}
+
+// The same with a stock book, leaving out the sold and the dead.
+fn strays_despite(entries: [Str], days: [Str]) -> List<Text> {
+  ranch = Ranch.with_book(log_of(days), read_book(book_of(entries)), 10m, 3)
+  strays_of(ranch, 2).filter(stray => not stray.ends_with("gone"))
+}
+
+fn strays_of(ranch: Ranch, needed: MissedDays) -> List<Text> {
   find_strays(ranch.log, ranch.history, needed).map(stray => {
     status = match stray.status {
       :overdue(since) => "overdue {since - day(0)}"
@@ -15,7 +25,7 @@ fn strays_in(days: [Str], needed: MissedDays = 2) -> List<Text> {
       :group_away => "group away"
       :group_broke_up => "broke up"
       :no_group => "no group"
-      :gone(_, _) => panic("there is no book")
+      :gone(_, _) => "gone"
     }
 
     back = if stray.absence.back is some(returned) { " back {returned - day(0)}" } else { "" }
@@ -727,4 +737,43 @@ test "however animals change sides, only a reader that it or its groups used exc
         or groups.any(group => water.get(successors.get(group) else group)?.has(trough) == true)
     })
   }
+}
+
+// The reader at e dies before p, q and r come, so only a and b were ever seen there.
+fn with_newcomers() -> List<Str> { times(3, "n:ab e:ab") + times(4, "n:abpqr") }
+
+const old_hands_sold: List<Str> = ["8 a sold", "8 b sold"]
+
+test "a dead reader goes on excusing a group after all that were seen at it are sold" {
+  days = with_newcomers() + times(each(0, 20), "n:pqr") + times(3, "n:pq")
+  expect strays_despite(old_hands_sold, days) == ["r silent e"]
+}
+
+test "it excuses those that come after the sale too, even when their hosts are sold in turn" {
+  days = with_newcomers() + times(5, "n:pqrxyz") + times(9, "n:xyz") + times(3, "n:xy")
+  expect strays_despite(old_hands_sold + ["13 p sold", "13 q sold", "13 r died"], days)
+    == ["z silent e"]
+}
+
+test "and those that ran with their hosts elsewhere, back when it was last used" {
+  days = times(3, "n:ab e:ab s:pqrwxyz")
+    + times(4, "n:abpqr s:wxyz")
+    + times(2, "n:pqr s:wxyz")
+    + times(5, "n:pqrxyz s:w")
+    + times(9, "n:xyz s:")
+    + times(3, "n:xy s:")
+  entries = old_hands_sold + ["15 p sold", "15 q sold", "15 r sold", "15 w sold"]
+  expect strays_despite(entries, days) == ["z silent e"]
+}
+
+test "until it has worked for a week, or the group has moved" {
+  mended = with_newcomers() + times(8, "n:pqr e:") + times(3, "n:pq")
+  expect strays_despite(old_hands_sold, mended) == ["r overdue 17"]
+  moved = with_newcomers() + times(9, "w:pqr") + times(3, "w:pq")
+  expect strays_despite(old_hands_sold, moved) == ["r overdue 18"]
+}
+
+test "the sold leave the others neither a trough that they had left behind, nor the saleyard's" {
+  days = times(3, "n:pqr e:ab s:ab") + times(5, "n:abpqr") + ["n:pqr yard:ab"] + times(3, "n:pq")
+  expect strays_despite(["9 a sold", "9 b sold"], days) == ["r overdue 11"]
 }

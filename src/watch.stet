@@ -107,6 +107,11 @@ pub fn Watch.follow_group(edit self, reach: Reach) {
     reach.of_some.filter(trough => reach.of_all.has(trough) or @within_reach.has(trough))
 }
 
+// Makes a trough its own haunt, if that was within its reach through an animal that's now gone.
+pub fn Watch.inherit(edit self, from: Haunts, trough: Trough, day: Day) {
+  if @within_reach.has(trough) { @haunts.inherit(from, trough, day) }
+}
+
 pub fn Watch.add_absent_day(edit self, day: Day, group_drank: Bool) {
   claim @absent_days.size == old @absent_days.size + 1
   claim @absent_days.last() is some(added) and added.day == day and added.group_drank == group_drank
