@@ -78,6 +78,23 @@ fn Land.visits(self, edit rng: random.Rng, has_heartbeats: Bool) -> Text {
   words.join(" ")
 }
 
+// The same days with a stock book, in which about half of the animals are sold or die, on one of
+// three dates. One may be read on its date, or have been unread for some days. Some days have no
+// rows.
+pub fn Herds.with_sales(self) -> (List<Text>, List<Text>) {
+  var rng = random.new(@seed), days = @days(), entries = List<Text>()
+  dates = List.filled_by(3, _ => 2 + rng.below(@day_count - 1))
+  for tag in tags {
+    if rng.below(2) == 0 { continue }
+    date = dates[rng.below(3)]
+    entries.push("{date} {tag} {if rng.below(2) == 0 { "sold" } else { "died" }}")
+    for at in max(date - rng.below(5), 1)..days.size { days[at] = days[at].replace(tag, "") }
+  }
+
+  if dates[0] < days.size { days[dates[0] - 1] = "" }
+  (days, entries)
+}
+
 // A wilder ranch: for a few days, each of eight animals drinks at any trough or goes unread.
 pub type Whereabouts = n | s | w | unread
 pub type ShuffleDays = Int where 1 <= it <= 4
