@@ -1,6 +1,8 @@
+import ./book { read_book }
 import ./herds { Herds, Shuffles, shuffled_days, tags }
-import ./sketch { day, letters, log_of, times }
+import ./sketch { book_of, day, letters, log_of, times }
 import ./roster { group_name }
+import ./stock { apply_book }
 import ./visits { find_visits }
 
 // Returns each day's groups, such as "G1=abc G2=xy".
@@ -477,4 +479,44 @@ test "whatever came before, bunches that keep to themselves are the groups in --
   groups = follow_groups(log, find_visits(log, 10m), herds.confirm).latest().groups(log.animals())
   expect groups.values().map(members => letters(log, members)).sorted()
     == bunches.filter(bunch => bunch.size >= 2).sorted()
+}
+
+test "whatever is sold, it leaves its group on its date, and is in none from then on" (
+  herds: Herds,
+) {
+  (days, sales) = herds.with_sales()
+  unstocked = log_of(days.map(visits => visits[..]))
+  book = read_book(book_of(sales.map(sale => sale[..])))
+  log = apply_book(unstocked, book).0
+  history = follow_groups(log, find_visits(log, 10m), herds.confirm)
+  expect history.changes.map(change => change.day).is_sorted()
+  expect history.latest().groups(log.animals()).all((_, members) => members.size >= 2)
+  for at, roster in history.rosters {
+    expect roster.group_of.items
+      == log.animals().map(animal => group_by_changes(history.changes, animal, log.days[at]))
+  }
+
+  for entry in book.entries.filter(entry => entry.day <= log.last_day()) {
+    animal = log.find_animal(entry.tag) else continue
+    from = log.days.count(each => each < entry.day)
+    for at in from..log.days.size {
+      expect history.rosters[at].group_of[animal] is none
+      expect history.morning_roster(at, log.days[at]).group_of[animal] is none
+    }
+
+    // Its one change from then on is its leaving, if it had a group to leave.
+    later = history.changes.filter(change => change.day >= entry.day and change.animals.has(animal))
+    had = history.rosters[from - 1].group_of[animal]
+    expect later.size == if had is none { 0 } else { 1 }
+    if later is [change] {
+      expect change.day == entry.day
+      expect change.kind is :gone(group, fate) and had == group and entry.event == :gone(fate)
+    }
+  }
+
+  // Nothing changes before the first date.
+  first = book.entries.map(entry => entry.day).min() else return
+  unsold = follow_groups(unstocked, find_visits(unstocked, 10m), herds.confirm)
+  expect history.changes.filter(change => change.day < first)
+    == unsold.changes.filter(change => change.day < first)
 }

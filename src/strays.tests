@@ -641,18 +641,21 @@ fn add_skip(edit skips: List<Int>, days_between: Int, skipped: [Int], worked: [I
 // Which troughs excuse an animal, or hide a day, is left open between two plain limits, which meet
 // whenever every reader works. At least it's those of the last week, and at most it's all of the
 // ranch's.
-test "on any ranch, nobody is overdue too soon or too late" (herds: Herds, needed: FewMissedDays) {
-  ranch = Ranch(log_of(herds.days().map(visits => visits[..])), 10m, herds.confirm)
+fn expect_timely_alarms(ranch: Ranch, needed: MissedDays) {
   log = ranch.log
   diary = diary_of(ranch)
   strays = find_strays(log, ranch.history, needed)
   positions = List.filled_by(log.days.size, at => at)
   every_trough = List.filled_by(log.troughs.size, at => Trough.at(log.troughs, at))
   for animal in log.animals() {
+    departure = log.departures.get(animal)
     var least_skips: List<Int> = [0, 0, 0], most_skips: List<Int> = [0, 0, 0]
     for last in positions.filter(at => diary.was_read(animal, at)) {
       back = positions.first_where(at => at > last and diary.was_read(animal, at))
-      unread = positions[last + 1..back else positions.size]
+      unread = positions[last + 1..back else positions.size].filter(at => {
+        if departure is some(gone) { log.days[at] < gone.day } else { true }
+      })
+
       skipped = unread.filter(at => diary.group_drank(animal, at))
       week = positions.find_where(at => log.days[at] >= log.days[last] - 7) else panic("`last` is")
       turned_up = if back is some(at) { diary.troughs[Int(animal)][at] } else { [] }
@@ -673,17 +676,35 @@ test "on any ranch, nobody is overdue too soon or too late" (herds: Herds, neede
         stray.absence.animal == animal and day_of(stray.absence.last_read) == log.days[last]
       })
 
-      if found.first()?.status is some(:overdue(since)) {
+      is_gone = back is none and departure is not none
+      expect found.any(stray => stray.status is :gone(_, _)) == is_gone
+      if found.first()?.status is some(:overdue(since) | :gone(_, some(since))) {
         expect soonest is some(at) and log.days[at] <= since
         expect if latest is some(at) { since <= log.days[at] } else { true }
         expect found.map(stray => stray.absence.back) == [back.map(at => log.days[at])]
       } else {
         expect latest is none
         expect found.size
-          == if back is none and log.last_day() - log.days[last] > needed { 1 } else { 0 }
+          == if is_gone or (back is none and log.last_day() - log.days[last] > needed) {
+            1
+          } else {
+            0
+          }
       }
     }
   }
+}
+
+test "on any ranch, nobody is overdue too soon or too late" (herds: Herds, needed: FewMissedDays) {
+  log = log_of(herds.days().map(visits => visits[..]))
+  expect_timely_alarms(Ranch(log, 10m, herds.confirm), needed)
+}
+
+test "nor when some of its animals are sold or die" (herds: Herds, needed: FewMissedDays) {
+  (days, sales) = herds.with_sales()
+  log = log_of(days.map(visits => visits[..]))
+  book = read_book(book_of(sales.map(sale => sale[..])))
+  expect_timely_alarms(Ranch.with_book(log, book, 10m, herds.confirm), needed)
 }
 
 test "on any ranch, a group is only said to have stayed away if it exists, and did" (
