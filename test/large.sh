@@ -41,3 +41,28 @@ grep -q '^G1 (t0) and G2 (t1) shared 24 visits' mixing
 # Every reading is in one visit.
 "$PROGRAM" visits year.csv > visits
 [ "$(awk 'NR > 1 { head += $4 } END { print head + 1 }' visits)" -eq "$(wc -l < year.csv)" ]
+
+# The book has every animal. Each gets a new tag on the last day. Half of each mob is sold that day
+# too, the stray is found dead, and one sale is dated too early.
+awk 'BEGIN {
+  print "date,tag,event,new_tag"
+  for (animal = 1; animal < 4999; animal++) {
+    printf "2026-12-31,982%012d,retagged,900%012d\n", animal, 5000 - animal
+    if (animal % 2) printf "2026-12-31,900%012d,sold,\n", 5000 - animal
+  }
+  print "2026-12-10,982000000004999,died,"
+  print "2026-06-01,982000000000000,sold,"
+}' > book.csv
+
+"$PROGRAM" --book book.csv report year.csv > report
+grep -q '^Overdue: none' report
+grep -q '982000000000000 sold 2026-06-01: 982000000000000 was read 2026-06-02' report
+[ "$(grep -c '2026-12-31  .* sold' report)" = 19 ]
+
+"$PROGRAM" --book book.csv strays year.csv > strays
+grep -q '982000000004999 .* died 2026-12-10, overdue since 2026-12-02' strays
+[ "$(grep -c 'sold 2026-12-31' strays)" = 2499 ]
+
+"$PROGRAM" --book book.csv companions 982000000000001 year.csv > companions
+grep -q '^900000000004999 was sold 2026-12-31' companions
+[ "$(grep -c '^  9' companions)" = 499 ]
