@@ -1,6 +1,6 @@
 // Gives a day's parties their group numbers, and says what has changed since the day before.
 import ./calendar { Day }
-import ./party { Arrivals, Party }
+import ./party { Arrivals, Party, is_in_any }
 import ./readings { Animal, Fate }
 import ./roster { Group, Roster }
 
@@ -30,10 +30,20 @@ pub fn apply_parties(
   arrivals: Arrivals,
   day: Day,
 ) -> List<Change> {
+  claim only_affect(parties, result, old roster, roster)
+
   origins = parties.map(party => party.members.sorted().group_by(each => roster.group_of[each]))
+  prove every at, lots in origins {
+    every _, lot in lots {
+      every animal in lot { parties[at].members.has(animal) }
+    }
+  }
+
   heirs = find_heirs(origins)
   var changes = List<Change>()
   for at, party in parties {
+    invariant only_affect(parties, changes, old roster, roster)
+
     inherited = heirs.filter((_, heir) => heir == at).keys()
     kept = inherited.min_by(group => (-origins[at][group].size, group))
     is_new = kept is none and party.members.size >= 2
@@ -43,6 +53,9 @@ pub fn apply_parties(
     // Nobody has been with the group for longer than the group itself has been in this party.
     start = if kept is some(own) { first_arrival(origins[at][own], arrivals) } else { party.since }
     for origin, animals in origins[at] {
+      invariant only_affect(parties, changes, old roster, roster)
+
+      prove every animal in animals { is_in_any(parties, animal) }
       kind: ChangeKind = match (origin, group) {
         (none, none) => continue
         (none, some(to)) => if is_new and origins[at].size == 1 { :formed(to) } else { :joined(to) }
@@ -67,6 +80,15 @@ pub fn apply_parties(
   }
 
   changes
+}
+
+spec fn only_affect(parties: [Party], changes: [Change], before: Roster, after: Roster) -> Bool {
+  (every change in changes {
+    every animal in change.animals { is_in_any(parties, animal) }
+  })
+    and every animal: Animal {
+      is_in_any(parties, animal) or after.group_of.get(animal) == before.group_of.get(animal)
+    }
 }
 
 fn first_arrival(animals: [Animal], arrivals: Arrivals) -> Day {

@@ -1,7 +1,7 @@
 // Finds new groups among the animals that have none.
 import graph
 import ./calendar { Day }
-import ./party { ConfirmDays, Party }
+import ./party { ConfirmDays, Party, are_drawn_from }
 import ./readings { Animal }
 import ./visits { VisitDay }
 
@@ -14,6 +14,8 @@ data Loner { animal: Animal, days: List<Int> }
 // seldom meet. It's enough that a chain of shared visits links them. The chain has to survive
 // leaving out any one day, so that a chance meeting of two mobs doesn't make them one.
 pub fn found_groups(window: [VisitDay], animals: [Animal], confirm: ConfirmDays) -> List<Party> {
+  claim are_drawn_from(result, animals)
+
   loners = animals.map(animal => Loner { animal, days: last_days(window, animal, confirm) })
   var chains = List.filled(loners.size, List<Size>())
   for left_out in 0..window.size {

@@ -3,7 +3,7 @@ import ./calendar { Day }
 import ./changes { Change, apply_parties }
 import ./founding { found_groups }
 import ./merging { merge_parties }
-import ./party { Arrivals, ConfirmDays, Party, window_days }
+import ./party { Arrivals, ConfirmDays, Party, are_drawn_from, window_days }
 import ./readings { Animal, Fate, Log }
 import ./roster { Group, Roster }
 import ./splitting { split_group }
@@ -18,11 +18,22 @@ pub data History {
 }
 
 pub fn follow_groups(log: Log, visits: [Visit], confirm: ConfirmDays) -> History {
+  // A sold or dead animal is in no group from its date on.
+  claim result.rosters.size == log.days.size
+  claim if log.days.is_sorted() {
+    every at, roster in result.rosters { roster.has_none_gone(log, log.days[at]) }
+  }
+
   var history = History { rosters: [], changes: [] }, window = List<VisitDay>()
   var roster = Roster.new(log), group_count = 0
   var missed_days = SideTable<Animal, Int>.filled(log.tags, 0)
   var arrivals = Arrivals.filled(log.tags, log.days[0])
-  for day in log.days {
+  for done, day in log.days {
+    invariant history.rosters.size == done
+    invariant if log.days.is_sorted() {
+      every at, earlier in history.rosters { earlier.has_none_gone(log, log.days[at]) }
+    }
+
     if window.size == window_days { window.remove(0) }
     window.push(VisitDay.new(log, visits, day))
     history.changes.append(remove_gone(edit roster, log, day))
@@ -37,7 +48,17 @@ pub fn follow_groups(log: Log, visits: [Visit], confirm: ConfirmDays) -> History
     loners = animals.filter(animal => roster.group_of[animal] is none)
     founded = found_groups(window, loners, confirm)
     changes.append(apply_parties(edit roster, edit group_count, founded, arrivals, day))
+    prove roster.has_none_gone(log, day)
+    prove every change in changes {
+      every animal in change.animals { not log.is_gone(animal, day) }
+    }
+
     for change in take changes {
+      invariant history.rosters.size == done
+      invariant if log.days.is_sorted() {
+        every at, earlier in history.rosters { earlier.has_none_gone(log, log.days[at]) }
+      }
+
       if change.kind is :formed(group) { history.backdate(log.days, change, group) }
 
       // Leaving brings no new company, and an animal may be well on its way to joining some.
@@ -57,6 +78,8 @@ pub fn follow_groups(log: Log, visits: [Visit], confirm: ConfirmDays) -> History
 // Takes the sold and the dead out of their groups. Their dates may be among the days with no rows
 // that came just before this one.
 fn remove_gone(edit roster: Roster, log: Log, today: Day) -> List<Change> {
+  claim roster.has_none_gone(log, today)
+
   var lots = Map<(Day, Group, Fate), List<Animal>>()
   for animal, departure in log.departures {
     if departure.day <= today and roster.group_of[animal].take() is some(group) {
@@ -80,6 +103,8 @@ fn drop_absent(
   day: Day,
   animals: [Animal],
 ) -> List<Change> {
+  claim if (old roster).has_none_gone(log, day) { roster.has_none_gone(log, day) }
+
   read = Set.of(log.readings_on(day).map(reading => reading.animal))
   for animal in read { missed_days[animal] = 0 }
 
@@ -106,6 +131,8 @@ fn regroup(
   animals: [Animal],
   confirm: ConfirmDays,
 ) -> List<Party> {
+  claim are_drawn_from(result, animals)
+
   today = window[window.size - 1].day
   var parties = List<Party>()
   for _, members in yesterday.groups(animals) {

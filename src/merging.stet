@@ -1,6 +1,6 @@
 // Merges parties that keep drinking together. A lone animal joins a group by the same rule.
 import ./calendar { Day }
-import ./party { Arrivals, ConfirmDays, Party }
+import ./party { Arrivals, ConfirmDays, Party, is_in_any }
 import ./readings { Animal }
 import ./visits { Visit, VisitDay }
 
@@ -20,6 +20,10 @@ pub fn merge_parties(
   edit arrivals: Arrivals,
   confirm: ConfirmDays,
 ) -> List<Party> {
+  claim every party in result {
+    every animal in party.members { is_in_any(old parties, animal) }
+  }
+
   parties.sort_by(party => party.members.size)
   var party_of = SideTable<Animal, Size?>.filled(arrivals.items, none)
   for at, party in parties {

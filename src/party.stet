@@ -16,3 +16,13 @@ pub data Party {
   members: List<Animal>,
   since: Day,  // the first day of the evidence, if it was split or founded today, or else today
 }
+
+pub spec fn are_drawn_from(parties: [Party], animals: [Animal]) -> Bool {
+  every party in parties {
+    every animal in party.members { animals.has(animal) }
+  }
+}
+
+pub spec fn is_in_any(parties: [Party], animal: Animal) -> Bool {
+  any party in parties { party.members.has(animal) }
+}

@@ -22,6 +22,10 @@ pub fn Ranch.new(take log: Log, gap: Duration, confirm: ConfirmDays) -> Ranch {
 }
 
 pub fn Ranch.with_book(log: Log, book: Book, gap: Duration, confirm: ConfirmDays) -> Ranch {
+  // No entry in the book loses a reading, or a contact between two of them.
+  claim result.log.keeps_readings_of(log)
+  claim has_every_contact(result.visits, result.log.readings, gap)
+
   (stocked, set_aside) = apply_book(log, book)
   Ranch { ..Ranch(stocked, gap, confirm), set_aside }
 }

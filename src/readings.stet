@@ -32,6 +32,18 @@ pub spec fn Log.has_every_day(self) -> Bool {
   every reading in @readings { @days.has(day_of(reading.time)) }
 }
 
+// Every reading of the other log is here too, under its animal's newest tag.
+pub spec fn Log.keeps_readings_of(self, other: Log) -> Bool {
+  every reading in other.readings {
+    any kept in @readings {
+      kept.time == reading.time
+        and kept.trough == reading.trough
+        and other.tags.get(Int(reading.animal)) is some(tag)
+        and @tags.get(Int(kept.animal)) == (@newest_tags.get(tag) else tag)
+    }
+  }
+}
+
 pub fn Log.animals(self) -> List<Animal> { List.filled_by(@tags.size, at => Animal.at(@tags, at)) }
 
 pub fn Log.last_day(self) -> Day { @days[@days.size - 1] }
@@ -42,6 +54,8 @@ pub fn Log.is_gone(self, animal: Animal, day: Day) -> Bool {
 
 // The animals that haven't been sold or died by this day.
 pub fn Log.animals_on(self, day: Day) -> List<Animal> {
+  claim every animal in result { not @is_gone(animal, day) }
+
   @animals().filter(animal => not @is_gone(animal, day))
 }
 
@@ -63,17 +77,28 @@ pub fn Log.find_animal(self, tag: Str) -> Animal? {
 
 // The log as if each animal had always worn its newest tag.
 pub fn Log.retagged(self, take newest_tags: Map<Text, Text>) -> Log {
+  claim in_order(result.readings)
+  claim result.days == @days and if @has_every_day() { result.has_every_day() }
+  claim result.keeps_readings_of(self)
+
   names = @tags.map(tag => newest_tags.get(tag) else tag)
   tags = Set.of(names).keys().sorted()
-  var wearers = Map<Text, Animal>()
-  for number, tag in tags { wearers[tag] = Animal(number) }
-
+  wearers = animals_by_tag(tags)
   animals = names.map(name => wearers[name])
+  prove every at, name in names { tags.get(Int(animals[at])) == name }
   var readings =
     @readings.map(reading => Reading { ..reading, animal: animals[Int(reading.animal)] })
   readings.sort_by(reading => (reading.time, reading.trough, reading.animal))
   readings.dedup()
   Log { tags, troughs: @troughs, readings, days: @days, heard: @heard, newest_tags }
+}
+
+pub fn animals_by_tag(tags: [Text]) -> Map<Text, Animal> {
+  claim every tag, animal in result { tags.get(Int(animal)) == tag }
+
+  var animals = Map<Text, Animal>()
+  for number, tag in tags { animals[tag] = Animal(number) }
+  animals
 }
 
 // Readers differ in whether they put a space after a tag's country code, and in which kind.

@@ -1,4 +1,5 @@
 // Who is in which group on one day.
+import ./calendar { Day }
 import ./readings { Animal, Log }
 
 // Groups are numbered from 1, and a number is never used again.
@@ -15,6 +16,10 @@ pub fn Roster.new(log: Log) -> Roster { Roster { group_of: SideTable.filled(log.
 pub fn Roster.groups(self, animals: [Animal]) -> Map<Group, List<Animal>> {
   claim every group, members in result {
     every animal in members { @group_of.get(animal) is some(slot) and slot == group }
+  }
+
+  claim every _, members in result {
+    every animal in members { animals.has(animal) }
   }
 
   // No member is left out.
@@ -34,6 +39,12 @@ pub fn Roster.groups(self, animals: [Animal]) -> Map<Group, List<Animal>> {
 
 pub fn Roster.are_together(self, first: Animal, second: Animal) -> Bool {
   @group_of[first] is not none and @group_of[first] == @group_of[second]
+}
+
+pub spec fn Roster.has_none_gone(self, log: Log, day: Day) -> Bool {
+  every animal, departure in log.departures {
+    if departure.day <= day { @group_of.get(animal) is not some(some(_)) }
+  }
 }
 
 pub proof fn nobody_is_in_two_groups(

@@ -1,6 +1,6 @@
 // Splits a group whose parts have stopped drinking together.
 import graph
-import ./party { ConfirmDays, Party }
+import ./party { ConfirmDays, Party, are_drawn_from }
 import ./readings { Animal }
 import ./visits { VisitDay }
 
@@ -9,6 +9,8 @@ import ./visits { VisitDay }
 // It looks back a day at a time, and links the members that shared a visit, until two parts that
 // nothing links have each drunk on `confirm` days. Being unread is no evidence of being apart.
 pub fn split_group(window: [VisitDay], members: [Animal], confirm: ConfirmDays) -> List<Party> {
+  claim are_drawn_from(result, members)
+
   today = window[window.size - 1].day
   positions = List.filled_by(members.size, at => at)
   var links = graph.UnionFind.new()
@@ -16,6 +18,10 @@ pub fn split_group(window: [VisitDay], members: [Animal], confirm: ConfirmDays) 
     link_members(edit links, window[first], members)
     labels = links.labels(members.size)
     parts = positions.group_by(at => labels[at]).map((_, part) => part.map(at => members[at]))
+    prove every part in parts {
+      every animal in part { members.has(animal) }
+    }
+
     if parts.size == 1 { break }
 
     var settled = parts.filter(part => days_drunk(window[first..], part) >= confirm)

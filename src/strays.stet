@@ -33,9 +33,12 @@ pub fn find_strays(log: Log, history: History, needed: MissedDays) -> List<Stray
   // Nobody is overdue unless the reader that last read it worked on two days that it was absent.
   claim every stray in result { stray.is_fair(log) }
 
+  // An animal that was sold or died is never among the missing, and no other is called gone.
+  claim every stray in result { stray.agrees_with_book(log) }
+
   var watches = SideTable<Animal, Watch>.filled(log.tags, Watch.new()), strays = List<Stray>()
   for at, day in log.days {
-    invariant every stray in strays { stray.is_fair(log) }
+    invariant every stray in strays { stray.is_fair(log) and stray.agrees_with_book(log) }
     invariant if in_order(log.readings) {
       every number, watch in watches.items {
         if watch.last_read is some(last) {
@@ -67,7 +70,7 @@ pub fn find_strays(log: Log, history: History, needed: MissedDays) -> List<Stray
 }
 
 fn still_away(watches: [Watch], log: Log, needed: MissedDays) -> List<Stray> {
-  claim every stray in result { stray.is_fair(log) }
+  claim every stray in result { stray.is_fair(log) and stray.agrees_with_book(log) }
   claim every watch in watches { is_shown_if_due(result, watch, log, needed) }
 
   var strays = List<Stray>()
@@ -112,6 +115,13 @@ spec fn is_shown(strays: [Stray], animal: Animal) -> Bool {
 spec fn Stray.is_fair(self, log: Log) -> Bool {
   if @status is :overdue(_) {
     @absence.days.count(absent => log.heard.has((@absence.last_trough, absent.day))) >= 2
+  }
+}
+
+spec fn Stray.agrees_with_book(self, log: Log) -> Bool {
+  match @status {
+    :gone(departure, _) => log.departures.get(@absence.animal) == departure
+    else => @absence.back is not none or not log.departures.has(@absence.animal)
   }
 }
 
@@ -180,7 +190,7 @@ fn watch_day(
 ) -> List<Absence> {
   require watches.items.size == readings.items.size
   claim watches.items.size == readings.items.size
-  claim every absence in result { absence.has_last_trough() }
+  claim every absence in result { absence.has_last_trough() and absence.back is not none }
   claim every number, watch in watches.items {
     watch.last_read == (readings.items[number].last() else (old watches).items[number].last_read)
   }
@@ -199,6 +209,8 @@ fn watch_day(
   newcomers = history.newcomers(at, day)
   var turnouts = count_turnouts(groups, readings), ended = List<Absence>()
   for number, edit watch in watches.items {
+    invariant every absence in ended { absence.has_last_trough() and absence.back is not none }
+
     animal = Animal(number)
     if newcomers.has(animal) { watch.change_group() }
     watch.group = roster.group_of[animal] else watch.group

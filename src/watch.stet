@@ -57,7 +57,7 @@ pub fn Watch.add_day(
 
   // It may have been drinking all along at the troughs where it has now turned up.
   claim if result is some(absence) {
-    absence.has_last_trough() and every absent in absence.days {
+    absence.has_last_trough() and absence.back == day and every absent in absence.days {
       every reading in readings { absent.troughs.has(reading.trough) }
     }
   }
@@ -130,7 +130,7 @@ pub fn Watch.add_absent_day(edit self, day: Day, group_drank: Bool) {
 }
 
 pub fn Watch.absence(self, back: Day?) -> Absence? {
-  claim if result is some(absence) { absence.has_last_trough() }
+  claim if result is some(absence) { absence.has_last_trough() and absence.back == back }
 
   if @absent_days.is_empty() { none } else { @absence_of(@absent_days, back) }
 }
