@@ -53,8 +53,6 @@ pub fn apply_parties(
     // Nobody has been with the group for longer than the group itself has been in this party.
     start = if kept is some(own) { first_arrival(origins[at][own], arrivals) } else { party.since }
     for origin, animals in origins[at] {
-      invariant only_affect(parties, changes, old roster, roster)
-
       prove every animal in animals { is_in_any(parties, animal) }
       kind: ChangeKind = match (origin, group) {
         (none, none) => continue

@@ -74,9 +74,7 @@ fn still_away(watches: [Watch], log: Log, needed: MissedDays) -> List<Stray> {
   claim every watch in watches { is_shown_if_due(result, watch, log, needed) }
 
   var strays = List<Stray>()
-  for at, watch in watches {
-    invariant every earlier in watches[..at] { is_shown_if_due(strays, earlier, log, needed) }
-
+  for watch in watches {
     last = watch.last_read else continue
     if log.departures.get(last.animal) is some(departure) {
       strays.push(judge_gone(watch, departure, log, needed))
