@@ -46,6 +46,43 @@ Give it one or more CSV files, in any order. They may overlap, and other columns
 ranch's own, as in `--utc-offset +10:00`. A row with no tag is a *heartbeat*, which shows that a reader
 works even when no cattle come. Without those, an unused trough looks like a dead reader.
 
+## The stock book
+Give any command `--book FILE`, and it knows which animals were sold, died or got a new tag. This is
+example/book.csv. Its rows can be in any order, other columns are ignored, and only a retag needs `new_tag`.
+
+    date,tag,event,new_tag,note
+    2026-03-13,D1,sold,,
+    2026-03-13,D2,sold,,
+    2026-03-13,D3,sold,,
+    2026-03-13,C5,sold,,mistyped
+    2026-03-15,A3,died,,found in the gully
+    2026-03-16,B2,retagged,B9,
+
+With it nobody is missing, and `tmp/cattle --book example/book.csv strays example/march.csv` ends:
+
+    Sold or dead:
+      Tag  Group  Last read         At     Status
+      D2   G4     2026-03-12 07:37  west   sold 2026-03-13
+      D3   G4     2026-03-12 07:40  west   sold 2026-03-13
+      D1   G4     2026-03-12 07:40  west   sold 2026-03-13
+      A3   G1     2026-03-12 08:15  north  died 2026-03-15, overdue since 2026-03-14
+
+The report has the sales and the death in its history, and points out the mistake:
+
+    Book entries to check:
+      C5 sold 2026-03-13: C5 was read 2026-03-14 07:10 at east
+
+- An animal that's **sold** or has **died** leaves its group on that date, and the rest are judged without
+  it. Its contacts stay, including that day's. Only the days before its date can have made it overdue.
+- One that's **retagged** may be read by either tag on that date. Every answer is as if it had always worn
+  its newest tag, so B2 is B9 throughout. `companions` and `--tag` take any of its tags.
+- **The readers outrank the book.** An entry is set aside, and listed in the report, if its tag was read
+  after its date, or its new tag before it, or if neither its tag nor an earlier one was read at all.
+  Readings after `--to` set nothing aside, and entries dated after the last row are left out.
+- The run is refused, with the book's line, for a missing column, a bad date, an unknown event, an empty tag,
+  a retag with no new tag or a new tag on another event. So it is for a tag that's twice in one column, a
+  loop of retags, or an entry dated before its tag was fitted. So a tag can't be used again on another animal.
+
 ## How it decides
 - A **visit** is a run of readings at one trough, with no pause of over 10 minutes (`--gap`). Animals
   in the same visit are in **contact**.
@@ -75,10 +112,14 @@ The alarm has limits:
   reader stops counting.
 - Troughs that a mob left behind excuse only its own members. But if some of it drank at the new water in
   the week before, it doesn't seem to have left them, and they excuse the mob that it joins too.
+- An outage doesn't restart the count of missed days, so those on both sides of it add up. An animal that
+  skips 5 days, and whose reader is dead on three of its drinking days in a row, is called overdue.
 - An animal whose group has broken up is shown, and is never overdue.
+- If a stray's tag is put in the book by mistake, no reading contradicts it. It's shown only as sold or dead.
 
 So has the sign of a broken fence:
 - A mob that gets through a fence and keeps to itself for over a week raises no sign.
+- An animal is in no group on the day that it's sold or dies, so its visits that day aren't meetings.
 - An open range raises more false signs, since mobs there may happen to use different troughs for a few
   days.
 
@@ -102,13 +143,15 @@ These are proved for every input. Each ends with where its proof stops.
   them finds nobody else. Turning the files into readings, that a visit never runs past a longer pause,
   the counts and dates, and printing the rows are only tested.
 - **Nobody is forgotten.** An animal that was last read more than `--missed-days` days before the last
-  day is on the list of strays, whatever its group and the readers did. Printing that list is only tested.
+  day is on the list of strays, whatever its group and the readers did. If the book says that it's gone, it's
+  listed as that, and not as missing. Printing that list is only tested.
 - **Overdue.** An absence is called overdue exactly when it has enough days on which the group drank and
   each of the animal's readers was heard from, that day and the days either side. Enough is twice the
   habit plus 2, or `--missed-days` if that's more. Two usual skips and one day between them are never
   enough. A habit is the middle one of three skips, and half of the rest of a group is enough to have
   drunk. Finding the absent days, counting the skips and who drank, and choosing the group to judge by
-  are only tested. So are the date in "overdue since" and the reason for "unconfirmed".
+  are only tested. So are the date in "overdue since", the reason for "unconfirmed", and whether a sold or
+  dead animal had been overdue.
 - **Habits.** Given an absence's days, one that a dead reader hid never shortens the animal's habit, and
   nor does a calendar day that isn't among them. A habit never grows to more than the number of them on
   which the group drank. That the days left out are just those with no rows, that a reader can hide a day
@@ -118,18 +161,27 @@ These are proved for every input. Each ends with where its proof stops.
   unread. The one that last read it is always among them. The step that forgets troughs keeps any used
   in the last week. It keeps an older one until its reader has worked for 7 days since, as long as water
   that was used alongside it is still in use. Finding the group's troughs, including those from before
-  the animal came, leaving out those that another mob left behind, remembering which were used alongside,
-  counting those days, and that troughs are forgotten at all are only tested.
+  the animal came and those that only sold animals were seen at, leaving out those that another mob left
+  behind, remembering which were used alongside, counting those days, and that troughs are forgotten at all
+  are only tested.
 - **Fences.** CHECK FENCE needs meetings on more than one day, and two groups whose known water was
   separate. Given such water and a last meeting on a later day than the first, it's always the verdict,
   unless a split excuses every meeting. Finding the meetings, the water of the week before and the animals
   that a split excuses, and printing the verdict, are only tested.
+- **Sales and deaths.** An animal is only treated as gone by an entry for its tag, with that entry's date, and
+  never if it was read after that date. Each sale or death up to the last row is either followed or on the
+  list to check. An animal that's treated as gone is in no day's roster from its date on. Reading the book,
+  that a sound entry is never set aside, the reasons, the history's lines, the groups that `mixing` goes by,
+  and printing are only tested.
+- **Retags.** Whatever the book says, every reading is kept, with its time and trough, under the tag that was
+  found to be its animal's newest. So any two within the gap of each other still share a visit. Finding the
+  newest tags, setting retags aside, and so that two animals are never taken for one, are only tested.
 
 The proofs are about runs that finish. Indexes and arithmetic that aren't proved safe are checked as the
 program runs, and a failed check stops it.
 
 Also only tested: the options, the readers to check, founding, splitting and dropping, and all of the
 wording. The tests use worked examples on both sides of the rules' limits, plain models of the printed
-contacts, of the overdue rule and of a mixing's water, made-up ranches whose groups change while readers
-fail, a simulated season, and the year of 5,000 head. None of it has been tried on a real ranch's
-readings.
+contacts, of the overdue rule, of a mixing's water and of the book's entries, made-up ranches whose groups
+change while readers fail and animals are sold or retagged, a simulated season, and the year of 5,000 head.
+None of it has been tried on a real ranch's readings.

@@ -708,6 +708,31 @@ test "the example's report begins as the README says" with scenarios {
   })
 }
 
+const example_book: [u8] = embed "../example/book.csv"
+
+test "the example's book does what the README says" with scenarios {
+  with_log(example.utf8_lossy(), () => {
+    write_file("book.csv", example_book)
+    expect run_command("--book book.csv strays log.csv") == printed("""
+      Overdue: none
+
+      Unread, but unconfirmed: none
+
+      Were overdue, and came back: none
+
+      Sold or dead:
+        Tag  Group  Last read         At     Status
+        D2   G4     2026-03-12 07:37  west   sold 2026-03-13
+        D3   G4     2026-03-12 07:40  west   sold 2026-03-13
+        D1   G4     2026-03-12 07:40  west   sold 2026-03-13
+        A3   G1     2026-03-12 08:15  north  died 2026-03-15, overdue since 2026-03-14
+      """)
+
+    expect entries_to_check() == ["C5 sold 2026-03-13: C5 was read 2026-03-14 07:10 at east"]
+    expect run_command("--book book.csv companions B2 log.csv").stdout.starts_with("B9 is in G1.")
+  })
+}
+
 test "the report points out a reader that's never quiet" with scenarios {
   rows = List.filled_by(24, hour => "2026-03-01 {hour.zero_pad(2)}:00,n,lost\n").join("")
   with_log("time,trough,tag\n{rows}2026-03-02 00:00,n,lost\n", () => {
