@@ -1,10 +1,10 @@
 # Notes
 
 ## Open questions
-- **Is it a meeting of two groups when an animal drinks with another mob on the day that it's sold or dies?**
-  Not as built, since it's in no group from its date on. `visits` and `companions` list the contact, and
-  `mixing` doesn't. So two mobs' sale cattle in one yard raise no sign, but nor does a wanderer that dies on
-  its second day through a fence.
+- **Should an animal that was last read at a yard be called overdue while that yard is silent?** Not as built.
+  It hasn't been seen to leave, so it may be held there behind a dead reader, and rule 3 outranks the ticket.
+  It's shown as unconfirmed, with `silent reader at` the yard. So a beast that goes missing on its way back
+  from the yards is shown, but isn't overdue until that reader has worked. A heartbeat there settles it.
 
 ## Rules that must always hold
 1. An animal is in at most one group on any day.
@@ -21,9 +21,12 @@
 11. An animal that's read after the date of its sale or death is never treated as gone, and the report says so.
 12. Otherwise, a sold or dead animal is in no group from its date on.
 13. No entry in the book loses a contact between two animals.
+14. Groups that come together only at a yard never raise CHECK FENCE.
+15. Naming a yard changes no group, and loses no contact.
 
 The owner has settled two cases as limits of rules 3 and 9, and README.md gives both. A mob that had already
 tried the new water hasn't left its trough behind, and an outage doesn't restart the count of missed days.
+Also settled: an animal's visits on the day that it's sold or dies are contacts, and aren't meetings.
 
 ## Other rules
 Readings
@@ -107,3 +110,13 @@ Strays
 - An animal that has left its group is judged by the last group that it was in, or by whichever that has
   since merged into.
 - Days before an animal was in any group add nothing to a skip, so a newcomer starts with no habit.
+
+Yards
+- Spaces around a name given to `--yard` are ignored, as they are around a trough's in the readings.
+- A visit at a yard is no meeting, and no part of a group's water. A day spent only there isn't one of the 3
+  days that its water goes by, but is one of the 14 that are looked back over.
+- A yard is never listed as silent. It's still pointed out if a visit there lasts a whole day.
+- A yard is one of an animal's readers only while that's where it was last read (rules 3 and 10). Turning up
+  at one doesn't excuse the absence before it, and no trough counts for having been used alongside one.
+- A stay in the yards isn't a move to different water. An animal's troughs don't count once it and its group
+  have been read only at yards for over a week, but they do again when either is read at any other trough.
