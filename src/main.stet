@@ -23,6 +23,7 @@ data Options {
   missed_days: MissedDays = 2,  // whole days that an animal has to miss to be overdue
   utc_offset: UtcOffset?,  // the ranch's offset, for times that are written with a zone
   ignore: List<Text>,  // a tag that isn't on an animal
+  yard: List<Text>,  // a trough in the yards, where groups don't meet and silence is normal
   command: Command,
 }
 
@@ -52,6 +53,7 @@ Options is cli.Cli {
   to as "--to DATE",
   utc_offset as "--utc-offset OFFSET",
   ignore as "--ignore TAG",
+  yard as "--yard TROUGH",
   command as "COMMAND"
 }
 
@@ -94,10 +96,13 @@ fn read_ranch(files: [cli.File], options: Options) -> Ranch {
     fail BadInput { message: "there are no tag readings to work from" }
   }
 
-  match book {
+  var ranch = match book {
     some(given) => Ranch.with_book(log, given, options.gap, options.confirm_days)
     none => Ranch(log, options.gap, options.confirm_days)
   }
+
+  ranch.name_yards(options.yard)
+  ranch
 }
 
 fn animal_for(ranch: Ranch, tag: Str) -> Animal {

@@ -1100,3 +1100,24 @@ test "companions says who was sold or died, and keeps their contacts" with scena
       and page.contains("D    died ")
   })
 }
+
+fn readers_to_check(options: Str) -> List<Text> {
+  report = run_command("report log.csv {options}").stdout
+  (_, some(rest)) = report.cut_text("Readers to check:") else panic("the report has that section")
+  rest.cut_text("\n\n").0.lines()[1..].map(line => "{line.trim().cut(' ').0}")
+}
+
+test "a yard isn't listed as silent, and only its own name makes it one" with scenarios {
+  with_log(csv_of(["n:ab e:ab race:ab yards:ab"] + times(3, "n:ab")), () => {
+    expect readers_to_check("--yard Yards --yard dip --yard ''") == ["e", "race", "yards"]
+    expect readers_to_check("--yard yards") == ["e", "race"]
+    expect readers_to_check("--yard yards --yard ' race ' --yard yards") == ["e"]
+    expect readers_to_check("--yard yards --to 2026-03-09") == ["e", "n", "race"]
+  })
+}
+
+test "a yard that's never quiet is still pointed out" with scenarios {
+  with_log(csv_of(times(3, "n:ab")) + lost_tag_rows("yards", 1, 3), () => {
+    expect readers_to_check("--yard yards --gap 30m") == ["yards"]
+  })
+}

@@ -1,8 +1,9 @@
 // Everything that has been worked out from the readings.
+import unicode
 import ./book { Book }
 import ./history { History, follow_groups }
 import ./party { ConfirmDays }
-import ./readings { Log, in_order }
+import ./readings { Log, Trough, in_order }
 import ./stock { SetAside, apply_book }
 import ./visits { Visit, find_visits, has_every_contact }
 
@@ -11,6 +12,7 @@ pub data Ranch {
   visits: List<Visit>,
   history: History,
   set_aside: List<SetAside>? = none,  // the book's entries to check, if there's a book
+  yards: List<Trough> = [],
 }
 
 pub fn Ranch.new(take log: Log, gap: Duration, confirm: ConfirmDays) -> Ranch {
@@ -28,6 +30,16 @@ pub fn Ranch.with_book(log: Log, book: Book, gap: Duration, confirm: ConfirmDays
 
   (stocked, set_aside) = apply_book(log, book)
   Ranch { ..Ranch(stocked, gap, confirm), set_aside }
+}
+
+// The visits and the groups are found first, so they can't depend on the yards. A name that no row
+// has is passed over.
+pub fn Ranch.name_yards(edit self, names: [Text]) {
+  // Naming a yard changes no group, and loses no contact.
+  claim @history == old @history and @visits == old @visits and @log == old @log
+
+  places = names.filter_map(name => @log.troughs.find(unicode.trim(name)))
+  @yards = places.map(at => Trough.at(@log.troughs, at))
 }
 
 pub fn Ranch.has_book(self) -> Bool { @set_aside is not none }

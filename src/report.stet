@@ -78,7 +78,7 @@ fn reader_lines(ranch: Ranch, today: Day) -> Text {
   for trough: Trough, name in log.troughs {
     last_heard = log.days.last_where(day => log.heard.has((trough, day)))
       else panic("a trough is only known from its rows")
-    if today - last_heard >= 2 {
+    if today - last_heard >= 2 and not ranch.yards.has(trough) {
       lines.push("{name} has been silent since {day_text(last_heard)}: it's dead, or unused")
     }
   }
