@@ -1121,3 +1121,65 @@ test "a yard that's never quiet is still pointed out" with scenarios {
     expect readers_to_check("--yard yards --gap 30m") == ["yards"]
   })
 }
+
+const two_mobs = "north:ABCD creek:PQRS"
+const p_at_north = "north:ABCDP creek:QRS"
+
+test "a visit at a yard isn't a meeting" with scenarios {
+  days = times(4, two_mobs) + times(2, "yards:ABCDPQRS") + [two_mobs, p_at_north, two_mobs]
+  with_log(csv_by_minute(days), () => {
+    expect run_command("--yard yards mixing log.csv") == printed("""
+      G1 (north) and G2 (creek) shared 1 visit, 2026-03-08: one day only
+        When                    Trough  G1 | G2
+        2026-03-08 06:00-06:04  north   A B C D | P
+      """)
+
+    expect run_command("--yard Yards mixing log.csv") == printed("""
+      G1 (north) and G2 (creek) shared 3 visits, 2026-03-05 to 2026-03-08: CHECK FENCE
+        When                    Trough  G1 | G2
+        2026-03-05 06:00-06:07  yards   A B C D | P Q R S
+        2026-03-06 06:00-06:07  yards   A B C D | P Q R S
+        2026-03-08 06:00-06:04  north   A B C D | P
+      """)
+  })
+}
+
+test "a yard that two mobs go through isn't shared water" with scenarios {
+  days = times(9, "north:ABCD creek:PQRS yards:ABCD yards:PQRS") + times(2, p_at_north) + [two_mobs]
+  with_log(csv_by_minute(days), () => {
+    expect run_command("--yard yards mixing log.csv") == printed("""
+      G1 (north) and G2 (creek) shared 2 visits, 2026-03-10 to 2026-03-11: CHECK FENCE
+        When                    Trough  G1 | G2
+        2026-03-10 06:00-06:04  north   A B C D | P
+        2026-03-11 06:00-06:04  north   A B C D | P
+      """)
+  })
+}
+
+test "mobs that stay yarded together still merge" with scenarios {
+  days =
+    times(4, two_mobs) + ["race:ABCDPQRS"] + times(2, "yards:ABCDPQRS") + times(3, "north:ABCDPQRS")
+  with_log(csv_by_minute(days), () => {
+    expect run_command("--yard race --yard yards --yard dip report log.csv") == printed("""
+      2026-03-01 to 2026-03-10: 8 animals, 4 troughs, 14 visits
+
+      Overdue: none
+
+      Unread, but unconfirmed: none
+
+      Signs of a broken fence: none
+
+      Readers to check:
+        creek has been silent since 2026-03-04: it's dead, or unused
+
+      Groups:
+        Group  Head  Last drank  At
+        G1        8  2026-03-10  north
+
+      History:
+        2026-03-03  G1 formed with 4 head, together since 2026-03-01: A B C D
+        2026-03-03  G2 formed with 4 head, together since 2026-03-01: P Q R S
+        2026-03-07  G2 (4 head) merged into G1, together since 2026-03-05: P Q R S
+      """)
+  })
+}

@@ -1,4 +1,5 @@
 // Finds the visits at which two groups met, and judges whether they suggest a broken fence.
+// Groups are brought to a yard, so a visit there is neither a meeting nor a part of their water.
 import ./calendar { Day }
 import ./history { History }
 import ./party { window_days }
@@ -28,6 +29,7 @@ type Homes = (List<Trough>, List<Trough>)
 // so what's been worked out for one meeting is kept for the rest.
 type Past {
   visits: [Visit],
+  yards: [Trough],
   days: [Day],
   roster: read Roster,
   drinks: Map<Day, Map<Group, Map<Trough, Int>>> = Map(),
@@ -97,13 +99,14 @@ fn are_separate(homes: Homes) -> Bool {
 }
 
 // Returns every mixing, in order of its first meeting.
-pub fn find_mixings(log: Log, visits: [Visit], history: History) -> List<Mixing> {
+pub fn find_mixings(log: Log, visits: [Visit], history: History, yards: [Trough]) -> List<Mixing> {
   var mixings = List<Mixing>(), latest = Map<(Group, Group), Size>()
   for at, day in log.days {
     // These are the groups as the day began, so the meetings that confirm a merge are listed too.
     roster = history.morning_roster(at, day)
-    var past = Past { visits, days: log.days, roster }
+    var past = Past { visits, yards, days: log.days, roster }
     for visit in visits_on(visits, day) {
+      if yards.has(visit.trough) { continue }
       for (groups, meeting) in meetings_at(visit, roster) {
         homes = past.homes_at_meeting(groups, day)
         if latest.get(groups) is some(open) and mixings[open].goes_on(day, homes) {
@@ -157,7 +160,7 @@ fn Past.home(edit self, group: Group, day: Int) -> List<Trough> {
   for _, each in reverse earlier {
     if drinking_days == home_days { break }
     if not @drinks.has(each) {
-      @drinks[each] = count_drinks(visits_on(@visits, each), @roster)
+      @drinks[each] = count_drinks(visits_on(@visits, each), @roster, @yards)
     }
 
     own = @drinks[each].get(group) else continue
@@ -171,9 +174,10 @@ fn Past.home(edit self, group: Group, day: Int) -> List<Trough> {
   home
 }
 
-fn count_drinks(visits: [Visit], roster: Roster) -> Map<Group, Map<Trough, Int>> {
+fn count_drinks(visits: [Visit], roster: Roster, yards: [Trough]) -> Map<Group, Map<Trough, Int>> {
   var drinks = Map<Group, Map<Trough, Int>>()
   for visit in visits {
+    if yards.has(visit.trough) { continue }
     for group, members in roster.groups(visit.animals) {
       drinks.get_or_insert(group, Map()).get_or_insert(visit.trough, 0) += members.size
     }

@@ -3,10 +3,11 @@ import ./ranch { Ranch }
 import ./sketch { day, log_of, times }
 
 // Returns each mixing after three days of `before`, such as "4-6 3 fence": its days, how many
-// meetings it has, and the verdict.
+// meetings it has, and the verdict. The trough called "yard" is one.
 fn mixings_after(before: Str, days: [Str]) -> List<Text> {
-  ranch = Ranch(log_of(times(3, before) + days), 10m, 3)
-  find_mixings(ranch.log, ranch.visits, ranch.history).map(mixing => {
+  var ranch = Ranch(log_of(times(3, before) + days), 10m, 3)
+  ranch.name_yards(["yard"])
+  find_mixings(ranch.log, ranch.visits, ranch.history, ranch.yards).map(mixing => {
     span = "{mixing.first_day() - day(0)}-{mixing.last_day() - day(0)}"
     "{span} {mixing.meetings.size} {mixing.verdict()}"
   })
@@ -51,7 +52,8 @@ test "a meeting at shared water doesn't hide a fence that breaks after they've b
 
 test "nor does one that couldn't be judged" {
   ranch = Ranch(log_of(["n:abcdwxyz"] + times(5, fenced) + times(2, "s:abcdwxyz")), 10m, 3)
-  expect find_mixings(ranch.log, ranch.visits, ranch.history).map(each => each.verdict())
+  expect find_mixings(ranch.log, ranch.visits, ranch.history, ranch.yards)
+      .map(each => each.verdict())
     == [:unknown, :fence]
 }
 
@@ -93,13 +95,15 @@ test "a meeting on a later group's first day is listed, and hides no fence" {
 
 test "a heartbeat on the day before doesn't hide a meeting on the first day of readings" {
   ranch = Ranch(log_of(["n:", "s:abcdwxyz"] + times(2, fenced)), 10m, 3)
-  expect find_mixings(ranch.log, ranch.visits, ranch.history).map(each => each.first_day())
+  expect find_mixings(ranch.log, ranch.visits, ranch.history, ranch.yards)
+      .map(each => each.first_day())
     == [day(2)]
 }
 
 test "a meeting on the log's first day can't be judged" {
   ranch = Ranch(log_of(["s:abcdwxyz"] + times(2, fenced)), 10m, 3)
-  expect find_mixings(ranch.log, ranch.visits, ranch.history).map(each => each.verdict())
+  expect find_mixings(ranch.log, ranch.visits, ranch.history, ranch.yards)
+      .map(each => each.verdict())
     == [:unknown]
 }
 
@@ -157,7 +161,7 @@ test "whatever is read, each visit that two groups shared is listed once" (herds
     }
   }
 
-  listed = find_mixings(ranch.log, ranch.visits, ranch.history).flat_map(mixing => {
+  listed = find_mixings(ranch.log, ranch.visits, ranch.history, ranch.yards).flat_map(mixing => {
     mixing.meetings.map(meeting => (meeting.visit.start, mixing.groups.0, mixing.groups.1))
   })
 
@@ -182,7 +186,8 @@ test "whatever came before, groups that have had separate water and then keep me
 ) {
   before = ([first] + others).map(earlier => earlier.visits) + times(days_apart, fenced)
   ranch = Ranch(log_of(before + times(2, "s:abcdwxyz")), 10m, 3)
-  last = find_mixings(ranch.log, ranch.visits, ranch.history).last() else panic("they met")
+  last =
+    find_mixings(ranch.log, ranch.visits, ranch.history, ranch.yards).last() else panic("they met")
   expect last.last_day() == ranch.log.last_day() and last.verdict() is :fence
 }
 
@@ -236,7 +241,7 @@ test "on any ranch, a mixing starts and is judged by the latest separate water w
   herds: Herds,
 ) {
   ranch = Ranch(log_of(herds.days().map(visits => visits[..])), 10m, herds.confirm)
-  mixings = find_mixings(ranch.log, ranch.visits, ranch.history)
+  mixings = find_mixings(ranch.log, ranch.visits, ranch.history, ranch.yards)
   for at, mixing in mixings {
     homes = model_homes(ranch, mixing.groups, mixing.first_day())
     expect (mixing.homes.0.sorted(), mixing.homes.1.sorted()) == homes
@@ -274,4 +279,22 @@ test "an animal that was unread during a split is excused until it has been on t
   days = times(3, "n:abcd s:xy") + later.map(sighting => sighting.visits)
   has_fence = mixings_after("n:abcdxyz", days).any(mixing => mixing.ends_with("fence"))
   expect has_fence == later.has(:first_side)
+}
+
+test "a day at the yards isn't one of the three that a group's water goes by" {
+  yarded = times(12, "yard:abcd yard:wxyz")
+  expect mixings_after(fenced, yarded + times(2, "s:abcdwxyz")) == ["16-17 2 fence"]
+  expect mixings_after(neighbors, yarded + times(2, "s:abcdwxyz")) == ["16-17 2 shared_water"]
+}
+
+test "but it's one of the days that are looked back over" {
+  met = times(2, "s:abcdwxyz")
+  expect mixings_after(fenced, times(20, "yard:abcd s:wxyz") + met) == ["24-25 2 fence"]
+  expect mixings_after(fenced, times(21, "yard:abcd s:wxyz") + met) == ["25-26 2 unknown"]
+}
+
+test "a visit at the yards doesn't join two meetings that are over a week apart" {
+  met: List<Str> = ["s:abcdwxyz"]
+  between = times(4, fenced) + ["yard:abcdwxyz"] + times(4, fenced)
+  expect mixings_after(fenced, met + between + met) == ["4-4 1 one_day", "14-14 1 one_day"]
 }

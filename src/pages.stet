@@ -66,7 +66,7 @@ pub fn groups_page(ranch: Ranch) -> Text {
 
 pub fn mixing_page(ranch: Ranch) -> Text {
   log = ranch.log
-  mixings = find_mixings(log, ranch.visits, ranch.history)
+  mixings = find_mixings(log, ranch.visits, ranch.history, ranch.yards)
   if mixings.is_empty() { return "No two groups have met.\n" }
   sections = mixings.map(mixing => {
     rows: List<List<Text>> = mixing.meetings.map(meeting => [

@@ -19,7 +19,7 @@ const tags_shown = 4
 pub fn report_page(ranch: Ranch, missed_days: MissedDays, to: Day? = none) -> Text {
   log = ranch.log
   away = find_strays(log, ranch.history, missed_days).filter(stray => stray.is_missing())
-  mixings = find_mixings(log, ranch.visits, ranch.history)
+  mixings = find_mixings(log, ranch.visits, ranch.history, ranch.yards)
   fences = mixings.filter(mixing => mixing.verdict() is :fence)
   changes = ranch.history.changes.map(change => {
     "{change_text(change)}: {some_tags(log, change.animals)}"

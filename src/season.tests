@@ -63,7 +63,7 @@ test "the season's merge, split, fence and stray are found, and nothing else" {
     "3 formed(4) 20",
   ]
 
-  mixings = find_mixings(ranch.log, ranch.visits, ranch.history)
+  mixings = find_mixings(ranch.log, ranch.visits, ranch.history, ranch.yards)
   expect mixings.map(mixing => (mixing.first_day(), mixing.verdict())) == [(day(10), :fence)]
 
   strays = find_strays(ranch.log, ranch.history, 2)
