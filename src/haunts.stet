@@ -1,5 +1,5 @@
 // The troughs at which an animal might be drinking: those that it or its group has been using. If
-// one of their readers is silent, the animal may be drinking unseen.
+// one of their readers is silent, the animal may be drinking unseen. A yard is never among them.
 import ./calendar { Day }
 import ./readings { Log, Trough }
 

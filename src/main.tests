@@ -1183,3 +1183,105 @@ test "mobs that stay yarded together still merge" with scenarios {
       """)
   })
 }
+
+test "sale cattle held at a yard raise no sign, and hold back no alarm" with scenarios {
+  days = times(5, "north:ABCDEF creek:PQRSTU")
+    + times(2, "north:ABCD creek:PQRS yards:EFTU")
+    + times(2, two_mobs)
+    + times(4, "north:ABC creek:PQRS")
+  with_book(days, ["8 E sold", "8 F sold", "8 T sold", "8 U sold"], () => {
+    expect run_command("--book book.csv --yard yards report log.csv") == printed("""
+      2026-03-01 to 2026-03-13: 12 animals, 3 troughs, 28 visits
+
+      Overdue:
+        Tag  Group  Last read         At     Status
+        D    G1     2026-03-09 06:03  north  overdue since 2026-03-11
+
+      Unread, but unconfirmed: none
+
+      Signs of a broken fence: none
+
+      Readers to check: none
+
+      Book entries to check: none
+
+      Groups:
+        Group  Head  Last drank  At
+        G1        4  2026-03-13  north
+        G2        4  2026-03-13  creek
+
+      History:
+        2026-03-03  G1 formed with 6 head, together since 2026-03-01: A B C D and 2 more
+        2026-03-03  G2 formed with 6 head, together since 2026-03-01: P Q R S and 2 more
+        2026-03-08  2 head of G1 sold: E F
+        2026-03-08  2 head of G2 sold: T U
+      """)
+
+    expect run_command("--book book.csv report log.csv") == printed("""
+      2026-03-01 to 2026-03-13: 12 animals, 3 troughs, 28 visits
+
+      Overdue: none
+
+      Unread, but unconfirmed:
+        1 head of G1, last read 2026-03-09, silent reader at yards: D
+
+      Signs of a broken fence:
+        G1 (north) and G2 (creek) shared 2 visits, 2026-03-06 to 2026-03-07: CHECK FENCE
+
+      Readers to check:
+        yards has been silent since 2026-03-07: it's dead, or unused
+
+      Book entries to check: none
+
+      Groups:
+        Group  Head  Last drank  At
+        G1        4  2026-03-13  north
+        G2        4  2026-03-13  creek
+
+      History:
+        2026-03-03  G1 formed with 6 head, together since 2026-03-01: A B C D and 2 more
+        2026-03-03  G2 formed with 6 head, together since 2026-03-01: P Q R S and 2 more
+        2026-03-08  2 head of G1 sold: E F
+        2026-03-08  2 head of G2 sold: T U
+      """)
+
+    expect run_command("--book book.csv --yard yards companions E log.csv") == printed("""
+      E was sold 2026-03-08. It made 7 visits, 2026-03-01 to 2026-03-13.
+
+      Its changes of group:
+        2026-03-03  G1 formed with 6 head, together since 2026-03-01
+        2026-03-08  2 head of G1 sold
+
+      Companions:
+        Tag  Group now  Shared visits  Days in same group  First met   Last met
+        F    sold                   7                   7  2026-03-01  2026-03-07
+        A    G1                     5                   7  2026-03-01  2026-03-05
+        B    G1                     5                   7  2026-03-01  2026-03-05
+        C    G1                     5                   7  2026-03-01  2026-03-05
+        D    G1                     5                   7  2026-03-01  2026-03-05
+        T    sold                   2                   0  2026-03-06  2026-03-07
+        U    sold                   2                   0  2026-03-06  2026-03-07
+      """)
+  })
+}
+
+test "a dead reader still excuses a mob that has been through a yard" with scenarios {
+  usual = "north:ABCD creek:PQRS dam:PQRS"
+  days = times(4, usual)
+    + ["north:ABCD creek:PQRS dam:PQRS yards:ABCD yards:PQRS"]
+    + times(2, usual)
+    + times(4, "north:ABC creek:PQR")
+  with_log(csv_by_minute(days), () => {
+    expect run_command("--yard yards strays log.csv") == printed("""
+      Overdue:
+        Tag  Group  Last read         At     Status
+        D    G1     2026-03-07 06:03  north  overdue since 2026-03-09
+
+      Unread, but unconfirmed:
+        Tag  Group  Last read         At   Status
+        S    G2     2026-03-07 08:03  dam  silent reader at dam
+
+      Were overdue, and came back: none
+      """)
+  })
+}

@@ -84,7 +84,7 @@ pub fn mixing_page(ranch: Ranch) -> Text {
 
 pub fn strays_page(ranch: Ranch, missed_days: MissedDays) -> Text {
   log = ranch.log
-  strays = find_strays(log, ranch.history, missed_days)
+  strays = find_strays(log, ranch.history, ranch.yards, missed_days)
   away = strays.filter(stray => stray.is_missing())
   var sections: List<Text> = [
     section("Overdue", stray_table(log, away.filter(stray => stray.status is :overdue(_)))),

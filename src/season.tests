@@ -66,7 +66,7 @@ test "the season's merge, split, fence and stray are found, and nothing else" {
   mixings = find_mixings(ranch.log, ranch.visits, ranch.history, ranch.yards)
   expect mixings.map(mixing => (mixing.first_day(), mixing.verdict())) == [(day(10), :fence)]
 
-  strays = find_strays(ranch.log, ranch.history, 2)
+  strays = find_strays(ranch.log, ranch.history, ranch.yards, 2)
   expect strays.map(stray => (ranch.log.tags[stray.absence.animal], stray.status))
     == [("c05", :overdue(day(36)))]
 }

@@ -15,14 +15,14 @@ pub fn Stray.is_missing(self) -> Bool { @absence.back is none and @status is not
 data Turnout {
   size: Int,
   read: Int,
-  troughs: List<Trough>,    // where it was read
+  troughs: List<Trough>,    // where it was read, apart from the yards
   reach: Reach = Reach {},  // where else it could have been
 }
 
 // Returns each absence that made an animal overdue, each that's still going on after `needed`
 // whole days, whatever its status, and one for each animal that was sold or died. They're in order
 // of the animals' last readings.
-pub fn find_strays(log: Log, history: History, needed: MissedDays) -> List<Stray> {
+pub fn find_strays(log: Log, history: History, yards: [Trough], needed: MissedDays) -> List<Stray> {
   // An animal that has been unread for that long is listed, whatever its group and the readers did.
   claim if in_order(log.readings) and log.has_every_day() {
     every reading in log.readings {
@@ -60,7 +60,7 @@ pub fn find_strays(log: Log, history: History, needed: MissedDays) -> List<Stray
 
     if at > 0 { hand_down_troughs(edit watches, log, history, at) }
     readings = readings_by_animal(log, day)
-    ended = watch_day(edit watches, log, history, at, readings)
+    ended = watch_day(edit watches, log, history, yards, at, readings)
     judged = ended.map(absence => judge(absence, log, needed))
     strays.append(judged.filter(stray => stray.status is :overdue(_)))
   }
@@ -183,6 +183,7 @@ fn watch_day(
   edit watches: SideTable<Animal, Watch>,
   log: Log,
   history: History,
+  yards: [Trough],
   at: Int,
   readings: SideTable<Animal, List<Reading>>,
 ) -> List<Absence> {
@@ -205,7 +206,7 @@ fn watch_day(
   groups = roster.groups(log.animals())
   successors = history.successors(day)
   newcomers = history.newcomers(at, day)
-  var turnouts = count_turnouts(groups, readings), ended = List<Absence>()
+  var turnouts = count_turnouts(groups, readings, yards), ended = List<Absence>()
   for number, edit watch in watches.items {
     invariant every absence in ended { absence.has_last_trough() and absence.back is not none }
 
@@ -215,7 +216,7 @@ fn watch_day(
     successor = watch.group.map(group => successors.get(group) else group)
     watch.judged_by = if successor is some(group) and groups.has(group) { group } else { none }
     group_troughs = turnout_for(watch.judged_by, turnouts)?.troughs else []
-    if watch.add_day(log, day, readings[animal], group_troughs) is some(absence) {
+    if watch.add_day(log, yards, day, readings[animal], group_troughs) is some(absence) {
       ended.push(absence)
     }
   }
@@ -243,6 +244,7 @@ fn watch_day(
 fn count_turnouts(
   groups: Map<Group, List<Animal>>,
   readings: SideTable<Animal, List<Reading>>,
+  yards: [Trough],
 ) -> Map<Group, Turnout> {
   var turnouts = Map<Group, Turnout>()
   for group, members in groups {
@@ -251,6 +253,7 @@ fn count_turnouts(
       for reading in readings[animal] { troughs.push_unique(reading.trough) }
     }
 
+    troughs.retain(trough => not yards.has(trough))
     read = members.count(animal => not readings[animal].is_empty())
     turnouts[group] = Turnout { size: members.size, read, troughs }
   }

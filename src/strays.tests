@@ -10,6 +10,13 @@ fn strays_in(days: [Str], needed: MissedDays = 2) -> List<Text> {
   strays_of(Ranch(log_of(days), 10m, 3), needed)
 }
 
+// The same, where the trough called "yard" is one.
+fn strays_with_yard(days: [Str]) -> List<Text> {
+  var ranch = Ranch(log_of(days), 10m, 3)
+  ranch.name_yards(["yard"])
+  strays_of(ranch, 2)
+}
+
 // The same with a stock book, leaving out the sold and the dead.
 fn strays_despite(entries: [Str], days: [Str]) -> List<Text> {
   ranch = Ranch.with_book(log_of(days), read_book(book_of(entries)), 10m, 3)
@@ -17,7 +24,7 @@ fn strays_despite(entries: [Str], days: [Str]) -> List<Text> {
 }
 
 fn strays_of(ranch: Ranch, needed: MissedDays) -> List<Text> {
-  find_strays(ranch.log, ranch.history, needed).map(stray => {
+  find_strays(ranch.log, ranch.history, ranch.yards, needed).map(stray => {
     status = match stray.status {
       :overdue(since) => "overdue {since - day(0)}"
       :silent_readers(troughs) => "silent {trough_list(ranch.log, troughs)}"
@@ -291,7 +298,7 @@ test "a missed reading beside an unusual day away still raises an alarm" {
 
 test "an absence starts from the day's last reading" {
   ranch = Ranch(log_of(times(3, "n:abcd e:abcd") + times(3, "n:abc e:abc")), 10m, 3)
-  found = find_strays(ranch.log, ranch.history, 2)
+  found = find_strays(ranch.log, ranch.history, ranch.yards, 2)
   expect found.map(stray => ranch.log.troughs[stray.absence.last_trough]) == ["e"]
 }
 
@@ -299,7 +306,7 @@ test "a reading with a wild date makes nobody overdue" {
   var loader = Loader.new(LoadOptions {})
   loader.add_file(csv_of(times(3, all)) + "0000-01-01 00:00,n,a\n9999-12-31 23:59,n,b\n")
   ranch = Ranch(loader.finish(), 10m, 3)
-  strays = find_strays(ranch.log, ranch.history, 2)
+  strays = find_strays(ranch.log, ranch.history, ranch.yards, 2)
   expect strays.size == 3 and strays.all(stray => stray.status is :silent_readers(_))
 }
 
@@ -644,7 +651,7 @@ fn add_skip(edit skips: List<Int>, days_between: Int, skipped: [Int], worked: [I
 fn expect_timely_alarms(ranch: Ranch, needed: MissedDays) {
   log = ranch.log
   diary = diary_of(ranch)
-  strays = find_strays(log, ranch.history, needed)
+  strays = find_strays(log, ranch.history, ranch.yards, needed)
   positions = List.filled_by(log.days.size, at => at)
   every_trough = List.filled_by(log.troughs.size, at => Trough.at(log.troughs, at))
   for animal in log.animals() {
@@ -714,7 +721,7 @@ test "on any ranch, a group is only said to have stayed away if it exists, and d
   days = shuffled_days(shuffles) + List<Text>.filled(needed + 1, "n:abc s: w:")
   ranch = Ranch(log_of(days.map(visits => visits[..])), 10m, 3)
   diary = diary_of(ranch)
-  for stray in find_strays(ranch.log, ranch.history, needed) {
+  for stray in find_strays(ranch.log, ranch.history, ranch.yards, needed) {
     if stray.status is not :group_away { continue }
     animal = stray.absence.animal
     expect not diary.company[Int(animal)][days.size - 1].is_empty()
@@ -749,7 +756,7 @@ test "however animals change sides, only a reader that it or its groups used exc
   ranch = Ranch(log_of(days.map(visits => visits[..])), 10m, 3)
   water = water_by_group(ranch)
   successors = ranch.history.successors(ranch.log.last_day())
-  for stray in find_strays(ranch.log, ranch.history, 2) {
+  for stray in find_strays(ranch.log, ranch.history, ranch.yards, 2) {
     :silent_readers(silent) = stray.status else continue
     animal = stray.absence.animal
     groups = ranch.history.rosters.filter_map(roster => roster.group_of[animal])
@@ -797,4 +804,48 @@ test "until it has worked for a week, or the group has moved" {
 test "the sold leave the others neither a trough that they had left behind, nor the saleyard's" {
   days = times(3, "n:pqr e:ab s:ab") + times(5, "n:abpqr") + ["n:pqr yard:ab"] + times(3, "n:pq")
   expect strays_despite(["9 a sold", "9 b sold"], days) == ["r overdue 11"]
+}
+
+test "a yard that an animal or its group has been through holds back no alarm" {
+  through = each("yard:abcd n:abcd", "yard:ab n:cd", "yard:d n:abcd")
+  days = times(3, all) + [through] + times(3, without_d)
+  expect strays_in(days) == ["d silent yard"]
+  expect strays_with_yard(days) == ["d overdue 6"]
+}
+
+test "nor does one that its group goes through while it's missing, or that it turns up at" {
+  missing = times(3, all) + times(3, "n: yard:abc")
+  expect strays_with_yard(missing) == ["d overdue 5"]
+  expect strays_with_yard(times(3, all) + times(3, without_d) + ["n:abc yard:d"])
+    == ["d overdue 5 back 7"]
+}
+
+test "a silent yard hides no day" {
+  habit = times(3, "yard:abcd n:abcd") + [without_d, all].repeat(3)
+  days = habit + ["n:", all].repeat(2) + times(3, without_d)
+  expect strays_with_yard(days) == ["d overdue 15"]
+}
+
+test "a paddock that a mob has left isn't kept by a yard that it goes on using" {
+  days = times(3, "yard:abcd e:abcd") + times(8, "yard:abcd n:abcd") + times(3, "yard:abc n:abc")
+  expect strays_with_yard(days) == ["d overdue 13"]
+}
+
+test "nor does a yard pass one mob's old trough to another that it merges with there" {
+  before = times(3, "yard:abcd yard:wxyz n:abcd s:wxyz")
+  merged = before + times(3, "yard:abcdwxyz") + ["n:abcdwxyz"]
+  expect strays_with_yard(merged + times(3, "n:abcwyz")) == ["d overdue 9", "x silent s"]
+}
+
+test "an animal that was last read at a yard may still be in it, so that reader has to work" {
+  drafted = times(3, all) + ["n:abc yard:d"]
+  expect strays_with_yard(drafted + times(each(3, 30), without_d)) == ["d silent yard"]
+  expect strays_with_yard(drafted + times(3, without_d) + [each(all, "n:abc yard:d")]) == []
+  expect strays_with_yard(drafted + times(3, "n:abc yard:")) == ["d overdue 6"]
+}
+
+test "and the days that it may have spent there unread don't shorten its habit" {
+  habit = times(3, all) + [without_d, all].repeat(3)
+  days = habit + [without_d, "yard:abcd", "n:", "yard:abcd", "n:", all] + times(3, without_d)
+  expect strays_with_yard(days) == ["d skips 1"]
 }

@@ -24,7 +24,7 @@ pub type Watch {
 }
   // The reader that last read the animal has a say in every day of its absence.
   claim if @last_read is some(last) {
-    @haunts.has(last.trough) and every absent in @absent_days { absent.troughs.has(last.trough) }
+    every absent in @absent_days { absent.troughs.has(last.trough) }
   }
 
 pub fn Watch.new() -> Watch { Watch {} }
@@ -35,12 +35,13 @@ pub fn Watch.change_group(edit self) { @haunts.make_private() }
 pub fn Watch.add_day(
   edit self,
   log: Log,
+  yards: [Trough],
   day: Day,
   readings: [Reading],
   group_troughs: [Trough],
 ) -> Absence? {
-  // Its own troughs count, and so do its group's.
-  claim every reading in readings { @haunts.has(reading.trough) }
+  // Its own troughs count, apart from the yards, and so do its group's.
+  claim every reading in readings { yards.has(reading.trough) or @haunts.has(reading.trough) }
   claim every trough in group_troughs { @haunts.has(trough) }
 
   // Nothing is forgotten while it's unread, and any reading ends its absence.
@@ -58,7 +59,9 @@ pub fn Watch.add_day(
   // It may have been drinking all along at the troughs where it has now turned up.
   claim if result is some(absence) {
     absence.has_last_trough() and absence.back == day and every absent in absence.days {
-      every reading in readings { absent.troughs.has(reading.trough) }
+      every reading in readings {
+        yards.has(reading.trough) or absent.troughs.has(reading.trough)
+      }
     }
   }
 
@@ -72,7 +75,7 @@ pub fn Watch.add_day(
   // Only the days on which its group drank without it can lengthen its habit.
   claim @skips.habit() <= max(habit, (old @absent_days).count(absent => absent.group_drank))
 
-  own_troughs = readings.map(reading => reading.trough)
+  own_troughs = readings.map(reading => reading.trough).filter(trough => not yards.has(trough))
   @haunts.add_day(log, day, own_troughs + group_troughs)
   latest = try readings.last()
   for edit absent in @absent_days { absent.troughs.extend(own_troughs) }
@@ -116,16 +119,21 @@ pub fn Watch.add_absent_day(edit self, day: Day, group_drank: Bool) {
   claim @absent_days.size == old @absent_days.size + 1
   claim @absent_days.last() is some(added) and added.day == day and added.group_drank == group_drank
 
-  // A trough counts just if it's a haunt, is within its reach, or counted the day before.
+  // A trough counts just if it's a haunt, is within its reach, last read it, or counted the day
+  // before.
   claim every trough: Trough {
     @absent_days[@absent_days.size - 1].troughs.has(trough)
       == (@haunts.has(trough)
         or @within_reach.has(trough)
+        or (@last_read is some(last) and last.trough == trough)
         or ((old @absent_days).last() is some(before) and before.troughs.has(trough)))
   }
 
   earlier = @absent_days.last()?.troughs else []
-  troughs = Set.of(@haunts.troughs() + @within_reach + earlier).keys()
+  var troughs = Set.of(@haunts.troughs() + @within_reach + earlier).keys()
+
+  // A yard is never a haunt, but an animal that hasn't been seen to leave one may still be in it.
+  if @last_read is some(last) { troughs.push_unique(last.trough) }
   @absent_days.push(AbsentDay { day, group_drank, troughs })
 }
 
