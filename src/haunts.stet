@@ -36,6 +36,10 @@ pub fn Haunts.troughs(self) -> List<Trough> {
   @haunts.map(haunt => haunt.trough)
 }
 
+pub fn Haunts.has_any_in_use(self, today: Day) -> Bool {
+  @haunts.any(haunt => haunt.is_in_use(today))
+}
+
 pub fn Haunts.add_day(edit self, log: Log, day: Day, used: [Trough]) {
   claim every trough in used { @was_used_on(trough, day) }
   claim every trough: Trough { @has(trough) == ((old self).has(trough) or used.has(trough)) }
@@ -85,6 +89,8 @@ pub fn Haunts.forget_those_left(edit self, today: Day) {
     }
   }
 
+  // A group that has only been read at the yards hasn't moved yet, and may go back.
+  if not @has_any_in_use(today) { return }
   kept = @haunts.filter(haunt => haunt.is_in_use(today) or @is_within_reach(haunt, today))
   if kept.size == @haunts.size { return }
   for left in @haunts {

@@ -849,3 +849,25 @@ test "and the days that it may have spent there unread don't shorten its habit" 
   days = habit + [without_d, "yard:abcd", "n:", "yard:abcd", "n:", all] + times(3, without_d)
   expect strays_with_yard(days) == ["d skips 1"]
 }
+
+test "a stay in the yards doesn't make a group forget its paddock's dead reader" {
+  paddock = times(3, "n:abcd e:abcd")
+  away = each(times(10, "yard:abcd"), times(10, "s:") + ["yard:abcd"])
+  expect strays_with_yard(paddock + away + [all] + times(3, without_d)) == ["d silent e"]
+}
+
+test "unless it goes from there to wholly different water" {
+  days = times(3, "n:abcd e:abcd") + times(10, "yard:abcd") + ["w:abcd"] + times(3, "w:abc")
+  expect strays_with_yard(days) == ["d overdue 16"]
+}
+
+test "the paddock doesn't excuse an animal once its group has been yarded for over a week" {
+  missing = times(3, "yard:abc")
+  expect strays_with_yard(times(3, all) + times(7, "yard:abcd") + missing) == ["d silent n"]
+  expect strays_with_yard(times(3, all) + times(8, "yard:abcd") + missing) == ["d overdue 13"]
+}
+
+test "until the group is let out again" {
+  days = times(3, "n:abcd e:abcd") + times(8, "yard:abcd") + times(3, "n:abc yard:")
+  expect strays_with_yard(days) == ["d silent e, n"]
+}

@@ -21,6 +21,8 @@ pub type Watch {
   pub readonly last_read: Reading? = none,
   pub readonly absent_days: List<AbsentDay> = [],  // since then
   skips: Skips = Skips {},                         // before then
+  // It and its group have been read only at yards for over a week, so it isn't at its haunts.
+  pub readonly is_long_yarded: Bool = false,
 }
   // The reader that last read the animal has a say in every day of its absence.
   claim if @last_read is some(last) {
@@ -43,6 +45,13 @@ pub fn Watch.add_day(
   // Its own troughs count, apart from the yards, and so do its group's.
   claim every reading in readings { yards.has(reading.trough) or @haunts.has(reading.trough) }
   claim every trough in group_troughs { @haunts.has(trough) }
+
+  // Only a reading at a yard stops those from counting, and one at any other trough undoes that.
+  claim if @is_long_yarded {
+    (old @is_long_yarded or not readings.is_empty())
+      and readings.all(reading => yards.has(reading.trough))
+      and group_troughs.is_empty()
+  }
 
   // Nothing is forgotten while it's unread, and any reading ends its absence.
   claim if readings.is_empty() {
@@ -77,7 +86,9 @@ pub fn Watch.add_day(
 
   own_troughs = readings.map(reading => reading.trough).filter(trough => not yards.has(trough))
   @haunts.add_day(log, day, own_troughs + group_troughs)
+  if not group_troughs.is_empty() { @is_long_yarded = false }
   latest = try readings.last()
+  @is_long_yarded = not @haunts.has_any_in_use(day)
   for edit absent in @absent_days { absent.troughs.extend(own_troughs) }
   absence = @absence(back: day)
 
@@ -120,17 +131,18 @@ pub fn Watch.add_absent_day(edit self, day: Day, group_drank: Bool) {
   claim @absent_days.last() is some(added) and added.day == day and added.group_drank == group_drank
 
   // A trough counts just if it's a haunt, is within its reach, last read it, or counted the day
-  // before.
+  // before. No haunt counts during a long stay in the yards.
   claim every trough: Trough {
     @absent_days[@absent_days.size - 1].troughs.has(trough)
-      == (@haunts.has(trough)
+      == ((@haunts.has(trough) and not @is_long_yarded)
         or @within_reach.has(trough)
         or (@last_read is some(last) and last.trough == trough)
         or ((old @absent_days).last() is some(before) and before.troughs.has(trough)))
   }
 
   earlier = @absent_days.last()?.troughs else []
-  var troughs = Set.of(@haunts.troughs() + @within_reach + earlier).keys()
+  haunts = if @is_long_yarded { [] } else { @haunts.troughs() }
+  var troughs = Set.of(haunts + @within_reach + earlier).keys()
 
   // A yard is never a haunt, but an animal that hasn't been seen to leave one may still be in it.
   if @last_read is some(last) { troughs.push_unique(last.trough) }
