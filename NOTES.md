@@ -5,6 +5,9 @@
   It hasn't been seen to leave, so it may be held there behind a dead reader, and rule 3 outranks the ticket.
   It's shown as unconfirmed, with `silent reader at` the yard. So a beast that goes missing on its way back
   from the yards is shown, but isn't overdue until that reader has worked. A heartbeat there settles it.
+- **Should an animal that changed groups in the yards raise CHECK FENCE by going home?** As built it can. One
+  that's held with another mob for `--confirm-days` joins that mob's group, so back in its own paddock the two
+  groups meet outside the yards, and rule 8 applies. Rule 14 goes by the groups that the program reports.
 
 ## Rules that must always hold
 1. An animal is in at most one group on any day.

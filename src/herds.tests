@@ -95,6 +95,13 @@ pub fn Herds.with_sales(self) -> (List<Text>, List<Text>) {
   (days, entries)
 }
 
+// Which of those troughs are in the yards.
+pub data Yards { is_yard: [Bool; 3] }
+
+pub fn Yards.names(self) -> List<Text> {
+  [0, 1, 2].filter(at => @is_yard[at]).map(at => "{troughs[at]}")
+}
+
 // A wilder ranch: for a few days, each of eight animals drinks at any trough or goes unread.
 pub type Whereabouts = n | s | w | unread
 pub type ShuffleDays = Int where 1 <= it <= 4

@@ -1,6 +1,7 @@
 // These tests run the real main on a simulated machine.
 import server/scenarios { CommandResult, run_command, write_file }
 import ./calendar { day_text }
+import ./herds { Herds, Yards }
 import ./sketch { book_of, csv_by_minute, csv_of, day, lost_tag_rows, times }
 
 const morning = """
@@ -1283,5 +1284,21 @@ test "a dead reader still excuses a mob that has been through a yard" with scena
 
       Were overdue, and came back: none
       """)
+  })
+}
+
+test "naming yards changes no group or contact, and a name with no rows changes nothing" (
+  herds: Herds,
+  yards: Yards,
+) with scenarios {
+  with_log(csv_of(herds.days().map(visits => visits[..])), () => {
+    named = yards.names().map(name => "--yard {name}").join(" ")
+    for command in ["groups", "visits", "companions a"] {
+      expect run_command("{command} log.csv {named}") == run_command("{command} log.csv")
+    }
+
+    for command in ["report", "strays", "mixing"] {
+      expect run_command("{command} log.csv --yard N") == run_command("{command} log.csv")
+    }
   })
 }

@@ -1,4 +1,4 @@
-import ./herds { Herds }
+import ./herds { Herds, Yards }
 import ./ranch { Ranch }
 import ./sketch { day, log_of, times }
 
@@ -149,10 +149,23 @@ fn morning_group(ranch: Ranch, animal: Animal, on: Day) -> Group? {
   ranch.history.rosters[at].group_of[animal]
 }
 
+fn ranch_of(herds: Herds, yards: [Text]) -> Ranch {
+  var ranch = Ranch(log_of(herds.days().map(visits => visits[..])), 10m, herds.confirm)
+  ranch.name_yards(yards)
+  ranch
+}
+
 test "whatever is read, each visit that two groups shared is listed once" (herds: Herds) {
-  ranch = Ranch(log_of(herds.days().map(visits => visits[..])), 10m, herds.confirm)
+  expect_each_meeting(ranch_of(herds, []))
+}
+
+test "unless it was at a yard" (herds: Herds, yards: Yards) {
+  expect_each_meeting(ranch_of(herds, yards.names()))
+}
+
+fn expect_each_meeting(ranch: Ranch) {
   var expected = List<(Moment, Group, Group)>()
-  for visit in ranch.visits {
+  for visit in ranch.visits.filter(visit => not ranch.yards.has(visit.trough)) {
     present = Set.of(visit.animals.filter_map(animal => morning_group(ranch, animal, visit.day)))
     for first in present {
       for second in present {
@@ -217,7 +230,9 @@ fn model_water(ranch: Ranch, group: Group, on: Day, as_if: Day) -> List<Trough> 
   log = ranch.log
   members = log.animals().filter(animal => morning_group(ranch, animal, on) == group)
   drinks = log.days.filter(each => each < as_if).last_items(14).map(each => {
-    log.readings_on(each).filter(reading => members.has(reading.animal))
+    log.readings_on(each).filter(reading => {
+      members.has(reading.animal) and not ranch.yards.has(reading.trough)
+    })
   })
 
   troughs = drinks.filter(own => not own.is_empty()).last_items(3).flatten().map(own => own.trough)
@@ -240,7 +255,14 @@ fn model_homes(ranch: Ranch, groups: (Group, Group), on: Day) -> Homes {
 test "on any ranch, a mixing starts and is judged by the latest separate water within a week" (
   herds: Herds,
 ) {
-  ranch = Ranch(log_of(herds.days().map(visits => visits[..])), 10m, herds.confirm)
+  expect_model_water(ranch_of(herds, []))
+}
+
+test "and a yard is no part of that water" (herds: Herds, yards: Yards) {
+  expect_model_water(ranch_of(herds, yards.names()))
+}
+
+fn expect_model_water(ranch: Ranch) {
   mixings = find_mixings(ranch.log, ranch.visits, ranch.history, ranch.yards)
   for at, mixing in mixings {
     homes = model_homes(ranch, mixing.groups, mixing.first_day())
@@ -297,4 +319,37 @@ test "a visit at the yards doesn't join two meetings that are over a week apart"
   met: List<Str> = ["s:abcdwxyz"]
   between = times(4, fenced) + ["yard:abcdwxyz"] + times(4, fenced)
   expect mixings_after(fenced, met + between + met) == ["4-4 1 one_day", "14-14 1 one_day"]
+}
+
+// For some days, part of each mob is held at the yards, and the rest stay at their own water.
+type Head = Int where 0 <= it <= 4
+type DraftDays = Int where 1 <= it <= 5
+data Draft { north: Head, south: Head, days: DraftDays }
+type Drafts = List<Draft> where it.size <= 5
+
+test "however they're drafted, mobs that only come together at a yard meet nowhere" (
+  drafts: Drafts,
+) {
+  var days = List<Text>(), north = 0, south = 0
+  for draft in drafts {
+    north = max(north, draft.north)
+    south = max(south, draft.south)
+    yarded = "yard:{"abcd"[..north]}{"wxyz"[..south]}"
+    days.grow_by(draft.days, "n:{"abcd"[north..]} s:{"wxyz"[south..]} {yarded}")
+  }
+
+  found = mixings_after(fenced, days.map(visits => visits[..]))
+  expect found == []
+}
+
+test "nor do two whole mobs that are then sent home" {
+  expect mixings_after(fenced, times(each(1, 2, 3, 20), "yard:abcdwxyz") + times(6, fenced)) == []
+}
+
+// This is the second open question in NOTES.md.
+test "an animal that's yarded with another mob until it joins it raises the sign by going home" {
+  mobs = "n:abcd s:opqrstuvwxyz"
+  yarded = "n:bcd yard:aopqrstuvwxyz"
+  expect mixings_after(mobs, times(2, yarded) + times(3, mobs)) == []
+  expect mixings_after(mobs, times(3, yarded) + times(3, mobs)) == ["7-9 3 fence"]
 }

@@ -1,5 +1,5 @@
 import ./book { read_book }
-import ./herds { Herds, Shuffles, shuffled_days }
+import ./herds { Herds, Shuffles, Yards, shuffled_days }
 import ./ranch { Ranch }
 import ./readings { LoadOptions, Loader }
 import ./sketch { book_of, csv_of, day, log_of, times }
@@ -647,13 +647,14 @@ fn add_skip(edit skips: List<Int>, days_between: Int, skipped: [Int], worked: [I
 
 // Which troughs excuse an animal, or hide a day, is left open between two plain limits, which meet
 // whenever every reader works. At least it's those of the last week, and at most it's all of the
-// ranch's.
+// ranch's. A yard is in neither, unless that's where the animal was last read.
 fn expect_timely_alarms(ranch: Ranch, needed: MissedDays) {
   log = ranch.log
   diary = diary_of(ranch)
   strays = find_strays(log, ranch.history, ranch.yards, needed)
   positions = List.filled_by(log.days.size, at => at)
   every_trough = List.filled_by(log.troughs.size, at => Trough.at(log.troughs, at))
+  outside_yards = every_trough.filter(trough => not ranch.yards.has(trough))
   for animal in log.animals() {
     departure = log.departures.get(animal)
     var least_skips: List<Int> = [0, 0, 0], most_skips: List<Int> = [0, 0, 0]
@@ -666,11 +667,13 @@ fn expect_timely_alarms(ranch: Ranch, needed: MissedDays) {
       skipped = unread.filter(at => diary.group_drank(animal, at))
       week = positions.find_where(at => log.days[at] >= log.days[last] - 7) else panic("`last` is")
       turned_up = if back is some(at) { diary.troughs[Int(animal)][at] } else { [] }
+      last_trough = diary.troughs[Int(animal)][last].last_items(1)
       may_count = unread.filter(at => {
-        all_worked(log, diary.used(animal, positions[week..at + 1]) + turned_up, at)
+        used = diary.used(animal, positions[week..at + 1]) + turned_up
+        all_worked(log, used.filter(trough => not ranch.yards.has(trough)) + last_trough, at)
       })
 
-      must_count = unread.filter(at => all_worked(log, every_trough, at))
+      must_count = unread.filter(at => all_worked(log, outside_yards + last_trough, at))
       soonest = skipped.filter(at => may_count.has(at)).get(enough(least_skips, needed) - 1)
       latest = skipped.filter(at => must_count.has(at)).get(enough(most_skips, needed) - 1)
       if back is some(end) {
@@ -712,6 +715,15 @@ test "nor when some of its animals are sold or die" (herds: Herds, needed: FewMi
   log = log_of(days.map(visits => visits[..]))
   book = read_book(book_of(sales.map(sale => sale[..])))
   expect_timely_alarms(Ranch.with_book(log, book, 10m, herds.confirm), needed)
+}
+
+test "nor when some of its troughs are yards" (herds: Herds, yards: Yards, needed: FewMissedDays) {
+  (days, sales) = herds.with_sales()
+  log = log_of(days.map(visits => visits[..]))
+  var ranch =
+    Ranch.with_book(log, read_book(book_of(sales.map(sale => sale[..]))), 10m, herds.confirm)
+  ranch.name_yards(yards.names())
+  expect_timely_alarms(ranch, needed)
 }
 
 test "on any ranch, a group is only said to have stayed away if it exists, and did" (
