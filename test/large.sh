@@ -42,6 +42,13 @@ grep -q '^G1 (t0) and G2 (t1) shared 24 visits' mixing
 "$PROGRAM" visits year.csv > visits
 [ "$(awk 'NR > 1 { head += $4 } END { print head + 1 }' visits)" -eq "$(wc -l < year.csv)" ]
 
+# With mob 0's trough as a yard, the mobs still merge there, but raise no sign.
+"$PROGRAM" --yard t0 report year.csv > report
+grep -q '^Signs of a broken fence: none' report
+grep -q '982000000004999 .* overdue since 2026-12-02' report
+"$PROGRAM" --yard t0 groups year.csv | cmp - groups
+"$PROGRAM" --yard t0 visits year.csv | cmp - visits
+
 # The book has every animal. Each gets a new tag on the last day. Half of each mob is sold that day
 # too, the stray is found dead, and one sale is dated too early.
 awk 'BEGIN {
