@@ -100,6 +100,9 @@ fn are_separate(homes: Homes) -> Bool {
 
 // Returns every mixing, in order of its first meeting.
 pub fn find_mixings(log: Log, visits: [Visit], history: History, yards: [Trough]) -> List<Mixing> {
+  // CHECK FENCE needs meetings, so groups that come together only at a yard never raise it.
+  claim every mixing in result { mixing.is_outside(yards) }
+
   var mixings = List<Mixing>(), latest = Map<(Group, Group), Size>()
   for at, day in log.days {
     // These are the groups as the day began, so the meetings that confirm a merge are listed too.
@@ -125,8 +128,13 @@ pub fn find_mixings(log: Log, visits: [Visit], history: History, yards: [Trough]
   mixings
 }
 
+spec fn Mixing.is_outside(self, yards: [Trough]) -> Bool {
+  every meeting in @meetings { not yards.has(meeting.visit.trough) }
+}
+
 fn meetings_at(visit: Visit, roster: Roster) -> List<((Group, Group), Meeting)> {
   from visit
+  claim every pair in result { pair.1.visit.trough == visit.trough }
 
   present = roster.groups(visit.animals)
   groups = present.keys().sorted()
