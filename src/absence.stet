@@ -28,6 +28,17 @@ pub spec fn Absence.has_last_trough(self) -> Bool {
   every absent in @days { absent.troughs.has(@last_trough) }
 }
 
+// The only yard that has a say in any of these days is one that last read the animal.
+pub spec fn have_no_other_yard(days: [AbsentDay], yards: [Trough], last: Trough) -> Bool {
+  every absent in days {
+    every trough in absent.troughs { trough == last or not yards.has(trough) }
+  }
+}
+
+pub spec fn Absence.has_no_other_yard(self, yards: [Trough]) -> Bool {
+  have_no_other_yard(@days, yards, @last_trough)
+}
+
 pub type Status =
   | overdue(since: Day)
   | silent_readers(List<Trough>)

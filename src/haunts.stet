@@ -63,6 +63,10 @@ pub fn Haunts.add_day(edit self, log: Log, day: Day, used: [Trough]) {
 // dead. Either its reader has worked without seeing the group, or the group has moved: it has given
 // up every trough that it used alongside this one.
 pub fn Haunts.forget_those_left(edit self, today: Day) {
+  claim every trough: Trough {
+    if @has(trough) { (old self).has(trough) }
+  }
+
   // A trough that was used in the last week stays.
   claim every haunt in old @haunts {
     if today - haunt.last <= 7 { @haunts.has(haunt) }
@@ -116,6 +120,8 @@ pub fn Haunts.make_private(edit self) {
 // The troughs that an animal which runs with this one could be at too, though it came too late to
 // be seen there. Each comes with the last day on which water alongside it was used.
 pub fn Haunts.within_reach(self, today: Day) -> List<(Trough, Day)> {
+  claim every pair in result { @has(pair.0) }
+
   shared = @haunts.filter(haunt => not haunt.is_private and @is_within_reach(haunt, today))
   shared.map(haunt => {
     days = @haunts.filter(other => @is_alongside(haunt, other)).map(other => other.last)

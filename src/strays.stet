@@ -36,9 +36,14 @@ pub fn find_strays(log: Log, history: History, yards: [Trough], needed: MissedDa
   // An animal that was sold or died is never among the missing, and no other is called gone.
   claim every stray in result { stray.agrees_with_book(log) }
 
+  // A yard's silence holds back no alarm, except for an animal that was last read there.
+  claim every stray in result { stray.absence.has_no_other_yard(yards) }
+
   var watches = SideTable<Animal, Watch>.filled(log.tags, Watch.new()), strays = List<Stray>()
   for at, day in log.days {
     invariant every stray in strays { stray.is_fair(log) and stray.agrees_with_book(log) }
+    invariant every stray in strays { stray.absence.has_no_other_yard(yards) }
+    invariant keep_out(watches.items, yards)
     invariant if in_order(log.readings) {
       every number, watch in watches.items {
         if watch.last_read is some(last) {
@@ -65,13 +70,16 @@ pub fn find_strays(log: Log, history: History, yards: [Trough], needed: MissedDa
     strays.append(judged.filter(stray => stray.status is :overdue(_)))
   }
 
-  strays.append(still_away(watches.items, log, needed))
+  strays.append(still_away(watches.items, log, yards, needed))
   strays.sorted_by(stray => (stray.absence.last_read, stray.absence.animal))
 }
 
-fn still_away(watches: [Watch], log: Log, needed: MissedDays) -> List<Stray> {
+fn still_away(watches: [Watch], log: Log, _yards: [Trough], needed: MissedDays) -> List<Stray> {
   claim every stray in result { stray.is_fair(log) and stray.agrees_with_book(log) }
   claim every watch in watches { is_shown_if_due(result, watch, log, needed) }
+  claim if keep_out(watches, _yards) {
+    every stray in result { stray.absence.has_no_other_yard(_yards) }
+  }
 
   var strays = List<Stray>()
   for watch in watches {
@@ -96,6 +104,10 @@ spec fn is_shown_if_due(strays: [Stray], watch: Watch, log: Log, needed: Int) ->
       and log.days.last() is some(last_day) {
     if day_of(last.time) + needed < last_day { is_shown(strays, last.animal) }
   }
+}
+
+spec fn keep_out(watches: [Watch], yards: [Trough]) -> Bool {
+  every watch in watches { watch.keeps_out(yards) }
 }
 
 spec fn has_stopped(log: Log, animal: Animal, needed: Int) -> Bool {
@@ -163,6 +175,14 @@ fn hand_down_troughs(edit watches: SideTable<Animal, Watch>, log: Log, history: 
       and watch.absent_days == (old watches).items[number].absent_days
   }
 
+  claim every number, watch in watches.items {
+    watch.within_reach == (old watches).items[number].within_reach and every trough: Trough {
+      if watch.haunts.has(trough) {
+        (old watches).items[number].haunts.has(trough) or watch.within_reach.has(trough)
+      }
+    }
+  }
+
   if log.departures.is_empty() { return }
   day = log.days[at]
   for _, members in history.rosters[at - 1].groups(log.animals()) {
@@ -201,6 +221,11 @@ fn watch_day(
     }
   }
 
+  claim if keep_out((old watches).items, yards) {
+    keep_out(watches.items, yards) and every absence in result { absence.has_no_other_yard(yards) }
+  }
+
+  spec is_clear = keep_out(watches.items, yards)
   day = log.days[at]
   roster = history.rosters[at]
   groups = roster.groups(log.animals())
@@ -209,6 +234,9 @@ fn watch_day(
   var turnouts = count_turnouts(groups, readings, yards), ended = List<Absence>()
   for number, edit watch in watches.items {
     invariant every absence in ended { absence.has_last_trough() and absence.back is not none }
+    invariant if is_clear {
+      keep_out(watches.items, yards) and every absence in ended { absence.has_no_other_yard(yards) }
+    }
 
     animal = Animal(number)
     if newcomers.has(animal) { watch.change_group() }
@@ -223,12 +251,20 @@ fn watch_day(
 
   last_arrivals = history.last_arrivals(day)
   for group, members in groups {
+    invariant if is_clear {
+      every _, turnout in turnouts {
+        every yard in yards { not turnout.reach.of_some.has(yard) }
+      }
+    }
+
     // A mob may use its old water on the morning that it leaves, so that day doesn't count.
     together = if last_arrivals.get(group) is some(met) { min(met + 1, day) } else { day }
     turnouts[group].reach = find_reach(members, watches, together, day)
   }
 
   for number, edit watch in watches.items {
+    invariant if is_clear { keep_out(watches.items, yards) }
+
     animal = Animal(number)
     turnout = turnout_for(watch.judged_by, turnouts)
     watch.follow_group(turnout?.reach else Reach {})
@@ -246,6 +282,10 @@ fn count_turnouts(
   readings: SideTable<Animal, List<Reading>>,
   yards: [Trough],
 ) -> Map<Group, Turnout> {
+  claim every _, turnout in result {
+    turnout.reach.of_some.is_empty() and every yard in yards { not turnout.troughs.has(yard) }
+  }
+
   var turnouts = Map<Group, Turnout>()
   for group, members in groups {
     var troughs = List<Trough>()
@@ -270,6 +310,10 @@ fn find_reach(
   together: Day,
   day: Day,
 ) -> Reach {
+  claim every trough in result.of_some {
+    any watch in watches.items { watch.haunts.has(trough) }
+  }
+
   var reach = Reach {}
   for animal in members {
     for (trough, used_alongside) in watches[animal].haunts.within_reach(day) {

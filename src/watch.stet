@@ -1,5 +1,5 @@
 // What is known of one animal, as the days go by.
-import ./absence { Absence, AbsentDay, is_hidden, was_hidden }
+import ./absence { Absence, AbsentDay, have_no_other_yard, is_hidden, was_hidden }
 import ./calendar { Day, day_of }
 import ./habit { Skips }
 import ./haunts { Haunts }
@@ -31,6 +31,12 @@ pub type Watch {
 
 pub fn Watch.new() -> Watch { Watch {} }
 
+// No yard is one of its troughs.
+pub spec fn Watch.keeps_out(self, yards: [Trough]) -> Bool {
+  (every yard in yards { not @haunts.has(yard) and not @within_reach.has(yard) })
+    and if @last_read is some(last) { have_no_other_yard(@absent_days, yards, last.trough) }
+}
+
 pub fn Watch.change_group(edit self) { @haunts.make_private() }
 
 // Takes in the animal's readings of one day, and returns the absence that they end, if any.
@@ -45,6 +51,10 @@ pub fn Watch.add_day(
   // Its own troughs count, apart from the yards, and so do its group's.
   claim every reading in readings { yards.has(reading.trough) or @haunts.has(reading.trough) }
   claim every trough in group_troughs { @haunts.has(trough) }
+
+  claim if (old self).keeps_out(yards) and group_troughs.all(trough => not yards.has(trough)) {
+    @keeps_out(yards) and if result is some(absence) { absence.has_no_other_yard(yards) }
+  }
 
   // Only a reading at a yard stops those from counting, and one at any other trough undoes that.
   claim if @is_long_yarded {
