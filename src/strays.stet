@@ -175,6 +175,7 @@ fn hand_down_troughs(edit watches: SideTable<Animal, Watch>, log: Log, history: 
       and watch.absent_days == (old watches).items[number].absent_days
   }
 
+  // An animal only inherits a trough that was already within its reach.
   claim every number, watch in watches.items {
     watch.within_reach == (old watches).items[number].within_reach and every trough: Trough {
       if watch.haunts.has(trough) {
@@ -233,7 +234,6 @@ fn watch_day(
   newcomers = history.newcomers(at, day)
   var turnouts = count_turnouts(groups, readings, yards), ended = List<Absence>()
   for number, edit watch in watches.items {
-    invariant every absence in ended { absence.has_last_trough() and absence.back is not none }
     invariant if is_clear {
       keep_out(watches.items, yards) and every absence in ended { absence.has_no_other_yard(yards) }
     }

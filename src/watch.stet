@@ -52,11 +52,12 @@ pub fn Watch.add_day(
   claim every reading in readings { yards.has(reading.trough) or @haunts.has(reading.trough) }
   claim every trough in group_troughs { @haunts.has(trough) }
 
+  // A yard never becomes one of them.
   claim if (old self).keeps_out(yards) and group_troughs.all(trough => not yards.has(trough)) {
     @keeps_out(yards) and if result is some(absence) { absence.has_no_other_yard(yards) }
   }
 
-  // Only a reading at a yard stops those from counting, and one at any other trough undoes that.
+  // Only a reading at a yard stops its haunts from counting, and one anywhere else undoes that.
   claim if @is_long_yarded {
     (old @is_long_yarded or not readings.is_empty())
       and readings.all(reading => yards.has(reading.trough))
