@@ -109,7 +109,7 @@ Strays
 - Such a trough goes on counting after all of the animals that were seen there are sold or dead (rule 3).
 - An animal that joins or moves, or founds a group after leaving another, brings none of its old troughs
   to the others.
-- The report lists every silent reader, including those that excuse nobody.
+- The report lists every silent reader, including those that excuse nobody, unless it's at a yard.
 - An animal that has left its group is judged by the last group that it was in, or by whichever that has
   since merged into.
 - Days before an animal was in any group add nothing to a skip, so a newcomer starts with no habit.

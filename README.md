@@ -83,6 +83,22 @@ The report has the sales and the death in its history, and points out the mistak
   a retag with no new tag or a new tag on another event. So it is for a tag that's twice in one column, a
   loop of retags, or an entry dated before its tag was fitted. So a tag can't be used again on another animal.
 
+## The yards
+Give any command `--yard TROUGH` for each trough in the yards, as in `--yard yards --yard race`. Upper and
+lower case differ. A name that no row has changes nothing, so you can pass the same ones every week.
+
+- A visit at a yard isn't a meeting of two groups, so `mixing` and the signs of a broken fence leave it out.
+  Nor is a yard part of a group's water.
+- "Readers to check" doesn't list a yard as silent.
+- Having been through a yard doesn't make it one of an animal's or a group's troughs, so its silence doesn't
+  hold back their alarms or hide a day.
+- **An animal that was last read at a yard may still be in it.** So for that animal alone the yard's reader
+  does have to work, and while it's silent the animal is unconfirmed, with `silent reader at yards`. Put sale
+  cattle in the stock book, and look into any others that are listed that way.
+
+In every other way a reading at a yard counts. The animal was read that day, `visits` and `companions` list its
+contacts, and mobs that stay yarded together merge.
+
 ## How it decides
 - A **visit** is a run of readings at one trough, with no pause of over 10 minutes (`--gap`). Animals
   in the same visit are in **contact**.
@@ -114,12 +130,16 @@ The alarm has limits:
   the week before, it doesn't seem to have left them, and they excuse the mob that it joins too.
 - An outage doesn't restart the count of missed days, so those on both sides of it add up. An animal that
   skips 5 days, and whose reader is dead on three of its drinking days in a row, is called overdue.
+- An animal that goes missing between a yard and its paddock is shown, but isn't overdue while that yard is
+  silent. A heartbeat from the yard's reader lets the alarm through.
 - An animal whose group has broken up is shown, and is never overdue.
 - If a stray's tag is put in the book by mistake, no reading contradicts it. It's shown only as sold or dead.
 
 So has the sign of a broken fence:
 - A mob that gets through a fence and keeps to itself for over a week raises no sign.
 - An animal is in no group on the day that it's sold or dies, so its visits that day aren't meetings.
+- An animal that's yarded with another mob for 3 days (`--confirm-days`) can join that mob's group. If it's
+  then sent home, the two groups meet in its paddock, which can raise a false sign.
 - An open range raises more false signs, since mobs there may happen to use different troughs for a few
   days.
 
@@ -157,13 +177,14 @@ These are proved for every input. Each ends with where its proof stops.
   which the group drank. That the days left out are just those with no rows, that a reader can hide a day
   when the animal only turns up at it afterward, and that habits form and wear off are only tested.
 - **Dead readers.** A day on which one of an animal's readers was silent never counts. Given a day's
-  readings and its group's troughs, all of them become its readers, and none is forgotten while it's
-  unread. The one that last read it is always among them. The step that forgets troughs keeps any used
-  in the last week. It keeps an older one until its reader has worked for 7 days since, as long as water
-  that was used alongside it is still in use. Finding the group's troughs, including those from before
-  the animal came and those that only sold animals were seen at, leaving out those that another mob left
-  behind, remembering which were used alongside, counting those days, and that troughs are forgotten at all
-  are only tested.
+  readings and its group's troughs, all of them but the yards become its readers, and none is forgotten
+  while it's unread. They only pause after a day on which it and its group were read at nothing but yards,
+  until either is read elsewhere. The one that last read it always counts. The step that forgets troughs
+  keeps any used in the last week. It keeps an older one until its reader has worked for 7 days since, as
+  long as water that was used alongside it is still in use. Finding the group's troughs, including those
+  from before the animal came and those that only sold animals were seen at, leaving out those that another
+  mob left behind, remembering which were used alongside, counting those days, that troughs are forgotten at
+  all, and that a pause takes over a week in the yards are only tested.
 - **Fences.** CHECK FENCE needs meetings on more than one day, and two groups whose known water was
   separate. Given such water and a last meeting on a later day than the first, it's always the verdict,
   unless a split excuses every meeting. Finding the meetings, the water of the week before and the animals
@@ -176,6 +197,11 @@ These are proved for every input. Each ends with where its proof stops.
 - **Retags.** Whatever the book says, every reading is kept, with its time and trough, under the tag that was
   found to be its animal's newest. So any two within the gap of each other still share a visit. Finding the
   newest tags, setting retags aside, and so that two animals are never taken for one, are only tested.
+- **Yards.** No meeting is at a yard, and CHECK FENCE needs meetings, so groups that come together only there
+  never raise it. Naming yards leaves the readings, the visits and the groups' history just as they were. No
+  yard is among the readers that a listed absence is judged by, except one that last read the animal. Finding
+  the yards by name, that every other meeting is still listed, leaving yards out of a group's water and out
+  of the readers to check, that they hide no day of an earlier skip, and printing are only tested.
 
 The proofs are about runs that finish. Indexes and arithmetic that aren't proved safe are checked as the
 program runs, and a failed check stops it.
@@ -183,5 +209,5 @@ program runs, and a failed check stops it.
 Also only tested: the options, the readers to check, founding, splitting and dropping, and all of the
 wording. The tests use worked examples on both sides of the rules' limits, plain models of the printed
 contacts, of the overdue rule, of a mixing's water and of the book's entries, made-up ranches whose groups
-change while readers fail and animals are sold or retagged, a simulated season, and the year of 5,000 head.
-None of it has been tried on a real ranch's readings.
+change while readers fail, animals are sold or retagged and troughs are named as yards, a simulated season,
+and the year of 5,000 head. None of it has been tried on a real ranch's readings.
