@@ -30,18 +30,18 @@ moves to south on 19 March. A1, which was never yarded, is last read on 9 April,
   NOTES.md applies, and its settled limit doesn't. That's the answer if the yarding lasts only 2 days.
 - **Got:** `Overdue: none`, and `1 head of G1, last read 2026-04-09, silent reader at creek: A1`.
 
-With mobs of 30 it was still so nearly five months on, which is the harm that the ticket complains of. It happens
+With mobs of 30 it was still so nearly five months on, which is the harm that the ticket complains of. It can happen
 when B moves on in about the first week after the yarding. It also happens when the two whole mobs are yarded.
 
 A like case needs no yard. Five of a mob of 20 go to a holding paddock on 11 March, and are sold by the book on
 the 16th. One of the other 15 is lost on 29 April, and stays at `silent reader at hold`, where none of them drank.
 
 ### Bug 2: sale cattle that go home raise a false CHECK FENCE
-Three mobs of 10 each have two troughs of their own. Five, five and two head are in the yards from 11 to 13 March,
+Three mobs of 12 each have two troughs of their own. Five, five and two head are in the yards from 11 to 13 March,
 and then go home. No animal is ever read in another mob's paddock.
 
     awk 'BEGIN { print "time,trough,tag"; split("a b c", mob, " "); split("5 5 2", drafted, " ")
-      for (k = 1; k <= 20; k++) for (m = 1; m <= 3; m++) for (i = 1; i <= 10; i++) for (t = 1; t <= 2; t++)
+      for (k = 1; k <= 20; k++) for (m = 1; m <= 3; m++) for (i = 1; i <= 12; i++) for (t = 1; t <= 2; t++)
         printf "2026-03-%02d %02d:00,%s,%s%d\n", k, 6 * t,
           (k >= 11 && k <= 13 && i <= drafted[m] ? "yards" : mob[m] t), toupper(mob[m]), i }' > tmp/two.csv
     tmp/main --yard yards report tmp/two.csv
