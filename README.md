@@ -149,10 +149,11 @@ group, until they split a few days later.
 NOTES.md has the finer rules.
 
 ## What's proved, and what's tested
-These are proved for every input. Each ends with where its proof stops.
-- **One group on any day.** A day's roster lists each animal in the one group that it has, if any.
-  Counting a new group from its first day never replaces a group that an animal already had. That the
-  rosters agree with the printed history is only tested.
+These are proved for every input, and each says where its proof stops. For all of them, reading the files and
+the book, and printing the answers, are only tested.
+- **One group on any day.** No animal is in two groups on one day. Counting a new group from its first day
+  never replaces a group that an animal already had. That each day's groups agree with the history's lines is
+  only tested.
 - **Merges.** The merging step only combines two groups, or an animal and a group, that shared visits on
   at least `--confirm-days` days, and never fewer than two. An animal counts for its group only from the
   date that it came to it. Finding those dates, that groups are combined nowhere else, and that merges do
@@ -160,48 +161,53 @@ These are proved for every input. Each ends with where its proof stops.
 - **Contacts.** Every reading is in a visit, and any two at one trough within the gap of each other are
   in the same one. `--from` and `--tag` leave out only the visits that were over by then, or that the
   animal wasn't at. Everyone who shared one of the rest has a row among its companions, and the search for
-  them finds nobody else. Turning the files into readings, that a visit never runs past a longer pause,
-  the counts and dates, and printing the rows are only tested.
+  them finds nobody else. That a visit never runs past a longer pause, and the counts and dates, are only
+  tested.
 - **Nobody is forgotten.** An animal that was last read more than `--missed-days` days before the last
-  day is on the list of strays, whatever its group and the readers did. If the book says that it's gone, it's
-  listed as that, and not as missing. Printing that list is only tested.
+  day is on the list of strays, whatever its group and the readers did. If it's treated as sold or dead, it's
+  listed as that, and not as missing. Being listed doesn't mean that it's ever called overdue.
 - **Overdue.** An absence is called overdue exactly when it has enough days on which the group drank and
   each of the animal's readers was heard from, that day and the days either side. Enough is twice the
   habit plus 2, or `--missed-days` if that's more. Two usual skips and one day between them are never
   enough. A habit is the middle one of three skips, and half of the rest of a group is enough to have
   drunk. Finding the absent days, counting the skips and who drank, and choosing the group to judge by
-  are only tested. So are the date in "overdue since", the reason for "unconfirmed", and whether a sold or
-  dead animal had been overdue.
-- **Habits.** Given an absence's days, one that a dead reader hid never shortens the animal's habit, and
-  nor does a calendar day that isn't among them. A habit never grows to more than the number of them on
-  which the group drank. That the days left out are just those with no rows, that a reader can hide a day
-  when the animal only turns up at it afterward, and that habits form and wear off are only tested.
-- **Dead readers.** A day on which one of an animal's readers was silent never counts. Given a day's
-  readings and its group's troughs, all of them but the yards become its readers, and none is forgotten
-  while it's unread. They only pause after a day on which it and its group were read at nothing but yards,
-  until either is read elsewhere. The one that last read it always counts. The step that forgets troughs
-  keeps any used in the last week. It keeps an older one until its reader has worked for 7 days since, as
-  long as water that was used alongside it is still in use. Finding the group's troughs, including those
-  from before the animal came and those that only sold animals were seen at, leaving out those that another
-  mob left behind, remembering which were used alongside, counting those days, that troughs are forgotten at
-  all, and that a pause takes over a week in the yards are only tested.
+  are only tested. So are the date in "overdue since", the reason for "unconfirmed", and the list of those
+  that were overdue before they came back, were sold or died.
+- **Habits.** An absence never shortens an animal's habit if a dead reader hid one of its days, or if one had
+  no rows. It never lengthens the habit to more than the days on which the group drank without the animal.
+  Finding those days, that a reader can hide a day when the animal only turns up at it afterward, and that
+  habits form and wear off are only tested.
+- **Dead readers.** A day on which one of an animal's readers was silent never counts as missed. These parts of
+  choosing its readers are proved:
+  - The reader that last read it always counts.
+  - Each trough that it's read at, or that's found to be its group's, is added, unless it's a yard. None is
+    forgotten while the animal is unread.
+  - A trough is kept for a week after its last use. After that it's kept until its reader has worked for 7
+    days, as long as water that was used alongside it is still in use.
+  - Its troughs can be put aside only while it and its group are being read at nothing but yards. A dead reader
+    in its paddock then doesn't excuse it.
+
+  Finding the group's troughs, which were used alongside which, counting the days, that troughs are forgotten at
+  all, and that it takes over a week in the yards to put them aside are only tested. Keeping out the troughs
+  that another mob left behind isn't proved, and can fail, so that a stray is never overdue (REVIEWS.md, bug 1).
 - **Fences.** CHECK FENCE needs meetings on more than one day, and two groups whose known water was
   separate. Given such water and a last meeting on a later day than the first, it's always the verdict,
   unless a split excuses every meeting. Finding the meetings, the water of the week before and the animals
-  that a split excuses, and printing the verdict, are only tested.
-- **Sales and deaths.** An animal is only treated as gone by an entry for its tag, with that entry's date, and
-  never if it was read after that date. Each sale or death up to the last row is either followed or on the
-  list to check. An animal that's treated as gone is in no day's roster from its date on. Reading the book,
-  that a sound entry is never set aside, the reasons, the history's lines, the groups that `mixing` goes by,
-  and printing are only tested.
+  that a split excuses are only tested.
+- **Sales and deaths.** An animal is only treated as sold or dead by an entry for its tag, with that entry's
+  date, and never if it was read after that date. It's then in no group from that date on. Each sale or death up
+  to the last row is either followed or on the list to check. That a sound entry is never set aside, the
+  reasons, the history's lines and the groups that `mixing` goes by are only tested.
 - **Retags.** Whatever the book says, every reading is kept, with its time and trough, under the tag that was
   found to be its animal's newest. So any two within the gap of each other still share a visit. Finding the
-  newest tags, setting retags aside, and so that two animals are never taken for one, are only tested.
-- **Yards.** No meeting is at a yard, and CHECK FENCE needs meetings, so groups that come together only there
-  never raise it. Naming yards leaves the readings, the visits and the groups' history just as they were. No
-  yard is among the readers that a listed absence is judged by, except one that last read the animal. Finding
-  the yards by name, that every other meeting is still listed, leaving yards out of a group's water and out
-  of the readers to check, that they hide no day of an earlier skip, and printing are only tested.
+  newest tags and setting retags aside are only tested, so it isn't proved that two animals are never taken
+  for one.
+- **Yards.** Naming yards changes no reading, visit or group. No yard is among the readers that a listed absence
+  is judged by, except one that last read the animal. A visit at a yard never counts as a meeting, so it's never
+  the evidence for CHECK FENCE. That doesn't cover going home: cattle from several mobs that are yarded together
+  for 3 days become one group, and often raise a false sign in their own paddocks (REVIEWS.md, bug 2). Finding
+  the yards by name, that every other meeting is still listed, leaving yards out of a group's water and out of
+  the readers to check, and that they hide no day of an earlier skip are only tested.
 
 The proofs are about runs that finish. Indexes and arithmetic that aren't proved safe are checked as the
 program runs, and a failed check stops it.
