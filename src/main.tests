@@ -444,6 +444,24 @@ test "two outages don't wear off a third-day drinker's habit" with scenarios {
   })
 }
 
+test "nor does rain wear off a second-day drinker's, or delay a daily one's alarm" with scenarios {
+  days = ["north:ABCZ", "north:ABCZX"].repeat(5)
+    + ["north:", "north:ABCZX"].repeat(2)
+    + times(3, without_x)
+    + [with_x, without_x, with_x]
+  with_log(csv_by_minute(days), () => {
+    expect run_command("strays log.csv") == printed("""
+      Overdue:
+        Tag  Group  Last read         At     Status
+        Z    G1     2026-03-14 06:03  north  overdue since 2026-03-16
+
+      Unread, but unconfirmed: none
+
+      Were overdue, and came back: none
+      """)
+  })
+}
+
 test "days with no rows neither shorten a habit, nor give a daily drinker one" with scenarios {
   days = times(3, "north:ABCXY")
     + ["north:ABCY", "north:ABCY", "north:ABCXY"].repeat(3)

@@ -69,9 +69,10 @@ pub fn csv_by_minute(days: [Str]) -> Text {
   for index, visits in days {
     for hour, visit in visits.words().list() {
       (trough, some(tags)) = visit.cut(':') else panic("a visit has a colon")
+      start = "{day_text(day(index + 1))} {(hour + 6).zero_pad(2)}"
+      if tags.is_empty() { text.add("{start}:00,{trough},\n") }
       for minute, tag in tags.char_list() {
-        clock = "{(hour + 6).zero_pad(2)}:{minute.zero_pad(2)}"
-        text.add("{day_text(day(index + 1))} {clock},{trough},{tag}\n")
+        text.add("{start}:{minute.zero_pad(2)},{trough},{tag}\n")
       }
     }
   }
