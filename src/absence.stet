@@ -77,14 +77,6 @@ pub fn is_hidden(log: Log, absent: AbsentDay) -> Bool {
     and not absent.troughs.all(trough => reader_worked(log, trough, absent.day))
 }
 
-pub spec fn was_hidden(log: Log, absent: AbsentDay) -> Bool {
-  not absent.group_drank and any trough in absent.troughs {
-    any day in absent.day - 1..=absent.day + 1 {
-      Day.of(day) is some(valid) and not log.heard.has((trough, valid))
-    }
-  }
-}
-
 // Returns the day on which the animal became overdue, if it did.
 pub fn overdue_since(log: Log, days: [AbsentDay], needed: MissedDays) -> Day? {
   // It's overdue just when its group drank on enough days with all of their readers working.

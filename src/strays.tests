@@ -476,6 +476,8 @@ table AwayDay | visits: Str {
   seen        | "n:abc"
   reader_dead | "s:"
   no_rows     | ""
+  rain        | "n:"
+  one_came    | "n:a"
 }
 
 // The days between two of d's drinks. An outage may also last for some days more.
@@ -483,7 +485,7 @@ data Round { away: [AwayDay; 8], extra: ExtraDays, has_rows: Bool }
 type ExtraDays = Int where 0 <= it <= 2
 type OutageRounds = List<Round> where it.size <= 5
 
-test "whichever days a dead reader hides, an animal's habit ends up just as it was" (
+test "whichever days rain or a dead reader hides, an animal's habit ends up just as it was" (
   habit: Habit,
   rounds: OutageRounds,
 ) {

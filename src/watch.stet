@@ -1,5 +1,5 @@
 // What is known of one animal, as the days go by.
-import ./absence { Absence, AbsentDay, have_no_other_yard, is_hidden, was_hidden }
+import ./absence { Absence, AbsentDay, have_no_other_yard, is_hidden }
 import ./calendar { Day, day_of }
 import ./habit { Skips }
 import ./haunts { Haunts }
@@ -85,9 +85,10 @@ pub fn Watch.add_day(
     }
   }
 
-  // A day that a dead reader hid never shortens its habit, and nor does one that had no rows.
+  // A day on which most of its group stayed away never shortens its habit, whatever the readers
+  // did, and nor does one that had no rows.
   spec habit = (old @skips).habit()
-  claim if (old @absent_days).any(absent => was_hidden(log, absent)) { @skips.habit() >= habit }
+  claim if (old @absent_days).any(absent => not absent.group_drank) { @skips.habit() >= habit }
   claim if old @last_read is some(last) and (old @absent_days).size < day - day_of(last.time) - 1 {
     @skips.habit() >= habit
   }
