@@ -20,7 +20,7 @@
 8. Two groups that had separate water in the week before a mixing, and meet on two of its days, raise
    CHECK FENCE, unless a split excuses it.
 9. Troughs that only another mob used, and left behind, never hold back an animal's alarm.
-10. A day that a dead reader hides never shortens a habit.
+10. A day that a dead reader hides, or on which most of its group stayed away, never shortens an animal's habit.
 11. An animal that's read after the date of its sale or death is never treated as gone, and the report says so.
 12. Otherwise, a sold or dead animal is in no group from its date on.
 13. No entry in the book loses a contact between two animals.
@@ -119,7 +119,7 @@ Yards
 - A visit at a yard is no meeting, and no part of a group's water. A day spent only there isn't one of the 3
   days that its water goes by, but is one of the 14 that are looked back over.
 - A yard is never listed as silent. It's still pointed out if a visit there lasts a whole day.
-- A yard is one of an animal's readers only while that's where it was last read (rules 3 and 10). Turning up
+- A yard is one of an animal's readers only while that's where it was last read (rule 3). Turning up
   at one doesn't excuse the absence before it, and no trough counts for having been used alongside one.
 - A stay in the yards isn't a move to different water. An animal's troughs don't count once it and its group
   have been read only at yards for over a week, but they do again when either is read at any other trough.

@@ -91,7 +91,7 @@ lower case differ. A name that no row has changes nothing, so you can pass the s
   Nor is a yard part of a group's water.
 - "Readers to check" doesn't list a yard as silent.
 - Having been through a yard doesn't make it one of an animal's or a group's troughs, so its silence doesn't
-  hold back their alarms or hide a day.
+  hold back their alarms.
 - **An animal that was last read at a yard may still be in it.** So for that animal alone the yard's reader
   does have to work, and while it's silent the animal is unconfirmed, with `silent reader at yards`. Put sale
   cattle in the stock book, and look into any others that are listed that way.
@@ -110,9 +110,9 @@ contacts, and mobs that stay yarded together merge.
 - A **skip** is the number of days on which at least half of its group drank without it, between one day
   that it was read and the next, whether or not a reader was silent. Its **habit** is the middle value
   of its last three skips before an absence. Where it has fewer, the rest are 0.
-- A day is **hidden** if it has no rows at all, or if less than half of the animal's group drank and one of
-  the animal's readers didn't work. A skip with a hidden day in it never counts as less than the habit
-  that the animal had before it. So an outage neither shortens a habit nor gives a daily drinker one.
+- A day is **hidden** if it has no rows at all, or if less than half of the animal's group drank, whether
+  or not its readers worked. A skip with a hidden day in it never counts as less than the habit that the
+  animal had before it. So neither rain nor an outage shortens a habit, or gives a daily drinker one.
 - It's **overdue** after twice its habit plus 2 missed days, or after `--missed-days` if that's more.
   That's 2 days for a daily drinker, and 4 for one that comes every second day.
 - Until then, once it has been unread for 2 whole days (`--missed-days`), it's **unconfirmed**, with the
@@ -173,10 +173,9 @@ the book, and printing the answers, are only tested.
   drunk. Finding the absent days, counting the skips and who drank, and choosing the group to judge by
   are only tested. So are the date in "overdue since", the reason for "unconfirmed", and the list of those
   that were overdue before they came back, were sold or died.
-- **Habits.** An absence never shortens an animal's habit if a dead reader hid one of its days, or if one had
-  no rows. It never lengthens the habit to more than the days on which the group drank without the animal.
-  Finding those days, that a reader can hide a day when the animal only turns up at it afterward, and that
-  habits form and wear off are only tested.
+- **Habits.** An absence never shortens an animal's habit if most of its group was unread on one of its days,
+  or if one had no rows. It never lengthens the habit to more than the days on which the group drank without
+  the animal. Finding those days, and that habits form and wear off, are only tested.
 - **Dead readers.** A day on which one of an animal's readers was silent never counts as missed. These parts of
   choosing its readers are proved:
   - The reader that last read it always counts.
@@ -206,8 +205,8 @@ the book, and printing the answers, are only tested.
   is judged by, except one that last read the animal. A visit at a yard never counts as a meeting, so it's never
   the evidence for CHECK FENCE. That doesn't cover going home: cattle from several mobs that are yarded together
   for 3 days become one group, and often raise a false sign in their own paddocks (REVIEWS.md, bug 2). Finding
-  the yards by name, that every other meeting is still listed, leaving yards out of a group's water and out of
-  the readers to check, and that they hide no day of an earlier skip are only tested.
+  the yards by name, that every other meeting is still listed, and leaving yards out of a group's water and
+  out of the readers to check are only tested.
 
 The proofs are about runs that finish. Indexes and arithmetic that aren't proved safe are checked as the
 program runs, and a failed check stops it.

@@ -71,12 +71,6 @@ spec fn counts_against_it(log: Log, absent: AbsentDay) -> Bool {
   }
 }
 
-// Its group seems to have stayed away, but may have drunk at a reader that didn't work.
-pub fn is_hidden(log: Log, absent: AbsentDay) -> Bool {
-  not absent.group_drank
-    and not absent.troughs.all(trough => reader_worked(log, trough, absent.day))
-}
-
 // Returns the day on which the animal became overdue, if it did.
 pub fn overdue_since(log: Log, days: [AbsentDay], needed: MissedDays) -> Day? {
   // It's overdue just when its group drank on enough days with all of their readers working.

@@ -1,6 +1,6 @@
 // How often an animal usually stays away. A skip is the number of days on which its group drank
-// without it, between one day that it was read and the next. If a dead reader hid one of the days
-// between, the skip is never less than the habit that the animal had.
+// without it, between one day that it was read and the next. If most of the group was unread on
+// one of the days between, the skip is never less than the habit that the animal had.
 
 // An animal's last three skips, oldest first. Those that it hasn't had yet are 0.
 pub data Skips { last_three: [Size; 3] = [0; 3] }

@@ -254,12 +254,13 @@ test "a day on which a dead reader hides the group neither shortens a habit nor 
   expect strays_in(days + outage + outage + times(3, without_d)) == ["d skips 1"]
 }
 
-test "but days on which the group stayed away from a working reader wear a habit off" {
-  days = times(3, all) + [without_d, all].repeat(3) + ["n:", all].repeat(2)
-  expect strays_in(days + times(3, without_d)) == ["d overdue 15"]
+test "nor does a day on which the group stayed away from a working reader" {
+  days = times(3, all) + [without_d, all].repeat(3) + [each("n:", "n:a"), all].repeat(2)
+  expect strays_in(days + times(3, without_d)) == ["d skips 1"]
+  expect strays_in(days + times(2, all) + times(3, without_d)) == ["d overdue 17"]
 }
 
-test "and so do shorter skips in which the group drank, though one of its readers was dead" {
+test "but shorter skips in which the group drank do, though one of its readers was dead" {
   days = times(3, "n:abcd e:abc") + [without_d, without_d, all].repeat(2) + [without_d, all]
   later = [without_d, "n:abcd e:"] + times(5, "n:abc e:")
   expect strays_in(days + later) == ["d overdue 17"]
@@ -270,11 +271,11 @@ test "a skip with a hidden day in it can still lengthen a habit" {
   expect strays_in(days + times(3, without_d)) == ["d skips 2"]
 }
 
-test "a day is hidden by a reader that was silent on a day beside it, even one it turns up at" {
+test "a day is hidden whether or not the reader that it turns up at was silent beside it" {
   days = times(3, all) + [without_d, all].repeat(3) + ["n:", all]
   later = ["n: e:", "n:abc e:d"] + times(3, "n:abc e:")
   expect strays_in(days + later) == ["d skips 1"]
-  expect strays_in(days[..days.size - 1] + ["n:abcd e:"] + later) == ["d overdue 15"]
+  expect strays_in(days[..days.size - 1] + ["n:abcd e:"] + later) == ["d skips 1"]
 }
 
 test "one outage doesn't wear off a habit while the animal drinks at the other trough" {
@@ -535,7 +536,7 @@ fn model_of_d(days: [Happening], at_least: Int) -> List<Text> {
     }
 
     habit = skips.last_items(3).sorted()[1]
-    has_hidden_day = unread.any(at => not days[at].group_drank and not worked[at])
+    has_hidden_day = unread.any(at => not days[at].group_drank)
     skips.push(
       max(unread.count(at => days[at].group_drank), if has_hidden_day { habit } else { 0 })
     )
@@ -640,16 +641,15 @@ fn model_habit(skips: [Int]) -> Int { skips.last_items(3).sorted()[1] }
 
 fn enough(skips: [Int], needed: Int) -> Int { max(needed, 2 * model_habit(skips) + 2) }
 
-// Of the days between two readings, those on which neither the group drank nor the readers all
-// worked are hidden.
-fn add_skip(edit skips: List<Int>, days_between: Int, skipped: [Int], worked: [Int]) {
-  has_hidden_day = Set.of(skipped + worked).size < days_between
+// Of the days between two readings, those on which the group didn't drink are hidden.
+fn add_skip(edit skips: List<Int>, days_between: Int, skipped: [Int]) {
+  has_hidden_day = skipped.size < days_between
   skips.push(if has_hidden_day { max(skipped.size, model_habit(skips)) } else { skipped.size })
 }
 
-// Which troughs excuse an animal, or hide a day, is left open between two plain limits, which meet
-// whenever every reader works. At least it's those of the last week, and at most it's all of the
-// ranch's. A yard is in neither, unless that's where the animal was last read.
+// Which troughs excuse an animal is left open between two plain limits, which meet whenever every
+// reader works. At least it's those of the last week, and at most it's all of the ranch's. A yard
+// is in neither, unless that's where the animal was last read.
 fn expect_timely_alarms(ranch: Ranch, needed: MissedDays) {
   log = ranch.log
   diary = diary_of(ranch)
@@ -659,7 +659,7 @@ fn expect_timely_alarms(ranch: Ranch, needed: MissedDays) {
   outside_yards = every_trough.filter(trough => not ranch.yards.has(trough))
   for animal in log.animals() {
     departure = log.departures.get(animal)
-    var least_skips: List<Int> = [0, 0, 0], most_skips: List<Int> = [0, 0, 0]
+    var skips: List<Int> = [0, 0, 0]
     for last in positions.filter(at => diary.was_read(animal, at)) {
       back = positions.first_where(at => at > last and diary.was_read(animal, at))
       unread = positions[last + 1..back else positions.size].filter(at => {
@@ -676,12 +676,10 @@ fn expect_timely_alarms(ranch: Ranch, needed: MissedDays) {
       })
 
       must_count = unread.filter(at => all_worked(log, outside_yards + last_trough, at))
-      soonest = skipped.filter(at => may_count.has(at)).get(enough(least_skips, needed) - 1)
-      latest = skipped.filter(at => must_count.has(at)).get(enough(most_skips, needed) - 1)
+      soonest = skipped.filter(at => may_count.has(at)).get(enough(skips, needed) - 1)
+      latest = skipped.filter(at => must_count.has(at)).get(enough(skips, needed) - 1)
       if back is some(end) {
-        between = log.days[end] - log.days[last] - 1
-        add_skip(edit least_skips, between, skipped, worked: may_count)
-        add_skip(edit most_skips, between, skipped, worked: must_count)
+        add_skip(edit skips, log.days[end] - log.days[last] - 1, skipped)
       }
 
       found = strays.filter(stray => {
@@ -834,10 +832,10 @@ test "nor does one that its group goes through while it's missing, or that it tu
     == ["d overdue 5 back 7"]
 }
 
-test "a silent yard hides no day" {
-  habit = times(3, "yard:abcd n:abcd") + [without_d, all].repeat(3)
-  days = habit + ["n:", all].repeat(2) + times(3, without_d)
-  expect strays_with_yard(days) == ["d overdue 15"]
+test "a silent yard hides no day on which the group drank" {
+  habit = times(3, "yard:abcd n:abcd") + [without_d, without_d, all].repeat(2)
+  days = habit + [without_d, all].repeat(2) + times(5, without_d)
+  expect strays_with_yard(days).last() == "d overdue 17"
 }
 
 test "a paddock that a mob has left isn't kept by a yard that it goes on using" {

@@ -1,5 +1,5 @@
 // What is known of one animal, as the days go by.
-import ./absence { Absence, AbsentDay, have_no_other_yard, is_hidden }
+import ./absence { Absence, AbsentDay, have_no_other_yard }
 import ./calendar { Day, day_of }
 import ./habit { Skips }
 import ./haunts { Haunts }
@@ -106,18 +106,18 @@ pub fn Watch.add_day(
 
   // With no absent days this is a skip of 0, which is how a habit wears off.
   skip = @absent_days.count(absent => absent.group_drank)
-  @skips.add(if @has_hidden_day(log, back: day) { max(skip, @skips.habit()) } else { skip })
+  @skips.add(if @has_hidden_day(back: day) { max(skip, @skips.habit()) } else { skip })
   @absent_days.clear()
   @last_read = latest
   @haunts.forget_those_left(day)
   absence
 }
 
-// Whether a dead reader may have kept a day of this absence from being counted in its skip.
-fn Watch.has_hidden_day(self, log: Log, back: Day) -> Bool {
+// Whether rain or a dead reader may have kept a day of this absence from being counted in its skip.
+fn Watch.has_hidden_day(self, back: Day) -> Bool {
   has_day_without_rows =
     @last_read is some(last) and back - day_of(last.time) - 1 > @absent_days.size
-  has_day_without_rows or @absent_days.any(absent => is_hidden(log, absent))
+  has_day_without_rows or @absent_days.any(absent => not absent.group_drank)
 }
 
 // An animal only gains a trough through water that it shares, so one that another mob left behind
