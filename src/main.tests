@@ -330,6 +330,22 @@ test "an animal whose group has broken up is shown with that reason" with scenar
   })
 }
 
+test "a stray that's lost in a long outage is judged by the group that its mob forms again"
+    with scenarios {
+  days = times(4, "north:ABCDEX dam:A") + times(14, "dam:A") + times(5, "north:ABCDE dam:A")
+  with_log(csv_by_minute(days), () => {
+    expect run_command("strays log.csv") == printed("""
+      Overdue:
+        Tag  Group  Last read         At     Status
+        X    G1     2026-03-04 06:05  north  overdue since 2026-03-21
+
+      Unread, but unconfirmed: none
+
+      Were overdue, and came back: none
+      """)
+  })
+}
+
 // A, B and C drink daily. X joins them every second day, from 1 to 9 March.
 const with_x = "north:ABCX"
 const without_x = "north:ABC"
