@@ -2,6 +2,7 @@ import ./book { read_book }
 import ./herds { Herds, Shuffles, Yards, shuffled_days }
 import ./ranch { Ranch }
 import ./readings { LoadOptions, Loader }
+import ./roster { Roster }
 import ./sketch { book_of, csv_of, day, log_of, times }
 import ./wording { trough_list }
 
@@ -363,6 +364,30 @@ test "wherever a group drinks in its paddock, a dead reader there goes on excusi
   expect not strays_in(days.map(visits => visits[..])).any(stray => stray.contains("overdue"))
 }
 
+// The reader at n dies, while some of the mob are still read at e. Then it's mended for a while.
+data Outage { days: OutageDays, still_read: StillRead }
+type OutageDays = Int where 1 <= it <= 20
+type StillRead = Int where 0 <= it <= 2
+
+test "however long the outages, an animal that's lost in one is overdue once its mob is read" (
+  first: Outage?,
+  last: Outage,
+  is_lost_in_first: Bool,
+) {
+  var days = List<Text>.filled(3, "n:abcdefx e:ab")
+  if first is some(outage) {
+    days.grow_by(outage.days, "e:{"ab"[..outage.still_read]}")
+    days.grow_by(3, if is_lost_in_first { "n:abcdef e:ab" } else { "n:abcdefx e:ab" })
+  }
+
+  days.grow_by(last.days, "e:{"ab"[..last.still_read]}")
+  days.grow_by(4, "n:abcdef e:ab")
+
+  // The days on which the reader was mended and died again don't count, which leaves one between.
+  since = if first is not none and is_lost_in_first { days.size - 2 } else { days.size - 1 }
+  expect strays_in(days.map(visits => visits[..])) == ["x overdue {since}"]
+}
+
 // How a to d come to run with a mob that has had a paddock of its own.
 table Coming    | before: Str | mob: Str {
   larger_group  | "n:abcd"    | "pqr"
@@ -597,22 +622,46 @@ fn diary_of(ranch: Ranch) -> Diary {
   }))
 
   company = log.animals().map(animal => {
-    var group: Group? = none, members = List<List<Animal>>()
+    var group: Group? = none, members = List<List<Animal>>(), last_seen_with = List<Animal>()
+    var last_read = log.days[0]
     for at, roster in ranch.history.rosters {
       for change in ranch.history.changes.filter(change => change.day == log.days[at]) {
         if change.kind is :merged(from, into) and group == from { group = into }
       }
 
       group = roster.group_of[animal] else group
-      members.push(
-        log.animals().filter(each => group is not none and roster.group_of[each] == group)
-      )
+      if members_of(log, roster, group).is_empty() {
+        group = formed_again(ranch, last_seen_with, last_read, at) else group
+      }
+
+      members.push(members_of(log, roster, group))
+      if not troughs[Int(animal)][at].is_empty() {
+        last_seen_with = members[at]
+        last_read = log.days[at]
+      }
     }
 
     members
   })
 
   Diary { troughs, company }
+}
+
+fn members_of(log: Log, roster: Roster, group: Group?) -> List<Animal> {
+  log.animals().filter(each => group is not none and roster.group_of[each] == group)
+}
+
+// A group that over half of the mob formed after that day, if it's there on the day at `at`.
+fn formed_again(ranch: Ranch, mob: [Animal], after: Day, at: Int) -> Group? {
+  for change in ranch.history.changes {
+    :formed(first) = change.kind else continue
+    founders = mob.count(each => change.animals.has(each))
+    if change.day <= after or founders <= mob.size - founders { continue }
+    group = ranch.history.successors(ranch.log.days[at]).get(first) else first
+    if not members_of(ranch.log, ranch.history.rosters[at], group).is_empty() { return group }
+  }
+
+  none
 }
 
 fn Diary.was_read(self, animal: Animal, at: Int) -> Bool {
