@@ -112,6 +112,9 @@ Strays
 - The report lists every silent reader, including those that excuse nobody, unless it's at a yard.
 - An animal that has left its group is judged by the last group that it was in, or by whichever that has
   since merged into.
+- Only a new group's founders count toward the half that lets it take an ended group's place. The animal
+  itself, and any that have since been sold, are among those that were in the old one. Once the new group has
+  taken its place, it goes on judging the animal, even if that's read again.
 - Days before an animal was in any group add nothing to a skip, so a newcomer starts with no habit.
 
 Yards

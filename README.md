@@ -115,7 +115,10 @@ contacts, and mobs that stay yarded together merge.
   animal had before it. So neither rain nor an outage shortens a habit, or gives a daily drinker one.
 - It's **overdue** after twice its habit plus 2 missed days, or after `--missed-days` if that's more.
   That's 2 days for a daily drinker, and 4 for one that comes every second day.
-- Until then, once it has been unread for 2 whole days (`--missed-days`), it's **unconfirmed**, with the
+- If an animal's group has ended, as it can in a long outage, and over half of those that were in it when the
+  animal was last read form a new group, it's judged by that one from its first day. The Group column still
+  shows the old one.
+- Until it's overdue, once it has been unread for 2 whole days (`--missed-days`), it's **unconfirmed**, with the
   reason. A silent reader comes first. Otherwise, if only its habit keeps it from being overdue, the
   reason is `usually skips 1 day`, or however many it does.
 
@@ -132,7 +135,8 @@ The alarm has limits:
   skips 5 days, and whose reader is dead on three of its drinking days in a row, is called overdue.
 - An animal that goes missing between a yard and its paddock is shown, but isn't overdue while that yard is
   silent. A heartbeat from the yard's reader lets the alarm through.
-- An animal whose group has broken up is shown, and is never overdue.
+- An animal whose group has broken up is shown, and is never overdue unless the group forms again. Nor is one
+  that went on drinking alone after its group ended.
 - If a stray's tag is put in the book by mistake, no reading contradicts it. It's shown only as sold or dead.
 
 So has the sign of a broken fence:

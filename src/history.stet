@@ -205,6 +205,17 @@ pub fn History.successors(self, day: Day) -> Map<Group, Group> {
   successors
 }
 
+// The groups that were formed later by over half of those that were in this one on this day.
+pub fn History.formed_again(self, group: Group, at: Int, day: Day) -> List<Group> {
+  group_of = @rosters[at].group_of
+  size = group_of.items.count(own => own == group)
+  @changes.filter_map(change => {
+    :formed(heir) = change.kind else return none
+    founders = change.animals.count(animal => group_of[animal] == group)
+    if change.day > day and founders * 2 > size { heir } else { none }
+  })
+}
+
 // The animals that joined or moved on this day, or whose first day it is in a group that they
 // founded after leaving another. Founders that never had one bring the only water that their group
 // knows.

@@ -1,5 +1,6 @@
 // Finds the animals that stopped coming to water.
 import ./absence { Absence, MissedDays, Status }
+import ./belonging { GroupDay }
 import ./calendar { Day, day_of }
 import ./history { History }
 import ./readings { Animal, Departure, Log, Reading, Trough, in_order }
@@ -229,10 +230,15 @@ fn watch_day(
   spec is_clear = keep_out(watches.items, yards)
   day = log.days[at]
   roster = history.rosters[at]
-  groups = roster.groups(log.animals())
-  successors = history.successors(day)
+  today = GroupDay {
+    at,
+    day,
+    members: roster.groups(log.animals()),
+    successors: history.successors(day),
+  }
+
   newcomers = history.newcomers(at, day)
-  var turnouts = count_turnouts(groups, readings, yards), ended = List<Absence>()
+  var turnouts = count_turnouts(today.members, readings, yards), ended = List<Absence>()
   for number, edit watch in watches.items {
     invariant if is_clear {
       keep_out(watches.items, yards) and every absence in ended { absence.has_no_other_yard(yards) }
@@ -240,17 +246,15 @@ fn watch_day(
 
     animal = Animal(number)
     if newcomers.has(animal) { watch.change_group() }
-    watch.group = roster.group_of[animal] else watch.group
-    successor = watch.group.map(group => successors.get(group) else group)
-    watch.judged_by = if successor is some(group) and groups.has(group) { group } else { none }
-    group_troughs = turnout_for(watch.judged_by, turnouts)?.troughs else []
+    watch.belonging.add_day(history, today, animal, was_read: not readings[animal].is_empty())
+    group_troughs = turnout_for(watch.belonging.judged_by, turnouts)?.troughs else []
     if watch.add_day(log, yards, day, readings[animal], group_troughs) is some(absence) {
       ended.push(absence)
     }
   }
 
   last_arrivals = history.last_arrivals(day)
-  for group, members in groups {
+  for group, members in today.members {
     invariant if is_clear {
       every _, turnout in turnouts {
         every yard in yards { not turnout.reach.of_some.has(yard) }
@@ -266,7 +270,7 @@ fn watch_day(
     invariant if is_clear { keep_out(watches.items, yards) }
 
     animal = Animal(number)
-    turnout = turnout_for(watch.judged_by, turnouts)
+    turnout = turnout_for(watch.belonging.judged_by, turnouts)
     watch.follow_group(turnout?.reach else Reach {})
     if not readings[animal].is_empty() or watch.last_read is none { continue }
     is_member = roster.group_of[animal] is not none

@@ -234,6 +234,33 @@ test "an animal whose last group has broken up is shown, and never overdue" {
   expect strays_in(times(3, "n:ad") + times(3, "n:a n:d") + times(9, "n:a")) == ["d broke up"]
 }
 
+// The reader at n is dead until all but a have been dropped, which ends their group.
+fn after_long_outage() -> List<Str> { times(3, "n:abcdex e:a") + times(14, "e:a") }
+
+fn said_of(tag: Str, days: [Str]) -> List<Text> {
+  strays_in(days).filter(stray => stray.starts_with(tag))
+}
+
+test "unless over half of those that were in it form a new one" {
+  expect said_of("x", after_long_outage() + times(4, "n:abcd e:")) == ["x overdue 20"]
+  expect said_of("x", after_long_outage() + times(4, "n:abc e:")) == ["x silent n"]
+  expect said_of("x", after_long_outage() + times(4, "n:abcpqrs e:")) == ["x silent n"]
+}
+
+test "which goes on judging it if it's read again, and after a merge" {
+  again = after_long_outage() + times(3, "n:abcd e:") + ["n:abcd e:x"]
+  expect said_of("x", again + times(3, "n:abcd e:")) == ["x overdue 20 back 21", "x overdue 23"]
+
+  // Here the reader at e is dead until they've merged.
+  merged = after_long_outage() + times(3, "n:abcd s:pqrstu") + times(3, "n:abcdpqrstu s:")
+  expect said_of("x", merged + times(4, "n:abcdpqrstu s: e:")) == ["x overdue 26"]
+}
+
+test "an animal that went on being read after its group ended isn't judged by the new one" {
+  days = after_long_outage() + times(4, "n:bcdex e:a")
+  expect strays_in(days + times(3, "n:bcdex e:")) == ["a broke up"]
+}
+
 test "a habit is the reason only where it alone keeps an animal from being overdue" {
   days = times(3, all) + [without_d, all].repeat(2)
   expect strays_in(days + times(2, without_d)) == []

@@ -1,10 +1,10 @@
 // What is known of one animal, as the days go by.
 import ./absence { Absence, AbsentDay, have_no_other_yard }
+import ./belonging { Belonging }
 import ./calendar { Day, day_of }
 import ./habit { Skips }
 import ./haunts { Haunts }
 import ./readings { Log, Reading, Trough }
-import ./roster { Group }
 
 // The troughs that a group's animals used alongside water that's still in use.
 pub data Reach {
@@ -13,9 +13,7 @@ pub data Reach {
 }
 
 pub type Watch {
-  // This is kept when it leaves, since a sick animal often drinks alone first.
-  pub group: Group? = none,
-  pub judged_by: Group? = none,  // that group or the one that it merged into, while it lasts
+  pub belonging: Belonging = Belonging.new(),
   pub readonly haunts: Haunts = Haunts.new(),
   pub readonly within_reach: List<Trough> = [],  // its group's, though it may not have seen them
   pub readonly last_read: Reading? = none,
@@ -176,8 +174,8 @@ fn Watch.absence_of(self, take days: List<AbsentDay>, back: Day?) -> Absence? {
   last = try @last_read
   Absence {
     animal: last.animal,
-    group: @group,
-    judged_by: @judged_by,
+    group: @belonging.group,
+    judged_by: @belonging.judged_by,
     last_read: last.time,
     last_trough: last.trough,
     habit: @skips.habit(),
