@@ -1336,3 +1336,55 @@ test "naming yards changes no group or contact, and a name with no rows changes 
     }
   })
 }
+
+const whole_mobs = "north:ABCDEF creek:PQRSTU"
+
+fn drafts_yarded() -> List<Str> {
+  times(4, whole_mobs) + times(3, "north:ABCD creek:PQRS yards:EFTU")
+}
+
+test "after drafts go home from the yards, the other mob's trough holds back no alarm"
+    with scenarios {
+  days = drafts_yarded()
+    + times(5, whole_mobs)
+    + times(8, "north:ABCDEF south:PQRSTU")
+    + times(4, "north:BCDF south:PQRSTU")
+  with_log(csv_by_minute(days), () => {
+    expect run_command("--yard yards strays log.csv") == printed("""
+      Overdue:
+        Tag  Group  Last read         At     Status
+        A    G1     2026-03-20 06:00  north  overdue since 2026-03-22
+        E    G1     2026-03-20 06:04  north  overdue since 2026-03-22
+
+      Unread, but unconfirmed: none
+
+      Were overdue, and came back: none
+      """)
+  })
+}
+
+test "a draft's holding paddock excuses only an animal that may have gone with it" with scenarios {
+  days = times(4, "north:ABCDEFPQRX")
+    + times(3, "north:ABCDEF hold:PQR")
+    + times(8, "north:ABCDEF")
+    + times(4, "north:BCDEF")
+  with_book(days, ["8 P sold", "8 Q sold", "8 R sold"], () => {
+    expect run_command("--book book.csv strays log.csv") == printed("""
+      Overdue:
+        Tag  Group  Last read         At     Status
+        A    G1     2026-03-15 06:00  north  overdue since 2026-03-17
+
+      Unread, but unconfirmed:
+        Tag  Group  Last read         At     Status
+        X    G1     2026-03-04 06:09  north  silent reader at hold
+
+      Were overdue, and came back: none
+
+      Sold or dead:
+        Tag  Group  Last read         At    Status
+        P    G2     2026-03-07 07:00  hold  sold 2026-03-08
+        Q    G2     2026-03-07 07:01  hold  sold 2026-03-08
+        R    G2     2026-03-07 07:02  hold  sold 2026-03-08
+      """)
+  })
+}
