@@ -472,6 +472,71 @@ test "a dead reader alongside water that they've shared excuses an animal, howev
   expect strays_in(days.map(visits => visits[..])) == ["d silent e"]
 }
 
+// Who leaves the mob of a to h, for the paddock at s. Another mob may be there already.
+table Leaving | leavers: Str | hosts: Str {
+  splits_off  | "pqr"        | ""
+  moves       | "pqr"        | "uvwxyz"
+  one_moves   | "p"          | "uvwxyz"
+  leaves      | "p"          | ""
+}
+
+// The leavers may come back, or they and their hosts may go on to w.
+type Sequel = stay_away | come_back | go_on
+type DaysApart = Int where 3 <= it <= 10
+type DaysUnseen = Int where 0 <= it <= 3
+type DaysLater = Int where 0 <= it <= 10
+
+// At first the reader at n may be dead, which delays the date that the history gives the parting.
+data Separation { leaving: Leaving, unseen: DaysUnseen, apart: DaysApart }
+
+fn Separation.days(self) -> List<Text> {
+  away = "s:{@leaving.leavers}{@leaving.hosts}"
+  hosts = if @leaving.hosts.is_empty() { "" } else { "s:{@leaving.hosts}" }
+  var days = List<Text>.filled(3, "n:abcdefgh{@leaving.leavers} {hosts}")
+  days.grow_by(@unseen, away)
+  days.grow_by(@apart, "n:abcdefgh {away}")
+  days
+}
+
+test "however a group parts, the other part's trough holds back no alarm of one that stayed" (
+  separation: Separation,
+  sequel: Sequel,
+  later: DaysLater,
+) {
+  leaving = separation.leaving
+  after = match sequel {
+    :stay_away => "n:abcdefgh"
+    :come_back => "n:abcdefgh{leaving.leavers}"
+    :go_on => "n:abcdefgh w:{leaving.leavers}{leaving.hosts}"
+  }
+
+  var days = separation.days()
+  days.grow_by(later, after)
+  days.grow_by(3, after.replace("a", ""))
+  expect said_of("a", days.map(visits => visits[..])) == ["a overdue {days.size - 1}"]
+}
+
+test "even if it's lost before the parting is confirmed, unless it's been unread all along" (
+  leaving: Leaving,
+) {
+  days = Separation { leaving, unseen: 0, apart: 3 }.days() + List<Text>.filled(3, "n:abcdefgh")
+  last_read = each(3, 4, 5)
+  lost = days[..last_read] + days[last_read..].map(visits => visits.replace("a", ""))
+  expect said_of("a", lost.map(visits => visits[..]))
+    == [if last_read == 3 { "a silent s" } else { "a overdue {last_read + 2}" }]
+}
+
+test "nor does a trough that only those who stayed have used hold back the alarm of one that left" (
+  separation: Separation,
+) {
+  // The rest go to e as the leavers go to s. Both n and s are heard from throughout.
+  var days = separation.days().map(visits => visits.replace("n:abcdefgh s:", "e:abcdefgh s:"))
+  away = "s:{separation.leaving.leavers}{separation.leaving.hosts}"
+  days.grow_by(3, "w:abcdefgh {away.replace("p", "")}")
+  heard = days.map(visits => "{visits} n: s:")
+  expect said_of("p", heard.map(visits => visits[..])) == ["p overdue {days.size - 1}"]
+}
+
 type Cow = a | b | c | d
 
 test "whatever is read, an overdue animal was unread for two days, and no absent one is hidden" (
