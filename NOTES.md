@@ -1,6 +1,13 @@
 # Notes
 
 ## Open questions
+- **Should a draft's new trough count for the rest if it got there on the day that they last drank together?**
+  As built it does, since parts are apart by whole days, and that day looks just like a few head using their
+  paddock's other trough (rule 3). So a draft that drinks with its mob in the morning, and at a holding paddock
+  that afternoon, can leave the mob's later strays at `silent reader`. Heartbeats there, or `--yard`, settle it.
+- **Should rule 16 hold when the parts come together again at one part's water?** As built, a silent reader
+  that was used alongside that water excuses both parts, as after any merge. It's in the paddock that they now
+  share, so rule 3 outranks the ticket.
 - **Should an animal that was last read at a yard be called overdue while that yard is silent?** Not as built.
   It hasn't been seen to leave, so it may be held there behind a dead reader, and rule 3 outranks the ticket.
   It's shown as unconfirmed, with `silent reader at` the yard. So a beast that goes missing on its way back
@@ -26,6 +33,8 @@
 13. No entry in the book loses a contact between two animals.
 14. Groups that come together only at a yard never raise CHECK FENCE.
 15. Naming a yard changes no group, and loses no contact.
+16. A trough that only the other part of a parted group used never holds back the alarm of an animal that's
+    been read since.
 
 The owner has settled two cases as limits of rules 3 and 9, and README.md gives both. A mob that had already
 tried the new water hasn't left its trough behind, and an outage doesn't restart the count of missed days.
@@ -110,8 +119,16 @@ Strays
 - An animal that joins or moves, or founds a group after leaving another, brings none of its old troughs
   to the others.
 - The report lists every silent reader, including those that excuse nobody, unless it's at a yard.
+- The parts of a group keep their own troughs from the day after they last shared a visit, up to 14 logged
+  days back. That's before the history's date if one part was unread at first. Whether an animal has been
+  read since they were apart goes by the history's date.
+- One that's sold or dies before a parting is confirmed counts with the leavers if it drank with them.
+- An animal that has been unread ever since is excused by the other part's troughs up to the day before the
+  parting is confirmed. They count for that absence alone.
+- A trough that one part used while apart isn't alongside the water that it left behind. So a draft that comes
+  home doesn't bring its holding paddock to the rest.
 - An animal that has left its group is judged by the last group that it was in, or by whichever that has
-  since merged into.
+  since merged into. That group's drinking makes its days missed, but gives it no more troughs.
 - Only a new group's founders count toward the half that lets it take an ended group's place. The animal
   itself, and any that have since been sold, are among those that were in the old one. Once the new group has
   taken its place, it goes on judging the animal, even if that's read again.

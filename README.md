@@ -107,6 +107,9 @@ contacts, and mobs that stay yarded together merge.
   time in the week before.
 - An animal has **missed** a day when it was unread all day, at least half of its group drank, and the
   readers worked at every trough that it or its group had been using.
+- Once a group has **parted**, because animals split off, moved or left, one part's drinking since they were
+  apart doesn't make a trough the other part's. It still excuses an animal that has been unread ever since,
+  which may have gone with either.
 - A **skip** is the number of days on which at least half of its group drank without it, between one day
   that it was read and the next, whether or not a reader was silent. Its **habit** is the middle value
   of its last three skips before an absence. Where it has fewer, the rest are 0.
@@ -131,6 +134,9 @@ The alarm has limits:
   reader stops counting.
 - Troughs that a mob left behind excuse only its own members. But if some of it drank at the new water in
   the week before, it doesn't seem to have left them, and they excuse the mob that it joins too.
+- A draft's trough is the whole mob's if the draft drank there on a day that it also drank with the rest, or
+  was sold before the history shows it parting. If the parts come together again at one part's water, the
+  troughs that were used alongside it excuse them both.
 - An outage doesn't restart the count of missed days, so those on both sides of it add up. An animal that
   skips 5 days, and whose reader is dead on three of its drinking days in a row, is called overdue.
 - An animal that goes missing between a yard and its paddock is shown, but isn't overdue while that yard is

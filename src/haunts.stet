@@ -18,6 +18,10 @@ pub type Haunts {
   haunts: List<Haunt>,
   // A haunt's trough, and one since forgotten that was used in the same spell of days.
   old_neighbors: Set<(Trough, Trough)> = Set(),
+  parted: Day? = none,  // the first day of its group's latest parting
+  // A trough that it used after a parting, and one that it had stopped using by then. Going back to
+  // the second doesn't bring the first within anyone else's reach.
+  kept_apart: Set<(Trough, Trough)> = Set(),
 }
 
 pub fn Haunts.new() -> Haunts { Haunts { haunts: [] } }
@@ -44,6 +48,7 @@ pub fn Haunts.add_day(edit self, log: Log, day: Day, used: [Trough]) {
   claim every trough in used { @was_used_on(trough, day) }
   claim every trough: Trough { @has(trough) == ((old self).has(trough) or used.has(trough)) }
 
+  for trough in used { @keep_apart(trough) }
   for edit haunt in @haunts {
     if log.heard.has((haunt.trough, day)) { haunt.idle_days += 1 }
   }
@@ -55,6 +60,23 @@ pub fn Haunts.add_day(edit self, log: Log, day: Day, used: [Trough]) {
       haunt.is_private = false
     } else {
       @haunts.push(Haunt { trough, first: day, last: day, idle_days: 0 })
+    }
+  }
+}
+
+pub fn Haunts.start_parting(edit self, day: Day) { @parted = day }
+
+// The trough is about to be used. That puts it alongside the water that it has used since the
+// parting, but not alongside the water that it left to the other part.
+fn Haunts.keep_apart(edit self, trough: Trough) {
+  parted = @parted else return
+  own = @haunts.first_where(haunt => haunt.trough == trough)
+  for other in @haunts {
+    if other.trough == trough { continue }
+    if other.last >= parted {
+      _ = @kept_apart.swap_remove((trough, other.trough))
+    } else if not (own is some(haunt) and @is_alongside(haunt, other)) {
+      @kept_apart.add((trough, other.trough))
     }
   }
 }
@@ -100,6 +122,7 @@ pub fn Haunts.forget_those_left(edit self, today: Day) {
   for left in @haunts {
     if kept.has(left) { continue }
     @old_neighbors.retain(pair => pair.0 != left.trough)
+    @kept_apart.retain(pair => pair.0 != left.trough)
     for haunt in kept {
       if left.first < haunt.last and haunt.first < left.last {
         @old_neighbors.add((haunt.trough, left.trough))
@@ -118,14 +141,18 @@ pub fn Haunts.make_private(edit self) {
 }
 
 // The troughs that an animal which runs with this one could be at too, though it came too late to
-// be seen there. Each comes with the last day on which water alongside it was used.
-pub fn Haunts.within_reach(self, today: Day) -> List<(Trough, Day)> {
+// be seen there. Each comes with the last day on which water alongside it was used, not counting
+// any that it's kept apart from.
+pub fn Haunts.within_reach(self, today: Day) -> List<(Trough, Day?)> {
   claim every pair in result { @has(pair.0) }
 
   shared = @haunts.filter(haunt => not haunt.is_private and @is_within_reach(haunt, today))
   shared.map(haunt => {
-    days = @haunts.filter(other => @is_alongside(haunt, other)).map(other => other.last)
-    (haunt.trough, days.max() else panic("other water brought it within reach"))
+    alongside = @haunts.filter(other => {
+      @is_alongside(haunt, other) and not @kept_apart.has((haunt.trough, other.trough))
+    })
+
+    (haunt.trough, alongside.map(other => other.last).max())
   })
 }
 
@@ -153,6 +180,7 @@ pub fn Haunts.inherit(edit self, from: Haunts, trough: Trough, day: Day) {
   alongside = from.haunts.filter(other => from.is_alongside(haunt, other))
   @old_neighbors.extend(alongside.map(other => (trough, other.trough)))
   @old_neighbors.extend(from.old_neighbors.keys().filter(pair => pair.0 == trough))
+  @kept_apart.extend(from.kept_apart.keys().filter(pair => pair.0 == trough))
 }
 
 fn Haunt.is_in_use(self, today: Day) -> Bool { today - @last <= recent_days }

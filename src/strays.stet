@@ -3,6 +3,7 @@ import ./absence { Absence, MissedDays, Status }
 import ./belonging { GroupDay }
 import ./calendar { Day, day_of }
 import ./history { History }
+import ./parting { Parting, Side, Sides, may_have_gone_with }
 import ./readings { Animal, Departure, Log, Reading, Trough, in_order }
 import ./roster { Group }
 import ./watch { Reach, Watch }
@@ -16,6 +17,11 @@ pub fn Stray.is_missing(self) -> Bool { @absence.back is none and @status is not
 data Turnout {
   size: Int,
   read: Int,
+  parts: Map<Side, Part>,  // just one, unless it's parting
+}
+
+data Part {
+  members: List<Animal>,
   troughs: List<Trough>,    // where it was read, apart from the yards
   reach: Reach = Reach {},  // where else it could have been
 }
@@ -192,8 +198,8 @@ fn hand_down_troughs(edit watches: SideTable<Animal, Watch>, log: Log, history: 
     for leaver in members.filter(animal => log.is_gone(animal, day)) {
       haunts = copy watches[leaver].haunts
       for (trough, _) in haunts.within_reach(day) {
-        then = history.rosters[log.days.partition_point(each => each < haunts.last_shared(trough))]
-        if staying.any(animal => then.are_together(animal, leaver)) { continue }
+        then = log.days.partition_point(each => each < haunts.last_shared(trough))
+        if staying.any(animal => history.ran_together(then, animal, leaver)) { continue }
         for animal in staying { watches[animal].inherit(haunts, trough, log.days[at - 1]) }
       }
     }
@@ -238,7 +244,9 @@ fn watch_day(
   }
 
   newcomers = history.newcomers(at, day)
-  var turnouts = count_turnouts(today.members, readings, yards), ended = List<Absence>()
+  sides = Sides.new(history.partings, at)
+  starting_to_part = history.starting_to_part(at)
+  var turnouts = count_turnouts(today.members, sides, readings, yards), ended = List<Absence>()
   for number, edit watch in watches.items {
     invariant if is_clear {
       keep_out(watches.items, yards) and every absence in ended { absence.has_no_other_yard(yards) }
@@ -247,35 +255,36 @@ fn watch_day(
     animal = Animal(number)
     if newcomers.has(animal) { watch.change_group() }
     watch.belonging.add_day(history, today, animal, was_read: not readings[animal].is_empty())
-    group_troughs = turnout_for(watch.belonging.judged_by, turnouts)?.troughs else []
+    judged_by = watch.belonging.judged_by
+    if judged_by is some(group) and starting_to_part.has(group) { watch.start_parting(day) }
+    group_troughs = part_for(judged_by, sides.of(animal), turnouts)?.troughs else []
     if watch.add_day(log, yards, day, readings[animal], group_troughs) is some(absence) {
       ended.push(absence)
     }
   }
 
   last_arrivals = history.last_arrivals(day)
-  for group, members in today.members {
-    invariant if is_clear {
-      every _, turnout in turnouts {
-        every yard in yards { not turnout.reach.of_some.has(yard) }
-      }
-    }
-
+  for group, edit turnout in turnouts {
     // A mob may use its old water on the morning that it leaves, so that day doesn't count.
     together = if last_arrivals.get(group) is some(met) { min(met + 1, day) } else { day }
-    turnouts[group].reach = find_reach(members, watches, together, day)
+    turnout.find_reach(watches, together, day)
   }
 
   for number, edit watch in watches.items {
     invariant if is_clear { keep_out(watches.items, yards) }
 
     animal = Animal(number)
-    turnout = turnout_for(watch.belonging.judged_by, turnouts)
-    watch.follow_group(turnout?.reach else Reach {})
-    if not readings[animal].is_empty() or watch.last_read is none { continue }
-    is_member = roster.group_of[animal] is not none
-    group_drank = turnout is some(group) and group.drank_without_one(is_member)
-    watch.add_absent_day(day, group_drank)
+    side = sides.of(animal)
+    watch.follow_group(part_for(watch.belonging.judged_by, side, turnouts)?.reach else Reach {})
+    if not readings[animal].is_empty() { continue }
+    last = watch.last_read else continue
+    if turnout_for(watch.belonging.judged_by, turnouts) is some(turnout) {
+      group_drank = turnout.drank_without_one(is_member: roster.group_of[animal] is not none)
+      elsewhere = turnout.other_water(history.partings, side, day_of(last.time))
+      watch.add_absent_day(day, group_drank, elsewhere)
+    } else {
+      watch.add_absent_day(day, group_drank: false, elsewhere: [])
+    }
   }
 
   ended
@@ -283,50 +292,67 @@ fn watch_day(
 
 fn count_turnouts(
   groups: Map<Group, List<Animal>>,
+  sides: Sides,
   readings: SideTable<Animal, List<Reading>>,
   yards: [Trough],
 ) -> Map<Group, Turnout> {
-  claim every _, turnout in result {
-    turnout.reach.of_some.is_empty() and every yard in yards { not turnout.troughs.has(yard) }
-  }
-
   var turnouts = Map<Group, Turnout>()
   for group, members in groups {
-    var troughs = List<Trough>()
-    for animal in members {
-      for reading in readings[animal] { troughs.push_unique(reading.trough) }
+    var parts = Map<Side, Part>()
+    for side, own in members.group_by(animal => copy sides.of(animal)) {
+      parts[side] = Part { members: own, troughs: troughs_used(own, readings, yards) }
     }
 
-    troughs.retain(trough => not yards.has(trough))
     read = members.count(animal => not readings[animal].is_empty())
-    turnouts[group] = Turnout { size: members.size, read, troughs }
+    turnouts[group] = Turnout { size: members.size, read, parts }
   }
 
   turnouts
 }
 
-// An animal that came into a group after one of its readers died was never seen at that trough, and
-// nor has the group been since. Only the haunts of the older members show that it may be there.
-// They've all run together from the day `together` on.
-fn find_reach(
-  members: [Animal],
-  watches: SideTable<Animal, Watch>,
-  together: Day,
-  day: Day,
-) -> Reach {
-  claim every trough in result.of_some {
-    any watch in watches.items { watch.haunts.has(trough) }
+fn troughs_used(
+  animals: [Animal],
+  readings: SideTable<Animal, List<Reading>>,
+  yards: [Trough],
+) -> List<Trough> {
+  var troughs = List<Trough>()
+  for animal in animals {
+    for reading in readings[animal] { troughs.push_unique(reading.trough) }
   }
 
-  var reach = Reach {}
-  for animal in members {
-    for (trough, used_alongside) in watches[animal].haunts.within_reach(day) {
-      reach.of_some.push_unique(trough)
-      if used_alongside >= together { reach.of_all.push_unique(trough) }
+  troughs.filter(trough => not yards.has(trough))
+}
+
+// An animal that came into a group after one of its readers died was never seen at that trough, and
+// nor has the group been since. Only the haunts of the older members show that it may be there.
+// They've all run together from the day `together` on. It only gains a trough through its own part,
+// but keeps one that it had through any.
+fn Turnout.find_reach(edit self, watches: SideTable<Animal, Watch>, together: Day, day: Day) {
+  var of_some = List<Trough>()
+  for _, edit part in @parts {
+    for animal in part.members {
+      for (trough, used_alongside) in watches[animal].haunts.within_reach(day) {
+        of_some.push_unique(trough)
+        if used_alongside is some(last) and last >= together {
+          part.reach.of_all.push_unique(trough)
+        }
+      }
     }
   }
 
-  reach
+  for _, edit part in @parts { part.reach.of_some = copy of_some }
+}
+
+// The water of the other parts that an absent animal may have gone with.
+fn Turnout.other_water(self, partings: [Parting], own: Side, last_read: Day) -> List<Trough> {
+  var troughs = List<Trough>()
+  for side, part in @parts {
+    if side != own and may_have_gone_with(partings, own, side, last_read) {
+      troughs.append(part.troughs + part.reach.of_all)
+    }
+  }
+
+  troughs
 }
 
 // Whether at least half of an absent animal's group came. If most stayed away, as they do after
@@ -342,4 +368,8 @@ fn Turnout.drank_without_one(self, is_member: Bool) -> Bool {
 
 fn turnout_for(group: Group?, turnouts: Map<Group, Turnout>) -> read Turnout? {
   turnouts.get(try group)
+}
+
+fn part_for(group: Group?, side: Side, turnouts: Map<Group, Turnout>) -> read Part? {
+  (try turnout_for(group, turnouts)).parts.get(side)
 }

@@ -237,8 +237,8 @@ test "an animal whose last group has broken up is shown, and never overdue" {
 // The reader at n is dead until all but a have been dropped, which ends their group.
 fn after_long_outage() -> List<Str> { times(3, "n:abcdex e:a") + times(14, "e:a") }
 
-fn said_of(tag: Str, days: [Str]) -> List<Text> {
-  strays_in(days).filter(stray => stray.starts_with(tag))
+fn said_of(tag: Str, days: [Str], needed: MissedDays = 2) -> List<Text> {
+  strays_in(days, needed).filter(stray => stray.starts_with(tag))
 }
 
 test "unless over half of those that were in it form a new one" {
@@ -522,8 +522,10 @@ test "even if it's lost before the parting is confirmed, unless it's been unread
   days = Separation { leaving, unseen: 0, apart: 3 }.days() + List<Text>.filled(3, "n:abcdefgh")
   last_read = each(3, 4, 5)
   lost = days[..last_read] + days[last_read..].map(visits => visits.replace("a", ""))
-  expect said_of("a", lost.map(visits => visits[..]))
-    == [if last_read == 3 { "a silent s" } else { "a overdue {last_read + 2}" }]
+
+  // The reader at s works for two whole days if there are hosts, so ask for three.
+  expect said_of("a", lost.map(visits => visits[..]), needed: 3)
+    == [if last_read == 3 { "a silent s" } else { "a overdue {last_read + 3}" }]
 }
 
 test "nor does a trough that only those who stayed have used hold back the alarm of one that left" (
@@ -535,6 +537,45 @@ test "nor does a trough that only those who stayed have used hold back the alarm
   days.grow_by(3, "w:abcdefgh {away.replace("p", "")}")
   heard = days.map(visits => "{visits} n: s:")
   expect said_of("p", heard.map(visits => visits[..])) == ["p overdue {days.size - 1}"]
+}
+
+test "an animal that was unread during a split is excused by either part's trough, just that once" {
+  split = times(3, "n:abcdpqx") + times(3, "n:abcd s:pq") + times(4, all)
+  expect said_of("x", split) == ["x silent s"]
+  expect said_of("x", split + times(3, "n:abcdx") + times(3, all)) == ["x overdue 15"]
+}
+
+test "a trough that the leavers used while they still drank with the rest is the whole group's" {
+  days = times(3, "n:abcdpq") + ["n:abcdpq s:pq"] + times(3, "n:abcd s:pq") + times(3, without_d)
+  expect said_of("d", days) == ["d silent s"]
+}
+
+test "one of a draft that's sold before the split is confirmed doesn't give the rest its trough" {
+  date = each(5, 6)
+  days = times(3, "n:abcdpqr") + times(date - 4, "n:abcd s:pqr") + times(7 - date, "n:abcd s:pq")
+  found = strays_despite(["{date} r sold"], days + times(3, without_d))
+  expect found.has("d overdue 8")
+}
+
+test "a draft that comes back is still excused by its holding paddock, and the rest aren't" {
+  // It may have been the whole mob's paddock, until a few days before.
+  start = times(3, each("n:abcdpqr", "s:abcdpqr")) + times(2, "n:abcdpqr")
+  days = start + times(3, "n:abcd s:pqr") + ["s:pqr n:abcdpqr"] + times(8, "n:abcdpqr")
+  expect strays_in(days + times(3, "n:abcpq")) == ["d overdue 19", "r silent s"]
+}
+
+test "but if the rest join it there, that paddock's dead reader excuses them, even after a sale" {
+  apart = times(3, "n:abcdpqr") + times(2, "n:abcd s:pqr e:pqr") + ["n:abcd s:pqr"]
+  joined = apart + times(5, "n: s:abcdpqr")
+  expect strays_in(joined + times(3, "n: s:abcpqr")) == ["d silent e"]
+
+  sold = joined + times(2, "n: s:abcd") + times(3, "n: s:abc")
+  expect strays_despite(["12 p sold", "12 q sold", "12 r sold"], sold) == ["d silent e"]
+}
+
+test "a newcomer keeps its group's dead reader while those that were seen at it are leaving" {
+  days = times(3, "n:ab e:ab") + times(4, "n:abpqr") + ["n:pqr s:ab"] + times(4, "n:pq s:ab")
+  expect strays_in(days) == ["r silent e"]
 }
 
 type Cow = a | b | c | d
@@ -704,7 +745,50 @@ fn days_of(spell: Spell) -> List<Happening> {
 // log.
 
 // Where each animal was read on each day, and the members of the group that it's judged by.
-data Diary { troughs: List<List<List<Trough>>>, company: List<List<List<Animal>>> }
+data Diary {
+  troughs: List<List<List<Trough>>>,
+  company: List<List<List<Animal>>>,
+  apart: List<Apart>,
+}
+
+// On these days, some animals were apart from the group that they were still judged by.
+data Apart { animals: List<Animal>, days: List<Int>, since: Int }
+
+fn spells_apart(ranch: Ranch) -> List<Apart> {
+  log = ranch.log
+  rosters = ranch.history.rosters
+  positions = List.filled_by(log.days.size, at => at)
+  ranch.history.changes.filter_map(change => {
+    (:split(from, _) | :moved(from, _) | :left(from)) = change.kind else return none
+    since = try log.days.find(change.since)
+    confirmed = try log.days.find(change.day)
+    leaver = change.animals[0]
+    rest = members_of(log, rosters[confirmed - 1], from).filter(each => {
+      not change.animals.has(each)
+        and not rosters[confirmed].are_together(each, leaver)
+        and not log.is_gone(each, change.day)
+    })
+
+    if rest.is_empty() { return none }
+    attended = ranch.visits.filter(visit => visit.animals.any(each => change.animals.has(each)))
+    days = positions.filter(at => {
+      if at >= confirmed {
+        return rosters[confirmed..at + 1].all(roster => roster.group_of[leaver] is none)
+      }
+
+      confirmed - at < 14 and not attended.any(visit => {
+        log.days[at] <= visit.day < change.since and visit.animals.any(each => rest.has(each))
+      })
+    })
+
+    sold_meanwhile = attended.flat_map(visit => visit.animals.filter(each => {
+      log.is_gone(each, change.day)
+        and days.any(at => log.days[at] == visit.day and rosters[at].group_of[each] == from)
+    }))
+
+    Apart { animals: change.animals + sold_meanwhile, days, since }
+  })
+}
 
 fn diary_of(ranch: Ranch) -> Diary {
   log = ranch.log
@@ -736,7 +820,7 @@ fn diary_of(ranch: Ranch) -> Diary {
     members
   })
 
-  Diary { troughs, company }
+  Diary { troughs, company, apart: spells_apart(ranch) }
 }
 
 fn members_of(log: Log, roster: Roster, group: Group?) -> List<Animal> {
@@ -766,10 +850,16 @@ fn Diary.group_drank(self, animal: Animal, at: Int) -> Bool {
   came > 0 and came >= others.size - came
 }
 
-// The troughs at which the animal or its group was read on these days.
-fn Diary.used(self, animal: Animal, days: [Int]) -> List<Trough> {
+// The troughs at which the animal or its group was read on these days. The other part of a parted
+// group only counts if the animal has been unread ever since.
+fn Diary.used(self, animal: Animal, days: [Int], last_read: Int) -> List<Trough> {
   days.flat_map(at => {
-    (@company[Int(animal)][at] + [animal]).flat_map(each => @troughs[Int(each)][at])
+    known = @apart.filter(apart => apart.days.has(at) and last_read >= min(at, apart.since))
+    part = @company[Int(animal)][at].filter(each => {
+      known.all(apart => apart.animals.has(each) == apart.animals.has(animal))
+    })
+
+    (part + [animal]).flat_map(each => @troughs[Int(each)][at])
   })
 }
 
@@ -812,7 +902,7 @@ fn expect_timely_alarms(ranch: Ranch, needed: MissedDays) {
       turned_up = if back is some(at) { diary.troughs[Int(animal)][at] } else { [] }
       last_trough = diary.troughs[Int(animal)][last].last_items(1)
       may_count = unread.filter(at => {
-        used = diary.used(animal, positions[week..at + 1]) + turned_up
+        used = diary.used(animal, positions[week..at + 1], last) + turned_up
         all_worked(log, used.filter(trough => not ranch.yards.has(trough)) + last_trough, at)
       })
 

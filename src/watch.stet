@@ -37,6 +37,8 @@ pub spec fn Watch.keeps_out(self, yards: [Trough]) -> Bool {
 
 pub fn Watch.change_group(edit self) { @haunts.make_private() }
 
+pub fn Watch.start_parting(edit self, day: Day) { @haunts.start_parting(day) }
+
 // Takes in the animal's readings of one day, and returns the absence that they end, if any.
 pub fn Watch.add_day(
   edit self,
@@ -136,23 +138,26 @@ pub fn Watch.inherit(edit self, from: Haunts, trough: Trough, day: Day) {
   if @within_reach.has(trough) { @haunts.inherit(from, trough, day) }
 }
 
-pub fn Watch.add_absent_day(edit self, day: Day, group_drank: Bool) {
+// `elsewhere` is the water of any other part of its group that it may have gone with. That counts
+// for the rest of this absence, and no longer.
+pub fn Watch.add_absent_day(edit self, day: Day, group_drank: Bool, elsewhere: [Trough]) {
   claim @absent_days.size == old @absent_days.size + 1
   claim @absent_days.last() is some(added) and added.day == day and added.group_drank == group_drank
 
-  // A trough counts just if it's a haunt, is within its reach, last read it, or counted the day
-  // before. No haunt counts during a long stay in the yards.
+  // A trough counts just if it's a haunt, is within its reach, is in `elsewhere`, last read it,
+  // or counted the day before. No haunt counts during a long stay in the yards.
   claim every trough: Trough {
     @absent_days[@absent_days.size - 1].troughs.has(trough)
       == ((@haunts.has(trough) and not @is_long_yarded)
         or @within_reach.has(trough)
+        or elsewhere.has(trough)
         or (@last_read is some(last) and last.trough == trough)
         or ((old @absent_days).last() is some(before) and before.troughs.has(trough)))
   }
 
   earlier = @absent_days.last()?.troughs else []
   haunts = if @is_long_yarded { [] } else { @haunts.troughs() }
-  var troughs = Set.of(haunts + @within_reach + earlier).keys()
+  var troughs = Set.of(haunts + @within_reach + elsewhere + earlier).keys()
 
   // A yard is never a haunt, but an animal that hasn't been seen to leave one may still be in it.
   if @last_read is some(last) { troughs.push_unique(last.trough) }
