@@ -1388,3 +1388,79 @@ test "a draft's holding paddock excuses only an animal that may have gone with i
       """)
   })
 }
+
+// The first line of each mixing.
+fn mixing_lines() -> List<Text> {
+  page = run_command("--yard yards mixing log.csv").stdout
+  page.lines().filter(line => line.starts_with("G")).map(line => "{line}")
+}
+
+fn report_has_no_fence() -> Bool {
+  run_command("--yard yards report log.csv").stdout.contains("Signs of a broken fence: none\n")
+}
+
+const rejoining = "only animals rejoining their mob"
+
+test "sale cattle that go home from the yards raise no sign" with scenarios {
+  home = "north:ABCDEFG dam:ABCDEFG south:PQRSTUV bore:PQRSTUV creek:HIJKL"
+  yarded = "north:ABCD dam:ABCD south:PQRS bore:PQRS creek:HIJK yards:EFGTUVL"
+  with_log(csv_by_minute(times(4, home) + times(3, yarded) + times(4, home)), () => {
+    drafts = "G4 (bore, dam, north, south)"
+    expect mixing_lines() == [
+      "G1 (dam, north) and {drafts} shared 6 visits, 2026-03-08 to 2026-03-10: shared water",
+      "G3 (bore, south) and {drafts} shared 6 visits, 2026-03-08 to 2026-03-10: shared water",
+      "G2 (creek) and {drafts} shared 3 visits, 2026-03-08 to 2026-03-10: {rejoining}",
+    ]
+
+    expect report_has_no_fence()
+  })
+}
+
+test "nor does one that had joined another mob's group there" with scenarios {
+  home = "north:ABCD south:OPQRSTUVWXYZ"
+  days = times(3, home) + times(3, "north:BCD yards:AOPQRSTUVWXYZ") + times(3, home)
+  with_log(csv_by_minute(days), () => {
+    expect run_command("--yard yards mixing log.csv") == printed("""
+      G1 (north) and G2 (south) shared 3 visits, 2026-03-07 to 2026-03-09: {rejoining}
+        When                    Trough  G1 | G2
+        2026-03-07 06:00-06:03  north   B C D | A
+        2026-03-08 06:00-06:03  north   B C D | A
+        2026-03-09 06:00-06:03  north   B C D | A
+      """)
+
+    expect report_has_no_fence()
+  })
+}
+
+test "nor does a drafted animal that once drinks alone" with scenarios {
+  drafted = "north:ABCDEF south:PQR"
+  days = ["north:ABCDEFPQRX", "north:ABCDEFPQR"].repeat(3)
+    + ["north:ABCDEFPQRX", drafted, "north:ABCDEF south:PQR south:X", drafted]
+    + ["north:ABCDEF south:PQRX", drafted].repeat(2)
+  with_log(csv_by_minute(days), () => {
+    expect run_command("mixing log.csv") == printed("""
+      G1 (north) and G2 (south) shared 2 visits, 2026-03-11 to 2026-03-13: {rejoining}
+        When                    Trough  G1 | G2
+        2026-03-11 07:00-07:03  south   X | P Q R
+        2026-03-13 07:00-07:03  south   X | P Q R
+      """)
+
+    expect report_has_no_fence()
+  })
+}
+
+test "but a draft that has drunk in its own paddock, and then breaks back, does" with scenarios {
+  days = drafts_yarded()
+    + times(3, "north:ABCD creek:PQRS dam:EFTU")
+    + times(2, "north:ABCDEF creek:PQRS dam:TU")
+  with_log(csv_by_minute(days), () => {
+    expect run_command("--yard yards mixing log.csv") == printed("""
+      G1 (north) and G3 (dam) shared 2 visits, 2026-03-11 to 2026-03-12: CHECK FENCE
+        When                    Trough  G1 | G3
+        2026-03-11 06:00-06:05  north   A B C D | E F
+        2026-03-12 06:00-06:05  north   A B C D | E F
+      """)
+
+    expect not report_has_no_fence()
+  })
+}
