@@ -1,4 +1,5 @@
-import ./herds { Herds, Yards }
+import ./calendar { day_of }
+import ./herds { Herds, Shuffles, Yards, shuffled_days }
 import ./ranch { Ranch }
 import ./sketch { day, log_of, times }
 
@@ -262,6 +263,43 @@ test "and a yard is no part of that water" (herds: Herds, yards: Yards) {
   expect_model_water(ranch_of(herds, yards.names()))
 }
 
+// Straight from the README. `home` is the water of the animal's own group.
+fn is_rejoining_by_model(
+  ranch: Ranch,
+  animal: Animal,
+  home: [Trough],
+  other: Group,
+  visit: Visit,
+) -> Bool {
+  log = ranch.log
+  own = log.readings.filter(reading => reading.animal == animal and reading.time <= visit.end)
+  yard_days = own.filter(each => ranch.yards.has(each.trough)).map(each => day_of(each.time))
+  mob = log.animals().filter(each => morning_group(ranch, each, visit.day) == other)
+  ranch.history.changes.any(change => {
+    (:split(from, _) | :moved(from, _) | :left(from)) = change.kind else return false
+    after = ranch.history.rosters[log.days.find(change.day) else panic("it has a logged day")]
+    was_parted = mob.any(mate => {
+      [animal, mate].all(each => morning_group(ranch, each, change.day) == from)
+        and change.animals.has(animal) != change.animals.has(mate)
+        and not after.are_together(animal, mate)
+    })
+
+    was_parted
+      and change.day < visit.day
+      and not own.any(each => home.has(each.trough) and day_of(each.time) >= change.since)
+      and (yard_days + [change.day]).any(each => visit.day <= each + 14)
+  })
+}
+
+test "however animals change sides, a sign is only excused by those that rejoin their mob" (
+  shuffles: Shuffles,
+  yards: Yards,
+) {
+  var ranch = Ranch(log_of(shuffled_days(shuffles).map(visits => visits[..])), 10m, 3)
+  ranch.name_yards(yards.names())
+  expect_model_water(ranch)
+}
+
 fn expect_model_water(ranch: Ranch) {
   mixings = find_mixings(ranch.log, ranch.visits, ranch.history, ranch.yards)
   for at, mixing in mixings {
@@ -270,7 +308,18 @@ fn expect_model_water(ranch: Ranch) {
 
     days = Set.of(mixing.meetings.map(meeting => meeting.visit.day)).keys()
     if mixing.verdict() is not :unplaced {
-      expect (mixing.verdict() is :fence) == (model_is_separate(homes) and days.size >= 2)
+      looks_broken = model_is_separate(homes) and days.size >= 2
+      is_excused = looks_broken and mixing.meetings.all(meeting => {
+        meeting.animals.0.all(
+          each => is_rejoining_by_model(ranch, each, homes.0, mixing.groups.1, meeting.visit)
+        )
+          or meeting.animals.1.all(
+            each => is_rejoining_by_model(ranch, each, homes.1, mixing.groups.0, meeting.visit)
+          )
+      })
+
+      expect (mixing.verdict() is :fence) == (looks_broken and not is_excused)
+      expect (mixing.verdict().text == "only animals rejoining their mob") == is_excused
     }
 
     // Separate water starts a new mixing, unless this one had it already. Only time starts others.
@@ -340,6 +389,42 @@ test "however they're drafted, mobs that only come together at a yard meet nowhe
 
   found = mixings_after(fenced, days.map(visits => visits[..]))
   expect found == []
+}
+
+// Some of each of three mobs, which have one trough or two, are held at the yards and sent home.
+data SaleLot { head: Head, has_two_troughs: Bool }
+type DaysHeld = Int where 1 <= it <= 25
+
+test "however many are yarded, and for however long, going home raises no sign" (
+  lots: [SaleLot; 3],
+  days_held: DaysHeld,
+) {
+  var home = "", apart = "", yarded = "yard:"
+  for at, mob in ["abcdef", "ghijkl", "mnopqr"] {
+    yarded.add(mob[..lots[at].head])
+    for trough in ["t{at}", "u{at}"].first_items(if lots[at].has_two_troughs { 2 } else { 1 }) {
+      home.add("{trough}:{mob} ")
+      apart.add("{trough}:{mob[lots[at].head..]} ")
+    }
+  }
+
+  held = apart + yarded
+  found = mixings_after(home, times(days_held, held) + times(5, home))
+  expect not found.any(mixing => mixing.ends_with("fence"))
+}
+
+// What z does on a day, when x and y have been drafted to s.
+table Straggle | visits: Str {
+  unread       | "n:abcd s:xy"
+  alone        | "n:abcd s:xy s:z"
+  with_draft   | "n:abcd s:xyz"
+}
+
+type Straggles = List<Straggle> where it.size <= 12
+
+test "however a drafted animal drinks in its new paddock, it raises no sign" (days: Straggles) {
+  found = mixings_after("n:abcdxyz", days.map(straggle => straggle.visits))
+  expect not found.any(mixing => mixing.ends_with("fence"))
 }
 
 test "nor do two whole mobs that are then sent home" {
