@@ -8,13 +8,6 @@
 - **Should rule 16 hold when the parts come together again at one part's water?** As built, a silent reader
   that was used alongside that water excuses both parts, as after any merge. It's in the paddock that they now
   share, so rule 3 outranks the ticket.
-- **Should an animal that was last read at a yard be called overdue while that yard is silent?** Not as built.
-  It hasn't been seen to leave, so it may be held there behind a dead reader, and rule 3 outranks the ticket.
-  It's shown as unconfirmed, with `silent reader at` the yard. So a beast that goes missing on its way back
-  from the yards is shown, but isn't overdue until that reader has worked. A heartbeat there settles it.
-- **Should an animal that changed groups in the yards raise CHECK FENCE by going home?** As built it can. One
-  that's held with another mob for `--confirm-days` joins that mob's group, so back in its own paddock the two
-  groups meet outside the yards, and rule 8 applies. Rule 14 goes by the groups that the program reports.
 
 ## Rules that must always hold
 1. An animal is in at most one group on any day.
@@ -25,7 +18,7 @@
 6. An animal that has stopped coming is always shown to me, even when it can't be called overdue.
 7. An animal that has been read daily is overdue as soon as it has missed `--missed-days`.
 8. Two groups that had separate water in the week before a mixing, and meet on two of its days, raise
-   CHECK FENCE, unless a split excuses it.
+   CHECK FENCE, unless a split excuses it, or it's only animals rejoining their mob.
 9. Troughs that only another mob used, and left behind, never hold back an animal's alarm.
 10. A day that a dead reader hides, or on which most of its group stayed away, never shortens an animal's habit.
 11. An animal that's read after the date of its sale or death is never treated as gone, and the report says so.
@@ -38,7 +31,9 @@
 
 The owner has settled two cases as limits of rules 3 and 9, and README.md gives both. A mob that had already
 tried the new water hasn't left its trough behind, and an outage doesn't restart the count of missed days.
-Also settled: an animal's visits on the day that it's sold or dies are contacts, and aren't meetings.
+Also settled: an animal's visits on the day that it's sold or dies are contacts, and aren't meetings. One that
+was last read at a yard isn't overdue while that yard is silent. So are the other limits in README.md that come
+from REVIEWS.md.
 
 ## Other rules
 Readings
@@ -99,6 +94,9 @@ Fences
   that day. A new group counts from its first day.
 - Meetings of the same two groups are one mixing until more than 7 days pass without one. If their
   water was shared or unknown, a meeting for which separate water is found also starts a new one.
+- Whether an animal is rejoining its mob goes by its readings up to the end of that meeting, and by the date
+  that the history gives the parting. Those that stayed were parted from the leavers too. The side that's
+  rejoining can differ from one meeting to the next.
 
 Strays
 - A silent reader counts as dead, though its trough may just be unused.

@@ -105,6 +105,11 @@ contacts, and mobs that stay yarded together merge.
 - A **group** forms, splits or merges on 3 days of evidence (`--confirm-days`).
 - A **fence** is suspected when two groups meet on more than one day, and had separate water at some
   time in the week before.
+- An animal is **rejoining its mob** at a meeting if it was parted from any animal of the other group, and hasn't
+  been read at its own group's water, as the mixing shows it, since they were apart. That lasts for 14 days after
+  the parting was confirmed, or after its last reading at a yard if that's later. If at every meeting all the
+  animals of one side are rejoining, `mixing` says `only animals rejoining their mob` in place of CHECK FENCE,
+  and the report leaves it out.
 - An animal has **missed** a day when it was unread all day, at least half of its group drank, and the
   readers worked at every trough that it or its group had been using.
 - Once a group has **parted**, because animals split off, moved or left, one part's drinking since they were
@@ -148,8 +153,7 @@ The alarm has limits:
 So has the sign of a broken fence:
 - A mob that gets through a fence and keeps to itself for over a week raises no sign.
 - An animal is in no group on the day that it's sold or dies, so its visits that day aren't meetings.
-- An animal that's yarded with another mob for 3 days (`--confirm-days`) can join that mob's group. If it's
-  then sent home, the two groups meet in its paddock, which can raise a false sign.
+- A draft that breaks back before it has been read in its own paddock is taken to be rejoining its mob.
 - An open range raises more false signs, since mobs there may happen to use different troughs for a few
   days.
 

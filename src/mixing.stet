@@ -4,6 +4,7 @@ import ./calendar { Day }
 import ./history { History }
 import ./party { window_days }
 import ./readings { Animal, Log, Trough }
+import ./rejoining { Trails, is_rejoining }
 import ./roster { Group, Roster }
 import ./visits { Visit, visits_on }
 
@@ -44,6 +45,7 @@ pub data Mixing {
   // unread while the second group split from the first, so left in the first, and not seen there
   // since
   unplaced: List<Animal> = [],
+  is_rejoining: Bool,  // at every meeting, all the animals of one side were rejoining their mob
 }
 
 pub table Verdict | text: Str {
@@ -51,6 +53,7 @@ pub table Verdict | text: Str {
   one_day         | "one day only"
   shared_water    | "shared water"
   unplaced        | "only animals that were unread when they split"
+  rejoining       | "only animals rejoining their mob"
   unknown         | "no earlier readings"
 }
 
@@ -61,21 +64,22 @@ pub fn Mixing.last_day(self) -> Day { @meetings[@meetings.size - 1].visit.day }
 // Groups that had separate water and then meet on more than one day have found a way through.
 pub fn Mixing.verdict(self) -> Verdict {
   // One day's contact never sends anyone to check a fence, and nor does water that both already
-  // used.
-  claim if result is :fence {
+  // used. Rejoining takes the place of no other verdict.
+  claim if result is :fence | :rejoining {
     @meetings.any(meeting => meeting.visit.day != @meetings[0].visit.day)
       and not @homes.0.is_empty()
       and not @homes.1.is_empty()
       and every trough in @homes.0 { not @homes.1.has(trough) }
   }
 
-  // Separate water and a second day always do, unless a split excuses every meeting.
+  // Separate water and a second day always do, unless a split excuses every meeting, or it's only
+  // animals rejoining their mob.
   claim if not @homes.0.is_empty()
       and not @homes.1.is_empty()
       and @homes.0.all(trough => not @homes.1.has(trough))
       and @meetings.any(meeting => meeting.animals.0.any(each => not @unplaced.has(each)))
       and @first_day() != @last_day() {
-    result is :fence
+    result == if @is_rejoining { :rejoining } else { :fence }
   }
 
   if @meetings.all(meeting => meeting.animals.0.all(each => @unplaced.has(each))) {
@@ -84,7 +88,8 @@ pub fn Mixing.verdict(self) -> Verdict {
 
   if @homes.0.is_empty() or @homes.1.is_empty() { return :unknown }
   if not are_separate(@homes) { return :shared_water }
-  if @first_day() == @last_day() { :one_day } else { :fence }
+  if @first_day() == @last_day() { return :one_day }
+  if @is_rejoining { :rejoining } else { :fence }
 }
 
 // Whether a meeting on this day, from these homes, belongs to the mixing. One that can't suggest a
@@ -104,21 +109,26 @@ pub fn find_mixings(log: Log, visits: [Visit], history: History, yards: [Trough]
   claim every mixing in result { mixing.is_outside(yards) }
 
   var mixings = List<Mixing>(), latest = Map<(Group, Group), Size>()
+  trails = Trails.new(log)
   for at, day in log.days {
     // These are the groups as the day began, so the meetings that confirm a merge are listed too.
     roster = history.morning_roster(at, day)
     var past = Past { visits, yards, days: log.days, roster }
+    members = roster.groups(log.animals())
     for visit in visits_on(visits, day) {
       if yards.has(visit.trough) { continue }
       for (groups, meeting) in meetings_at(visit, roster) {
         homes = past.homes_at_meeting(groups, day)
         if latest.get(groups) is some(open) and mixings[open].goes_on(day, homes) {
           mixings[open].meetings.push(meeting)
-          continue
+        } else {
+          latest[groups] = mixings.size
+          mixings.push(Mixing { groups, homes, meetings: [meeting], is_rejoining: true })
         }
 
-        latest[groups] = mixings.size
-        mixings.push(Mixing { groups, homes, meetings: [meeting] })
+        edit mixing = mixings[latest[groups]]
+        mixing.is_rejoining =
+          mixing.is_rejoining and mixing.was_last_rejoining(history, yards, trails, members)
       }
     }
   }
@@ -126,6 +136,27 @@ pub fn find_mixings(log: Log, visits: [Visit], history: History, yards: [Trough]
   for edit mixing in mixings { mixing.unplaced = find_unplaced(log, history, mixing) }
 
   mixings
+}
+
+// Whether all the animals of one side were rejoining their mob at its latest meeting. `members` has
+// that morning's groups.
+fn Mixing.was_last_rejoining(
+  self,
+  history: History,
+  yards: [Trough],
+  trails: Trails,
+  members: Map<Group, List<Animal>>,
+) -> Bool {
+  meeting = @meetings[@meetings.size - 1]
+  visit = meeting.visit
+  sides = [
+    (meeting.animals.0[..], @homes.0[..], @groups.1),
+    (meeting.animals.1[..], @homes.1[..], @groups.0),
+  ]
+  sides.any(((animals, home, other)) => animals.all(animal => {
+    trail = trails.up_to(animal, visit.end)
+    is_rejoining(history, yards, animal, trail, home, members[other], visit.day)
+  }))
 }
 
 spec fn Mixing.is_outside(self, yards: [Trough]) -> Bool {

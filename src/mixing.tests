@@ -319,7 +319,7 @@ fn expect_model_water(ranch: Ranch) {
       })
 
       expect (mixing.verdict() is :fence) == (looks_broken and not is_excused)
-      expect (mixing.verdict().text == "only animals rejoining their mob") == is_excused
+      expect (mixing.verdict() is :rejoining) == is_excused
     }
 
     // Separate water starts a new mixing, unless this one had it already. Only time starts others.
@@ -431,10 +431,53 @@ test "nor do two whole mobs that are then sent home" {
   expect mixings_after(fenced, times(each(1, 2, 3, 20), "yard:abcdwxyz") + times(6, fenced)) == []
 }
 
-// This is the second open question in NOTES.md.
-test "an animal that's yarded with another mob until it joins it raises the sign by going home" {
-  mobs = "n:abcd s:opqrstuvwxyz"
-  yarded = "n:bcd yard:aopqrstuvwxyz"
-  expect mixings_after(mobs, times(2, yarded) + times(3, mobs)) == []
-  expect mixings_after(mobs, times(3, yarded) + times(3, mobs)) == ["7-9 3 fence"]
+const mobs = "n:abcd s:opqrstuvwxyz"
+const a_yarded = "n:bcd yard:aopqrstuvwxyz"
+
+test "an animal that's yarded with another mob until it joins it is only rejoining its own" {
+  expect mixings_after(mobs, times(2, a_yarded) + times(3, mobs)) == []
+  expect mixings_after(mobs, times(3, a_yarded) + times(3, mobs)) == ["7-9 3 rejoining"]
+}
+
+test "that changes no other verdict" {
+  expect mixings_after(mobs, times(3, a_yarded) + [mobs]) == ["7-7 1 one_day"]
+}
+
+test "nor is it rejoining a mob that it was never parted from, or with one that wasn't" {
+  third = "e:efgh"
+  yarded = "{a_yarded} {third}"
+  start = "{mobs} {third}"
+  expect mixings_after(start, times(3, yarded) + times(2, "n:bcd e:aefgh")) == ["7-8 2 fence"]
+  expect mixings_after(mobs, times(3, a_yarded) + [mobs, "n:abcdz s:opqrstuvwxy"])
+    == ["7-8 2 fence"]
+}
+
+test "it stops rejoining at its first reading at its own group's water, and no sooner" {
+  yarded = times(3, a_yarded) + [mobs]
+  expect mixings_after(mobs, yarded + ["s:a {mobs}"]) == ["7-8 2 fence"]
+  expect mixings_after(mobs, yarded + ["{mobs} s:a"]) == ["7-8 2 rejoining"]
+}
+
+test "or 14 days after the parting was confirmed" {
+  split = ["n:abcd s:xy s:z"] + times(2, "n:abcd s:xy")
+  met = times(2, "n:abcd s:xyz")
+  expect mixings_after("n:abcdxyz", split + times(12, "s:xy") + met) == ["19-20 2 rejoining"]
+  expect mixings_after("n:abcdxyz", split + times(13, "s:xy") + met) == ["20-21 2 fence"]
+}
+
+test "or after its last reading at a yard, if that's later, though not one after the meeting" {
+  yarded = times(3, a_yarded) + times(9, "n:bcd s:opqrstuvwxyz") + ["yard:aopqrstuvwxyz"]
+  expect mixings_after(mobs, yarded + times(12, "n:bcd") + times(2, mobs)) == ["29-30 2 rejoining"]
+  expect mixings_after(mobs, yarded + times(13, "n:bcd") + times(2, mobs) + ["yard:a"])
+    == ["30-31 2 fence"]
+}
+
+test "the side that's rejoining can differ from one meeting to the next" {
+  north = "abcdefghijk"
+  south = "opqrstuvwxy"
+  swapped = "yard:{north}z yard:{south}l"
+  expect mixings_after(
+    "n:{north}l s:{south}z",
+    times(3, swapped) + ["n:{north}l"[..], "s:{south}z"[..]],
+  ) == ["7-8 2 rejoining"]
 }

@@ -13,7 +13,8 @@ pub data Parting {
   from: Group,
   leavers: Set<Animal>,
   since: Day,  // as the history has it
-  at: Int,     // when it was confirmed
+  day: Day,    // when it was confirmed
+  at: Int,     // that day
   first: Int,  // the day after the parts last drank together, which is no later than `since`
   end: Int,    // when the leavers had another group, and so were no longer judged by `from`
 }
@@ -33,6 +34,7 @@ fn parting_of(change: Change, log: Log, visits: [Visit], history: History) -> Pa
     from,
     leavers: Set.of(change.animals),
     since: change.since,
+    day: change.day,
     at,
     first: at,
     end,
