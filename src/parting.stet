@@ -97,5 +97,12 @@ pub fn Sides.of(self, animal: Animal) -> read Side { @of_leavers.get(animal) els
 
 // An animal that has been unread ever since a parting may have gone with either part.
 pub fn may_have_gone_with(partings: [Parting], own: Side, other: Side, last_read: Day) -> Bool {
+  // One that has been read since a parting is never taken for one of its other part.
+  claim if result {
+    every at, parting in partings {
+      if parting.since <= last_read { own.has(at) == other.has(at) }
+    }
+  }
+
   (own + other).all(at => own.has(at) == other.has(at) or last_read < partings[at].since)
 }

@@ -26,6 +26,16 @@ data Part {
   reach: Reach = Reach {},  // where else it could have been
 }
 
+spec fn Turnout.keeps_out(self, yards: [Trough]) -> Bool {
+  every _, part in @parts {
+    every yard in yards {
+      not part.troughs.has(yard)
+        and not part.reach.of_some.has(yard)
+        and not part.reach.of_all.has(yard)
+    }
+  }
+}
+
 // Returns each absence that made an animal overdue, each that's still going on after `needed`
 // whole days, whatever its status, and one for each animal that was sold or died. They're in order
 // of the animals' last readings.
@@ -265,9 +275,13 @@ fn watch_day(
 
   last_arrivals = history.last_arrivals(day)
   for group, edit turnout in turnouts {
+    invariant if is_clear {
+      every _, each in turnouts { each.keeps_out(yards) }
+    }
+
     // A mob may use its old water on the morning that it leaves, so that day doesn't count.
     together = if last_arrivals.get(group) is some(met) { min(met + 1, day) } else { day }
-    turnout.find_reach(watches, together, day)
+    turnout.find_reach(watches, yards, together, day)
   }
 
   for number, edit watch in watches.items {
@@ -296,6 +310,16 @@ fn count_turnouts(
   readings: SideTable<Animal, List<Reading>>,
   yards: [Trough],
 ) -> Map<Group, Turnout> {
+  claim every _, turnout in result { turnout.keeps_out(yards) }
+
+  // A part's troughs come only from the drinking of the animals on its own side.
+  claim every _, turnout in result {
+    every side, part in turnout.parts {
+      (every animal in part.members { sides.of(animal) == side })
+        and every trough in part.troughs { was_used_by(part.members, readings, trough) }
+    }
+  }
+
   var turnouts = Map<Group, Turnout>()
   for group, members in groups {
     var parts = Map<Side, Part>()
@@ -310,11 +334,25 @@ fn count_turnouts(
   turnouts
 }
 
+spec fn was_used_by(
+  animals: [Animal],
+  readings: SideTable<Animal, List<Reading>>,
+  trough: Trough,
+) -> Bool {
+  any animal in animals {
+    readings.get(animal) is some(own) and own.any(reading => reading.trough == trough)
+  }
+}
+
 fn troughs_used(
   animals: [Animal],
   readings: SideTable<Animal, List<Reading>>,
   yards: [Trough],
 ) -> List<Trough> {
+  claim every trough in result {
+    not yards.has(trough) and was_used_by(animals, readings, trough)
+  }
+
   var troughs = List<Trough>()
   for animal in animals {
     for reading in readings[animal] { troughs.push_unique(reading.trough) }
@@ -327,7 +365,15 @@ fn troughs_used(
 // nor has the group been since. Only the haunts of the older members show that it may be there.
 // They've all run together from the day `together` on. It only gains a trough through its own part,
 // but keeps one that it had through any.
-fn Turnout.find_reach(edit self, watches: SideTable<Animal, Watch>, together: Day, day: Day) {
+fn Turnout.find_reach(
+  edit self,
+  watches: SideTable<Animal, Watch>,
+  _yards: [Trough],
+  together: Day,
+  day: Day,
+) {
+  claim if (old self).keeps_out(_yards) and keep_out(watches.items, _yards) { @keeps_out(_yards) }
+
   var of_some = List<Trough>()
   for _, edit part in @parts {
     for animal in part.members {
@@ -345,6 +391,10 @@ fn Turnout.find_reach(edit self, watches: SideTable<Animal, Watch>, together: Da
 
 // The water of the other parts that an absent animal may have gone with.
 fn Turnout.other_water(self, partings: [Parting], own: Side, last_read: Day) -> List<Trough> {
+  claim every trough in result {
+    any _, part in @parts { part.troughs.has(trough) or part.reach.of_all.has(trough) }
+  }
+
   var troughs = List<Trough>()
   for side, part in @parts {
     if side != own and may_have_gone_with(partings, own, side, last_read) {
