@@ -49,6 +49,18 @@ grep -q '982000000004999 .* overdue since 2026-12-02' report
 "$PROGRAM" --yard t0 groups year.csv | cmp - groups
 "$PROGRAM" --yard t0 visits year.csv | cmp - visits
 
+# Five head of every mob are yarded together for three days in October, and then go home.
+awk -F, -v OFS=, 'NR > 1 {
+  day = substr($1, 1, 10)
+  if (day >= "2026-10-10" && day <= "2026-10-12" && substr($3, 4) % 250 < 5) $2 = "yards"
+} { print }' year.csv > drafts.csv
+
+"$PROGRAM" --yard yards report drafts.csv > report
+grep -q '2026-10-12  5 head split from' report
+grep -q '982000000004999 .* overdue since 2026-12-02' report
+[ "$(grep -c 'CHECK FENCE' report)" = 1 ]
+rm drafts.csv
+
 # The book has every animal. Each gets a new tag on the last day. Half of each mob is sold that day
 # too, the stray is found dead, and one sale is dated too early.
 awk 'BEGIN {
