@@ -32,8 +32,8 @@
 The owner has settled two cases as limits of rules 3 and 9, and README.md gives both. A mob that had already
 tried the new water hasn't left its trough behind, and an outage doesn't restart the count of missed days.
 Also settled: an animal's visits on the day that it's sold or dies are contacts, and aren't meetings. One that
-was last read at a yard isn't overdue while that yard is silent. So are the other limits in README.md that come
-from REVIEWS.md.
+was last read at a yard isn't overdue while that yard is silent. The points in REVIEWS.md that README.md
+gives as limits are settled too.
 
 ## Other rules
 Readings
@@ -121,8 +121,8 @@ Strays
   days back. That's before the history's date if one part was unread at first. Whether an animal has been
   read since they were apart goes by the history's date.
 - One that's sold or dies before a parting is confirmed counts with the leavers if it drank with them.
-- An animal that has been unread ever since is excused by the other part's troughs up to the day before the
-  parting is confirmed. They count for that absence alone.
+- An animal that has been unread ever since is excused by the troughs that the other part used before the day
+  that the parting is confirmed. They count for that absence alone.
 - A trough that one part used while apart isn't alongside the water that it left behind. So a draft that comes
   home doesn't bring its holding paddock to the rest.
 - An animal that has left its group is judged by the last group that it was in, or by whichever that has

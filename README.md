@@ -29,7 +29,8 @@ The report begins:
 
 `--to DATE` shows the ranch as it looked on that day, and `--help` lists the other options. The exit
 code is 0, or 2 for bad input or options, or 3 if the output couldn't be written, or 141 if its pipe was
-closed. A year of 5,000 head (3.6 million readings) takes about a second.
+closed. A year of 5,000 head (3.6 million readings) takes about a second. Several years with many sales can
+take gigabytes: five, with half of the herd replaced each year, took 38 s and 5.7 GB.
 
 **Pass today's date as `--to`.** The report then counts each reader's silence up to today, so it lists
 the readers even when all of them have died. Otherwise it can only go by the last row, as everything else
@@ -45,6 +46,9 @@ Give it one or more CSV files, in any order. They may overlap, and other columns
 `trough` may also be called `reader`. Times are on the ranch's clock. If they carry a zone, pass the
 ranch's own, as in `--utc-offset +10:00`. A row with no tag is a *heartbeat*, which shows that a reader
 works even when no cattle come. Without those, an unused trough looks like a dead reader.
+
+Two kinds of damage give no warning. A file that's cut short inside its last tag makes a new animal of the stump.
+And a lone `"` in another column, such as a ditto mark, swallows every row up to the next one.
 
 ## The stock book
 Give any command `--book FILE`, and it knows which animals were sold, died or got a new tag. This is
@@ -82,6 +86,8 @@ The report has the sales and the death in its history, and points out the mistak
 - The run is refused, with the book's line, for a missing column, a bad date, an unknown event, an empty tag,
   a retag with no new tag or a new tag on another event. So it is for a tag that's twice in one column, a
   loop of retags, or an entry dated before its tag was fitted. So a tag can't be used again on another animal.
+- If `--book` is given twice, only the last is used. A retag that's dated a day late is set aside, so
+  `companions` leaves out the contacts under the old tag, and only `report` says why.
 
 ## The yards
 Give any command `--yard TROUGH` for each trough in the yards, as in `--yard yards --yard race`. Upper and
@@ -140,22 +146,32 @@ The alarm has limits:
 - Troughs that a mob left behind excuse only its own members. But if some of it drank at the new water in
   the week before, it doesn't seem to have left them, and they excuse the mob that it joins too.
 - A draft's trough is the whole mob's if the draft drank there on a day that it also drank with the rest, or
-  was sold before the history shows it parting. If the parts come together again at one part's water, the
-  troughs that were used alongside it excuse them both.
+  if it comes back or is sold before the history shows it parting. If the parts come together again at one
+  part's water, the troughs that were used alongside it excuse them both.
+- An animal that's lost in the week after its mob changes paddocks, or any time after its mob gave up one of its
+  troughs, isn't overdue while the old trough is silent. Only heartbeats there mend that.
+- If half of a mob never comes on one day, as when most of it drinks every third day, nobody in it is overdue.
 - An outage doesn't restart the count of missed days, so those on both sides of it add up. An animal that
   skips 5 days, and whose reader is dead on three of its drinking days in a row, is called overdue.
 - An animal that goes missing between a yard and its paddock is shown, but isn't overdue while that yard is
-  silent. A heartbeat from the yard's reader lets the alarm through.
-- An animal whose group has broken up is shown, and is never overdue unless the group forms again. Nor is one
-  that went on drinking alone after its group ended.
+  silent. A heartbeat there isn't always enough: if its mob goes on to a new paddock, the old paddock's silent
+  reader can excuse it too.
+- An animal that's drafted into a yard whose reader is dead is called overdue, and stays under "Were overdue, and
+  came back". So can one that's sent back to a dead reader after over a week in the yards.
+- An animal whose group has broken up is shown, and is never overdue unless the group forms again. Even that
+  doesn't help one that was still being read, on its own, after the group ended.
 - If a stray's tag is put in the book by mistake, no reading contradicts it. It's shown only as sold or dead.
 
 So has the sign of a broken fence:
 - A mob that gets through a fence and keeps to itself for over a week raises no sign.
-- An animal is in no group on the day that it's sold or dies, so its visits that day aren't meetings.
+- An animal with no group raises none, such as a bull that's kept on his own, or one that gets through and
+  drinks alone for 3 days. Nor does one on the day that it's sold or dies, since it's then in no group.
+- Two mobs that are yarded together for 2 days, and then run together, merge with `one day only`. A mob that's
+  yarded for 21 days or more has `no earlier readings`.
 - A draft that breaks back before it has been read in its own paddock is taken to be rejoining its mob.
 - An open range raises more false signs, since mobs there may happen to use different troughs for a few
-  days.
+  days. So can bought cattle that start at a trough which their new mob hasn't used for 3 days, and a herd
+  whose two lots only meet at a trough whose reader has been dead.
 
 And the groups have one: a wanderer that changes mobs during their first days can found two mobs as one
 group, until they split a few days later.
@@ -197,16 +213,22 @@ the book, and printing the answers, are only tested.
     forgotten while the animal is unread.
   - A trough is kept for a week after its last use. After that it's kept until its reader has worked for 7
     days, as long as water that was used alongside it is still in use.
+  - While its group is parting, the troughs found for each part are ones where that part's animals were read. An
+    animal that has been read since the parting is never taken to have gone with the other part.
   - Its troughs can be put aside only while it and its group are being read at nothing but yards. A dead reader
     in its paddock then doesn't excuse it.
 
   Finding the group's troughs, which were used alongside which, counting the days, that troughs are forgotten at
-  all, and that it takes over a week in the yards to put them aside are only tested. Keeping out the troughs
-  that another mob left behind isn't proved, and can fail, so that a stray is never overdue (REVIEWS.md, bug 1).
+  all, and that it takes over a week in the yards to put them aside are only tested. So are finding the
+  partings and their parts, and that a trough of the other part's, or one that another mob left behind, stays out
+  of an animal's readers.
 - **Fences.** CHECK FENCE needs meetings on more than one day, and two groups whose known water was
   separate. Given such water and a last meeting on a later day than the first, it's always the verdict,
-  unless a split excuses every meeting. Finding the meetings, the water of the week before and the animals
-  that a split excuses are only tested.
+  unless a split excuses every meeting, or it's only animals rejoining their mob. That takes the place of no
+  other verdict. An animal is only found to be rejoining if it hasn't been read at its own water since an earlier
+  parting, and never over 14 days after both the last parting and its last reading at a yard. Finding the
+  meetings, the water of the week before and the animals that a split excuses are only tested. So are that the
+  parting was from the other group, that every meeting is checked, and that anyone is found to be rejoining.
 - **Sales and deaths.** An animal is only treated as sold or dead by an entry for its tag, with that entry's
   date, and never if it was read after that date. It's then in no group from that date on. Each sale or death up
   to the last row is either followed or on the list to check. That a sound entry is never set aside, the
@@ -217,16 +239,15 @@ the book, and printing the answers, are only tested.
   for one.
 - **Yards.** Naming yards changes no reading, visit or group. No yard is among the readers that a listed absence
   is judged by, except one that last read the animal. A visit at a yard never counts as a meeting, so it's never
-  the evidence for CHECK FENCE. That doesn't cover going home: cattle from several mobs that are yarded together
-  for 3 days become one group, and often raise a false sign in their own paddocks (REVIEWS.md, bug 2). Finding
-  the yards by name, that every other meeting is still listed, and leaving yards out of a group's water and
-  out of the readers to check are only tested.
+  the evidence for CHECK FENCE. That going home raises no sign, finding the yards by name, that every other
+  meeting is still listed, and leaving yards out of a group's water and out of the readers to check are only
+  tested.
 
 The proofs are about runs that finish. Indexes and arithmetic that aren't proved safe are checked as the
 program runs, and a failed check stops it.
 
 Also only tested: the options, the readers to check, founding, splitting and dropping, and all of the
 wording. The tests use worked examples on both sides of the rules' limits, plain models of the printed
-contacts, of the overdue rule, of a mixing's water and of the book's entries, made-up ranches whose groups
-change while readers fail, animals are sold or retagged and troughs are named as yards, a simulated season,
+contacts, of the overdue rule, of a mixing's water and verdict and of the book's entries, made-up ranches whose
+groups change while readers fail, animals are sold or retagged and troughs are named as yards, a simulated season,
 and the year of 5,000 head. None of it has been tried on a real ranch's readings.

@@ -1,4 +1,6 @@
 # Reviews
+Bugs 1 to 4 and points 6 and 13 have since been mended. The owner settled the other points as built, and
+README.md gives them as limits.
 
 ## 2027-01-09, at 82e69c6 (after `--yard`)
 Two bugs. Both come when sale cattle are held in the yards for 3 days or more, and are then sent home.
