@@ -373,6 +373,11 @@ fn Turnout.find_reach(
   day: Day,
 ) {
   claim if (old self).keeps_out(_yards) and keep_out(watches.items, _yards) { @keeps_out(_yards) }
+  claim every _, part in @parts {
+    every trough in part.reach.of_some {
+      any watch in watches.items { watch.haunts.has(trough) }
+    }
+  }
 
   var of_some = List<Trough>()
   for _, edit part in @parts {
