@@ -1464,3 +1464,128 @@ test "but a draft that has drunk in its own paddock, and then breaks back, does"
     expect not report_has_no_fence()
   })
 }
+
+test "an animal that was unread during a split is excused by a dead reader beside the other part"
+    with scenarios {
+  days = times(3, "north:ABCDX south:PQR east:PQR")
+    + times(3, "north:ABCDXPQR south:")
+    + times(4, "north:ABCD south:PQR")
+  with_log(csv_by_minute(days), () => {
+    expect run_command("strays log.csv") == printed("""
+      Overdue: none
+
+      Unread, but unconfirmed:
+        Tag  Group  Last read         At     Status
+        X    G1     2026-03-06 06:04  north  silent reader at east
+
+      Were overdue, and came back: none
+      """)
+  })
+}
+
+test "a holding paddock excuses the whole mob once the draft has used it beside the mob's water"
+    with scenarios {
+  days = times(3, "north:ABCDPQR")
+    + times(3, "north:ABCD hold:PQR")
+    + times(2, "north:ABCD hold:PQR north:PQR")
+    + times(4, "north:ABCDPQR")
+    + times(3, "north:ABCPQR")
+  with_log(csv_by_minute(days), () => {
+    expect run_command("strays log.csv") == printed("""
+      Overdue: none
+
+      Unread, but unconfirmed:
+        Tag  Group  Last read         At     Status
+        D    G1     2026-03-12 06:03  north  silent reader at hold
+
+      Were overdue, and came back: none
+      """)
+  })
+}
+
+test "a stray that has outlived two groups is judged by the one that its last mob forms again"
+    with scenarios {
+  days = times(3, "north:ABCD north:XZ dam:A")
+    + times(3, "north:ABCD north:X north:Z dam:A")
+    + times(3, "north:ABCDXZ dam:A")
+    + times(14, "dam:A")
+    + times(4, "north:ABCDZ dam:A")
+  with_log(csv_by_minute(days), () => {
+    expect run_command("strays log.csv") == printed("""
+      Overdue:
+        Tag  Group  Last read         At     Status
+        X    G1     2026-03-09 06:04  north  overdue since 2026-03-26
+
+      Unread, but unconfirmed: none
+
+      Were overdue, and came back: none
+      """)
+  })
+}
+
+test "strays gives each unconfirmed animal its own reason" with scenarios {
+  days = times(3, "north:ABCD south:PQ south:Z")
+    + times(3, "north:ABCD south:P south:Q south:Z")
+    + times(3, "north:A south:P")
+  with_log(csv_by_minute(days), () => {
+    expect run_command("strays log.csv") == printed("""
+      Overdue: none
+
+      Unread, but unconfirmed:
+        Tag  Group  Last read         At     Status
+        B    G1     2026-03-06 06:01  north  most of its group stayed away too
+        C    G1     2026-03-06 06:02  north  most of its group stayed away too
+        D    G1     2026-03-06 06:03  north  most of its group stayed away too
+        Q    G2     2026-03-06 08:00  south  its group has broken up
+        Z    -      2026-03-06 09:00  south  never in a group
+
+      Were overdue, and came back: none
+      """)
+  })
+}
+
+test "mixing lists the meetings of an animal that was unread during a split, and excuses them"
+    with scenarios {
+  days =
+    times(3, "north:ABCDPQX") + times(3, "north:ABCD south:PQ") + times(2, "north:ABCD south:PQX")
+  with_log(csv_by_minute(days), () => {
+    verdict = "only animals that were unread when they split"
+    expect run_command("mixing log.csv") == printed("""
+      G1 (north) and G2 (south) shared 2 visits, 2026-03-07 to 2026-03-08: {verdict}
+        When                    Trough  G1 | G2
+        2026-03-07 07:00-07:02  south   X | P Q
+        2026-03-08 07:00-07:02  south   X | P Q
+      """)
+  })
+}
+
+test "--utc-offset, --ignore, --tag and --from work together, on files that overlap"
+    with scenarios {
+  local = """
+    time,trough,tag
+    2026-03-01 06:00:00,north,982 001
+    2026-03-01 23:55:00,north,982 001
+    2026-03-02 06:00:00,north,982001
+    2026-03-02 06:10:00,north,982 009
+    2026-03-02 06:20:00,north,982 003
+    """
+
+  with_log(local, () => {
+    write_file(
+      "utc.csv",
+      """
+        tag,reader,time
+        982002,north,2026-03-01T14:05:00Z
+        982003,north,2026-03-01T14:15:01Z
+        982001,north,2026-03-01T20:00:00Z
+        """,
+    )
+
+    command = "visits --tag '982 001' --from 2026-03-02 log.csv utc.csv"
+    expect run_command("--utc-offset +10:00 --ignore '982 009' {command}") == printed("""
+      When                       Trough  Head  Animals
+      2026-03-01 23:55-00:05+1d  north      2  982001 982002
+      2026-03-02 06:00-06:00     north      1  982001
+      """)
+  })
+}
