@@ -1,12 +1,12 @@
 import ./book { read_book }
 import ./herds { Herds, Shuffles, shuffled_days, tags }
-import ./sketch { book_of, day, letters, log_of, times }
+import ./sketch { book_of, day, letters, log_of, rounds, times }
 import ./roster { group_name }
 import ./stock { apply_book }
 import ./visits { find_visits }
 
 // Returns each day's groups, such as "G1=abc G2=xy".
-fn daily_groups(days: [Str]) -> List<Text> {
+fn daily_groups(days: [Text]) -> List<Text> {
   log = log_of(days)
   follow_groups(log, find_visits(log, 10m), 3).rosters.map(roster => {
     groups = roster.groups(log.animals())
@@ -14,7 +14,7 @@ fn daily_groups(days: [Str]) -> List<Text> {
   })
 }
 
-fn last_groups(days: [Str]) -> Text { daily_groups(days).last() else panic("there is a day") }
+fn last_groups(days: [Text]) -> Text { daily_groups(days).last() else panic("there is a day") }
 
 test "animals that arrive together on three days are a group, from the first of them" {
   expect last_groups(times(2, "n:abc s:xy")) == ""
@@ -46,7 +46,7 @@ test "a founder is judged on its last three days at water" {
 }
 
 // Returns the changes after the groups were first founded, such as "6 since 4: joined(1) q".
-fn later_changes(days: [Str]) -> List<Text> {
+fn later_changes(days: [Text]) -> List<Text> {
   log = log_of(days)
   changes = follow_groups(log, find_visits(log, 10m), 3).changes
   changes.filter(change => change.day > day(3)).map(change => {
@@ -148,7 +148,7 @@ test "newcomers join the group that they drink with" {
 }
 
 test "a merge isn't dated by a newcomer that joined on the same day" {
-  apart = times(3, two_mobs) + ["n:abcdq s:xyz", two_mobs].repeat(2)
+  apart = times(3, two_mobs) + rounds(2, ["n:abcdq s:xyz", two_mobs])
   expect later_changes(apart + times(2, "n:abcdxyz") + ["n:abcdqxyz"])
     == ["10 since 4: joined(1) q", "10 since 8: merged(2, 1) xyz"]
 }
@@ -167,12 +167,12 @@ test "a group splits on its third day apart, and the larger part keeps its numbe
 }
 
 test "parts that drink on alternate days split too" {
-  days = times(3, one_mob) + ["n:abc", "n:defg"].repeat(3)
+  days = times(3, one_mob) + rounds(3, ["n:abc", "n:defg"])
   expect later_changes(days) == ["9 since 4: split(1, 2) abc"]
 }
 
 test "changing bunches, or two days apart, split nothing" {
-  bunches = ["n:abc n:defg", "n:abd n:cefg", "n:ace n:bdfg"].repeat(4)
+  bunches = rounds(4, ["n:abc n:defg", "n:abd n:cefg", "n:ace n:bdfg"])
   expect later_changes(times(3, one_mob) + bunches) == []
   expect later_changes(times(3, one_mob) + times(2, "s:abc n:defg") + [one_mob]) == []
 }
@@ -232,7 +232,7 @@ data Stretch { first: List<Cow>, second: List<Cow>, third: List<Cow>, days: Stre
 type StretchDays = Int where 1 <= it <= 4
 
 fn days_of(stretches: [Stretch]) -> List<Text> {
-  ["n:abc s:def"].repeat(3).map(visits => "{visits}") + stretches.flat_map(stretch => {
+  times(3, "n:abc s:def") + stretches.flat_map(stretch => {
     words = [stretch.first, stretch.second, stretch.third].map(cows => {
       "n:" + cows.map(cow => cow.name).join("")
     })
@@ -244,7 +244,7 @@ fn days_of(stretches: [Stretch]) -> List<Text> {
 test "whatever is read, animals only come into a group after drinking with it on several days" (
   stretches: List<Stretch>,
 ) {
-  log = log_of(days_of(stretches).map(visits => visits[..]))
+  log = log_of(days_of(stretches))
   visits = find_visits(log, 10m)
   history = follow_groups(log, visits, 3)
   for change in history.changes {
@@ -265,7 +265,7 @@ test "whatever is read, the changes account for the groups, and later readings r
   stretches: List<Stretch>,
 ) {
   days = days_of(stretches)
-  log = log_of(days.map(visits => visits[..]))
+  log = log_of(days)
   history = follow_groups(log, find_visits(log, 10m), 3)
   var replayed = Roster.new(log)
   for change in history.changes {
@@ -284,7 +284,7 @@ test "whatever is read, the changes account for the groups, and later readings r
   expect replayed == history.latest()
   expect replayed.groups(log.animals()).all((_, members) => members.size >= 2)
 
-  shorter = log_of(days[..days.size - 1].map(visits => visits[..]))
+  shorter = log_of(days[..days.size - 1])
   expect history.changes.starts_with(follow_groups(shorter, find_visits(shorter, 10m), 3).changes)
 }
 
@@ -307,7 +307,7 @@ fn group_by_changes(changes: [Change], animal: Animal, on: Day) -> Group? {
 }
 
 test "whatever is read, each day's groups are those that the changes give" (herds: Herds) {
-  log = log_of(herds.days().map(visits => visits[..]))
+  log = log_of(herds.days())
   history = follow_groups(log, find_visits(log, 10m), herds.confirm)
   expect history.changes.all(change => change.animals.is_sorted())
   for at, roster in history.rosters {
@@ -317,7 +317,7 @@ test "whatever is read, each day's groups are those that the changes give" (herd
 }
 
 test "whatever is read, every animal is in just one of a day's parties" (herds: Herds) {
-  log = log_of(herds.days().map(visits => visits[..]))
+  log = log_of(herds.days())
   visits = find_visits(log, 10m)
   window = log.days.last_items(window_days).map(each => VisitDay.new(log, visits, each))
   for roster in follow_groups(log, visits, herds.confirm).rosters.last_items(3) {
@@ -331,7 +331,7 @@ test "whatever is read, every animal is in just one of a day's parties" (herds: 
 
 // This looks at who ends up together, whatever kind of change brought them there.
 fn expect_enough_shared_visits(herds: Herds) {
-  log = log_of(herds.days().map(visits => visits[..]))
+  log = log_of(herds.days())
   visits = find_visits(log, 10m)
   history = follow_groups(log, visits, herds.confirm)
   for change in history.changes {
@@ -375,7 +375,7 @@ fn came_on(changes: [Change], animal: Animal, today: Day) -> Day {
 test "however animals change sides, it takes three days of visits between groups to combine them" (
   shuffles: Shuffles,
 ) {
-  log = log_of(shuffled_days(shuffles).map(visits => visits[..]))
+  log = log_of(shuffled_days(shuffles))
   visits = find_visits(log, 10m)
   history = follow_groups(log, visits, 3)
   for change in history.changes {
@@ -399,7 +399,7 @@ test "however animals change sides, it takes three days of visits between groups
 test "however animals change sides, a group starts by forming, or as a part of one other" (
   shuffles: Shuffles,
 ) {
-  log = log_of(shuffled_days(shuffles).map(visits => visits[..]))
+  log = log_of(shuffled_days(shuffles))
   history = follow_groups(log, find_visits(log, 10m), 3)
   for group in history.all_groups() {
     entries = history.changes.filter(change => change.kind.ends().1 == group)
@@ -412,7 +412,7 @@ test "however animals change sides, a group starts by forming, or as a part of o
 
 // Where d and e are on a day after they've left a, b and c. They're too few to draw the other
 // group into their old one before the split is confirmed.
-table Leavers   | visits: Str {
+table Leavers   | visits: Text {
   with_others   | "n:abc s:depqrst"
   by_themselves | "n:abc s:pqrst e:de"
   only_d        | "n:abc s:pqrst e:d"
@@ -446,7 +446,7 @@ test "whoever else comes on the same day, a change is dated from its own first s
   first_days: [FirstDay; 4],
 ) {
   guests = ["p", "q", "xy", "k"]
-  var days = List<Text>.filled(3, "n:abcdef s:xy e:klm")
+  var days = times(3, "n:abcdef s:xy e:klm")
   for number in 4..=9 {
     var visits = "n:abcdef e:lm"
     for at, guest in guests {
@@ -456,7 +456,7 @@ test "whoever else comes on the same day, a change is dated from its own first s
     days.push(visits)
   }
 
-  log = log_of(days.map(visits => visits[..]))
+  log = log_of(days)
   changes = follow_groups(log, find_visits(log, 10m), 3).changes
   for at, guest in guests {
     own = changes.last_where(change => letters(log, change.animals).contains(guest))
@@ -471,11 +471,11 @@ test "whatever came before, bunches that keep to themselves are the groups in --
   herds: Herds,
   bunch_of: [Bunch; 10],
 ) {
-  var bunches = List<Text>.filled(4, "")
+  var bunches = times(4, "")
   for animal, bunch in bunch_of { bunches[bunch].add(tags[animal]) }
   steady = bunches.map(bunch => "n:{bunch}").join(" ")
   days = herds.days() + List.filled(herds.confirm, steady)
-  log = log_of(days.map(visits => visits[..]))
+  log = log_of(days)
   groups = follow_groups(log, find_visits(log, 10m), herds.confirm).latest().groups(log.animals())
   expect groups.values().map(members => letters(log, members)).sorted()
     == bunches.filter(bunch => bunch.size >= 2).sorted()
@@ -485,8 +485,8 @@ test "whatever is sold, it leaves its group on its date, and is in none from the
   herds: Herds,
 ) {
   (days, sales) = herds.with_sales()
-  unstocked = log_of(days.map(visits => visits[..]))
-  book = read_book(book_of(sales.map(sale => sale[..])))
+  unstocked = log_of(days)
+  book = read_book(book_of(sales))
   log = apply_book(unstocked, book).0
   history = follow_groups(log, find_visits(log, 10m), herds.confirm)
   expect history.changes.map(change => change.day).is_sorted()

@@ -2,7 +2,7 @@
 import server/scenarios { CommandResult, run_command, write_file }
 import ./calendar { day_text }
 import ./herds { Herds, Yards }
-import ./sketch { book_of, csv_by_minute, csv_of, day, lost_tag_rows, times }
+import ./sketch { book_of, csv_by_minute, csv_of, day, lost_tag_rows, rounds, times }
 
 const morning = """
   time,trough,tag
@@ -215,7 +215,7 @@ test "so does one that keeps to itself for 7 days, but not for 8" with scenarios
 }
 
 test "mixing says why a meeting suggests no broken fence" with scenarios {
-  (days, heading) = each<(List<Str>, Str)>(
+  (days, heading) = each<(List<Text>, Str)>(
     (
       times(3, "n:abc s:xy") + ["n:abcxy"],
       "G1 (n) and G2 (s) shared 1 visit, 2026-03-04: one day only",
@@ -350,10 +350,10 @@ test "a stray that's lost in a long outage is judged by the group that its mob f
 const with_x = "north:ABCX"
 const without_x = "north:ABC"
 
-fn second_day_drinker() -> List<Str> { [with_x] + [without_x, with_x].repeat(4) }
+fn second_day_drinker() -> List<Text> { [with_x] + rounds(4, [without_x, with_x]) }
 
 test "one missed reading doesn't make a stray of a second-day drinker" with scenarios {
-  days = second_day_drinker() + times(3, without_x) + [with_x, without_x].repeat(2)
+  days = second_day_drinker() + times(3, without_x) + rounds(2, [with_x, without_x])
   with_log(csv_of(days), () => {
     expect run_command("strays log.csv") == printed("""
       Overdue: none
@@ -366,7 +366,7 @@ test "one missed reading doesn't make a stray of a second-day drinker" with scen
 }
 
 test "a second-day drinker is unconfirmed while a daily one is overdue" with scenarios {
-  days = ["north:ABCXY"] + ["north:ABCY", "north:ABCXY"].repeat(4) + times(4, without_x)
+  days = ["north:ABCXY"] + rounds(4, ["north:ABCY", "north:ABCXY"]) + times(4, without_x)
   with_log(csv_of(days), () => {
     expect run_command("strays log.csv") == printed("""
       Overdue:
@@ -391,7 +391,7 @@ test "a second-day drinker is unconfirmed while a daily one is overdue" with sce
   })
 }
 
-fn expect_only_x_overdue(days: [Str], since: Str, command: Str = "strays log.csv") {
+fn expect_only_x_overdue(days: [Text], since: Str, command: Str = "strays log.csv") {
   with_log(csv_of(days), () => {
     expect run_command(command) == printed("""
       Overdue:
@@ -420,12 +420,12 @@ test "one skip makes no habit" with scenarios {
 }
 
 test "nor do the days on which the whole group stays away" with scenarios {
-  days = [with_x, "north:"].repeat(5) + [without_x, "north:"].repeat(2)
+  days = rounds(5, [with_x, "north:"]) + rounds(2, [without_x, "north:"])
   expect_only_x_overdue(days, "2026-03-13")
 }
 
 test "a past absence is judged by the habit that came before it" with scenarios {
-  days = times(3, with_x) + [without_x, without_x, with_x].repeat(3) + times(6, without_x)
+  days = times(3, with_x) + rounds(3, [without_x, without_x, with_x]) + times(6, without_x)
   with_log(csv_of(days), () => {
     expect run_command("strays log.csv") == printed("""
       Overdue: none
@@ -443,8 +443,8 @@ test "a past absence is judged by the habit that came before it" with scenarios 
 }
 
 test "two outages don't wear off a third-day drinker's habit" with scenarios {
-  round = [without_x, without_x, with_x]
-  outage = ["south:", "south:", with_x]
+  round: List<Text> = [without_x, without_x, with_x]
+  outage: List<Text> = ["south:", "south:", with_x]
   days = times(3, with_x) + round.repeat(4) + outage.repeat(2) + round.repeat(3)
   with_log(csv_of(days), () => {
     expect run_command("strays log.csv") == printed("""
@@ -461,8 +461,8 @@ test "two outages don't wear off a third-day drinker's habit" with scenarios {
 }
 
 test "nor does rain wear off a second-day drinker's, or delay a daily one's alarm" with scenarios {
-  days = ["north:ABCZ", "north:ABCZX"].repeat(5)
-    + ["north:", "north:ABCZX"].repeat(2)
+  days = rounds(5, ["north:ABCZ", "north:ABCZX"])
+    + rounds(2, ["north:", "north:ABCZX"])
     + times(3, without_x)
     + [with_x, without_x, with_x]
   with_log(csv_by_minute(days), () => {
@@ -480,9 +480,9 @@ test "nor does rain wear off a second-day drinker's, or delay a daily one's alar
 
 test "days with no rows neither shorten a habit, nor give a daily drinker one" with scenarios {
   days = times(3, "north:ABCXY")
-    + ["north:ABCY", "north:ABCY", "north:ABCXY"].repeat(3)
-    + ["", "", "north:ABCXY"].repeat(2)
-    + [without_x, without_x, with_x].repeat(2)
+    + rounds(3, ["north:ABCY", "north:ABCY", "north:ABCXY"])
+    + rounds(2, ["", "", "north:ABCXY"])
+    + rounds(2, [without_x, without_x, with_x])
   with_log(csv_of(days), () => {
     expect run_command("strays log.csv") == printed("""
       Overdue:
@@ -673,7 +673,7 @@ test "a reader is listed just when it wasn't heard on the day of --to or the day
   to: ToDay,
 ) with scenarios {
   readers = ["e", "n", "s"]
-  var days = List<Text>.filled(1, "e:a n:b s:c")
+  var days = times(1, "e:a n:b s:c")
   for heard in later {
     days.push([0, 1, 2].filter(at => heard[at]).map(at => "{readers[at]}:").join(" "))
   }
@@ -685,7 +685,7 @@ test "a reader is listed just when it wasn't heard on the day of --to or the day
     "  {reader} has been silent since {day_text(day(last + 1))}: it's dead, or unused"
   })
 
-  with_log(csv_of(days.map(visits => visits[..])), () => {
+  with_log(csv_of(days), () => {
     report = run_command("report log.csv --to {day_text(day(to))}").stdout
     expect report.lines().filter(line => line.contains("has been silent")).join("\n")
       == expected.join("\n")
@@ -791,7 +791,7 @@ test "an animal that's read daily isn't dropped because its trough is never quie
   })
 }
 
-fn with_book(days: [Str], entries: [Str], scene: fn()) {
+fn with_book(days: [Text], entries: [Text], scene: fn()) {
   with_log(csv_by_minute(days), () => {
     write_file("book.csv", book_of(entries))
     scene()
@@ -812,7 +812,7 @@ test "a bad book is refused by every command, even for an entry after the last r
 
 test "a retagged animal keeps its group and its habit" with scenarios {
   days = times(3, with_x)
-    + [without_x, with_x].repeat(2)
+    + rounds(2, [without_x, with_x])
     + [without_x, "north:ABCY", without_x, "north:ABCZ"]
     + times(4, without_x)
   with_book(days, ["11 Y Z", "8 X Y"], () => {
@@ -869,7 +869,7 @@ fn entries_to_check(options: Str = "") -> List<Text> {
 
 test "a retag is set aside by the earliest reading against it, or if it was never read"
     with scenarios {
-  days = ["n:AB s:P", "n:AB s:P", "n:AB s:P", "n:AB s:Y"]
+  days = times(3, "n:AB s:P") + ["n:AB s:Y"]
   with_book(days, ["3 X Y", "2 A P", "2 K X", "2 B C", "4 P Q"], () => {
     expect entries_to_check() == [
       "X retagged 2026-03-03: never read",
@@ -892,7 +892,9 @@ test "--ignore goes by the tag that was read" with scenarios {
 
 test "the sold and the dead leave their groups, even on a date with no rows" with scenarios {
   days = times(4, "north:ABCD south:PQR east:UVW") + [""] + times(2, "north:AB east:U")
-  entries = ["5 P sold", "5 Q sold", "5 R sold", "5 D sold", "5 C died", "6 V sold", "6 W sold"]
+  entries: List<Text> = [
+    "5 P sold", "5 Q sold", "5 R sold", "5 D sold", "5 C died", "6 V sold", "6 W sold",
+  ]
   with_book(days, entries, () => {
     expect run_command("--book book.csv groups log.csv") == printed("""
       G1, 2 head: A B
@@ -917,7 +919,7 @@ test "the sold and the dead leave their groups, even on a date with no rows" wit
 test "the history goes by date, then by group with deaths first, and then the day's other changes"
     with scenarios {
   days = times(2, "n:abcd s:pqrs e:k") + times(2, "n:abcdz s:pqrs") + ["", "", "n:abz s:p e:j"]
-  entries = ["7 q died", "6 r died", "6 c sold", "6 d died", "5 s sold", "6 k sold"]
+  entries: List<Text> = ["7 q died", "6 r died", "6 c sold", "6 d died", "5 s sold", "6 k sold"]
   with_book(days, entries, () => {
     expect run_command("--book book.csv report log.csv").stdout.ends_with("""
       Groups:
@@ -966,7 +968,7 @@ test "a contact on the day of a sale is listed, but isn't a meeting of two group
   })
 }
 
-fn mistyped_days() -> List<Str> {
+fn mistyped_days() -> List<Text> {
   times(5, "north:ABCDE south:PQR")
     + times(2, "north:ABC south:PQR")
     + times(2, "north:ABCD south:PQR")
@@ -1325,7 +1327,7 @@ test "naming yards changes no group or contact, and a name with no rows changes 
   herds: Herds,
   yards: Yards,
 ) with scenarios {
-  with_log(csv_of(herds.days().map(visits => visits[..])), () => {
+  with_log(csv_of(herds.days()), () => {
     named = yards.names().map(name => "--yard {name}").join(" ")
     for command in ["groups", "visits", "companions a"] {
       expect run_command("{command} log.csv {named}") == run_command("{command} log.csv")
@@ -1339,7 +1341,7 @@ test "naming yards changes no group or contact, and a name with no rows changes 
 
 const whole_mobs = "north:ABCDEF creek:PQRSTU"
 
-fn drafts_yarded() -> List<Str> {
+fn drafts_yarded() -> List<Text> {
   times(4, whole_mobs) + times(3, "north:ABCD creek:PQRS yards:EFTU")
 }
 
@@ -1434,9 +1436,9 @@ test "nor does one that had joined another mob's group there" with scenarios {
 
 test "nor does a drafted animal that once drinks alone" with scenarios {
   drafted = "north:ABCDEF south:PQR"
-  days = ["north:ABCDEFPQRX", "north:ABCDEFPQR"].repeat(3)
+  days = rounds(3, ["north:ABCDEFPQRX", "north:ABCDEFPQR"])
     + ["north:ABCDEFPQRX", drafted, "north:ABCDEF south:PQR south:X", drafted]
-    + ["north:ABCDEF south:PQRX", drafted].repeat(2)
+    + rounds(2, ["north:ABCDEF south:PQRX", drafted])
   with_log(csv_by_minute(days), () => {
     expect run_command("mixing log.csv") == printed("""
       G1 (north) and G2 (south) shared 2 visits, 2026-03-11 to 2026-03-13: {rejoining}

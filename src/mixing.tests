@@ -5,7 +5,7 @@ import ./sketch { day, log_of, times }
 
 // Returns each mixing after three days of `before`, such as "4-6 3 fence": its days, how many
 // meetings it has, and the verdict. The trough called "yard" is one.
-fn mixings_after(before: Str, days: [Str]) -> List<Text> {
+fn mixings_after(before: Str, days: [Text]) -> List<Text> {
   var ranch = Ranch(log_of(times(3, before) + days), 10m, 3)
   ranch.name_yards(["yard"])
   find_mixings(ranch.log, ranch.visits, ranch.history, ranch.yards).map(mixing => {
@@ -63,9 +63,9 @@ const both_south = "s:abcd s:wxyz"
 
 test "a group's water is where it did at least a tenth of its drinking" {
   met = times(2, "s:abcdwxyz")
-  tenth = ["n:abcd s:wxyz", "n:ab s:wxyz", "n:bcd s:a s:wxyz"]
+  tenth: List<Text> = ["n:abcd s:wxyz", "n:ab s:wxyz", "n:bcd s:a s:wxyz"]
   expect mixings_after(both_south, tenth + met) == ["7-8 2 shared_water"]
-  eleventh = ["n:abcd s:wxyz", "n:abc s:wxyz", "n:bcd s:a s:wxyz"]
+  eleventh: List<Text> = ["n:abcd s:wxyz", "n:abc s:wxyz", "n:bcd s:a s:wxyz"]
   expect mixings_after(both_south, eleventh + met) == ["7-8 2 fence"]
 }
 
@@ -90,7 +90,11 @@ test "the week that's looked back goes by the calendar, even where days have no 
 }
 
 test "a meeting on a later group's first day is listed, and hides no fence" {
-  trickle = ["n:abcdx s:opqrstuvwxyz", "n:abcdy s:opqrstuvwxyz", "n:abcdz s:opqrstuvwxyz"]
+  trickle: List<Text> = [
+    "n:abcdx s:opqrstuvwxyz",
+    "n:abcdy s:opqrstuvwxyz",
+    "n:abcdz s:opqrstuvwxyz",
+  ]
   expect mixings_after("n:abcd", trickle) == ["4-4 1 unknown", "5-6 2 fence"]
 }
 
@@ -121,7 +125,7 @@ test "one meeting of such animals doesn't excuse the rest of a mixing" {
 
 test "the excuse lasts for 14 days after the split" {
   split = times(3, "n:abcd s:xy")
-  turned_up = ["n:abcd s:xyz"]
+  turned_up: List<Text> = ["n:abcd s:xyz"]
   waiting = "s:xy"
   expect mixings_after("n:abcdxyz", split + times(13, waiting) + turned_up) == ["20-20 1 unplaced"]
   expect mixings_after("n:abcdxyz", split + times(14, waiting) + turned_up) == ["21-21 1 one_day"]
@@ -151,7 +155,7 @@ fn morning_group(ranch: Ranch, animal: Animal, on: Day) -> Group? {
 }
 
 fn ranch_of(herds: Herds, yards: [Text]) -> Ranch {
-  var ranch = Ranch(log_of(herds.days().map(visits => visits[..])), 10m, herds.confirm)
+  var ranch = Ranch(log_of(herds.days()), 10m, herds.confirm)
   ranch.name_yards(yards)
   ranch
 }
@@ -183,7 +187,7 @@ fn expect_each_meeting(ranch: Ranch) {
 }
 
 // A day on which the two groups may share water, or a visit, or go unread.
-table Earlier | visits: Str {
+table Earlier | visits: Text {
   apart       | "n:abcd s:wxyz"
   same_water  | "n:abcd n:wxyz"
   met         | "n:abcdw n:xyz"
@@ -206,7 +210,7 @@ test "whatever came before, groups that have had separate water and then keep me
 }
 
 // A day on which the two groups don't meet, once the fence between them is down.
-table Unmixed | visits: Str {
+table Unmixed | visits: Text {
   both_north  | "n:abcd n:wxyz"
   both_south  | "s:abcd s:wxyz"
   swapped     | "s:abcd n:wxyz"
@@ -221,7 +225,7 @@ test "whatever groups do for a week after they had separate water, two days' mee
   before: UnmixedDays,
   between: DaysBetween,
 ) {
-  met: List<Str> = ["n:abcdwxyz"]
+  met: List<Text> = ["n:abcdwxyz"]
   days = before.map(each => each.visits) + met + between.map(each => each.visits) + met
   expect mixings_after(fenced, days) == ["{4 + before.size}-{3 + days.size} 2 fence"]
 }
@@ -295,7 +299,7 @@ test "however animals change sides, a sign is only excused by those that rejoin 
   shuffles: Shuffles,
   yards: Yards,
 ) {
-  var ranch = Ranch(log_of(shuffled_days(shuffles).map(visits => visits[..])), 10m, 3)
+  var ranch = Ranch(log_of(shuffled_days(shuffles)), 10m, 3)
   ranch.name_yards(yards.names())
   expect_model_water(ranch)
 }
@@ -335,7 +339,7 @@ fn expect_model_water(ranch: Ranch) {
 }
 
 // Where z is on a day after its group has split, with a to d at n, and x and y at s.
-table Sighting | visits: Str {
+table Sighting | visits: Text {
   unread       | "n:abcd s:xy"
   first_side   | "n:abcdz s:xy"
   second_side  | "n:abcd s:xyz"
@@ -365,7 +369,7 @@ test "but it's one of the days that are looked back over" {
 }
 
 test "a visit at the yards doesn't join two meetings that are over a week apart" {
-  met: List<Str> = ["s:abcdwxyz"]
+  met: List<Text> = ["s:abcdwxyz"]
   between = times(4, fenced) + ["yard:abcdwxyz"] + times(4, fenced)
   expect mixings_after(fenced, met + between + met) == ["4-4 1 one_day", "14-14 1 one_day"]
 }
@@ -387,7 +391,7 @@ test "however they're drafted, mobs that only come together at a yard meet nowhe
     days.grow_by(draft.days, "n:{"abcd"[north..]} s:{"wxyz"[south..]} {yarded}")
   }
 
-  found = mixings_after(fenced, days.map(visits => visits[..]))
+  found = mixings_after(fenced, days)
   expect found == []
 }
 
@@ -414,7 +418,7 @@ test "however many are yarded, and for however long, going home raises no sign" 
 }
 
 // What z does on a day, when x and y have been drafted to s.
-table Straggle | visits: Str {
+table Straggle | visits: Text {
   unread       | "n:abcd s:xy"
   alone        | "n:abcd s:xy s:z"
   with_draft   | "n:abcd s:xyz"
@@ -476,8 +480,6 @@ test "the side that's rejoining can differ from one meeting to the next" {
   north = "abcdefghijk"
   south = "opqrstuvwxy"
   swapped = "yard:{north}z yard:{south}l"
-  expect mixings_after(
-    "n:{north}l s:{south}z",
-    times(3, swapped) + ["n:{north}l"[..], "s:{south}z"[..]],
-  ) == ["7-8 2 rejoining"]
+  expect mixings_after("n:{north}l s:{south}z", times(3, swapped) + ["n:{north}l", "s:{south}z"])
+    == ["7-8 2 rejoining"]
 }

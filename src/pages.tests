@@ -109,7 +109,7 @@ fn last_read(days: [Text], tag: Str) -> Int? {
 
 test "groups prints each animal once, in one group or in none" (herds: Herds) {
   days = herds.days()
-  page = groups_page(Ranch(log_of(days.map(visits => visits[..])), 10m, herds.confirm))
+  page = groups_page(Ranch(log_of(days), 10m, herds.confirm))
   headings = page.lines().filter(line => not line.starts_with(" "))
   listed = headings.flat_map(line => (line.cut(':').1 else "").words().list())
   expect listed.sorted() == tags.filter(tag => last_read(days, tag) is not none)
@@ -131,7 +131,7 @@ test "strays and report both show every animal that has stopped coming" (
   last_day = days.find_last_where(visits => not visits.is_empty()) else panic("the first has rows")
   stopped = tags.filter(tag => last_read(days, tag) is some(at) and last_day - at > needed)
 
-  ranch = Ranch(log_of(days.map(visits => visits[..])), 10m, herds.confirm)
+  ranch = Ranch(log_of(days), 10m, herds.confirm)
   page = strays_page(ranch, needed)
   overdue = section_rows(page, "Overdue")
   listed = (overdue + section_rows(page, "Unread, but unconfirmed")).map(words => words[0])
@@ -152,7 +152,7 @@ test "however long a visit lasts, what's said of when animals were read is true"
 ) {
   days = herds.days()
   var loader = Loader.new(LoadOptions {})
-  loader.add_file(csv_of(days.map(visits => visits[..])) + lost_tag_rows("n", lost_on, days.size))
+  loader.add_file(csv_of(days) + lost_tag_rows("n", lost_on, days.size))
   ranch = Ranch(loader.finish(), 30m, herds.confirm)
   log = ranch.log
   for change in ranch.history.changes.filter(change => change.kind is :dropped(_)) {

@@ -10,7 +10,7 @@ pub fn day(number: Int) -> Day {
   first.day_number() + number - 1
 }
 
-pub fn csv_of(days: [Str]) -> Text {
+pub fn csv_of(days: [Text]) -> Text {
   var text = "time,trough,tag\n"
   for index, visits in days {
     for hour, visit in visits.words().list() {
@@ -24,13 +24,15 @@ pub fn csv_of(days: [Str]) -> Text {
   text
 }
 
-pub fn log_of(days: [Str]) -> Log {
+pub fn log_of(days: [Text]) -> Log {
   var loader = Loader.new(LoadOptions {})
   loader.add_file(csv_of(days))
   loader.finish()
 }
 
-pub fn times(count: Int, visits: Str) -> List<Str> { List.filled(count, visits) }
+pub fn times(count: Int, visits: Str) -> List<Text> { List<Text>.filled(count, visits) }
+
+pub fn rounds(count: Int, days: [Text]) -> List<Text> { days.repeat(count) }
 
 pub fn letters(log: Log, animals: [Animal]) -> Text {
   animals.map(animal => log.tags[animal]).join("")
@@ -51,7 +53,7 @@ pub fn lost_tag_rows(trough: Str, first: Int, last: Int) -> Text {
 
 // Writes a stock book. Each entry is a day, a tag and what happened: "6 d sold", or "6 d x" if d
 // was retagged as x.
-pub fn book_of(entries: [Str]) -> Text {
+pub fn book_of(entries: [Text]) -> Text {
   var text = "date,tag,event,new_tag\n"
   for entry in entries {
     [number, tag, what] = entry.words().list() else panic("an entry has three words")
@@ -64,7 +66,7 @@ pub fn book_of(entries: [Str]) -> Text {
 }
 
 // Like csv_of, but each animal of a visit is read a minute after the last.
-pub fn csv_by_minute(days: [Str]) -> Text {
+pub fn csv_by_minute(days: [Text]) -> Text {
   var text = "time,trough,tag\n"
   for index, visits in days {
     for hour, visit in visits.words().list() {

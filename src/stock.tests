@@ -8,8 +8,8 @@ import ./report { report_page }
 import ./sketch { book_of, day, log_of }
 
 fn ranch_of(days: [Text], entries: [Text]) -> Ranch {
-  book = read_book(book_of(entries.map(entry => entry[..])))
-  Ranch.with_book(log_of(days.map(visits => visits[..])), book, 10m, 3)
+  book = read_book(book_of(entries))
+  Ranch.with_book(log_of(days), book, 10m, 3)
 }
 
 // The lines of the section with this title.

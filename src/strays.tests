@@ -3,23 +3,23 @@ import ./herds { Herds, Shuffles, Yards, shuffled_days }
 import ./ranch { Ranch }
 import ./readings { LoadOptions, Loader }
 import ./roster { Roster }
-import ./sketch { book_of, csv_of, day, log_of, times }
+import ./sketch { book_of, csv_of, day, log_of, rounds, times }
 import ./wording { trough_list }
 
 // Returns each stray, such as "d overdue 5" or "d silent n".
-fn strays_in(days: [Str], needed: MissedDays = 2) -> List<Text> {
+fn strays_in(days: [Text], needed: MissedDays = 2) -> List<Text> {
   strays_of(Ranch(log_of(days), 10m, 3), needed)
 }
 
 // The same, where the trough called "yard" is one.
-fn strays_with_yard(days: [Str]) -> List<Text> {
+fn strays_with_yard(days: [Text]) -> List<Text> {
   var ranch = Ranch(log_of(days), 10m, 3)
   ranch.name_yards(["yard"])
   strays_of(ranch, 2)
 }
 
 // The same with a stock book, leaving out the sold and the dead.
-fn strays_despite(entries: [Str], days: [Str]) -> List<Text> {
+fn strays_despite(entries: [Text], days: [Text]) -> List<Text> {
   ranch = Ranch.with_book(log_of(days), read_book(book_of(entries)), 10m, 3)
   strays_of(ranch, 2).filter(stray => not stray.ends_with("gone"))
 }
@@ -57,7 +57,7 @@ test "a stray that came back stays on record" {
 }
 
 test "single missed days never add up" {
-  expect strays_in(times(3, all) + [without_d, all].repeat(9) + [without_d]) == []
+  expect strays_in(times(3, all) + rounds(9, [without_d, all]) + [without_d]) == []
 }
 
 test "a dead reader leaves its group unconfirmed" {
@@ -103,7 +103,7 @@ test "so is an animal of a group that merged, whichever group kept its number" {
   visitors = each("xy", "uvwxyz")
   merged = times(3, "n:abcd e:abcd s:{visitors}") + times(4, "n:abcd{visitors} s:")
   days = merged + times(4, "n:abcd{visitors.replace("x", "")} s:")
-  expect strays_in(days.map(visits => visits[..])) == ["x silent e"]
+  expect strays_in(days) == ["x silent e"]
 }
 
 test "but a silent trough that the others left behind when they came excuses only them" {
@@ -235,9 +235,9 @@ test "an animal whose last group has broken up is shown, and never overdue" {
 }
 
 // The reader at n is dead until all but a have been dropped, which ends their group.
-fn after_long_outage() -> List<Str> { times(3, "n:abcdex e:a") + times(14, "e:a") }
+fn after_long_outage() -> List<Text> { times(3, "n:abcdex e:a") + times(14, "e:a") }
 
-fn said_of(tag: Str, days: [Str], needed: MissedDays = 2) -> List<Text> {
+fn said_of(tag: Str, days: [Text], needed: MissedDays = 2) -> List<Text> {
   strays_in(days, needed).filter(stray => stray.starts_with(tag))
 }
 
@@ -262,7 +262,7 @@ test "an animal that went on being read after its group ended isn't judged by th
 }
 
 test "a habit is the reason only where it alone keeps an animal from being overdue" {
-  days = times(3, all) + [without_d, all].repeat(2)
+  days = times(3, all) + rounds(2, [without_d, all])
   expect strays_in(days + times(2, without_d)) == []
   expect strays_in(days + times(3, without_d)) == ["d skips 1"]
   expect strays_in(days + [without_d, "n:", without_d]) == ["d group away"]
@@ -270,37 +270,37 @@ test "a habit is the reason only where it alone keeps an animal from being overd
 }
 
 test "a skip counts the days that the group drank, even with one of its readers silent" {
-  days = times(3, "n:abcd e:abc") + [without_d, all].repeat(2) + times(5, "n:abc e:")
+  days = times(3, "n:abcd e:abc") + rounds(2, [without_d, all]) + times(5, "n:abc e:")
   expect strays_in(days) == ["d silent e"]
   expect strays_in(days + ["n:abc e:"]) == ["d overdue 12"]
 }
 
 test "a day on which a dead reader hides the group neither shortens a habit nor lengthens it" {
-  days = times(3, all) + [without_d, all].repeat(3)
+  days = times(3, all) + rounds(3, [without_d, all])
   outage = times(each(1, 5), each("s:", "")) + [all]
   expect strays_in(days + outage + times(3, without_d)) == ["d skips 1"]
   expect strays_in(days + outage + outage + times(3, without_d)) == ["d skips 1"]
 }
 
 test "nor does a day on which the group stayed away from a working reader" {
-  days = times(3, all) + [without_d, all].repeat(3) + [each("n:", "n:a"), all].repeat(2)
+  days = times(3, all) + rounds(3, [without_d, all]) + rounds(2, [each("n:", "n:a"), all])
   expect strays_in(days + times(3, without_d)) == ["d skips 1"]
   expect strays_in(days + times(2, all) + times(3, without_d)) == ["d overdue 17"]
 }
 
 test "but shorter skips in which the group drank do, though one of its readers was dead" {
-  days = times(3, "n:abcd e:abc") + [without_d, without_d, all].repeat(2) + [without_d, all]
+  days = times(3, "n:abcd e:abc") + rounds(2, [without_d, without_d, all]) + [without_d, all]
   later = [without_d, "n:abcd e:"] + times(5, "n:abc e:")
   expect strays_in(days + later) == ["d overdue 17"]
 }
 
 test "a skip with a hidden day in it can still lengthen a habit" {
-  days = times(3, all) + [without_d, "s:", without_d, all].repeat(2)
+  days = times(3, all) + rounds(2, [without_d, "s:", without_d, all])
   expect strays_in(days + times(3, without_d)) == ["d skips 2"]
 }
 
 test "a day is hidden whether or not the reader that it turns up at was silent beside it" {
-  days = times(3, all) + [without_d, all].repeat(3) + ["n:", all]
+  days = times(3, all) + rounds(3, [without_d, all]) + ["n:", all]
   later = ["n: e:", "n:abc e:d"] + times(3, "n:abc e:")
   expect strays_in(days + later) == ["d skips 1"]
   expect strays_in(days[..days.size - 1] + ["n:abcd e:"] + later) == ["d skips 1"]
@@ -310,18 +310,18 @@ test "one outage doesn't wear off a habit while the animal drinks at the other t
   round = times(2, "n:abc e:") + ["n:abc e:abcd"]
   settling = times(3, "n:abc e:abcd") + round.repeat(3)
   working = (times(2, "n:abc e:") + ["n:abc e:d"]).repeat(2)
-  dead = ["e:", "e:", "e:d"].repeat(2)
+  dead = rounds(2, ["e:", "e:", "e:d"])
   expect strays_in(settling + working + round.repeat(2)) == strays_in(settling)
   expect strays_in(settling + dead + round.repeat(2)) == strays_in(settling)
 }
 
 test "a day before the animal was in a group adds nothing to a skip" {
-  days = times(3, without_d) + [all, without_d].repeat(3) + times(2, without_d)
+  days = times(3, without_d) + rounds(3, [all, without_d]) + times(2, without_d)
   expect strays_in(days) == ["d overdue 10"]
 }
 
 test "a missed reading beside an unusual day away still raises an alarm" {
-  days = times(3, all) + [without_d, all].repeat(3) + times(4, without_d) + [all]
+  days = times(3, all) + rounds(3, [without_d, all]) + times(4, without_d) + [all]
   expect strays_in(days) == ["d overdue 13 back 14"]
 }
 
@@ -349,7 +349,7 @@ type StretchDays = Int where 1 <= it <= 6
 test "however the readers fail, an animal that drinks every day is never overdue" (
   stretches: List<Stretch>,
 ) {
-  var days = List<Text>.filled(3, "n:abcdx e:abcdx")
+  var days = times(3, "n:abcdx e:abcdx")
   for stretch in stretches {
     // A fifth animal drinks at both, so the group keeps using both troughs.
     var north = "n:x", east = "e:x"
@@ -363,7 +363,7 @@ test "however the readers fail, an animal that drinks every day is never overdue
     days.grow_by(stretch.days, "{north} {east} s:")
   }
 
-  found = strays_in(days.map(visits => visits[..]))
+  found = strays_in(days)
   expect not found.any(stray => stray.contains("overdue"))
 }
 
@@ -376,7 +376,7 @@ test "wherever a group drinks in its paddock, a dead reader there goes on excusi
   preferences: Preferences,
   has_heartbeats: Bool,
 ) {
-  var days = List<Text>.filled(3, "n:abcd s:abcd w:abcd e:abcd")
+  var days = times(3, "n:abcd s:abcd w:abcd e:abcd")
   heartbeats = if has_heartbeats { "n: s: w:" } else { "" }
   for preference in preferences {
     var visits = "{heartbeats}"
@@ -388,7 +388,7 @@ test "wherever a group drinks in its paddock, a dead reader there goes on excusi
   }
 
   days.grow_by(4, "n:abc s:abc w:abc")
-  expect not strays_in(days.map(visits => visits[..])).any(stray => stray.contains("overdue"))
+  expect not strays_in(days).any(stray => stray.contains("overdue"))
 }
 
 // The reader at n dies, while some of the mob are still read at e. Then it's mended for a while.
@@ -401,7 +401,7 @@ test "however long the outages, an animal that's lost in one is overdue once its
   last: Outage,
   is_lost_in_first: Bool,
 ) {
-  var days = List<Text>.filled(3, "n:abcdefx e:ab")
+  var days = times(3, "n:abcdefx e:ab")
   if first is some(outage) {
     days.grow_by(outage.days, "e:{"ab"[..outage.still_read]}")
     days.grow_by(3, if is_lost_in_first { "n:abcdef e:ab" } else { "n:abcdefx e:ab" })
@@ -412,7 +412,7 @@ test "however long the outages, an animal that's lost in one is overdue once its
 
   // The days on which the reader was mended and died again don't count, which leaves one between.
   since = if first is not none and is_lost_in_first { days.size - 2 } else { days.size - 1 }
-  expect strays_in(days.map(visits => visits[..])) == ["x overdue {since}"]
+  expect strays_in(days) == ["x overdue {since}"]
 }
 
 // How a to d come to run with a mob that has had a paddock of its own.
@@ -445,12 +445,12 @@ test "troughs that only another mob used, and left behind, never hold back an an
   }
 
   together = "n:abcd{coming.mob}{heartbeats}"
-  var days = List<Text>.filled(3, first_days + old_water + coming.before)
+  var days = times(3, first_days + old_water + coming.before)
   days.grow_by(2, old_water + coming.before)
   days.push(if leaves_at_noon { old_water + together } else { together })
   days.grow_by(days_together - 1, together)
   days.grow_by(3, "n:abc{coming.mob}{heartbeats}")
-  expect strays_in(days.map(visits => visits[..])) == ["d overdue {7 + days_together}"]
+  expect strays_in(days) == ["d overdue {7 + days_together}"]
 }
 
 type FewDaysTogether = Int where 3 <= it <= 5
@@ -464,12 +464,12 @@ test "a dead reader alongside water that they've shared excuses an animal, howev
   ends_elsewhere: Bool,
 ) {
   last_water = if ends_elsewhere { "w" } else { "s" }
-  var days = List<Text>.filled(5, "{coming.before} s:{coming.mob} e:{coming.mob}")
+  var days = times(5, "{coming.before} s:{coming.mob} e:{coming.mob}")
   days.grow_by(days_together - 1, "n: s:abcd{coming.mob} w:")
   days.grow_by(days_elsewhere, "n: s: w:abcd{coming.mob}")
   days.push("n: s: w: {last_water}:abcd{coming.mob}")
   days.grow_by(3, "n: s: w: {last_water}:abc{coming.mob}")
-  expect strays_in(days.map(visits => visits[..])) == ["d silent e"]
+  expect strays_in(days) == ["d silent e"]
 }
 
 // Who leaves the mob of a to h, for the paddock at s. Another mob may be there already.
@@ -492,7 +492,7 @@ data Separation { leaving: Leaving, unseen: DaysUnseen, apart: DaysApart }
 fn Separation.days(self) -> List<Text> {
   away = "s:{@leaving.leavers}{@leaving.hosts}"
   hosts = if @leaving.hosts.is_empty() { "" } else { "s:{@leaving.hosts}" }
-  var days = List<Text>.filled(3, "n:abcdefgh{@leaving.leavers} {hosts}")
+  var days = times(3, "n:abcdefgh{@leaving.leavers} {hosts}")
   days.grow_by(@unseen, away)
   days.grow_by(@apart, "n:abcdefgh {away}")
   days
@@ -513,18 +513,18 @@ test "however a group parts, the other part's trough holds back no alarm of one 
   var days = separation.days()
   days.grow_by(later, after)
   days.grow_by(3, after.replace("a", ""))
-  expect said_of("a", days.map(visits => visits[..])) == ["a overdue {days.size - 1}"]
+  expect said_of("a", days) == ["a overdue {days.size - 1}"]
 }
 
 test "even if it's lost before the parting is confirmed, unless it's been unread all along" (
   leaving: Leaving,
 ) {
-  days = Separation { leaving, unseen: 0, apart: 3 }.days() + List<Text>.filled(3, "n:abcdefgh")
+  days = Separation { leaving, unseen: 0, apart: 3 }.days() + times(3, "n:abcdefgh")
   last_read = each(3, 4, 5)
   lost = days[..last_read] + days[last_read..].map(visits => visits.replace("a", ""))
 
   // The reader at s works for two whole days if there are hosts, so ask for three.
-  expect said_of("a", lost.map(visits => visits[..]), needed: 3)
+  expect said_of("a", lost, needed: 3)
     == [if last_read == 3 { "a silent s" } else { "a overdue {last_read + 3}" }]
 }
 
@@ -536,7 +536,7 @@ test "nor does a trough that only those who stayed have used hold back the alarm
   away = "s:{separation.leaving.leavers}{separation.leaving.hosts}"
   days.grow_by(3, "w:abcdefgh {away.replace("p", "")}")
   heard = days.map(visits => "{visits} n: s:")
-  expect said_of("p", heard.map(visits => visits[..])) == ["p overdue {days.size - 1}"]
+  expect said_of("p", heard) == ["p overdue {days.size - 1}"]
 }
 
 test "an animal that was unread during a split is excused by either part's trough, just that once" {
@@ -589,7 +589,7 @@ test "whatever is read, an overdue animal was unread for two days, and no absent
     "n:{north.map(cow => cow.name).join("")} {east_visit}"
   })
 
-  found = strays_in(days.map(visits => visits[..]))
+  found = strays_in(days)
   for cow in Cow.all {
     unread = read_on.map(((north, east)) => if north.has(cow) or east.has(cow) { "r" } else { "-" })
     own = found.filter(stray => stray.starts_with(cow.name))
@@ -631,7 +631,7 @@ test "one missed reading never makes a stray of an animal that keeps to its habi
 }
 
 // What's read on one of d's days away.
-table AwayDay | visits: Str {
+table AwayDay | visits: Text {
   seen        | "n:abc"
   reader_dead | "s:"
   no_rows     | ""
@@ -671,11 +671,11 @@ test "whatever it did before, an animal that has been read daily gets no extra d
 }
 
 // What a day can bring for d, whose group is a, b and c.
-table Happening | visits: Str | group_drank: Bool {
-  came          | "n:abcd"    | true
-  stayed_away   | "n:abc"     | true
-  rain          | "n:"        | false
-  reader_dead   | "s:"        | false
+table Happening | visits: Text | group_drank: Bool {
+  came          | "n:abcd"     | true
+  stayed_away   | "n:abc"      | true
+  rain          | "n:"         | false
+  reader_dead   | "s:"         | false
 }
 
 // Works out what should be said of d, straight from the README's words. Days count from 0 here.
@@ -937,22 +937,21 @@ fn expect_timely_alarms(ranch: Ranch, needed: MissedDays) {
 }
 
 test "on any ranch, nobody is overdue too soon or too late" (herds: Herds, needed: FewMissedDays) {
-  log = log_of(herds.days().map(visits => visits[..]))
+  log = log_of(herds.days())
   expect_timely_alarms(Ranch(log, 10m, herds.confirm), needed)
 }
 
 test "nor when some of its animals are sold or die" (herds: Herds, needed: FewMissedDays) {
   (days, sales) = herds.with_sales()
-  log = log_of(days.map(visits => visits[..]))
-  book = read_book(book_of(sales.map(sale => sale[..])))
+  log = log_of(days)
+  book = read_book(book_of(sales))
   expect_timely_alarms(Ranch.with_book(log, book, 10m, herds.confirm), needed)
 }
 
 test "nor when some of its troughs are yards" (herds: Herds, yards: Yards, needed: FewMissedDays) {
   (days, sales) = herds.with_sales()
-  log = log_of(days.map(visits => visits[..]))
-  var ranch =
-    Ranch.with_book(log, read_book(book_of(sales.map(sale => sale[..]))), 10m, herds.confirm)
+  log = log_of(days)
+  var ranch = Ranch.with_book(log, read_book(book_of(sales)), 10m, herds.confirm)
   ranch.name_yards(yards.names())
   expect_timely_alarms(ranch, needed)
 }
@@ -961,8 +960,8 @@ test "on any ranch, a group is only said to have stayed away if it exists, and d
   shuffles: Shuffles,
   needed: FewMissedDays,
 ) {
-  days = shuffled_days(shuffles) + List<Text>.filled(needed + 1, "n:abc s: w:")
-  ranch = Ranch(log_of(days.map(visits => visits[..])), 10m, 3)
+  days = shuffled_days(shuffles) + times(needed + 1, "n:abc s: w:")
+  ranch = Ranch(log_of(days), 10m, 3)
   diary = diary_of(ranch)
   for stray in find_strays(ranch.log, ranch.history, ranch.yards, needed) {
     if stray.status is not :group_away { continue }
@@ -995,8 +994,8 @@ test "however animals change sides, only a reader that it or its groups used exc
   shuffles: Shuffles,
 ) {
   // In the end every reader falls silent, so that each animal's reason names all of its readers.
-  days = shuffled_days(shuffles) + List<Text>.filled(4, "x:")
-  ranch = Ranch(log_of(days.map(visits => visits[..])), 10m, 3)
+  days = shuffled_days(shuffles) + times(4, "x:")
+  ranch = Ranch(log_of(days), 10m, 3)
   water = water_by_group(ranch)
   successors = ranch.history.successors(ranch.log.last_day())
   for stray in find_strays(ranch.log, ranch.history, ranch.yards, 2) {
@@ -1011,9 +1010,9 @@ test "however animals change sides, only a reader that it or its groups used exc
 }
 
 // The reader at e dies before p, q and r come, so only a and b were ever seen there.
-fn with_newcomers() -> List<Str> { times(3, "n:ab e:ab") + times(4, "n:abpqr") }
+fn with_newcomers() -> List<Text> { times(3, "n:ab e:ab") + times(4, "n:abpqr") }
 
-const old_hands_sold: List<Str> = ["8 a sold", "8 b sold"]
+const old_hands_sold: List<Text> = ["8 a sold", "8 b sold"]
 
 test "a dead reader goes on excusing a group after all that were seen at it are sold" {
   days = with_newcomers() + times(each(0, 20), "n:pqr") + times(3, "n:pq")
@@ -1064,8 +1063,8 @@ test "nor does one that its group goes through while it's missing, or that it tu
 }
 
 test "a silent yard hides no day on which the group drank" {
-  habit = times(3, "yard:abcd n:abcd") + [without_d, without_d, all].repeat(2)
-  days = habit + [without_d, all].repeat(2) + times(5, without_d)
+  habit = times(3, "yard:abcd n:abcd") + rounds(2, [without_d, without_d, all])
+  days = habit + rounds(2, [without_d, all]) + times(5, without_d)
   expect strays_with_yard(days).last() == "d overdue 17"
 }
 
@@ -1088,7 +1087,7 @@ test "an animal that was last read at a yard may still be in it, so that reader 
 }
 
 test "and the days that it may have spent there unread don't shorten its habit" {
-  habit = times(3, all) + [without_d, all].repeat(3)
+  habit = times(3, all) + rounds(3, [without_d, all])
   days = habit + [without_d, "yard:abcd", "n:", "yard:abcd", "n:", all] + times(3, without_d)
   expect strays_with_yard(days) == ["d skips 1"]
 }
