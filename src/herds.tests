@@ -2,6 +2,8 @@
 // each day seldom make a group, so here the animals stay in their bunches until something happens.
 import random
 import ./party { ConfirmDays }
+import ./ranch { Ranch }
+import ./sketch { ranch_of }
 
 type DayCount = Int where 4 <= it <= 45
 
@@ -34,6 +36,10 @@ pub fn Herds.days(self) -> List<Text> {
   }
 
   days
+}
+
+pub fn Herds.ranch(self, yards: [Text] = []) -> Ranch {
+  ranch_of(@days(), yards: yards, confirm: @confirm)
 }
 
 fn Land.change(edit self, edit rng: random.Rng) {
@@ -93,6 +99,11 @@ pub fn Herds.with_sales(self) -> (List<Text>, List<Text>) {
 
   if dates[0] < days.size { days[dates[0] - 1] = "" }
   (days, entries)
+}
+
+pub fn Herds.ranch_with_sales(self, yards: [Text] = []) -> Ranch {
+  (days, sales) = @with_sales()
+  ranch_of(days, sales, yards, @confirm)
 }
 
 // Which of those troughs are in the yards.

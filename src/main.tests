@@ -2,7 +2,7 @@
 import server/scenarios { CommandResult, run_command, write_file }
 import ./calendar { day_text }
 import ./herds { Herds, Yards }
-import ./sketch { book_of, csv_by_minute, csv_of, day, lost_tag_rows, rounds, times }
+import ./sketch { book_of, csv_of, day, lost_tag_rows, rounds, section_of, times }
 
 const morning = """
   time,trough,tag
@@ -333,7 +333,7 @@ test "an animal whose group has broken up is shown with that reason" with scenar
 test "a stray that's lost in a long outage is judged by the group that its mob forms again"
     with scenarios {
   days = times(4, "north:ABCDEX dam:A") + times(14, "dam:A") + times(5, "north:ABCDE dam:A")
-  with_log(csv_by_minute(days), () => {
+  with_log(csv_of(days, minutes_apart: 1), () => {
     expect run_command("strays log.csv") == printed("""
       Overdue:
         Tag  Group  Last read         At     Status
@@ -465,7 +465,7 @@ test "nor does rain wear off a second-day drinker's, or delay a daily one's alar
     + rounds(2, ["north:", "north:ABCZX"])
     + times(3, without_x)
     + [with_x, without_x, with_x]
-  with_log(csv_by_minute(days), () => {
+  with_log(csv_of(days, minutes_apart: 1), () => {
     expect run_command("strays log.csv") == printed("""
       Overdue:
         Tag  Group  Last read         At     Status
@@ -792,7 +792,7 @@ test "an animal that's read daily isn't dropped because its trough is never quie
 }
 
 fn with_book(days: [Text], entries: [Text], scene: fn()) {
-  with_log(csv_by_minute(days), () => {
+  with_log(csv_of(days, minutes_apart: 1), () => {
     write_file("book.csv", book_of(entries))
     scene()
   })
@@ -860,11 +860,9 @@ test "companions and --tag take any of an animal's tags, even one that was never
   })
 }
 
-// The lines of the report's "Book entries to check".
 fn entries_to_check(options: Str = "") -> List<Text> {
   report = run_command("report log.csv --book book.csv {options}").stdout
-  (_, some(rest)) = report.cut_text("Book entries to check:") else panic("the report has that")
-  rest.cut_text("\n\n").0.lines()[1..].map(line => "{line.trim()}")
+  section_of(report, "Book entries to check")
 }
 
 test "a retag is set aside by the earliest reading against it, or if it was never read"
@@ -1042,7 +1040,7 @@ test "a sale goes by the animal's earlier tags, unless their retag was set aside
 
 test "a sale of most of a group neither buries a stray nor delays its alarm" with scenarios {
   days = times(5, "north:ABCDEFGHIJ") + ["north:ABCDE", "north:ABCD"] + times(3, "north:ABC")
-  with_log(csv_by_minute(days), () => {
+  with_log(csv_of(days, minutes_apart: 1), () => {
     rows = ["E", "F", "G", "H", "I", "J"].map(tag => "{tag},2026-03-06,saleyard,sold\n")
     write_file("book.csv", "Tag,Date,Buyer,Event\n{rows.join("")}")
     expect run_command("--book book.csv report log.csv") == printed("""
@@ -1140,8 +1138,7 @@ test "companions says who was sold or died, and keeps their contacts" with scena
 
 fn readers_to_check(options: Str) -> List<Text> {
   report = run_command("report log.csv {options}").stdout
-  (_, some(rest)) = report.cut_text("Readers to check:") else panic("the report has that section")
-  rest.cut_text("\n\n").0.lines()[1..].map(line => "{line.trim().cut(' ').0}")
+  section_of(report, "Readers to check").map(line => "{line.cut(' ').0}")
 }
 
 test "a yard isn't listed as silent, and only its own name makes it one" with scenarios {
@@ -1164,7 +1161,7 @@ const p_at_north = "north:ABCDP creek:QRS"
 
 test "a visit at a yard isn't a meeting" with scenarios {
   days = times(4, two_mobs) + times(2, "yards:ABCDPQRS") + [two_mobs, p_at_north, two_mobs]
-  with_log(csv_by_minute(days), () => {
+  with_log(csv_of(days, minutes_apart: 1), () => {
     expect run_command("--yard yards mixing log.csv") == printed("""
       G1 (north) and G2 (creek) shared 1 visit, 2026-03-08: one day only
         When                    Trough  G1 | G2
@@ -1183,7 +1180,7 @@ test "a visit at a yard isn't a meeting" with scenarios {
 
 test "a yard that two mobs go through isn't shared water" with scenarios {
   days = times(9, "north:ABCD creek:PQRS yards:ABCD yards:PQRS") + times(2, p_at_north) + [two_mobs]
-  with_log(csv_by_minute(days), () => {
+  with_log(csv_of(days, minutes_apart: 1), () => {
     expect run_command("--yard yards mixing log.csv") == printed("""
       G1 (north) and G2 (creek) shared 2 visits, 2026-03-10 to 2026-03-11: CHECK FENCE
         When                    Trough  G1 | G2
@@ -1196,7 +1193,7 @@ test "a yard that two mobs go through isn't shared water" with scenarios {
 test "mobs that stay yarded together still merge" with scenarios {
   days =
     times(4, two_mobs) + ["race:ABCDPQRS"] + times(2, "yards:ABCDPQRS") + times(3, "north:ABCDPQRS")
-  with_log(csv_by_minute(days), () => {
+  with_log(csv_of(days, minutes_apart: 1), () => {
     expect run_command("--yard race --yard yards --yard dip report log.csv") == printed("""
       2026-03-01 to 2026-03-10: 8 animals, 4 troughs, 14 visits
 
@@ -1308,7 +1305,7 @@ test "a dead reader still excuses a mob that has been through a yard" with scena
     + ["north:ABCD creek:PQRS dam:PQRS yards:ABCD yards:PQRS"]
     + times(2, usual)
     + times(4, "north:ABC creek:PQR")
-  with_log(csv_by_minute(days), () => {
+  with_log(csv_of(days, minutes_apart: 1), () => {
     expect run_command("--yard yards strays log.csv") == printed("""
       Overdue:
         Tag  Group  Last read         At     Status
@@ -1351,7 +1348,7 @@ test "after drafts go home from the yards, the other mob's trough holds back no 
     + times(5, whole_mobs)
     + times(8, "north:ABCDEF south:PQRSTU")
     + times(4, "north:BCDF south:PQRSTU")
-  with_log(csv_by_minute(days), () => {
+  with_log(csv_of(days, minutes_apart: 1), () => {
     expect run_command("--yard yards strays log.csv") == printed("""
       Overdue:
         Tag  Group  Last read         At     Status
@@ -1406,7 +1403,7 @@ const rejoining = "only animals rejoining their mob"
 test "sale cattle that go home from the yards raise no sign" with scenarios {
   home = "north:ABCDEFG dam:ABCDEFG south:PQRSTUV bore:PQRSTUV creek:HIJKL"
   yarded = "north:ABCD dam:ABCD south:PQRS bore:PQRS creek:HIJK yards:EFGTUVL"
-  with_log(csv_by_minute(times(4, home) + times(3, yarded) + times(4, home)), () => {
+  with_log(csv_of(times(4, home) + times(3, yarded) + times(4, home), minutes_apart: 1), () => {
     drafts = "G4 (bore, dam, north, south)"
     expect mixing_lines() == [
       "G1 (dam, north) and {drafts} shared 6 visits, 2026-03-08 to 2026-03-10: shared water",
@@ -1421,7 +1418,7 @@ test "sale cattle that go home from the yards raise no sign" with scenarios {
 test "nor does one that had joined another mob's group there" with scenarios {
   home = "north:ABCD south:OPQRSTUVWXYZ"
   days = times(3, home) + times(3, "north:BCD yards:AOPQRSTUVWXYZ") + times(3, home)
-  with_log(csv_by_minute(days), () => {
+  with_log(csv_of(days, minutes_apart: 1), () => {
     expect run_command("--yard yards mixing log.csv") == printed("""
       G1 (north) and G2 (south) shared 3 visits, 2026-03-07 to 2026-03-09: {rejoining}
         When                    Trough  G1 | G2
@@ -1439,7 +1436,7 @@ test "nor does a drafted animal that once drinks alone" with scenarios {
   days = rounds(3, ["north:ABCDEFPQRX", "north:ABCDEFPQR"])
     + ["north:ABCDEFPQRX", drafted, "north:ABCDEF south:PQR south:X", drafted]
     + rounds(2, ["north:ABCDEF south:PQRX", drafted])
-  with_log(csv_by_minute(days), () => {
+  with_log(csv_of(days, minutes_apart: 1), () => {
     expect run_command("mixing log.csv") == printed("""
       G1 (north) and G2 (south) shared 2 visits, 2026-03-11 to 2026-03-13: {rejoining}
         When                    Trough  G1 | G2
@@ -1455,7 +1452,7 @@ test "but a draft that has drunk in its own paddock, and then breaks back, does"
   days = drafts_yarded()
     + times(3, "north:ABCD creek:PQRS dam:EFTU")
     + times(2, "north:ABCDEF creek:PQRS dam:TU")
-  with_log(csv_by_minute(days), () => {
+  with_log(csv_of(days, minutes_apart: 1), () => {
     expect run_command("--yard yards mixing log.csv") == printed("""
       G1 (north) and G3 (dam) shared 2 visits, 2026-03-11 to 2026-03-12: CHECK FENCE
         When                    Trough  G1 | G3
@@ -1472,7 +1469,7 @@ test "an animal that was unread during a split is excused by a dead reader besid
   days = times(3, "north:ABCDX south:PQR east:PQR")
     + times(3, "north:ABCDXPQR south:")
     + times(4, "north:ABCD south:PQR")
-  with_log(csv_by_minute(days), () => {
+  with_log(csv_of(days, minutes_apart: 1), () => {
     expect run_command("strays log.csv") == printed("""
       Overdue: none
 
@@ -1492,7 +1489,7 @@ test "a holding paddock excuses the whole mob once the draft has used it beside 
     + times(2, "north:ABCD hold:PQR north:PQR")
     + times(4, "north:ABCDPQR")
     + times(3, "north:ABCPQR")
-  with_log(csv_by_minute(days), () => {
+  with_log(csv_of(days, minutes_apart: 1), () => {
     expect run_command("strays log.csv") == printed("""
       Overdue: none
 
@@ -1512,7 +1509,7 @@ test "a stray that has outlived two groups is judged by the one that its last mo
     + times(3, "north:ABCDXZ dam:A")
     + times(14, "dam:A")
     + times(4, "north:ABCDZ dam:A")
-  with_log(csv_by_minute(days), () => {
+  with_log(csv_of(days, minutes_apart: 1), () => {
     expect run_command("strays log.csv") == printed("""
       Overdue:
         Tag  Group  Last read         At     Status
@@ -1529,7 +1526,7 @@ test "strays gives each unconfirmed animal its own reason" with scenarios {
   days = times(3, "north:ABCD south:PQ south:Z")
     + times(3, "north:ABCD south:P south:Q south:Z")
     + times(3, "north:A south:P")
-  with_log(csv_by_minute(days), () => {
+  with_log(csv_of(days, minutes_apart: 1), () => {
     expect run_command("strays log.csv") == printed("""
       Overdue: none
 
@@ -1550,7 +1547,7 @@ test "mixing lists the meetings of an animal that was unread during a split, and
     with scenarios {
   days =
     times(3, "north:ABCDPQX") + times(3, "north:ABCD south:PQ") + times(2, "north:ABCD south:PQX")
-  with_log(csv_by_minute(days), () => {
+  with_log(csv_of(days, minutes_apart: 1), () => {
     verdict = "only animals that were unread when they split"
     expect run_command("mixing log.csv") == printed("""
       G1 (north) and G2 (south) shared 2 visits, 2026-03-07 to 2026-03-08: {verdict}

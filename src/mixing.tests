@@ -1,13 +1,12 @@
 import ./calendar { day_of }
 import ./herds { Herds, Shuffles, Yards, shuffled_days }
 import ./ranch { Ranch }
-import ./sketch { day, log_of, times }
+import ./sketch { day, ranch_of, times }
 
 // Returns each mixing after three days of `before`, such as "4-6 3 fence": its days, how many
 // meetings it has, and the verdict. The trough called "yard" is one.
 fn mixings_after(before: Str, days: [Text]) -> List<Text> {
-  var ranch = Ranch(log_of(times(3, before) + days), 10m, 3)
-  ranch.name_yards(["yard"])
+  ranch = ranch_of(times(3, before) + days, yards: ["yard"])
   find_mixings(ranch.log, ranch.visits, ranch.history, ranch.yards).map(mixing => {
     span = "{mixing.first_day() - day(0)}-{mixing.last_day() - day(0)}"
     "{span} {mixing.meetings.size} {mixing.verdict()}"
@@ -52,7 +51,7 @@ test "a meeting at shared water doesn't hide a fence that breaks after they've b
 }
 
 test "nor does one that couldn't be judged" {
-  ranch = Ranch(log_of(["n:abcdwxyz"] + times(5, fenced) + times(2, "s:abcdwxyz")), 10m, 3)
+  ranch = ranch_of(["n:abcdwxyz"] + times(5, fenced) + times(2, "s:abcdwxyz"))
   expect find_mixings(ranch.log, ranch.visits, ranch.history, ranch.yards)
       .map(each => each.verdict())
     == [:unknown, :fence]
@@ -99,14 +98,14 @@ test "a meeting on a later group's first day is listed, and hides no fence" {
 }
 
 test "a heartbeat on the day before doesn't hide a meeting on the first day of readings" {
-  ranch = Ranch(log_of(["n:", "s:abcdwxyz"] + times(2, fenced)), 10m, 3)
+  ranch = ranch_of(["n:", "s:abcdwxyz"] + times(2, fenced))
   expect find_mixings(ranch.log, ranch.visits, ranch.history, ranch.yards)
       .map(each => each.first_day())
     == [day(2)]
 }
 
 test "a meeting on the log's first day can't be judged" {
-  ranch = Ranch(log_of(["s:abcdwxyz"] + times(2, fenced)), 10m, 3)
+  ranch = ranch_of(["s:abcdwxyz"] + times(2, fenced))
   expect find_mixings(ranch.log, ranch.visits, ranch.history, ranch.yards)
       .map(each => each.verdict())
     == [:unknown]
@@ -154,18 +153,12 @@ fn morning_group(ranch: Ranch, animal: Animal, on: Day) -> Group? {
   ranch.history.rosters[at].group_of[animal]
 }
 
-fn ranch_of(herds: Herds, yards: [Text]) -> Ranch {
-  var ranch = Ranch(log_of(herds.days()), 10m, herds.confirm)
-  ranch.name_yards(yards)
-  ranch
-}
-
 test "whatever is read, each visit that two groups shared is listed once" (herds: Herds) {
-  expect_each_meeting(ranch_of(herds, []))
+  expect_each_meeting(herds.ranch())
 }
 
 test "unless it was at a yard" (herds: Herds, yards: Yards) {
-  expect_each_meeting(ranch_of(herds, yards.names()))
+  expect_each_meeting(herds.ranch(yards.names()))
 }
 
 fn expect_each_meeting(ranch: Ranch) {
@@ -203,7 +196,7 @@ test "whatever came before, groups that have had separate water and then keep me
   days_apart: FewDays,
 ) {
   before = ([first] + others).map(earlier => earlier.visits) + times(days_apart, fenced)
-  ranch = Ranch(log_of(before + times(2, "s:abcdwxyz")), 10m, 3)
+  ranch = ranch_of(before + times(2, "s:abcdwxyz"))
   last =
     find_mixings(ranch.log, ranch.visits, ranch.history, ranch.yards).last() else panic("they met")
   expect last.last_day() == ranch.log.last_day() and last.verdict() is :fence
@@ -260,11 +253,15 @@ fn model_homes(ranch: Ranch, groups: (Group, Group), on: Day) -> Homes {
 test "on any ranch, a mixing starts and is judged by the latest separate water within a week" (
   herds: Herds,
 ) {
-  expect_model_water(ranch_of(herds, []))
+  ranch = herds.ranch()
+  expect_model_water(ranch)
+  expect_model_verdicts(ranch)
 }
 
 test "and a yard is no part of that water" (herds: Herds, yards: Yards) {
-  expect_model_water(ranch_of(herds, yards.names()))
+  ranch = herds.ranch(yards.names())
+  expect_model_water(ranch)
+  expect_model_verdicts(ranch)
 }
 
 // Straight from the README. `home` is the water of the animal's own group.
@@ -299,9 +296,9 @@ test "however animals change sides, a sign is only excused by those that rejoin 
   shuffles: Shuffles,
   yards: Yards,
 ) {
-  var ranch = Ranch(log_of(shuffled_days(shuffles)), 10m, 3)
-  ranch.name_yards(yards.names())
+  ranch = ranch_of(shuffled_days(shuffles), yards: yards.names())
   expect_model_water(ranch)
+  expect_model_verdicts(ranch)
 }
 
 fn expect_model_water(ranch: Ranch) {
@@ -310,23 +307,8 @@ fn expect_model_water(ranch: Ranch) {
     homes = model_homes(ranch, mixing.groups, mixing.first_day())
     expect (mixing.homes.0.sorted(), mixing.homes.1.sorted()) == homes
 
-    days = Set.of(mixing.meetings.map(meeting => meeting.visit.day)).keys()
-    if mixing.verdict() is not :unplaced {
-      looks_broken = model_is_separate(homes) and days.size >= 2
-      is_excused = looks_broken and mixing.meetings.all(meeting => {
-        meeting.animals.0.all(
-          each => is_rejoining_by_model(ranch, each, homes.0, mixing.groups.1, meeting.visit)
-        )
-          or meeting.animals.1.all(
-            each => is_rejoining_by_model(ranch, each, homes.1, mixing.groups.0, meeting.visit)
-          )
-      })
-
-      expect (mixing.verdict() is :fence) == (looks_broken and not is_excused)
-      expect (mixing.verdict() is :rejoining) == is_excused
-    }
-
     // Separate water starts a new mixing, unless this one had it already. Only time starts others.
+    days = meeting_days(mixing)
     if model_is_separate(homes) {
       earlier = mixings[..at].last_where(each => each.groups == mixing.groups) else continue
       expect days[0] - earlier.last_day() > 7 or not model_is_separate(earlier.homes)
@@ -335,6 +317,29 @@ fn expect_model_water(ranch: Ranch) {
       earlier = mixings[..at].last_where(each => each.groups == mixing.groups) else continue
       expect days[0] - earlier.last_day() > 7
     }
+  }
+}
+
+fn meeting_days(mixing: Mixing) -> List<Day> {
+  Set.of(mixing.meetings.map(meeting => meeting.visit.day)).keys()
+}
+
+fn expect_model_verdicts(ranch: Ranch) {
+  for mixing in find_mixings(ranch.log, ranch.visits, ranch.history, ranch.yards) {
+    if mixing.verdict() is :unplaced { continue }
+    homes = model_homes(ranch, mixing.groups, mixing.first_day())
+    looks_broken = model_is_separate(homes) and meeting_days(mixing).size >= 2
+    is_excused = looks_broken and mixing.meetings.all(meeting => {
+      meeting.animals.0.all(
+        each => is_rejoining_by_model(ranch, each, homes.0, mixing.groups.1, meeting.visit)
+      )
+        or meeting.animals.1.all(
+          each => is_rejoining_by_model(ranch, each, homes.1, mixing.groups.0, meeting.visit)
+        )
+    })
+
+    expect (mixing.verdict() is :fence) == (looks_broken and not is_excused)
+    expect (mixing.verdict() is :rejoining) == is_excused
   }
 }
 

@@ -2,9 +2,9 @@
 // code with the program.
 import ./calendar { day_text }
 import ./herds { Herds, tags }
-import ./readings { LoadOptions, Loader }
+import ./readings { Log }
 import ./report { report_page }
-import ./sketch { csv_of, day, log_of, lost_tag_rows }
+import ./sketch { csv_of, day, load_csv, lost_tag_rows, section_of }
 
 type Cow = a | b | c | d
 type Place = north | south
@@ -22,14 +22,12 @@ fn date_of(time: Int) -> Text { "2026-03-0{time / 1440 + 1}" }
 
 fn clock_of(time: Int) -> Text { "{(time % 1440 / 60).zero_pad(2)}:{(time % 60).zero_pad(2)}" }
 
-fn ranch_of(rows: [Row], gap: Int) -> Ranch {
-  var text = "time,trough,tag\n", loader = Loader.new(LoadOptions {})
-  for row in rows {
-    text.add("{date_of(row.time())} {clock_of(row.time())},{row.place.name},{row.cow.name}\n")
-  }
+fn log_of(rows: [Row]) -> Log {
+  lines = rows.map(row => {
+    "{date_of(row.time())} {clock_of(row.time())},{row.place.name},{row.cow.name}\n"
+  })
 
-  loader.add_file(text)
-  Ranch(loader.finish(), 1m * gap, 3)
+  load_csv("time,trough,tag\n{lines.join("")}")
 }
 
 data ModelVisit { place: Place, start: Int, end: Int, cows: List<Cow> }
@@ -56,8 +54,7 @@ fn ModelVisit.line(self) -> Text {
   "{date_of(@start)} {clock_of(@start)}-{end} {@place.name} {@cows.size} {names}"
 }
 
-// The words on each line of a table, below its headings.
-fn table_rows(text: Str) -> List<List<Str>> { text.lines()[1..].map(line => line.words().list()) }
+fn words_of(lines: [Text]) -> List<List<Str>> { lines.map(line => line.words().list()) }
 
 type From = Int where 1 <= it <= 4
 
@@ -69,10 +66,11 @@ test "visits prints just the model's visits" (
   has_tag: Bool,
 ) {
   rows = others + [first]
-  ranch = ranch_of(rows, gap)
+  ranch = Ranch(log_of(rows), 1m * gap, 3)
   only = if has_tag { ranch.log.find_animal(first.cow.name) } else { none }
   expected = model_visits(rows, gap, from).filter(visit => not has_tag or visit.cows.has(first.cow))
-  expect table_rows(visits_page(ranch, only, day(from))).map(words => words.join(" "))
+  page = visits_page(ranch, only, day(from))
+  expect page.lines()[1..].map(line => line.words().list().join(" "))
     == expected.map(visit => visit.line())
 }
 
@@ -91,12 +89,11 @@ test "companions prints just those that the model's visits had, the most frequen
     expected.push("{cow.name} {dates.size} {dates[0]} {dates[dates.size - 1]}")
   }
 
-  ranch = ranch_of(rows, gap)
+  ranch = Ranch(log_of(rows), 1m * gap, 3)
   animal = ranch.log.find_animal(first.cow.name) else panic("it was read")
   page = companions_page(ranch, animal, day(from))
-  (heading, some(companions)) = page.cut_text("Companions:") else panic("the page has that section")
-  expect heading.contains("It made {own.size} visit")
-  listed = table_rows(companions.trim())
+  expect page.lines()[0].contains("It made {own.size} visit")
+  listed = words_of(section_of(page, "Companions")).filter(words => words[0] != "Tag")
   expect listed.map(words => "{words[0]} {words[2]} {words[4]} {words[5]}") == expected
 }
 
@@ -109,16 +106,10 @@ fn last_read(days: [Text], tag: Str) -> Int? {
 
 test "groups prints each animal once, in one group or in none" (herds: Herds) {
   days = herds.days()
-  page = groups_page(Ranch(log_of(days), 10m, herds.confirm))
+  page = groups_page(herds.ranch())
   headings = page.lines().filter(line => not line.starts_with(" "))
   listed = headings.flat_map(line => (line.cut(':').1 else "").words().list())
   expect listed.sorted() == tags.filter(tag => last_read(days, tag) is not none)
-}
-
-// The words on each line of the section with this title.
-fn section_rows(page: Str, title: Str) -> List<List<Str>> {
-  (_, some(rest)) = page.cut_text("{title}:") else panic("the page has that section")
-  table_rows(rest.cut_text("\n\n").0)
 }
 
 type FewMissedDays = Int where 2 <= it <= 5
@@ -131,16 +122,17 @@ test "strays and report both show every animal that has stopped coming" (
   last_day = days.find_last_where(visits => not visits.is_empty()) else panic("the first has rows")
   stopped = tags.filter(tag => last_read(days, tag) is some(at) and last_day - at > needed)
 
-  ranch = Ranch(log_of(days), 10m, herds.confirm)
+  ranch = herds.ranch()
   page = strays_page(ranch, needed)
-  overdue = section_rows(page, "Overdue")
-  listed = (overdue + section_rows(page, "Unread, but unconfirmed")).map(words => words[0])
+  overdue = words_of(section_of(page, "Overdue"))
+  listed = (overdue + words_of(section_of(page, "Unread, but unconfirmed"))).map(words => words[0])
   expect listed.filter(word => word != "Tag").sorted() == stopped
 
   // The report counts the unconfirmed, and names only the first few.
   report = report_page(ranch, needed)
-  expect section_rows(report, "Overdue") == overdue
-  heads = section_rows(report, "Unread, but unconfirmed").filter_map(words => words[0].to_int())
+  expect words_of(section_of(report, "Overdue")) == overdue
+  heads =
+    words_of(section_of(report, "Unread, but unconfirmed")).filter_map(words => words[0].to_int())
   expect overdue.count(words => words[0] != "Tag") + heads.sum() == stopped.size
 }
 
@@ -151,16 +143,15 @@ test "however long a visit lasts, what's said of when animals were read is true"
   lost_on: LostOn,
 ) {
   days = herds.days()
-  var loader = Loader.new(LoadOptions {})
-  loader.add_file(csv_of(days) + lost_tag_rows("n", lost_on, days.size))
-  ranch = Ranch(loader.finish(), 30m, herds.confirm)
+  csv = csv_of(days) + lost_tag_rows("n", lost_on, days.size)
+  ranch = Ranch(load_csv(csv), 30m, herds.confirm)
   log = ranch.log
   for change in ranch.history.changes.filter(change => change.kind is :dropped(_)) {
     fortnight = days[..change.day - day(0)].last_items(14)
     expect change.animals.all(animal => last_read(fortnight, log.tags[animal]) is none)
   }
 
-  rows = section_rows(report_page(ranch, 2), "Groups")
+  rows = words_of(section_of(report_page(ranch, 2), "Groups"))
   for group, members in ranch.history.latest().groups(log.animals()) {
     last = members.filter_map(animal => {
       if log.tags[animal] == "lost" { days.size - 1 } else { last_read(days, log.tags[animal]) }

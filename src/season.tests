@@ -4,8 +4,7 @@ import random
 import ./calendar { day_text }
 import ./mixing { find_mixings }
 import ./ranch { Ranch }
-import ./readings { LoadOptions, Loader }
-import ./sketch { day }
+import ./sketch { day, load_csv }
 import ./strays { find_strays }
 
 fn mob(letter: Str, from: Int, to: Int) -> List<Text> {
@@ -43,9 +42,7 @@ fn season(seed: Int) -> Ranch {
     }
   }
 
-  var loader = Loader.new(LoadOptions {})
-  loader.add_file(text)
-  Ranch(loader.finish(), 10m, 3)
+  Ranch(load_csv(text), 10m, 3)
 }
 
 test "the season's merge, split, fence and stray are found, and nothing else" {

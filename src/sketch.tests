@@ -2,7 +2,10 @@
 // whose words are visits. A word has a trough, and then a letter for each animal, or none for a
 // heartbeat. The first day is 2026-03-01.
 import time
+import ./book { read_book }
 import ./calendar { Day, day_text }
+import ./party { ConfirmDays }
+import ./ranch { Ranch }
 import ./readings { Animal, LoadOptions, Loader, Log }
 
 pub fn day(number: Int) -> Day {
@@ -10,24 +13,45 @@ pub fn day(number: Int) -> Day {
   first.day_number() + number - 1
 }
 
-pub fn csv_of(days: [Text]) -> Text {
+// Each visit has an hour of its own, from 06:00. Its animals are read `minutes_apart`.
+pub fn csv_of(days: [Text], minutes_apart: Int = 0) -> Text {
   var text = "time,trough,tag\n"
   for index, visits in days {
     for hour, visit in visits.words().list() {
       (trough, some(tags)) = visit.cut(':') else panic("a visit has a colon")
-      place = "{day_text(day(index + 1))} {(hour + 6).zero_pad(2)}:00,{trough}"
-      if tags.is_empty() { text.add("{place},\n") }
-      for tag in tags.chars { text.add("{place},{tag}\n") }
+      start = "{day_text(day(index + 1))} {(hour + 6).zero_pad(2)}"
+      if tags.is_empty() { text.add("{start}:00,{trough},\n") }
+      for at, tag in tags.char_list() {
+        text.add("{start}:{(at * minutes_apart).zero_pad(2)},{trough},{tag}\n")
+      }
     }
   }
 
   text
 }
 
-pub fn log_of(days: [Text]) -> Log {
+pub fn load_csv(text: Str) -> Log {
   var loader = Loader.new(LoadOptions {})
-  loader.add_file(csv_of(days))
+  loader.add_file(text)
   loader.finish()
+}
+
+pub fn log_of(days: [Text]) -> Log { load_csv(csv_of(days)) }
+
+// `book` has the entries of its stock book, as `book_of` takes them.
+pub fn ranch_of(
+  days: [Text],
+  book: List<Text>? = none,
+  yards: [Text] = [],
+  confirm: ConfirmDays = 3,
+) -> Ranch {
+  var ranch = match book {
+    some(entries) => Ranch.with_book(log_of(days), read_book(book_of(entries)), 10m, confirm)
+    none => Ranch(log_of(days), 10m, confirm)
+  }
+
+  ranch.name_yards(yards)
+  ranch
 }
 
 pub fn times(count: Int, visits: Str) -> List<Text> { List<Text>.filled(count, visits) }
@@ -65,19 +89,8 @@ pub fn book_of(entries: [Text]) -> Text {
   text
 }
 
-// Like csv_of, but each animal of a visit is read a minute after the last.
-pub fn csv_by_minute(days: [Text]) -> Text {
-  var text = "time,trough,tag\n"
-  for index, visits in days {
-    for hour, visit in visits.words().list() {
-      (trough, some(tags)) = visit.cut(':') else panic("a visit has a colon")
-      start = "{day_text(day(index + 1))} {(hour + 6).zero_pad(2)}"
-      if tags.is_empty() { text.add("{start}:00,{trough},\n") }
-      for minute, tag in tags.char_list() {
-        text.add("{start}:{minute.zero_pad(2)},{trough},{tag}\n")
-      }
-    }
-  }
-
-  text
+// The lines under this title on a printed page, without their indents.
+pub fn section_of(page: Str, title: Str) -> List<Text> {
+  (_, some(rest)) = page.cut_text("{title}:") else panic("the page has that section")
+  rest.cut_text("\n\n").0.lines()[1..].map(line => "{line.trim()}")
 }

@@ -1,22 +1,10 @@
 // Checks the book's rules on what is printed, against plain models that work from the rows.
-import ./book { read_book }
 import ./calendar { day_text }
 import ./herds { Herds }
 import ./pages { companions_page, groups_page, mixing_page, strays_page, visits_page }
 import ./ranch { Ranch }
 import ./report { report_page }
-import ./sketch { book_of, day, log_of }
-
-fn ranch_of(days: [Text], entries: [Text]) -> Ranch {
-  book = read_book(book_of(entries))
-  Ranch.with_book(log_of(days), book, 10m, 3)
-}
-
-// The lines of the section with this title.
-fn lines_under(page: Str, title: Str) -> List<Text> {
-  (_, some(rest)) = page.cut_text("{title}:") else panic("the page has that section")
-  rest.cut_text("\n\n").0.lines()[1..].map(line => line.words().list().join(" "))
-}
+import ./sketch { day, ranch_of, section_of }
 
 type Date = Int where 1 <= it <= 5
 
@@ -104,9 +92,8 @@ test "the report lists just the entries that the model sets aside, and the rest 
     }
   }
 
-  expect lines_under(report_page(ranch, 2), "Book entries to check") == doubts
-  rows =
-    lines_under(strays_page(ranch, 2), "Sold or dead").filter(row => not row.starts_with("Tag"))
+  expect section_of(report_page(ranch, 2), "Book entries to check") == doubts
+  rows = section_of(strays_page(ranch, 2), "Sold or dead").filter(row => not row.starts_with("Tag"))
   listed = rows.map(row => {
     words = row.cut(',').0.words().list()
     "{words[0]} {words[5]} {words[6]}"

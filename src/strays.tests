@@ -1,31 +1,18 @@
-import ./book { read_book }
 import ./herds { Herds, Shuffles, Yards, shuffled_days }
 import ./ranch { Ranch }
-import ./readings { LoadOptions, Loader }
 import ./roster { Roster }
-import ./sketch { book_of, csv_of, day, log_of, rounds, times }
+import ./sketch { csv_of, day, load_csv, ranch_of, rounds, times }
 import ./wording { trough_list }
 
-// Returns each stray, such as "d overdue 5" or "d silent n".
-fn strays_in(days: [Text], needed: MissedDays = 2) -> List<Text> {
-  strays_of(Ranch(log_of(days), 10m, 3), needed)
-}
-
-// The same, where the trough called "yard" is one.
-fn strays_with_yard(days: [Text]) -> List<Text> {
-  var ranch = Ranch(log_of(days), 10m, 3)
-  ranch.name_yards(["yard"])
-  strays_of(ranch, 2)
-}
-
-// The same with a stock book, leaving out the sold and the dead.
-fn strays_despite(entries: [Text], days: [Text]) -> List<Text> {
-  ranch = Ranch.with_book(log_of(days), read_book(book_of(entries)), 10m, 3)
-  strays_of(ranch, 2).filter(stray => not stray.ends_with("gone"))
-}
-
-fn strays_of(ranch: Ranch, needed: MissedDays) -> List<Text> {
-  find_strays(ranch.log, ranch.history, ranch.yards, needed).map(stray => {
+// Returns each stray, such as "d overdue 5" or "d silent n", apart from the sold and the dead.
+fn strays_in(
+  days: [Text],
+  needed: MissedDays = 2,
+  book: List<Text>? = none,
+  yards: [Text] = [],
+) -> List<Text> {
+  ranch = ranch_of(days, book, yards)
+  find_strays(ranch.log, ranch.history, ranch.yards, needed).filter_map(stray => {
     status = match stray.status {
       :overdue(since) => "overdue {since - day(0)}"
       :silent_readers(troughs) => "silent {trough_list(ranch.log, troughs)}"
@@ -33,7 +20,7 @@ fn strays_of(ranch: Ranch, needed: MissedDays) -> List<Text> {
       :group_away => "group away"
       :group_broke_up => "broke up"
       :no_group => "no group"
-      :gone(_, _) => "gone"
+      :gone(_, _) => return none
     }
 
     back = if stray.absence.back is some(returned) { " back {returned - day(0)}" } else { "" }
@@ -326,15 +313,14 @@ test "a missed reading beside an unusual day away still raises an alarm" {
 }
 
 test "an absence starts from the day's last reading" {
-  ranch = Ranch(log_of(times(3, "n:abcd e:abcd") + times(3, "n:abc e:abc")), 10m, 3)
+  ranch = ranch_of(times(3, "n:abcd e:abcd") + times(3, "n:abc e:abc"))
   found = find_strays(ranch.log, ranch.history, ranch.yards, 2)
   expect found.map(stray => ranch.log.troughs[stray.absence.last_trough]) == ["e"]
 }
 
 test "a reading with a wild date makes nobody overdue" {
-  var loader = Loader.new(LoadOptions {})
-  loader.add_file(csv_of(times(3, all)) + "0000-01-01 00:00,n,a\n9999-12-31 23:59,n,b\n")
-  ranch = Ranch(loader.finish(), 10m, 3)
+  wild = "0000-01-01 00:00,n,a\n9999-12-31 23:59,n,b\n"
+  ranch = Ranch(load_csv(csv_of(times(3, all)) + wild), 10m, 3)
   strays = find_strays(ranch.log, ranch.history, ranch.yards, 2)
   expect strays.size == 3 and strays.all(stray => stray.status is :silent_readers(_))
 }
@@ -553,7 +539,7 @@ test "a trough that the leavers used while they still drank with the rest is the
 test "one of a draft that's sold before the split is confirmed doesn't give the rest its trough" {
   date = each(5, 6)
   days = times(3, "n:abcdpqr") + times(date - 4, "n:abcd s:pqr") + times(7 - date, "n:abcd s:pq")
-  found = strays_despite(["{date} r sold"], days + times(3, without_d))
+  found = strays_in(days + times(3, without_d), book: ["{date} r sold"])
   expect found.has("d overdue 8")
 }
 
@@ -570,7 +556,7 @@ test "but if the rest join it there, that paddock's dead reader excuses them, ev
   expect strays_in(joined + times(3, "n: s:abcpqr")) == ["d silent e"]
 
   sold = joined + times(2, "n: s:abcd") + times(3, "n: s:abc")
-  expect strays_despite(["12 p sold", "12 q sold", "12 r sold"], sold) == ["d silent e"]
+  expect strays_in(sold, book: ["12 p sold", "12 q sold", "12 r sold"]) == ["d silent e"]
 }
 
 test "a newcomer keeps its group's dead reader while those that were seen at it are leaving" {
@@ -937,23 +923,15 @@ fn expect_timely_alarms(ranch: Ranch, needed: MissedDays) {
 }
 
 test "on any ranch, nobody is overdue too soon or too late" (herds: Herds, needed: FewMissedDays) {
-  log = log_of(herds.days())
-  expect_timely_alarms(Ranch(log, 10m, herds.confirm), needed)
+  expect_timely_alarms(herds.ranch(), needed)
 }
 
 test "nor when some of its animals are sold or die" (herds: Herds, needed: FewMissedDays) {
-  (days, sales) = herds.with_sales()
-  log = log_of(days)
-  book = read_book(book_of(sales))
-  expect_timely_alarms(Ranch.with_book(log, book, 10m, herds.confirm), needed)
+  expect_timely_alarms(herds.ranch_with_sales(), needed)
 }
 
 test "nor when some of its troughs are yards" (herds: Herds, yards: Yards, needed: FewMissedDays) {
-  (days, sales) = herds.with_sales()
-  log = log_of(days)
-  var ranch = Ranch.with_book(log, read_book(book_of(sales)), 10m, herds.confirm)
-  ranch.name_yards(yards.names())
-  expect_timely_alarms(ranch, needed)
+  expect_timely_alarms(herds.ranch_with_sales(yards.names()), needed)
 }
 
 test "on any ranch, a group is only said to have stayed away if it exists, and did" (
@@ -961,7 +939,7 @@ test "on any ranch, a group is only said to have stayed away if it exists, and d
   needed: FewMissedDays,
 ) {
   days = shuffled_days(shuffles) + times(needed + 1, "n:abc s: w:")
-  ranch = Ranch(log_of(days), 10m, 3)
+  ranch = ranch_of(days)
   diary = diary_of(ranch)
   for stray in find_strays(ranch.log, ranch.history, ranch.yards, needed) {
     if stray.status is not :group_away { continue }
@@ -995,7 +973,7 @@ test "however animals change sides, only a reader that it or its groups used exc
 ) {
   // In the end every reader falls silent, so that each animal's reason names all of its readers.
   days = shuffled_days(shuffles) + times(4, "x:")
-  ranch = Ranch(log_of(days), 10m, 3)
+  ranch = ranch_of(days)
   water = water_by_group(ranch)
   successors = ranch.history.successors(ranch.log.last_day())
   for stray in find_strays(ranch.log, ranch.history, ranch.yards, 2) {
@@ -1016,12 +994,12 @@ const old_hands_sold: List<Text> = ["8 a sold", "8 b sold"]
 
 test "a dead reader goes on excusing a group after all that were seen at it are sold" {
   days = with_newcomers() + times(each(0, 20), "n:pqr") + times(3, "n:pq")
-  expect strays_despite(old_hands_sold, days) == ["r silent e"]
+  expect strays_in(days, book: old_hands_sold) == ["r silent e"]
 }
 
 test "it excuses those that come after the sale too, even when their hosts are sold in turn" {
   days = with_newcomers() + times(5, "n:pqrxyz") + times(9, "n:xyz") + times(3, "n:xy")
-  expect strays_despite(old_hands_sold + ["13 p sold", "13 q sold", "13 r died"], days)
+  expect strays_in(days, book: old_hands_sold + ["13 p sold", "13 q sold", "13 r died"])
     == ["z silent e"]
 }
 
@@ -1033,83 +1011,86 @@ test "and those that ran with their hosts elsewhere, back when it was last used"
     + times(9, "n:xyz s:")
     + times(3, "n:xy s:")
   entries = old_hands_sold + ["15 p sold", "15 q sold", "15 r sold", "15 w sold"]
-  expect strays_despite(entries, days) == ["z silent e"]
+  expect strays_in(days, book: entries) == ["z silent e"]
 }
 
 test "until it has worked for a week, or the group has moved" {
   mended = with_newcomers() + times(8, "n:pqr e:") + times(3, "n:pq")
-  expect strays_despite(old_hands_sold, mended) == ["r overdue 17"]
+  expect strays_in(mended, book: old_hands_sold) == ["r overdue 17"]
   moved = with_newcomers() + times(9, "w:pqr") + times(3, "w:pq")
-  expect strays_despite(old_hands_sold, moved) == ["r overdue 18"]
+  expect strays_in(moved, book: old_hands_sold) == ["r overdue 18"]
 }
 
 test "the sold leave the others neither a trough that they had left behind, nor the saleyard's" {
   days = times(3, "n:pqr e:ab s:ab") + times(5, "n:abpqr") + ["n:pqr yard:ab"] + times(3, "n:pq")
-  expect strays_despite(["9 a sold", "9 b sold"], days) == ["r overdue 11"]
+  expect strays_in(days, book: ["9 a sold", "9 b sold"]) == ["r overdue 11"]
 }
 
 test "a yard that an animal or its group has been through holds back no alarm" {
   through = each("yard:abcd n:abcd", "yard:ab n:cd", "yard:d n:abcd")
   days = times(3, all) + [through] + times(3, without_d)
   expect strays_in(days) == ["d silent yard"]
-  expect strays_with_yard(days) == ["d overdue 6"]
+  expect strays_in(days, yards: ["yard"]) == ["d overdue 6"]
 }
 
 test "nor does one that its group goes through while it's missing, or that it turns up at" {
   missing = times(3, all) + times(3, "n: yard:abc")
-  expect strays_with_yard(missing) == ["d overdue 5"]
-  expect strays_with_yard(times(3, all) + times(3, without_d) + ["n:abc yard:d"])
+  expect strays_in(missing, yards: ["yard"]) == ["d overdue 5"]
+  expect strays_in(times(3, all) + times(3, without_d) + ["n:abc yard:d"], yards: ["yard"])
     == ["d overdue 5 back 7"]
 }
 
 test "a silent yard hides no day on which the group drank" {
   habit = times(3, "yard:abcd n:abcd") + rounds(2, [without_d, without_d, all])
   days = habit + rounds(2, [without_d, all]) + times(5, without_d)
-  expect strays_with_yard(days).last() == "d overdue 17"
+  expect strays_in(days, yards: ["yard"]).last() == "d overdue 17"
 }
 
 test "a paddock that a mob has left isn't kept by a yard that it goes on using" {
   days = times(3, "yard:abcd e:abcd") + times(8, "yard:abcd n:abcd") + times(3, "yard:abc n:abc")
-  expect strays_with_yard(days) == ["d overdue 13"]
+  expect strays_in(days, yards: ["yard"]) == ["d overdue 13"]
 }
 
 test "nor does a yard pass one mob's old trough to another that it merges with there" {
   before = times(3, "yard:abcd yard:wxyz n:abcd s:wxyz")
   merged = before + times(3, "yard:abcdwxyz") + ["n:abcdwxyz"]
-  expect strays_with_yard(merged + times(3, "n:abcwyz")) == ["d overdue 9", "x silent s"]
+  expect strays_in(merged + times(3, "n:abcwyz"), yards: ["yard"]) == ["d overdue 9", "x silent s"]
 }
 
 test "an animal that was last read at a yard may still be in it, so that reader has to work" {
   drafted = times(3, all) + ["n:abc yard:d"]
-  expect strays_with_yard(drafted + times(each(3, 30), without_d)) == ["d silent yard"]
-  expect strays_with_yard(drafted + times(3, without_d) + [each(all, "n:abc yard:d")]) == []
-  expect strays_with_yard(drafted + times(3, "n:abc yard:")) == ["d overdue 6"]
+  expect strays_in(drafted + times(each(3, 30), without_d), yards: ["yard"]) == ["d silent yard"]
+  expect strays_in(drafted + times(3, without_d) + [each(all, "n:abc yard:d")], yards: ["yard"])
+    == []
+  expect strays_in(drafted + times(3, "n:abc yard:"), yards: ["yard"]) == ["d overdue 6"]
 }
 
 test "and the days that it may have spent there unread don't shorten its habit" {
   habit = times(3, all) + rounds(3, [without_d, all])
   days = habit + [without_d, "yard:abcd", "n:", "yard:abcd", "n:", all] + times(3, without_d)
-  expect strays_with_yard(days) == ["d skips 1"]
+  expect strays_in(days, yards: ["yard"]) == ["d skips 1"]
 }
 
 test "a stay in the yards doesn't make a group forget its paddock's dead reader" {
   paddock = times(3, "n:abcd e:abcd")
   away = each(times(10, "yard:abcd"), times(10, "s:") + ["yard:abcd"])
-  expect strays_with_yard(paddock + away + [all] + times(3, without_d)) == ["d silent e"]
+  expect strays_in(paddock + away + [all] + times(3, without_d), yards: ["yard"]) == ["d silent e"]
 }
 
 test "unless it goes from there to wholly different water" {
   days = times(3, "n:abcd e:abcd") + times(10, "yard:abcd") + ["w:abcd"] + times(3, "w:abc")
-  expect strays_with_yard(days) == ["d overdue 16"]
+  expect strays_in(days, yards: ["yard"]) == ["d overdue 16"]
 }
 
 test "the paddock doesn't excuse an animal once its group has been yarded for over a week" {
   missing = times(3, "yard:abc")
-  expect strays_with_yard(times(3, all) + times(7, "yard:abcd") + missing) == ["d silent n"]
-  expect strays_with_yard(times(3, all) + times(8, "yard:abcd") + missing) == ["d overdue 13"]
+  expect strays_in(times(3, all) + times(7, "yard:abcd") + missing, yards: ["yard"])
+    == ["d silent n"]
+  expect strays_in(times(3, all) + times(8, "yard:abcd") + missing, yards: ["yard"])
+    == ["d overdue 13"]
 }
 
 test "until the group is let out again" {
   days = times(3, "n:abcd e:abcd") + times(8, "yard:abcd") + times(3, "n:abc yard:")
-  expect strays_with_yard(days) == ["d silent e, n"]
+  expect strays_in(days, yards: ["yard"]) == ["d silent e, n"]
 }

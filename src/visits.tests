@@ -1,4 +1,4 @@
-import ./readings { LoadOptions, Loader }
+import ./sketch { load_csv }
 
 type Minute = Int where 0 <= it <= 59
 type Place = north | south
@@ -13,9 +13,7 @@ fn log_of(rows: [Row]) -> Log {
     text.add("{hour}:{((row.minute + 30) % 60).zero_pad(2)},{row.place.name},{row.cow.name}\n")
   }
 
-  var loader = Loader.new(LoadOptions {})
-  loader.add_file(text)
-  loader.finish()
+  load_csv(text)
 }
 
 // Two readings are in one visit if the trough was never quiet for over 10 minutes between them.
