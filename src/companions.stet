@@ -53,6 +53,6 @@ pub fn find_companions(visits: [Visit], animal: Animal) -> List<Companion> {
 
 // Counts the logged days, from `from` on, on which the two were in the same group.
 pub fn days_in_same_group(ranch: Ranch, first: Animal, second: Animal, from: Day) -> Int {
-  rosters = ranch.history.rosters[ranch.log.days.partition_point(day => day < from)..]
+  rosters = ranch.history.rosters[ranch.log.position_of(from)..]
   rosters.count(roster => roster.are_together(first, second))
 }

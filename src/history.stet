@@ -3,7 +3,6 @@ import ./calendar { Day }
 import ./changes { Change, apply_parties }
 import ./founding { found_groups }
 import ./merging { merge_parties }
-import ./parting { Parting, find_partings }
 import ./party { Arrivals, ConfirmDays, Party, are_drawn_from, window_days }
 import ./readings { Animal, Fate, Log }
 import ./roster { Group, Roster }
@@ -16,7 +15,6 @@ pub const days_until_dropped = 14
 pub data History {
   rosters: List<Roster>,  // one for each of the log's days
   changes: List<Change>,  // in order of their days
-  partings: List<Parting> = [],
 }
 
 pub fn follow_groups(log: Log, visits: [Visit], confirm: ConfirmDays) -> History {
@@ -74,7 +72,6 @@ pub fn follow_groups(log: Log, visits: [Visit], confirm: ConfirmDays) -> History
     history.rosters.push(roster)
   }
 
-  history.partings = find_partings(log, visits, history)
   history
 }
 
@@ -189,19 +186,6 @@ pub fn History.morning_roster(self, at: Int, day: Day) -> Roster {
   }
 
   roster
-}
-
-// Whether they were in one group on the log's day at this position, and in the same part of it.
-pub fn History.ran_together(self, at: Int, first: Animal, second: Animal) -> Bool {
-  @rosters[at].are_together(first, second) and not @partings.any(parting => {
-    parting.is_under_way(at) and parting.leavers.has(first) != parting.leavers.has(second)
-  })
-}
-
-// The groups in which a parting begins on the log's day at this position.
-pub fn History.starting_to_part(self, at: Int) -> Set<Group> {
-  leavers = @partings.filter(parting => parting.first == at).flat_map(each => each.leavers.keys())
-  Set.of(leavers.filter_map(animal => @rosters[at].group_of[animal]))
 }
 
 // Every group that there has been, in order of their numbers.

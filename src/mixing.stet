@@ -3,6 +3,7 @@
 import ./calendar { Day }
 import ./history { History }
 import ./party { window_days }
+import ./ranch { Ranch }
 import ./readings { Animal, Log, Trough }
 import ./rejoining { Trails, is_rejoining }
 import ./roster { Group, Roster }
@@ -104,10 +105,11 @@ fn are_separate(homes: Homes) -> Bool {
 }
 
 // Returns every mixing, in order of its first meeting.
-pub fn find_mixings(log: Log, visits: [Visit], history: History, yards: [Trough]) -> List<Mixing> {
+pub fn find_mixings(ranch: Ranch) -> List<Mixing> {
   // CHECK FENCE needs meetings, so groups that come together only at a yard never raise it.
-  claim every mixing in result { mixing.is_outside(yards) }
+  claim every mixing in result { mixing.is_outside(ranch.yards) }
 
+  Ranch { log, visits, history, yards, .. } = ranch
   var mixings = List<Mixing>(), latest = Map<(Group, Group), Size>()
   trails = Trails.new(log)
   for at, day in log.days {
@@ -128,7 +130,7 @@ pub fn find_mixings(log: Log, visits: [Visit], history: History, yards: [Trough]
 
         edit mixing = mixings[latest[groups]]
         mixing.is_rejoining =
-          mixing.is_rejoining and mixing.was_last_rejoining(history, yards, trails, members)
+          mixing.is_rejoining and mixing.was_last_rejoining(ranch, trails, members)
       }
     }
   }
@@ -142,8 +144,7 @@ pub fn find_mixings(log: Log, visits: [Visit], history: History, yards: [Trough]
 // that morning's groups.
 fn Mixing.was_last_rejoining(
   self,
-  history: History,
-  yards: [Trough],
+  ranch: Ranch,
   trails: Trails,
   members: Map<Group, List<Animal>>,
 ) -> Bool {
@@ -155,7 +156,7 @@ fn Mixing.was_last_rejoining(
   ]
   sides.any(((animals, home, other)) => animals.all(animal => {
     trail = trails.up_to(animal, visit.end)
-    is_rejoining(history, yards, animal, trail, home, members[other], visit.day)
+    is_rejoining(ranch, animal, trail, home, members[other], visit.day)
   }))
 }
 

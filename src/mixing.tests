@@ -7,7 +7,7 @@ import ./sketch { day, ranch_of, times }
 // meetings it has, and the verdict. The trough called "yard" is one.
 fn mixings_after(before: Str, days: [Text]) -> List<Text> {
   ranch = ranch_of(times(3, before) + days, yards: ["yard"])
-  find_mixings(ranch.log, ranch.visits, ranch.history, ranch.yards).map(mixing => {
+  find_mixings(ranch).map(mixing => {
     span = "{mixing.first_day() - day(0)}-{mixing.last_day() - day(0)}"
     "{span} {mixing.meetings.size} {mixing.verdict()}"
   })
@@ -52,9 +52,7 @@ test "a meeting at shared water doesn't hide a fence that breaks after they've b
 
 test "nor does one that couldn't be judged" {
   ranch = ranch_of(["n:abcdwxyz"] + times(5, fenced) + times(2, "s:abcdwxyz"))
-  expect find_mixings(ranch.log, ranch.visits, ranch.history, ranch.yards)
-      .map(each => each.verdict())
-    == [:unknown, :fence]
+  expect find_mixings(ranch).map(each => each.verdict()) == [:unknown, :fence]
 }
 
 // Groups that start from here have no earlier separate water to be judged by.
@@ -99,16 +97,12 @@ test "a meeting on a later group's first day is listed, and hides no fence" {
 
 test "a heartbeat on the day before doesn't hide a meeting on the first day of readings" {
   ranch = ranch_of(["n:", "s:abcdwxyz"] + times(2, fenced))
-  expect find_mixings(ranch.log, ranch.visits, ranch.history, ranch.yards)
-      .map(each => each.first_day())
-    == [day(2)]
+  expect find_mixings(ranch).map(each => each.first_day()) == [day(2)]
 }
 
 test "a meeting on the log's first day can't be judged" {
   ranch = ranch_of(["s:abcdwxyz"] + times(2, fenced))
-  expect find_mixings(ranch.log, ranch.visits, ranch.history, ranch.yards)
-      .map(each => each.verdict())
-    == [:unknown]
+  expect find_mixings(ranch).map(each => each.verdict()) == [:unknown]
 }
 
 test "an animal that was unread during a split, and turns up in the new group, broke no fence" {
@@ -172,7 +166,7 @@ fn expect_each_meeting(ranch: Ranch) {
     }
   }
 
-  listed = find_mixings(ranch.log, ranch.visits, ranch.history, ranch.yards).flat_map(mixing => {
+  listed = find_mixings(ranch).flat_map(mixing => {
     mixing.meetings.map(meeting => (meeting.visit.start, mixing.groups.0, mixing.groups.1))
   })
 
@@ -197,8 +191,7 @@ test "whatever came before, groups that have had separate water and then keep me
 ) {
   before = ([first] + others).map(earlier => earlier.visits) + times(days_apart, fenced)
   ranch = ranch_of(before + times(2, "s:abcdwxyz"))
-  last =
-    find_mixings(ranch.log, ranch.visits, ranch.history, ranch.yards).last() else panic("they met")
+  last = find_mixings(ranch).last() else panic("they met")
   expect last.last_day() == ranch.log.last_day() and last.verdict() is :fence
 }
 
@@ -302,7 +295,7 @@ test "however animals change sides, a sign is only excused by those that rejoin 
 }
 
 fn expect_model_water(ranch: Ranch) {
-  mixings = find_mixings(ranch.log, ranch.visits, ranch.history, ranch.yards)
+  mixings = find_mixings(ranch)
   for at, mixing in mixings {
     homes = model_homes(ranch, mixing.groups, mixing.first_day())
     expect (mixing.homes.0.sorted(), mixing.homes.1.sorted()) == homes
@@ -325,7 +318,7 @@ fn meeting_days(mixing: Mixing) -> List<Day> {
 }
 
 fn expect_model_verdicts(ranch: Ranch) {
-  for mixing in find_mixings(ranch.log, ranch.visits, ranch.history, ranch.yards) {
+  for mixing in find_mixings(ranch) {
     if mixing.verdict() is :unplaced { continue }
     homes = model_homes(ranch, mixing.groups, mixing.first_day())
     looks_broken = model_is_separate(homes) and meeting_days(mixing).size >= 2

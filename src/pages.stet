@@ -66,7 +66,7 @@ pub fn groups_page(ranch: Ranch) -> Text {
 
 pub fn mixing_page(ranch: Ranch) -> Text {
   log = ranch.log
-  mixings = find_mixings(log, ranch.visits, ranch.history, ranch.yards)
+  mixings = find_mixings(ranch)
   if mixings.is_empty() { return "No two groups have met.\n" }
   sections = mixings.map(mixing => {
     rows: List<List<Text>> = mixing.meetings.map(meeting => [
@@ -84,7 +84,7 @@ pub fn mixing_page(ranch: Ranch) -> Text {
 
 pub fn strays_page(ranch: Ranch, missed_days: MissedDays) -> Text {
   log = ranch.log
-  strays = find_strays(log, ranch.history, ranch.yards, missed_days)
+  strays = find_strays(ranch, missed_days)
   away = strays.filter(stray => stray.is_missing())
   var sections: List<Text> = [
     section("Overdue", stray_table(log, away.filter(stray => stray.status is :overdue(_)))),

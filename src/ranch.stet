@@ -2,6 +2,7 @@
 import unicode
 import ./book { Book }
 import ./history { History, follow_groups }
+import ./parting { Partings, find_partings }
 import ./party { ConfirmDays }
 import ./readings { Log, Trough, in_order }
 import ./stock { SetAside, apply_book }
@@ -11,6 +12,7 @@ pub data Ranch {
   log: Log,
   visits: List<Visit>,
   history: History,
+  partings: Partings,
   set_aside: List<SetAside>? = none,  // the book's entries to check, if there's a book
   yards: List<Trough> = [],
 }
@@ -20,7 +22,8 @@ pub fn Ranch.new(take log: Log, gap: Duration, confirm: ConfirmDays) -> Ranch {
 
   visits = find_visits(log, gap)
   history = follow_groups(log, visits, confirm)
-  Ranch { log, visits, history }
+  partings = find_partings(log, visits, history)
+  Ranch { log, visits, history, partings }
 }
 
 pub fn Ranch.with_book(log: Log, book: Book, gap: Duration, confirm: ConfirmDays) -> Ranch {
@@ -37,6 +40,7 @@ pub fn Ranch.with_book(log: Log, book: Book, gap: Duration, confirm: ConfirmDays
 pub fn Ranch.name_yards(edit self, names: [Text]) {
   // Naming a yard changes no group, and loses no contact.
   claim @history == old @history and @visits == old @visits and @log == old @log
+  claim @partings == old @partings
 
   places = names.filter_map(name => @log.troughs.find(unicode.trim(name)))
   @yards = places.map(at => Trough.at(@log.troughs, at))

@@ -48,6 +48,9 @@ pub fn Log.animals(self) -> List<Animal> { List.filled_by(@tags.size, at => Anim
 
 pub fn Log.last_day(self) -> Day { @days[@days.size - 1] }
 
+// The position in `days` of this day, or of the next one that has rows.
+pub fn Log.position_of(self, day: Day) -> Size { @days.partition_point(each => each < day) }
+
 pub fn Log.is_gone(self, animal: Animal, day: Day) -> Bool {
   @departures.get(animal) is some(departure) and departure.day <= day
 }

@@ -1,7 +1,7 @@
 // An animal that goes back to those that it was parted from has crossed no fence, unless it had
 // got as far as its own group's water.
 import ./calendar { Day, day_of }
-import ./history { History }
+import ./ranch { Ranch }
 import ./readings { Animal, Log, Reading, Trough, in_order }
 
 // That lasts this long after the parting was confirmed, or after it was last read at a yard.
@@ -23,8 +23,7 @@ pub fn Trails.up_to(self, animal: Animal, time: Moment) -> [Reading] {
 // Whether the animal is rejoining `mob` at a meeting on this day. `trail` is its readings up to the
 // end of the meeting, and `home` is its own group's water.
 pub fn is_rejoining(
-  history: History,
-  yards: [Trough],
+  ranch: Ranch,
   animal: Animal,
   trail: [Reading],
   home: [Trough],
@@ -33,8 +32,8 @@ pub fn is_rejoining(
 ) -> Bool {
   // It's only excused by an earlier parting, and never if it has drunk at its own water since.
   claim if result and in_order(trail) {
-    any parting in history.partings {
-      parting.day < day and every reading in trail {
+    any parting in ranch.partings.all {
+      parting.confirmed < day and every reading in trail {
         if home.has(reading.trough) { day_of(reading.time) < parting.since }
       }
     }
@@ -42,17 +41,17 @@ pub fn is_rejoining(
 
   // Nor once the partings, and its readings at the yards, are all over 14 days old.
   claim if result {
-    history.partings.any(parting => 0 < day - parting.day <= 14)
-      or trail.any(reading => yards.has(reading.trough) and day - day_of(reading.time) <= 14)
+    ranch.partings.all.any(parting => 0 < day - parting.confirmed <= 14)
+      or trail.any(reading => ranch.yards.has(reading.trough) and day - day_of(reading.time) <= 14)
   }
 
   at_home = trail.last_where(reading => home.has(reading.trough))
-  at_yard = trail.last_where(reading => yards.has(reading.trough))
+  at_yard = trail.last_where(reading => ranch.yards.has(reading.trough))
   was_just_yarded = at_yard is some(last) and day - day_of(last.time) <= days_to_rejoin
-  history.partings.any(parting => {
-    parting.day < day
-      and (day - parting.day <= days_to_rejoin or was_just_yarded)
+  ranch.partings.all.any(parting => {
+    parting.confirmed < day
+      and (day - parting.confirmed <= days_to_rejoin or was_just_yarded)
       and not (at_home is some(last) and day_of(last.time) >= parting.since)
-      and mob.any(mate => parting.separates(history, animal, mate))
+      and parting.separates(ranch.log, ranch.history, animal, mob)
   })
 }

@@ -18,9 +18,8 @@ const tags_shown = 4
 // The readers' silence is counted up to `to`, if it's given. The rest goes by the last row.
 pub fn report_page(ranch: Ranch, missed_days: MissedDays, to: Day? = none) -> Text {
   log = ranch.log
-  away =
-    find_strays(log, ranch.history, ranch.yards, missed_days).filter(stray => stray.is_missing())
-  mixings = find_mixings(log, ranch.visits, ranch.history, ranch.yards)
+  away = find_strays(ranch, missed_days).filter(stray => stray.is_missing())
+  mixings = find_mixings(ranch)
   fences = mixings.filter(mixing => mixing.verdict() is :fence)
   changes = ranch.history.changes.map(change => {
     "{change_text(change)}: {some_tags(log, change.animals)}"

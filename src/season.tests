@@ -60,10 +60,10 @@ test "the season's merge, split, fence and stray are found, and nothing else" {
     "3 formed(4) 20",
   ]
 
-  mixings = find_mixings(ranch.log, ranch.visits, ranch.history, ranch.yards)
+  mixings = find_mixings(ranch)
   expect mixings.map(mixing => (mixing.first_day(), mixing.verdict())) == [(day(10), :fence)]
 
-  strays = find_strays(ranch.log, ranch.history, ranch.yards, 2)
+  strays = find_strays(ranch, 2)
   expect strays.map(stray => (ranch.log.tags[stray.absence.animal], stray.status))
     == [("c05", :overdue(day(36)))]
 }

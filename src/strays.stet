@@ -3,7 +3,8 @@ import ./absence { Absence, MissedDays, Status }
 import ./belonging { GroupDay }
 import ./calendar { Day, day_of }
 import ./history { History }
-import ./parting { Parting, Side, Sides, may_have_gone_with }
+import ./parting { Parting, Partings, Side, may_have_gone_with }
+import ./ranch { Ranch }
 import ./readings { Animal, Departure, Log, Reading, Trough, in_order }
 import ./roster { Group }
 import ./watch { Reach, Watch }
@@ -39,23 +40,24 @@ spec fn Turnout.keeps_out(self, yards: [Trough]) -> Bool {
 // Returns each absence that made an animal overdue, each that's still going on after `needed`
 // whole days, whatever its status, and one for each animal that was sold or died. They're in order
 // of the animals' last readings.
-pub fn find_strays(log: Log, history: History, yards: [Trough], needed: MissedDays) -> List<Stray> {
+pub fn find_strays(ranch: Ranch, needed: MissedDays) -> List<Stray> {
   // An animal that has been unread for that long is listed, whatever its group and the readers did.
-  claim if in_order(log.readings) and log.has_every_day() {
-    every reading in log.readings {
-      if has_stopped(log, reading.animal, needed) { is_shown(result, reading.animal) }
+  claim if in_order(ranch.log.readings) and ranch.log.has_every_day() {
+    every reading in ranch.log.readings {
+      if has_stopped(ranch.log, reading.animal, needed) { is_shown(result, reading.animal) }
     }
   }
 
   // Nobody is overdue unless the reader that last read it worked on two days that it was absent.
-  claim every stray in result { stray.is_fair(log) }
+  claim every stray in result { stray.is_fair(ranch.log) }
 
   // An animal that was sold or died is never among the missing, and no other is called gone.
-  claim every stray in result { stray.agrees_with_book(log) }
+  claim every stray in result { stray.agrees_with_book(ranch.log) }
 
   // A yard's silence holds back no alarm, except for an animal that was last read there.
-  claim every stray in result { stray.absence.has_no_other_yard(yards) }
+  claim every stray in result { stray.absence.has_no_other_yard(ranch.yards) }
 
+  Ranch { log, yards, .. } = ranch
   var watches = SideTable<Animal, Watch>.filled(log.tags, Watch.new()), strays = List<Stray>()
   for at, day in log.days {
     invariant every stray in strays { stray.is_fair(log) and stray.agrees_with_book(log) }
@@ -80,9 +82,9 @@ pub fn find_strays(log: Log, history: History, yards: [Trough], needed: MissedDa
       }
     }
 
-    if at > 0 { hand_down_troughs(edit watches, log, history, at) }
+    if at > 0 { hand_down_troughs(edit watches, ranch, at) }
     readings = readings_by_animal(log, day)
-    ended = watch_day(edit watches, log, history, yards, at, readings)
+    ended = watch_day(edit watches, ranch, at, readings)
     judged = ended.map(absence => judge(absence, log, needed))
     strays.append(judged.filter(stray => stray.status is :overdue(_)))
   }
@@ -185,7 +187,7 @@ fn readings_by_animal(log: Log, day: Day) -> SideTable<Animal, List<Reading>> {
 
 // Only a group's older members know of a trough whose reader died before the rest came. The rest
 // may still be drinking there, so they inherit it when the last of those is sold or dies.
-fn hand_down_troughs(edit watches: SideTable<Animal, Watch>, log: Log, history: History, at: Int) {
+fn hand_down_troughs(edit watches: SideTable<Animal, Watch>, ranch: Ranch, at: Int) {
   claim watches.items.size == old watches.items.size
   claim every number, watch in watches.items {
     watch.last_read == (old watches).items[number].last_read
@@ -201,6 +203,7 @@ fn hand_down_troughs(edit watches: SideTable<Animal, Watch>, log: Log, history: 
     }
   }
 
+  Ranch { log, history, .. } = ranch
   if log.departures.is_empty() { return }
   day = log.days[at]
   for _, members in history.rosters[at - 1].groups(log.animals()) {
@@ -208,20 +211,33 @@ fn hand_down_troughs(edit watches: SideTable<Animal, Watch>, log: Log, history: 
     for leaver in members.filter(animal => log.is_gone(animal, day)) {
       haunts = copy watches[leaver].haunts
       for (trough, _) in haunts.within_reach(day) {
-        then = log.days.partition_point(each => each < haunts.last_shared(trough))
-        if staying.any(animal => history.ran_together(then, animal, leaver)) { continue }
+        if any_ran_with(ranch, staying, leaver, haunts.last_shared(trough)) { continue }
         for animal in staying { watches[animal].inherit(haunts, trough, log.days[at - 1]) }
       }
     }
   }
 }
 
+// Whether any of the animals was in the other's group on this day, and in the same part of it.
+fn any_ran_with(ranch: Ranch, animals: [Animal], other: Animal, day: Day) -> Bool {
+  roster = ranch.history.rosters[ranch.log.position_of(day)]
+  side = ranch.partings.side_of(other, day)
+  animals.any(
+    each => roster.are_together(each, other) and ranch.partings.side_of(each, day) == side
+  )
+}
+
+// The groups in which a parting begins on the log's day at this position.
+fn groups_starting_to_part(ranch: Ranch, at: Int) -> Set<Group> {
+  starting = ranch.partings.all.filter(parting => parting.first_apart == ranch.log.days[at])
+  leavers = starting.flat_map(parting => parting.leavers.keys())
+  Set.of(leavers.filter_map(animal => ranch.history.rosters[at].group_of[animal]))
+}
+
 // Takes the log's day at this position into every watch, and returns the absences that it ended.
 fn watch_day(
   edit watches: SideTable<Animal, Watch>,
-  log: Log,
-  history: History,
-  yards: [Trough],
+  ranch: Ranch,
   at: Int,
   readings: SideTable<Animal, List<Reading>>,
 ) -> List<Absence> {
@@ -239,10 +255,12 @@ fn watch_day(
     }
   }
 
-  claim if keep_out((old watches).items, yards) {
-    keep_out(watches.items, yards) and every absence in result { absence.has_no_other_yard(yards) }
+  claim if keep_out((old watches).items, ranch.yards) {
+    keep_out(watches.items, ranch.yards)
+      and every absence in result { absence.has_no_other_yard(ranch.yards) }
   }
 
+  Ranch { log, history, partings, yards, .. } = ranch
   spec is_clear = keep_out(watches.items, yards)
   day = log.days[at]
   roster = history.rosters[at]
@@ -254,8 +272,11 @@ fn watch_day(
   }
 
   newcomers = history.newcomers(at, day)
-  sides = Sides.new(history.partings, at)
-  starting_to_part = history.starting_to_part(at)
+  sides = SideTable<Animal, Side> {
+    items: log.animals().map(animal => partings.side_of(animal, day)),
+  }
+
+  starting_to_part = groups_starting_to_part(ranch, at)
   var turnouts = count_turnouts(today.members, sides, readings, yards), ended = List<Absence>()
   for number, edit watch in watches.items {
     invariant if is_clear {
@@ -267,7 +288,7 @@ fn watch_day(
     watch.belonging.add_day(history, today, animal, was_read: not readings[animal].is_empty())
     judged_by = watch.belonging.judged_by
     if judged_by is some(group) and starting_to_part.has(group) { watch.start_parting(day) }
-    group_troughs = part_for(judged_by, sides.of(animal), turnouts)?.troughs else []
+    group_troughs = part_for(judged_by, sides[animal], turnouts)?.troughs else []
     if watch.add_day(log, yards, day, readings[animal], group_troughs) is some(absence) {
       ended.push(absence)
     }
@@ -288,13 +309,13 @@ fn watch_day(
     invariant if is_clear { keep_out(watches.items, yards) }
 
     animal = Animal(number)
-    side = sides.of(animal)
+    side = sides[animal]
     watch.follow_group(part_for(watch.belonging.judged_by, side, turnouts)?.reach else Reach {})
     if not readings[animal].is_empty() { continue }
     last = watch.last_read else continue
     if turnout_for(watch.belonging.judged_by, turnouts) is some(turnout) {
       group_drank = turnout.drank_without_one(is_member: roster.group_of[animal] is not none)
-      elsewhere = turnout.other_water(history.partings, side, day_of(last.time))
+      elsewhere = turnout.other_water(partings.all, side, day_of(last.time))
       watch.add_absent_day(day, group_drank, elsewhere)
     } else {
       watch.add_absent_day(day, group_drank: false, elsewhere: [])
@@ -306,7 +327,7 @@ fn watch_day(
 
 fn count_turnouts(
   groups: Map<Group, List<Animal>>,
-  sides: Sides,
+  sides: SideTable<Animal, Side>,
   readings: SideTable<Animal, List<Reading>>,
   yards: [Trough],
 ) -> Map<Group, Turnout> {
@@ -315,7 +336,7 @@ fn count_turnouts(
   // A part's troughs come only from the drinking of the animals on its own side.
   claim every _, turnout in result {
     every side, part in turnout.parts {
-      (every animal in part.members { sides.of(animal) == side })
+      (every animal in part.members { sides.get(animal) == side })
         and every trough in part.troughs { was_used_by(part.members, readings, trough) }
     }
   }
@@ -323,7 +344,7 @@ fn count_turnouts(
   var turnouts = Map<Group, Turnout>()
   for group, members in groups {
     var parts = Map<Side, Part>()
-    for side, own in members.group_by(animal => copy sides.of(animal)) {
+    for side, own in members.group_by(animal => copy sides[animal]) {
       parts[side] = Part { members: own, troughs: troughs_used(own, readings, yards) }
     }
 

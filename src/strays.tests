@@ -12,7 +12,7 @@ fn strays_in(
   yards: [Text] = [],
 ) -> List<Text> {
   ranch = ranch_of(days, book, yards)
-  find_strays(ranch.log, ranch.history, ranch.yards, needed).filter_map(stray => {
+  find_strays(ranch, needed).filter_map(stray => {
     status = match stray.status {
       :overdue(since) => "overdue {since - day(0)}"
       :silent_readers(troughs) => "silent {trough_list(ranch.log, troughs)}"
@@ -314,14 +314,14 @@ test "a missed reading beside an unusual day away still raises an alarm" {
 
 test "an absence starts from the day's last reading" {
   ranch = ranch_of(times(3, "n:abcd e:abcd") + times(3, "n:abc e:abc"))
-  found = find_strays(ranch.log, ranch.history, ranch.yards, 2)
+  found = find_strays(ranch, 2)
   expect found.map(stray => ranch.log.troughs[stray.absence.last_trough]) == ["e"]
 }
 
 test "a reading with a wild date makes nobody overdue" {
   wild = "0000-01-01 00:00,n,a\n9999-12-31 23:59,n,b\n"
   ranch = Ranch(load_csv(csv_of(times(3, all)) + wild), 10m, 3)
-  strays = find_strays(ranch.log, ranch.history, ranch.yards, 2)
+  strays = find_strays(ranch, 2)
   expect strays.size == 3 and strays.all(stray => stray.status is :silent_readers(_))
 }
 
@@ -870,7 +870,7 @@ fn add_skip(edit skips: List<Int>, days_between: Int, skipped: [Int]) {
 fn expect_timely_alarms(ranch: Ranch, needed: MissedDays) {
   log = ranch.log
   diary = diary_of(ranch)
-  strays = find_strays(log, ranch.history, ranch.yards, needed)
+  strays = find_strays(ranch, needed)
   positions = List.filled_by(log.days.size, at => at)
   every_trough = List.filled_by(log.troughs.size, at => Trough.at(log.troughs, at))
   outside_yards = every_trough.filter(trough => not ranch.yards.has(trough))
@@ -941,7 +941,7 @@ test "on any ranch, a group is only said to have stayed away if it exists, and d
   days = shuffled_days(shuffles) + times(needed + 1, "n:abc s: w:")
   ranch = ranch_of(days)
   diary = diary_of(ranch)
-  for stray in find_strays(ranch.log, ranch.history, ranch.yards, needed) {
+  for stray in find_strays(ranch, needed) {
     if stray.status is not :group_away { continue }
     animal = stray.absence.animal
     expect not diary.company[Int(animal)][days.size - 1].is_empty()
@@ -976,7 +976,7 @@ test "however animals change sides, only a reader that it or its groups used exc
   ranch = ranch_of(days)
   water = water_by_group(ranch)
   successors = ranch.history.successors(ranch.log.last_day())
-  for stray in find_strays(ranch.log, ranch.history, ranch.yards, 2) {
+  for stray in find_strays(ranch, 2) {
     :silent_readers(silent) = stray.status else continue
     animal = stray.absence.animal
     groups = ranch.history.rosters.filter_map(roster => roster.group_of[animal])
