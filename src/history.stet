@@ -204,48 +204,3 @@ pub fn History.successors(self, day: Day) -> Map<Group, Group> {
 
   successors
 }
-
-// The groups that were formed later by over half of those that were in this one on this day.
-pub fn History.formed_again(self, group: Group, at: Int, day: Day) -> List<Group> {
-  group_of = @rosters[at].group_of
-  size = group_of.items.count(own => own == group)
-  @changes.filter_map(change => {
-    :formed(heir) = change.kind else return none
-    founders = change.animals.count(animal => group_of[animal] == group)
-    if change.day > day and founders * 2 > size { heir } else { none }
-  })
-}
-
-// The animals that joined or moved on this day, or whose first day it is in a group that they
-// founded after leaving another. Founders that never had one bring the only water that their group
-// knows.
-pub fn History.newcomers(self, at: Int, day: Day) -> Set<Animal> {
-  var newcomers = Set<Animal>()
-  for change in @changes {
-    match change.kind {
-      :joined(_) | :moved(_, _) if change.day == day => newcomers.extend(change.animals)
-      :formed(group) if change.since <= day <= change.day => for animal in change.animals {
-        earlier = @rosters[..at].filter_map(roster => roster.group_of[animal])
-        has_changed = earlier.last() is some(last) and last != group
-        if has_changed and @rosters[at].group_of[animal] == group { newcomers.add(animal) }
-      }
-      else => {}
-    }
-  }
-
-  newcomers
-}
-
-// For each group, the day by which all of its animals had met, as that was known on this day.
-pub fn History.last_arrivals(self, day: Day) -> Map<Group, Day> {
-  successors = @successors(day)
-  var arrivals = Map<Group, Day>()
-  for change in @changes {
-    if change.day <= day and change.kind.ends().1 is some(to) {
-      edit last = arrivals.get_or_insert(successors.get(to) else to, change.since)
-      last = max(last, change.since)
-    }
-  }
-
-  arrivals
-}

@@ -90,6 +90,11 @@ pub fn Partings.side_of(self, animal: Animal, day: Day) -> Side {
   @left_in[animal].filter(number => @all[number].is_under_way(day))
 }
 
+// The leavers of each parting that begins on this day.
+pub fn Partings.leaving_on(self, day: Day) -> List<Animal> {
+  @all.filter(parting => parting.first_apart == day).flat_map(parting => parting.leavers.keys())
+}
+
 // Whether it parted the animal from any of the others, and left them in different groups.
 pub fn Parting.separates(
   self,

@@ -1,9 +1,8 @@
 // Finds the animals that stopped coming to water.
 import ./absence { Absence, MissedDays, Status }
-import ./belonging { GroupDay }
 import ./calendar { Day, day_of }
-import ./history { History }
-import ./parting { Parting, Partings, Side, may_have_gone_with }
+import ./group_day { GroupDay }
+import ./parting { Parting, Side, may_have_gone_with }
 import ./ranch { Ranch }
 import ./readings { Animal, Departure, Log, Reading, Trough, in_order }
 import ./roster { Group }
@@ -227,13 +226,6 @@ fn any_ran_with(ranch: Ranch, animals: [Animal], other: Animal, day: Day) -> Boo
   )
 }
 
-// The groups in which a parting begins on the log's day at this position.
-fn groups_starting_to_part(ranch: Ranch, at: Int) -> Set<Group> {
-  starting = ranch.partings.all.filter(parting => parting.first_apart == ranch.log.days[at])
-  leavers = starting.flat_map(parting => parting.leavers.keys())
-  Set.of(leavers.filter_map(animal => ranch.history.rosters[at].group_of[animal]))
-}
-
 // Takes the log's day at this position into every watch, and returns the absences that it ended.
 fn watch_day(
   edit watches: SideTable<Animal, Watch>,
@@ -260,23 +252,10 @@ fn watch_day(
       and every absence in result { absence.has_no_other_yard(ranch.yards) }
   }
 
-  Ranch { log, history, partings, yards, .. } = ranch
+  Ranch { log, partings, yards, .. } = ranch
   spec is_clear = keep_out(watches.items, yards)
-  day = log.days[at]
-  roster = history.rosters[at]
-  today = GroupDay {
-    at,
-    day,
-    members: roster.groups(log.animals()),
-    successors: history.successors(day),
-  }
-
-  newcomers = history.newcomers(at, day)
-  sides = SideTable<Animal, Side> {
-    items: log.animals().map(animal => partings.side_of(animal, day)),
-  }
-
-  starting_to_part = groups_starting_to_part(ranch, at)
+  today = GroupDay(ranch, at)
+  GroupDay { day, roster, sides, .. } = today
   var turnouts = count_turnouts(today.members, sides, readings, yards), ended = List<Absence>()
   for number, edit watch in watches.items {
     invariant if is_clear {
@@ -284,25 +263,22 @@ fn watch_day(
     }
 
     animal = Animal(number)
-    if newcomers.has(animal) { watch.change_group() }
-    watch.belonging.add_day(history, today, animal, was_read: not readings[animal].is_empty())
+    if today.newcomers.has(animal) { watch.change_group() }
+    watch.belonging.add_day(ranch, today, animal, was_read: not readings[animal].is_empty())
     judged_by = watch.belonging.judged_by
-    if judged_by is some(group) and starting_to_part.has(group) { watch.start_parting(day) }
+    if judged_by is some(group) and today.starting_to_part.has(group) { watch.start_parting(day) }
     group_troughs = part_for(judged_by, sides[animal], turnouts)?.troughs else []
     if watch.add_day(log, yards, day, readings[animal], group_troughs) is some(absence) {
       ended.push(absence)
     }
   }
 
-  last_arrivals = history.last_arrivals(day)
   for group, edit turnout in turnouts {
     invariant if is_clear {
       every _, each in turnouts { each.keeps_out(yards) }
     }
 
-    // A mob may use its old water on the morning that it leaves, so that day doesn't count.
-    together = if last_arrivals.get(group) is some(met) { min(met + 1, day) } else { day }
-    turnout.find_reach(watches, yards, together, day)
+    turnout.find_reach(watches, yards, today.together_since(group), day)
   }
 
   for number, edit watch in watches.items {
