@@ -24,6 +24,13 @@ pub type Haunts {
   kept_apart: Set<(Trough, Trough)> = Set(),
 }
 
+// A haunt that an animal which runs with this one could be at too, though it came too late to be
+// seen there.
+pub data SharedHaunt {
+  trough: Trough,
+  last_alongside: Day?,  // when water alongside it was last used
+}
+
 pub fn Haunts.new() -> Haunts { Haunts { haunts: [] } }
 
 pub spec fn Haunts.has(self, trough: Trough) -> Bool {
@@ -117,7 +124,7 @@ pub fn Haunts.forget_those_left(edit self, today: Day) {
 
   // A group that has only been read at the yards hasn't moved yet, and may go back.
   if not @has_any_in_use(today) { return }
-  kept = @haunts.filter(haunt => haunt.is_in_use(today) or @is_within_reach(haunt, today))
+  kept = @haunts.filter(haunt => haunt.is_in_use(today) or @is_in_its_paddock(haunt, today))
   if kept.size == @haunts.size { return }
   for left in @haunts {
     if kept.has(left) { continue }
@@ -140,19 +147,17 @@ pub fn Haunts.make_private(edit self) {
   for edit haunt in @haunts { haunt.is_private = true }
 }
 
-// The troughs that an animal which runs with this one could be at too, though it came too late to
-// be seen there. Each comes with the last day on which water alongside it was used, not counting
-// any that it's kept apart from.
-pub fn Haunts.within_reach(self, today: Day) -> List<(Trough, Day?)> {
-  claim every pair in result { @has(pair.0) }
+// The haunts that it shares with its group. Water that one is kept apart from doesn't count for it.
+pub fn Haunts.shared(self, today: Day) -> List<SharedHaunt> {
+  claim every haunt in result { @has(haunt.trough) }
 
-  shared = @haunts.filter(haunt => not haunt.is_private and @is_within_reach(haunt, today))
+  shared = @haunts.filter(haunt => not haunt.is_private and @is_in_its_paddock(haunt, today))
   shared.map(haunt => {
     alongside = @haunts.filter(other => {
       @is_alongside(haunt, other) and not @kept_apart.has((haunt.trough, other.trough))
     })
 
-    (haunt.trough, alongside.map(other => other.last).max())
+    SharedHaunt { trough: haunt.trough, last_alongside: alongside.map(other => other.last).max() }
   })
 }
 
@@ -187,7 +192,7 @@ fn Haunt.is_in_use(self, today: Day) -> Bool { today - @last <= recent_days }
 
 // Whether it was used alongside another trough that's still in use, and its reader hasn't shown
 // that it was given up.
-fn Haunts.is_within_reach(self, haunt: Haunt, today: Day) -> Bool {
+fn Haunts.is_in_its_paddock(self, haunt: Haunt, today: Day) -> Bool {
   haunt.idle_days < recent_days
     and @haunts.any(other => other.is_in_use(today) and @is_alongside(haunt, other))
 }

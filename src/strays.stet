@@ -2,39 +2,16 @@
 import ./absence { Absence, MissedDays, Status }
 import ./calendar { Day, day_of }
 import ./group_day { GroupDay }
-import ./parting { Parting, Side, may_have_gone_with }
 import ./ranch { Ranch }
 import ./readings { Animal, Departure, Log, Reading, Trough, in_order }
 import ./roster { Group }
-import ./watch { Reach, Watch }
+import ./turnout { Turnout, count_turnouts }
+import ./watch { Watch, keep_out }
 
 pub data Stray { absence: Absence, status: Status }
 
 // Whether it's still unread, and the stock book doesn't say why.
 pub fn Stray.is_missing(self) -> Bool { @absence.back is none and @status is not :gone(_, _) }
-
-// What one group did on one day.
-data Turnout {
-  size: Int,
-  read: Int,
-  parts: Map<Side, Part>,  // just one, unless it's parting
-}
-
-data Part {
-  members: List<Animal>,
-  troughs: List<Trough>,    // where it was read, apart from the yards
-  reach: Reach = Reach {},  // where else it could have been
-}
-
-spec fn Turnout.keeps_out(self, yards: [Trough]) -> Bool {
-  every _, part in @parts {
-    every yard in yards {
-      not part.troughs.has(yard)
-        and not part.reach.of_some.has(yard)
-        and not part.reach.of_all.has(yard)
-    }
-  }
-}
 
 // Returns each absence that made an animal overdue, each that's still going on after `needed`
 // whole days, whatever its status, and one for each animal that was sold or died. They're in order
@@ -124,10 +101,6 @@ spec fn is_shown_if_due(strays: [Stray], watch: Watch, log: Log, needed: Int) ->
   }
 }
 
-spec fn keep_out(watches: [Watch], yards: [Trough]) -> Bool {
-  every watch in watches { watch.keeps_out(yards) }
-}
-
 spec fn has_stopped(log: Log, animal: Animal, needed: Int) -> Bool {
   log.days.last() is some(last_day) and every reading in log.readings {
     if reading.animal == animal { day_of(reading.time) + needed < last_day }
@@ -209,7 +182,7 @@ fn hand_down_troughs(edit watches: SideTable<Animal, Watch>, ranch: Ranch, at: I
     staying = members.filter(animal => not log.is_gone(animal, day))
     for leaver in members.filter(animal => log.is_gone(animal, day)) {
       haunts = copy watches[leaver].haunts
-      for (trough, _) in haunts.within_reach(day) {
+      for trough in haunts.shared(day).map(haunt => haunt.trough) {
         if any_ran_with(ranch, staying, leaver, haunts.last_shared(trough)) { continue }
         for animal in staying { watches[animal].inherit(haunts, trough, log.days[at - 1]) }
       }
@@ -267,7 +240,7 @@ fn watch_day(
     watch.belonging.add_day(ranch, today, animal, was_read: not readings[animal].is_empty())
     judged_by = watch.belonging.judged_by
     if judged_by is some(group) and today.starting_to_part.has(group) { watch.start_parting(day) }
-    group_troughs = part_for(judged_by, sides[animal], turnouts)?.troughs else []
+    group_troughs = turnout_for(watch, turnouts)?.parts.get(sides[animal])?.troughs else []
     if watch.add_day(log, yards, day, readings[animal], group_troughs) is some(absence) {
       ended.push(absence)
     }
@@ -286,10 +259,15 @@ fn watch_day(
 
     animal = Animal(number)
     side = sides[animal]
-    watch.follow_group(part_for(watch.belonging.judged_by, side, turnouts)?.reach else Reach {})
+    if turnout_for(watch, turnouts) is some(turnout) and turnout.parts.get(side) is some(part) {
+      watch.follow_group(gained: part.reach, shared: turnout.shared)
+    } else {
+      watch.follow_group(gained: [], shared: [])
+    }
+
     if not readings[animal].is_empty() { continue }
     last = watch.last_read else continue
-    if turnout_for(watch.belonging.judged_by, turnouts) is some(turnout) {
+    if turnout_for(watch, turnouts) is some(turnout) {
       group_drank = turnout.drank_without_one(is_member: roster.group_of[animal] is not none)
       elsewhere = turnout.other_water(partings.all, side, day_of(last.time))
       watch.add_absent_day(day, group_drank, elsewhere)
@@ -301,127 +279,6 @@ fn watch_day(
   ended
 }
 
-fn count_turnouts(
-  groups: Map<Group, List<Animal>>,
-  sides: SideTable<Animal, Side>,
-  readings: SideTable<Animal, List<Reading>>,
-  yards: [Trough],
-) -> Map<Group, Turnout> {
-  claim every _, turnout in result { turnout.keeps_out(yards) }
-
-  // A part's troughs come only from the drinking of the animals on its own side.
-  claim every _, turnout in result {
-    every side, part in turnout.parts {
-      (every animal in part.members { sides.get(animal) == side })
-        and every trough in part.troughs { was_used_by(part.members, readings, trough) }
-    }
-  }
-
-  var turnouts = Map<Group, Turnout>()
-  for group, members in groups {
-    var parts = Map<Side, Part>()
-    for side, own in members.group_by(animal => copy sides[animal]) {
-      parts[side] = Part { members: own, troughs: troughs_used(own, readings, yards) }
-    }
-
-    read = members.count(animal => not readings[animal].is_empty())
-    turnouts[group] = Turnout { size: members.size, read, parts }
-  }
-
-  turnouts
-}
-
-spec fn was_used_by(
-  animals: [Animal],
-  readings: SideTable<Animal, List<Reading>>,
-  trough: Trough,
-) -> Bool {
-  any animal in animals {
-    readings.get(animal) is some(own) and own.any(reading => reading.trough == trough)
-  }
-}
-
-fn troughs_used(
-  animals: [Animal],
-  readings: SideTable<Animal, List<Reading>>,
-  yards: [Trough],
-) -> List<Trough> {
-  claim every trough in result {
-    not yards.has(trough) and was_used_by(animals, readings, trough)
-  }
-
-  var troughs = List<Trough>()
-  for animal in animals {
-    for reading in readings[animal] { troughs.push_unique(reading.trough) }
-  }
-
-  troughs.filter(trough => not yards.has(trough))
-}
-
-// An animal that came into a group after one of its readers died was never seen at that trough, and
-// nor has the group been since. Only the haunts of the older members show that it may be there.
-// They've all run together from the day `together` on. It only gains a trough through its own part,
-// but keeps one that it had through any.
-fn Turnout.find_reach(
-  edit self,
-  watches: SideTable<Animal, Watch>,
-  _yards: [Trough],
-  together: Day,
-  day: Day,
-) {
-  claim if (old self).keeps_out(_yards) and keep_out(watches.items, _yards) { @keeps_out(_yards) }
-  claim every _, part in @parts {
-    every trough in part.reach.of_some {
-      any watch in watches.items { watch.haunts.has(trough) }
-    }
-  }
-
-  var of_some = List<Trough>()
-  for _, edit part in @parts {
-    for animal in part.members {
-      for (trough, used_alongside) in watches[animal].haunts.within_reach(day) {
-        of_some.push_unique(trough)
-        if used_alongside is some(last) and last >= together {
-          part.reach.of_all.push_unique(trough)
-        }
-      }
-    }
-  }
-
-  for _, edit part in @parts { part.reach.of_some = copy of_some }
-}
-
-// The water of the other parts that an absent animal may have gone with.
-fn Turnout.other_water(self, partings: [Parting], own: Side, last_read: Day) -> List<Trough> {
-  claim every trough in result {
-    any _, part in @parts { part.troughs.has(trough) or part.reach.of_all.has(trough) }
-  }
-
-  var troughs = List<Trough>()
-  for side, part in @parts {
-    if side != own and may_have_gone_with(partings, own, side, last_read) {
-      troughs.append(part.troughs + part.reach.of_all)
-    }
-  }
-
-  troughs
-}
-
-// Whether at least half of an absent animal's group came. If most stayed away, as they do after
-// rain, its absence says nothing about it.
-fn Turnout.drank_without_one(self, is_member: Bool) -> Bool {
-  // Some of the others came, and at least as many as stayed away.
-  spec unread = @size - @read - if is_member { 1 } else { 0 }
-  claim result == (@read > 0 and @read >= unread)
-
-  others = if is_member { @size - 1 } else { @size }
-  @read >= 1 and @read * 2 >= others
-}
-
-fn turnout_for(group: Group?, turnouts: Map<Group, Turnout>) -> read Turnout? {
-  turnouts.get(try group)
-}
-
-fn part_for(group: Group?, side: Side, turnouts: Map<Group, Turnout>) -> read Part? {
-  (try turnout_for(group, turnouts)).parts.get(side)
+fn turnout_for(watch: Watch, turnouts: Map<Group, Turnout>) -> read Turnout? {
+  turnouts.get(try watch.belonging.judged_by)
 }

@@ -6,16 +6,11 @@ import ./habit { Skips }
 import ./haunts { Haunts }
 import ./readings { Log, Reading, Trough }
 
-// The troughs that a group's animals used alongside water that's still in use.
-pub data Reach {
-  of_some: List<Trough> = [],  // even water that they left before the rest came
-  of_all: List<Trough> = [],   // water that the whole group shares
-}
-
 pub type Watch {
   pub belonging: Belonging = Belonging.new(),
   pub readonly haunts: Haunts = Haunts.new(),
-  pub readonly within_reach: List<Trough> = [],  // its group's, though it may not have seen them
+  // Troughs that others of its group share with it, though it may never have been seen there.
+  pub readonly within_reach: List<Trough> = [],
   pub readonly last_read: Reading? = none,
   pub readonly absent_days: List<AbsentDay> = [],  // since then
   skips: Skips = Skips {},                         // before then
@@ -33,6 +28,10 @@ pub fn Watch.new() -> Watch { Watch {} }
 pub spec fn Watch.keeps_out(self, yards: [Trough]) -> Bool {
   (every yard in yards { not @haunts.has(yard) and not @within_reach.has(yard) })
     and if @last_read is some(last) { have_no_other_yard(@absent_days, yards, last.trough) }
+}
+
+pub spec fn keep_out(watches: [Watch], yards: [Trough]) -> Bool {
+  every watch in watches { watch.keeps_out(yards) }
 }
 
 pub fn Watch.change_group(edit self) { @haunts.make_private() }
@@ -120,17 +119,15 @@ fn Watch.has_hidden_day(self, back: Day) -> Bool {
   has_day_without_rows or @absent_days.any(absent => not absent.group_drank)
 }
 
-// An animal only gains a trough through water that it shares, so one that another mob left behind
-// is never within its reach. It then keeps the trough for as long as any of its group does.
-pub fn Watch.follow_group(edit self, reach: Reach) {
+// An animal only gains a trough through its own part's reach, so one that another mob left behind
+// is never within its own. It then keeps the trough for as long as any of its group shares it.
+pub fn Watch.follow_group(edit self, gained: [Trough], shared: [Trough]) {
   claim every trough: Trough {
     @within_reach.has(trough)
-      == (reach.of_some.has(trough)
-        and (reach.of_all.has(trough) or (old @within_reach).has(trough)))
+      == (shared.has(trough) and (gained.has(trough) or (old @within_reach).has(trough)))
   }
 
-  @within_reach =
-    reach.of_some.filter(trough => reach.of_all.has(trough) or @within_reach.has(trough))
+  @within_reach = shared.filter(trough => gained.has(trough) or @within_reach.has(trough))
 }
 
 // Makes a trough its own haunt, if that was within its reach through an animal that's now gone.
