@@ -1,12 +1,11 @@
 // Finds the animals that stopped coming to water.
 import ./absence { Absence, MissedDays, Status }
 import ./calendar { Day, day_of }
-import ./group_day { GroupDay }
+import ./handing_down { hand_down_troughs }
 import ./ranch { Ranch }
 import ./readings { Animal, Departure, Log, Reading, Trough, in_order }
-import ./roster { Group }
-import ./turnout { Turnout, count_turnouts }
 import ./watch { Watch, keep_out }
+import ./watching { watch_day }
 
 pub data Stray { absence: Absence, status: Status }
 
@@ -155,130 +154,4 @@ fn readings_by_animal(log: Log, day: Day) -> SideTable<Animal, List<Reading>> {
   var readings = SideTable<Animal, List<Reading>>.filled(log.tags, [])
   for reading in log.readings_on(day) { readings[reading.animal].push(reading) }
   readings
-}
-
-// Only a group's older members know of a trough whose reader died before the rest came. The rest
-// may still be drinking there, so they inherit it when the last of those is sold or dies.
-fn hand_down_troughs(edit watches: SideTable<Animal, Watch>, ranch: Ranch, at: Int) {
-  claim watches.items.size == old watches.items.size
-  claim every number, watch in watches.items {
-    watch.last_read == (old watches).items[number].last_read
-      and watch.absent_days == (old watches).items[number].absent_days
-  }
-
-  // An animal only inherits a trough that was already within its reach.
-  claim every number, watch in watches.items {
-    watch.within_reach == (old watches).items[number].within_reach and every trough: Trough {
-      if watch.haunts.has(trough) {
-        (old watches).items[number].haunts.has(trough) or watch.within_reach.has(trough)
-      }
-    }
-  }
-
-  Ranch { log, history, .. } = ranch
-  if log.departures.is_empty() { return }
-  day = log.days[at]
-  for _, members in history.rosters[at - 1].groups(log.animals()) {
-    staying = members.filter(animal => not log.is_gone(animal, day))
-    for leaver in members.filter(animal => log.is_gone(animal, day)) {
-      haunts = copy watches[leaver].haunts
-      for trough in haunts.shared(day).map(haunt => haunt.trough) {
-        if any_ran_with(ranch, staying, leaver, haunts.last_shared(trough)) { continue }
-        for animal in staying { watches[animal].inherit(haunts, trough, log.days[at - 1]) }
-      }
-    }
-  }
-}
-
-// Whether any of the animals was in the other's group on this day, and in the same part of it.
-fn any_ran_with(ranch: Ranch, animals: [Animal], other: Animal, day: Day) -> Bool {
-  roster = ranch.history.rosters[ranch.log.position_of(day)]
-  side = ranch.partings.side_of(other, day)
-  animals.any(
-    each => roster.are_together(each, other) and ranch.partings.side_of(each, day) == side
-  )
-}
-
-// Takes the log's day at this position into every watch, and returns the absences that it ended.
-fn watch_day(
-  edit watches: SideTable<Animal, Watch>,
-  ranch: Ranch,
-  at: Int,
-  readings: SideTable<Animal, List<Reading>>,
-) -> List<Absence> {
-  require watches.items.size == readings.items.size
-  claim watches.items.size == readings.items.size
-  claim every absence in result { absence.has_last_trough() and absence.back is not none }
-  claim every number, watch in watches.items {
-    watch.last_read == (readings.items[number].last() else (old watches).items[number].last_read)
-  }
-
-  // Whoever has ever been read was either read on this day, or is now absent.
-  claim every number, watch in watches.items {
-    if watch.last_read is not none {
-      not readings.items[number].is_empty() or not watch.absent_days.is_empty()
-    }
-  }
-
-  claim if keep_out((old watches).items, ranch.yards) {
-    keep_out(watches.items, ranch.yards)
-      and every absence in result { absence.has_no_other_yard(ranch.yards) }
-  }
-
-  Ranch { log, partings, yards, .. } = ranch
-  spec is_clear = keep_out(watches.items, yards)
-  today = GroupDay(ranch, at)
-  GroupDay { day, roster, sides, .. } = today
-  var turnouts = count_turnouts(today.members, sides, readings, yards), ended = List<Absence>()
-  for number, edit watch in watches.items {
-    invariant if is_clear {
-      keep_out(watches.items, yards) and every absence in ended { absence.has_no_other_yard(yards) }
-    }
-
-    animal = Animal(number)
-    if today.newcomers.has(animal) { watch.change_group() }
-    watch.belonging.add_day(ranch, today, animal, was_read: not readings[animal].is_empty())
-    judged_by = watch.belonging.judged_by
-    if judged_by is some(group) and today.starting_to_part.has(group) { watch.start_parting(day) }
-    group_troughs = turnout_for(watch, turnouts)?.parts.get(sides[animal])?.troughs else []
-    if watch.add_day(log, yards, day, readings[animal], group_troughs) is some(absence) {
-      ended.push(absence)
-    }
-  }
-
-  for group, edit turnout in turnouts {
-    invariant if is_clear {
-      every _, each in turnouts { each.keeps_out(yards) }
-    }
-
-    turnout.find_reach(watches, yards, today.together_since(group), day)
-  }
-
-  for number, edit watch in watches.items {
-    invariant if is_clear { keep_out(watches.items, yards) }
-
-    animal = Animal(number)
-    side = sides[animal]
-    if turnout_for(watch, turnouts) is some(turnout) and turnout.parts.get(side) is some(part) {
-      watch.follow_group(gained: part.reach, shared: turnout.shared)
-    } else {
-      watch.follow_group(gained: [], shared: [])
-    }
-
-    if not readings[animal].is_empty() { continue }
-    last = watch.last_read else continue
-    if turnout_for(watch, turnouts) is some(turnout) {
-      group_drank = turnout.drank_without_one(is_member: roster.group_of[animal] is not none)
-      elsewhere = turnout.other_water(partings.all, side, day_of(last.time))
-      watch.add_absent_day(day, group_drank, elsewhere)
-    } else {
-      watch.add_absent_day(day, group_drank: false, elsewhere: [])
-    }
-  }
-
-  ended
-}
-
-fn turnout_for(watch: Watch, turnouts: Map<Group, Turnout>) -> read Turnout? {
-  turnouts.get(try watch.belonging.judged_by)
 }

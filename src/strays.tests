@@ -1,6 +1,6 @@
 import ./herds { Herds, Shuffles, Yards, shuffled_days }
 import ./ranch { Ranch }
-import ./roster { Roster }
+import ./roster { Group, Roster }
 import ./sketch { csv_of, day, load_csv, ranch_of, rounds, times }
 import ./wording { trough_list }
 

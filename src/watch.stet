@@ -2,12 +2,14 @@
 import ./absence { Absence, AbsentDay, have_no_other_yard }
 import ./belonging { Belonging }
 import ./calendar { Day, day_of }
+import ./group_day { GroupDay }
 import ./habit { Skips }
 import ./haunts { Haunts }
-import ./readings { Log, Reading, Trough }
+import ./ranch { Ranch }
+import ./readings { Animal, Log, Reading, Trough }
 
 pub type Watch {
-  pub belonging: Belonging = Belonging.new(),
+  pub readonly belonging: Belonging = Belonging.new(),
   pub readonly haunts: Haunts = Haunts.new(),
   // Troughs that others of its group share with it, though it may never have been seen there.
   pub readonly within_reach: List<Trough> = [],
@@ -34,9 +36,15 @@ pub spec fn keep_out(watches: [Watch], yards: [Trough]) -> Bool {
   every watch in watches { watch.keeps_out(yards) }
 }
 
-pub fn Watch.change_group(edit self) { @haunts.make_private() }
-
-pub fn Watch.start_parting(edit self, day: Day) { @haunts.start_parting(day) }
+// Follows the day's changes to its group. This comes before the day's troughs are added, since
+// those are used with its new company, or apart from its old.
+pub fn Watch.belong(edit self, ranch: Ranch, today: GroupDay, animal: Animal, was_read: Bool) {
+  if today.newcomers.has(animal) { @haunts.make_private() }
+  @belonging.add_day(ranch, today, animal, was_read)
+  if @belonging.judged_by is some(group) and today.starting_to_part.has(group) {
+    @haunts.start_parting(today.day)
+  }
+}
 
 // Takes in the animal's readings of one day, and returns the absence that they end, if any.
 pub fn Watch.add_day(
