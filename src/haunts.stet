@@ -14,21 +14,25 @@ data Haunt {
   is_private: Bool = false,  // not used since the animal came into its present group
 }
 
+// What a haunt's dates can't show of how it stands to another trough. A tie goes one way, and lasts
+// as long as its haunt does, even if the other trough is forgotten.
+data Tie { haunt: Trough, kind: TieKind, other: Trough }
+
+type TieKind =
+  | old_neighbor  // they were alongside each other, by dates that it no longer has
+  | kept_apart    // the haunt was used after a parting, and the other had been left by then
+
 pub type Haunts {
   haunts: List<Haunt>,
-  // A haunt's trough, and one since forgotten that was used in the same spell of days.
-  old_neighbors: Set<(Trough, Trough)> = Set(),
+  ties: Set<Tie> = Set(),
   parted: Day? = none,  // the first day of its group's latest parting
-  // A trough that it used after a parting, and one that it had stopped using by then. Going back to
-  // the second doesn't bring the first within anyone else's reach.
-  kept_apart: Set<(Trough, Trough)> = Set(),
 }
 
 // A haunt that an animal which runs with this one could be at too, though it came too late to be
 // seen there.
 pub data SharedHaunt {
   trough: Trough,
-  last_alongside: Day?,  // when water alongside it was last used
+  last_alongside: Day?,  // the last use of any water that it's shared through
 }
 
 pub fn Haunts.new() -> Haunts { Haunts { haunts: [] } }
@@ -80,10 +84,11 @@ fn Haunts.keep_apart(edit self, trough: Trough) {
   own = @haunts.first_where(haunt => haunt.trough == trough)
   for other in @haunts {
     if other.trough == trough { continue }
+    tie = Tie { haunt: trough, kind: :kept_apart, other: other.trough }
     if other.last >= parted {
-      _ = @kept_apart.swap_remove((trough, other.trough))
+      _ = @ties.swap_remove(tie)
     } else if not (own is some(haunt) and @is_alongside(haunt, other)) {
-      @kept_apart.add((trough, other.trough))
+      @ties.add(tie)
     }
   }
 }
@@ -114,7 +119,7 @@ pub fn Haunts.forget_those_left(edit self, today: Day) {
   claim every haunt in old @haunts {
     every other in old @haunts {
       if haunt.idle_days < 7
-          and (old @old_neighbors).has((haunt.trough, other.trough))
+          and (old @ties).has(Tie { haunt: haunt.trough, kind: :old_neighbor, other: other.trough })
           and other != haunt
           and today - other.last <= 7 {
         @haunts.has(haunt)
@@ -128,11 +133,10 @@ pub fn Haunts.forget_those_left(edit self, today: Day) {
   if kept.size == @haunts.size { return }
   for left in @haunts {
     if kept.has(left) { continue }
-    @old_neighbors.retain(pair => pair.0 != left.trough)
-    @kept_apart.retain(pair => pair.0 != left.trough)
+    @ties.retain(tie => tie.haunt != left.trough)
     for haunt in kept {
       if left.first < haunt.last and haunt.first < left.last {
-        @old_neighbors.add((haunt.trough, left.trough))
+        @ties.add(Tie { haunt: haunt.trough, kind: :old_neighbor, other: left.trough })
       }
     }
   }
@@ -147,17 +151,15 @@ pub fn Haunts.make_private(edit self) {
   for edit haunt in @haunts { haunt.is_private = true }
 }
 
-// The haunts that it shares with its group. Water that one is kept apart from doesn't count for it.
+// The haunts that it shares with its group.
 pub fn Haunts.shared(self, today: Day) -> List<SharedHaunt> {
   claim every haunt in result { @has(haunt.trough) }
 
-  shared = @haunts.filter(haunt => not haunt.is_private and @is_in_its_paddock(haunt, today))
-  shared.map(haunt => {
-    alongside = @haunts.filter(other => {
-      @is_alongside(haunt, other) and not @kept_apart.has((haunt.trough, other.trough))
-    })
-
-    SharedHaunt { trough: haunt.trough, last_alongside: alongside.map(other => other.last).max() }
+  @haunts.filter_map(haunt => {
+    if haunt.is_private or not @is_in_its_paddock(haunt, today) { return none }
+    days =
+      @haunts.filter_map(other => if @is_shared_through(haunt, other) { other.last } else { none })
+    SharedHaunt { trough: haunt.trough, last_alongside: days.max() }
   })
 }
 
@@ -182,10 +184,10 @@ pub fn Haunts.inherit(edit self, from: Haunts, trough: Trough, day: Day) {
     @haunts.push(Haunt { ..haunt, first: day })
   }
 
-  alongside = from.haunts.filter(other => from.is_alongside(haunt, other))
-  @old_neighbors.extend(alongside.map(other => (trough, other.trough)))
-  @old_neighbors.extend(from.old_neighbors.keys().filter(pair => pair.0 == trough))
-  @kept_apart.extend(from.kept_apart.keys().filter(pair => pair.0 == trough))
+  @ties.extend(from.ties.keys().filter(tie => tie.haunt == trough))
+  for other in from.haunts.filter(other => from.is_alongside(haunt, other)) {
+    @ties.add(Tie { haunt: trough, kind: :old_neighbor, other: other.trough })
+  }
 }
 
 fn Haunt.is_in_use(self, today: Day) -> Bool { today - @last <= recent_days }
@@ -197,6 +199,18 @@ fn Haunts.is_in_its_paddock(self, haunt: Haunt, today: Day) -> Bool {
     and @haunts.any(other => other.is_in_use(today) and @is_alongside(haunt, other))
 }
 
+// Whether the other was already in use before this haunt's last day. An animal that's at the other
+// may then be at this one too.
 fn Haunts.is_alongside(self, haunt: Haunt, other: Haunt) -> Bool {
-  other != haunt and (other.first < haunt.last or @old_neighbors.has((haunt.trough, other.trough)))
+  other != haunt and (other.first < haunt.last or @is_tied(haunt, :old_neighbor, other))
+}
+
+// Whether that goes for those that drink with it at the other, too. It doesn't for a draft's
+// holding paddock, when the draft comes home.
+fn Haunts.is_shared_through(self, haunt: Haunt, other: Haunt) -> Bool {
+  @is_alongside(haunt, other) and not @is_tied(haunt, :kept_apart, other)
+}
+
+fn Haunts.is_tied(self, haunt: Haunt, kind: TieKind, other: Haunt) -> Bool {
+  @ties.has(Tie { haunt: haunt.trough, kind, other: other.trough })
 }
