@@ -105,17 +105,30 @@ pub fn Watch.add_day(
 
   own_troughs = readings.map(reading => reading.trough).filter(trough => not yards.has(trough))
   @haunts.add_day(log, day, own_troughs + group_troughs)
-  if not group_troughs.is_empty() { @is_long_yarded = false }
-  latest = try readings.last()
-  @is_long_yarded = not @haunts.has_any_in_use(day)
-  for edit absent in @absent_days { absent.troughs.extend(own_troughs) }
-  absence = @absence(back: day)
+  @follow_stay_in_yards(day, was_read: not readings.is_empty(), group_troughs: group_troughs)
+  if readings.last() is some(latest) { @come_back(day, latest, own_troughs) } else { none }
+}
 
-  // With no absent days this is a skip of 0, which is how a habit wears off.
-  skip = @absent_days.count(absent => absent.group_drank)
-  @skips.add(if @has_hidden_day(back: day) { max(skip, @skips.habit()) } else { skip })
+// Only a reading of its own can show that a stay has become long, but its group's can end one.
+fn Watch.follow_stay_in_yards(edit self, day: Day, was_read: Bool, group_troughs: [Trough]) {
+  if was_read {
+    @is_long_yarded = not @haunts.has_any_in_use(day)
+  } else if not group_troughs.is_empty() {
+    @is_long_yarded = false
+  }
+}
+
+// It has been read, at these troughs or at a yard. Returns the absence that this ends, if any.
+fn Watch.come_back(edit self, day: Day, latest: Reading, troughs: [Trough]) -> Absence? {
+  for edit absent in @absent_days { absent.troughs.extend(troughs) }
+
+  // An absence is judged by the habit that came before it.
+  absence = @absence(back: day)
+  @skips.add(@absent_days.count(absent => absent.group_drank), @has_hidden_day(back: day))
   @absent_days.clear()
   @last_read = latest
+
+  // Only now is it known not to be at the troughs that it seems to have left.
   @haunts.forget_those_left(day)
   absence
 }
