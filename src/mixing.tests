@@ -2,14 +2,16 @@ import ./calendar { day_of }
 import ./herds { Herds, Shuffles, Yards, shuffled_days }
 import ./ranch { Ranch }
 import ./sketch { day, ranch_of, times }
+import ./verdict { judge_mixings }
 
 // Returns each mixing after three days of `before`, such as "4-6 3 fence": its days, how many
 // meetings it has, and the verdict. The trough called "yard" is one.
 fn mixings_after(before: Str, days: [Text]) -> List<Text> {
   ranch = ranch_of(times(3, before) + days, yards: ["yard"])
-  find_mixings(ranch).map(mixing => {
+  judge_mixings(ranch).map(judged => {
+    mixing = judged.mixing
     span = "{mixing.first_day() - day(0)}-{mixing.last_day() - day(0)}"
-    "{span} {mixing.meetings.size} {mixing.verdict()}"
+    "{span} {mixing.meetings.size} {judged.verdict}"
   })
 }
 
@@ -52,7 +54,7 @@ test "a meeting at shared water doesn't hide a fence that breaks after they've b
 
 test "nor does one that couldn't be judged" {
   ranch = ranch_of(["n:abcdwxyz"] + times(5, fenced) + times(2, "s:abcdwxyz"))
-  expect find_mixings(ranch).map(each => each.verdict()) == [:unknown, :fence]
+  expect judge_mixings(ranch).map(each => each.verdict) == [:unknown, :fence]
 }
 
 // Groups that start from here have no earlier separate water to be judged by.
@@ -102,7 +104,7 @@ test "a heartbeat on the day before doesn't hide a meeting on the first day of r
 
 test "a meeting on the log's first day can't be judged" {
   ranch = ranch_of(["s:abcdwxyz"] + times(2, fenced))
-  expect find_mixings(ranch).map(each => each.verdict()) == [:unknown]
+  expect judge_mixings(ranch).map(each => each.verdict) == [:unknown]
 }
 
 test "an animal that was unread during a split, and turns up in the new group, broke no fence" {
@@ -166,7 +168,8 @@ fn expect_each_meeting(ranch: Ranch) {
     }
   }
 
-  listed = find_mixings(ranch).flat_map(mixing => {
+  listed = judge_mixings(ranch).flat_map(judged => {
+    mixing = judged.mixing
     mixing.meetings.map(meeting => (meeting.visit.start, mixing.groups.0, mixing.groups.1))
   })
 
@@ -191,8 +194,8 @@ test "whatever came before, groups that have had separate water and then keep me
 ) {
   before = ([first] + others).map(earlier => earlier.visits) + times(days_apart, fenced)
   ranch = ranch_of(before + times(2, "s:abcdwxyz"))
-  last = find_mixings(ranch).last() else panic("they met")
-  expect last.last_day() == ranch.log.last_day() and last.verdict() is :fence
+  last = judge_mixings(ranch).last() else panic("they met")
+  expect last.mixing.last_day() == ranch.log.last_day() and last.verdict is :fence
 }
 
 // A day on which the two groups don't meet, once the fence between them is down.
@@ -318,8 +321,9 @@ fn meeting_days(mixing: Mixing) -> List<Day> {
 }
 
 fn expect_model_verdicts(ranch: Ranch) {
-  for mixing in find_mixings(ranch) {
-    if mixing.verdict() is :unplaced { continue }
+  for judged in judge_mixings(ranch) {
+    mixing = judged.mixing
+    if judged.verdict is :unplaced { continue }
     homes = model_homes(ranch, mixing.groups, mixing.first_day())
     looks_broken = model_is_separate(homes) and meeting_days(mixing).size >= 2
     is_excused = looks_broken and mixing.meetings.all(meeting => {
@@ -331,8 +335,8 @@ fn expect_model_verdicts(ranch: Ranch) {
         )
     })
 
-    expect (mixing.verdict() is :fence) == (looks_broken and not is_excused)
-    expect (mixing.verdict() is :rejoining) == is_excused
+    expect (judged.verdict is :fence) == (looks_broken and not is_excused)
+    expect (judged.verdict is :rejoining) == is_excused
   }
 }
 

@@ -2,11 +2,11 @@
 import ./absence { MissedDays }
 import ./calendar { Day, day_of, day_text }
 import ./companions { days_in_same_group, find_companions }
-import ./mixing { find_mixings }
 import ./ranch { Ranch }
 import ./readings { Animal }
 import ./roster { group_name }
 import ./strays { find_strays }
+import ./verdict { judge_mixings }
 import ./visits { Visit, visits_from }
 import ./wording {
   change_text, columns, group_or_dash, indented, span_text, mixing_text, section, stray_table,
@@ -66,9 +66,10 @@ pub fn groups_page(ranch: Ranch) -> Text {
 
 pub fn mixing_page(ranch: Ranch) -> Text {
   log = ranch.log
-  mixings = find_mixings(ranch)
+  mixings = judge_mixings(ranch)
   if mixings.is_empty() { return "No two groups have met.\n" }
-  sections = mixings.map(mixing => {
+  sections = mixings.map(judged => {
+    mixing = judged.mixing
     rows: List<List<Text>> = mixing.meetings.map(meeting => [
       visit_time(meeting.visit),
       log.troughs[meeting.visit.trough],
@@ -76,7 +77,7 @@ pub fn mixing_page(ranch: Ranch) -> Text {
     ])
 
     who = "{group_name(mixing.groups.0)} | {group_name(mixing.groups.1)}"
-    "{mixing_text(log, mixing)}\n{indented(columns(["When", "Trough", who], rows))}"
+    "{mixing_text(log, judged)}\n{indented(columns(["When", "Trough", who], rows))}"
   })
 
   sections.join("\n")

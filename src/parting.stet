@@ -12,8 +12,9 @@ import ./visits { Visit, visits_on }
 pub data Parting {
   from: Group,
   leavers: Set<Animal>,
-  first_apart: Day,  // the day after the parts last drank together
-  since: Day,        // the history's "apart since", which is late if one part was unread at first
+  new_group: Group?,  // theirs, if they split off
+  first_apart: Day,   // the day after the parts last drank together
+  since: Day,         // the history's "apart since", which is late if one part was unread at first
   confirmed: Day,
   regrouped: Day?,  // when the leavers had another group, and so were no longer judged by `from`
 }
@@ -63,7 +64,15 @@ fn parting_of(change: Change, log: Log, visits: [Visit], history: History) -> Pa
 
   days_alone = history.rosters[at..].find_where(roster => roster.group_of[leaver] is not none)
   regrouped = days_alone.map(days => log.days[at + days])
-  Parting { from, leavers, first_apart, since: change.since, confirmed: change.day, regrouped }
+  Parting {
+    from,
+    leavers,
+    new_group: if change.kind is :split(_, into) { into } else { none },
+    first_apart,
+    since: change.since,
+    confirmed: change.day,
+    regrouped,
+  }
 }
 
 fn company_of(animals: Set<Animal>, visits: [Visit]) -> List<Animal> {

@@ -1,12 +1,12 @@
 // The summary for the veterinarian, with what needs acting on first.
 import ./absence { MissedDays }
 import ./calendar { Day, day_of, day_text, moment_text }
-import ./mixing { find_mixings }
 import ./ranch { Ranch }
 import ./readings { Animal, Log, Trough }
 import ./roster { Group, group_name }
 import ./stock { SetAside }
 import ./strays { Stray, find_strays }
+import ./verdict { judge_mixings }
 import ./wording {
   change_text, columns, group_or_dash, mixing_text, section, span_text, status_text, stray_table,
   tag_list, trough_list, visit_time,
@@ -19,8 +19,7 @@ const tags_shown = 4
 pub fn report_page(ranch: Ranch, missed_days: MissedDays, to: Day? = none) -> Text {
   log = ranch.log
   away = find_strays(ranch, missed_days).filter(stray => stray.is_missing())
-  mixings = find_mixings(ranch)
-  fences = mixings.filter(mixing => mixing.verdict() is :fence)
+  fences = judge_mixings(ranch).filter(judged => judged.verdict is :fence)
   changes = ranch.history.changes.map(change => {
     "{change_text(change)}: {some_tags(log, change.animals)}"
   })
@@ -29,7 +28,7 @@ pub fn report_page(ranch: Ranch, missed_days: MissedDays, to: Day? = none) -> Te
     heading(ranch),
     section("Overdue", stray_table(log, away.filter(stray => stray.status is :overdue(_)))),
     section("Unread, but unconfirmed", unconfirmed_lines(log, away)),
-    section("Signs of a broken fence", fences.map(mixing => mixing_text(log, mixing)).join("\n")),
+    section("Signs of a broken fence", fences.map(fence => mixing_text(log, fence)).join("\n")),
     section("Readers to check", reader_lines(ranch, to else log.last_day())),
   ]
 

@@ -2,10 +2,10 @@
 // happened can be told from the readings.
 import random
 import ./calendar { day_text }
-import ./mixing { find_mixings }
 import ./ranch { Ranch }
 import ./sketch { day, load_csv }
 import ./strays { find_strays }
+import ./verdict { judge_mixings }
 
 fn mob(letter: Str, from: Int, to: Int) -> List<Text> {
   List.filled_by(to - from, at => "{letter}{(from + at).zero_pad(2)}")
@@ -60,8 +60,8 @@ test "the season's merge, split, fence and stray are found, and nothing else" {
     "3 formed(4) 20",
   ]
 
-  mixings = find_mixings(ranch)
-  expect mixings.map(mixing => (mixing.first_day(), mixing.verdict())) == [(day(10), :fence)]
+  mixings = judge_mixings(ranch)
+  expect mixings.map(each => (each.mixing.first_day(), each.verdict)) == [(day(10), :fence)]
 
   strays = find_strays(ranch, 2)
   expect strays.map(stray => (ranch.log.tags[stray.absence.animal], stray.status))

@@ -4,10 +4,10 @@ import ./absence { Status }
 import ./calendar { Day, clock_text, day_of, day_text, moment_text }
 import ./changes { Change }
 import ./history { days_until_dropped }
-import ./mixing { Mixing }
 import ./readings { Animal, Log, Trough }
 import ./roster { Group, group_name }
 import ./strays { Stray }
+import ./verdict { JudgedMixing }
 import ./visits { Visit }
 
 pub fn tag_list(log: Log, animals: [Animal]) -> Text {
@@ -48,12 +48,13 @@ pub fn span_text(first: Day, last: Day) -> Text {
   if first == last { day_text(first) } else { "{day_text(first)} to {day_text(last)}" }
 }
 
-pub fn mixing_text(log: Log, mixing: Mixing) -> Text {
+pub fn mixing_text(log: Log, judged: JudgedMixing) -> Text {
+  mixing = judged.mixing
   first = group_with_home(log, mixing.groups.0, mixing.homes.0)
   second = group_with_home(log, mixing.groups.1, mixing.homes.1)
   visits = mixing.meetings.size.with_noun("visit")
   span = span_text(mixing.first_day(), mixing.last_day())
-  "{first} and {second} shared {visits}, {span}: {mixing.verdict().text}"
+  "{first} and {second} shared {visits}, {span}: {judged.verdict.text}"
 }
 
 fn group_with_home(log: Log, group: Group, home: [Trough]) -> Text {
