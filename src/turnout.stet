@@ -28,34 +28,72 @@ pub spec fn Turnout.keeps_out(self, yards: [Trough]) -> Bool {
   }
 }
 
+pub spec fn all_keep_out(turnouts: Map<Group, Turnout>, yards: [Trough]) -> Bool {
+  every _, turnout in turnouts { turnout.keeps_out(yards) }
+}
+
 pub fn count_turnouts(
   groups: Map<Group, List<Animal>>,
   sides: SideTable<Animal, Side>,
   readings: SideTable<Animal, List<Reading>>,
   yards: [Trough],
 ) -> Map<Group, Turnout> {
-  claim every _, turnout in result { turnout.keeps_out(yards) }
+  claim all_keep_out(result, yards)
 
   // A part's troughs come only from the drinking of the animals on its own side.
   claim every _, turnout in result {
-    every side, part in turnout.parts {
-      (every animal in part.members { sides.get(animal) == side })
-        and every trough in part.troughs { was_used_by(part.members, readings, trough) }
-    }
+    every side, part in turnout.parts { part.is_all_on(side, sides, readings) }
   }
 
   var turnouts = Map<Group, Turnout>()
   for group, members in groups {
-    var parts = Map<Side, Part>()
-    for side, own in members.group_by(animal => copy sides[animal]) {
-      parts[side] = Part { members: own, troughs: troughs_used(own, readings, yards) }
-    }
+    invariant all_keep_out(turnouts, yards)
 
+    parts = parts_of(members, sides, readings, yards)
     read = members.count(animal => not readings[animal].is_empty())
     turnouts[group] = Turnout { size: members.size, read, parts }
   }
 
   turnouts
+}
+
+fn parts_of(
+  members: [Animal],
+  sides: SideTable<Animal, Side>,
+  readings: SideTable<Animal, List<Reading>>,
+  yards: [Trough],
+) -> Map<Side, Part> {
+  claim every side, part in result { part.is_all_on(side, sides, readings) }
+  claim every _, part in result {
+    part.reach.is_empty() and every trough in part.troughs { not yards.has(trough) }
+  }
+
+  var by_side = Map<Side, List<Animal>>(), parts = Map<Side, Part>()
+  for animal in members {
+    invariant every side, own in by_side {
+      every each in own { sides.get(each) is some(its) and its == side }
+    }
+
+    by_side.get_or_insert(sides[animal], []).push(animal)
+  }
+
+  for side, own in by_side {
+    invariant every key, part in parts { part.is_all_on(key, sides, readings) }
+
+    parts[side] = Part { members: own, troughs: troughs_used(own, readings, yards) }
+  }
+
+  parts
+}
+
+spec fn Part.is_all_on(
+  self,
+  side: Side,
+  sides: SideTable<Animal, Side>,
+  readings: SideTable<Animal, List<Reading>>,
+) -> Bool {
+  (every animal in @members { sides.get(animal) is some(own) and own == side })
+    and every trough in @troughs { was_used_by(@members, readings, trough) }
 }
 
 spec fn was_used_by(

@@ -5,7 +5,7 @@ import ./group_day { GroupDay }
 import ./ranch { Ranch }
 import ./readings { Animal, Reading, Trough }
 import ./roster { Group }
-import ./turnout { Turnout, count_turnouts }
+import ./turnout { Turnout, all_keep_out, count_turnouts }
 import ./watch { Watch, keep_out }
 
 // Returns the absences that the log's day at this position ended.
@@ -55,8 +55,14 @@ fn add_readings(
   readings: SideTable<Animal, List<Reading>>,
   turnouts: Map<Group, Turnout>,
 ) -> List<Absence> {
+  spec is_clear = keep_out(watches.items, ranch.yards) and all_keep_out(turnouts, ranch.yards)
   var ended = List<Absence>()
   for number, edit watch in watches.items {
+    invariant if is_clear {
+      keep_out(watches.items, ranch.yards)
+        and every absence in ended { absence.has_no_other_yard(ranch.yards) }
+    }
+
     animal = Animal(number)
     watch.belong(ranch, today, animal, was_read: not readings[animal].is_empty())
     group_troughs = turnout_for(watch, turnouts)?.parts.get(today.sides[animal])?.troughs else []
@@ -73,7 +79,10 @@ fn find_reaches(
   yards: [Trough],
   today: GroupDay,
 ) {
+  spec is_clear = keep_out(watches.items, yards) and all_keep_out(turnouts, yards)
   for group, edit turnout in turnouts {
+    invariant if is_clear { all_keep_out(turnouts, yards) }
+
     turnout.find_reach(watches, yards, today.together_since(group), today.day)
   }
 }
@@ -84,7 +93,10 @@ fn follow_reaches(
   today: GroupDay,
   turnouts: Map<Group, Turnout>,
 ) {
+  spec is_clear = keep_out(watches.items, _yards) and all_keep_out(turnouts, _yards)
   for number, edit watch in watches.items {
+    invariant if is_clear { keep_out(watches.items, _yards) }
+
     side = today.sides[Animal(number)]
     if turnout_for(watch, turnouts) is some(turnout) and turnout.parts.get(side) is some(part) {
       watch.follow_group(gained: part.reach, shared: turnout.shared)
@@ -102,7 +114,16 @@ fn add_absent_days(
   readings: SideTable<Animal, List<Reading>>,
   turnouts: Map<Group, Turnout>,
 ) {
+  claim every number, watch in watches.items {
+    if watch.last_read is not none and readings.items.get(number) is some(own) {
+      not own.is_empty() or not watch.absent_days.is_empty()
+    }
+  }
+
+  spec is_clear = keep_out(watches.items, ranch.yards) and all_keep_out(turnouts, ranch.yards)
   for number, edit watch in watches.items {
+    invariant if is_clear { keep_out(watches.items, ranch.yards) }
+
     animal = Animal(number)
     if not readings[animal].is_empty() { continue }
     last = watch.last_read else continue
