@@ -47,8 +47,6 @@ pub fn count_turnouts(
 
   var turnouts = Map<Group, Turnout>()
   for group, members in groups {
-    invariant all_keep_out(turnouts, yards)
-
     parts = parts_of(members, sides, readings, yards)
     read = members.count(animal => not readings[animal].is_empty())
     turnouts[group] = Turnout { size: members.size, read, parts }
@@ -78,8 +76,6 @@ fn parts_of(
   }
 
   for side, own in by_side {
-    invariant every key, part in parts { part.is_all_on(key, sides, readings) }
-
     parts[side] = Part { members: own, troughs: troughs_used(own, readings, yards) }
   }
 

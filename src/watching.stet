@@ -95,6 +95,7 @@ fn follow_reaches(
 ) {
   spec is_clear = keep_out(watches.items, _yards) and all_keep_out(turnouts, _yards)
   for number, edit watch in watches.items {
+    // A reach has no yard in it, so none comes within an animal's.
     invariant if is_clear { keep_out(watches.items, _yards) }
 
     side = today.sides[Animal(number)]
