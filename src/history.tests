@@ -22,7 +22,7 @@ test "animals that arrive together on three days are a group, from the first of 
     == ["", "G1=ab G2=xy", "G1=ab G2=xy", "G1=ab G2=xy"]
 }
 
-test "but not for a founder that was still in another group then" {
+test "a new group doesn't count from its first day for a founder that was then in another" {
   days = times(3, "n:abcd") + ["n:abc s:d"] + times(3, "n:abc s:dpq")
   expect daily_groups(days)[3..] == ["G1=abcd", "G1=abcd G2=pq", "G1=abc G2=dpq", "G1=abc G2=dpq"]
 }
@@ -74,12 +74,12 @@ test "shared visits on one day, or on days that aren't in a row, merge nothing" 
   expect later_changes(times(3, two_mobs) + [shared, shared, two_mobs, shared, shared]) == []
 }
 
-test "a day without readings doesn't start the count again" {
+test "a day without readings doesn't restart the count of days toward a merge" {
   days = times(3, two_mobs) + ["n:abcdxyz", "n:", "n:abcdxyz", "n:abcdxyz"]
   expect later_changes(days) == ["7 since 4: merged(2, 1) xyz"]
 }
 
-test "but the evidence has to be within 14 logged days" {
+test "the evidence for a merge has to be within 14 logged days" {
   together = "n:abcdxyz"
   start = times(3, two_mobs) + [together, together]
   expect later_changes(start + times(11, "n:") + [together]) == ["17 since 4: merged(2, 1) xyz"]
@@ -92,7 +92,7 @@ test "it takes more than half of a group to merge it" {
   expect later_changes(start + times(3, "n:abcdefgwxy s:wxyz")) == ["6 since 4: merged(2, 1) wxyz"]
 }
 
-test "and two of a group to draw a newcomer in" {
+test "it takes two of a group to draw a newcomer in" {
   expect later_changes(times(3, two_mobs) + times(3, "n:abcd e:aq")) == []
   expect later_changes(times(3, two_mobs) + times(3, "n:abcd e:abq")) == ["6 since 4: joined(1) q"]
 }
@@ -101,7 +101,7 @@ test "an animal that drinks with two groups doesn't merge them" {
   expect later_changes(times(3, two_mobs) + times(9, "n:abcd s:axyz")) == []
 }
 
-test "nor does one that's read elsewhere while its own group's reader is dead" {
+test "an animal that's read elsewhere while its own group's reader is dead merges nothing" {
   expect later_changes(times(3, two_mobs) + times(9, "s:axyz")) == []
 }
 
@@ -110,14 +110,14 @@ test "a group that drinks with two others merges with just one" {
   expect last_groups(days) == "G1=abcdefpq G3=uvwxyz"
 }
 
-test "unless it has joined one, and is at least half as many as the other" {
+test "a group merges two others if it has joined one, and is at least half as many as the other" {
   days = times(3, "n:abcd s:wxyz e:pq") + times(3, "n:abcdpq s:wxyzpq")
   expect later_changes(days) == ["6 since 4: merged(2, 1) pq", "6 since 4: merged(3, 1) wxyz"]
   larger = times(3, "n:abcde s:vwxyz e:pq") + times(3, "n:abcdepq s:vwxyzpq")
   expect later_changes(larger) == ["6 since 4: merged(2, 1) pq"]
 }
 
-test "the smallest group goes first, and to the one that it saw most of" {
+test "the smallest group merges first, and into the one that it saw most of" {
   days = times(3, "n:abcde s:uvwxyz e:pq") + times(3, "n:abcdepq s:uvwxyzpq")
   expect last_groups(days) == "G1=abcde G3=pquvwxyz"
   smaller = times(3, "n:abcd s:uvwxyz e:pq") + times(3, "n:abcdpq s:uvwxyzpq")
@@ -131,12 +131,12 @@ test "a group doesn't merge on one visit with the group that some of its old mem
   expect later_changes(moved + times(3, met))[1..] == ["9 since 7: merged(1, 2) abef"]
 }
 
-test "nor do the parts of a split merge again on one visit" {
+test "the parts of a split don't merge again on one visit" {
   split = times(3, "e:abcdef") + times(3, "e:ab n:cd")
   expect later_changes(split + ["n:abcdef"]) == ["6 since 4: split(1, 2) cd"]
 }
 
-test "nor do visits with a third group count for one that it only ran with afterward" {
+test "visits with a third group don't count toward a merge with one that it only ran with later" {
   hidden = times(3, "e:ab n:wxyz") + times(2, "e:abpq n:wxyz") + times(3, "n:pqwxyz")
   expect later_changes(hidden + ["n:abpqwxyz"])
     == ["6 since 4: formed(3) pq", "8 since 6: merged(3, 2) pq"]
@@ -166,7 +166,7 @@ test "a group splits on its third day apart, and the larger part keeps its numbe
   expect later_changes(days) == ["6 since 4: split(1, 2) abc"]
 }
 
-test "parts that drink on alternate days split too" {
+test "parts that drink on alternate days split" {
   days = times(3, one_mob) + rounds(3, ["n:abc", "n:defg"])
   expect later_changes(days) == ["9 since 4: split(1, 2) abc"]
 }
@@ -183,7 +183,7 @@ test "the parts of a split have to hold more than half of the group" {
   expect later_changes(times(3, one_mob) + apart) == ["6 since 4: split(1, 2) cd"]
 }
 
-test "and to have been apart within 14 logged days" {
+test "the evidence for a split has to be within 14 logged days" {
   apart = "s:abc n:defg"
   start = times(3, one_mob) + [apart, apart]
   expect later_changes(start + times(11, "n:") + [apart]) == ["17 since 4: split(1, 2) abc"]
@@ -217,7 +217,7 @@ test "an animal that misses 14 of its group's days is dropped, and the rest can 
   expect later_changes(days) == ["17 since 17: dropped(1) cde", "19 since 17: merged(1, 2) ab"]
 }
 
-test "one reading starts that count again" {
+test "one reading restarts the count of days toward being dropped" {
   away = times(13, "n:abc s:xyz")
   expect later_changes(times(3, two_mobs) + away + [two_mobs] + away) == []
 }
@@ -357,7 +357,7 @@ test "whatever is read, animals only come together after --confirm-days of share
   expect_enough_shared_visits(herds)
 }
 
-test "even on ranches where a founder has just left another group" {
+test "a founder that has just left another group still needs --confirm-days of shared visits" {
   expect_enough_shared_visits(Herds { seed: 3580, day_count: 42, calm: 1, confirm: 5 })
   expect_enough_shared_visits(Herds { seed: 3643, day_count: 43, calm: 1, confirm: 6 })
 }

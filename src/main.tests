@@ -195,7 +195,8 @@ test "a mob that gets through a fence and keeps to itself for a day still raises
   })
 }
 
-test "so does one that keeps to itself for 7 days, but not for 8" with scenarios {
+test "a mob through a fence raises the sign after keeping to itself for 7 days, but not for 8"
+    with scenarios {
   days = times(4, "north:AB south:CD east:PQ west:RS")
     + times(7, "north:AB north:CD east:PQ east:RS")
     + ["north:ABCD east:PQ east:RS", "north:ABCD east:PQRS", "north:AB north:CD east:PQRS"]
@@ -306,7 +307,8 @@ test "after a merge, the troughs that the other mob left don't hold back an alar
   })
 }
 
-test "but a dead reader alongside the water that they now share does" with scenarios {
+test "after a merge, a dead reader alongside the water that they now share holds back an alarm"
+    with scenarios {
   days = times(5, two_troughs_apart)
     + times(3, "south:ABCDXPQR north:")
     + times(5, "south:ABCDPQR north:")
@@ -409,7 +411,8 @@ test "a second-day drinker is overdue after 4 missed days" with scenarios {
   expect_only_x_overdue(second_day_drinker() + times(5, without_x), "2026-03-13")
 }
 
-test "or after --missed-days, if that's more" with scenarios {
+test "a second-day drinker isn't overdue until --missed-days, if that's more than 4"
+    with scenarios {
   days = second_day_drinker() + times(7, without_x)
   expect_only_x_overdue(days, "2026-03-14", "--missed-days 5 strays log.csv")
 }
@@ -419,7 +422,7 @@ test "one skip makes no habit" with scenarios {
   expect_only_x_overdue(days, "2026-03-11")
 }
 
-test "nor do the days on which the whole group stays away" with scenarios {
+test "days on which the whole group stays away make no habit" with scenarios {
   days = rounds(5, [with_x, "north:"]) + rounds(2, [without_x, "north:"])
   expect_only_x_overdue(days, "2026-03-13")
 }
@@ -460,7 +463,8 @@ test "two outages don't wear off a third-day drinker's habit" with scenarios {
   })
 }
 
-test "nor does rain wear off a second-day drinker's, or delay a daily one's alarm" with scenarios {
+test "rain neither wears off a second-day drinker's habit, nor delays a daily one's alarm"
+    with scenarios {
   days = rounds(5, ["north:ABCZ", "north:ABCZX"])
     + rounds(2, ["north:", "north:ABCZX"])
     + times(3, without_x)
@@ -1415,7 +1419,8 @@ test "sale cattle that go home from the yards raise no sign" with scenarios {
   })
 }
 
-test "nor does one that had joined another mob's group there" with scenarios {
+test "an animal that joined another mob's group in the yards raises no sign by going home"
+    with scenarios {
   home = "north:ABCD south:OPQRSTUVWXYZ"
   days = times(3, home) + times(3, "north:BCD yards:AOPQRSTUVWXYZ") + times(3, home)
   with_log(csv_of(days, minutes_apart: 1), () => {
@@ -1431,7 +1436,7 @@ test "nor does one that had joined another mob's group there" with scenarios {
   })
 }
 
-test "nor does a drafted animal that once drinks alone" with scenarios {
+test "a drafted animal that once drinks alone raises no sign" with scenarios {
   drafted = "north:ABCDEF south:PQR"
   days = rounds(3, ["north:ABCDEFPQRX", "north:ABCDEFPQR"])
     + ["north:ABCDEFPQRX", drafted, "north:ABCDEF south:PQR south:X", drafted]
@@ -1448,7 +1453,8 @@ test "nor does a drafted animal that once drinks alone" with scenarios {
   })
 }
 
-test "but a draft that has drunk in its own paddock, and then breaks back, does" with scenarios {
+test "a draft that has drunk in its own paddock, and then breaks back, raises the sign"
+    with scenarios {
   days = drafts_yarded()
     + times(3, "north:ABCD creek:PQRS dam:EFTU")
     + times(2, "north:ABCDEF creek:PQRS dam:TU")

@@ -23,7 +23,7 @@ test "groups with separate water that start to meet suggest a broken fence, befo
   expect mixings_after(fenced, times(9, "s:abcdwxyz")) == ["4-6 3 fence"]
 }
 
-test "so does a trickle of animals that never merges the groups" {
+test "a trickle of animals that never merges the groups suggests a broken fence" {
   expect mixings_after(fenced, ["n:bcd s:awxyz", fenced, "n:abcdz s:wxy"]) == ["4-6 2 fence"]
 }
 
@@ -52,7 +52,7 @@ test "a meeting at shared water doesn't hide a fence that breaks after they've b
   expect mixings_after(neighbors, days) == ["4-4 1 shared_water", "8-9 2 fence"]
 }
 
-test "nor does one that couldn't be judged" {
+test "a meeting that couldn't be judged doesn't hide a fence that breaks later" {
   ranch = ranch_of(["n:abcdwxyz"] + times(5, fenced) + times(2, "s:abcdwxyz"))
   expect judge_mixings(ranch).map(each => each.verdict) == [:unknown, :fence]
 }
@@ -68,7 +68,7 @@ test "a group's water is where it did at least a tenth of its drinking" {
   expect mixings_after(both_south, eleventh + met) == ["7-8 2 fence"]
 }
 
-test "on the last three days that it drank" {
+test "a group's water goes by the last three days that it drank" {
   met = times(2, "s:abcdwxyz")
   expect mixings_after(both_south, times(2, fenced) + met) == ["6-7 2 shared_water"]
   expect mixings_after(both_south, times(3, fenced) + met) == ["7-8 2 fence"]
@@ -113,12 +113,12 @@ test "an animal that was unread during a split, and turns up in the new group, b
   expect mixings_after("n:abcdxyz", split + times(2, "n:bcd s:axyz")) == ["7-8 2 fence"]
 }
 
-test "one meeting of such animals doesn't excuse the rest of a mixing" {
+test "one meeting of animals that were unread in a split doesn't excuse the rest of a mixing" {
   days = times(3, "n:abcd s:xy") + ["n:abcd s:xyz", "n:bcd s:axyz"]
   expect mixings_after("n:abcdxyz", days) == ["7-8 2 fence"]
 }
 
-test "the excuse lasts for 14 days after the split" {
+test "an animal that was unread during a split is excused for 14 days after it" {
   split = times(3, "n:abcd s:xy")
   turned_up: List<Text> = ["n:abcd s:xyz"]
   waiting = "s:xy"
@@ -126,13 +126,13 @@ test "the excuse lasts for 14 days after the split" {
   expect mixings_after("n:abcdxyz", split + times(14, waiting) + turned_up) == ["21-21 1 one_day"]
 }
 
-test "and isn't for an animal that was read on any day of the split" {
+test "a split doesn't excuse an animal that was read on any of its days" {
   var split = times(3, "n:abcd s:xy")
   split[each(0..3)] = "n:abcdz s:xy"
   expect mixings_after("n:abcdxyz", split + times(2, "n:abcd s:xyz")) == ["7-8 2 fence"]
 }
 
-test "nor for one that has since been read on its own side of the fence" {
+test "a split doesn't excuse an animal that has since been read on its own side of the fence" {
   split = times(3, "n:abcd s:xy")
   crossed = times(2, "n:abcd s:xyz")
   expect mixings_after("n:abcdxyz", split + times(5, "n:abcdz s:xy") + crossed) == ["12-13 2 fence"]
@@ -153,7 +153,10 @@ test "whatever is read, each visit that two groups shared is listed once" (herds
   expect_each_meeting(herds.ranch())
 }
 
-test "unless it was at a yard" (herds: Herds, yards: Yards) {
+test "whatever is read, each visit that two groups shared is listed once, unless it was at a yard" (
+  herds: Herds,
+  yards: Yards,
+) {
   expect_each_meeting(herds.ranch(yards.names()))
 }
 
@@ -254,7 +257,10 @@ test "on any ranch, a mixing starts and is judged by the latest separate water w
   expect_model_verdicts(ranch)
 }
 
-test "and a yard is no part of that water" (herds: Herds, yards: Yards) {
+test "on any ranch, a yard is no part of the water that a mixing is judged by" (
+  herds: Herds,
+  yards: Yards,
+) {
   ranch = herds.ranch(yards.names())
   expect_model_water(ranch)
   expect_model_verdicts(ranch)
@@ -364,7 +370,7 @@ test "a day at the yards isn't one of the three that a group's water goes by" {
   expect mixings_after(neighbors, yarded + times(2, "s:abcdwxyz")) == ["16-17 2 shared_water"]
 }
 
-test "but it's one of the days that are looked back over" {
+test "a day at the yards is one of those that are looked back over for a group's water" {
   met = times(2, "s:abcdwxyz")
   expect mixings_after(fenced, times(20, "yard:abcd s:wxyz") + met) == ["24-25 2 fence"]
   expect mixings_after(fenced, times(21, "yard:abcd s:wxyz") + met) == ["25-26 2 unknown"]
@@ -433,7 +439,7 @@ test "however a drafted animal drinks in its new paddock, it raises no sign" (da
   expect not found.any(mixing => mixing.ends_with("fence"))
 }
 
-test "nor do two whole mobs that are then sent home" {
+test "two whole mobs that are yarded together, and then sent home, meet nowhere" {
   expect mixings_after(fenced, times(each(1, 2, 3, 20), "yard:abcdwxyz") + times(6, fenced)) == []
 }
 
@@ -445,11 +451,11 @@ test "an animal that's yarded with another mob until it joins it is only rejoini
   expect mixings_after(mobs, times(3, a_yarded) + times(3, mobs)) == ["7-9 3 rejoining"]
 }
 
-test "that changes no other verdict" {
+test "an animal that rejoins its mob on just one day leaves the verdict at one day only" {
   expect mixings_after(mobs, times(3, a_yarded) + [mobs]) == ["7-7 1 one_day"]
 }
 
-test "nor is it rejoining a mob that it was never parted from, or with one that wasn't" {
+test "an animal isn't rejoining a mob that it never left, or beside another that never left it" {
   third = "e:efgh"
   yarded = "{a_yarded} {third}"
   start = "{mobs} {third}"
@@ -458,20 +464,20 @@ test "nor is it rejoining a mob that it was never parted from, or with one that 
     == ["7-8 2 fence"]
 }
 
-test "it stops rejoining at its first reading at its own group's water, and no sooner" {
+test "an animal stops rejoining at its first reading at its own group's water, and no sooner" {
   yarded = times(3, a_yarded) + [mobs]
   expect mixings_after(mobs, yarded + ["s:a {mobs}"]) == ["7-8 2 fence"]
   expect mixings_after(mobs, yarded + ["{mobs} s:a"]) == ["7-8 2 rejoining"]
 }
 
-test "or 14 days after the parting was confirmed" {
+test "an animal stops rejoining 14 days after the parting was confirmed" {
   split = ["n:abcd s:xy s:z"] + times(2, "n:abcd s:xy")
   met = times(2, "n:abcd s:xyz")
   expect mixings_after("n:abcdxyz", split + times(12, "s:xy") + met) == ["19-20 2 rejoining"]
   expect mixings_after("n:abcdxyz", split + times(13, "s:xy") + met) == ["20-21 2 fence"]
 }
 
-test "or after its last reading at a yard, if that's later, though not one after the meeting" {
+test "an animal can rejoin for 14 days after its last reading at a yard before the meeting" {
   yarded = times(3, a_yarded) + times(9, "n:bcd s:opqrstuvwxyz") + ["yard:aopqrstuvwxyz"]
   expect mixings_after(mobs, yarded + times(12, "n:bcd") + times(2, mobs)) == ["29-30 2 rejoining"]
   expect mixings_after(mobs, yarded + times(13, "n:bcd") + times(2, mobs) + ["yard:a"])

@@ -72,7 +72,7 @@ test "a bad row is refused with its line" {
   expect load([each("", "time,tag\n", early)]) fails BadRow { line: 1, .. }
 }
 
-test "so is one with too few cells, or too many" {
+test "a row with too few cells, or too many, is refused with its line" {
   row = each("2026-03-01 06:00,north", "2026-03-01 06:00,north,a,12")
   expect load([header + early + row]) fails BadRow { line: 3, .. }
 }

@@ -61,17 +61,17 @@ test "an animal may be drinking at its group's other trough, however long that r
   expect strays_in(days) == ["d silent e"]
 }
 
-test "nor is that trough forgotten when both readers die and only one is mended" {
+test "a dead reader's trough isn't forgotten when both readers die and only one is mended" {
   days = times(3, "n:abcd e:abc") + times(10, "s:") + times(2, all) + times(4, without_d)
   expect strays_in(days) == ["d silent e"]
 }
 
-test "nor when the group goes from one of the paddock's other troughs to another, and back" {
+test "a dead reader's trough isn't forgotten while the group goes between its paddock's others" {
   days = times(3, "n:abcd w:abcd e:abcd") + times(8, "n: w:abcd") + times(8, "n:abcd w:")
   expect strays_in(days + times(3, "n:abc w:")) == ["d silent e"]
 }
 
-test "a dead reader at a trough that only the animal uses excuses it too" {
+test "a dead reader at a trough that only the animal uses excuses it" {
   alone = times(3, all) + times(4, "n:abc e:d")
   expect strays_in(alone + times(4, without_d)) == ["d silent e"]
   expect strays_in(alone + times(4, "n:abc e:")) == ["d overdue 9"]
@@ -86,14 +86,14 @@ test "a newcomer is excused by a reader of its group's that died before it came"
   expect strays_in(days) == ["d silent e", "x silent e"]
 }
 
-test "so is an animal of a group that merged, whichever group kept its number" {
+test "after a merge, the hosts' dead reader excuses a visitor, whichever group kept its number" {
   visitors = each("xy", "uvwxyz")
   merged = times(3, "n:abcd e:abcd s:{visitors}") + times(4, "n:abcd{visitors} s:")
   days = merged + times(4, "n:abcd{visitors.replace("x", "")} s:")
   expect strays_in(days) == ["x silent e"]
 }
 
-test "but a silent trough that the others left behind when they came excuses only them" {
+test "a silent trough that the others left behind when they came excuses only them" {
   days = times(3, "n:abcd s:xyz") + times(3, "n:abcdxyz") + times(3, "n:abcyz")
   expect strays_in(days) == ["d overdue 8", "x silent s"]
 }
@@ -104,12 +104,12 @@ test "the troughs that a mob left still excuse its own members, even one that ca
   expect strays_in(merged + times(3, "n:abcuv s:")) == ["d overdue 11", "w silent e", "x silent e"]
 }
 
-test "but not one that came after they left, whenever another newcomer first drank with them" {
+test "troughs that a mob left don't excuse a later newcomer, whenever another first drank with it" {
   left = times(3, "s:abcd e:abcd") + ["s:abcdx e:abcd", "s:abcd e:abcd"] + times(2, "n:abcdy")
   expect strays_in(left + times(2, "n:abcdxy") + times(3, "n:abcdx")) == ["y overdue 11"]
 }
 
-test "nor does an animal that changes groups bring its old group's trough to the new one" {
+test "an animal that changes groups doesn't bring its old group's trough to the new one" {
   moved = times(3, "n:abcd s:xyz") + times(3, "n:abcdx s:yz")
   expect strays_in(moved + times(3, "n:abcx w:yz")) == ["d overdue 8"]
 
@@ -118,12 +118,12 @@ test "nor does an animal that changes groups bring its old group's trough to the
   expect strays_in(joined + times(3, "n:abcx w:yz")) == ["d overdue 11"]
 }
 
-test "nor does one that founds a group" {
+test "an animal that founds a group doesn't bring its old group's trough to it" {
   founded = times(3, all) + times(3, "n:abc s:d") + times(4, "n:abc s:dpq")
   expect strays_in(founded + times(4, "w:abc s:dq")) == ["p overdue 12"]
 }
 
-test "but founders that never had a group share the water that they used before it formed" {
+test "founders that never had a group share the water that they used before it formed" {
   founded = times(3, "n:p n:q e:p") + times(3, "n:pq")
   expect strays_in(founded + times(3, "n:pqx") + times(4, "n:pq")) == ["x silent e"]
 }
@@ -150,11 +150,11 @@ test "a trough is forgotten once its reader has shown for a week that the group 
   expect strays_in(days) == ["d overdue 13"]
 }
 
-test "and a week after the group has moved paddock" {
+test "a trough is forgotten a week after the group has moved paddock" {
   expect strays_in(times(3, "e:abcd") + times(8, all) + times(3, without_d)) == ["d overdue 13"]
 }
 
-test "but no sooner" {
+test "a trough isn't forgotten before a whole week away, or a whole week of its reader working" {
   expect strays_in(times(3, "e:abcd") + times(7, all) + times(3, without_d)) == ["d silent e"]
 
   // This reader works for a few days after the trough's last use, and then dies.
@@ -185,14 +185,14 @@ test "nobody is overdue while most of the group stays away" {
     == ["b group away", "c group away", "d group away"]
 }
 
-test "half of the rest of its group is enough" {
+test "a group has drunk without an animal if half of the rest of it came" {
   expect strays_in(times(3, "n:abcde") + times(3, "n:ab")).has("d overdue 5")
   expect strays_in(times(3, "n:abcdef") + times(3, "n:ab")).has("d group away")
   expect strays_in(times(3, "n:ad") + times(3, "n:a")) == ["d overdue 5"]
   expect strays_in(times(3, "n:ad") + times(3, "n:")) == ["a group away", "d group away"]
 }
 
-test "an animal that has left its group needs half of all of it" {
+test "a group has drunk without an animal that left it only if half of all of it came" {
   expect strays_in(times(3, "n:abcde") + times(3, "n:abce n:d") + times(3, "n:ab"))
     .has("d overdue 8")
   expect strays_in(times(3, all) + times(3, "n:abc n:d") + times(3, "n:a")).has("d group away")
@@ -204,7 +204,7 @@ test "an animal that drank alone before it vanished is judged by its last group"
   expect strays_in(times(3, "n:abc n:d") + times(3, without_d)) == ["d no group"]
 }
 
-test "and still is when that group has merged into another" {
+test "an animal that left its group is judged by the one that its group merged into" {
   left = times(3, "n:abcd s:wxyz e:mnopqrst") + times(3, "n:abc n:d s:wxyz e:mnopqrst")
   once = left + times(3, "n:abcwxyz n:d s: e:mnopqrst")
   expect strays_in(once + times(3, "n:abcwxyz s: e:mnopqrst")) == ["d overdue 11"]
@@ -212,7 +212,7 @@ test "and still is when that group has merged into another" {
   expect strays_in(twice + times(3, "n:abcmnopqrstwxyz s: e:")) == ["d overdue 14"]
 }
 
-test "from the very day of the merge" {
+test "an animal that left its group is judged by the merged one from the very day of the merge" {
   left = times(3, "n:abcd s:wxyz") + times(3, "n:abc n:d s:wxyz")
   expect strays_in(left + ["n:abcwxyz n:d s:"] + times(3, "n:abcwxyz s:")) == ["d overdue 9"]
 }
@@ -228,13 +228,13 @@ fn said_of(tag: Str, days: [Text], needed: MissedDays = 2) -> List<Text> {
   strays_in(days, needed).filter(stray => stray.starts_with(tag))
 }
 
-test "unless over half of those that were in it form a new one" {
+test "an animal whose group has ended is judged by a new one that over half of it forms" {
   expect said_of("x", after_long_outage() + times(4, "n:abcd e:")) == ["x overdue 20"]
   expect said_of("x", after_long_outage() + times(4, "n:abc e:")) == ["x silent n"]
   expect said_of("x", after_long_outage() + times(4, "n:abcpqrs e:")) == ["x silent n"]
 }
 
-test "which goes on judging it if it's read again, and after a merge" {
+test "a group that formed again goes on judging an animal that's read again, and after a merge" {
   again = after_long_outage() + times(3, "n:abcd e:") + ["n:abcd e:x"]
   expect said_of("x", again + times(3, "n:abcd e:")) == ["x overdue 20 back 21", "x overdue 23"]
 
@@ -269,13 +269,13 @@ test "a day on which a dead reader hides the group neither shortens a habit nor 
   expect strays_in(days + outage + outage + times(3, without_d)) == ["d skips 1"]
 }
 
-test "nor does a day on which the group stayed away from a working reader" {
+test "a day on which the group stayed away from a working reader doesn't change a habit" {
   days = times(3, all) + rounds(3, [without_d, all]) + rounds(2, [each("n:", "n:a"), all])
   expect strays_in(days + times(3, without_d)) == ["d skips 1"]
   expect strays_in(days + times(2, all) + times(3, without_d)) == ["d overdue 17"]
 }
 
-test "but shorter skips in which the group drank do, though one of its readers was dead" {
+test "shorter skips in which the group drank shorten a habit, though one of its readers was dead" {
   days = times(3, "n:abcd e:abc") + rounds(2, [without_d, without_d, all]) + [without_d, all]
   later = [without_d, "n:abcd e:"] + times(5, "n:abc e:")
   expect strays_in(days + later) == ["d overdue 17"]
@@ -502,7 +502,7 @@ test "however a group parts, the other part's trough holds back no alarm of one 
   expect said_of("a", days) == ["a overdue {days.size - 1}"]
 }
 
-test "even if it's lost before the parting is confirmed, unless it's been unread all along" (
+test "one that stayed is overdue even if lost while its group parts, unless unread all along" (
   leaving: Leaving,
 ) {
   days = Separation { leaving, unseen: 0, apart: 3 }.days() + times(3, "n:abcdefgh")
@@ -514,7 +514,7 @@ test "even if it's lost before the parting is confirmed, unless it's been unread
     == [if last_read == 3 { "a silent s" } else { "a overdue {last_read + 3}" }]
 }
 
-test "nor does a trough that only those who stayed have used hold back the alarm of one that left" (
+test "a trough that only those who stayed have used holds back no alarm of one that left" (
   separation: Separation,
 ) {
   // The rest go to e as the leavers go to s. Both n and s are heard from throughout.
@@ -550,7 +550,7 @@ test "a draft that comes back is still excused by its holding paddock, and the r
   expect strays_in(days + times(3, "n:abcpq")) == ["d overdue 19", "r silent s"]
 }
 
-test "but if the rest join it there, that paddock's dead reader excuses them, even after a sale" {
+test "if the rest join a draft, its paddock's dead reader excuses them, even after a sale" {
   apart = times(3, "n:abcdpqr") + times(2, "n:abcd s:pqr e:pqr") + ["n:abcd s:pqr"]
   joined = apart + times(5, "n: s:abcdpqr")
   expect strays_in(joined + times(3, "n: s:abcpqr")) == ["d silent e"]
@@ -926,11 +926,18 @@ test "on any ranch, nobody is overdue too soon or too late" (herds: Herds, neede
   expect_timely_alarms(herds.ranch(), needed)
 }
 
-test "nor when some of its animals are sold or die" (herds: Herds, needed: FewMissedDays) {
+test "on any ranch with sales and deaths, nobody is overdue too soon or too late" (
+  herds: Herds,
+  needed: FewMissedDays,
+) {
   expect_timely_alarms(herds.ranch_with_sales(), needed)
 }
 
-test "nor when some of its troughs are yards" (herds: Herds, yards: Yards, needed: FewMissedDays) {
+test "on any ranch with yards, nobody is overdue too soon or too late" (
+  herds: Herds,
+  yards: Yards,
+  needed: FewMissedDays,
+) {
   expect_timely_alarms(herds.ranch_with_sales(yards.names()), needed)
 }
 
@@ -997,13 +1004,13 @@ test "a dead reader goes on excusing a group after all that were seen at it are 
   expect strays_in(days, book: old_hands_sold) == ["r silent e"]
 }
 
-test "it excuses those that come after the sale too, even when their hosts are sold in turn" {
+test "a handed-down trough excuses later newcomers, even when their hosts are sold in turn" {
   days = with_newcomers() + times(5, "n:pqrxyz") + times(9, "n:xyz") + times(3, "n:xy")
   expect strays_in(days, book: old_hands_sold + ["13 p sold", "13 q sold", "13 r died"])
     == ["z silent e"]
 }
 
-test "and those that ran with their hosts elsewhere, back when it was last used" {
+test "a trough is handed down to those that were with its heirs elsewhere when it was last used" {
   days = times(3, "n:ab e:ab s:pqrwxyz")
     + times(4, "n:abpqr s:wxyz")
     + times(2, "n:pqr s:wxyz")
@@ -1014,7 +1021,7 @@ test "and those that ran with their hosts elsewhere, back when it was last used"
   expect strays_in(days, book: entries) == ["z silent e"]
 }
 
-test "until it has worked for a week, or the group has moved" {
+test "a handed-down trough stops counting once its reader works for a week, or the group moves" {
   mended = with_newcomers() + times(8, "n:pqr e:") + times(3, "n:pq")
   expect strays_in(mended, book: old_hands_sold) == ["r overdue 17"]
   moved = with_newcomers() + times(9, "w:pqr") + times(3, "w:pq")
@@ -1033,7 +1040,7 @@ test "a yard that an animal or its group has been through holds back no alarm" {
   expect strays_in(days, yards: ["yard"]) == ["d overdue 6"]
 }
 
-test "nor does one that its group goes through while it's missing, or that it turns up at" {
+test "a yard holds back no alarm if an animal turns up there, or its group goes through meanwhile" {
   missing = times(3, all) + times(3, "n: yard:abc")
   expect strays_in(missing, yards: ["yard"]) == ["d overdue 5"]
   expect strays_in(times(3, all) + times(3, without_d) + ["n:abc yard:d"], yards: ["yard"])
@@ -1051,7 +1058,7 @@ test "a paddock that a mob has left isn't kept by a yard that it goes on using" 
   expect strays_in(days, yards: ["yard"]) == ["d overdue 13"]
 }
 
-test "nor does a yard pass one mob's old trough to another that it merges with there" {
+test "a yard doesn't pass one mob's old trough to another that it merges with there" {
   before = times(3, "yard:abcd yard:wxyz n:abcd s:wxyz")
   merged = before + times(3, "yard:abcdwxyz") + ["n:abcdwxyz"]
   expect strays_in(merged + times(3, "n:abcwyz"), yards: ["yard"]) == ["d overdue 9", "x silent s"]
@@ -1065,7 +1072,7 @@ test "an animal that was last read at a yard may still be in it, so that reader 
   expect strays_in(drafted + times(3, "n:abc yard:"), yards: ["yard"]) == ["d overdue 6"]
 }
 
-test "and the days that it may have spent there unread don't shorten its habit" {
+test "days that an animal may have spent unread in a yard don't shorten its habit" {
   habit = times(3, all) + rounds(3, [without_d, all])
   days = habit + [without_d, "yard:abcd", "n:", "yard:abcd", "n:", all] + times(3, without_d)
   expect strays_in(days, yards: ["yard"]) == ["d skips 1"]
@@ -1077,7 +1084,7 @@ test "a stay in the yards doesn't make a group forget its paddock's dead reader"
   expect strays_in(paddock + away + [all] + times(3, without_d), yards: ["yard"]) == ["d silent e"]
 }
 
-test "unless it goes from there to wholly different water" {
+test "a group that goes from the yards to wholly different water forgets its old paddock" {
   days = times(3, "n:abcd e:abcd") + times(10, "yard:abcd") + ["w:abcd"] + times(3, "w:abc")
   expect strays_in(days, yards: ["yard"]) == ["d overdue 16"]
 }
@@ -1090,7 +1097,7 @@ test "the paddock doesn't excuse an animal once its group has been yarded for ov
     == ["d overdue 13"]
 }
 
-test "until the group is let out again" {
+test "the paddock excuses an animal again once its group is let out of the yards" {
   days = times(3, "n:abcd e:abcd") + times(8, "yard:abcd") + times(3, "n:abc yard:")
   expect strays_in(days, yards: ["yard"]) == ["d silent e, n"]
 }
