@@ -1,6 +1,7 @@
 // These tests run the real main on a simulated machine.
 import server/scenarios { CommandResult, run_command, write_file }
 import ./calendar { day_text }
+import ./habit { with_x, without_x }
 import ./herds { Herds, Yards }
 import ./sketch { book_of, csv_of, day, lost_tag_rows, rounds, section_of, times }
 
@@ -12,11 +13,11 @@ const morning = """
   2026-03-01 06:20,north,a1
   """
 
-fn with_log(log: Str, scene: fn()) {
+pub fn with_log(log: Str, scene: fn()) {
   scenarios.run(main, autostart: false, files: [("log.csv", log)], scene)
 }
 
-fn printed(lines: Str) -> CommandResult { CommandResult { stdout: "{lines}\n" } }
+pub fn printed(lines: Str) -> CommandResult { CommandResult { stdout: "{lines}\n" } }
 
 fn refused(message: Str) -> CommandResult {
   CommandResult { exit_code: 2, stderr: "cattle: {message}\n" }
@@ -342,176 +343,6 @@ test "a stray that's lost in a long outage is judged by the group that its mob f
         X    G1     2026-03-04 06:05  north  overdue since 2026-03-21
 
       Unread, but unconfirmed: none
-
-      Were overdue, and came back: none
-      """)
-  })
-}
-
-// A, B and C drink daily. X joins them every second day, from 1 to 9 March.
-const with_x = "north:ABCX"
-const without_x = "north:ABC"
-
-fn second_day_drinker() -> List<Text> { [with_x] + rounds(4, [without_x, with_x]) }
-
-test "one missed reading doesn't make a stray of a second-day drinker" with scenarios {
-  days = second_day_drinker() + times(3, without_x) + rounds(2, [with_x, without_x])
-  with_log(csv_of(days), () => {
-    expect run_command("strays log.csv") == printed("""
-      Overdue: none
-
-      Unread, but unconfirmed: none
-
-      Were overdue, and came back: none
-      """)
-  })
-}
-
-test "a second-day drinker is unconfirmed while a daily one is overdue" with scenarios {
-  days = ["north:ABCXY"] + rounds(4, ["north:ABCY", "north:ABCXY"]) + times(4, without_x)
-  with_log(csv_of(days), () => {
-    expect run_command("strays log.csv") == printed("""
-      Overdue:
-        Tag  Group  Last read         At     Status
-        Y    G1     2026-03-09 06:00  north  overdue since 2026-03-11
-
-      Unread, but unconfirmed:
-        Tag  Group  Last read         At     Status
-        X    G1     2026-03-09 06:00  north  usually skips 1 day
-
-      Were overdue, and came back: none
-      """)
-
-    expect run_command("report log.csv").stdout.contains("""
-      Overdue:
-        Tag  Group  Last read         At     Status
-        Y    G1     2026-03-09 06:00  north  overdue since 2026-03-11
-
-      Unread, but unconfirmed:
-        1 head of G1, last read 2026-03-09, usually skips 1 day: X
-      """)
-  })
-}
-
-fn expect_only_x_overdue(days: [Text], since: Str, command: Str = "strays log.csv") {
-  with_log(csv_of(days), () => {
-    expect run_command(command) == printed("""
-      Overdue:
-        Tag  Group  Last read         At     Status
-        X    G1     2026-03-09 06:00  north  overdue since {since}
-
-      Unread, but unconfirmed: none
-
-      Were overdue, and came back: none
-      """)
-  })
-}
-
-test "a second-day drinker is overdue after 4 missed days" with scenarios {
-  expect_only_x_overdue(second_day_drinker() + times(5, without_x), "2026-03-13")
-}
-
-test "a second-day drinker isn't overdue until --missed-days, if that's more than 4"
-    with scenarios {
-  days = second_day_drinker() + times(7, without_x)
-  expect_only_x_overdue(days, "2026-03-14", "--missed-days 5 strays log.csv")
-}
-
-test "one skip makes no habit" with scenarios {
-  days = times(7, with_x) + [without_x, with_x] + times(3, without_x)
-  expect_only_x_overdue(days, "2026-03-11")
-}
-
-test "days on which the whole group stays away make no habit" with scenarios {
-  days = rounds(5, [with_x, "north:"]) + rounds(2, [without_x, "north:"])
-  expect_only_x_overdue(days, "2026-03-13")
-}
-
-test "a past absence is judged by the habit that came before it" with scenarios {
-  days = times(3, with_x) + rounds(3, [without_x, without_x, with_x]) + times(6, without_x)
-  with_log(csv_of(days), () => {
-    expect run_command("strays log.csv") == printed("""
-      Overdue: none
-
-      Unread, but unconfirmed:
-        Tag  Group  Last read         At     Status
-        X    G1     2026-03-12 06:00  north  usually skips 2 days
-
-      Were overdue, and came back:
-        Tag  Group  Last read         At     Status
-        X    G1     2026-03-03 06:00  north  overdue since 2026-03-05, back 2026-03-06
-        X    G1     2026-03-06 06:00  north  overdue since 2026-03-08, back 2026-03-09
-      """)
-  })
-}
-
-test "two outages don't wear off a third-day drinker's habit" with scenarios {
-  round: List<Text> = [without_x, without_x, with_x]
-  outage: List<Text> = ["south:", "south:", with_x]
-  days = times(3, with_x) + round.repeat(4) + outage.repeat(2) + round.repeat(3)
-  with_log(csv_of(days), () => {
-    expect run_command("strays log.csv") == printed("""
-      Overdue: none
-
-      Unread, but unconfirmed: none
-
-      Were overdue, and came back:
-        Tag  Group  Last read         At     Status
-        X    G1     2026-03-03 06:00  north  overdue since 2026-03-05, back 2026-03-06
-        X    G1     2026-03-06 06:00  north  overdue since 2026-03-08, back 2026-03-09
-      """)
-  })
-}
-
-test "rain neither wears off a second-day drinker's habit, nor delays a daily one's alarm"
-    with scenarios {
-  days = rounds(5, ["north:ABCZ", "north:ABCZX"])
-    + rounds(2, ["north:", "north:ABCZX"])
-    + times(3, without_x)
-    + [with_x, without_x, with_x]
-  with_log(csv_of(days, minutes_apart: 1), () => {
-    expect run_command("strays log.csv") == printed("""
-      Overdue:
-        Tag  Group  Last read         At     Status
-        Z    G1     2026-03-14 06:03  north  overdue since 2026-03-16
-
-      Unread, but unconfirmed: none
-
-      Were overdue, and came back: none
-      """)
-  })
-}
-
-test "days with no rows neither shorten a habit, nor give a daily drinker one" with scenarios {
-  days = times(3, "north:ABCXY")
-    + rounds(3, ["north:ABCY", "north:ABCY", "north:ABCXY"])
-    + rounds(2, ["", "", "north:ABCXY"])
-    + rounds(2, [without_x, without_x, with_x])
-  with_log(csv_of(days), () => {
-    expect run_command("strays log.csv") == printed("""
-      Overdue:
-        Tag  Group  Last read         At     Status
-        Y    G1     2026-03-18 06:00  north  overdue since 2026-03-20
-
-      Unread, but unconfirmed: none
-
-      Were overdue, and came back:
-        Tag  Group  Last read         At     Status
-        X    G1     2026-03-03 06:00  north  overdue since 2026-03-05, back 2026-03-06
-        X    G1     2026-03-06 06:00  north  overdue since 2026-03-08, back 2026-03-09
-      """)
-  })
-}
-
-test "a silent reader is given as the reason before a habit is" with scenarios {
-  days = second_day_drinker() + times(3, without_x) + [""] + times(3, without_x)
-  with_log(csv_of(days), () => {
-    expect run_command("strays log.csv") == printed("""
-      Overdue: none
-
-      Unread, but unconfirmed:
-        Tag  Group  Last read         At     Status
-        X    G1     2026-03-09 06:00  north  silent reader at north
 
       Were overdue, and came back: none
       """)

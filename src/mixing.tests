@@ -1,6 +1,5 @@
 import ./calendar { day_of }
 import ./herds { Herds, Shuffles, Yards, shuffled_days }
-import ./ranch { Ranch }
 import ./sketch { day, ranch_of, times }
 import ./verdict { judge_mixings }
 

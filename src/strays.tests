@@ -1,11 +1,10 @@
 import ./herds { Herds, Shuffles, Yards, shuffled_days }
-import ./ranch { Ranch }
 import ./roster { Group, Roster }
 import ./sketch { csv_of, day, load_csv, ranch_of, rounds, times }
 import ./wording { trough_list }
 
 // Returns each stray, such as "d overdue 5" or "d silent n", apart from the sold and the dead.
-fn strays_in(
+pub fn strays_in(
   days: [Text],
   needed: MissedDays = 2,
   book: List<Text>? = none,
@@ -28,8 +27,11 @@ fn strays_in(
   })
 }
 
-const all = "n:abcd"
-const without_d = "n:abc"
+pub const all = "n:abcd"
+pub const without_d = "n:abc"
+
+pub type Health = working | dead
+pub type FewMissedDays = Int where 2 <= it <= 9
 
 test "an animal is overdue after two whole days that its group drank without it" {
   expect strays_in(times(3, all) + times(2, without_d)) == []
@@ -248,70 +250,6 @@ test "an animal that went on being read after its group ended isn't judged by th
   expect strays_in(days + times(3, "n:bcdex e:")) == ["a broke up"]
 }
 
-test "a habit is the reason only where it alone keeps an animal from being overdue" {
-  days = times(3, all) + rounds(2, [without_d, all])
-  expect strays_in(days + times(2, without_d)) == []
-  expect strays_in(days + times(3, without_d)) == ["d skips 1"]
-  expect strays_in(days + [without_d, "n:", without_d]) == ["d group away"]
-  expect strays_in(days + [without_d, without_d, "n:", without_d], needed: 3) == ["d group away"]
-}
-
-test "a skip counts the days that the group drank, even with one of its readers silent" {
-  days = times(3, "n:abcd e:abc") + rounds(2, [without_d, all]) + times(5, "n:abc e:")
-  expect strays_in(days) == ["d silent e"]
-  expect strays_in(days + ["n:abc e:"]) == ["d overdue 12"]
-}
-
-test "a day on which a dead reader hides the group neither shortens a habit nor lengthens it" {
-  days = times(3, all) + rounds(3, [without_d, all])
-  outage = times(each(1, 5), each("s:", "")) + [all]
-  expect strays_in(days + outage + times(3, without_d)) == ["d skips 1"]
-  expect strays_in(days + outage + outage + times(3, without_d)) == ["d skips 1"]
-}
-
-test "a day on which the group stayed away from a working reader doesn't change a habit" {
-  days = times(3, all) + rounds(3, [without_d, all]) + rounds(2, [each("n:", "n:a"), all])
-  expect strays_in(days + times(3, without_d)) == ["d skips 1"]
-  expect strays_in(days + times(2, all) + times(3, without_d)) == ["d overdue 17"]
-}
-
-test "shorter skips in which the group drank shorten a habit, though one of its readers was dead" {
-  days = times(3, "n:abcd e:abc") + rounds(2, [without_d, without_d, all]) + [without_d, all]
-  later = [without_d, "n:abcd e:"] + times(5, "n:abc e:")
-  expect strays_in(days + later) == ["d overdue 17"]
-}
-
-test "a skip with a hidden day in it can still lengthen a habit" {
-  days = times(3, all) + rounds(2, [without_d, "s:", without_d, all])
-  expect strays_in(days + times(3, without_d)) == ["d skips 2"]
-}
-
-test "a day is hidden whether or not the reader that it turns up at was silent beside it" {
-  days = times(3, all) + rounds(3, [without_d, all]) + ["n:", all]
-  later = ["n: e:", "n:abc e:d"] + times(3, "n:abc e:")
-  expect strays_in(days + later) == ["d skips 1"]
-  expect strays_in(days[..days.size - 1] + ["n:abcd e:"] + later) == ["d skips 1"]
-}
-
-test "one outage doesn't wear off a habit while the animal drinks at the other trough" {
-  round = times(2, "n:abc e:") + ["n:abc e:abcd"]
-  settling = times(3, "n:abc e:abcd") + round.repeat(3)
-  working = (times(2, "n:abc e:") + ["n:abc e:d"]).repeat(2)
-  dead = rounds(2, ["e:", "e:", "e:d"])
-  expect strays_in(settling + working + round.repeat(2)) == strays_in(settling)
-  expect strays_in(settling + dead + round.repeat(2)) == strays_in(settling)
-}
-
-test "a day before the animal was in a group adds nothing to a skip" {
-  days = times(3, without_d) + rounds(3, [all, without_d]) + times(2, without_d)
-  expect strays_in(days) == ["d overdue 10"]
-}
-
-test "a missed reading beside an unusual day away still raises an alarm" {
-  days = times(3, all) + rounds(3, [without_d, all]) + times(4, without_d) + [all]
-  expect strays_in(days) == ["d overdue 13 back 14"]
-}
-
 test "an absence starts from the day's last reading" {
   ranch = ranch_of(times(3, "n:abcd e:abcd") + times(3, "n:abc e:abc"))
   found = find_strays(ranch, 2)
@@ -328,7 +266,6 @@ test "a reading with a wild date makes nobody overdue" {
 // In a generated day, each of four animals drinks with the others at one of its paddock's two
 // troughs, or at both. A reader that's dead at the time logs nothing.
 type Choice = north | east | both
-type Health = working | dead
 data Stretch { choices: [Choice; 4], north: Health, east: Health, days: StretchDays }
 type StretchDays = Int where 1 <= it <= 6
 
@@ -582,149 +519,6 @@ test "whatever is read, an overdue animal was unread for two days, and no absent
     expect own.any(stray => not stray.contains("back")) == unread.join("").ends_with("---")
     if not own.is_empty() { expect unread.join("").contains("--") }
   }
-}
-
-type Habit = Int where 0 <= it <= 8
-type Rounds = Int where 0 <= it <= 3
-type FewMissedDays = Int where 2 <= it <= 9
-
-// A day on which nobody is read, because of rain or a dead reader, and where it falls.
-data Lull { reader: Health, at: u8 }
-type Lulls = List<Lull> where it.size <= 4
-
-test "one missed reading never makes a stray of an animal that keeps to its habit" (
-  habit: Habit,
-  rounds_before: Rounds,
-  rounds_after: Rounds,
-  lulls: Lulls,
-  days_cut: u8,
-  needed: FewMissedDays,
-) {
-  round = times(habit, without_d) + [all]
-  unread_round = times(habit + 1, without_d)
-  var later = round.repeat(rounds_before) + unread_round + round.repeat(1 + rounds_after)
-  for lull in lulls {
-    later.insert(Int(lull.at) % later.size, if lull.reader is :dead { "s:" } else { "n:" })
-  }
-
-  // The readings may end on any day.
-  later.truncate(later.size - Int(days_cut) % later.size)
-
-  // It takes two skips to make a habit, and those may raise alarms. Nothing after them does.
-  settling = times(3, all) + round.repeat(2)
-  alarms = strays_in(settling + later, needed).filter(stray => stray.contains("overdue"))
-  expect alarms == strays_in(settling, needed)
-}
-
-// What's read on one of d's days away.
-table AwayDay | visits: Text {
-  seen        | "n:abc"
-  reader_dead | "s:"
-  no_rows     | ""
-  rain        | "n:"
-  one_came    | "n:a"
-}
-
-// The days between two of d's drinks. An outage may also last for some days more.
-data Round { away: [AwayDay; 8], extra: ExtraDays, has_rows: Bool }
-type ExtraDays = Int where 0 <= it <= 2
-type OutageRounds = List<Round> where it.size <= 5
-
-test "whichever days rain or a dead reader hides, an animal's habit ends up just as it was" (
-  habit: Habit,
-  rounds: OutageRounds,
-) {
-  settling = times(3, all) + (times(habit, without_d) + [all]).repeat(each(2, 3))
-  days = settling + rounds.flat_map(round => {
-    outage = times(round.extra, if round.has_rows { "s:" } else { "" })
-    round.away[..habit].map(away => away.visits) + outage + [all]
-  })
-
-  expect strays_in(days + times(2 * habit + 3, without_d))
-    == strays_in(settling) + ["d overdue {days.size + 2 * habit + 2}"]
-}
-
-type Skip = Int where 0 <= it <= 6
-type PastSkips = List<Skip> where it.size <= 4
-
-test "whatever it did before, an animal that has been read daily gets no extra days" (
-  past: PastSkips,
-  needed: FewMissedDays,
-) {
-  days = times(3, all) + past.flat_map(skip => times(skip, without_d) + [all]) + times(2, all)
-  found = strays_in(days + times(needed + 1, without_d), needed)
-  expect found.last() == "d overdue {days.size + needed}"
-}
-
-// What a day can bring for d, whose group is a, b and c.
-table Happening | visits: Text | group_drank: Bool {
-  came          | "n:abcd"     | true
-  stayed_away   | "n:abc"      | true
-  rain          | "n:"         | false
-  reader_dead   | "s:"         | false
-}
-
-// Works out what should be said of d, straight from the README's words. Days count from 0 here.
-fn model_of_d(days: [Happening], at_least: Int) -> List<Text> {
-  var lines = List<Text>(), skips: List<Int> = [0, 0, 0]
-  worked = List.filled_by(days.size, at => {
-    0 < at < days.size - 1 and not days[at - 1..at + 2].has(:reader_dead)
-  })
-
-  for read_on, happening in days {
-    if happening is not :came { continue }
-    var unread = List<Int>(), back = read_on + 1
-    while back < days.size and days[back] is not :came {
-      unread.push(back)
-      back += 1
-    }
-
-    habit = skips.last_items(3).sorted()[1]
-    has_hidden_day = unread.any(at => not days[at].group_drank)
-    skips.push(
-      max(unread.count(at => days[at].group_drank), if has_hidden_day { habit } else { 0 })
-    )
-    missed = unread.filter(at => days[at].group_drank and worked[at])
-    if missed.get(max(2 * habit + 2, at_least) - 1) is some(since) {
-      lines.push("d overdue {since + 1}" + if back < days.size { " back {back + 1}" } else { "" })
-    } else if back == days.size and unread.size > at_least {
-      if days[read_on..].has(:reader_dead) {
-        lines.push("d silent n")
-      } else {
-        lines.push(if missed.size >= at_least { "d skips {habit}" } else { "d group away" })
-      }
-    }
-  }
-
-  lines
-}
-
-// A spell away from water, which may have one odd day in it.
-data Spell { days: Skip, lull: Lull? }
-type Spells = List<Spell> where it.size <= 8
-
-test "what is said of an animal agrees with a plain reading of the rule" (
-  spells: Spells,
-  last: (Spell, Spell),
-  needed: FewMissedDays,
-) {
-  var days = List.filled(2, Happening.came)
-  for spell in spells + [last.0] { days.append([Happening.came] + days_of(spell)) }
-  days.append(days_of(last.1))
-  found = strays_in(days.map(happening => happening.visits), needed)
-  expect found.filter(stray => stray.starts_with("d")) == model_of_d(days, needed)
-}
-
-fn days_of(spell: Spell) -> List<Happening> {
-  var days = List.filled(spell.days, Happening.stayed_away)
-  if spell.lull is some(lull) {
-    days.insert(
-      Int(lull.at) % (days.size + 1),
-      if lull.reader is :dead { :reader_dead } else { :rain },
-    )
-  }
-
-  days
 }
 
 // The rest checks whole made-up ranches, taking their groups as given. Days are positions in the
