@@ -291,64 +291,6 @@ test "an animal with no group, or whose group stayed away, is shown with that re
   })
 }
 
-const two_troughs_apart = "north:ABCDX south:PQR east:PQR"
-
-test "after a merge, the troughs that the other mob left don't hold back an alarm" with scenarios {
-  days = times(5, two_troughs_apart) + times(3, "north:ABCDXPQR") + times(5, "north:ABCDPQR")
-  with_log(csv_of(days), () => {
-    expect run_command("strays log.csv") == printed("""
-      Overdue:
-        Tag  Group  Last read         At     Status
-        X    G1     2026-03-08 06:00  north  overdue since 2026-03-10
-
-      Unread, but unconfirmed: none
-
-      Were overdue, and came back: none
-      """)
-  })
-}
-
-test "after a merge, a dead reader alongside the water that they now share holds back an alarm"
-    with scenarios {
-  days = times(5, two_troughs_apart)
-    + times(3, "south:ABCDXPQR north:")
-    + times(5, "south:ABCDPQR north:")
-  with_log(csv_of(days), () => {
-    expect run_command("strays log.csv") == printed("""
-      Overdue: none
-
-      Unread, but unconfirmed:
-        Tag  Group  Last read         At     Status
-        X    G1     2026-03-08 06:00  south  silent reader at east
-
-      Were overdue, and came back: none
-      """)
-  })
-}
-
-test "an animal whose group has broken up is shown with that reason" with scenarios {
-  with_log(csv_of(times(3, "n:ad") + times(3, "n:a n:d") + times(9, "n:a")), () => {
-    expect run_command("strays log.csv").stdout
-      .contains("d    G1     2026-03-06 07:00  n   its group has broken up\n")
-  })
-}
-
-test "a stray that's lost in a long outage is judged by the group that its mob forms again"
-    with scenarios {
-  days = times(4, "north:ABCDEX dam:A") + times(14, "dam:A") + times(5, "north:ABCDE dam:A")
-  with_log(csv_of(days, minutes_apart: 1), () => {
-    expect run_command("strays log.csv") == printed("""
-      Overdue:
-        Tag  Group  Last read         At     Status
-        X    G1     2026-03-04 06:05  north  overdue since 2026-03-21
-
-      Unread, but unconfirmed: none
-
-      Were overdue, and came back: none
-      """)
-  })
-}
-
 test "companions lists even a single contact with another group" with scenarios {
   days = times(3, "n:abc s:xy") + ["n:abx s:y", "n:abc s:xy n:q"]
   with_log(csv_of(days), () => {
@@ -1333,26 +1275,6 @@ test "a holding paddock excuses the whole mob once the draft has used it beside 
       Unread, but unconfirmed:
         Tag  Group  Last read         At     Status
         D    G1     2026-03-12 06:03  north  silent reader at hold
-
-      Were overdue, and came back: none
-      """)
-  })
-}
-
-test "a stray that has outlived two groups is judged by the one that its last mob forms again"
-    with scenarios {
-  days = times(3, "north:ABCD north:XZ dam:A")
-    + times(3, "north:ABCD north:X north:Z dam:A")
-    + times(3, "north:ABCDXZ dam:A")
-    + times(14, "dam:A")
-    + times(4, "north:ABCDZ dam:A")
-  with_log(csv_of(days, minutes_apart: 1), () => {
-    expect run_command("strays log.csv") == printed("""
-      Overdue:
-        Tag  Group  Last read         At     Status
-        X    G1     2026-03-09 06:04  north  overdue since 2026-03-26
-
-      Unread, but unconfirmed: none
 
       Were overdue, and came back: none
       """)

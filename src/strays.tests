@@ -49,205 +49,8 @@ test "single missed days never add up" {
   expect strays_in(times(3, all) + rounds(9, [without_d, all]) + [without_d]) == []
 }
 
-test "a dead reader leaves its group unconfirmed" {
-  expect strays_in(times(3, "n:ab s:xy") + times(5, "s:xy")) == ["a silent n", "b silent n"]
-  expect strays_in(times(3, "n:ab s:xy") + times(5, "s:xy") + ["n:ab s:xy"]) == []
-}
-
-test "a dead reader in another paddock hides nothing" {
-  expect strays_in(times(3, "n:abcd s:xy") + times(3, without_d)).has("d overdue 5")
-}
-
-test "an animal may be drinking at its group's other trough, however long that reader is dead" {
-  days = times(3, "n:abcd e:abc") + times(each(0, 5, 30), all) + times(4, without_d)
-  expect strays_in(days) == ["d silent e"]
-}
-
-test "a dead reader's trough isn't forgotten when both readers die and only one is mended" {
-  days = times(3, "n:abcd e:abc") + times(10, "s:") + times(2, all) + times(4, without_d)
-  expect strays_in(days) == ["d silent e"]
-}
-
-test "a dead reader's trough isn't forgotten while the group goes between its paddock's others" {
-  days = times(3, "n:abcd w:abcd e:abcd") + times(8, "n: w:abcd") + times(8, "n:abcd w:")
-  expect strays_in(days + times(3, "n:abc w:")) == ["d silent e"]
-}
-
-test "a dead reader at a trough that only the animal uses excuses it" {
-  alone = times(3, all) + times(4, "n:abc e:d")
-  expect strays_in(alone + times(4, without_d)) == ["d silent e"]
-  expect strays_in(alone + times(4, "n:abc e:")) == ["d overdue 9"]
-
-  // Here it only goes there once it has left, so that trough was never its group's.
-  left = times(3, all) + times(3, "n:abc n:d") + ["n:abc e:d"]
-  expect strays_in(left + times(4, without_d)) == ["d silent e"]
-}
-
-test "a newcomer is excused by a reader of its group's that died before it came" {
-  days = times(3, "n:abcd e:abcd") + times(each(3, 30), "n:abcdx") + times(4, "n:abc")
-  expect strays_in(days) == ["d silent e", "x silent e"]
-}
-
-test "after a merge, the hosts' dead reader excuses a visitor, whichever group kept its number" {
-  visitors = each("xy", "uvwxyz")
-  merged = times(3, "n:abcd e:abcd s:{visitors}") + times(4, "n:abcd{visitors} s:")
-  days = merged + times(4, "n:abcd{visitors.replace("x", "")} s:")
-  expect strays_in(days) == ["x silent e"]
-}
-
-test "a silent trough that the others left behind when they came excuses only them" {
-  days = times(3, "n:abcd s:xyz") + times(3, "n:abcdxyz") + times(3, "n:abcyz")
-  expect strays_in(days) == ["d overdue 8", "x silent s"]
-}
-
-test "the troughs that a mob left still excuse its own members, even one that came late" {
-  joined = times(3, "n:abcd s:uvw e:uvw") + times(3, "n:abcd s:uvwx")
-  merged = joined + times(3, "n:abcduvwx s:")
-  expect strays_in(merged + times(3, "n:abcuv s:")) == ["d overdue 11", "w silent e", "x silent e"]
-}
-
-test "troughs that a mob left don't excuse a later newcomer, whenever another first drank with it" {
-  left = times(3, "s:abcd e:abcd") + ["s:abcdx e:abcd", "s:abcd e:abcd"] + times(2, "n:abcdy")
-  expect strays_in(left + times(2, "n:abcdxy") + times(3, "n:abcdx")) == ["y overdue 11"]
-}
-
-test "an animal that changes groups doesn't bring its old group's trough to the new one" {
-  moved = times(3, "n:abcd s:xyz") + times(3, "n:abcdx s:yz")
-  expect strays_in(moved + times(3, "n:abcx w:yz")) == ["d overdue 8"]
-
-  alone = times(3, "n:abcd s:xyz") + times(3, "n:abcd n:x s:yz")
-  joined = alone + times(3, "n:abcdx s:yz")
-  expect strays_in(joined + times(3, "n:abcx w:yz")) == ["d overdue 11"]
-}
-
-test "an animal that founds a group doesn't bring its old group's trough to it" {
-  founded = times(3, all) + times(3, "n:abc s:d") + times(4, "n:abc s:dpq")
-  expect strays_in(founded + times(4, "w:abc s:dq")) == ["p overdue 12"]
-}
-
-test "founders that never had a group share the water that they used before it formed" {
-  founded = times(3, "n:p n:q e:p") + times(3, "n:pq")
-  expect strays_in(founded + times(3, "n:pqx") + times(4, "n:pq")) == ["x silent e"]
-}
-
-test "a trough that excused a newcomer goes on counting while it's unread" {
-  joined = times(3, "n:abcd e:abcd") + times(4, "n:abcdx")
-  expect strays_in(joined + ["n:abcd"] + times(20, "w:abcd n:")) == ["x silent e, w"]
-}
-
-test "the days on which a reader died and was mended don't count" {
-  expect strays_in(times(3, all) + [without_d, "s:", "s:", without_d, without_d, all]) == []
-}
-
-test "an animal that turns up at a mended reader wasn't overdue" {
-  expect strays_in(times(3, all) + times(4, without_d) + ["n:abc e:d"]) == []
-}
-
-test "a heartbeat shows that an unused trough's reader works" {
-  expect strays_in(times(3, "n:abcd e:abc") + times(3, "n:abc e:")) == ["d overdue 5"]
-}
-
-test "a trough is forgotten once its reader has shown for a week that the group has left it" {
-  days = times(3, "n:abcd e:abc") + times(8, "n:abcd e:") + times(3, without_d)
-  expect strays_in(days) == ["d overdue 13"]
-}
-
-test "a trough is forgotten a week after the group has moved paddock" {
-  expect strays_in(times(3, "e:abcd") + times(8, all) + times(3, without_d)) == ["d overdue 13"]
-}
-
-test "a trough isn't forgotten before a whole week away, or a whole week of its reader working" {
-  expect strays_in(times(3, "e:abcd") + times(7, all) + times(3, without_d)) == ["d silent e"]
-
-  // This reader works for a few days after the trough's last use, and then dies.
-  start = [all] + times(each(1, 2), "n:abcd e:abcd")
-  end = times(5, all) + times(3, without_d)
-  expect strays_in(start + times(6, "n:abcd e:") + end) == ["d silent e"]
-  expect strays_in(start + times(7, "n:abcd e:") + end) == ["d overdue {start.size + 14}"]
-}
-
-test "a group that comes round to an earlier paddock has still left the last one" {
-  stay = each(5, 10)
-  round = times(stay, all) + times(stay, "e:abcd") + times(stay, "w:abcd")
-  days = round.repeat(2) + times(8, all)
-  expect strays_in(days + times(3, without_d)) == ["d overdue {days.size + 2}"]
-}
-
-test "a group that moves paddock in the middle of a day has still left the old one" {
-  days = times(3, "e:abcd") + ["e:abcd n:abcd"] + times(8, all) + times(3, without_d)
-  expect strays_in(days) == ["d overdue 14"]
-}
-
-test "an animal that's left behind at a move is shown, though its reader may be dead" {
-  expect strays_in(times(3, "e:abcd") + times(20, without_d)) == ["d silent e, n"]
-}
-
-test "nobody is overdue while most of the group stays away" {
-  expect strays_in(times(3, all) + times(3, "n:a"))
-    == ["b group away", "c group away", "d group away"]
-}
-
-test "a group has drunk without an animal if half of the rest of it came" {
-  expect strays_in(times(3, "n:abcde") + times(3, "n:ab")).has("d overdue 5")
-  expect strays_in(times(3, "n:abcdef") + times(3, "n:ab")).has("d group away")
-  expect strays_in(times(3, "n:ad") + times(3, "n:a")) == ["d overdue 5"]
-  expect strays_in(times(3, "n:ad") + times(3, "n:")) == ["a group away", "d group away"]
-}
-
-test "a group has drunk without an animal that left it only if half of all of it came" {
-  expect strays_in(times(3, "n:abcde") + times(3, "n:abce n:d") + times(3, "n:ab"))
-    .has("d overdue 8")
-  expect strays_in(times(3, all) + times(3, "n:abc n:d") + times(3, "n:a")).has("d group away")
-}
-
-test "an animal that drank alone before it vanished is judged by its last group" {
-  days = times(3, all) + times(4, "n:abc n:d") + times(3, without_d)
-  expect strays_in(days) == ["d overdue 9"]
-  expect strays_in(times(3, "n:abc n:d") + times(3, without_d)) == ["d no group"]
-}
-
-test "an animal that left its group is judged by the one that its group merged into" {
-  left = times(3, "n:abcd s:wxyz e:mnopqrst") + times(3, "n:abc n:d s:wxyz e:mnopqrst")
-  once = left + times(3, "n:abcwxyz n:d s: e:mnopqrst")
-  expect strays_in(once + times(3, "n:abcwxyz s: e:mnopqrst")) == ["d overdue 11"]
-  twice = once + times(3, "n:abcmnopqrstwxyz n:d s: e:")
-  expect strays_in(twice + times(3, "n:abcmnopqrstwxyz s: e:")) == ["d overdue 14"]
-}
-
-test "an animal that left its group is judged by the merged one from the very day of the merge" {
-  left = times(3, "n:abcd s:wxyz") + times(3, "n:abc n:d s:wxyz")
-  expect strays_in(left + ["n:abcwxyz n:d s:"] + times(3, "n:abcwxyz s:")) == ["d overdue 9"]
-}
-
-test "an animal whose last group has broken up is shown, and never overdue" {
-  expect strays_in(times(3, "n:ad") + times(3, "n:a n:d") + times(9, "n:a")) == ["d broke up"]
-}
-
-// The reader at n is dead until all but a have been dropped, which ends their group.
-fn after_long_outage() -> List<Text> { times(3, "n:abcdex e:a") + times(14, "e:a") }
-
-fn said_of(tag: Str, days: [Text], needed: MissedDays = 2) -> List<Text> {
+pub fn said_of(tag: Str, days: [Text], needed: MissedDays = 2) -> List<Text> {
   strays_in(days, needed).filter(stray => stray.starts_with(tag))
-}
-
-test "an animal whose group has ended is judged by a new one that over half of it forms" {
-  expect said_of("x", after_long_outage() + times(4, "n:abcd e:")) == ["x overdue 20"]
-  expect said_of("x", after_long_outage() + times(4, "n:abc e:")) == ["x silent n"]
-  expect said_of("x", after_long_outage() + times(4, "n:abcpqrs e:")) == ["x silent n"]
-}
-
-test "a group that formed again goes on judging an animal that's read again, and after a merge" {
-  again = after_long_outage() + times(3, "n:abcd e:") + ["n:abcd e:x"]
-  expect said_of("x", again + times(3, "n:abcd e:")) == ["x overdue 20 back 21", "x overdue 23"]
-
-  // Here the reader at e is dead until they've merged.
-  merged = after_long_outage() + times(3, "n:abcd s:pqrstu") + times(3, "n:abcdpqrstu s:")
-  expect said_of("x", merged + times(4, "n:abcdpqrstu s: e:")) == ["x overdue 26"]
-}
-
-test "an animal that went on being read after its group ended isn't judged by the new one" {
-  days = after_long_outage() + times(4, "n:bcdex e:a")
-  expect strays_in(days + times(3, "n:bcdex e:")) == ["a broke up"]
 }
 
 test "an absence starts from the day's last reading" {
@@ -261,138 +64,6 @@ test "a reading with a wild date makes nobody overdue" {
   ranch = Ranch(load_csv(csv_of(times(3, all)) + wild), 10m, 3)
   strays = find_strays(ranch, 2)
   expect strays.size == 3 and strays.all(stray => stray.status is :silent_readers(_))
-}
-
-// In a generated day, each of four animals drinks with the others at one of its paddock's two
-// troughs, or at both. A reader that's dead at the time logs nothing.
-type Choice = north | east | both
-data Stretch { choices: [Choice; 4], north: Health, east: Health, days: StretchDays }
-type StretchDays = Int where 1 <= it <= 6
-
-test "however the readers fail, an animal that drinks every day is never overdue" (
-  stretches: List<Stretch>,
-) {
-  var days = times(3, "n:abcdx e:abcdx")
-  for stretch in stretches {
-    // A fifth animal drinks at both, so the group keeps using both troughs.
-    var north = "n:x", east = "e:x"
-    for at, choice in stretch.choices {
-      if choice != :east { north.add(["a", "b", "c", "d"][at]) }
-      if choice != :north { east.add(["a", "b", "c", "d"][at]) }
-    }
-
-    if stretch.north is :dead { north = "" }
-    if stretch.east is :dead { east = "" }
-    days.grow_by(stretch.days, "{north} {east} s:")
-  }
-
-  found = strays_in(days)
-  expect not found.any(stray => stray.contains("overdue"))
-}
-
-// For up to a fortnight, a group uses some of its paddock's three troughs whose readers work.
-data Preference { uses: [Bool; 3], days: PreferenceDays }
-type PreferenceDays = Int where 1 <= it <= 14
-type Preferences = List<Preference> where it.size <= 6
-
-test "wherever a group drinks in its paddock, a dead reader there goes on excusing it" (
-  preferences: Preferences,
-  has_heartbeats: Bool,
-) {
-  var days = times(3, "n:abcd s:abcd w:abcd e:abcd")
-  heartbeats = if has_heartbeats { "n: s: w:" } else { "" }
-  for preference in preferences {
-    var visits = "{heartbeats}"
-    for at, trough in ["n", "s", "w"] {
-      if preference.uses[at] { visits.add(" {trough}:abcd") }
-    }
-
-    days.grow_by(preference.days, visits)
-  }
-
-  days.grow_by(4, "n:abc s:abc w:abc")
-  expect not strays_in(days).any(stray => stray.contains("overdue"))
-}
-
-// The reader at n dies, while some of the mob are still read at e. Then it's mended for a while.
-data Outage { days: OutageDays, still_read: StillRead }
-type OutageDays = Int where 1 <= it <= 20
-type StillRead = Int where 0 <= it <= 2
-
-test "however long the outages, an animal that's lost in one is overdue once its mob is read" (
-  first: Outage?,
-  last: Outage,
-  is_lost_in_first: Bool,
-) {
-  var days = times(3, "n:abcdefx e:ab")
-  if first is some(outage) {
-    days.grow_by(outage.days, "e:{"ab"[..outage.still_read]}")
-    days.grow_by(3, if is_lost_in_first { "n:abcdef e:ab" } else { "n:abcdefx e:ab" })
-  }
-
-  days.grow_by(last.days, "e:{"ab"[..last.still_read]}")
-  days.grow_by(4, "n:abcdef e:ab")
-
-  // The days on which the reader was mended and died again don't count, which leaves one between.
-  since = if first is not none and is_lost_in_first { days.size - 2 } else { days.size - 1 }
-  expect strays_in(days) == ["x overdue {since}"]
-}
-
-// How a to d come to run with a mob that has had a paddock of its own.
-table Coming    | before: Str | mob: Str {
-  larger_group  | "n:abcd"    | "pqr"
-  smaller_group | "n:abcd"    | "pqrstu"
-  one_by_one    | "n:abc n:d" | "pqrstu"
-  newly_bought  | "n:"        | "pqrstu"
-}
-
-// One of that paddock's troughs: whether its reader goes on sending heartbeats when the mob has
-// gone, and whether a to d drank there too, before they came to n.
-data OldTrough { has_heartbeats: Bool, was_shared: Bool }
-type Paddock = List<OldTrough> where 1 <= it.size <= 4
-type DaysTogether = Int where 3 <= it <= 12
-
-test "troughs that only another mob used, and left behind, never hold back an animal's alarm" (
-  coming: Coming,
-  paddock: Paddock,
-  leaves_at_noon: Bool,
-  days_together: DaysTogether,
-) {
-  var first_days = "", old_water = "", heartbeats = ""
-  for at, trough in paddock {
-    old_water.add("t{at}:{coming.mob} ")
-    if trough.has_heartbeats { heartbeats.add(" t{at}:") }
-    if trough.has_heartbeats and trough.was_shared and coming is not :newly_bought {
-      first_days.add(coming.before.replace("n:", "t{at}:") + " ")
-    }
-  }
-
-  together = "n:abcd{coming.mob}{heartbeats}"
-  var days = times(3, first_days + old_water + coming.before)
-  days.grow_by(2, old_water + coming.before)
-  days.push(if leaves_at_noon { old_water + together } else { together })
-  days.grow_by(days_together - 1, together)
-  days.grow_by(3, "n:abc{coming.mob}{heartbeats}")
-  expect strays_in(days) == ["d overdue {7 + days_together}"]
-}
-
-type FewDaysTogether = Int where 3 <= it <= 5
-type DaysElsewhere = Int where 0 <= it <= 2
-
-// The reader at e dies before a to d come. In the end they may all favor a third trough.
-test "a dead reader alongside water that they've shared excuses an animal, however it came" (
-  coming: Coming,
-  days_together: FewDaysTogether,
-  days_elsewhere: DaysElsewhere,
-  ends_elsewhere: Bool,
-) {
-  last_water = if ends_elsewhere { "w" } else { "s" }
-  var days = times(5, "{coming.before} s:{coming.mob} e:{coming.mob}")
-  days.grow_by(days_together - 1, "n: s:abcd{coming.mob} w:")
-  days.grow_by(days_elsewhere, "n: s: w:abcd{coming.mob}")
-  days.push("n: s: w: {last_water}:abcd{coming.mob}")
-  days.grow_by(3, "n: s: w: {last_water}:abc{coming.mob}")
-  expect strays_in(days) == ["d silent e"]
 }
 
 // Who leaves the mob of a to h, for the paddock at s. Another mob may be there already.
