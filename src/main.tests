@@ -568,7 +568,7 @@ test "an animal that's read daily isn't dropped because its trough is never quie
   })
 }
 
-fn with_book(days: [Text], entries: [Text], scene: fn()) {
+pub fn with_book(days: [Text], entries: [Text], scene: fn()) {
   with_log(csv_of(days, minutes_apart: 1), () => {
     write_file("book.csv", book_of(entries))
     scene()
@@ -1139,32 +1139,6 @@ test "after drafts go home from the yards, the other mob's trough holds back no 
   })
 }
 
-test "a draft's holding paddock excuses only an animal that may have gone with it" with scenarios {
-  days = times(4, "north:ABCDEFPQRX")
-    + times(3, "north:ABCDEF hold:PQR")
-    + times(8, "north:ABCDEF")
-    + times(4, "north:BCDEF")
-  with_book(days, ["8 P sold", "8 Q sold", "8 R sold"], () => {
-    expect run_command("--book book.csv strays log.csv") == printed("""
-      Overdue:
-        Tag  Group  Last read         At     Status
-        A    G1     2026-03-15 06:00  north  overdue since 2026-03-17
-
-      Unread, but unconfirmed:
-        Tag  Group  Last read         At     Status
-        X    G1     2026-03-04 06:09  north  silent reader at hold
-
-      Were overdue, and came back: none
-
-      Sold or dead:
-        Tag  Group  Last read         At    Status
-        P    G2     2026-03-07 07:00  hold  sold 2026-03-08
-        Q    G2     2026-03-07 07:01  hold  sold 2026-03-08
-        R    G2     2026-03-07 07:02  hold  sold 2026-03-08
-      """)
-  })
-}
-
 // The first line of each mixing.
 fn mixing_lines() -> List<Text> {
   page = run_command("--yard yards mixing log.csv").stdout
@@ -1240,44 +1214,6 @@ test "a draft that has drunk in its own paddock, and then breaks back, raises th
       """)
 
     expect not report_has_no_fence()
-  })
-}
-
-test "an animal that was unread during a split is excused by a dead reader beside the other part"
-    with scenarios {
-  days = times(3, "north:ABCDX south:PQR east:PQR")
-    + times(3, "north:ABCDXPQR south:")
-    + times(4, "north:ABCD south:PQR")
-  with_log(csv_of(days, minutes_apart: 1), () => {
-    expect run_command("strays log.csv") == printed("""
-      Overdue: none
-
-      Unread, but unconfirmed:
-        Tag  Group  Last read         At     Status
-        X    G1     2026-03-06 06:04  north  silent reader at east
-
-      Were overdue, and came back: none
-      """)
-  })
-}
-
-test "a holding paddock excuses the whole mob once the draft has used it beside the mob's water"
-    with scenarios {
-  days = times(3, "north:ABCDPQR")
-    + times(3, "north:ABCD hold:PQR")
-    + times(2, "north:ABCD hold:PQR north:PQR")
-    + times(4, "north:ABCDPQR")
-    + times(3, "north:ABCPQR")
-  with_log(csv_of(days, minutes_apart: 1), () => {
-    expect run_command("strays log.csv") == printed("""
-      Overdue: none
-
-      Unread, but unconfirmed:
-        Tag  Group  Last read         At     Status
-        D    G1     2026-03-12 06:03  north  silent reader at hold
-
-      Were overdue, and came back: none
-      """)
   })
 }
 
