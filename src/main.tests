@@ -2,8 +2,8 @@
 import server/scenarios { CommandResult, run_command, write_file }
 import ./calendar { day_text }
 import ./habit { with_x, without_x }
-import ./herds { Herds, Yards }
 import ./sketch { book_of, csv_of, day, lost_tag_rows, rounds, section_of, times }
+import ./yards { drafts_yarded }
 
 const morning = """
   time,trough,tag
@@ -238,56 +238,6 @@ test "mixing says why a meeting suggests no broken fence" with scenarios {
 
   with_log(csv_of(days), () => {
     expect run_command("mixing log.csv").stdout.lines()[0].ends_with(heading)
-  })
-}
-
-test "strays tells the overdue from those behind a silent reader" with scenarios {
-  days = times(3, "n:abcd s:xy") + times(2, "n:abd") + times(3, "n:abc")
-  with_log(csv_of(days), () => {
-    expect run_command("strays log.csv") == printed("""
-      Overdue:
-        Tag  Group  Last read         At  Status
-        d    G1     2026-03-05 06:00  n   overdue since 2026-03-07
-
-      Unread, but unconfirmed:
-        Tag  Group  Last read         At  Status
-        x    G2     2026-03-03 07:00  s   silent reader at s
-        y    G2     2026-03-03 07:00  s   silent reader at s
-
-      Were overdue, and came back:
-        Tag  Group  Last read         At  Status
-        c    G1     2026-03-03 06:00  n   overdue since 2026-03-05, back 2026-03-06
-      """)
-
-    expect run_command("strays log.csv --missed-days 3").stdout.starts_with("Overdue: none\n")
-    expect run_command("strays log.csv --missed-days 1").exit_code == 2
-  })
-}
-
-test "an animal with no group, or whose group stayed away, is shown with that reason"
-    with scenarios {
-  with_log(csv_of(times(3, "n:abcd n:q") + times(3, "n:a")), () => {
-    expect run_command("strays log.csv") == printed("""
-      Overdue: none
-
-      Unread, but unconfirmed:
-        Tag  Group  Last read         At  Status
-        b    G1     2026-03-03 06:00  n   most of its group stayed away too
-        c    G1     2026-03-03 06:00  n   most of its group stayed away too
-        d    G1     2026-03-03 06:00  n   most of its group stayed away too
-        q    -      2026-03-03 07:00  n   never in a group
-
-      Were overdue, and came back: none
-      """)
-
-    expect run_command("report log.csv").stdout.contains("""
-      Overdue: none
-
-      Unread, but unconfirmed:
-        3 head of G1, last read 2026-03-03, most of its group stayed away too: b c d
-        1 head, last read 2026-03-03, never in a group: q
-
-      """)
   })
 }
 
@@ -913,232 +863,6 @@ test "companions says who was sold or died, and keeps their contacts" with scena
   })
 }
 
-fn readers_to_check(options: Str) -> List<Text> {
-  report = run_command("report log.csv {options}").stdout
-  section_of(report, "Readers to check").map(line => "{line.cut(' ').0}")
-}
-
-test "a yard isn't listed as silent, and only its own name makes it one" with scenarios {
-  with_log(csv_of(["n:ab e:ab race:ab yards:ab"] + times(3, "n:ab")), () => {
-    expect readers_to_check("--yard Yards --yard dip --yard ''") == ["e", "race", "yards"]
-    expect readers_to_check("--yard yards") == ["e", "race"]
-    expect readers_to_check("--yard yards --yard ' race ' --yard yards") == ["e"]
-    expect readers_to_check("--yard yards --to 2026-03-09") == ["e", "n", "race"]
-  })
-}
-
-test "a yard that's never quiet is still pointed out" with scenarios {
-  with_log(csv_of(times(3, "n:ab")) + lost_tag_rows("yards", 1, 3), () => {
-    expect readers_to_check("--yard yards --gap 30m") == ["yards"]
-  })
-}
-
-const two_mobs = "north:ABCD creek:PQRS"
-const p_at_north = "north:ABCDP creek:QRS"
-
-test "a visit at a yard isn't a meeting" with scenarios {
-  days = times(4, two_mobs) + times(2, "yards:ABCDPQRS") + [two_mobs, p_at_north, two_mobs]
-  with_log(csv_of(days, minutes_apart: 1), () => {
-    expect run_command("--yard yards mixing log.csv") == printed("""
-      G1 (north) and G2 (creek) shared 1 visit, 2026-03-08: one day only
-        When                    Trough  G1 | G2
-        2026-03-08 06:00-06:04  north   A B C D | P
-      """)
-
-    expect run_command("--yard Yards mixing log.csv") == printed("""
-      G1 (north) and G2 (creek) shared 3 visits, 2026-03-05 to 2026-03-08: CHECK FENCE
-        When                    Trough  G1 | G2
-        2026-03-05 06:00-06:07  yards   A B C D | P Q R S
-        2026-03-06 06:00-06:07  yards   A B C D | P Q R S
-        2026-03-08 06:00-06:04  north   A B C D | P
-      """)
-  })
-}
-
-test "a yard that two mobs go through isn't shared water" with scenarios {
-  days = times(9, "north:ABCD creek:PQRS yards:ABCD yards:PQRS") + times(2, p_at_north) + [two_mobs]
-  with_log(csv_of(days, minutes_apart: 1), () => {
-    expect run_command("--yard yards mixing log.csv") == printed("""
-      G1 (north) and G2 (creek) shared 2 visits, 2026-03-10 to 2026-03-11: CHECK FENCE
-        When                    Trough  G1 | G2
-        2026-03-10 06:00-06:04  north   A B C D | P
-        2026-03-11 06:00-06:04  north   A B C D | P
-      """)
-  })
-}
-
-test "mobs that stay yarded together still merge" with scenarios {
-  days =
-    times(4, two_mobs) + ["race:ABCDPQRS"] + times(2, "yards:ABCDPQRS") + times(3, "north:ABCDPQRS")
-  with_log(csv_of(days, minutes_apart: 1), () => {
-    expect run_command("--yard race --yard yards --yard dip report log.csv") == printed("""
-      2026-03-01 to 2026-03-10: 8 animals, 4 troughs, 14 visits
-
-      Overdue: none
-
-      Unread, but unconfirmed: none
-
-      Signs of a broken fence: none
-
-      Readers to check:
-        creek has been silent since 2026-03-04: it's dead, or unused
-
-      Groups:
-        Group  Head  Last drank  At
-        G1        8  2026-03-10  north
-
-      History:
-        2026-03-03  G1 formed with 4 head, together since 2026-03-01: A B C D
-        2026-03-03  G2 formed with 4 head, together since 2026-03-01: P Q R S
-        2026-03-07  G2 (4 head) merged into G1, together since 2026-03-05: P Q R S
-      """)
-  })
-}
-
-test "sale cattle held at a yard raise no sign, and hold back no alarm" with scenarios {
-  days = times(5, "north:ABCDEF creek:PQRSTU")
-    + times(2, "north:ABCD creek:PQRS yards:EFTU")
-    + times(2, two_mobs)
-    + times(4, "north:ABC creek:PQRS")
-  with_book(days, ["8 E sold", "8 F sold", "8 T sold", "8 U sold"], () => {
-    expect run_command("--book book.csv --yard yards report log.csv") == printed("""
-      2026-03-01 to 2026-03-13: 12 animals, 3 troughs, 28 visits
-
-      Overdue:
-        Tag  Group  Last read         At     Status
-        D    G1     2026-03-09 06:03  north  overdue since 2026-03-11
-
-      Unread, but unconfirmed: none
-
-      Signs of a broken fence: none
-
-      Readers to check: none
-
-      Book entries to check: none
-
-      Groups:
-        Group  Head  Last drank  At
-        G1        4  2026-03-13  north
-        G2        4  2026-03-13  creek
-
-      History:
-        2026-03-03  G1 formed with 6 head, together since 2026-03-01: A B C D and 2 more
-        2026-03-03  G2 formed with 6 head, together since 2026-03-01: P Q R S and 2 more
-        2026-03-08  2 head of G1 sold: E F
-        2026-03-08  2 head of G2 sold: T U
-      """)
-
-    expect run_command("--book book.csv report log.csv") == printed("""
-      2026-03-01 to 2026-03-13: 12 animals, 3 troughs, 28 visits
-
-      Overdue: none
-
-      Unread, but unconfirmed:
-        1 head of G1, last read 2026-03-09, silent reader at yards: D
-
-      Signs of a broken fence:
-        G1 (north) and G2 (creek) shared 2 visits, 2026-03-06 to 2026-03-07: CHECK FENCE
-
-      Readers to check:
-        yards has been silent since 2026-03-07: it's dead, or unused
-
-      Book entries to check: none
-
-      Groups:
-        Group  Head  Last drank  At
-        G1        4  2026-03-13  north
-        G2        4  2026-03-13  creek
-
-      History:
-        2026-03-03  G1 formed with 6 head, together since 2026-03-01: A B C D and 2 more
-        2026-03-03  G2 formed with 6 head, together since 2026-03-01: P Q R S and 2 more
-        2026-03-08  2 head of G1 sold: E F
-        2026-03-08  2 head of G2 sold: T U
-      """)
-
-    expect run_command("--book book.csv --yard yards companions E log.csv") == printed("""
-      E was sold 2026-03-08. It made 7 visits, 2026-03-01 to 2026-03-13.
-
-      Its changes of group:
-        2026-03-03  G1 formed with 6 head, together since 2026-03-01
-        2026-03-08  2 head of G1 sold
-
-      Companions:
-        Tag  Group now  Shared visits  Days in same group  First met   Last met
-        F    sold                   7                   7  2026-03-01  2026-03-07
-        A    G1                     5                   7  2026-03-01  2026-03-05
-        B    G1                     5                   7  2026-03-01  2026-03-05
-        C    G1                     5                   7  2026-03-01  2026-03-05
-        D    G1                     5                   7  2026-03-01  2026-03-05
-        T    sold                   2                   0  2026-03-06  2026-03-07
-        U    sold                   2                   0  2026-03-06  2026-03-07
-      """)
-  })
-}
-
-test "a dead reader still excuses a mob that has been through a yard" with scenarios {
-  usual = "north:ABCD creek:PQRS dam:PQRS"
-  days = times(4, usual)
-    + ["north:ABCD creek:PQRS dam:PQRS yards:ABCD yards:PQRS"]
-    + times(2, usual)
-    + times(4, "north:ABC creek:PQR")
-  with_log(csv_of(days, minutes_apart: 1), () => {
-    expect run_command("--yard yards strays log.csv") == printed("""
-      Overdue:
-        Tag  Group  Last read         At     Status
-        D    G1     2026-03-07 06:03  north  overdue since 2026-03-09
-
-      Unread, but unconfirmed:
-        Tag  Group  Last read         At   Status
-        S    G2     2026-03-07 08:03  dam  silent reader at dam
-
-      Were overdue, and came back: none
-      """)
-  })
-}
-
-test "naming yards changes no group or contact, and a name with no rows changes nothing" (
-  herds: Herds,
-  yards: Yards,
-) with scenarios {
-  with_log(csv_of(herds.days()), () => {
-    named = yards.names().map(name => "--yard {name}").join(" ")
-    for command in ["groups", "visits", "companions a"] {
-      expect run_command("{command} log.csv {named}") == run_command("{command} log.csv")
-    }
-
-    for command in ["report", "strays", "mixing"] {
-      expect run_command("{command} log.csv --yard N") == run_command("{command} log.csv")
-    }
-  })
-}
-
-const whole_mobs = "north:ABCDEF creek:PQRSTU"
-
-fn drafts_yarded() -> List<Text> {
-  times(4, whole_mobs) + times(3, "north:ABCD creek:PQRS yards:EFTU")
-}
-
-test "after drafts go home from the yards, the other mob's trough holds back no alarm"
-    with scenarios {
-  days = drafts_yarded()
-    + times(5, whole_mobs)
-    + times(8, "north:ABCDEF south:PQRSTU")
-    + times(4, "north:BCDF south:PQRSTU")
-  with_log(csv_of(days, minutes_apart: 1), () => {
-    expect run_command("--yard yards strays log.csv") == printed("""
-      Overdue:
-        Tag  Group  Last read         At     Status
-        A    G1     2026-03-20 06:00  north  overdue since 2026-03-22
-        E    G1     2026-03-20 06:04  north  overdue since 2026-03-22
-
-      Unread, but unconfirmed: none
-
-      Were overdue, and came back: none
-      """)
-  })
-}
-
 // The first line of each mixing.
 fn mixing_lines() -> List<Text> {
   page = run_command("--yard yards mixing log.csv").stdout
@@ -1214,27 +938,6 @@ test "a draft that has drunk in its own paddock, and then breaks back, raises th
       """)
 
     expect not report_has_no_fence()
-  })
-}
-
-test "strays gives each unconfirmed animal its own reason" with scenarios {
-  days = times(3, "north:ABCD south:PQ south:Z")
-    + times(3, "north:ABCD south:P south:Q south:Z")
-    + times(3, "north:A south:P")
-  with_log(csv_of(days, minutes_apart: 1), () => {
-    expect run_command("strays log.csv") == printed("""
-      Overdue: none
-
-      Unread, but unconfirmed:
-        Tag  Group  Last read         At     Status
-        B    G1     2026-03-06 06:01  north  most of its group stayed away too
-        C    G1     2026-03-06 06:02  north  most of its group stayed away too
-        D    G1     2026-03-06 06:03  north  most of its group stayed away too
-        Q    G2     2026-03-06 08:00  south  its group has broken up
-        Z    -      2026-03-06 09:00  south  never in a group
-
-      Were overdue, and came back: none
-      """)
   })
 }
 

@@ -2,10 +2,11 @@ import ./calendar { day_of }
 import ./herds { Herds, Shuffles, Yards, shuffled_days }
 import ./sketch { day, ranch_of, times }
 import ./verdict { judge_mixings }
+import ./yards { Head }
 
 // Returns each mixing after three days of `before`, such as "4-6 3 fence": its days, how many
 // meetings it has, and the verdict. The trough called "yard" is one.
-fn mixings_after(before: Str, days: [Text]) -> List<Text> {
+pub fn mixings_after(before: Str, days: [Text]) -> List<Text> {
   ranch = ranch_of(times(3, before) + days, yards: ["yard"])
   judge_mixings(ranch).map(judged => {
     mixing = judged.mixing
@@ -14,8 +15,8 @@ fn mixings_after(before: Str, days: [Text]) -> List<Text> {
   })
 }
 
-const fenced = "n:abcd s:wxyz"
-const neighbors = "n:abcd n:wxyz"
+pub const fenced = "n:abcd s:wxyz"
+pub const neighbors = "n:abcd n:wxyz"
 
 test "groups with separate water that start to meet suggest a broken fence, before they merge" {
   expect mixings_after(fenced, times(2, "s:abcdwxyz")) == ["4-5 2 fence"]
@@ -361,45 +362,6 @@ test "an animal that was unread during a split is excused until it has been on t
   days = times(3, "n:abcd s:xy") + later.map(sighting => sighting.visits)
   has_fence = mixings_after("n:abcdxyz", days).any(mixing => mixing.ends_with("fence"))
   expect has_fence == later.has(:first_side)
-}
-
-test "a day at the yards isn't one of the three that a group's water goes by" {
-  yarded = times(12, "yard:abcd yard:wxyz")
-  expect mixings_after(fenced, yarded + times(2, "s:abcdwxyz")) == ["16-17 2 fence"]
-  expect mixings_after(neighbors, yarded + times(2, "s:abcdwxyz")) == ["16-17 2 shared_water"]
-}
-
-test "a day at the yards is one of those that are looked back over for a group's water" {
-  met = times(2, "s:abcdwxyz")
-  expect mixings_after(fenced, times(20, "yard:abcd s:wxyz") + met) == ["24-25 2 fence"]
-  expect mixings_after(fenced, times(21, "yard:abcd s:wxyz") + met) == ["25-26 2 unknown"]
-}
-
-test "a visit at the yards doesn't join two meetings that are over a week apart" {
-  met: List<Text> = ["s:abcdwxyz"]
-  between = times(4, fenced) + ["yard:abcdwxyz"] + times(4, fenced)
-  expect mixings_after(fenced, met + between + met) == ["4-4 1 one_day", "14-14 1 one_day"]
-}
-
-// For some days, part of each mob is held at the yards, and the rest stay at their own water.
-type Head = Int where 0 <= it <= 4
-type DraftDays = Int where 1 <= it <= 5
-data Draft { north: Head, south: Head, days: DraftDays }
-type Drafts = List<Draft> where it.size <= 5
-
-test "however they're drafted, mobs that only come together at a yard meet nowhere" (
-  drafts: Drafts,
-) {
-  var days = List<Text>(), north = 0, south = 0
-  for draft in drafts {
-    north = max(north, draft.north)
-    south = max(south, draft.south)
-    yarded = "yard:{"abcd"[..north]}{"wxyz"[..south]}"
-    days.grow_by(draft.days, "n:{"abcd"[north..]} s:{"wxyz"[south..]} {yarded}")
-  }
-
-  found = mixings_after(fenced, days)
-  expect found == []
 }
 
 // Some of each of three mobs, which have one trough or two, are held at the yards and sent home.

@@ -1,3 +1,7 @@
+// Who is listed as a stray, and how the page shows it. The finer rules are tested beside their own
+// modules, with the helpers here.
+import server/scenarios { run_command }
+import ./main { printed, with_log }
 import ./sketch { csv_of, day, load_csv, ranch_of, rounds, times }
 import ./wording { trough_list }
 
@@ -25,6 +29,10 @@ pub fn strays_in(
   })
 }
 
+pub fn said_of(tag: Str, days: [Text], needed: MissedDays = 2) -> List<Text> {
+  strays_in(days, needed).filter(stray => stray.starts_with(tag))
+}
+
 pub const all = "n:abcd"
 pub const without_d = "n:abc"
 
@@ -47,10 +55,6 @@ test "single missed days never add up" {
   expect strays_in(times(3, all) + rounds(9, [without_d, all]) + [without_d]) == []
 }
 
-pub fn said_of(tag: Str, days: [Text], needed: MissedDays = 2) -> List<Text> {
-  strays_in(days, needed).filter(stray => stray.starts_with(tag))
-}
-
 test "an absence starts from the day's last reading" {
   ranch = ranch_of(times(3, "n:abcd e:abcd") + times(3, "n:abc e:abc"))
   found = find_strays(ranch, 2)
@@ -62,6 +66,77 @@ test "a reading with a wild date makes nobody overdue" {
   ranch = Ranch(load_csv(csv_of(times(3, all)) + wild), 10m, 3)
   strays = find_strays(ranch, 2)
   expect strays.size == 3 and strays.all(stray => stray.status is :silent_readers(_))
+}
+
+test "strays tells the overdue from those behind a silent reader" with scenarios {
+  days = times(3, "n:abcd s:xy") + times(2, "n:abd") + times(3, "n:abc")
+  with_log(csv_of(days), () => {
+    expect run_command("strays log.csv") == printed("""
+      Overdue:
+        Tag  Group  Last read         At  Status
+        d    G1     2026-03-05 06:00  n   overdue since 2026-03-07
+
+      Unread, but unconfirmed:
+        Tag  Group  Last read         At  Status
+        x    G2     2026-03-03 07:00  s   silent reader at s
+        y    G2     2026-03-03 07:00  s   silent reader at s
+
+      Were overdue, and came back:
+        Tag  Group  Last read         At  Status
+        c    G1     2026-03-03 06:00  n   overdue since 2026-03-05, back 2026-03-06
+      """)
+
+    expect run_command("strays log.csv --missed-days 3").stdout.starts_with("Overdue: none\n")
+    expect run_command("strays log.csv --missed-days 1").exit_code == 2
+  })
+}
+
+test "an animal with no group, or whose group stayed away, is shown with that reason"
+    with scenarios {
+  with_log(csv_of(times(3, "n:abcd n:q") + times(3, "n:a")), () => {
+    expect run_command("strays log.csv") == printed("""
+      Overdue: none
+
+      Unread, but unconfirmed:
+        Tag  Group  Last read         At  Status
+        b    G1     2026-03-03 06:00  n   most of its group stayed away too
+        c    G1     2026-03-03 06:00  n   most of its group stayed away too
+        d    G1     2026-03-03 06:00  n   most of its group stayed away too
+        q    -      2026-03-03 07:00  n   never in a group
+
+      Were overdue, and came back: none
+      """)
+
+    expect run_command("report log.csv").stdout.contains("""
+      Overdue: none
+
+      Unread, but unconfirmed:
+        3 head of G1, last read 2026-03-03, most of its group stayed away too: b c d
+        1 head, last read 2026-03-03, never in a group: q
+
+      """)
+  })
+}
+
+test "strays gives each unconfirmed animal its own reason" with scenarios {
+  days = times(3, "north:ABCD south:PQ south:Z")
+    + times(3, "north:ABCD south:P south:Q south:Z")
+    + times(3, "north:A south:P")
+  with_log(csv_of(days, minutes_apart: 1), () => {
+    expect run_command("strays log.csv") == printed("""
+      Overdue: none
+
+      Unread, but unconfirmed:
+        Tag  Group  Last read         At     Status
+        B    G1     2026-03-06 06:01  north  most of its group stayed away too
+        C    G1     2026-03-06 06:02  north  most of its group stayed away too
+        D    G1     2026-03-06 06:03  north  most of its group stayed away too
+        Q    G2     2026-03-06 08:00  south  its group has broken up
+        Z    -      2026-03-06 09:00  south  never in a group
+
+      Were overdue, and came back: none
+      """)
+  })
 }
 
 type Cow = a | b | c | d
@@ -82,73 +157,4 @@ test "whatever is read, an overdue animal was unread for two days, and no absent
     expect own.any(stray => not stray.contains("back")) == unread.join("").ends_with("---")
     if not own.is_empty() { expect unread.join("").contains("--") }
   }
-}
-
-test "a yard that an animal or its group has been through holds back no alarm" {
-  through = each("yard:abcd n:abcd", "yard:ab n:cd", "yard:d n:abcd")
-  days = times(3, all) + [through] + times(3, without_d)
-  expect strays_in(days) == ["d silent yard"]
-  expect strays_in(days, yards: ["yard"]) == ["d overdue 6"]
-}
-
-test "a yard holds back no alarm if an animal turns up there, or its group goes through meanwhile" {
-  missing = times(3, all) + times(3, "n: yard:abc")
-  expect strays_in(missing, yards: ["yard"]) == ["d overdue 5"]
-  expect strays_in(times(3, all) + times(3, without_d) + ["n:abc yard:d"], yards: ["yard"])
-    == ["d overdue 5 back 7"]
-}
-
-test "a silent yard hides no day on which the group drank" {
-  habit = times(3, "yard:abcd n:abcd") + rounds(2, [without_d, without_d, all])
-  days = habit + rounds(2, [without_d, all]) + times(5, without_d)
-  expect strays_in(days, yards: ["yard"]).last() == "d overdue 17"
-}
-
-test "a paddock that a mob has left isn't kept by a yard that it goes on using" {
-  days = times(3, "yard:abcd e:abcd") + times(8, "yard:abcd n:abcd") + times(3, "yard:abc n:abc")
-  expect strays_in(days, yards: ["yard"]) == ["d overdue 13"]
-}
-
-test "a yard doesn't pass one mob's old trough to another that it merges with there" {
-  before = times(3, "yard:abcd yard:wxyz n:abcd s:wxyz")
-  merged = before + times(3, "yard:abcdwxyz") + ["n:abcdwxyz"]
-  expect strays_in(merged + times(3, "n:abcwyz"), yards: ["yard"]) == ["d overdue 9", "x silent s"]
-}
-
-test "an animal that was last read at a yard may still be in it, so that reader has to work" {
-  drafted = times(3, all) + ["n:abc yard:d"]
-  expect strays_in(drafted + times(each(3, 30), without_d), yards: ["yard"]) == ["d silent yard"]
-  expect strays_in(drafted + times(3, without_d) + [each(all, "n:abc yard:d")], yards: ["yard"])
-    == []
-  expect strays_in(drafted + times(3, "n:abc yard:"), yards: ["yard"]) == ["d overdue 6"]
-}
-
-test "days that an animal may have spent unread in a yard don't shorten its habit" {
-  habit = times(3, all) + rounds(3, [without_d, all])
-  days = habit + [without_d, "yard:abcd", "n:", "yard:abcd", "n:", all] + times(3, without_d)
-  expect strays_in(days, yards: ["yard"]) == ["d skips 1"]
-}
-
-test "a stay in the yards doesn't make a group forget its paddock's dead reader" {
-  paddock = times(3, "n:abcd e:abcd")
-  away = each(times(10, "yard:abcd"), times(10, "s:") + ["yard:abcd"])
-  expect strays_in(paddock + away + [all] + times(3, without_d), yards: ["yard"]) == ["d silent e"]
-}
-
-test "a group that goes from the yards to wholly different water forgets its old paddock" {
-  days = times(3, "n:abcd e:abcd") + times(10, "yard:abcd") + ["w:abcd"] + times(3, "w:abc")
-  expect strays_in(days, yards: ["yard"]) == ["d overdue 16"]
-}
-
-test "the paddock doesn't excuse an animal once its group has been yarded for over a week" {
-  missing = times(3, "yard:abc")
-  expect strays_in(times(3, all) + times(7, "yard:abcd") + missing, yards: ["yard"])
-    == ["d silent n"]
-  expect strays_in(times(3, all) + times(8, "yard:abcd") + missing, yards: ["yard"])
-    == ["d overdue 13"]
-}
-
-test "the paddock excuses an animal again once its group is let out of the yards" {
-  days = times(3, "n:abcd e:abcd") + times(8, "yard:abcd") + times(3, "n:abc yard:")
-  expect strays_in(days, yards: ["yard"]) == ["d silent e, n"]
 }
