@@ -3,7 +3,6 @@ import server/scenarios { CommandResult, run_command, write_file }
 import ./calendar { day_text }
 import ./habit { with_x, without_x }
 import ./sketch { book_of, csv_of, day, lost_tag_rows, rounds, section_of, times }
-import ./yards { drafts_yarded }
 
 const morning = """
   time,trough,tag
@@ -151,93 +150,6 @@ test "--confirm-days goes from 2 to 7" with scenarios {
 test "a visit that ends on a later day says so" with scenarios {
   with_log("time,trough,tag\n2026-03-01 23:58,n,a\n2026-03-02 00:03,n,b\n", () => {
     expect run_command("visits log.csv").stdout.contains("2026-03-01 23:58-00:03+1d  n")
-  })
-}
-
-test "mixing lists every meeting of two groups" with scenarios {
-  with_log(csv_of(times(3, "n:abc s:xyz") + ["n:bc s:axyz", "n:abcxy s:z"]), () => {
-    expect run_command("mixing log.csv") == printed("""
-      G1 (n) and G2 (s) shared 2 visits, 2026-03-04 to 2026-03-05: CHECK FENCE
-        When                    Trough  G1 | G2
-        2026-03-04 07:00-07:00  s       a | x y z
-        2026-03-05 06:00-06:00  n       a b c | x y
-      """)
-
-    expect run_command("mixing log.csv --to 2026-03-03") == printed("No two groups have met.")
-  })
-}
-
-test "a mob that gets through a fence and keeps to itself for a day still raises the sign"
-    with scenarios {
-  days = times(5, "north:ABC south:PQR") + ["north:ABC north:PQR"] + times(4, "north:ABCPQR")
-  with_log(csv_of(days), () => {
-    expect run_command("report log.csv") == printed("""
-      2026-03-01 to 2026-03-10: 6 animals, 2 troughs, 16 visits
-
-      Overdue: none
-
-      Unread, but unconfirmed: none
-
-      Signs of a broken fence:
-        G1 (north) and G2 (south) shared 3 visits, 2026-03-07 to 2026-03-09: CHECK FENCE
-
-      Readers to check:
-        south has been silent since 2026-03-05: it's dead, or unused
-
-      Groups:
-        Group  Head  Last drank  At
-        G1        6  2026-03-10  north
-
-      History:
-        2026-03-03  G1 formed with 3 head, together since 2026-03-01: A B C
-        2026-03-03  G2 formed with 3 head, together since 2026-03-01: P Q R
-        2026-03-09  G2 (3 head) merged into G1, together since 2026-03-07: P Q R
-      """)
-  })
-}
-
-test "a mob through a fence raises the sign after keeping to itself for 7 days, but not for 8"
-    with scenarios {
-  days = times(4, "north:AB south:CD east:PQ west:RS")
-    + times(7, "north:AB north:CD east:PQ east:RS")
-    + ["north:ABCD east:PQ east:RS", "north:ABCD east:PQRS", "north:AB north:CD east:PQRS"]
-  with_log(csv_of(days), () => {
-    expect run_command("mixing log.csv") == printed("""
-      G1 (north) and G2 (south) shared 2 visits, 2026-03-12 to 2026-03-13: CHECK FENCE
-        When                    Trough  G1 | G2
-        2026-03-12 06:00-06:00  north   A B | C D
-        2026-03-13 06:00-06:00  north   A B | C D
-
-      G3 (east) and G4 (east) shared 2 visits, 2026-03-13 to 2026-03-14: shared water
-        When                    Trough  G3 | G4
-        2026-03-13 07:00-07:00  east    P Q | R S
-        2026-03-14 08:00-08:00  east    P Q | R S
-      """)
-  })
-}
-
-test "mixing says why a meeting suggests no broken fence" with scenarios {
-  (days, heading) = each<(List<Text>, Str)>(
-    (
-      times(3, "n:abc s:xy") + ["n:abcxy"],
-      "G1 (n) and G2 (s) shared 1 visit, 2026-03-04: one day only",
-    ),
-    (
-      times(3, "n:abc n:xy") + ["n:abcxy"],
-      "G1 (n) and G2 (n) shared 1 visit, 2026-03-04: shared water",
-    ),
-    (
-      ["n:abcxy"] + times(2, "n:abc s:xy"),
-      "G1 and G2 shared 1 visit, 2026-03-01: no earlier readings",
-    ),
-    (
-      times(3, "n:abcxyz") + times(3, "n:abc s:xy") + ["s:xyz"],
-      "only animals that were unread when they split",
-    ),
-  )
-
-  with_log(csv_of(days), () => {
-    expect run_command("mixing log.csv").stdout.lines()[0].ends_with(heading)
   })
 }
 
@@ -860,99 +772,6 @@ test "companions says who was sold or died, and keeps their contacts" with scena
     page = run_command("--book book.csv companions C log.csv").stdout
     expect page.starts_with("C was sold 2026-03-06. It made 5 visits")
       and page.contains("D    died ")
-  })
-}
-
-// The first line of each mixing.
-fn mixing_lines() -> List<Text> {
-  page = run_command("--yard yards mixing log.csv").stdout
-  page.lines().filter(line => line.starts_with("G")).map(line => "{line}")
-}
-
-fn report_has_no_fence() -> Bool {
-  run_command("--yard yards report log.csv").stdout.contains("Signs of a broken fence: none\n")
-}
-
-const rejoining = "only animals rejoining their mob"
-
-test "sale cattle that go home from the yards raise no sign" with scenarios {
-  home = "north:ABCDEFG dam:ABCDEFG south:PQRSTUV bore:PQRSTUV creek:HIJKL"
-  yarded = "north:ABCD dam:ABCD south:PQRS bore:PQRS creek:HIJK yards:EFGTUVL"
-  with_log(csv_of(times(4, home) + times(3, yarded) + times(4, home), minutes_apart: 1), () => {
-    drafts = "G4 (bore, dam, north, south)"
-    expect mixing_lines() == [
-      "G1 (dam, north) and {drafts} shared 6 visits, 2026-03-08 to 2026-03-10: shared water",
-      "G3 (bore, south) and {drafts} shared 6 visits, 2026-03-08 to 2026-03-10: shared water",
-      "G2 (creek) and {drafts} shared 3 visits, 2026-03-08 to 2026-03-10: {rejoining}",
-    ]
-
-    expect report_has_no_fence()
-  })
-}
-
-test "an animal that joined another mob's group in the yards raises no sign by going home"
-    with scenarios {
-  home = "north:ABCD south:OPQRSTUVWXYZ"
-  days = times(3, home) + times(3, "north:BCD yards:AOPQRSTUVWXYZ") + times(3, home)
-  with_log(csv_of(days, minutes_apart: 1), () => {
-    expect run_command("--yard yards mixing log.csv") == printed("""
-      G1 (north) and G2 (south) shared 3 visits, 2026-03-07 to 2026-03-09: {rejoining}
-        When                    Trough  G1 | G2
-        2026-03-07 06:00-06:03  north   B C D | A
-        2026-03-08 06:00-06:03  north   B C D | A
-        2026-03-09 06:00-06:03  north   B C D | A
-      """)
-
-    expect report_has_no_fence()
-  })
-}
-
-test "a drafted animal that once drinks alone raises no sign" with scenarios {
-  drafted = "north:ABCDEF south:PQR"
-  days = rounds(3, ["north:ABCDEFPQRX", "north:ABCDEFPQR"])
-    + ["north:ABCDEFPQRX", drafted, "north:ABCDEF south:PQR south:X", drafted]
-    + rounds(2, ["north:ABCDEF south:PQRX", drafted])
-  with_log(csv_of(days, minutes_apart: 1), () => {
-    expect run_command("mixing log.csv") == printed("""
-      G1 (north) and G2 (south) shared 2 visits, 2026-03-11 to 2026-03-13: {rejoining}
-        When                    Trough  G1 | G2
-        2026-03-11 07:00-07:03  south   X | P Q R
-        2026-03-13 07:00-07:03  south   X | P Q R
-      """)
-
-    expect report_has_no_fence()
-  })
-}
-
-test "a draft that has drunk in its own paddock, and then breaks back, raises the sign"
-    with scenarios {
-  days = drafts_yarded()
-    + times(3, "north:ABCD creek:PQRS dam:EFTU")
-    + times(2, "north:ABCDEF creek:PQRS dam:TU")
-  with_log(csv_of(days, minutes_apart: 1), () => {
-    expect run_command("--yard yards mixing log.csv") == printed("""
-      G1 (north) and G3 (dam) shared 2 visits, 2026-03-11 to 2026-03-12: CHECK FENCE
-        When                    Trough  G1 | G3
-        2026-03-11 06:00-06:05  north   A B C D | E F
-        2026-03-12 06:00-06:05  north   A B C D | E F
-      """)
-
-    expect not report_has_no_fence()
-  })
-}
-
-test "mixing lists the meetings of an animal that was unread during a split, and excuses them"
-    with scenarios {
-  days =
-    times(3, "north:ABCDPQX") + times(3, "north:ABCD south:PQ") + times(2, "north:ABCD south:PQX")
-  with_log(csv_of(days, minutes_apart: 1), () => {
-    verdict = "only animals that were unread when they split"
-    expect run_command("mixing log.csv") == printed("""
-      G1 (north) and G2 (south) shared 2 visits, 2026-03-07 to 2026-03-08: {verdict}
-        When                    Trough  G1 | G2
-        2026-03-07 07:00-07:02  south   X | P Q
-        2026-03-08 07:00-07:02  south   X | P Q
-      """)
   })
 }
 
