@@ -1,10 +1,119 @@
-// Checks the book's rules on what is printed, against plain models that work from the rows.
+// Which of the book's entries are followed, and which are set aside.
+import server/scenarios { run_command }
 import ./calendar { day_text }
 import ./herds { Herds }
+import ./main { printed, refused, with_book }
 import ./pages { companions_page, groups_page, mixing_page, strays_page, visits_page }
 import ./ranch { Ranch }
 import ./report { report_page }
-import ./sketch { day, ranch_of, section_of }
+import ./sketch { day, ranch_of, section_of, times }
+
+pub fn entries_to_check(options: Str = "") -> List<Text> {
+  report = run_command("report log.csv --book book.csv {options}").stdout
+  section_of(report, "Book entries to check")
+}
+
+test "a bad book is refused by every command, even for an entry after the last row" with scenarios {
+  with_book(times(3, "north:ABC"), ["3 C N", "9 C sold"], () => {
+    for command in ["report", "groups", "companions A", "strays", "mixing", "visits"] {
+      expect run_command("--book book.csv {command} log.csv")
+        == refused("book.csv, line 3: C is already the tag on line 2")
+    }
+
+    expect run_command("report log.csv --book gone.csv")
+      == refused("\"gone.csv\": no such file or folder")
+  })
+}
+
+test "a retag is set aside by the earliest reading against it, or if it was never read"
+    with scenarios {
+  days = times(3, "n:AB s:P") + ["n:AB s:Y"]
+  with_book(days, ["3 X Y", "2 A P", "2 K X", "2 B C", "4 P Q"], () => {
+    expect entries_to_check() == [
+      "X retagged 2026-03-03: never read",
+      "A retagged 2026-03-02: P was read 2026-03-01 07:00 at s",
+      "K retagged 2026-03-02: never read",
+      "B retagged 2026-03-02: B was read 2026-03-03 06:01 at n",
+    ]
+
+    expect run_command("groups log.csv --book book.csv").stdout.ends_with("In no group: Q Y\n")
+    expect entries_to_check("--to 2026-03-02").size == 2
+  })
+}
+
+fn mistyped_days() -> List<Text> {
+  times(5, "north:ABCDE south:PQR")
+    + times(2, "north:ABC south:PQR")
+    + times(2, "north:ABCD south:PQR")
+}
+
+test "the report lists the entries that the readers contradict, and goes on without them"
+    with scenarios {
+  with_book(mistyped_days(), ["6 D sold", "6 K sold", "7 E P", "5 B N", "10 A died"], () => {
+    expect run_command("--book book.csv report log.csv") == printed("""
+      2026-03-01 to 2026-03-09: 8 animals, 2 troughs, 18 visits
+
+      Overdue:
+        Tag  Group  Last read         At     Status
+        E    G1     2026-03-05 06:04  north  overdue since 2026-03-07
+
+      Unread, but unconfirmed: none
+
+      Signs of a broken fence: none
+
+      Readers to check: none
+
+      Book entries to check:
+        D sold 2026-03-06: D was read 2026-03-08 06:03 at north
+        K sold 2026-03-06: never read
+        E retagged 2026-03-07: P was read 2026-03-01 07:00 at south
+        B retagged 2026-03-05: B was read 2026-03-06 06:01 at north
+
+      Groups:
+        Group  Head  Last drank  At
+        G1        5  2026-03-09  north
+        G2        3  2026-03-09  south
+
+      History:
+        2026-03-03  G1 formed with 5 head, together since 2026-03-01: A B C D and 1 more
+        2026-03-03  G2 formed with 3 head, together since 2026-03-01: P Q R
+      """)
+  })
+}
+
+test "readings after --to set nothing aside, and entries after it are left out" with scenarios {
+  with_book(mistyped_days(), ["6 D sold", "8 C sold"], () => {
+    expect run_command("--book book.csv --to 2026-03-07 groups log.csv") == printed("""
+      G1, 4 head: A B C E
+        2026-03-03  G1 formed with 5 head, together since 2026-03-01: A B C D E
+        2026-03-06  1 head of G1 sold: D
+
+      G2, 3 head: P Q R
+        2026-03-03  G2 formed with 3 head, together since 2026-03-01: P Q R
+      """)
+  })
+}
+
+test "an entry after the last row is left out, even if --to is later still" with scenarios {
+  with_book(times(3, "n:abc"), ["4 c sold", "4 k sold", "4 a x"], () => {
+    expect entries_to_check("--to 2026-03-09") == []
+    expect run_command("groups log.csv --book book.csv --to 2026-03-09")
+      == run_command("groups log.csv")
+  })
+}
+
+test "a sale goes by the animal's earlier tags, unless their retag was set aside" with scenarios {
+  with_book(times(4, "n:abcd"), ["4 x sold", "4 a x", "3 b y", "4 y sold"], () => {
+    expect entries_to_check() == [
+      "b retagged 2026-03-03: b was read 2026-03-04 06:01 at n",
+      "y sold 2026-03-04: never read",
+    ]
+
+    expect run_command("groups log.csv --book book.csv").stdout.ends_with("G1 sold: x\n")
+  })
+}
+
+// The rest checks what is printed against plain models that work from the rows.
 
 type Date = Int where 1 <= it <= 5
 
