@@ -1,7 +1,9 @@
+import server/scenarios { run_command }
 import ./book { read_book }
 import ./herds { Herds, Shuffles, shuffled_days, tags }
-import ./sketch { book_of, day, letters, log_of, rounds, times }
+import ./main { printed, with_log }
 import ./roster { group_name }
+import ./sketch { book_of, csv_of, day, letters, log_of, lost_tag_rows, rounds, times }
 import ./stock { apply_book }
 import ./visits { find_visits }
 
@@ -519,4 +521,84 @@ test "whatever is sold, it leaves its group on its date, and is in none from the
   unsold = follow_groups(unstocked, find_visits(unstocked, 10m), herds.confirm)
   expect history.changes.filter(change => change.day < first)
     == unsold.changes.filter(change => change.day < first)
+}
+
+test "groups gives each group's members and history" with scenarios {
+  days = times(3, "n:abcd s:xyz s:q") + times(3, "n:abcdxyz s:q") + times(3, "n:bcdxy e:az s:q")
+  with_log(csv_of(days), () => {
+    expect run_command("groups log.csv") == printed("""
+      G1, 5 head: b c d x y
+        2026-03-03  G1 formed with 4 head, together since 2026-03-01: a b c d
+        2026-03-06  G2 (3 head) merged into G1, together since 2026-03-04: x y z
+        2026-03-09  2 head split from G1 as G3, apart since 2026-03-07: a z
+
+      G2, ended
+        2026-03-03  G2 formed with 3 head, together since 2026-03-01: x y z
+        2026-03-06  G2 (3 head) merged into G1, together since 2026-03-04: x y z
+
+      G3, 2 head: a z
+        2026-03-09  2 head split from G1 as G3, apart since 2026-03-07: a z
+
+      In no group: q
+      """)
+
+    expect run_command("groups log.csv --to 2026-03-03 --confirm-days 4")
+      == printed("In no group: a b c d q x y z")
+    expect run_command("groups log.csv --confirm-days 1").exit_code == 2
+  })
+}
+
+test "groups tells of animals that join, move, leave and are dropped" with scenarios {
+  days = times(3, "n:abcde s:xyz") + times(3, "n:abq s:cxyz e:d") + times(11, "n:abq s:cxyz e:d")
+  with_log(csv_of(days), () => {
+    expect run_command("groups log.csv") == printed("""
+      G1, 3 head: a b q
+        2026-03-03  G1 formed with 5 head, together since 2026-03-01: a b c d e
+        2026-03-06  1 head left G1 for no other group, apart since 2026-03-04: d
+        2026-03-06  1 head joined G1, together since 2026-03-04: q
+        2026-03-06  1 head moved from G1 to G2 since 2026-03-04: c
+        2026-03-17  1 head dropped from G1 after 14 days unread: e
+
+      G2, 4 head: c x y z
+        2026-03-03  G2 formed with 3 head, together since 2026-03-01: x y z
+        2026-03-06  1 head moved from G1 to G2 since 2026-03-04: c
+
+      In no group: d e
+      """)
+  })
+}
+
+test "animals that split off don't move on visits that their old group shared" with scenarios {
+  days = times(4, "north:ABCDE south:PQR")
+    + times(2, "north:ABCDEPQR")
+    + ["north:ABC east:D south:PQR", "north:ABC east:E south:PQR", "north:ABC south:DEPQR"]
+  with_log(csv_of(days), () => {
+    expect run_command("groups log.csv") == printed("""
+      G1, 3 head: A B C
+        2026-03-03  G1 formed with 5 head, together since 2026-03-01: A B C D E
+        2026-03-09  2 head split from G1 as G3, apart since 2026-03-07: D E
+
+      G2, 3 head: P Q R
+        2026-03-03  G2 formed with 3 head, together since 2026-03-01: P Q R
+
+      G3, 2 head: D E
+        2026-03-09  2 head split from G1 as G3, apart since 2026-03-07: D E
+      """)
+  })
+}
+
+test "--confirm-days goes from 2 to 7" with scenarios {
+  with_log(csv_of(times(7, "n:ab")), () => {
+    days = each(2, 7)
+    expect run_command("groups log.csv --confirm-days {days}").stdout
+      .contains("2026-03-0{days}  G1 formed")
+    expect run_command("groups log.csv --confirm-days 8").exit_code == 2
+  })
+}
+
+test "an animal that's read daily isn't dropped because its trough is never quiet" with scenarios {
+  days = times(3, "n:abcd") + times(17, "n:cd e:ab")
+  with_log(csv_of(days) + lost_tag_rows("n", 4, 20), () => {
+    expect not run_command("groups log.csv --gap 30m").stdout.contains("dropped")
+  })
 }
