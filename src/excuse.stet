@@ -39,14 +39,14 @@ fn Trails.between(self, animal: Animal, first: Day, last: Day) -> [Reading] {
 pub fn find_excuse(ranch: Ranch, trails: Trails, mixing: Mixing) -> Excuse? {
   // A split only excuses a mixing if it excuses each of the first group's animals at every meeting.
   claim if result == :unplaced {
-    any split in ranch.partings.all {
+    any split in ranch.partings {
       every meeting in mixing.meetings {
         every animal in meeting.animals.0 { is_unplaced(trails, mixing, split, animal) }
       }
     }
   }
 
-  split = ranch.partings.all.first_where(parting => is_recent_split(parting, mixing))
+  split = ranch.partings.first_where(parting => is_recent_split(parting, mixing))
   if split is some(found)
       and mixing.meetings.all(meeting => are_unplaced(trails, mixing, found, meeting)) {
     return :unplaced
@@ -107,7 +107,7 @@ fn is_rejoining(
 ) -> Bool {
   // It's only excused by an earlier parting, and never if it has drunk at its own water since.
   claim if result and in_order(trail) {
-    any parting in ranch.partings.all {
+    any parting in ranch.partings {
       parting.confirmed < day and every reading in trail {
         if home.has(reading.trough) { day_of(reading.time) < parting.since }
       }
@@ -116,14 +116,14 @@ fn is_rejoining(
 
   // Nor once the partings, and its readings at the yards, are all over 14 days old.
   claim if result {
-    ranch.partings.all.any(parting => 0 < day - parting.confirmed <= 14)
+    ranch.partings.any(parting => 0 < day - parting.confirmed <= 14)
       or trail.any(reading => ranch.yards.has(reading.trough) and day - day_of(reading.time) <= 14)
   }
 
   at_home = trail.last_where(reading => home.has(reading.trough))
   at_yard = trail.last_where(reading => ranch.yards.has(reading.trough))
   was_just_yarded = at_yard is some(last) and day - day_of(last.time) <= days_to_rejoin
-  ranch.partings.all.any(parting => {
+  ranch.partings.any(parting => {
     parting.confirmed < day
       and (day - parting.confirmed <= days_to_rejoin or was_just_yarded)
       and not (at_home is some(last) and day_of(last.time) >= parting.since)

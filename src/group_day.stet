@@ -1,7 +1,7 @@
 // What the search for strays needs to know of the groups on one day.
 import ./calendar { Day }
 import ./history { History }
-import ./parting { Side }
+import ./parting { Parting, Sides }
 import ./ranch { Ranch }
 import ./readings { Animal }
 import ./roster { Group, Roster }
@@ -10,7 +10,7 @@ pub data GroupDay {
   day: Day,
   roster: read Roster,
   members: Map<Group, List<Animal>>,
-  sides: SideTable<Animal, Side>,
+  sides: Sides,
   newcomers: Set<Animal>,  // who came into a group today
   starting_to_part: Set<Group>,
   successors: Map<Group, Group>,   // for each group that has merged into another
@@ -27,9 +27,9 @@ pub fn GroupDay.new(ranch: Ranch, at: Int) -> GroupDay {
     day,
     roster,
     members: roster.groups(log.animals()),
-    sides: SideTable { items: log.animals().map(animal => partings.side_of(animal, day)) },
+    sides: Sides(partings, day),
     newcomers: find_newcomers(history, at, day),
-    starting_to_part: groups_of(partings.leaving_on(day), roster),
+    starting_to_part: find_starting_to_part(partings, roster, day),
     last_arrivals: find_last_arrivals(history, successors, day),
     successors,
   }
@@ -48,8 +48,10 @@ pub fn GroupDay.together_since(self, group: Group) -> Day {
   if @last_arrivals.get(group) is some(met) { min(met + 1, @day) } else { @day }
 }
 
-fn groups_of(animals: [Animal], roster: Roster) -> Set<Group> {
-  Set.of(animals.filter_map(animal => roster.group_of[animal]))
+fn find_starting_to_part(partings: [Parting], roster: Roster, day: Day) -> Set<Group> {
+  starting = partings.filter(parting => parting.first_apart == day)
+  leavers = starting.flat_map(parting => parting.leavers.keys())
+  Set.of(leavers.filter_map(animal => roster.group_of[animal]))
 }
 
 // The animals that joined or moved on this day, or whose first day it is in a group that they

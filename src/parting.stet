@@ -19,23 +19,9 @@ pub data Parting {
   regrouped: Day?,  // when the leavers had another group, and so were no longer judged by `from`
 }
 
-// Which part of its group an animal is in: the partings under way in which it's one of the leavers,
-// by their positions in `Partings.all`. For most animals that's none.
-pub type Side = List<Size>
-
-pub type Partings {
-  pub readonly all: List<Parting>,         // in the order that they were confirmed
-  left_in: SideTable<Animal, List<Size>>,  // the positions of those in which each was a leaver
-}
-
-pub fn find_partings(log: Log, visits: [Visit], history: History) -> Partings {
-  all = history.changes.filter_map(change => parting_of(change, log, visits, history))
-  var left_in = SideTable<Animal, List<Size>>.filled(log.tags, [])
-  for number, parting in all {
-    for animal in parting.leavers { left_in[animal].push(number) }
-  }
-
-  Partings { all, left_in }
+// Returns them in the order that they were confirmed.
+pub fn find_partings(log: Log, visits: [Visit], history: History) -> List<Parting> {
+  history.changes.filter_map(change => parting_of(change, log, visits, history))
 }
 
 fn parting_of(change: Change, log: Log, visits: [Visit], history: History) -> Parting? {
@@ -80,28 +66,12 @@ fn company_of(animals: Set<Animal>, visits: [Visit]) -> List<Animal> {
   attended.flat_map(visit => visit.animals)
 }
 
-// Whether the two were in the group until the log's day at this position, and weren't together
-// then.
+// Whether the two were in the group until the log's day at `at`, and weren't together on it.
 fn were_split_up(history: History, at: Int, group: Group, first: Animal, second: Animal) -> Bool {
   before = history.rosters[at - 1]
   before.group_of[first] == group
     and before.group_of[second] == group
     and not history.rosters[at].are_together(first, second)
-}
-
-// Whether both parts still count as one group on this day.
-fn Parting.is_under_way(self, day: Day) -> Bool {
-  @first_apart <= day and not (@regrouped is some(end) and end <= day)
-}
-
-// Two animals of a group ran together on a day just if they were on the same side then.
-pub fn Partings.side_of(self, animal: Animal, day: Day) -> Side {
-  @left_in[animal].filter(number => @all[number].is_under_way(day))
-}
-
-// The leavers of each parting that begins on this day.
-pub fn Partings.leaving_on(self, day: Day) -> List<Animal> {
-  @all.filter(parting => parting.first_apart == day).flat_map(parting => parting.leavers.keys())
 }
 
 // Whether it parted the animal from any of the others, and left them in different groups.
@@ -117,6 +87,30 @@ pub fn Parting.separates(
     were_split_up(history, at, @from, animal, other) and @leavers.has(animal) != @leavers.has(other)
   })
 }
+
+// Whether both parts still count as one group on this day.
+fn Parting.is_under_way(self, day: Day) -> Bool {
+  @first_apart <= day and not (@regrouped is some(end) and end <= day)
+}
+
+// Which part of its group an animal is in: the partings under way in which it's one of the leavers,
+// by their positions. For most animals that's none.
+pub type Side = List<Size>
+
+// Every animal's side on one day. Two of a group ran together then just if their sides are equal.
+pub type Sides { of_leavers: Map<Animal, Side>, of_rest: Side = [] }
+
+pub fn Sides.new(partings: [Parting], day: Day) -> Sides {
+  var of_leavers = Map<Animal, Side>()
+  for number, parting in partings {
+    if not parting.is_under_way(day) { continue }
+    for animal in parting.leavers { of_leavers.get_or_insert(animal, []).push(number) }
+  }
+
+  Sides { of_leavers }
+}
+
+pub fn Sides.of(self, animal: Animal) -> read Side { @of_leavers.get(animal) else @of_rest }
 
 // An animal that has been unread ever since a parting may have gone with either part.
 pub fn may_have_gone_with(partings: [Parting], own: Side, other: Side, last_read: Day) -> Bool {

@@ -2,7 +2,7 @@
 import unicode
 import ./book { Book }
 import ./history { History, follow_groups }
-import ./parting { Partings, find_partings }
+import ./parting { Parting, find_partings }
 import ./party { ConfirmDays }
 import ./readings { Log, Trough, in_order }
 import ./stock { SetAside, apply_book }
@@ -12,7 +12,7 @@ pub data Ranch {
   log: Log,
   visits: List<Visit>,
   history: History,
-  partings: Partings,
+  partings: List<Parting>,
   set_aside: List<SetAside>? = none,  // the book's entries to check, if there's a book
   yards: List<Trough> = [],
 }

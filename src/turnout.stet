@@ -1,7 +1,7 @@
 // What each group did on one day: how many came, where they drank, and where else they could have
 // been.
 import ./calendar { Day }
-import ./parting { Parting, Side, may_have_gone_with }
+import ./parting { Parting, Side, Sides, may_have_gone_with }
 import ./readings { Animal, Reading, Trough }
 import ./roster { Group }
 import ./watch { Watch, keep_out }
@@ -10,8 +10,7 @@ pub type Turnout {
   size: Int,
   read: Int,
   pub readonly parts: Map<Side, Part>,  // just one, unless it's parting
-  // The troughs that any of its animals shares, even beside water that it left before the rest
-  // came.
+  // What any of its animals shares, even beside water that it left before the rest came.
   pub readonly shared: List<Trough> = [],
 }
 
@@ -34,7 +33,7 @@ pub spec fn all_keep_out(turnouts: Map<Group, Turnout>, yards: [Trough]) -> Bool
 
 pub fn count_turnouts(
   groups: Map<Group, List<Animal>>,
-  sides: SideTable<Animal, Side>,
+  sides: Sides,
   readings: SideTable<Animal, List<Reading>>,
   yards: [Trough],
 ) -> Map<Group, Turnout> {
@@ -42,54 +41,24 @@ pub fn count_turnouts(
 
   // A part's troughs come only from the drinking of the animals on its own side.
   claim every _, turnout in result {
-    every side, part in turnout.parts { part.is_all_on(side, sides, readings) }
+    every side, part in turnout.parts {
+      (every animal in part.members { sides.of(animal) == side })
+        and every trough in part.troughs { was_used_by(part.members, readings, trough) }
+    }
   }
 
   var turnouts = Map<Group, Turnout>()
   for group, members in groups {
-    parts = parts_of(members, sides, readings, yards)
+    var parts = Map<Side, Part>()
+    for side, own in members.group_by(animal => copy sides.of(animal)) {
+      parts[side] = Part { members: own, troughs: troughs_used(own, readings, yards) }
+    }
+
     read = members.count(animal => not readings[animal].is_empty())
     turnouts[group] = Turnout { size: members.size, read, parts }
   }
 
   turnouts
-}
-
-fn parts_of(
-  members: [Animal],
-  sides: SideTable<Animal, Side>,
-  readings: SideTable<Animal, List<Reading>>,
-  yards: [Trough],
-) -> Map<Side, Part> {
-  claim every side, part in result { part.is_all_on(side, sides, readings) }
-  claim every _, part in result {
-    part.reach.is_empty() and every trough in part.troughs { not yards.has(trough) }
-  }
-
-  var by_side = Map<Side, List<Animal>>(), parts = Map<Side, Part>()
-  for animal in members {
-    invariant every side, own in by_side {
-      every each in own { sides.get(each) is some(its) and its == side }
-    }
-
-    by_side.get_or_insert(sides[animal], []).push(animal)
-  }
-
-  for side, own in by_side {
-    parts[side] = Part { members: own, troughs: troughs_used(own, readings, yards) }
-  }
-
-  parts
-}
-
-spec fn Part.is_all_on(
-  self,
-  side: Side,
-  sides: SideTable<Animal, Side>,
-  readings: SideTable<Animal, List<Reading>>,
-) -> Bool {
-  (every animal in @members { sides.get(animal) is some(own) and own == side })
-    and every trough in @troughs { was_used_by(@members, readings, trough) }
 }
 
 spec fn was_used_by(

@@ -65,7 +65,7 @@ fn add_readings(
 
     animal = Animal(number)
     watch.belong(ranch, today, animal, was_read: not readings[animal].is_empty())
-    group_troughs = turnout_for(watch, turnouts)?.parts.get(today.sides[animal])?.troughs else []
+    group_troughs = turnout_for(watch, turnouts)?.parts.get(today.sides.of(animal))?.troughs else []
     absence = watch.add_day(ranch.log, ranch.yards, today.day, readings[animal], group_troughs)
     if absence is some(over) { ended.push(over) }
   }
@@ -98,7 +98,7 @@ fn follow_reaches(
     // A reach has no yard in it, so none comes within an animal's.
     invariant if is_clear { keep_out(watches.items, _yards) }
 
-    side = today.sides[Animal(number)]
+    side = today.sides.of(Animal(number))
     if turnout_for(watch, turnouts) is some(turnout) and turnout.parts.get(side) is some(part) {
       watch.follow_group(gained: part.reach, shared: turnout.shared)
     } else {
@@ -130,7 +130,7 @@ fn add_absent_days(
     last = watch.last_read else continue
     if turnout_for(watch, turnouts) is some(turnout) {
       group_drank = turnout.drank_without_one(is_member: today.roster.group_of[animal] is not none)
-      elsewhere = turnout.other_water(ranch.partings.all, today.sides[animal], day_of(last.time))
+      elsewhere = turnout.other_water(ranch.partings, today.sides.of(animal), day_of(last.time))
       watch.add_absent_day(today.day, group_drank, elsewhere)
     } else {
       watch.add_absent_day(today.day, group_drank: false, elsewhere: [])
