@@ -1,6 +1,6 @@
 // Reads the readers' CSV files into one log.
 import unicode
-import ./calendar { Day, TimeProblem, UtcOffset, day_of, parse_time }
+import ./calendar { Day, UtcOffset, day_of, parse_time }
 import ./sheet { BadRow, Sheet }
 
 pub type Animal = index of Log.tags

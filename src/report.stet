@@ -8,8 +8,8 @@ import ./stock { SetAside }
 import ./strays { Stray, find_strays }
 import ./verdict { judge_mixings }
 import ./wording {
-  change_text, columns, group_or_dash, mixing_text, section, span_text, status_text, stray_table,
-  tag_list, trough_list, visit_time,
+  change_text, columns, mixing_text, section, span_text, status_text, stray_table, tag_list,
+  trough_list, visit_time,
 }
 
 // The other commands list every tag.
