@@ -20,6 +20,11 @@
     as gone, and the report says so.
 
 ## Other rules
+The command
+- The exit code is 0, or 2 for bad input or options, or 3 if the output couldn't be written, or 141 if its pipe
+  was closed.
+- A name given to `--yard` that no row has changes nothing, so the same ones can be passed every week.
+
 Readings
 - A bad row stops the run, with its file and line, since skipping it could lose a contact.
 - A file with both a `trough` and a `reader` column is read by its `trough`.
@@ -30,13 +35,17 @@ Readings
 - A visit that passes midnight is one visit, and counts as a meeting on the day that it began. When an
   animal was read, or a group last drank, goes by the readings themselves.
 - The report points out a visit that lasts a whole day, even at a yard. It lists a reader that wasn't heard on
-  the last two days, even if its silence excuses nobody.
+  the last two days, even if its silence excuses nobody. Only that goes by a `--to` that's after the last row.
 
 The stock book
 - Its headings, other columns and tags are treated as in the readings. A date looks like 2026-03-06, and an
   event is in lower case.
-- A bad row is reported before a loop of retags, and that before an entry dated before its tag was fitted. A
-  loop is given by its last line.
+- The run is refused, with the book's line, for a missing column, a bad date, an unknown event, an empty tag, a
+  retag with no new tag, a new tag on another event, or a tag that's twice in one column. Failing those, it's
+  refused for a loop of retags, at its last line, and then for an entry dated before its tag was fitted.
+- An entry is set aside if its tag was read after its date, or its new tag before it, or if neither its tag nor
+  an earlier one was read at all. So a retagged animal may be read by either tag on the date itself.
+- Readings after `--to` set nothing aside, and entries dated after the last row are left out.
 - An entry that's contradicted by a reading and was also never read gives the reading as its reason. The
   reason names the tag that was read, even if that has since been replaced.
 - A retag that's set aside links nothing, so a later entry for its new tag is judged by that tag alone.
@@ -44,7 +53,8 @@ The stock book
   animal with no group gets no line.
 - An animal that a sale or a death leaves alone in its group leaves it on the first day with rows from then on.
 - A sold or dead animal still counts in the report's first line, and its past absences stay under "Were
-  overdue, and came back". A reading on its date counts as coming back.
+  overdue, and came back". A reading on its date counts as coming back. Only the days before its date can have
+  made it overdue.
 
 Groups
 - A group has at least two animals. The rules look back over the last 14 days that have any rows.
@@ -61,7 +71,7 @@ Groups
 - A group splits when parts of it have each drunk on 3 days with no shared visit linking them, and
   those parts hold most of it. So one animal that drinks with both parts holds them together.
 - Animals that were unread during a split stay with the largest part. If they soon turn up in the
-  other part, they move. No fence is suspected, unless they've also been read at the first part's water.
+  other part, they move.
 - Animals that join or move on the same day get a line of history for each day on which some began.
 - A group's number goes with most of its animals. In a merge, the group that brings more keeps its
   number. A number is never used again.
@@ -71,17 +81,31 @@ Groups
 Fences
 - There is no map of the paddocks, so an opened gate looks the same as a broken fence.
 - A group's water is the troughs where it did at least a tenth of its drinking, on the last 3 days
-  that it drank before the meeting. A day spent only at a yard isn't one of those 3, but is one of the 14 that
-  are looked back over.
+  that it drank before the meeting. A yard is no part of it. A day spent only there isn't one of those 3, but is
+  one of the 14 that are looked back over.
 - If two groups' water isn't separate at a meeting, the same animals are judged as if they'd met a
   calendar day earlier, and so on, up to 7 days earlier. The first separate water found is the water
   that's shown and judged. If there's none, their water at the meeting stands, and raises no suspicion.
 - A meeting is between the groups as they were when its day began, including any that count from that day.
 - Meetings of the same two groups are one mixing until more than 7 days pass without one. If their
   water was shared or unknown, a meeting for which separate water is found also starts a new one.
-- Whether an animal is rejoining its mob goes by its readings up to the end of that meeting, and by the date
-  that the history gives the parting. Those that stayed were parted from the leavers too. The side that's
-  rejoining can differ from one meeting to the next.
+- A split excuses a mixing of its two parts that begins within 14 days, if all who came from the first part were
+  unread during the split, and haven't been read at that part's own water by the mixing's last day.
+- An animal is rejoining its mob at a meeting if it was parted from any of the other group, as a leaver or as one
+  that stayed, and hasn't been read at its own group's water, as the mixing shows it, between the history's "apart
+  since" and the end of the meeting. That lasts for 14 days after the parting was confirmed, or after its last
+  reading at a yard if that's later.
+- If at every meeting all the animals of one side or the other are rejoining, `mixing` says `only animals rejoining
+  their mob` in place of CHECK FENCE, and the report leaves it out.
+
+Habits
+- A skip is the number of days on which at least half of its group drank without an animal, between one day that
+  it was read and the next, whether or not a reader was silent. Days before it was in any group add nothing.
+- Its habit is the middle value of its last three skips before an absence. Where it has fewer, the rest are 0.
+- A day is hidden if it has no rows, or if less than half of the animal's group drank. A skip with a hidden day in
+  it never counts as less than the habit before it.
+- An unconfirmed animal's reason is a silent reader, if it has one. Otherwise it's `usually skips`, if only its
+  habit keeps it from being overdue.
 
 Strays
 - A reader worked on a day only if it was also heard from on the days either side. So the last day of
@@ -109,10 +133,10 @@ Strays
   home doesn't bring its holding paddock to the rest.
 - An animal that has left its group is judged by the last group that it was in, or by whichever that has
   since merged into. That group's drinking makes its days missed, but gives it no more troughs.
-- Only a new group's founders count toward the half that lets it take an ended group's place. The animal
-  itself, and any that have since been sold, are among those that were in the old one. Once the new group has
-  taken its place, it goes on judging the animal, even if that's read again.
-- Days before an animal was in any group add nothing to a skip, so a newcomer starts with no habit.
+- If an animal's group has ended, as it can in a long outage, and over half of those that were in it when the
+  animal was last read found a new one, that judges it from its first day, even once it's read again. The animal
+  itself, and any that have since been sold, are among those that were in the old one. The Group column still
+  shows the old one.
 - Turning up at a yard doesn't excuse the absence before it, and no trough counts for having been used alongside
   a yard.
 - A stay in the yards isn't a move to different water. An animal's troughs don't count once it and its group
