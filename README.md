@@ -94,7 +94,7 @@ brought together there then raise no sign of a broken fence. A yard isn't listed
 holds back the alarm of an animal that was last read there, and so may still be in it. Put sale cattle in the
 stock book, and look into any others that are listed with `silent reader at yards`.
 
-Contacts at a yard still count, and mobs that stay yarded together merge.
+A reading at a yard still counts as a reading and a contact, and mobs that stay yarded together merge.
 
 ## Limits
 ### A lost animal may not be called overdue
@@ -157,9 +157,10 @@ checked as the program runs, and a failed check stops it.
 - **Nobody is forgotten.** An animal that was last read more than `--missed-days` days before the last day is
   always listed, as missing or else as sold or dead. That doesn't mean that it's ever called overdue.
 - **Overdue.** An absence is overdue exactly when it has enough days on which the group drank and each of the
-  animal's readers was heard from, that day and the days either side. Two usual skips and one day between them
-  are never enough. Finding the absent days, counting the skips and who drank, and choosing the group to judge by
-  are only tested. So are the date, the reason for "unconfirmed", and the list of those that were overdue before.
+  animal's readers was heard from, that day and the days either side. Enough is twice its habit plus 2, or
+  `--missed-days` if that's more, so two usual skips and one day between them never are. Finding the absent days,
+  counting the skips and who drank, and choosing the group to judge by are only tested. So are the date, the reason
+  for "unconfirmed", and the list of those that were overdue before they came back, were sold or died.
 - **Habits.** An absence never shortens a habit if most of the group was unread on one of its days, or one had no
   rows. It never lengthens a habit beyond the days on which the group drank without the animal. Finding those
   days, and that habits form and wear off, are only tested.
@@ -198,5 +199,5 @@ checked as the program runs, and a failed check stops it.
 
 Reading the files and the book, the options, the readers to check and all of the printing are only tested.
 `stet test --scripts` runs worked examples on both sides of each rule's limits, plain models of the rules, made-up
-ranches, a simulated season and the year of 5,000 head. Each rule's tests are in one file in src/, such as
-habit.tests or yards.tests.
+ranches, a simulated season and the year of 5,000 head. The tests in src/ are filed by rule, as in habit.tests
+and yards.tests.
